@@ -1,0 +1,40 @@
+// A small town for tests, where answers can be worked out by hand. Each block is 100 m on the plan,
+// apart from the diagonal. Second Street is the main road, and each column is 2 m above the last.
+//
+//   A1 - B1 - C1 - D1 - E1    First Street
+//   |    |    |    |    |
+//   A2 = B2 = C2 = D2 = E2    Second Street
+//   |  / |    |    |    |
+//   A3 - B3 - C3 - D3 - E3    Third Street
+//  Ash Birch Cedar Dale Elm
+import ./geometry { Point }
+import ./town { BlockId, Junction, Street, Town, Way }
+
+const streets: List<Street> = [
+  Street { name: "First", kind: :side_street, route: "A1 B1 C1 D1 E1" },
+  Street { name: "Second", kind: :main_road, route: "A2 B2 C2 D2 E2" },
+  Street { name: "Third", kind: :side_street, route: "A3 B3 C3 D3 E3" },
+  Street { name: "Ash", kind: :side_street, route: "A1 A2 A3" },
+  Street { name: "Birch", kind: :side_street, route: "B1 B2 B3" },
+  Street { name: "Cedar", kind: :side_street, route: "C1 C2 C3" },
+  Street { name: "Dale", kind: :side_street, route: "D1 D2 D3" },
+  Street { name: "Elm", kind: :side_street, route: "E1 E2 E3" },
+  Street { name: "Cut", kind: :footpath, route: "A3 B2" },
+]
+
+fn junctions() -> List<Junction> {
+  var found = List<Junction>()
+  for column, letter in ["A", "B", "C", "D", "E"] {
+    for row in 0..3 {
+      at = Point { x: F64(column * 100), y: F64(row * 100) }
+      found.push(Junction { code: "{letter}{row + 1}", at, height_cm: column * 200 })
+    }
+  }
+
+  found
+}
+
+pub const grid_town = Town(junctions(), streets)
+
+pub fn way(route: Str) -> Way { grid_town.ways(route)[0] }
+pub fn block(route: Str) -> BlockId { way(route).block }

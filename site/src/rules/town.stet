@@ -1,0 +1,126 @@
+// A street plan: junctions, and the blocks of street between them.
+import json { Json }
+import ./geometry { Point }
+
+// Junctions and blocks are known by their places in the town's lists.
+pub type JunctionId = Int
+pub type BlockId = Int
+
+pub type StreetKind = main_road | side_street | footpath
+
+// `code` is the junction's short name on the plan, such as "D4".
+pub data Junction { code: Text, at: Point, height_cm: Int }
+
+// `route` has the codes of the street's junctions in order, as in "A1 B1 C1".
+pub data Street { name: Text, kind: StreetKind, route: Text }
+
+pub data Block {
+  street: Text,
+  kind: StreetKind,
+  from: JunctionId,
+  to: JunctionId,
+  line: List<Point>,
+  // This is scaled from the plan, so it's only an estimate.
+  plan_cm: Int,
+}
+
+// A block, taken in one direction.
+pub data Way { block: BlockId, from: JunctionId, to: JunctionId }
+pub Way is Json
+
+pub fn Way.reversed(self) -> Way { Way { block: @block, from: @to, to: @from } }
+
+// The same streets, run from the other end.
+pub fn retrace(ways: [Way]) -> List<Way> { ways.reversed().map(way => way.reversed()) }
+
+pub type Town {
+  pub readonly junctions: List<Junction>,
+  pub readonly blocks: List<Block> = [],
+  // For each junction, the ways that leave it.
+  pub readonly exits: List<List<Way>>,
+}
+
+pub fn Town.new(junctions: [Junction], streets: [Street]) -> Town {
+  var town = Town { junctions, exits: List.filled(junctions.size, List<Way>()) }
+  for street in streets { town.add_street(street) }
+  town
+}
+
+fn Town.add_street(edit self, street: Street) {
+  stops = @junctions_on(street.route)
+  points = stops.map(stop => @junctions[stop].at)
+  last = stops.size - 1
+  is_ring = stops[0] == stops[last]
+  for i in 0..last {
+    before = if i > 0 { i - 1 } else if is_ring { last - 1 } else { 0 }
+    after = if i + 1 < last { i + 2 } else if is_ring { 1 } else { last }
+    line = geometry.curve(points[before], points[i], points[i + 1], points[after])
+    plan_cm = (geometry.length_of(line) * 100.0).round().to_int() else panic("a plan is finite")
+    way = Way { block: @blocks.size, from: stops[i], to: stops[i + 1] }
+    @blocks.push(Block {
+      street: street.name,
+      kind: street.kind,
+      from: way.from,
+      to: way.to,
+      line,
+      plan_cm,
+    })
+
+    @exits[way.from].push(way)
+    @exits[way.to].push(way.reversed())
+  }
+}
+
+pub fn Town.junction(self, code: Str) -> JunctionId {
+  @junctions.find_where(junction => junction.code == code) else panic("there's no junction {code}")
+}
+
+fn Town.junctions_on(self, route: Str) -> List<JunctionId> {
+  route.words().list().map(code => @junction(code))
+}
+
+// The ways along a route that's written in the source, such as "A1 B1 B2".
+pub fn Town.ways(self, route: Str) -> List<Way> {
+  stops = @junctions_on(route)
+  List.filled_by(max(stops.size - 1, 0), i => {
+    @exits[stops[i]].first_where(way => way.to == stops[i + 1]) else panic("{route} has a gap")
+  })
+}
+
+// Whether the way's block exists, and really joins its two junctions.
+pub fn Town.has_way(self, way: Way) -> Bool {
+  block = @blocks.get(way.block) else return false
+  (way.from, way.to) == (block.from, block.to) or (way.from, way.to) == (block.to, block.from)
+}
+
+pub fn Town.street(self, way: Way) -> Str { @blocks[way.block].street }
+
+pub fn Town.point_on(self, way: Way, share: F64) -> Point {
+  block = @blocks[way.block]
+  geometry.point_along(block.line, if way.from == block.from { share } else { 1.0 - share })
+}
+
+// Traffic has to be held wherever runners meet a main road.
+pub fn Town.needs_marshal(self, junction: JunctionId) -> Bool {
+  @exits[junction].any(way => @blocks[way.block].kind == :main_road)
+}
+
+fn Town.streets_at(self, junction: JunctionId) -> List<Text> {
+  Set.of(@exits[junction].map(way => @blocks[way.block].street)).into_list()
+}
+
+pub fn Town.junction_name(self, junction: JunctionId) -> Text {
+  streets = @streets_at(junction)
+  if streets.size == 1 { "the end of {streets[0]}" } else { "{streets[0]} & {streets[1]}" }
+}
+
+// The street that meets `street` at a junction.
+pub fn Town.cross_street(self, junction: JunctionId, street: Str) -> Text {
+  @streets_at(junction).first_where(other => other != street) else "its end"
+}
+
+pub fn Town.block_name(self, id: BlockId) -> Text {
+  block = @blocks[id]
+  (from, to) = (@cross_street(block.from, block.street), @cross_street(block.to, block.street))
+  "{block.street}, {from} to {to}"
+}
