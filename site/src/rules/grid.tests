@@ -8,6 +8,7 @@
 //   A3 - B3 - C3 - D3 - E3    Third Street
 //  Ash Birch Cedar Dale Elm
 import ./geometry { Point }
+import ./ground { Ground, Mark, Survey }
 import ./town { BlockId, Junction, Street, Town, Way }
 
 const streets: List<Street> = [
@@ -38,3 +39,9 @@ pub const grid_town = Town(junctions(), streets)
 
 pub fn way(route: Str) -> Way { grid_town.ways(route)[0] }
 pub fn block(route: Str) -> BlockId { way(route).block }
+
+// The blocks along `measured` have each been found to be 101 m long.
+pub fn grid_ground(measured: Str = "", closed: [Str] = [], nails: [Mark] = []) -> Ground {
+  block_cm = Map.of(grid_town.ways(measured), way => (way.block, 101_00))
+  Ground { town: grid_town, survey: Survey { block_cm, nails }, closed: Set.of(closed.map(block)) }
+}

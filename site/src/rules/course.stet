@@ -1,0 +1,108 @@
+// A course, and the rules that it keeps. The search only proposes spans of street. `lay_out` is the
+// one function that can make a Course of them.
+import ./ground { Ground, Mark }
+import ./town { JunctionId, Way }
+
+// Part or all of a block, with both ends given as distances along `way`. On the way back from a
+// turnaround, `to_cm` is the smaller.
+pub data Span { way: Way, from_cm: Int, to_cm: Int }
+
+pub type Spot = junction(JunctionId) | mid_block(Mark)
+
+pub data Piece { span: Span, start: Spot, end: Spot, cm: Int, needs_measuring: Bool }
+
+pub type Course { pub readonly pieces: List<Piece>, pub readonly cm: Int }
+  // Its length is the exact sum of its pieces.
+  claim @cm == @pieces.sum(piece => piece.cm)
+  // It's continuous, and finishes where it starts.
+  claim every i in 1..@pieces.size { @pieces[i - 1].end == @pieces[i].start }
+  claim @pieces.size > 0 and @pieces[@pieces.size - 1].end == @pieces[0].start
+
+// Whether `spot` is really the place that's `cm` along the way.
+spec fn is_at(ground: Ground, spot: Spot, way: Way, cm: Int) -> Bool {
+  match spot {
+    :junction(id) => (cm == 0 and id == way.from) or (cm == ground.length(way) and id == way.to)
+    :mid_block(mark) => 0 < cm < ground.length(way) and mark.way == way and mark.cm == cm
+  }
+}
+
+// The piece lies along a real block, and is as long as the distance between its ends.
+spec fn is_on_street(ground: Ground, piece: Piece) -> Bool {
+  span = piece.span
+  ground.town.has_way(span.way)
+    and is_at(ground, piece.start, span.way, span.from_cm)
+    and is_at(ground, piece.end, span.way, span.to_cm)
+    and piece.cm == max(span.from_cm, span.to_cm) - min(span.from_cm, span.to_cm)
+    and piece.cm > 0
+}
+
+// Whether the distance to `spot` is a guess: either it's the far end of a block that nobody has
+// measured, or it's inside a block with no nail there.
+spec fn is_guessed(ground: Ground, way: Way, spot: Spot, cm: Int) -> Bool {
+  match spot {
+    :junction(_) => cm != 0 and not ground.survey.block_cm.has(way.block)
+    :mid_block(mark) => not ground.survey.nails.has(mark)
+  }
+}
+
+spec fn is_estimated(ground: Ground, piece: Piece) -> Bool {
+  is_guessed(ground, piece.span.way, piece.start, piece.span.from_cm)
+    or is_guessed(ground, piece.span.way, piece.end, piece.span.to_cm)
+}
+
+spec fn is_sound(ground: Ground, piece: Piece) -> Bool {
+  is_on_street(ground, piece)
+    and not ground.closed.has(piece.span.way.block)
+    and piece.needs_measuring == is_estimated(ground, piece)
+}
+
+// Together with Course's own claims, these are the rules in SPEC.md.
+pub spec fn may_be_offered(course: Course, ground: Ground, wanted_cm: Int) -> Bool {
+  course.cm >= wanted_cm and every piece in course.pieces { is_sound(ground, piece) }
+}
+
+fn spot_at(ground: Ground, way: Way, cm: Int) -> Spot {
+  if cm == 0 { return :junction(way.from) }
+  if cm == ground.length(way) { :junction(way.to) } else { :mid_block(Mark { way, cm }) }
+}
+
+// Returns none if the span isn't part of an open street.
+fn piece_for(ground: Ground, span: Span) -> Piece? {
+  claim if result is some(piece) { piece.span == span and is_sound(ground, piece) }
+
+  (way, from, to) = (span.way, span.from_cm, span.to_cm)
+  if not ground.town.has_way(way) or not ground.is_open(way) { return none }
+  length = ground.length(way)
+  if not (0 <= from <= length and 0 <= to <= length and from != to) { return none }
+  Piece {
+    span,
+    start: spot_at(ground, way, from),
+    end: spot_at(ground, way, to),
+    cm: (to - from).abs(),
+    needs_measuring: not (ground.is_fixed(way, from) and ground.is_fixed(way, to)),
+  }
+}
+
+// Returns none if the spans have a gap, use a closed block or come up short.
+pub fn lay_out(ground: Ground, spans: [Span], wanted_cm: Int) -> Course? {
+  claim if result is some(course) { may_be_offered(course, ground, wanted_cm) }
+  claim if result is some(course) { course.pieces.map(piece => piece.span) == spans }
+
+  var pieces = List<Piece>()
+  for span in spans {
+    piece = try piece_for(ground, span)
+    if pieces.last() is some(before) and before.end != piece.start { return none }
+    pieces.push(piece)
+  }
+
+  if pieces.is_empty() or pieces[pieces.size - 1].end != pieces[0].start { return none }
+  cm = pieces.sum(piece => piece.cm)
+  if cm < wanted_cm { return none }
+  Course { pieces, cm }
+}
+
+pub fn Piece.is_whole_block(self) -> Bool { @start is :junction(_) and @end is :junction(_) }
+
+pub fn whole_blocks(ground: Ground, ways: [Way]) -> List<Span> {
+  ways.map(way => Span { way, from_cm: 0, to_cm: ground.length(way) })
+}

@@ -1,0 +1,50 @@
+import ./grid { grid_ground, grid_town, way }
+
+const square = "A1 B1 B2 A2 A1"
+
+fn along(ground: Ground, route: Str, wanted_cm: Int = 0) -> Course? {
+  lay_out(ground, whole_blocks(ground, grid_town.ways(route)), wanted_cm)
+}
+
+test "measured blocks have their measured lengths, and the rest are marked" {
+  course = along(grid_ground(measured: "B2 B1 A1"), square) else panic("refused")
+  expect course.pieces.map(piece => piece.cm) == [101_00, 101_00, 100_00, 100_00]
+  expect course.pieces.map(piece => piece.needs_measuring) == [false, false, true, true]
+  expect course.cm == 402_00
+}
+
+test "a course that's one centimeter short is refused" {
+  expect along(grid_ground(), square, wanted_cm: 400_00) is not none
+  expect along(grid_ground(), square, wanted_cm: 400_01) is none
+}
+
+test "a closure stops runners in both directions" {
+  expect along(grid_ground(closed: [each("B1 B2", "B2 B1")]), square) is none
+  expect along(grid_ground(closed: ["B1 C1"]), square) is not none
+}
+
+test "a gap, an open end and an empty route are refused" {
+  ground = grid_ground()
+  with_gap = grid_town.ways("A1 B1") + grid_town.ways("B2 A2 A1")
+  expect lay_out(ground, whole_blocks(ground, with_gap), 0) is none
+  expect along(ground, "A1 B1 B2") is none
+  expect along(ground, "") is none
+}
+
+fn there_and_back(ground: Ground, cm: Int) -> Course? {
+  street = way("A1 B1")
+  spans = [Span { way: street, from_cm: 0, to_cm: cm }, Span { way: street, from_cm: cm, to_cm: 0 }]
+  lay_out(ground, spans, 0)
+}
+
+test "part of a measured block needs measuring, unless it ends at a nail" {
+  ground = grid_ground(measured: "A1 B1", nails: [Mark { way: way("A1 B1"), cm: 40_00 }])
+  cm = each(40_00, 40_01, 101_00)
+  course = there_and_back(ground, cm) else panic("refused")
+  expect course.cm == 2 * cm
+  expect course.pieces.all(piece => piece.needs_measuring == (cm == 40_01))
+}
+
+test "a turnaround can't be outside its block" {
+  expect there_and_back(grid_ground(), each(-1, 0, 100_01)) is none
+}

@@ -1,0 +1,29 @@
+// What a course is laid on: the town, what's been measured in it, and what's closed.
+import json { Json }
+import ./town { BlockId, Town, Way }
+
+// A point that's `cm` along a way, from the junction where the way begins.
+pub data Mark { way: Way, cm: Int }
+pub Mark is Json
+
+// The measurer's figures. A nail is a mark whose distance from its junction has been measured.
+pub data Survey { block_cm: Map<BlockId, Int> = Map(), nails: List<Mark> = [] }
+
+pub data Ground { town: Town, survey: Survey, closed: Set<BlockId> = Set() }
+
+pub fn Ground.is_open(self, way: Way) -> Bool { not @closed.has(way.block) }
+
+pub fn Ground.is_measured(self, way: Way) -> Bool { @survey.block_cm.has(way.block) }
+
+// A block's measured length, or else the plan's estimate of it.
+pub fn Ground.length(self, way: Way) -> Int {
+  @survey.block_cm.get(way.block) else @town.blocks[way.block].plan_cm
+}
+
+pub fn Ground.total_length(self, ways: [Way]) -> Int { ways.sum(way => @length(way)) }
+
+// Whether a measurement fixes the point that's `cm` along the way.
+pub fn Ground.is_fixed(self, way: Way, cm: Int) -> Bool {
+  if cm == 0 { return true }
+  if cm == @length(way) { @is_measured(way) } else { @survey.nails.has(Mark { way, cm }) }
+}
