@@ -9,6 +9,7 @@
 //  Ash Birch Cedar Dale Elm
 import ./geometry { Point }
 import ./ground { Ground, Mark, Survey }
+import ./outline { Outline }
 import ./town { BlockId, Junction, Street, Town, Way }
 
 const streets: List<Street> = [
@@ -44,4 +45,15 @@ pub fn block(route: Str) -> BlockId { way(route).block }
 pub fn grid_ground(measured: Str = "", closed: [Str] = [], nails: [Mark] = []) -> Ground {
   block_cm = Map.of(grid_town.ways(measured), way => (way.block, 101_00))
   Ground { town: grid_town, survey: Survey { block_cm, nails }, closed: Set.of(closed.map(block)) }
+}
+
+pub fn circuit(route: Str) -> Outline {
+  Outline { start: way(route).from, out: grid_town.ways(route) }
+}
+
+// The turnaround is `cm` along the last block of `out`.
+pub fn with_turn(out: Str, cm: Int, back: Str) -> Outline {
+  ways = grid_town.ways(out)
+  turn = Mark { way: ways[ways.size - 1], cm }
+  Outline { start: ways[0].from, out: ways[..ways.size - 1], turn, back: grid_town.ways(back) }
 }

@@ -1,0 +1,92 @@
+// The shape of a course, without any lengths.
+import json { Json }
+import ./course { Span, whole_blocks }
+import ./ground { Ground, Mark }
+import ./town { JunctionId, Way, retrace }
+
+// Each lap follows `out`, goes to the turnaround and returns, and then follows `back` to the start.
+pub data Outline {
+  start: JunctionId,
+  out: List<Way>,
+  turn: Mark? = none,
+  back: List<Way> = [],
+  laps: Int = 1,
+}
+
+pub Outline is Json
+
+// Every way that a lap enters, in order.
+pub fn Outline.ways(self) -> List<Way> {
+  if @turn is some(turn) { @out + [turn.way] + @back } else { @out + @back }
+}
+
+// The junction where `out` ends and `back` begins.
+pub fn Outline.foot(self) -> JunctionId { @out.last()?.to else @start }
+
+// The spur is the stretch that's run in both directions, up to and including the turnaround's
+// block.
+pub fn Outline.spur(self) -> List<Way> {
+  turn = @turn else return []
+  retrace(@back).common_suffix(@out).list() + [turn.way]
+}
+
+pub fn Outline.without_spur(self) -> Outline {
+  shared = max(@spur().size - 1, 0)
+  Outline { ..self, out: @out[..@out.size - shared], turn: none, back: @back[shared..] }
+}
+
+// Adds a spur at the foot, which follows `approach` and then goes to `turn`.
+pub fn Outline.with_spur(self, approach: [Way], turn: Mark) -> Outline {
+  Outline { ..self, out: @out + approach, turn, back: retrace(approach) + @back }
+}
+
+// Takes out every stretch where a route goes up a street only to come straight back.
+pub fn straighten(ways: [Way]) -> List<Way> {
+  var kept = List<Way>()
+  for way in ways {
+    if kept.last() == way.reversed() { _ = kept.pop() } else { kept.push(way) }
+  }
+
+  kept
+}
+
+// The same circuit from another of its junctions, or none if it doesn't pass there.
+pub fn Outline.starting_at(self, start: JunctionId) -> Outline? {
+  if start == @start { return self }
+  if @turn is none {
+    ways = @ways()
+    at = try ways.find_where(way => way.from == start)
+    return Outline { start, out: straighten(ways[at..] + ways[..at]), laps: @laps }
+  }
+
+  if @out.find_where(way => way.from == start) is some(at) {
+    return Outline { ..self, start, out: @out[at..], back: straighten(@back + @out[..at]) }
+  }
+
+  at = try @back.find_where(way => way.from == start)
+  Outline { ..self, start, out: straighten(@back[at..] + @out), back: @back[..at] }
+}
+
+// To a turnaround and back. If there's a nail on the way, the street up to it is measured already,
+// so it's a span of its own.
+fn turn_spans(ground: Ground, turn: Mark) -> List<Span> {
+  way = turn.way
+  nails = ground.survey.nails.filter(nail => nail.way == way and nail.cm < turn.cm)
+  stops: List<Int> = match nails.map(nail => nail.cm).max() {
+    some(nail) if not ground.is_fixed(way, turn.cm) => [0, nail, turn.cm, nail, 0]
+    else => [0, turn.cm, 0]
+  }
+
+  List.filled_by(stops.size - 1, i => Span { way, from_cm: stops[i], to_cm: stops[i + 1] })
+}
+
+pub fn Outline.spans(self, ground: Ground) -> List<Span> {
+  var lap = whole_blocks(ground, @out)
+  if @turn is some(turn) { lap.append(turn_spans(ground, turn)) }
+  lap.append(whole_blocks(ground, @back))
+  lap.repeat(@laps)
+}
+
+pub fn Outline.lap_cm(self, ground: Ground) -> Int {
+  ground.total_length(@out) + 2 * (@turn?.cm else 0) + ground.total_length(@back)
+}

@@ -1,0 +1,52 @@
+// Where a turnaround has to be, and how far it is from where it was.
+import ./ground { Ground, Mark }
+import ./outline { Outline }
+
+// How long the spur has to be, one way, when the rest of a lap is `rest_cm`.
+pub fn reach_for(wanted_cm: Int, rest_cm: Int, laps: Int) -> Int {
+  require laps >= 1
+  claim laps * (rest_cm + 2 * result) >= wanted_cm
+
+  // The runners go no farther than they must: a centimeter less would leave the course short.
+  claim result == 0 or (result > 0 and laps * (rest_cm + 2 * (result - 1)) < wanted_cm)
+
+  max((wanted_cm.ceil_div(laps) - rest_cm).ceil_div(2), 0)
+}
+
+// Goes `reach_cm` along blocks of these lengths. Returns which block that ends in and how far into
+// it, or none if they're too short.
+pub fn place(lengths: [Int], reach_cm: Int) -> (Int, Int)? {
+  require reach_cm > 0
+  claim match result {
+    some((at, cm)) => 0 < cm <= lengths[at] and lengths[..at].sum() + cm == reach_cm
+    none => lengths.sum() < reach_cm
+  }
+
+  var left = reach_cm
+  for at, length in lengths {
+    invariant left > 0 and left == reach_cm - lengths[..at].sum()
+
+    if left <= length { return (at, left) }
+    left -= length
+  }
+
+  none
+}
+
+// What became of an old course's turnaround. Distances are along the street, in centimeters.
+pub type Move = never_had | dropped | added | stays | farther(Int) | nearer(Int) | elsewhere
+
+// How far past `mark` the outline's turnaround is, if its spur goes along the mark's way.
+fn distance_past(ground: Ground, outline: Outline, mark: Mark) -> Int? {
+  spur = outline.spur()
+  at = try spur.find(mark.way)
+  ground.total_length(spur[at..spur.size - 1]) + (try outline.turn).cm - mark.cm
+}
+
+pub fn move_between(ground: Ground, before: Outline, after: Outline) -> Move {
+  was = before.turn else return if after.turn is none { :never_had } else { :added }
+  now = after.turn else return :dropped
+  if was == now { return :stays }
+  if distance_past(ground, after, was) is some(cm) and cm > 0 { return :farther(cm) }
+  if distance_past(ground, before, now) is some(cm) { :nearer(cm) } else { :elsewhere }
+}
