@@ -7,6 +7,7 @@
 //   |  / |    |    |    |
 //   A3 - B3 - C3 - D3 - E3    Third Street
 //  Ash Birch Cedar Dale Elm
+import ./course { Course, lay_out }
 import ./geometry { Point }
 import ./ground { Ground, Mark, Survey }
 import ./outline { Outline }
@@ -56,4 +57,8 @@ pub fn with_turn(out: Str, cm: Int, back: Str) -> Outline {
   ways = grid_town.ways(out)
   turn = Mark { way: ways[ways.size - 1], cm }
   Outline { start: ways[0].from, out: ways[..ways.size - 1], turn, back: grid_town.ways(back) }
+}
+
+pub fn laid(ground: Ground, outline: Outline) -> Course {
+  lay_out(ground, outline.spans(ground), 0) else panic("the outline isn't a course")
 }

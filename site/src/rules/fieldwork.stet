@@ -1,0 +1,59 @@
+// The fresh measuring that a course needs.
+import ./course { Course, Piece }
+import ./ground { Survey }
+import ./town { Way }
+
+// A stretch to ride: a whole block, or from a measured point to a new turnaround at `to_cm`.
+pub data Ride { way: Way, from_cm: Int, to_cm: Int, is_whole_block: Bool }
+
+pub fn Ride.cm(self) -> Int { (@to_cm - @from_cm).abs() }
+
+// The nail or measured end of a block that's nearest to `cm`, on either side of it.
+fn nearest_fixed_point(survey: Survey, way: Way, cm: Int) -> Int {
+  var points = survey.nails.filter(nail => nail.way == way).map(nail => nail.cm)
+  if survey.block_cm.get(way.block) is some(length) { points.push(length) }
+  points.push(0)
+  points.min_by(point => (i128(point) - i128(cm)).abs()) else 0
+}
+
+// A stretch is the same ride whichever way the runners take it.
+fn ride_for(survey: Survey, piece: Piece) -> Ride {
+  (way, to_cm) = (piece.span.way, max(piece.span.from_cm, piece.span.to_cm))
+  if piece.is_whole_block() {
+    forward = if way.from < way.to { way } else { way.reversed() }
+    return Ride { way: forward, from_cm: 0, to_cm, is_whole_block: true }
+  }
+
+  Ride { way, from_cm: nearest_fixed_point(survey, way, to_cm), to_cm, is_whole_block: false }
+}
+
+// The ride is on the piece's block, and finds the distance to its far end.
+spec fn settles(ride: Ride, piece: Piece) -> Bool {
+  span = piece.span
+  ride.way.block == span.way.block and ride.to_cm == max(span.from_cm, span.to_cm)
+}
+
+pub fn rides_for(survey: Survey, course: Course) -> List<Ride> {
+  // No estimated piece is left out, and the measurer isn't sent out for nothing or sent twice.
+  claim every piece in course.pieces {
+    if piece.needs_measuring {
+      any ride in result { settles(ride, piece) }
+    }
+  }
+
+  claim every ride in result {
+    any piece in course.pieces { piece.needs_measuring and ride == ride_for(survey, piece) }
+  }
+
+  claim every later in 0..result.size {
+    every earlier in 0..later { result[earlier] != result[later] }
+  }
+
+  var rides = List<Ride>()
+  for piece in course.pieces {
+    ride = ride_for(survey, piece)
+    if piece.needs_measuring and not rides.has(ride) { rides.push(ride) }
+  }
+
+  rides
+}

@@ -1,0 +1,26 @@
+import ./grid { circuit, grid_ground, laid, way, with_turn }
+import ./ground { Ground, Mark }
+import ./outline { Outline }
+
+fn stretches(ground: Ground, outline: Outline) -> List<(Int, Int)> {
+  rides_for(ground.survey, laid(ground, outline)).map(ride => (ride.from_cm, ride.to_cm))
+}
+
+test "a course on measured streets needs no riding" {
+  expect stretches(grid_ground(measured: "A1 B1 B2 A2 A1"), circuit("A1 A2 B2 B1 A1")).is_empty()
+}
+
+test "a stretch is ridden once, however many laps and directions use it" {
+  twice = Outline { ..with_turn("A1 B1 C1 D1", 30_00, "C1 B1 A1"), laps: 2 }
+  expect stretches(grid_ground(measured: "A1 B1"), twice) == [(0, 100_00), (0, 30_00)]
+}
+
+test "a new turnaround is measured from the nearest nail or measured junction" {
+  nailed = grid_ground(measured: "A1 B1", nails: [Mark { way: way("B1 A1"), cm: 30_00 }])
+  (from, to) = each((0, 10_00), (30_00, 25_00), (30_00, 42_50), (101_00, 90_00))
+  expect stretches(nailed, with_turn("B1 A1", to, "")) == [(from, to)]
+}
+
+test "the far end of a block that's only estimated is no place to measure from" {
+  expect stretches(grid_ground(), with_turn("B1 A1", 90_00, "")) == [(0, 90_00)]
+}
