@@ -11,7 +11,7 @@ fn usable_spur(ground: Ground, outline: Outline) -> List<Way> {
   rest = outline.without_spur().ways()
   var path = List<Way>()
   for way in outline.spur() {
-    if not is_free(ground, rest + path, way) { break }
+    if not (is_free(ground, rest, way) and is_free(ground, path, way)) { break }
     path.push(way)
   }
 

@@ -1,0 +1,55 @@
+// What the measurer asks for, and what he's offered.
+import ./course { Course, lay_out, may_be_offered }
+import ./fieldwork { Ride }
+import ./geometry { Point }
+import ./ground { Ground }
+import ./outline { Outline }
+import ./terrain
+import ./town { JunctionId, Town }
+import ./turnaround { Move }
+
+pub data OldCourse { name: Text, year: Int, outline: Outline }
+
+pub data StartArea { center: JunctionId, radius_m: Int }
+
+pub fn StartArea.meters_to(self, town: Town, junction: JunctionId) -> F64 {
+  town.junctions[@center].at.distance_to(town.junctions[junction].at)
+}
+
+pub fn StartArea.has(self, town: Town, junction: JunctionId) -> Bool {
+  @meters_to(town, junction) <= F64(@radius_m)
+}
+
+pub data Request { wanted_cm: Int, area: StartArea }
+
+// A course that's been made from an old one, with the figures that it's judged by.
+pub data Offer {
+  source: OldCourse,
+  outline: Outline,
+  course: Course,
+  move: Move,
+  rides: List<Ride>,
+  fresh_cm: Int,
+  climb_cm: Int,
+  sharp_turns: List<Point>,
+  marshals: List<JunctionId>,
+}
+
+// Returns none if the outline breaks any of a course's rules.
+pub fn make_offer(ground: Ground, source: OldCourse, outline: Outline, wanted_cm: Int) -> Offer? {
+  claim if result is some(offer) { may_be_offered(offer.course, ground, wanted_cm) }
+
+  laid = try lay_out(ground, outline.spans(ground), wanted_cm)
+  rides = fieldwork.rides_for(ground.survey, laid)
+  Offer {
+    source,
+    outline,
+    course: laid,
+    move: turnaround.move_between(ground, source.outline, outline),
+    rides,
+    fresh_cm: rides.sum(ride => ride.cm()),
+    climb_cm: terrain.climb_cm(ground, laid),
+    sharp_turns: terrain.sharp_turns(ground, laid),
+    marshals: terrain.marshal_posts(ground, laid),
+  }
+}

@@ -1,0 +1,101 @@
+// Tries the ways of reusing one old course: where to start, which detours to take, how many laps
+// to run, and where the turnaround goes.
+import ../rules/course { may_be_offered }
+import ../rules/ground { Ground, Mark }
+import ../rules/offer { Offer, OldCourse, Request, StartArea, make_offer }
+import ../rules/outline { Outline }
+import ../rules/town { JunctionId, Town }
+import ./detour { Aim, around_closures }
+import ./fit { fit_to }
+
+pub const max_laps = 10
+
+// Why an old course gave no offers. `too_long` has the shortest that it could be made.
+pub type Obstacle = misses_start_area | cut_off | too_short | too_long(Int)
+
+pub type Finding = offers(List<Offer>) | blocked(Obstacle)
+
+// The old start comes first if it's in the area, and then those nearest the area's center.
+fn starts_in(town: Town, area: StartArea, outline: Outline) -> List<JunctionId> {
+  Set.of(outline.ways().map(way => way.from))
+    .into_list()
+    .filter(id => area.has(town, id))
+    .sorted_by(id => (id != outline.start, area.meters_to(town, id)))
+}
+
+// A closure on the spur needn't be gone round, since the runners can turn off before it.
+fn cut_at_closure(ground: Ground, outline: Outline) -> Outline {
+  spur = outline.spur()
+  at = spur.find_where(way => not ground.is_open(way)) else return outline
+  outline.without_spur().with_spur(spur[..at], Mark { way: spur[at], cm: 1 })
+}
+
+// The whole numbers of laps on either side of the distance.
+fn lap_counts(lap_cm: Int, wanted_cm: Int) -> List<Int> {
+  if lap_cm <= 0 { return [] }
+  [wanted_cm / lap_cm, wanted_cm.ceil_div(lap_cm)].filter(laps => 1 <= laps <= max_laps)
+}
+
+fn fits(ground: Ground, aim: Aim, outline: Outline, wanted_cm: Int) -> List<Outline> {
+  lap_counts(outline.lap_cm(ground), wanted_cm)
+    .filter_map(laps => fit_to(ground, aim, Outline { ..outline, laps }, wanted_cm))
+}
+
+// Returns none if there's no way round the closures.
+fn variations(ground: Ground, outline: Outline, wanted_cm: Int) -> List<Outline>? {
+  bases = Set.of([outline, cut_at_closure(ground, outline)])
+  var fitted = Set<Outline>(), is_passable = false
+  for aim in Aim.all {
+    for base in bases {
+      open = around_closures(ground, aim, base) else continue
+      if not open.ways().any(way => ground.is_open(way)) { continue }
+      is_passable = true
+      fitted.extend(fits(ground, aim, open, wanted_cm))
+    }
+  }
+
+  if is_passable { fitted.into_list() } else { none }
+}
+
+fn offers_for(
+  ground: Ground,
+  source: OldCourse,
+  outlines: [Outline],
+  wanted_cm: Int,
+) -> List<Offer> {
+  claim every found in result { may_be_offered(found.course, ground, wanted_cm) }
+
+  var offers = List<Offer>()
+  for outline in outlines {
+    if make_offer(ground, source, outline, wanted_cm) is some(made) { offers.push(made) }
+  }
+
+  offers
+}
+
+// A lap with no turnaround can't be trimmed, and is let off if it's at most 1% over.
+fn is_near(cm: Int, wanted_cm: Int) -> Bool { cm - wanted_cm <= wanted_cm / 100 }
+
+// Uses the first start that gives any offers.
+pub fn reuse(ground: Ground, source: OldCourse, request: Request) -> Finding {
+  claim if result is :offers(offers) {
+    every found in offers { may_be_offered(found.course, ground, request.wanted_cm) }
+  }
+
+  starts = starts_in(ground.town, request.area, source.outline)
+  if starts.is_empty() { return :blocked(:misses_start_area) }
+
+  var is_passable = false, lengths = List<Int>()
+  for start in starts {
+    restarted = source.outline.starting_at(start) else continue
+    outlines = variations(ground, restarted, request.wanted_cm) else continue
+    offers = offers_for(ground, source, outlines, request.wanted_cm)
+    near = offers.filter(made => is_near(made.course.cm, request.wanted_cm))
+    if not near.is_empty() { return :offers(near) }
+    is_passable = true
+    lengths.append(offers.map(made => made.course.cm))
+  }
+
+  if lengths.min() is some(cm) { return :blocked(:too_long(cm)) }
+  :blocked(if is_passable { :too_short } else { :cut_off })
+}

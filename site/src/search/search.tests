@@ -1,0 +1,56 @@
+import ../rules/grid { circuit, grid_ground, grid_town, with_turn }
+
+const kite = with_turn("A2 A1 B1 C1 D1", 30_00, "C1 B1 B2 A2")
+const square = circuit("A1 B1 B2 A2 A1")
+
+fn find(ground: Ground, outline: Outline, wanted_cm: Int, near: Str, radius_m: Int = 0) -> Finding {
+  area = StartArea { center: grid_town.junction(near), radius_m }
+  reuse(ground, OldCourse { name: "Old", year: 2020, outline }, Request { wanted_cm, area })
+}
+
+fn outlines_in(finding: Finding) -> List<Outline> {
+  if finding is :offers(offers) { offers.map(made => made.outline) } else { [] }
+}
+
+test "a course that still works is offered as it is" {
+  expect outlines_in(find(grid_ground(), kite, 660_00, "A1", radius_m: 100)) == [kite]
+}
+
+test "the start moves along the course to be in the start area" {
+  expect outlines_in(find(grid_ground(), kite, 660_00, "B3", radius_m: 100))
+    == [with_turn("B2 A2 A1 B1 C1 D1", 30_00, "C1 B1 B2")]
+}
+
+test "from a start at the foot of the spur, the turnaround comes last" {
+  short_spur = with_turn("A2 A1 B1 C1", 30_00, "B1 B2 A2")
+  expect outlines_in(find(grid_ground(), short_spur, 460_00, "B1"))
+    == [with_turn("B1 B2 A2 A1 B1 C1", 30_00, "")]
+}
+
+test "the turnaround gives back what a detour adds" {
+  :offers(offers) = find(grid_ground(closed: ["A2 B2"]), kite, 700_00, "A2") else panic("blocked")
+  expect offers.map(made => made.outline) == [with_turn("A2 A1 B1 C1", 79_29, "B1 B2 A3 A2")]
+  expect (offers[0].course.cm, offers[0].move) == (700_00, :nearer(50_71))
+}
+
+test "a closure on the spur is both gone round and turned away from" {
+  found =
+    find(grid_ground(closed: ["B1 C1"]), with_turn("A1 B1 C1 D1", 30_00, "C1 B1 A1"), 500_00, "A1")
+  expect outlines_in(found).has(with_turn("A1 B1 B2 C2", 50_00, "B2 B1 A1"))
+  expect outlines_in(found).has(Outline { ..with_turn("A1 B1 B2", 25_00, "B1 A1"), laps: 2 })
+}
+
+test "a short loop is run several times" {
+  expect outlines_in(find(grid_ground(), square, 1200_00, "A1")) == [Outline { ..square, laps: 3 }]
+}
+
+test "a loop may be 1% over, and no more" {
+  expect outlines_in(find(grid_ground(), square, 396_04, "A1")) == [square]
+  expect find(grid_ground(), square, 396_03, "A1") == :blocked(:too_long(400_00))
+}
+
+test "each other obstacle is told apart" {
+  expect find(grid_ground(), square, 400_00, "E3") == :blocked(:misses_start_area)
+  expect find(grid_ground(closed: ["A1 B1", "A1 A2"]), square, 400_00, "A1") == :blocked(:cut_off)
+  expect find(grid_ground(), square, 5000_00, "A1") == :blocked(:too_short)
+}
