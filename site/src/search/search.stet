@@ -38,7 +38,7 @@ fn lap_counts(lap_cm: Int, wanted_cm: Int) -> List<Int> {
 
 fn fits(ground: Ground, aim: Aim, outline: Outline, wanted_cm: Int) -> List<Outline> {
   lap_counts(outline.lap_cm(ground), wanted_cm)
-    .filter_map(laps => fit_to(ground, aim, Outline { ..outline, laps }, wanted_cm))
+    .filter_map(laps => fit_to(ground, aim, Outline { ..copy outline, laps }, wanted_cm))
 }
 
 // Returns none if there's no way round the closures.
