@@ -48,15 +48,10 @@ pub fn grid_ground(measured: Str = "", closed: [Str] = [], nails: [Mark] = []) -
   Ground { town: grid_town, survey: Survey { block_cm, nails }, closed: Set.of(closed.map(block)) }
 }
 
-pub fn circuit(route: Str) -> Outline {
-  Outline { start: way(route).from, out: grid_town.ways(route) }
-}
+pub fn circuit(route: Str) -> Outline { Outline.circuit(grid_town, route) }
 
-// The turnaround is `cm` along the last block of `out`.
 pub fn with_turn(out: Str, cm: Int, back: Str) -> Outline {
-  ways = grid_town.ways(out)
-  turn = Mark { way: ways[ways.size - 1], cm }
-  Outline { start: ways[0].from, out: ways[..ways.size - 1], turn, back: grid_town.ways(back) }
+  Outline.with_turn(grid_town, out, cm, back)
 }
 
 pub fn laid(ground: Ground, outline: Outline) -> Course {

@@ -2,7 +2,7 @@
 import json { Json }
 import ./course { Span, whole_blocks }
 import ./ground { Ground, Mark }
-import ./town { JunctionId, Way, retrace }
+import ./town { JunctionId, Town, Way, retrace }
 
 // Each lap follows `out`, goes to the turnaround and returns, and then follows `back` to the start.
 pub data Outline {
@@ -14,6 +14,19 @@ pub data Outline {
 }
 
 pub Outline is Json
+
+// A loop along a route that's written in the source, such as "A1 B1 B2 A2 A1".
+pub fn Outline.circuit(town: Town, route: Str) -> Outline {
+  ways = town.ways(route)
+  Outline { start: ways[0].from, out: ways }
+}
+
+// The same with a turnaround, which is `cm` along the last block of `out`.
+pub fn Outline.with_turn(town: Town, out: Str, cm: Int, back: Str) -> Outline {
+  ways = town.ways(out)
+  turn = Mark { way: ways[ways.size - 1], cm }
+  Outline { start: ways[0].from, out: ways[..ways.size - 1], turn, back: town.ways(back) }
+}
 
 // Every way that a lap enters, in order.
 pub fn Outline.ways(self) -> List<Way> {

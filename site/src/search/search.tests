@@ -1,4 +1,8 @@
+import random
+import ../rules/course { lay_out }
 import ../rules/grid { circuit, grid_ground, grid_town, with_turn }
+import ../wrenmouth/archive
+import ../wrenmouth/plan { wrenmouth }
 
 const kite = with_turn("A2 A1 B1 C1 D1", 30_00, "C1 B1 B2 A2")
 const square = circuit("A1 B1 B2 A2 A1")
@@ -53,4 +57,27 @@ test "each other obstacle is told apart" {
   expect find(grid_ground(), square, 400_00, "E3") == :blocked(:misses_start_area)
   expect find(grid_ground(closed: ["A1 B1", "A1 A2"]), square, 400_00, "A1") == :blocked(:cut_off)
   expect find(grid_ground(), square, 5000_00, "A1") == :blocked(:too_short)
+}
+
+// `reuse` would quietly drop a faulty proposal, so this looks at them before they're checked.
+test "in Wrenmouth, every proposal is a course, and a turnaround makes it exact" (seed: u32) {
+  var rng = random.new(seed)
+  closed = Set.of(List.filled_by(rng.below(25), _ => rng.below(wrenmouth.blocks.size)))
+  roadworks = Ground { town: wrenmouth, survey: archive.survey, closed }
+  wanted_cm = 100_00 + rng.below(22_000_00)
+  filed = archive.courses[rng.below(archive.courses.size)].outline
+  start = filed.ways()[rng.below(filed.ways().size)].from
+  restarted = filed.starting_at(start) else panic("the course passes there")
+  for proposed in variations(roadworks, restarted, wanted_cm) else [] {
+    laid = lay_out(roadworks, proposed.spans(roadworks), wanted_cm) else panic("it was refused")
+    expect laid.pieces[0].start == :junction(start)
+    if proposed.turn is not none { expect laid.cm < wanted_cm + 2 * proposed.laps }
+
+    // The runners only double back at the turnaround.
+    expect outline.straighten(proposed.out) == proposed.out
+    expect outline.straighten(proposed.back) == proposed.back
+    if proposed.turn is none {
+      expect outline.straighten(proposed.ways()) == proposed.ways()
+    }
+  }
 }
