@@ -1,6 +1,6 @@
 // Points and lines on the street plan, in meters. X grows to the east, and y to the south.
 
-const degrees_per_radian = 57.29577951308232
+pub const degrees_per_radian = 57.29577951308232
 
 pub data Point { x: F64, y: F64 }
 

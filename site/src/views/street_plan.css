@@ -1,0 +1,2 @@
+.plan { padding: 0; overflow: hidden }
+svg { display: block; width: 100% }
