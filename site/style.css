@@ -17,3 +17,19 @@
 }
 
 html, body { background: var(--desk) }
+
+/* A panel is a card of sections, each under a small heading. */
+.panel { display: grid; grid-template-columns: minmax(0, 1fr); gap: 1.1rem; padding: 1rem }
+.panel section { display: grid; grid-template-columns: minmax(0, 1fr); align-content: start; gap: 0.5rem }
+.panel section > header { display: flex; align-items: baseline; justify-content: space-between }
+.panel section :is(h2, h3) {
+  color: var(--muted-foreground);
+  font: 700 0.72rem var(--font-sans);
+  letter-spacing: 0.07em;
+  text-transform: uppercase;
+}
+.panel label { gap: 0.1rem }
+
+/* A slider's name, with its value at the other end of the line. */
+.reading { display: flex; justify-content: space-between; font-weight: 400 }
+.reading output { font-weight: 600; font-variant-numeric: tabular-nums }

@@ -13,3 +13,15 @@ h1 { font-size: 1.4rem }
   background: var(--measured);
   color: var(--card);
 }
+
+main { display: grid; grid-template-columns: 17rem minmax(0, 1fr) 22rem; align-items: start; gap: 0.75rem }
+.middle { display: grid; grid-template-columns: minmax(0, 1fr); gap: 0.75rem }
+
+@media (max-width: 1250px) {
+  main { grid-template-columns: minmax(0, 1fr) 21rem }
+  .race { grid-column: 1 / -1; grid-template-columns: repeat(auto-fit, minmax(13rem, 1fr)) }
+}
+
+@media (max-width: 900px) {
+  main { grid-template-columns: minmax(0, 1fr) }
+}

@@ -1,4 +1,6 @@
 import icons { Icon }
+import widgets/toasts { ToastList }
+import ./views/race_form { ClosureFields, DistanceFields, StartFields }
 import ./views/street_plan { StreetPlan }
 
 view Page() {
@@ -11,7 +13,13 @@ view Page() {
       </hgroup>
     </header>
     <main>
-      <div class="plan-area"><StreetPlan/></div>
+      <aside class="card panel race" aria-label="The race">
+        <DistanceFields/>
+        <StartFields/>
+        <ClosureFields/>
+      </aside>
+      <div class="middle"><StreetPlan/></div>
     </main>
+    <ToastList/>
   </div>
 }

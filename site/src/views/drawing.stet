@@ -14,6 +14,8 @@ pub fn pose_along(line: [Point], share: F64) -> Pose {
   Pose { at: geometry.point_along(line, share), degrees: behind.heading_to(ahead) }
 }
 
+pub fn Pose.level(self) -> Pose { Pose { at: @at } }
+
 // Turned so that text isn't upside down.
 pub fn Pose.upright(self) -> Pose {
   Pose { at: @at, degrees: if -110.0 < @degrees < 70.0 { @degrees } else { @degrees + 180.0 } }

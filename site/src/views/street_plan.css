@@ -1,2 +1,23 @@
 .plan { padding: 0; overflow: hidden }
 svg { display: block; width: 100% }
+
+.tools { display: flex; flex-wrap: wrap; align-items: center; gap: 0.4rem 0.75rem; padding: 0.5rem }
+
+.start-area {
+  fill: var(--start);
+  fill-opacity: 0.09;
+  stroke: var(--start);
+  stroke-width: 5;
+  stroke-dasharray: 20 14;
+}
+
+.closure path { fill: none; stroke: var(--closed); stroke-width: 24; stroke-dasharray: 13 9 }
+.closure circle { fill: var(--closed); stroke: #fff; stroke-width: 7 }
+.closure rect { fill: #fff }
+
+.block-target { fill: none; stroke: var(--closed); stroke-opacity: 0; stroke-width: 90; cursor: pointer }
+.junction-target { fill: var(--start); stroke: var(--start); stroke-opacity: 0; stroke-width: 130; cursor: pointer }
+
+@media (hover: hover) {
+  .block-target:hover, .junction-target:hover { stroke-opacity: 0.22 }
+}

@@ -1,15 +1,95 @@
-// The plan, in a frame that zooms.
+// The plan, on which blocks are closed and the start area is moved.
+import icons { Icon }
 import extra/zoomable { Zoomable }
-import ../wrenmouth/plan { plan_height, plan_width }
+import ../state/race
+import ../wrenmouth/plan { plan_height, plan_width, wrenmouth }
+import ./drawing { path_through, pose_along }
 import ./scenery { PlaceNames, Scenery }
 
+table Tool | hint: Str {
+  close    | "Click a block to close it, and again to reopen it."
+  start    | "Click a junction to center the start area there."
+}
+
 pub view StreetPlan() {
-  <section class="card plan" aria-label="Street plan">
+  var tool = Tool.close
+
+  <section class="card plan" aria-label="Street plan" on.keydown.escape={@tool = :close}>
+    <div class="tools">
+      <div class="segmented" role="group" aria-label="Tool">
+        <button aria-pressed={@tool == :close} on.click={@tool = :close}>
+          <Icon name={icons.construction}/>"Mark closures"
+        </button>
+        <button aria-pressed={@tool == :start} on.click={@tool = :start}>
+          <Icon name={icons.flag}/>"Move start area"
+        </button>
+      </div>
+      <small class="muted">{@tool.hint}</small>
+    </div>
     <Zoomable label="Street plan of Wrenmouth" most={4.0}>
       <svg viewBox="0 0 {plan_width} {plan_height}" role="img" aria-label="Wrenmouth">
         <Scenery/>
+        <StartCircle/>
+        <Barriers/>
         <PlaceNames/>
+        match @tool {
+          :close => <BlockTargets/>
+          :start => <JunctionTargets on.pick={@tool = :close}/>
+        }
       </svg>
     </Zoomable>
   </section>
+}
+
+view StartCircle() {
+  live center = wrenmouth.junctions[race.area.center].at
+
+  <circle class="start-area" cx={@center.x} cy={@center.y} r={race.area.radius_m}/>
+}
+
+view Barriers() {
+  for id in race.closed.keys() {
+    line = wrenmouth.blocks[id].line
+    <g class="closure">
+      <path d={path_through(line)}/>
+      <g transform={pose_along(line, 0.5).level().transform()}>
+        <circle r="36"/>
+        <rect x="-22" y="-7" width="44" height="14"/>
+      </g>
+    </g>
+  }
+}
+
+// These are wider than the streets, to be easy to hit. The keyboard closes blocks by their names.
+view BlockTargets() {
+  for id, block in wrenmouth.blocks key id {
+    <path
+      class="block-target"
+      role="presentation"
+      data-block="{id}"
+      d={path_through(block.line)}
+      on.click={race.toggle_closure(id)}
+    >
+      <title>{wrenmouth.block_name(id)}</title>
+    </path>
+  }
+}
+
+view JunctionTargets(on.pick) {
+  for id, junction in wrenmouth.junctions key id {
+    <circle
+      class="junction-target"
+      role="presentation"
+      data-junction="{id}"
+      cx={junction.at.x}
+      cy={junction.at.y}
+      r="24"
+      on.click={
+        race.move_start(id)
+        on.pick()
+      }
+    >
+      <title>{wrenmouth.junction_name(id)}</title>
+    </circle>
+  }
 }

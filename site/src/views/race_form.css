@@ -1,0 +1,15 @@
+.presets { display: flex }
+.presets button { flex: 1; padding-inline: 0 }
+.amount { display: grid; grid-template-columns: minmax(0, 1fr) 5.5rem; gap: 0.5rem }
+
+.closures :global(.multi-select) { max-height: 13rem; overflow-y: auto }
+.closures :global(.chip) {
+  justify-content: space-between;
+  width: 100%;
+  height: auto;
+  padding-block: 0.2rem;
+  border-radius: 5px;
+  background: color-mix(in srgb, var(--closed) 11%, transparent);
+  line-height: 1.25;
+}
+.closures :global(.chip), .closures :global(.chip *) { white-space: normal }

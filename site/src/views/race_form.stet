@@ -1,0 +1,133 @@
+// The fields for the race's distance, its start area and the closures.
+import text_search
+import widgets/combobox { MultiSelect, Option }
+import widgets/toasts
+import ../rules/distance { Unit }
+import ../rules/town { BlockId }
+import ../state/race
+import ../wrenmouth/plan { Landmark, wrenmouth }
+
+table Preset | label: Str | amount: Str | unit: Unit {
+  mile       | "Mile"     | "1"         | :miles
+  five       | "5K"       | "5"         | :kilometers
+  eight      | "8K"       | "8"         | :kilometers
+  ten        | "10K"      | "10"        | :kilometers
+  half       | "Half"     | "21.0975"   | :kilometers
+}
+
+pub view DistanceFields() {
+  <section>
+    <h2>"Distance"</h2>
+    <div class="segmented presets" role="group" aria-label="Usual distances">
+      for preset in Preset.all {
+        <button
+          aria-pressed={race.request?.wanted_cm == distance.read_cm(preset.amount, preset.unit)}
+          on.click={race.set_distance(preset.amount, preset.unit)}
+        >
+          {preset.label}
+        </button>
+      }
+    </div>
+    <div class="amount">
+      <input
+        aria-label="Race distance"
+        inputmode="decimal"
+        aria-invalid={race.request is none}
+        value={race.amount}
+        on.input={race.set_distance(value, race.unit)}
+      />
+      <select
+        aria-label="Unit"
+        value={race.unit}
+        on.change={race.set_distance(copy race.amount, value)}
+      >
+        for unit in Unit.all { <option value={unit.name}>{unit.label}</option> }
+      </select>
+    </div>
+    if race.request is some(request) {
+      <small class="muted wanted">"Never less than {distance.exact(request.wanted_cm)}"</small>
+    } else {
+      <small class="danger" role="alert">
+        "Give a distance from 100 m to 100 km, such as 7.5."
+      </small>
+    }
+  </section>
+}
+
+pub view StartFields() {
+  live near = Landmark.all.first_where(place => wrenmouth.junction(place.code) == race.area.center)
+
+  <section>
+    <h2>"Start area"</h2>
+    <select
+      aria-label="Start near"
+      value={@near}
+      on.change={if value is some(place) { race.move_start(wrenmouth.junction(place.code)) }}
+    >
+      if @near is none {
+        <option value="">{wrenmouth.junction_name(race.area.center)}</option>
+      }
+      for place in Landmark.all { <option value={place.name}>{place.label}</option> }
+    </select>
+    <label>
+      <span class="reading">"Within" <output>"{race.area.radius_m.with_commas()} m"</output></span>
+      <input
+        type="range"
+        aria-label="Start radius"
+        min="50"
+        max="1500"
+        step="50"
+        value={race.area.radius_m}
+        on.input={race.set_radius(value)}
+      />
+    </label>
+  </section>
+}
+
+fn option_for(block: BlockId) -> Option {
+  Option { value: "{block}", label: wrenmouth.block_name(block) }
+}
+
+const every_block = List.filled_by(wrenmouth.blocks.size, option_for)
+
+// The blocks of a street that matches come before those that only end at one.
+fn blocks_matching(typed: Str) -> List<Option> {
+  every_block
+    .filter(option => text_search.contains(option.label, typed))
+    .sorted_by(option => not text_search.contains(option.label.cut(',').0, typed))
+}
+
+action reopen_all() {
+  overlap if running
+
+  were_closed = race.closed.keys()
+  race.set_closed([])
+  if await toasts.show_with_button(
+    "Reopened {were_closed.size.with_noun("block", "blocks")}",
+    "Undo",
+  ) {
+    race.set_closed(Set.of(were_closed).union(race.closed).into_list())
+  }
+}
+
+pub view ClosureFields() {
+  var typed = ""
+
+  <section class="closures">
+    <header>
+      <h2>"Closures"</h2>
+      if not race.closed.is_empty() {
+        <button class="link" on.click={reopen_all()}>"Reopen all"</button>
+      }
+    </header>
+    <MultiSelect
+      aria-label="Close a block"
+      placeholder="Type a street, or click the plan"
+      chosen={race.closed.map(option_for)}
+      options={blocks_matching(@typed)}
+      no_options="No open block has that name."
+      on.search={@typed = value}
+      on.change={race.set_closed(value.filter_map(option => option.value.to_int()))}
+    />
+  </section>
+}

@@ -1,0 +1,65 @@
+import test_tabs { css, open_blank_tab, open_tab, role }
+import ./steps { click_block }
+
+with test_tabs
+
+test "a distance in miles is rounded up to the centimeter" {
+  tab = open_tab("/")
+  tab.click("Mile")
+  expect tab.texts(css(".wanted")) == ["Never less than 1,609.35 m"]
+  tab.type("Race distance", "2.5")
+  tab.type("Unit", "km")
+  expect tab.texts(css(".wanted")) == ["Never less than 2,500.00 m"]
+}
+
+test "a distance that can't be used is explained" {
+  tab = open_tab("/")
+  tab.type("Race distance", each("", "five", "5,000", "0.09", "100.001"))
+  expect tab.is_visible("Give a distance from 100 m to 100 km, such as 7.5.")
+  expect tab.count(css(".wanted")) == 0
+}
+
+test "a click closes a block, and another reopens it" {
+  tab = open_tab("/")
+  click_block(tab, "R4 T4")
+  expect tab.count(css(".closure")) == 3
+  expect tab.has_text(css(".multi-select"), "Town Bridge")
+  click_block(tab, "R4 T4")
+  expect tab.count(css(".closure")) == 2
+}
+
+test "a block can be closed by its name" {
+  tab = open_tab("/")
+  tab.type("Close a block", "pier")
+  tab.click(role(:option, "The Pier, Stadium Way to its end"))
+  expect tab.count(css(".closure path[d^='M2700 1620'][d$='2800 1880']")) == 1
+}
+
+test "undoing Reopen all keeps what's been closed since" {
+  tab = open_tab("/")
+  tab.click("Reopen all")
+  expect tab.count(css(".closure")) == 0
+  click_block(tab, "R4 T4")
+  click_block(tab, "R4 R5")
+  tab.click("Undo")
+  expect tab.count(css(".closure")) == 3
+}
+
+test "the start area moves to a landmark or a junction, and is there after a reload" {
+  tab = open_tab("/")
+  tab.type("Start near", "Beacon Hill")
+  expect tab.attribute(css(".start-area"), "cx") == "2490"
+  tab.click("Move start area")
+  tab.click(css("[data-junction='{wrenmouth.junction("B5")}']"))
+  tab.type("Start radius", "600")
+  tab.reload()
+  expect tab.count(css(".start-area[cx='550'][cy='1410'][r='600']")) == 1
+  expect tab.texts(css("option")).has("Rope Walk & Orchard Street")
+}
+
+test "a saved race that isn't on the plan is set aside" {
+  tab = open_blank_tab()
+  tab.store(:local, "race", `{"amount":"8","unit":"miles","center":0,"radius_m":50,"closed":[999]}`)
+  tab.visit("/")
+  expect tab.value("Race distance") == "5"
+}
