@@ -33,3 +33,7 @@ html, body { background: var(--desk) }
 /* A slider's name, with its value at the other end of the line. */
 .reading { display: flex; justify-content: space-between; font-weight: 400 }
 .reading output { font-weight: 600; font-variant-numeric: tabular-nums }
+
+/* A table's row is named by a button that covers it, with a line of detail below. */
+button.row-link { padding: 0; font-weight: 600; overflow-wrap: anywhere }
+.row-note { display: block; color: var(--muted-foreground); font-weight: 400 }

@@ -1,5 +1,6 @@
 import icons { Icon }
 import widgets/toasts { ToastList }
+import ./views/finalists { Finalists, RuledOut }
 import ./views/race_form { ClosureFields, DistanceFields, StartFields }
 import ./views/street_plan { StreetPlan }
 
@@ -18,7 +19,13 @@ view Page() {
         <StartFields/>
         <ClosureFields/>
       </aside>
-      <div class="middle"><StreetPlan/></div>
+      <div class="middle">
+        <StreetPlan/>
+        <div class="card panel">
+          <Finalists/>
+          <RuledOut/>
+        </div>
+      </div>
     </main>
     <ToastList/>
   </div>

@@ -9,7 +9,7 @@ pub Limits is Json
 // Climb is shown and limited in whole meters. It's rounded up, so that it's never understated.
 pub fn whole_meters(cm: Int) -> Int { cm.ceil_div(100) }
 
-spec fn is_within(limits: Limits, made: Offer) -> Bool {
+pub spec fn is_within(limits: Limits, made: Offer) -> Bool {
   (if limits.climb_m is some(meters) { made.climb_cm <= 100 * meters })
     and (if limits.sharp_turns is some(most) { made.sharp_turns.size <= most })
     and (if limits.marshals is some(most) { made.marshals.size <= most })

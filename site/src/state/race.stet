@@ -22,13 +22,13 @@ data Race {
 
 Race is Json
 
-// A first visit opens on roadwork that has spoiled two of the 5Ks.
+// A first visit opens on roadwork that has spoiled all three 5Ks.
 const example = Race {
   amount: "5",
   unit: :kilometers,
   center: wrenmouth.junction("D4"),
   radius_m: 350,
-  closed: ["R4 R5", "C3 C4"].map(route => wrenmouth.ways(route)[0].block),
+  closed: ["R4 R5", "C3 C4", "R1 T1"].map(route => wrenmouth.ways(route)[0].block),
 }
 
 fn Race.is_on_plan(self) -> Bool {
@@ -46,6 +46,7 @@ pub live amount = @saved.value.amount
 pub live unit = @saved.value.unit
 pub live area = StartArea { center: @saved.value.center, radius_m: @saved.value.radius_m }
 pub live closed = Set.of(@saved.value.closed)
+pub live limits = @saved.value.limits
 
 // This is none while the distance can't be read.
 pub live request: Request? = match distance.read_cm(@amount, @unit) {

@@ -22,10 +22,10 @@ test "a distance that can't be used is explained" {
 test "a click closes a block, and another reopens it" {
   tab = open_tab("/")
   click_block(tab, "R4 T4")
-  expect tab.count(css(".closure")) == 3
+  expect tab.count(css(".closure")) == 4
   expect tab.has_text(css(".multi-select"), "Town Bridge")
   click_block(tab, "R4 T4")
-  expect tab.count(css(".closure")) == 2
+  expect tab.count(css(".closure")) == 3
 }
 
 test "a block can be closed by its name" {
@@ -42,7 +42,7 @@ test "undoing Reopen all keeps what's been closed since" {
   click_block(tab, "R4 T4")
   click_block(tab, "R4 R5")
   tab.click("Undo")
-  expect tab.count(css(".closure")) == 3
+  expect tab.count(css(".closure")) == 4
 }
 
 test "the start area moves to a landmark or a junction, and is there after a reload" {

@@ -5,3 +5,8 @@ import ../wrenmouth/plan { wrenmouth }
 pub fn click_block(tab: BrowserTab, route: Str) {
   tab.click(css("[data-block='{wrenmouth.ways(route)[0].block}']"))
 }
+
+// The cells of the finalist that's chosen.
+pub fn chosen_row(tab: BrowserTab) -> List<Text> {
+  tab.texts(css(".finalists tr:has([aria-current]) > *"))
+}

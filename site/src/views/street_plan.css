@@ -21,3 +21,6 @@ svg { display: block; width: 100% }
 @media (hover: hover) {
   .block-target:hover, .junction-target:hover { stroke-opacity: 0.22 }
 }
+
+/* In their usual corner, the zoom buttons would hide the pier. */
+.plan :global(:has(> button[aria-label="Zoom in"])) { top: 0.5rem; bottom: auto }

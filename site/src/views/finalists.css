@@ -1,0 +1,3 @@
+.ruled-out ul { display: grid; gap: 0.3rem; margin: 0; padding: 0; list-style: none }
+.ruled-out li { display: grid; grid-template-columns: 9.5rem 1fr; color: var(--muted-foreground) }
+.ruled-out b { color: var(--foreground); font-weight: 500; overflow-wrap: anywhere }

@@ -1,0 +1,50 @@
+import test_tabs { css, open_tab }
+import ./steps { chosen_row, click_block }
+
+with test_tabs
+
+// The detour is 293.19 + 290.35 m in place of 277.70 + 293.98 m. It adds 11.86 m, so the turnaround
+// comes back by half of that. The climb is 10.43 m, and marshals stand at D4, E4, D6 and C4.
+test "the Harbor 5K is mended with a measured detour" {
+  tab = open_tab("/")
+  expect chosen_row(tab)
+    == ["Harbor 5K Turnaround pulled back 5.93 m", "5.93 m", "5,000.00 m", "11 m", "1", "4"]
+  expect tab.texts(css(".ruled-out li")).last() == "Stadium 3K Doesn't pass through the start area."
+  expect tab.count(css(".finalists .row-link")) + tab.count(css(".ruled-out li")) == 8
+}
+
+test "the chosen course stays chosen when its street reopens" {
+  tab = open_tab("/")
+  tab.click("Heron Park 5K")
+  expect chosen_row(tab)[..3]
+    == ["Heron Park 5K Turnaround pulled back 15.40 m", "15.40 m", "5,000.00 m"]
+  click_block(tab, "C3 C4")
+  expect chosen_row(tab)[..3] == ["Heron Park 5K Turnaround stays put", "Nothing", "5,000.01 m"]
+}
+
+// With River Walk open, the course needs a fifth marshal at R4.
+test "two laps of a 5K make a 10K, and a turnaround makes a little more" {
+  tab = open_tab("/")
+  tab.click("Reopen all")
+  tab.click("Harbor 5K")
+  tab.type("Race distance", "10.1")
+  expect chosen_row(tab) == [
+    "Harbor 5K 2 laps · Turnaround 25.00 m farther out",
+    "25.00 m",
+    "10,100.00 m",
+    "22 m",
+    "2",
+    "5",
+  ]
+}
+
+test "the table says why it's empty" {
+  tab = open_tab("/")
+  tab.type("Start near", "Beacon Hill")
+  tab.type("Start radius", "50")
+  expect tab.is_visible("No course fits. Try a wider start area, looser limits or fewer closures.")
+  expect tab.count(css(".ruled-out li")) == 8
+  tab.type("Race distance", "")
+  expect tab.is_visible("Give a distance, and your files will be searched.")
+  expect tab.count(css(".ruled-out li")) == 0
+}

@@ -1,0 +1,51 @@
+// The sentences that describe the search's results.
+import ../rules/distance { exact }
+import ../rules/offer { Offer }
+import ../rules/shortlist { Limits, is_over, whole_meters }
+import ../rules/turnaround { Move }
+import ../search/search { max_laps }
+import ../search/verdict { Reason }
+
+// Such as "A, B and C".
+pub fn in_prose(items: [Text]) -> Text {
+  if items.size <= 1 { return items.join("") }
+  "{items[..items.size - 1].join(", ")} and {items[items.size - 1]}"
+}
+
+pub fn move_text(move: Move) -> Text {
+  match move {
+    :never_had => "No turnaround"
+    :dropped => "Turnaround dropped"
+    :added => "New turnaround"
+    :stays => "Turnaround stays put"
+    :farther(cm) => "Turnaround {exact(cm)} farther out"
+    :nearer(cm) => "Turnaround pulled back {exact(cm)}"
+    :elsewhere => "Turnaround relocated"
+  }
+}
+
+pub fn summary(made: Offer) -> Text {
+  laps = made.outline.laps
+  if laps > 1 { "{laps} laps · {move_text(made.move)}" } else { move_text(made.move) }
+}
+
+fn excesses(made: Offer, limits: Limits) -> List<Text> {
+  (climb, turns, posts) = (whole_meters(made.climb_cm), made.sharp_turns.size, made.marshals.size)
+  var found = List<Text>()
+  if is_over(climb, limits.climb_m) { found.push("{climb} m of climb") }
+  if is_over(turns, limits.sharp_turns) { found.push(turns.with_noun("sharp turn", "sharp turns")) }
+  if is_over(posts, limits.marshals) { found.push(posts.with_noun("marshal", "marshals")) }
+  found
+}
+
+pub fn reason_text(reason: Reason, limits: Limits) -> Text {
+  match reason {
+    :over_limits(best) => "Over your limits, with {in_prose(excesses(best, limits))}."
+    :blocked(:misses_start_area) => "Doesn't pass through the start area."
+    :blocked(:cut_off) => "Cut off by the closures."
+    :blocked(:too_short) => "No room found to reach the distance in {max_laps} laps or fewer."
+    :blocked(:too_long(cm)) => "Still {exact(cm)} with no turnaround left to pull back."
+  }
+}
+
+expect in_prose(["a", "b", "c"]) == "a, b and c"
