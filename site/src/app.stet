@@ -1,6 +1,7 @@
 import icons { Icon }
 import widgets/toasts { ToastList }
 import ./views/finalists { Finalists, RuledOut }
+import ./views/limit_fields { LimitFields }
 import ./views/race_form { ClosureFields, DistanceFields, StartFields }
 import ./views/street_plan { StreetPlan }
 
@@ -18,6 +19,7 @@ view Page() {
         <DistanceFields/>
         <StartFields/>
         <ClosureFields/>
+        <LimitFields/>
       </aside>
       <div class="middle">
         <StreetPlan/>

@@ -63,6 +63,7 @@ pub fn set_distance(typed: Str, chosen: Unit) {
 
 pub fn move_start(center: JunctionId) { @saved.change(it => it.center = center) }
 pub fn set_radius(meters: Int) { @saved.change(it => it.radius_m = meters) }
+pub fn set_limits(chosen: Limits) { @saved.change(it => it.limits = chosen) }
 pub fn set_closed(blocks: [BlockId]) { @saved.change(it => it.closed = blocks) }
 
 pub fn toggle_closure(block: BlockId) {

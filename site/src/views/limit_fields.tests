@@ -1,0 +1,36 @@
+import test_tabs { css, open_tab }
+import ./steps { chosen_row }
+
+with test_tabs
+
+test "a course at a limit stays, and one that's over it is ruled out" {
+  tab = open_tab("/")
+  tab.type("Marshals limit", "4")
+  tab.type("Sharp turns limit", "1")
+  tab.type("Climb limit", "15")
+  expect chosen_row(tab)[3..] == ["11 m", "1", "4"]
+  expect tab.texts(css(".ruled-out li"))
+    .has("Heron Park 5K Over your limits, with 26 m of climb and 5 marshals.")
+
+  tab.type("Sharp turns limit", "0")
+  expect tab.texts(css(".ruled-out li")).has("Harbor 5K Over your limits, with 1 sharp turn.")
+}
+
+// By Drovers Way, the course misses the marshals at C4 and D4, but that block isn't measured.
+test "a limit brings out another variation of a course" {
+  tab = open_tab("/")
+  tab.click("Heron Park 5K")
+  expect chosen_row(tab)[5] == "5"
+  tab.type("Marshals limit", "3")
+  expect chosen_row(tab)[0].starts_with("Heron Park 5K") and chosen_row(tab)[5] == "3"
+}
+
+test "the last notch lifts a limit, and so does Clear limits" {
+  tab = open_tab("/")
+  everything = tab.texts(css(".finalists .row-link"))
+  tab.type("Climb limit", "0")
+  expect tab.count(css(".finalists .row-link")) == 0
+  if each(true, false) { tab.type("Climb limit", "205") } else { tab.click("Clear limits") }
+  expect tab.texts(css(".finalists .row-link")) == everything
+  expect not tab.is_visible("Clear limits")
+}
