@@ -1,5 +1,5 @@
 // What the measurer asks for, and what he's offered.
-import ./course { Course, lay_out, may_be_offered }
+import ./course { Course, Piece, lay_out, may_be_offered }
 import ./fieldwork { Ride }
 import ./geometry { Point }
 import ./ground { Ground }
@@ -34,6 +34,8 @@ pub data Offer {
   sharp_turns: List<Point>,
   marshals: List<JunctionId>,
 }
+
+pub fn Offer.first_lap(self) -> [Piece] { @course.pieces[..@course.pieces.size / @outline.laps] }
 
 // Returns none if the outline breaks any of a course's rules.
 pub fn make_offer(ground: Ground, source: OldCourse, outline: Outline, wanted_cm: Int) -> Offer? {

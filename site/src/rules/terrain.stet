@@ -3,12 +3,21 @@ import ./course { Course, Span }
 import ./geometry { Point }
 import ./ground { Ground }
 import ./town { JunctionId, Way }
+import ./turnaround
 
 // An ordinary street corner isn't sharp, but a turnaround is.
 pub const sharp_degrees = 110
 
 pub fn point_at(ground: Ground, way: Way, cm: Int) -> Point {
   ground.town.point_on(way, F64(cm) / F64(ground.length(way)))
+}
+
+// The span that a runner is on after `run_cm`, and how far along its way.
+pub fn locate(course: Course, run_cm: Int) -> (Span, Int) {
+  (at, cm) = turnaround.place(course.pieces.map(piece => piece.cm), run_cm)
+    else panic("that's past the finish")
+  span = course.pieces[at].span
+  (span, if span.from_cm < span.to_cm { span.from_cm + cm } else { span.from_cm - cm })
 }
 
 // A block rises evenly from one junction to the next.

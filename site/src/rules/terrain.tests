@@ -24,3 +24,10 @@ test "one marshal serves a junction on every lap" {
   posts = marshal_posts(unmeasured, laid(unmeasured, Outline { ..kite, laps: 3 }))
   expect posts.map(id => grid_town.junctions[id].code) == ["A2", "B2"]
 }
+
+test "a runner is found on the way to a turnaround and on the way back" {
+  (run_cm, route, cm) =
+    each((310_00, "C1 D1", 10_00), (330_00, "C1 D1", 20_00), (360_00, "C1 B1", 10_00))
+  (span, found_cm) = locate(laid(unmeasured, kite), run_cm)
+  expect (span.way, found_cm) == (grid_town.ways(route)[0], cm)
+}

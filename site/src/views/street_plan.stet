@@ -2,8 +2,10 @@
 import icons { Icon }
 import extra/zoomable { Zoomable }
 import ../state/race
+import ../state/results
 import ../wrenmouth/plan { plan_height, plan_width, wrenmouth }
 import ./drawing { path_through, pose_along }
+import ./route { Legend, Route, Signs }
 import ./scenery { PlaceNames, Scenery }
 
 table Tool | hint: Str {
@@ -30,14 +32,17 @@ pub view StreetPlan() {
       <svg viewBox="0 0 {plan_width} {plan_height}" role="img" aria-label="Wrenmouth">
         <Scenery/>
         <StartCircle/>
+        if results.chosen is some(made) { <Route made={made}/> }
         <Barriers/>
         <PlaceNames/>
+        if results.chosen is some(made) { <Signs made={made}/> }
         match @tool {
           :close => <BlockTargets/>
           :start => <JunctionTargets on.pick={@tool = :close}/>
         }
       </svg>
     </Zoomable>
+    <Legend/>
   </section>
 }
 
