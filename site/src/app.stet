@@ -1,5 +1,8 @@
 import icons { Icon }
 import widgets/toasts { ToastList }
+import ./state/race
+import ./state/results
+import ./views/course_card { CourseCard }
 import ./views/finalists { Finalists, RuledOut }
 import ./views/limit_fields { LimitFields }
 import ./views/race_form { ClosureFields, DistanceFields, StartFields }
@@ -28,6 +31,13 @@ view Page() {
           <RuledOut/>
         </div>
       </div>
+      if results.chosen is some(made) and race.request is some(request) {
+        <CourseCard made={made} wanted_cm={request.wanted_cm}/>
+      } else {
+        <p class="card empty">
+          "When a course fits, its changes and the measuring it needs show here."
+        </p>
+      }
     </main>
     <ToastList/>
   </div>

@@ -5,6 +5,7 @@ import ../rules/ground { Ground, Mark }
 import ../rules/offer { Offer }
 import ../rules/outline { Outline }
 import ../rules/terrain { heading_at, point_at }
+import ../rules/town { BlockId }
 import ../state/results
 import ../wrenmouth/plan { wrenmouth }
 import ./drawing { Pose, path_through }
@@ -41,12 +42,19 @@ fn strokes(streets: Ground, made: Offer) -> List<Stroke> {
   })
 }
 
+// The blocks that the old course ran from end to end, and this one doesn't.
+fn dropped_blocks(made: Offer) -> List<BlockId> {
+  (before, after) = (made.source.outline, made.outline)
+  kept = Set.of((after.out + after.back).map(way => way.block))
+  Set.of((before.out + before.back).map(way => way.block)).difference(kept).into_list()
+}
+
 pub view Route(made: Offer) {
   live lap = strokes(results.streets, made)
 
   <g class="route">
-    for i, way in made.source.outline.out + made.source.outline.back key i {
-      <path class="old-route" d={path_through(wrenmouth.blocks[way.block].line)}/>
+    for id in dropped_blocks(made) {
+      <path class="old-route" d={path_through(wrenmouth.blocks[id].line)}/>
     }
     <path class="casing" d={@lap.map(stroke => stroke.path).join("")}/>
     for i, stroke in @lap key i {

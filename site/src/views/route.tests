@@ -12,6 +12,7 @@ test "the plan shows the chosen course, and where its turnaround was and is" {
   tab = open_tab("/")
   expect tab.count(css(".route .piece")) == 18
   expect tab.count(css(".route .piece.estimated")) == 2
+  expect tab.count(css(".route .old-route")) == 2
   expect tab.count(css(".marshal-sign")) == 4
   expect tab.attribute(css(".start"), "transform") == "translate(1130 1100) rotate(0)"
   expect tab.attribute(css(".turn"), "transform") == "translate(2743 1733) rotate(0)"

@@ -5,6 +5,7 @@ import ../state/race
 import ../state/results
 import ../wrenmouth/plan { plan_height, plan_width, wrenmouth }
 import ./drawing { path_through, pose_along }
+import ./profile { Runner }
 import ./route { Legend, Route, Signs }
 import ./scenery { PlaceNames, Scenery }
 
@@ -33,9 +34,12 @@ pub view StreetPlan() {
         <Scenery/>
         <StartCircle/>
         if results.chosen is some(made) { <Route made={made}/> }
-        <Barriers/>
         <PlaceNames/>
-        if results.chosen is some(made) { <Signs made={made}/> }
+        <Barriers/>
+        if results.chosen is some(made) {
+          <Signs made={made}/>
+          <Runner laid={made.course}/>
+        }
         match @tool {
           :close => <BlockTargets/>
           :start => <JunctionTargets on.pick={@tool = :close}/>

@@ -2,14 +2,21 @@
 import ../rules/distance { exact }
 import ../rules/offer { Offer }
 import ../rules/shortlist { Limits, is_over, whole_meters }
+import ../rules/town { JunctionId, Way }
 import ../rules/turnaround { Move }
 import ../search/search { max_laps }
 import ../search/verdict { Reason }
+import ../wrenmouth/plan { wrenmouth }
 
 // Such as "A, B and C".
 pub fn in_prose(items: [Text]) -> Text {
   if items.size <= 1 { return items.join("") }
   "{items[..items.size - 1].join(", ")} and {items[items.size - 1]}"
+}
+
+// One end of a block is named by the street that it meets there.
+pub fn end_name(way: Way, end: JunctionId) -> Text {
+  wrenmouth.cross_street(end, wrenmouth.street(way))
 }
 
 pub fn move_text(move: Move) -> Text {
