@@ -1,10 +1,12 @@
 // The chosen finalist in detail.
+import icons { Icon }
 import ../rules/distance { exact }
 import ../rules/offer { Offer }
 import ../rules/shortlist { whole_meters }
 import ./changes { Changes }
 import ./profile { Profile }
 import ./rides { Rides }
+import ./sheet { Sheet }
 
 fn margin_text(over_cm: Int) -> Text {
   match over_cm {
@@ -15,6 +17,7 @@ fn margin_text(over_cm: Int) -> Text {
 }
 
 pub view CourseCard(made: Offer, wanted_cm: Int) {
+  var shows_sheet = false
   live estimates = made.course.pieces.count(piece => piece.needs_measuring)
 
   <article class="card panel course" aria-label="The chosen course">
@@ -43,5 +46,9 @@ pub view CourseCard(made: Offer, wanted_cm: Int) {
     <Profile laid={made.course}/>
     <Changes made={made}/>
     <Rides made={made}/>
+    <button on.click={@shows_sheet = true}>
+      <Icon name={icons.clipboard_list}/>"Measurement sheet"
+    </button>
   </article>
+  if @shows_sheet { <Sheet made={made} on.close={@shows_sheet = false}/> }
 }

@@ -28,7 +28,7 @@ test "a start that has had to move is pointed out" {
   expect tab.texts(css(".changes li"))[0] == "Start and finish move At Esplanade & Fish Lane."
 }
 
-// The first block drops from 9 m to 6 m in 287.46 m. The Quay is run from 2,276.85 to 2,826.03 m.
+// The first block drops from 9 m to 6 m in 287.46 m. The Quay is run from 2,277.05 to 2,826.23 m.
 test "the profile follows the course's heights, and pointing at it finds the runner" {
   tab = open_tab("/")
   expect tab.count(css(".slope[d='M0 121L57 154']")) == 1

@@ -1,0 +1,10 @@
+.course-sheet { width: 56rem; max-width: calc(100vw - 1rem) }
+footer { display: flex; flex-wrap: wrap; justify-content: end; gap: 0.5rem }
+
+@media screen {
+  .pieces { max-height: calc(100dvh - 17rem) }
+}
+
+@media print {
+  footer { display: none }
+}

@@ -1,0 +1,103 @@
+// The measurement sheet: every piece of a course, adding up to its length.
+import browser
+import csv
+import fields
+import icons { Icon }
+import extra/data_table
+import widgets/dialog { Dialog }
+import ../rules/course { Course, Spot }
+import ../rules/distance { exact }
+import ../rules/ground { Ground }
+import ../rules/offer { Offer }
+import ../rules/town { Way }
+import ../state/results
+import ./wording
+
+data Line {
+  number: Int,
+  street: Text,
+  from: Text,
+  to: Text,
+  cm: Int,
+  total_cm: Int,
+  needs_measuring: Bool,
+}
+
+Line is fields.Fields
+Line is csv.Csv
+
+fn spot_name(streets: Ground, way: Way, spot: Spot) -> Text {
+  match spot {
+    :junction(id) => wording.end_name(way, id)
+    :mid_block(mark) if streets.survey.nails.has(mark) => "nail at {exact(mark.cm)}"
+    :mid_block(_) => "new turnaround"
+  }
+}
+
+fn lines_for(streets: Ground, laid: Course) -> List<Line> {
+  var lines = List<Line>(), total_cm = 0
+  for i, piece in laid.pieces {
+    way = piece.span.way
+    total_cm += piece.cm
+    lines.push(Line {
+      number: i + 1,
+      street: streets.town.street(way),
+      from: spot_name(streets, way, piece.start),
+      to: spot_name(streets, way, piece.end),
+      cm: piece.cm,
+      total_cm,
+      needs_measuring: piece.needs_measuring,
+    })
+  }
+
+  lines
+}
+
+fn download(lines: [Line]) {
+  var writer = csv.Writer.for_people(',')
+  writer.write_header<Line>()
+  for line in lines { writer.write_record(line) }
+  Files.download(File([writer.take_text()], "measurement-sheet.csv"))
+}
+
+const columns = [
+  data_table.column("number", "No.", sortable: false),
+  data_table.column("street", "Street", sortable: false),
+  data_table.column("from", "From", sortable: false),
+  data_table.column("to", "To", sortable: false),
+  data_table.column("cm", "Length", sortable: false),
+  data_table.column("total_cm", "So far", sortable: false),
+  data_table.column("needs_measuring", "Status", sortable: false),
+]
+
+pub view Sheet(made: Offer, on.close) {
+  live lines = lines_for(results.streets, made.course)
+  live table = data_table.table(@lines, line => "{line.number}", columns, is_paged: false)
+
+  <Dialog class="course-sheet" aria-label="Measurement sheet" on.close={on.close()}>
+    <hgroup>
+      <h2>"Measurement sheet: {exact(made.course.cm)}"</h2>
+      <p>"Made from {made.source.name} · {wording.summary(made)}"</p>
+    </hgroup>
+    <data_table.Table table={@table} label="Pieces" class="pieces" cards={false}>
+      view cell(line, field) {
+        match field {
+          "cm" => "{exact(line.cm)}"
+          "total_cm" => "{exact(line.total_cm)}"
+          "needs_measuring" if line.needs_measuring => <span class="badge warning">
+            "Needs measuring"
+          </span>
+          "needs_measuring" => <span class="muted">"Measured"</span>
+          else => "{@table.cell_text(line, field)}"
+        }
+      }
+    </data_table.Table>
+    <footer>
+      <button on.click={download(@lines)}>
+        <Icon name={icons.download}/>"Download CSV"
+      </button>
+      <button on.click={Window.print()}><Icon name={icons.printer}/>"Print"</button>
+      <button class="primary" autofocus on.click={on.close()}>"Close"</button>
+    </footer>
+  </Dialog>
+}
