@@ -6,6 +6,11 @@ import ./town { BlockId, Town, Way }
 pub data Mark { way: Way, cm: Int }
 pub Mark is Json
 
+// A block may turn out longer than the plan says, so there's some slack at its far end.
+pub fn Mark.is_on(self, town: Town) -> Bool {
+  town.has_way(@way) and 0 < @cm < 2 * town.blocks[@way.block].plan_cm
+}
+
 // The measurer's figures. A nail is a mark whose distance from its junction has been measured.
 pub data Survey { block_cm: Map<BlockId, Int> = Map(), nails: List<Mark> = [] }
 

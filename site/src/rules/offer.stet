@@ -1,4 +1,5 @@
 // What the measurer asks for, and what he's offered.
+import json { Json }
 import ./course { Course, Piece, lay_out, may_be_offered }
 import ./fieldwork { Ride }
 import ./geometry { Point }
@@ -9,6 +10,7 @@ import ./town { JunctionId, Town }
 import ./turnaround { Move }
 
 pub data OldCourse { name: Text, year: Int, outline: Outline }
+pub OldCourse is Json
 
 pub data StartArea { center: JunctionId, radius_m: Int }
 

@@ -4,6 +4,8 @@ import ./course { Span, whole_blocks }
 import ./ground { Ground, Mark }
 import ./town { JunctionId, Town, Way, retrace }
 
+pub const max_laps = 10
+
 // Each lap follows `out`, goes to the turnaround and returns, and then follows `back` to the start.
 pub data Outline {
   start: JunctionId,
@@ -35,6 +37,18 @@ pub fn Outline.ways(self) -> List<Way> {
 
 // The junction where `out` ends and `back` begins.
 pub fn Outline.foot(self) -> JunctionId { @out.last()?.to else @start }
+
+// Whether it's a round trip along the town's streets.
+pub fn Outline.is_on(self, town: Town) -> Bool {
+  if @turn is some(turn) and not (turn.is_on(town) and turn.way.from == @foot()) { return false }
+  var at = @start
+  for way in @out + @back {
+    if way.from != at or not town.has_way(way) { return false }
+    at = way.to
+  }
+
+  at == @start and not @ways().is_empty() and 1 <= @laps <= max_laps
+}
 
 // The spur is the stretch that's run in both directions, up to and including the turnaround's
 // block.

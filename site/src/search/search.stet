@@ -3,12 +3,10 @@
 import ../rules/course { may_be_offered }
 import ../rules/ground { Ground, Mark }
 import ../rules/offer { Offer, OldCourse, Request, StartArea, make_offer }
-import ../rules/outline { Outline }
+import ../rules/outline { Outline, max_laps }
 import ../rules/town { JunctionId, Town }
 import ./detour { Aim, around_closures }
 import ./fit { fit_to }
-
-pub const max_laps = 10
 
 // Why an old course gave no offers. `too_long` has the shortest that it could be made.
 pub type Obstacle = misses_start_area | cut_off | too_short | too_long(Int)
@@ -98,4 +96,14 @@ pub fn reuse(ground: Ground, source: OldCourse, request: Request) -> Finding {
 
   if lengths.min() is some(cm) { return :blocked(:too_long(cm)) }
   :blocked(if is_passable { :too_short } else { :cut_off })
+}
+
+// Keeps to a route that's been chosen, and only moves its turnaround.
+pub fn refit(ground: Ground, source: OldCourse, chosen: Outline, request: Request) -> Offer? {
+  claim if result is some(made) { may_be_offered(made.course, ground, request.wanted_cm) }
+
+  if not request.area.has(ground.town, chosen.start) { return none }
+  fitted = try fit_to(ground, :measured, chosen, request.wanted_cm)
+  made = try make_offer(ground, source, fitted, request.wanted_cm)
+  if is_near(made.course.cm, request.wanted_cm) { made } else { none }
 }

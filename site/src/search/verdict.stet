@@ -1,9 +1,10 @@
 // What the search and the limits make of the files. Each old course is a finalist or is ruled out.
 import ../rules/course { may_be_offered }
 import ../rules/ground { Ground }
+import ../rules/notebook { Underway }
 import ../rules/offer { Offer, OldCourse, Request }
 import ../rules/shortlist { Limits, finalist }
-import ./search { Obstacle, reuse }
+import ./search { Obstacle, refit, reuse }
 
 // `over_limits` has the offer that would have been the finalist without them.
 pub type Reason = blocked(Obstacle) | over_limits(Offer)
@@ -12,13 +13,32 @@ pub data Reject { key name: Text, reason: Reason }
 
 pub data Verdicts { finalists: List<Offer> = [], rejects: List<Reject> = [] }
 
-pub fn judge(ground: Ground, files: [OldCourse], request: Request, limits: Limits) -> Verdicts {
+// Each reading changes the ranking, which mustn't take away a route that's half measured.
+fn resumed(ground: Ground, source: OldCourse, request: Request, underway: Underway?) -> Offer? {
+  begun = try underway
+  is_same_job = begun.wanted_cm == request.wanted_cm and Set.of(begun.closed) == ground.closed
+  if begun.source != source.name or not is_same_job { return none }
+  refit(ground, source, begun.outline, request)
+}
+
+pub fn judge(
+  ground: Ground,
+  files: [OldCourse],
+  request: Request,
+  limits: Limits,
+  underway: Underway?,
+) -> Verdicts {
   claim every made in result.finalists { may_be_offered(made.course, ground, request.wanted_cm) }
   claim every made in result.finalists { shortlist.is_within(limits, made) }
   claim result.finalists.size + result.rejects.size == files.size
 
   var finalists = List<Offer>(), rejects = List<Reject>()
   for source in files {
+    if resumed(ground, source, request, underway) is some(begun) and limits.allow(begun) {
+      finalists.push(begun)
+      continue
+    }
+
     match reuse(ground, source, request) {
       :blocked(obstacle) => rejects.push(Reject { name: source.name, reason: :blocked(obstacle) })
       :offers(offers) => if finalist(offers, limits) is some(best) {

@@ -9,7 +9,7 @@ import ./race
 pub live streets = Ground { town: wrenmouth, survey: archive.survey, closed: race.closed }
 
 pub live verdicts = match race.request {
-  some(request) => judge(@streets, archive.courses, request, race.limits)
+  some(request) => judge(@streets, archive.courses, request, race.limits, none)
   none => Verdicts {}
 }
 

@@ -1,10 +1,10 @@
 // The sentences that describe the search's results.
 import ../rules/distance { exact }
 import ../rules/offer { Offer }
+import ../rules/outline { max_laps }
 import ../rules/shortlist { Limits, is_over, whole_meters }
 import ../rules/town { JunctionId, Way }
 import ../rules/turnaround { Move }
-import ../search/search { max_laps }
 import ../search/verdict { Reason }
 import ../wrenmouth/plan { wrenmouth }
 

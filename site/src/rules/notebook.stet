@@ -1,0 +1,55 @@
+// What the measurer has added to his files.
+import json { Json }
+import ./ground { Ground, Mark, Survey }
+import ./offer { OldCourse }
+import ./outline { Outline }
+import ./town { BlockId, Town }
+
+pub data Reading { block: BlockId, cm: Int }
+pub Reading is Json
+
+// The route that he has begun to measure, with the distance and closures that it was made for.
+pub data Underway { source: Text, outline: Outline, wanted_cm: Int, closed: List<BlockId> }
+pub Underway is Json
+
+pub data Notebook {
+  readings: List<Reading> = [],
+  nails: List<Mark> = [],
+  courses: List<OldCourse> = [],
+  underway: Underway? = none,
+}
+
+pub Notebook is Json
+
+pub fn Notebook.add_reading(edit self, reading: Reading) {
+  @readings.retain(other => other.block != reading.block)
+  @readings.push(reading)
+}
+
+pub fn Notebook.add_nail(edit self, nail: Mark) {
+  if not @nails.has(nail) { @nails.push(nail) }
+}
+
+pub fn Notebook.added_to(self, take survey: Survey) -> Survey {
+  for reading in @readings { survey.block_cm[reading.block] = reading.cm }
+  survey.nails.extend(@nails)
+  survey
+}
+
+// The plan is never a tenth out, so such a reading is a slip of the finger.
+pub fn Reading.is_near_plan(self, town: Town) -> Bool {
+  plan_cm = town.blocks.get(@block)?.plan_cm else return false
+  plan_cm - plan_cm / 10 <= @cm <= plan_cm + plan_cm / 10
+}
+
+pub fn Reading.reaches_nails(self, ground: Ground) -> Bool {
+  ground.survey.nails.all(nail => nail.way.block != @block or nail.cm < @cm)
+}
+
+// Saved text may have been written by hand, so it's checked against the town before it's used.
+pub fn Notebook.is_on(self, town: Town) -> Bool {
+  @readings.all(reading => reading.is_near_plan(town))
+    and @nails.all(nail => nail.is_on(town))
+    and @courses.all(filed => filed.outline.is_on(town))
+    and (@underway.map(begun => begun.outline.is_on(town)) else true)
+}

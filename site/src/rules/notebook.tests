@@ -1,0 +1,35 @@
+import ./grid { block, circuit, grid_ground, grid_town, way, with_turn }
+
+test "a second reading replaces the first, and a nail is noted once" {
+  var notes = Notebook {}
+  for cm in [99_00, 99_50] {
+    notes.add_reading(Reading { block: block("B1 C1"), cm })
+    notes.add_nail(Mark { way: way("B1 C1"), cm: 30_00 })
+  }
+
+  survey = notes.added_to(grid_ground(measured: "A1 B1").survey)
+  expect survey.block_cm.values() == [101_00, 99_50]
+  expect notes.readings.size == 1 and survey.nails.size == 1
+}
+
+test "a reading has to be near the plan's length, and past the block's nails" {
+  reading = Reading { block: block("A1 B1"), cm: each(89_99, 90_00, 110_00, 110_01) }
+  expect reading.is_near_plan(grid_town) == (reading.cm is 90_00 | 110_00)
+  nailed = grid_ground(nails: [Mark { way: way("B1 A1"), cm: 90_00 }])
+  expect reading.reaches_nails(nailed) == (reading.cm > 100_00)
+}
+
+test "a saved course has to follow the town's streets" {
+  kite = with_turn("A2 A1 B1 C1", 30_00, "B1 B2 A2")
+  expect kite.is_on(grid_town)
+  broken = each(
+    circuit("A1 B1 B2"),
+    Outline { ..kite, laps: 0 },
+    Outline { ..kite, start: 99 },
+    Outline { ..kite, turn: Mark { way: way("D1 E1"), cm: 30_00 } },
+    Outline { ..kite, turn: Mark { way: way("B1 C1"), cm: 500_00 } },
+  )
+
+  notes = Notebook { courses: [OldCourse { name: "Old", year: 2020, outline: broken }] }
+  expect not notes.is_on(grid_town)
+}
