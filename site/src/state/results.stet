@@ -1,15 +1,16 @@
 // The search's results, which follow the race and the files, and which of them is being looked at.
-import ../rules/ground { Ground }
+import ../rules/ground { Ground, Mark }
+import ../rules/notebook { Reading, Underway }
 import ../rules/offer { Offer }
 import ../search/verdict { Verdicts, judge }
-import ../wrenmouth/archive
 import ../wrenmouth/plan { wrenmouth }
+import ./cabinet
 import ./race
 
-pub live streets = Ground { town: wrenmouth, survey: archive.survey, closed: race.closed }
+pub live streets = Ground { town: wrenmouth, survey: cabinet.survey, closed: race.closed }
 
 pub live verdicts = match race.request {
-  some(request) => judge(@streets, archive.courses, request, race.limits, none)
+  some(request) => judge(@streets, cabinet.courses, request, race.limits, cabinet.notes.underway)
   none => Verdicts {}
 }
 
@@ -19,3 +20,18 @@ var chosen_name = ""
 pub live chosen: Offer? = @verdicts.finalists.min_by(made => made.source.name != @chosen_name)
 
 pub fn choose(name: Str) { @chosen_name = name }
+
+// Keeps a finalist on the screen, and on the same route, however a measurement reorders the rest.
+fn stay_on(made: Offer) -> Underway {
+  wanted_cm = race.request?.wanted_cm else panic("an offer answers a request")
+  choose(made.source.name)
+  Underway {
+    source: made.source.name,
+    outline: made.outline,
+    wanted_cm,
+    closed: race.closed.keys(),
+  }
+}
+
+pub fn record_block(made: Offer, reading: Reading) { cabinet.record_block(reading, stay_on(made)) }
+pub fn record_nail(made: Offer, nail: Mark) { cabinet.record_nail(nail, stay_on(made)) }

@@ -9,3 +9,7 @@
 .ride > :not(b) { grid-column: 1 / -1 }
 .ride b { font-weight: 600 }
 .ride p { margin: 0; color: var(--muted-foreground); line-height: 1.35 }
+
+.ride form { display: grid; grid-template-columns: minmax(0, 1fr) auto; gap: 0.4rem; margin-top: 0.25rem }
+.ride form small { grid-column: 1 / -1 }
+.ride > button { justify-self: start; margin-top: 0.25rem }

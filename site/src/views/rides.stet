@@ -2,7 +2,9 @@
 import ../rules/distance { exact }
 import ../rules/fieldwork { Ride }
 import ../rules/ground { Ground, Mark }
+import ../rules/notebook { Reading }
 import ../rules/offer { Offer }
+import ../rules/town { Way }
 import ../state/results
 import ./wording { end_name }
 
@@ -22,7 +24,7 @@ fn directions(streets: Ground, ride: Ride) -> Text {
 }
 
 pub view Rides(made: Offer) {
-  <section class="rides">
+  <section class="rides" tabindex="-1">
     <header>
       <h3>"Fresh measuring"</h3>
       <b class="fresh-total">
@@ -32,12 +34,59 @@ pub view Rides(made: Offer) {
     if made.rides.is_empty() {
       <p class="alert success">"Every piece of this course is measured."</p>
     }
-    for ride in made.rides key (ride.way.block, ride.to_cm) {
-      <div class="ride">
-        <b>{results.streets.town.street(ride.way)}</b>
-        <b>{exact(ride.cm())}</b>
-        <p>{directions(results.streets, ride)}</p>
-      </div>
+    for ride in made.rides.sorted_by(ride => not ride.is_whole_block)
+        key (ride.way.block, ride.to_cm) {
+      <RideCard made={made} ride={ride}/>
     }
   </section>
+}
+
+view RideCard(made: Offer, ride: Ride) {
+  <div class="ride">
+    <b>{results.streets.town.street(ride.way)}</b>
+    <b>
+      if ride.is_whole_block { "about " } {exact(ride.cm())}
+    </b>
+    <p>{directions(results.streets, ride)}</p>
+    if ride.is_whole_block {
+      <ReadingForm way={ride.way} on.record={results.record_block(made, value)}/>
+    } else if made.rides.any(other => other.is_whole_block) {
+      <p>"Leave this until last, since each block's reading will move it."</p>
+    } else {
+      <button
+        class="small"
+        on.click={results.record_nail(made, Mark { way: ride.way, cm: ride.to_cm })}
+      >
+        "I've measured it and set the nail"
+      </button>
+    }
+  </div>
+}
+
+view ReadingForm(way: Way, on.record: Reading) {
+  var typed = ""
+  var problem = ""
+
+  fn submit() {
+    match distance.read_measured_cm(@typed).map(cm => Reading { block: way.block, cm }) {
+      none => @problem = "Give the length in meters, to the centimeter."
+      some(reading) if not reading.is_near_plan(results.streets.town) =>
+        @problem = "That's over 10% from the plan's length. Check it for a slip."
+      some(reading) if not reading.reaches_nails(results.streets) =>
+        @problem = "That doesn't get past a nail that's on this block."
+      some(reading) => on.record(reading)
+    }
+  }
+
+  <form on.submit={submit()}>
+    <input
+      aria-label="Measured length of {results.streets.town.street(way)}"
+      placeholder="Your reading, in meters"
+      inputmode="decimal"
+      value={edit @typed}
+      on.input={@problem = ""}
+    />
+    <button>"Record"</button>
+    if not @problem.is_empty() { <small class="danger" role="alert">{@problem}</small> }
+  </form>
 }

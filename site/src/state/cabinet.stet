@@ -1,0 +1,32 @@
+// The measurer's files: those that came with the page, and the notebook that's kept in his browser.
+import json
+import storage
+import ../rules/ground { Mark }
+import ../rules/notebook { Notebook, Reading, Underway }
+import ../wrenmouth/archive
+import ../wrenmouth/plan { wrenmouth }
+
+fn read_notebook(text: Str) -> Notebook? {
+  found = try json.try_decode<Notebook>(text)
+  if found.is_on(wrenmouth) { found } else { none }
+}
+
+live saved = storage.slot("notebook", Notebook {}, from_text: read_notebook)
+
+pub live notes = @saved.value
+pub live survey = @notes.added_to(archive.survey)
+pub live courses = @notes.courses + archive.courses
+
+pub fn record_block(reading: Reading, route: Underway) {
+  @saved.change(it => {
+    it.add_reading(reading)
+    it.underway = route
+  })
+}
+
+pub fn record_nail(nail: Mark, route: Underway) {
+  @saved.change(it => {
+    it.add_nail(nail)
+    it.underway = route
+  })
+}

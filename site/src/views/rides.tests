@@ -1,0 +1,54 @@
+import test_tabs { BrowserTab, css, open_tab, role }
+import ./steps { chosen_row }
+
+with test_tabs
+
+// With three marshals, the Heron Park 5K has to take Drovers Way, which the plan puts at 417.27 m.
+fn open_by_drovers_way() -> BrowserTab {
+  tab = open_tab("/")
+  tab.click("Heron Park 5K")
+  tab.type("Marshals limit", "3")
+  tab
+}
+
+test "a block that's 2 m shorter than the plan moves the turnaround out by 1 m" {
+  tab = open_by_drovers_way()
+  expect tab.texts(css(".ride > b")) == ["Drovers Way", "about 417.27 m", "West Road", "43.15 m"]
+  expect tab.texts(css(".fresh-total")) == ["460.42 m"]
+  expect tab.is_visible("Takes Drovers Way, not on file.")
+  expect not tab.is_visible("I've measured it and set the nail")
+
+  tab.type("Measured length of Drovers Way", "415.27")
+  tab.click("Record")
+  expect tab.texts(css(".ride > b")) == ["West Road", "44.15 m"]
+
+  tab.click("I've measured it and set the nail")
+  tab.reload()
+  expect chosen_row(tab)[..3]
+    == ["Heron Park 5K Turnaround 80.50 m farther out", "Nothing", "5,000.01 m"]
+  expect tab.is_visible("Every piece of this course is measured.")
+  expect tab.count(css(".route .estimated, .estimates")) == 0
+}
+
+test "a reading that can't be right isn't recorded" {
+  tab = open_by_drovers_way()
+  (typed, problem) = each(
+    ("", "Give the length in meters, to the centimeter."),
+    ("415.275", "Give the length in meters, to the centimeter."),
+    ("4152.7", "That's over 10% from the plan's length. Check it for a slip."),
+  )
+
+  tab.type("Measured length of Drovers Way", typed)
+  tab.click("Record")
+  expect tab.texts(css(".ride [role=alert]")) == [problem]
+  expect tab.texts(css(".fresh-total")) == ["460.42 m"]
+}
+
+test "two tabs add to the same notebook" {
+  (first, second) = (open_by_drovers_way(), open_tab("/"))
+  first.type("Measured length of Drovers Way", "415.27")
+  second.click("I've measured it and set the nail")
+  first.click("Record")
+  second.reload()
+  expect second.texts(css(".finalists .badge")) == ["Nothing", "44.15 m"]
+}
