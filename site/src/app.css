@@ -16,6 +16,8 @@ h1 { font-size: 1.4rem }
 
 main { display: grid; grid-template-columns: 17rem minmax(0, 1fr) 22rem; align-items: start; gap: 0.75rem }
 .middle { display: grid; grid-template-columns: minmax(0, 1fr); gap: 0.75rem }
+.lists { padding: 0.15rem 1rem 1rem }
+.lists .panel { margin: 0; padding: 0 }
 
 @media (max-width: 1250px) {
   main { grid-template-columns: minmax(0, 1fr) 21rem }

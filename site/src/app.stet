@@ -1,12 +1,23 @@
 import icons { Icon }
+import widgets/dialog { ConfirmDialog }
+import widgets/tabs
 import widgets/toasts { ToastList }
 import ./state/race
 import ./state/results
 import ./views/course_card { CourseCard }
+import ./views/files { FileTable }
 import ./views/finalists { Finalists, RuledOut }
 import ./views/limit_fields { LimitFields }
+import ./views/notebook_card { NotebookCard }
 import ./views/race_form { ClosureFields, DistanceFields, StartFields }
 import ./views/street_plan { StreetPlan }
+
+table Tab   | label: Str {
+  finalists | "Finalists"
+  files     | "Your files"
+}
+
+var showing = Tab.finalists
 
 view Page() {
   <div class="desk">
@@ -25,20 +36,46 @@ view Page() {
         <LimitFields/>
       </aside>
       <div class="middle">
-        <StreetPlan/>
-        <div class="card panel">
-          <Finalists/>
-          <RuledOut/>
-        </div>
+        <StreetPlan shows_files={@showing == :files}/>
+        <Lists/>
       </div>
-      if results.chosen is some(made) and race.request is some(request) {
-        <CourseCard made={made} wanted_cm={request.wanted_cm}/>
-      } else {
-        <p class="card empty">
-          "When a course fits, its changes and the measuring it needs show here."
-        </p>
-      }
+      <Detail/>
     </main>
     <ToastList/>
+    <ConfirmDialog/>
   </div>
+}
+
+view Lists() {
+  <div class="card lists">
+    <tabs.Tabs
+      id="lists"
+      aria-label="Lists"
+      items={Tab.all}
+      selected={@showing}
+      on.select={@showing = value}
+    >
+      view label(tab) { {tab.label} }
+    </tabs.Tabs>
+    <tabs.Panel id="lists" class="panel">
+      if @showing == :files {
+        <FileTable/>
+      } else {
+        <Finalists/>
+        <RuledOut/>
+      }
+    </tabs.Panel>
+  </div>
+}
+
+view Detail() {
+  if @showing == :files {
+    <NotebookCard/>
+  } else if results.chosen is some(made) and race.request is some(request) {
+    <CourseCard made={made} wanted_cm={request.wanted_cm}/>
+  } else {
+    <p class="card empty">
+      "When a course fits, its changes and the measuring it needs show here."
+    </p>
+  }
 }

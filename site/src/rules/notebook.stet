@@ -30,6 +30,12 @@ pub fn Notebook.add_nail(edit self, nail: Mark) {
   if not @nails.has(nail) { @nails.push(nail) }
 }
 
+// A nail may have been set by measuring back from the block's far end, so it goes with the reading.
+pub fn Notebook.forget_block(edit self, block: BlockId) {
+  @readings.retain(reading => reading.block != block)
+  @nails.retain(nail => nail.way.block != block)
+}
+
 pub fn Notebook.added_to(self, take survey: Survey) -> Survey {
   for reading in @readings { survey.block_cm[reading.block] = reading.cm }
   survey.nails.extend(@nails)

@@ -33,3 +33,15 @@ test "a saved course has to follow the town's streets" {
   notes = Notebook { courses: [OldCourse { name: "Old", year: 2020, outline: broken }] }
   expect not notes.is_on(grid_town)
 }
+
+test "a block's nails are forgotten with it" {
+  var notes = Notebook {}
+  for route in ["A1 B1", "B1 C1"] {
+    notes.add_reading(Reading { block: block(route), cm: 99_00 })
+    notes.add_nail(Mark { way: way(route), cm: 90_00 })
+  }
+
+  notes.forget_block(block("A1 B1"))
+  expect notes.readings.map(reading => reading.block) == [block("B1 C1")]
+  expect notes.nails.map(nail => nail.way) == [way("B1 C1")]
+}

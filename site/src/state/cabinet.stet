@@ -3,6 +3,7 @@ import json
 import storage
 import ../rules/ground { Mark }
 import ../rules/notebook { Notebook, Reading, Underway }
+import ../rules/town { BlockId }
 import ../wrenmouth/archive
 import ../wrenmouth/plan { wrenmouth }
 
@@ -30,3 +31,6 @@ pub fn record_nail(nail: Mark, route: Underway) {
     it.underway = route
   })
 }
+
+pub fn forget_block(block: BlockId) { @saved.change(it => it.forget_block(block)) }
+pub fn forget_nail(nail: Mark) { @saved.change(it => it.nails.retain(other => other != nail)) }

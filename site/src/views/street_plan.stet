@@ -5,6 +5,7 @@ import ../state/race
 import ../state/results
 import ../wrenmouth/plan { plan_height, plan_width, wrenmouth }
 import ./drawing { path_through, pose_along }
+import ./files { FileLines }
 import ./profile { Runner }
 import ./route { Legend, Route, Signs }
 import ./scenery { PlaceNames, Scenery }
@@ -14,8 +15,9 @@ table Tool | hint: Str {
   start    | "Click a junction to center the start area there."
 }
 
-pub view StreetPlan() {
+pub view StreetPlan(shows_files: Bool) {
   var tool = Tool.close
+  live shown = if shows_files { none } else { results.chosen }
 
   <section class="card plan" aria-label="Street plan" on.keydown.escape={@tool = :close}>
     <div class="tools">
@@ -33,10 +35,11 @@ pub view StreetPlan() {
       <svg viewBox="0 0 {plan_width} {plan_height}" role="img" aria-label="Wrenmouth">
         <Scenery/>
         <StartCircle/>
-        if results.chosen is some(made) { <Route made={made}/> }
+        if @shown is some(made) { <Route made={made}/> }
+        if shows_files { <FileLines/> }
         <PlaceNames/>
         <Barriers/>
-        if results.chosen is some(made) {
+        if @shown is some(made) {
           <Signs made={made}/>
           <Runner laid={made.course}/>
         }
