@@ -1,11 +1,13 @@
 // The measurer's files: those that came with the page, and the notebook that's kept in his browser.
 import json
 import storage
+import unicode
 import ../rules/ground { Mark }
 import ../rules/notebook { Notebook, Reading, Underway }
 import ../rules/town { BlockId }
 import ../wrenmouth/archive
 import ../wrenmouth/plan { wrenmouth }
+import ../rules/offer
 
 fn read_notebook(text: Str) -> Notebook? {
   found = try json.try_decode<Notebook>(text)
@@ -34,3 +36,14 @@ pub fn record_nail(nail: Mark, route: Underway) {
 
 pub fn forget_block(block: BlockId) { @saved.change(it => it.forget_block(block)) }
 pub fn forget_nail(nail: Mark) { @saved.change(it => it.nails.retain(other => other != nail)) }
+
+pub fn has_name(name: Str) -> Bool {
+  names = @courses.map(filed => filed.name) + archive.detours.map(filed => filed.name)
+  names.any(other => unicode.name_key(other) == unicode.name_key(name))
+}
+
+pub fn file_course(filed: offer.OldCourse) { @saved.change(it => it.courses.insert(0, filed)) }
+
+pub fn forget_course(name: Str) {
+  @saved.change(it => it.courses.retain(filed => filed.name != name))
+}

@@ -4,6 +4,7 @@ import ../rules/distance { exact }
 import ../rules/offer { Offer }
 import ../rules/shortlist { whole_meters }
 import ./changes { Changes }
+import ./filing { FilingForm }
 import ./profile { Profile }
 import ./rides { Rides }
 import ./sheet { Sheet }
@@ -46,6 +47,9 @@ pub view CourseCard(made: Offer, wanted_cm: Int) {
     <Profile laid={made.course}/>
     <Changes made={made}/>
     <Rides made={made}/>
+    if made.rides.is_empty() {
+      <FilingForm key={made.source.name} shape={made.outline}/>
+    }
     <button on.click={@shows_sheet = true}>
       <Icon name={icons.clipboard_list}/>"Measurement sheet"
     </button>

@@ -23,6 +23,14 @@ pub view NotebookCard() {
         <p class="muted">"Nothing yet. What you measure for a finalist is kept here."</p>
       }
       <ul class="list notes" tabindex="-1">
+        for filed in @notes.courses key filed.name {
+          <Note
+            title={filed.name}
+            detail="Filed in {filed.year}"
+            warning="The course will leave your files, but its measurements will stay."
+            on.remove={cabinet.forget_course(filed.name)}
+          />
+        }
         for reading in @notes.readings key reading.block {
           <Note
             title={wrenmouth.block_name(reading.block)}

@@ -1,0 +1,45 @@
+import test_tabs { css, open_tab, role }
+import ./steps { chosen_row }
+
+with test_tabs
+
+test "a course is filed once it's measured, and later searches reuse it" {
+  tab = open_tab("/")
+  expect not tab.is_visible("Add to files")
+  tab.click("I've measured it and set the nail")
+  tab.type("Name for the new course", " Cooper 5K ")
+  tab.click("Add to files")
+  expect chosen_row(tab)[..3] == ["Cooper 5K Turnaround stays put", "Nothing", "5,000.00 m"]
+  expect not tab.is_visible("Add to files")
+
+  tab.reload()
+  tab.click("Cooper 5K")
+  tab.type("Race distance", "4.99")
+  expect chosen_row(tab)[..2] == ["Cooper 5K Turnaround pulled back 5.00 m", "5.00 m"]
+}
+
+test "a course needs a name of its own" {
+  tab = open_tab("/")
+  tab.click("I've measured it and set the nail")
+  tab.click("Add to files")
+  expect tab.is_visible("Give the course a name.")
+  tab.type("Name for the new course", each("harbor 5k", "Rope Walk link"))
+  tab.click("Add to files")
+  expect tab.is_visible("There's already a file with that name.")
+}
+
+test "a filed course is an estimate again without its nail, and can be removed" {
+  tab = open_tab("/")
+  tab.click("I've measured it and set the nail")
+  tab.type("Name for the new course", "Cooper 5K")
+  tab.click("Add to files")
+  tab.click("Your files")
+  tab.click("Remove Nail on The Pier")
+  tab.click("Remove")
+  expect tab.texts(css(".files .warning")) == ["about 5,000.00 m"]
+
+  tab.click("Remove Cooper 5K")
+  tab.click("Remove")
+  tab.click(role(:tab, "Finalists"))
+  expect not tab.texts(css(".finalists .row-link")).has("Cooper 5K")
+}
