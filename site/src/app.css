@@ -14,16 +14,23 @@ h1 { font-size: 1.4rem }
   color: var(--card);
 }
 
-main { display: grid; grid-template-columns: 17rem minmax(0, 1fr) 22rem; align-items: start; gap: 0.75rem }
+main {
+  display: grid;
+  grid-template-columns: clamp(15rem, 18.5vw, 18rem) minmax(0, 1fr) clamp(19rem, 24vw, 24rem);
+  align-items: start;
+  gap: 0.75rem;
+}
 .middle { display: grid; grid-template-columns: minmax(0, 1fr); gap: 0.75rem }
 .lists { padding: 0.15rem 1rem 1rem }
 .lists .panel { margin: 0; padding: 0 }
 
-@media (max-width: 1250px) {
+@media (max-width: 1279px) {
   main { grid-template-columns: minmax(0, 1fr) 21rem }
   .race { grid-column: 1 / -1; grid-template-columns: repeat(auto-fit, minmax(13rem, 1fr)) }
 }
 
-@media (max-width: 900px) {
+@media (max-width: 1060px) {
   main { grid-template-columns: minmax(0, 1fr) }
+  .middle { display: contents }
+  .middle > :global(.plan) { order: -1 }
 }

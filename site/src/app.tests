@@ -1,4 +1,5 @@
-import test_tabs { css, open_tab }
+import test_tabs { css, open_tab, wait }
+import ./views/steps { block_target, chosen_row, click_block }
 
 with test_tabs
 
@@ -7,4 +8,49 @@ test "the plan shows the town's streets and landmarks" {
   expect tab.count(css(".street")) == 107
   expect tab.texts(css(".street-name")).has("High Street")
   expect tab.texts(css(".landmark")).has("Beacon Hill")
+}
+
+test "the page fits a phone, a tablet and a small laptop" {
+  tab = open_tab("/")
+  tab.resize(each(360, 920, 1061, 1260, 1280), 800)
+  expect not tab.overflows_horizontally(css("html"))
+  expect not tab.overflows_horizontally(css(".finalists"))
+}
+
+test "closing a block of the course on the plan mends that course" {
+  tab = open_tab("/")
+  tab.click("Measurement sheet")
+  expect tab.texts(css(".pieces tr")).any(row => row.contains("Harbor Bridge Esplanade The Quay"))
+  tab.click("Close")
+
+  click_block(tab, "R6 T6")
+  expect chosen_row(tab)[0].starts_with("Harbor 5K")
+  expect tab.texts(css(".finalists .row-link"))[0] != "Harbor 5K"
+  tab.click("Measurement sheet")
+  expect not tab.texts(css(".pieces tr"))
+    .any(row => row.contains("Harbor Bridge Esplanade The Quay"))
+}
+
+test "dragging the zoomed plan doesn't close the block under the pointer" {
+  tab = open_tab("/")
+  tab.resize(1440, 900)
+  tab.click("Zoom in")
+  wait(1s)
+  street = block_target("E4 R4")
+  box = tab.bounding_box(street)
+  tab.point_at(street, box.width / 2.0, box.height / 2.0)
+  tab.pointer_down()
+  tab.point_at(street, box.width / 2.0 + 40.0, box.height / 2.0)
+  tab.pointer_up()
+  expect tab.bounding_box(street).x > box.x
+  expect tab.count(css(".closure")) == 3
+
+  wait(1s)
+  tab.click(street)
+  expect tab.count(css(".closure")) == 4
+}
+
+test "nothing that's clicked or typed at random breaks the page" {
+  set_time_limit(120s)
+  open_tab("/").run_random_steps(80)
 }

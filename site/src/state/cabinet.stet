@@ -7,7 +7,7 @@ import ../rules/notebook { Notebook, Reading, Underway }
 import ../rules/town { BlockId }
 import ../wrenmouth/archive
 import ../wrenmouth/plan { wrenmouth }
-import ../rules/offer
+import ../rules/offer { OldCourse }
 
 fn read_notebook(text: Str) -> Notebook? {
   found = try json.try_decode<Notebook>(text)
@@ -42,7 +42,7 @@ pub fn has_name(name: Str) -> Bool {
   names.any(other => unicode.name_key(other) == unicode.name_key(name))
 }
 
-pub fn file_course(filed: offer.OldCourse) { @saved.change(it => it.courses.insert(0, filed)) }
+pub fn file_course(filed: OldCourse) { @saved.change(it => it.courses.insert(0, filed)) }
 
 pub fn forget_course(name: Str) {
   @saved.change(it => it.courses.retain(filed => filed.name != name))

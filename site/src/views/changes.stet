@@ -13,7 +13,7 @@ fn street_names(ways: [Way]) -> Text {
 
 fn new_ways(made: Offer) -> List<Way> {
   old_blocks = Set.of(made.source.outline.ways().map(way => way.block))
-  made.outline.ways().filter(way => not old_blocks.has(way.block))
+  (made.outline.out + made.outline.back).filter(way => not old_blocks.has(way.block))
 }
 
 pub view Changes(made: Offer) {

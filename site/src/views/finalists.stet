@@ -34,8 +34,8 @@ fn row_for(made: Offer) -> Row {
 
 const columns = [
   data_table.column("name", "Made from", cell_class: "wrap"),
-  data_table.column("fresh_cm", "To measure"),
-  data_table.column("cm", "Length", sortable: false),
+  data_table.column("fresh_cm", "To measure", cell_class: "card-top"),
+  data_table.column("cm", "Length", sortable: false, cell_class: "wide-only"),
   data_table.column("climb_m", "Climb"),
   data_table.column("turns", "Sharp turns"),
   data_table.column("marshals", "Marshals"),

@@ -80,7 +80,10 @@ pub view Signs(made: Offer) {
   for id in made.marshals {
     <g class="marshal-sign" transform={stand(wrenmouth.junctions[id].at)}><MarshalSign/></g>
   }
-  for i, corner in made.sharp_turns key i { <g transform={stand(corner)}><SharpSign/></g> }
+  for i, corner in made.sharp_turns key i {
+    // It stands beside the corner, where it can't hide a marshal.
+    <g transform={stand(Point { x: corner.x - 52.0, y: corner.y + 56.0 })}><SharpSign/></g>
+  }
   for km in kilometer_signs(made.course.cm) {
     <g
       class="kilometer"

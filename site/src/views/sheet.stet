@@ -61,13 +61,13 @@ fn download(lines: [Line]) {
 }
 
 const columns = [
-  data_table.column("number", "No.", sortable: false),
-  data_table.column("street", "Street", sortable: false),
-  data_table.column("from", "From", sortable: false),
-  data_table.column("to", "To", sortable: false),
-  data_table.column("cm", "Length", sortable: false),
-  data_table.column("total_cm", "So far", sortable: false),
-  data_table.column("needs_measuring", "Status", sortable: false),
+  data_table.column("number", "No.", sortable: false, width: 48),
+  data_table.column("street", "Street", sortable: false, width: 150),
+  data_table.column("from", "From", sortable: false, width: 138),
+  data_table.column("to", "To", sortable: false, width: 138),
+  data_table.column("cm", "Length", sortable: false, width: 96),
+  data_table.column("total_cm", "So far", sortable: false, width: 112),
+  data_table.column("needs_measuring", "Status", sortable: false, width: 160),
 ]
 
 pub view Sheet(made: Offer, on.close) {

@@ -2,9 +2,9 @@
 import test_tabs { BrowserTab, css }
 import ../wrenmouth/plan { wrenmouth }
 
-pub fn click_block(tab: BrowserTab, route: Str) {
-  tab.click(css("[data-block='{wrenmouth.ways(route)[0].block}']"))
-}
+pub fn block_target(route: Str) -> Text { css("[data-block='{wrenmouth.ways(route)[0].block}']") }
+
+pub fn click_block(tab: BrowserTab, route: Str) { tab.click(block_target(route)) }
 
 // The cells of the finalist that's chosen.
 pub fn chosen_row(tab: BrowserTab) -> List<Text> {

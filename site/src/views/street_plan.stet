@@ -1,6 +1,7 @@
 // The plan, on which blocks are closed and the start area is moved.
 import icons { Icon }
 import extra/zoomable { Zoomable }
+import ../rules/town { BlockId }
 import ../state/race
 import ../state/results
 import ../wrenmouth/plan { plan_height, plan_width, wrenmouth }
@@ -72,6 +73,13 @@ view Barriers() {
   }
 }
 
+// The course on the plan stays there, so that it's seen to be mended even if it drops down the
+// list.
+fn toggle_closure(block: BlockId) {
+  if results.chosen is some(made) { results.choose(copy made.source.name) }
+  race.toggle_closure(block)
+}
+
 // These are wider than the streets, to be easy to hit. The keyboard closes blocks by their names.
 view BlockTargets() {
   for id, block in wrenmouth.blocks key id {
@@ -80,7 +88,7 @@ view BlockTargets() {
       role="presentation"
       data-block="{id}"
       d={path_through(block.line)}
-      on.click={race.toggle_closure(id)}
+      on.click={toggle_closure(id)}
     >
       <title>{wrenmouth.block_name(id)}</title>
     </path>
