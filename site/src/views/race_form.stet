@@ -122,7 +122,7 @@ pub view ClosureFields() {
     </header>
     <MultiSelect
       aria-label="Close a block"
-      placeholder="Type a street, or click the plan"
+      placeholder="Type a street to close"
       chosen={race.closed.map(option_for)}
       options={blocks_matching(@typed)}
       no_options="No open block has that name."
