@@ -50,10 +50,18 @@ spec fn is_estimated(ground: Ground, piece: Piece) -> Bool {
     or is_guessed(ground, piece.span.way, piece.end, piece.span.to_cm)
 }
 
+// A whole block that passes for measured has the measurer's own figure, and never the plan's.
+spec fn has_filed_length(ground: Ground, piece: Piece) -> Bool {
+  if piece.is_whole_block() and not piece.needs_measuring {
+    ground.survey.block_cm.get(piece.span.way.block) == piece.cm
+  }
+}
+
 spec fn is_sound(ground: Ground, piece: Piece) -> Bool {
   is_on_street(ground, piece)
     and not ground.closed.has(piece.span.way.block)
     and piece.needs_measuring == is_estimated(ground, piece)
+    and has_filed_length(ground, piece)
 }
 
 // Together with Course's own claims, these are the rules in SPEC.md.
