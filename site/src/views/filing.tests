@@ -43,3 +43,15 @@ test "a filed course is an estimate again without its nail, and can be removed" 
   tab.click(role(:tab, "Finalists"))
   expect not tab.texts(css(".finalists .row-link")).has("Cooper 5K")
 }
+
+test "a filed course's length counts all its laps" {
+  tab = open_tab("/")
+  tab.click("Reopen all")
+  tab.click("Harbor 5K")
+  tab.click("10K")
+  tab.type("Name for the new course", "Harbor Double")
+  tab.click("Add to files")
+  tab.click("Your files")
+  row = tab.texts(css(".files tbody tr"))[0]
+  expect row.starts_with("Harbor Double") and row.ends_with(" 10,000.00 m Open")
+}

@@ -30,3 +30,9 @@ test "choosing another finalist draws that one" {
   tab.type("Race distance", "")
   expect tab.count(css(".route")) == 0
 }
+
+// That's 245.95 m into a block of 280.98 m, which runs east from (2420, 1620) to (2700, 1620).
+test "the 2 km sign stands in the eastbound lane of The Quay" {
+  tab = open_tab("/")
+  expect tab.texts(css(".kilometer[transform^='translate(2665 1632)']")) == ["2"]
+}
