@@ -1,6 +1,7 @@
 import ./grid { circuit, grid_ground, laid, way, with_turn }
 import ./ground { Ground, Mark }
 import ./outline { Outline }
+import ../wrenmouth/plan { wrenmouth }
 
 fn stretches(ground: Ground, outline: Outline) -> List<(Int, Int)> {
   rides_for(ground.survey, laid(ground, outline)).map(ride => (ride.from_cm, ride.to_cm))
@@ -23,4 +24,14 @@ test "a new turnaround is measured from the nearest nail or measured junction" {
 
 test "the far end of a block that's only estimated is no place to measure from" {
   expect stretches(grid_ground(), with_turn("B1 A1", 90_00, "")) == [(0, 90_00)]
+}
+
+// The plan puts this block of Drovers Way at 417.27 m, and so the nail at 357.27 m.
+test "a nail from the other end counts only once its block has been read" {
+  from_high_street = wrenmouth.ways("B4 C3")[0]
+  var survey = Survey { nails: [Mark { way: from_high_street, cm: 60_00 }] }
+  (reading, from, to) = each((none, 0, 350_00), (none, 0, 357_27), (some(419_28), 359_28, 350_00))
+  if reading is some(cm) { survey.block_cm[from_high_street.block] = cm }
+  from_park_avenue = Outline.with_turn(wrenmouth, "C3 B4", to, "")
+  expect stretches(Ground { town: wrenmouth, survey }, from_park_avenue) == [(from, to)]
 }

@@ -10,3 +10,11 @@ pub fn click_block(tab: BrowserTab, route: Str) { tab.click(block_target(route))
 pub fn chosen_row(tab: BrowserTab) -> List<Text> {
   tab.texts(css(".finalists tr:has([aria-current]) > *"))
 }
+
+// Opens the chosen course's sheet, reads it and closes it.
+pub fn sheet_rows(tab: BrowserTab) -> List<Text> {
+  tab.click("Measurement sheet")
+  rows = tab.texts(css(".pieces tbody tr")).filter(row => not row.is_empty())
+  tab.click("Close")
+  rows
+}

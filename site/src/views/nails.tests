@@ -1,0 +1,80 @@
+// A nail on a measured block counts from either end, wherever the page uses it.
+import test_tabs { BrowserTab, css, open_tab }
+import ./steps { chosen_row, sheet_rows }
+
+with test_tabs
+
+// Its runners enter Cliff Road from East Road. That block is 323.42 m, and the Two Bridges 10K's
+// nail is 213.41 m from its other end.
+fn open_beacon_hill(kilometers: Str) -> BrowserTab {
+  tab = open_tab("/")
+  tab.click("Beacon Hill 8K")
+  tab.type("Race distance", kilometers)
+  tab
+}
+
+fn ranking(tab: BrowserTab) -> List<Text> {
+  figures = tab.texts(css(".finalists .badge"))
+  names = tab.texts(css(".finalists .row-link"))
+  List.filled_by(names.size, i => "{names[i]}: {figures[i]}")
+}
+
+test "a turnaround past a nail from the other end is measured from that nail" {
+  tab = open_beacon_hill("5")
+  expect chosen_row(tab)[1..3] == ["89.59 m", "5,000.00 m"]
+  expect tab.texts(css(".ride p"))
+    == ["From the nail at 110.01 m toward Tannery Row, to the new turnaround."]
+  expect ranking(tab) == [
+    "Harbor 5K: 5.93 m",
+    "Heron Park 5K: 15.40 m",
+    "Riverside 5K: 24.25 m",
+    "Old Town Circuit: 71.73 m",
+    "Beacon Hill 8K: 89.59 m",
+    "Esplanade 4 Miler: 94.89 m",
+  ]
+
+  expect sheet_rows(tab)[9..13] == [
+    "10 Cliff Road East Road nail at 110.01 m 110.01 m 2,973.82 m Measured",
+    "11 Cliff Road nail at 110.01 m new turnaround 89.59 m 3,063.41 m Needs measuring",
+    "12 Cliff Road new turnaround nail at 110.01 m 89.59 m 3,153.00 m Needs measuring",
+    "13 Cliff Road nail at 110.01 m East Road 110.01 m 3,263.01 m Measured",
+  ]
+}
+
+test "a turnaround on a nail from the other end needs no measuring, and can be filed" {
+  tab = open_beacon_hill("4.82082")
+  expect ranking(tab)[0] == "Beacon Hill 8K: Nothing"
+  expect chosen_row(tab)[2] == "4,820.82 m"
+  expect tab.count(css(".route .estimated, .estimates")) == 0
+  expect sheet_rows(tab).all(row => row.ends_with("Measured"))
+
+  tab.type("Name for the new course", "Cliff 3 Miler")
+  tab.click("Add to files")
+  tab.click("Your files")
+  expect tab.texts(css(".files tbody tr"))[0] == "Cliff 3 Miler Course 2027 4,820.82 m Open"
+}
+
+test "a turnaround short of a nail from the other end is measured back from it" {
+  tab = open_beacon_hill("4.8")
+  expect tab.is_visible("On Cliff Road, 99.60 m from East Road toward Tannery Row.")
+  expect tab.texts(css(".ride > b")) == ["Cliff Road", "10.41 m"]
+  expect tab.texts(css(".ride p"))
+    == ["From the nail at 110.01 m toward East Road, to the new turnaround."]
+  expect sheet_rows(tab).filter(row => row.ends_with("Needs measuring")) == [
+    "10 Cliff Road East Road new turnaround 99.60 m 2,963.41 m Needs measuring",
+    "11 Cliff Road new turnaround East Road 99.60 m 3,063.01 m Needs measuring",
+  ]
+}
+
+test "the finalists for a half marathon are ranked by their rides from the nearest nails" {
+  tab = open_tab("/")
+  tab.click("Reopen all")
+  tab.click("Half")
+  tab.click("Riverside 5K")
+  expect tab.texts(css(".course dd"))[0] == "5"
+  expect tab.is_visible("On Towpath, 276.00 m from Kiln Rise toward Mill Bridge.")
+  expect tab.texts(css(".ride p"))
+    == ["From the nail at 287.57 m toward Kiln Rise, to the new turnaround."]
+  expect ranking(tab)[1..4]
+    == ["Beacon Hill 8K: 11.13 m", "Riverside 5K: 11.57 m", "Harbor 5K: 17.67 m"]
+}
