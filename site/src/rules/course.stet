@@ -1,6 +1,6 @@
 // A course, and the rules that it keeps. The search only proposes spans of street. `lay_out` is the
 // one function that can make a Course of them.
-import ./ground { Ground, Mark }
+import ./ground { Ground, Mark, is_nailed }
 import ./town { JunctionId, Way }
 
 // Part or all of a block, with both ends given as distances along `way`. On the way back from a
@@ -37,11 +37,11 @@ spec fn is_on_street(ground: Ground, piece: Piece) -> Bool {
 }
 
 // Whether the distance to `spot` is a guess: either it's the far end of a block that nobody has
-// measured, or it's inside a block with no nail there.
+// measured, or it's inside a block with no nail that's known to be there.
 spec fn is_guessed(ground: Ground, way: Way, spot: Spot, cm: Int) -> Bool {
   match spot {
     :junction(_) => cm != 0 and not ground.survey.block_cm.has(way.block)
-    :mid_block(mark) => not ground.survey.nails.has(mark)
+    :mid_block(mark) => not is_nailed(ground.survey, mark.way, mark.cm)
   }
 }
 

@@ -1,6 +1,6 @@
 // The fresh measuring that a course needs.
 import ./course { Course, Piece }
-import ./ground { Survey }
+import ./ground { Survey, is_nailed }
 import ./town { Way }
 
 // A stretch to ride: a whole block, or from a measured point to a new turnaround at `to_cm`.
@@ -33,6 +33,19 @@ spec fn settles(ride: Ride, piece: Piece) -> Bool {
   ride.way.block == span.way.block and ride.to_cm == max(span.from_cm, span.to_cm)
 }
 
+// Whether the distance to the point that's `cm` along the way is known by measuring.
+spec fn is_known(survey: Survey, way: Way, cm: Int) -> Bool {
+  cm == 0 or survey.block_cm.get(way.block) == cm or is_nailed(survey, way, cm)
+}
+
+spec fn begins_at_nearest_known_point(survey: Survey, ride: Ride) -> Bool {
+  is_known(survey, ride.way, ride.from_cm) and every cm: Int {
+    if is_known(survey, ride.way, cm) {
+      (ride.to_cm - ride.from_cm).abs() <= (ride.to_cm - cm).abs()
+    }
+  }
+}
+
 pub fn rides_for(survey: Survey, course: Course) -> List<Ride> {
   // No estimated piece is left out, and the measurer isn't sent out for nothing or sent twice.
   claim every piece in course.pieces {
@@ -47,6 +60,11 @@ pub fn rides_for(survey: Survey, course: Course) -> List<Ride> {
 
   claim every later in 0..result.size {
     every earlier in 0..later { result[earlier] != result[later] }
+  }
+
+  // He never starts from a guess, and never rides farther to a turnaround than he has to.
+  claim every ride in result {
+    if not ride.is_whole_block { begins_at_nearest_known_point(survey, ride) }
   }
 
   var rides = List<Ride>()

@@ -14,6 +14,15 @@ pub fn Mark.is_on(self, town: Town) -> Bool {
 // The measurer's figures. A nail is a mark whose distance from its junction has been measured.
 pub data Survey { block_cm: Map<BlockId, Int> = Map(), nails: List<Mark> = [] }
 
+// Whether measuring has shown that there's a nail `cm` along the way. Either it was measured from
+// this end, or it was measured from the other and the two distances add up to the block's reading.
+pub spec fn is_nailed(survey: Survey, way: Way, cm: Int) -> Bool {
+  any nail in survey.nails {
+    (nail.way == way and nail.cm == cm)
+      or (nail.way == way.reversed() and cm > 0 and survey.block_cm.get(way.block) == nail.cm + cm)
+  }
+}
+
 pub data Ground { town: Town, survey: Survey, closed: Set<BlockId> = Set() }
 
 pub fn Ground.is_open(self, way: Way) -> Bool { not @closed.has(way.block) }

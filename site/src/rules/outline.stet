@@ -1,7 +1,7 @@
 // The shape of a course, without any lengths.
 import json { Json }
 import ./course { Span, whole_blocks }
-import ./ground { Ground, Mark }
+import ./ground { Ground, Mark, is_nailed }
 import ./town { JunctionId, Town, Way, retrace }
 
 pub const max_laps = 10
@@ -97,6 +97,15 @@ pub fn Outline.starting_at(self, start: JunctionId) -> Outline? {
 // To a turnaround and back. If there's a nail on the way, the street up to it is measured already,
 // so it's a span of its own.
 fn turn_spans(ground: Ground, turn: Mark) -> List<Span> {
+  // A span that will be marked as needing measurement never runs past a nail.
+  claim every span in result {
+    if not (ground.is_fixed(span.way, span.from_cm) and ground.is_fixed(span.way, span.to_cm)) {
+      every cm in min(span.from_cm, span.to_cm) + 1..max(span.from_cm, span.to_cm) {
+        not is_nailed(ground.survey, span.way, cm)
+      }
+    }
+  }
+
   way = turn.way
   nails = ground.survey.nails.filter(nail => nail.way == way and nail.cm < turn.cm)
   stops: List<Int> = match nails.map(nail => nail.cm).max() {

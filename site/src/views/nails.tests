@@ -1,5 +1,9 @@
 // A nail on a measured block counts from either end, wherever the page uses it.
-import test_tabs { BrowserTab, css, open_tab }
+import json
+import test_tabs { BrowserTab, css, open_blank_tab, open_tab }
+import ../rules/ground { Mark }
+import ../rules/notebook { Notebook }
+import ../wrenmouth/plan { wrenmouth }
 import ./steps { chosen_row, sheet_rows }
 
 with test_tabs
@@ -77,4 +81,21 @@ test "the finalists for a half marathon are ranked by their rides from the neare
     == ["From the nail at 287.57 m toward Kiln Rise, to the new turnaround."]
   expect ranking(tab)[1..4]
     == ["Beacon Hill 8K: 11.13 m", "Riverside 5K: 11.57 m", "Harbor 5K: 17.67 m"]
+}
+
+// All that's said of the Beacon Hill 8K, which turns 199.60 m into Cliff Road, given one more nail.
+fn all_shown_with(route: Str, cm: Int) -> List<Text> {
+  tab = open_blank_tab(browser: route)
+  notes = Notebook { nails: [Mark { way: wrenmouth.ways(route)[0], cm }] }
+  tab.store(:local, "notebook", json.encode(notes))
+  tab.visit("/")
+  tab.click("Beacon Hill 8K")
+  [tab.screen()] + sheet_rows(tab)
+}
+
+type OnCliffRoad = Int where 0 < it < 323_42
+
+test "it makes no difference which end a nail was measured from" (cm: OnCliffRoad) {
+  set_time_limit(120s)
+  expect all_shown_with("K4 K5", cm) == all_shown_with("K5 K4", 323_42 - cm)
 }
