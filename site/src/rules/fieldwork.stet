@@ -10,7 +10,7 @@ pub fn Ride.cm(self) -> Int { (@to_cm - @from_cm).abs() }
 
 // The nail or measured end of a block that's nearest to `cm`, on either side of it.
 fn nearest_fixed_point(survey: Survey, way: Way, cm: Int) -> Int {
-  var points = survey.nails.filter(nail => nail.way == way).map(nail => nail.cm)
+  var points = survey.nails_along(way)
   if survey.block_cm.get(way.block) is some(length) { points.push(length) }
   points.push(0)
   points.min_by(point => (i128(point) - i128(cm)).abs()) else 0

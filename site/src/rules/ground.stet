@@ -23,6 +23,24 @@ pub spec fn is_nailed(survey: Survey, way: Way, cm: Int) -> Bool {
   }
 }
 
+// How far along the way each nail on its block is. One that was measured from the other end is left
+// out until the block has been measured, since its distance from this end would be a guess.
+pub fn Survey.nails_along(self, way: Way) -> List<Int> {
+  claim every cm: Int { result.has(cm) == is_nailed(self, way, cm) }
+
+  var found = List<Int>()
+  for nail in @nails {
+    if nail.way == way { found.push(nail.cm) }
+    if nail.way == way.reversed()
+        and @block_cm.get(way.block) is some(length)
+        and nail.cm < length {
+      found.push(length - nail.cm)
+    }
+  }
+
+  found
+}
+
 pub data Ground { town: Town, survey: Survey, closed: Set<BlockId> = Set() }
 
 pub fn Ground.is_open(self, way: Way) -> Bool { not @closed.has(way.block) }
@@ -39,5 +57,5 @@ pub fn Ground.total_length(self, ways: [Way]) -> Int { ways.sum(way => @length(w
 // Whether a measurement fixes the point that's `cm` along the way.
 pub fn Ground.is_fixed(self, way: Way, cm: Int) -> Bool {
   if cm == 0 { return true }
-  if cm == @length(way) { @is_measured(way) } else { @survey.nails.has(Mark { way, cm }) }
+  if cm == @length(way) { @is_measured(way) } else { @survey.nails_along(way).has(cm) }
 }

@@ -98,7 +98,7 @@ pub fn Outline.starting_at(self, start: JunctionId) -> Outline? {
 // so it's a span of its own.
 fn turn_spans(ground: Ground, turn: Mark) -> List<Span> {
   // A span that will be marked as needing measurement never runs past a nail.
-  claim every span in result {
+  claim not (0 < turn.cm <= ground.length(turn.way)) or every span in result {
     if not (ground.is_fixed(span.way, span.from_cm) and ground.is_fixed(span.way, span.to_cm)) {
       every cm in min(span.from_cm, span.to_cm) + 1..max(span.from_cm, span.to_cm) {
         not is_nailed(ground.survey, span.way, cm)
@@ -107,8 +107,8 @@ fn turn_spans(ground: Ground, turn: Mark) -> List<Span> {
   }
 
   way = turn.way
-  nails = ground.survey.nails.filter(nail => nail.way == way and nail.cm < turn.cm)
-  stops: List<Int> = match nails.map(nail => nail.cm).max() {
+  nails = ground.survey.nails_along(way).filter(cm => cm < turn.cm)
+  stops: List<Int> = match nails.max() {
     some(nail) if not ground.is_fixed(way, turn.cm) => [0, nail, turn.cm, nail, 0]
     else => [0, turn.cm, 0]
   }

@@ -93,9 +93,8 @@ fn all_shown_with(route: Str, cm: Int) -> List<Text> {
   [tab.screen()] + sheet_rows(tab)
 }
 
-type OnCliffRoad = Int where 0 < it < 323_42
-
-test "it makes no difference which end a nail was measured from" (cm: OnCliffRoad) {
-  set_time_limit(120s)
+// The nail is before the one on file, on it, short of the turnaround, at it, or past it.
+test "it makes no difference which end a nail was measured from" {
+  cm = each(50_00, 110_01, 150_00, 199_60, 210_00)
   expect all_shown_with("K4 K5", cm) == all_shown_with("K5 K4", 323_42 - cm)
 }

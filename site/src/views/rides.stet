@@ -13,7 +13,7 @@ fn directions(streets: Ground, ride: Ride) -> Text {
   (from, to) = (end_name(way, way.from), end_name(way, way.to))
   if ride.is_whole_block { return "The whole block, from {from} to {to}." }
   if ride.from_cm == 0 { return "From {from} toward {to}, to the new turnaround." }
-  origin = if streets.survey.nails.has(Mark { way, cm: ride.from_cm }) {
+  origin = if streets.survey.nails_along(way).has(ride.from_cm) {
     "the nail at {exact(ride.from_cm)}"
   } else {
     to

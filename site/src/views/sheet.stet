@@ -29,7 +29,7 @@ Line is csv.Csv
 fn spot_name(streets: Ground, way: Way, spot: Spot) -> Text {
   match spot {
     :junction(id) => wording.end_name(way, id)
-    :mid_block(mark) if streets.survey.nails.has(mark) => "nail at {exact(mark.cm)}"
+    :mid_block(mark) if streets.survey.nails_along(way).has(mark.cm) => "nail at {exact(mark.cm)}"
     :mid_block(_) => "new turnaround"
   }
 }
