@@ -98,3 +98,21 @@ test "it makes no difference which end a nail was measured from" {
   cm = each(50_00, 110_01, 150_00, 199_60, 210_00)
   expect all_shown_with("K4 K5", cm) == all_shown_with("K5 K4", 323_42 - cm)
 }
+
+// The Pier isn't measured, and the plan puts it at 278.57 m.
+test "a nail is good where the plan puts the far end of an unmeasured block" {
+  tab = open_tab("/")
+  tab.click("Harbor 5K")
+  tab.type("Race distance", "5.31512")
+  expect tab.texts(css(".ride > b")) == ["The Pier", "151.63 m"]
+
+  tab.click("I've measured it and set the nail")
+  expect tab.is_visible("Every piece of this course is measured.")
+  expect sheet_rows(tab)[7]
+    == "8 The Pier Stadium Way nail at 278.57 m 278.57 m 2,313.60 m Measured"
+
+  tab.type("Name for the new course", "Pier Head")
+  tab.click("Add to files")
+  tab.click("Your files")
+  expect tab.texts(css(".files tbody tr"))[0] == "Pier Head Course 2027 5,315.12 m Open"
+}
