@@ -35,3 +35,21 @@ test "a nail from the other end counts only once its block has been read" {
   from_park_avenue = Outline.with_turn(wrenmouth, "C3 B4", to, "")
   expect stretches(Ground { town: wrenmouth, survey }, from_park_avenue) == [(from, to)]
 }
+
+// Every pair is tried, since a drawn place would seldom be just on a nail or at the block's end.
+test "doing the ride to a turnaround leaves nothing to measure, wherever it is on its block" {
+  var ground = grid_ground(measured: each("", "A1 B1"))
+  length = ground.length(way("A1 B1"))
+  places = [1, 30_00, length - 30_00, length - 1, length]
+  ground.survey.nails.push(Mark { way: way(each("A1 B1", "B1 A1")), cm: places[each(0..5)] })
+  there_and_back = with_turn("A1 B1", places[each(0..5)], "")
+  for ride in rides_for(ground.survey, laid(ground, there_and_back)) {
+    if ride.is_whole_block {
+      ground.survey.block_cm[ride.way.block] = ride.to_cm
+    } else {
+      ground.survey.nails.push(Mark { way: ride.way, cm: ride.to_cm })
+    }
+  }
+
+  expect stretches(ground, there_and_back).is_empty()
+}
