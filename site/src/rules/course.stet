@@ -4,8 +4,15 @@ import ./ground { Ground, Mark, is_nailed }
 import ./town { JunctionId, Way }
 
 // Part or all of a block, with both ends given as distances along `way`. On the way back from a
-// turnaround, `to_cm` is the smaller.
-pub data Span { way: Way, from_cm: Int, to_cm: Int }
+// turnaround, `to_cm` is the smaller. `is_turn` is for the spans on the turnaround's own block.
+pub data Span { way: Way, from_cm: Int, to_cm: Int, is_turn: Bool = false }
+
+// A nail may stand just where the plan puts a block's far end. That fixes a turnaround there, but
+// runners who go on have to reach the junction itself.
+pub fn Span.is_fixed_at(self, ground: Ground, cm: Int) -> Bool {
+  if cm != 0 and cm == ground.length(@way) and not @is_turn { return ground.is_measured(@way) }
+  ground.is_fixed(@way, cm)
+}
 
 pub type Spot = junction(JunctionId) | mid_block(Mark)
 
@@ -22,7 +29,10 @@ pub type Course { pub readonly pieces: List<Piece>, pub readonly cm: Int }
 spec fn is_at(ground: Ground, spot: Spot, way: Way, cm: Int) -> Bool {
   match spot {
     :junction(id) => (cm == 0 and id == way.from) or (cm == ground.length(way) and id == way.to)
-    :mid_block(mark) => 0 < cm < ground.length(way) and mark.way == way and mark.cm == cm
+    :mid_block(mark) => mark.way == way
+      and mark.cm == cm
+      and 0 < cm <= ground.length(way)
+      and ground.survey.block_cm.get(way.block) != cm
   }
 }
 
@@ -69,9 +79,14 @@ pub spec fn may_be_offered(course: Course, ground: Ground, wanted_cm: Int) -> Bo
   course.cm >= wanted_cm and every piece in course.pieces { is_sound(ground, piece) }
 }
 
-fn spot_at(ground: Ground, way: Way, cm: Int) -> Spot {
+fn spot_at(ground: Ground, span: Span, cm: Int) -> Spot {
+  way = span.way
   if cm == 0 { return :junction(way.from) }
-  if cm == ground.length(way) { :junction(way.to) } else { :mid_block(Mark { way, cm }) }
+  if cm < ground.length(way) or (not ground.is_measured(way) and span.is_fixed_at(ground, cm)) {
+    return :mid_block(Mark { way, cm })
+  }
+
+  :junction(way.to)
 }
 
 // Returns none if the span isn't part of an open street.
@@ -84,10 +99,10 @@ fn piece_for(ground: Ground, span: Span) -> Piece? {
   if not (0 <= from <= length and 0 <= to <= length and from != to) { return none }
   Piece {
     span,
-    start: spot_at(ground, way, from),
-    end: spot_at(ground, way, to),
+    start: spot_at(ground, span, from),
+    end: spot_at(ground, span, to),
     cm: (to - from).abs(),
-    needs_measuring: not (ground.is_fixed(way, from) and ground.is_fixed(way, to)),
+    needs_measuring: not (span.is_fixed_at(ground, from) and span.is_fixed_at(ground, to)),
   }
 }
 

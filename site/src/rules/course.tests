@@ -48,3 +48,9 @@ test "part of a measured block needs measuring, unless it ends at a nail" {
 test "a turnaround can't be outside its block" {
   expect there_and_back(grid_ground(), each(-1, 0, 100_01)) is none
 }
+
+test "a nail where the plan puts a block's far end doesn't measure the block" {
+  ground = grid_ground(nails: [Mark { way: way("A1 B1"), cm: 100_00 }])
+  course = along(ground, square) else panic("refused")
+  expect course.pieces[0].needs_measuring
+}

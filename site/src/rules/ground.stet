@@ -56,6 +56,5 @@ pub fn Ground.total_length(self, ways: [Way]) -> Int { ways.sum(way => @length(w
 
 // Whether a measurement fixes the point that's `cm` along the way.
 pub fn Ground.is_fixed(self, way: Way, cm: Int) -> Bool {
-  if cm == 0 { return true }
-  if cm == @length(way) { @is_measured(way) } else { @survey.nails_along(way).has(cm) }
+  cm == 0 or @survey.block_cm.get(way.block) == cm or @survey.nails_along(way).has(cm)
 }

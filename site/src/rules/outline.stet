@@ -98,8 +98,8 @@ pub fn Outline.starting_at(self, start: JunctionId) -> Outline? {
 // so it's a span of its own.
 fn turn_spans(ground: Ground, turn: Mark) -> List<Span> {
   // A span that will be marked as needing measurement never runs past a nail.
-  claim not (0 < turn.cm <= ground.length(turn.way)) or every span in result {
-    if not (ground.is_fixed(span.way, span.from_cm) and ground.is_fixed(span.way, span.to_cm)) {
+  claim turn.cm <= 0 or every span in result {
+    if not (span.is_fixed_at(ground, span.from_cm) and span.is_fixed_at(ground, span.to_cm)) {
       every cm in min(span.from_cm, span.to_cm) + 1..max(span.from_cm, span.to_cm) {
         not is_nailed(ground.survey, span.way, cm)
       }
@@ -113,7 +113,12 @@ fn turn_spans(ground: Ground, turn: Mark) -> List<Span> {
     else => [0, turn.cm, 0]
   }
 
-  List.filled_by(stops.size - 1, i => Span { way, from_cm: stops[i], to_cm: stops[i + 1] })
+  List.filled_by(stops.size - 1, i => Span {
+    way,
+    from_cm: stops[i],
+    to_cm: stops[i + 1],
+    is_turn: true,
+  })
 }
 
 pub fn Outline.spans(self, ground: Ground) -> List<Span> {

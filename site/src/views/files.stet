@@ -27,7 +27,7 @@ fn course_row(streets: Ground, filed: OldCourse) -> Row {
     kind: "Course",
     year: filed.year,
     cm: shape.lap_cm(streets) * shape.laps,
-    is_estimate: shape.spans(streets).any(span => not streets.is_fixed(span.way, span.to_cm)),
+    is_estimate: shape.spans(streets).any(span => not span.is_fixed_at(streets, span.to_cm)),
     closures: closures_on(streets, shape.ways()),
   }
 }
