@@ -63,3 +63,9 @@ test "a saved race that isn't on the plan is set aside" {
   tab.visit("/")
   expect tab.value("Race distance") == "5"
 }
+
+test "of the blocks that can be closed, only The Pier's has an end" {
+  names = every_block.map(option => option.label)
+  expect names.size == 107
+  expect names.filter(name => name.contains("its end")) == ["The Pier, Stadium Way to its end"]
+}

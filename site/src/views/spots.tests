@@ -1,0 +1,29 @@
+// Where two blocks of one street meet with no cross street, the spot has a name of its own.
+import test_tabs { css, open_tab }
+import ./steps { sheet_rows }
+
+with test_tabs
+
+test "a turnaround on North Road is found from a spot that's named on the plan" {
+  tab = open_tab("/")
+  tab.type("Race distance", "4.1")
+  tab.click("Heron Park 5K")
+  expect tab.is_visible("On North Road, 99.00 m from The Water Tower toward West Road.")
+  expect tab.texts(css(".ride p"))
+    == ["From The Water Tower toward West Road, to the new turnaround."]
+  expect tab.texts(css(".spot[transform^='translate(500 130)']")) == ["The Water Tower"]
+  rows = sheet_rows(tab)
+  expect rows[4] == "5 North Road Willow Gate The Water Tower 331.48 m 1,282.13 m Measured"
+  expect rows[9] == "10 Lake Path Willow Gate The Boathouse 263.10 m 2,269.74 m Measured"
+
+  tab.click("Measurement sheet")
+  tab.click("Download CSV")
+  download = tab.downloads()[0].text()
+  expect download.contains("6,North Road,The Water Tower,new turnaround,")
+  for text in tab.texts(css(".course")) + rows + [download] { expect not text.contains(" end") }
+
+  tab.click("Close")
+  tab.click("I've measured it and set the nail")
+  tab.click("Your files")
+  expect tab.texts(css(".notes small")) == ["99.00 m from The Water Tower"]
+}
