@@ -1,6 +1,8 @@
 // Where two blocks of one street meet with no cross street, the spot has a name of its own.
 import test_tabs { css, open_tab }
+import ../wrenmouth/plan { wrenmouth }
 import ./steps { sheet_rows }
+import ./wording { end_name }
 
 with test_tabs
 
@@ -26,4 +28,19 @@ test "a turnaround on North Road is found from a spot that's named on the plan" 
   tab.click("I've measured it and set the nail")
   tab.click("Your files")
   expect tab.texts(css(".notes small")) == ["99.00 m from The Water Tower"]
+}
+
+test "every place is called by a name that's on the plan, unless its street stops there" {
+  labels = open_tab("/").texts(css(".names text"))
+  for id, exits in wrenmouth.exits {
+    for way in exits {
+      (street, name) = (wrenmouth.street(way), end_name(way, id))
+      if exits.size == 1 {
+        expect (name, wrenmouth.junction_name(id)) == ("its end", "the end of {street}")
+      } else {
+        expect labels.count(label => label == name) == 1 and name != street
+        expect wrenmouth.junction_name(id).split_text(" & ").list().all(part => labels.has(part))
+      }
+    }
+  }
 }
