@@ -8,8 +8,9 @@ pub type BlockId = Int
 
 pub type StreetKind = main_road | side_street | footpath
 
-// `code` is the junction's short name on the plan, such as "D4".
-pub data Junction { code: Text, at: Point, height_cm: Int }
+// `code` is the junction's short name on the plan, such as "D4". Where a street runs on with no
+// cross street, the spot needs a `name` of its own.
+pub data Junction { code: Text, at: Point, height_cm: Int, name: Text? = none }
 
 // `route` has the codes of the street's junctions in order, as in "A1 B1 C1".
 pub data Street { name: Text, kind: StreetKind, route: Text }
@@ -109,18 +110,27 @@ fn Town.streets_at(self, junction: JunctionId) -> List<Text> {
   Set.of(@exits[junction].map(way => @blocks[way.block].street)).into_list()
 }
 
-pub fn Town.junction_name(self, junction: JunctionId) -> Text {
-  streets = @streets_at(junction)
-  if streets.size == 1 { "the end of {streets[0]}" } else { "{streets[0]} & {streets[1]}" }
+fn Town.is_dead_end(self, junction: JunctionId) -> Bool { @exits[junction].size == 1 }
+
+fn Town.own_name(self, junction: JunctionId) -> Text {
+  spot = @junctions[junction]
+  spot.name else panic("{spot.code} has no cross street, so it needs a name")
 }
 
-// The street that meets `street` at a junction.
-pub fn Town.cross_street(self, junction: JunctionId, street: Str) -> Text {
-  @streets_at(junction).first_where(other => other != street) else "its end"
+pub fn Town.junction_name(self, junction: JunctionId) -> Text {
+  streets = @streets_at(junction)
+  if @is_dead_end(junction) { return "the end of {streets[0]}" }
+  if streets.size == 1 { @own_name(junction) } else { "{streets[0]} & {streets[1]}" }
+}
+
+// What a junction is called by someone on `street`: usually the street that meets it there.
+pub fn Town.name_from(self, junction: JunctionId, street: Str) -> Text {
+  if @is_dead_end(junction) { return "its end" }
+  @streets_at(junction).first_where(other => other != street) else @own_name(junction)
 }
 
 pub fn Town.block_name(self, id: BlockId) -> Text {
   block = @blocks[id]
-  (from, to) = (@cross_street(block.from, block.street), @cross_street(block.to, block.street))
+  (from, to) = (@name_from(block.from, block.street), @name_from(block.to, block.street))
   "{block.street}, {from} to {to}"
 }

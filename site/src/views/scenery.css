@@ -19,7 +19,9 @@ g { --land: light-dark(#f3eee0, #23251f); --water: light-dark(#b5d9e6, #1b3644) 
 .street.kind-footpath { stroke: light-dark(#a79c7e, #74786a); stroke-width: 6; stroke-dasharray: 10 16 }
 
 .names { pointer-events: none; user-select: none; text-anchor: middle }
-.street-name, .landmark { stroke: var(--land); stroke-width: 7; stroke-linejoin: round; paint-order: stroke }
+.street-name, .landmark, .spot text { stroke: var(--land); stroke-width: 7; stroke-linejoin: round; paint-order: stroke }
 .street-name, .scale-name { font-size: 33px; fill: light-dark(#6b6450, #a9ab9c) }
 .landmark { font: italic 600 40px var(--font-heading); fill: light-dark(#4c5a48, #c5cfb8); stroke-opacity: 0.5 }
+.spot { font-size: 33px; font-weight: 600; fill: light-dark(#3d382b, #e2e3d6) }
+.spot circle { stroke: var(--land); stroke-width: 6 }
 .scale { fill: none; stroke: light-dark(#55707c, #8fb0bf); stroke-width: 4 }

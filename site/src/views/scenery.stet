@@ -88,6 +88,14 @@ table label_place(landmark: Landmark) -> (Int, Int) {
   :stadium => (2450, 1208)
 }
 
+// Where a spot's name stands beside its mark, clear of the streets' names.
+table spot_label_offset(code: Str) -> (Int, Int) {
+  "B1" => (-70, -58)
+  "F1" => (50, -58)
+  "H3" => (135, -25)
+  else => (-60, -50)
+}
+
 pub view Scenery() {
   <g aria-hidden="true">
     <rect class="land" width={plan_width} height={plan_height}/>
@@ -126,6 +134,14 @@ pub view PlaceNames() {
     for landmark in Landmark.all {
       (x, y) = label_place(landmark)
       <text class="landmark" x={x} y={y}>{landmark.label}</text>
+    }
+    for spot in wrenmouth.junctions key spot.code {
+      name = spot.name else continue
+      (x, y) = spot_label_offset(spot.code)
+      <g class="spot" transform={Pose { at: spot.at }.transform()}>
+        <circle r="15"/>
+        <text x={x} y={y}>{name}</text>
+      </g>
     }
     <text class="scale-name" x="310" y="1938">"500 m"</text>
   </g>

@@ -14,9 +14,9 @@ pub fn in_prose(items: [Text]) -> Text {
   "{items[..items.size - 1].join(", ")} and {items[items.size - 1]}"
 }
 
-// One end of a block is named by the street that it meets there.
+// One end of a block is named by the street that it meets there, or else by the spot's own name.
 pub fn end_name(way: Way, end: JunctionId) -> Text {
-  wrenmouth.cross_street(end, wrenmouth.street(way))
+  wrenmouth.name_from(end, wrenmouth.street(way))
 }
 
 pub fn move_text(move: Move) -> Text {

@@ -6,8 +6,8 @@ import ../rules/town { Junction, Street, Town }
 pub const plan_width = 3000
 pub const plan_height = 2000
 
-fn at(code: Str, x: Int, y: Int, height_m: Int) -> Junction {
-  Junction { code, at: Point { x: F64(x), y: F64(y) }, height_cm: height_m * 100 }
+fn at(code: Str, x: Int, y: Int, height_m: Int, name: Text? = none) -> Junction {
+  Junction { code, at: Point { x: F64(x), y: F64(y) }, height_cm: height_m * 100, name }
 }
 
 const junctions: List<Junction> = [
@@ -17,7 +17,7 @@ const junctions: List<Junction> = [
   at("A4", 210, 1140, 14),
   at("A5", 260, 1420, 9),
   at("A6", 330, 1660, 4),
-  at("B1", 500, 130, 22),
+  at("B1", 500, 130, 22, name: "The Water Tower"),
   at("B3", 490, 830, 20),
   at("B4", 520, 1120, 14),
   at("B5", 550, 1410, 9),
@@ -38,7 +38,7 @@ const junctions: List<Junction> = [
   at("E4", 1420, 1110, 6),
   at("E5", 1460, 1400, 4),
   at("E6", 1520, 1700, 2),
-  at("F1", 2150, 120, 19),
+  at("F1", 2150, 120, 19, name: "The Weighbridge"),
   at("F4", 2270, 1050, 13),
   at("F5", 2310, 1340, 5),
   at("F6", 2420, 1620, 3),
@@ -47,7 +47,7 @@ const junctions: List<Junction> = [
   at("G6", 2700, 1620, 3),
   at("H1", 2210, 470, 37),
   at("H2", 2390, 260, 41),
-  at("H3", 2680, 320, 45),
+  at("H3", 2680, 320, 45, name: "The Obelisk"),
   at("H4", 2770, 590, 44),
   at("H5", 2570, 790, 39),
   at("H6", 2290, 730, 36),
@@ -55,7 +55,7 @@ const junctions: List<Junction> = [
   at("K4", 2870, 980, 19),
   at("K5", 2860, 1300, 9),
   at("L1", 390, 480, 18),
-  at("L2", 520, 320, 16),
+  at("L2", 520, 320, 16, name: "The Boathouse"),
   at("L3", 780, 310, 13),
   at("L4", 920, 480, 11),
   at("L5", 780, 640, 13),
