@@ -1,0 +1,136 @@
+#!/usr/bin/env node
+// Prints measurement sheets from Chromium on Letter paper, and reads the PDFs back. A page test can
+// switch to the print styles, but isn't split into sheets of paper.
+import assert from "node:assert/strict";
+import { spawn } from "node:child_process";
+import { once } from "node:events";
+import { mkdtempSync, readFileSync, rmSync } from "node:fs";
+import { createServer } from "node:http";
+import { tmpdir } from "node:os";
+import { extname, join } from "node:path";
+import { setTimeout as sleep } from "node:timers/promises";
+import { inflateSync } from "node:zlib";
+
+const types = { ".html": "text/html", ".css": "text/css", ".js": "text/javascript" };
+const server = createServer((request, response) => {
+  const path = new URL(request.url, "http://site").pathname.replace(/\/$/, "/index.html");
+  try {
+    const body = readFileSync(join(process.env.SITE, path));
+    response.writeHead(200, { "content-type": types[extname(path)] ?? "text/plain" }).end(body);
+  } catch {
+    response.writeHead(404).end();
+  }
+}).listen(0, "127.0.0.1");
+await once(server, "listening");
+
+const profile = mkdtempSync(join(tmpdir(), "print-sheet-"));
+const chromium = spawn(
+  process.env.CHROME_PATH || "chromium",
+  ["--headless", "--no-sandbox", "--remote-debugging-pipe", `--user-data-dir=${profile}`],
+  { stdio: ["ignore", "ignore", "ignore", "pipe", "pipe"], timeout: 300_000 },
+);
+const exited = once(chromium, "exit");
+
+// Chromium's DevTools protocol, in which each message ends with a zero byte.
+const waiting = [];
+let unread = "";
+chromium.stdio[4].setEncoding("utf8").on("data", text => {
+  const messages = (unread + text).split("\0");
+  unread = messages.pop();
+  for (const reply of messages.map(message => JSON.parse(message))) waiting[reply.id]?.(reply);
+});
+
+async function send(method, params, sessionId) {
+  const reply = await Promise.race([
+    new Promise(resolve => {
+      const id = waiting.push(resolve) - 1;
+      chromium.stdio[3].write(JSON.stringify({ id, method, params, sessionId }) + "\0");
+    }),
+    exited.then(() => ({ error: { message: "Chromium has stopped" } })),
+  ]);
+  if (reply.error) throw new Error(`${method}: ${reply.error.message}`);
+  return reply.result;
+}
+
+// A tab on its first visit.
+async function openTab() {
+  const { browserContextId } = await send("Target.createBrowserContext");
+  const url = `http://127.0.0.1:${server.address().port}/`;
+  const size = { width: 1440, height: 900 };
+  const { targetId } = await send("Target.createTarget", { url, browserContextId, ...size });
+  const { sessionId } = await send("Target.attachToTarget", { targetId, flatten: true });
+
+  // Runs an expression in the page until it gives something.
+  async function until(expression) {
+    for (let tries = 0; tries < 600; tries++) {
+      const { result } = await send("Runtime.evaluate", { expression }, sessionId);
+      if (result.value) return result.value;
+      await sleep(50);
+    }
+    throw new Error(`the page never answered ${expression}`);
+  }
+
+  return {
+    until,
+    click: label => until(`[...document.querySelectorAll("button")]
+      .find(button => button.textContent.trim() == "${label}").click(), true`),
+    async print(options) {
+      const letter = { paperWidth: 8.5, paperHeight: 11, ...options };
+      const { data } = await send("Page.printToPDF", letter, sessionId);
+      return pageTexts(Buffer.from(data, "base64").toString("latin1"));
+    },
+  };
+}
+
+// The text on each page of a PDF, without its spaces. This reads only what Chromium writes.
+function pageTexts(pdf) {
+  const object = id => pdf.slice(pdf.indexOf(`\n${id} 0 obj`)).split("\nendobj", 1)[0];
+  const linked = (from, key) => object(from.match(new RegExp(`/${key} (\\d+) 0 R`))[1]);
+  const stream = from =>
+    inflateSync(Buffer.from(from.slice(from.indexOf("stream\n") + 7), "latin1")).toString("latin1");
+
+  function letters(font) {
+    const table = new Map();
+    const lines = stream(linked(font, "ToUnicode")).matchAll(/^<(\w+)>(?: <(\w+)>)? <(\w+)>$/gm);
+    for (const [, first, last = first, code] of lines) {
+      const [from, to, letter] = [first, last, code].map(hex => parseInt(hex, 16));
+      for (let at = from; at <= to; at++) table.set(at, String.fromCharCode(letter + at - from));
+    }
+    return table;
+  }
+
+  return [...pdf.matchAll(/\n(\d+) 0 obj\n<<\/Type \/Page\n/g)].map(([, id]) => {
+    const page = object(id);
+    let text = "", table;
+    const steps = stream(linked(page, "Contents")).matchAll(/\/(F\d+) [\d.]+ Tf|<(\w+)> Tj/g);
+    for (const [, font, glyphs] of steps) {
+      if (font) table = letters(linked(page, font));
+      else text += glyphs.replace(/.{2,4}/g, glyph => table.get(parseInt(glyph, 16)));
+    }
+    return text.replace(/\s/g, "");
+  });
+}
+
+const piecesOn = page => page.match(/mMeasured|mNeedsmeasuring/g)?.length ?? 0;
+
+async function checkSheet(clicks, pieces) {
+  const tab = await openTab();
+  for (const label of [...clicks, "Measurement sheet"]) await tab.click(label);
+  await tab.until(`!!document.querySelector(".pieces tbody tr")`);
+  await tab.until("document.getAnimations().length == 0");
+  const pages = await tab.print();
+  const counts = pages.map(piecesOn);
+  const report = `${clicks.join(", ") || "The first screen"}: the pages have ${counts} pieces`;
+  assert.ok(!counts.includes(0), report);
+  assert.equal(counts.reduce((sum, count) => sum + count), pieces, report);
+}
+
+try {
+  await checkSheet([], 18);
+  await checkSheet(["Half", "Esplanade 4 Miler"], 75);
+} finally {
+  await send("Browser.close").catch(() => {});
+  await exited;
+  server.close();
+  rmSync(profile, { recursive: true, force: true, maxRetries: 5 });
+}
