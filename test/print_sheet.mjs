@@ -113,21 +113,38 @@ function pageTexts(pdf) {
 
 const piecesOn = page => page.match(/mMeasured|mNeedsmeasuring/g)?.length ?? 0;
 
-async function checkSheet(clicks, pieces) {
+async function openSheet(...clicks) {
   const tab = await openTab();
   for (const label of [...clicks, "Measurement sheet"]) await tab.click(label);
   await tab.until(`!!document.querySelector(".pieces tbody tr")`);
   await tab.until("document.getAnimations().length == 0");
-  const pages = await tab.print();
-  const counts = pages.map(piecesOn);
-  const report = `${clicks.join(", ") || "The first screen"}: the pages have ${counts} pieces`;
+  return tab;
+}
+
+// Every page has a piece on it, and no piece is left off. Returns the number of pages.
+async function checkPrintout(tab, pieces, options = {}) {
+  const counts = (await tab.print(options)).map(piecesOn);
+  const report = `${pieces} pieces with ${JSON.stringify(options)} were printed as ${counts}`;
   assert.ok(!counts.includes(0), report);
   assert.equal(counts.reduce((sum, count) => sum + count), pieces, report);
+  return counts.length;
 }
 
 try {
-  await checkSheet([], 18);
-  await checkSheet(["Half", "Esplanade 4 Miler"], 75);
+  const first = await openSheet();
+  const long = await openSheet("Half", "Esplanade 4 Miler");
+  const short = await openSheet("Mile");
+  for (const landscape of [false, true]) {
+    await checkPrintout(first, 18, { landscape });
+    await checkPrintout(long, 75, { landscape });
+    await checkPrintout(short, 6, { landscape });
+  }
+
+  // Space below the table would spill onto a page of its own just when the last piece only just
+  // fits. So the foot of the page is moved up, a little at a time, until that piece no longer does.
+  let marginBottom = 5;
+  while ((await checkPrintout(short, 6, { marginBottom })) == 1) marginBottom += 0.1;
+  assert.ok(marginBottom > 5, "the sheet never fitted on one page");
 } finally {
   await send("Browser.close").catch(() => {});
   await exited;
