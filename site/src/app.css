@@ -34,3 +34,9 @@ main {
   .middle { display: contents }
   .middle > :global(.plan) { order: -1 }
 }
+
+/* An open dialog is printed in place of the desk, which mustn't run on behind it as empty pages. */
+@media print {
+  .desk:has(:global(dialog[open])) > header,
+  .desk:has(:global(dialog[open])) > main > :global(:not(dialog)) { display: none }
+}

@@ -7,4 +7,8 @@ footer { display: flex; flex-wrap: wrap; justify-content: end; gap: 0.5rem }
 
 @media print {
   footer { display: none }
+
+  /* Space below the last piece could spill onto a page of its own. */
+  .course-sheet { padding-bottom: 0 }
+  .pieces { margin-bottom: 0 }
 }
