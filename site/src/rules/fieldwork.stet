@@ -27,10 +27,13 @@ fn ride_for(survey: Survey, piece: Piece) -> Ride {
   Ride { way, from_cm: nearest_fixed_point(survey, way, to_cm), to_cm, is_whole_block: false }
 }
 
-// The ride is on the piece's block, and finds the distance to its far end.
+// The ride is on the piece's block, and finds the distance to its far end. For part of a block, its
+// distances are from the end that the runners enter by.
 spec fn settles(ride: Ride, piece: Piece) -> Bool {
   span = piece.span
-  ride.way.block == span.way.block and ride.to_cm == max(span.from_cm, span.to_cm)
+  ride.way.block == span.way.block
+    and ride.to_cm == max(span.from_cm, span.to_cm)
+    and (piece.is_whole_block() or (ride.way == span.way and not ride.is_whole_block))
 }
 
 // Whether the distance to the point that's `cm` along the way is known by measuring.
