@@ -25,14 +25,20 @@ pub type Course { pub readonly pieces: List<Piece>, pub readonly cm: Int }
   claim every i in 1..@pieces.size { @pieces[i - 1].end == @pieces[i].start }
   claim @pieces.size > 0 and @pieces[@pieces.size - 1].end == @pieces[0].start
 
+// The junction may turn out to be farther on, so such a nail is a place of its own.
+spec fn is_nailed_at_estimated_end(ground: Ground, way: Way, cm: Int) -> Bool {
+  not ground.survey.block_cm.has(way.block)
+    and cm == ground.town.blocks[way.block].plan_cm
+    and is_nailed(ground.survey, way, cm)
+}
+
 // Whether `spot` is really the place that's `cm` along the way.
 spec fn is_at(ground: Ground, spot: Spot, way: Way, cm: Int) -> Bool {
   match spot {
     :junction(id) => (cm == 0 and id == way.from) or (cm == ground.length(way) and id == way.to)
     :mid_block(mark) => mark.way == way
       and mark.cm == cm
-      and 0 < cm <= ground.length(way)
-      and ground.survey.block_cm.get(way.block) != cm
+      and (0 < cm < ground.length(way) or is_nailed_at_estimated_end(ground, way, cm))
   }
 }
 

@@ -1,4 +1,4 @@
-import ./grid { grid_ground, grid_town, way }
+import ./grid { grid_ground, grid_town, laid, way, with_turn }
 
 const square = "A1 B1 B2 A2 A1"
 
@@ -53,4 +53,12 @@ test "a nail where the plan puts a block's far end doesn't measure the block" {
   ground = grid_ground(nails: [Mark { way: way("A1 B1"), cm: 100_00 }])
   course = along(ground, square) else panic("refused")
   expect course.pieces[0].needs_measuring
+}
+
+test "a turnaround at a block's estimated end is at the junction, unless a nail counts there" {
+  at_end = Mark { way: way("A1 B1"), cm: 100_00 }
+  nail = each(at_end, Mark { ..at_end, cm: 99_99 }, Mark { ..at_end, way: way("B1 A1") })
+  pieces = laid(grid_ground(nails: [nail]), with_turn("A1 B1", 100_00, "")).pieces
+  turn = pieces[pieces.size / 2].start
+  expect turn == if nail == at_end { :mid_block(at_end) } else { :junction(at_end.way.to) }
 }
