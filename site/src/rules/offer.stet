@@ -4,7 +4,7 @@ import ./course { Course, Piece, lay_out, may_be_offered }
 import ./fieldwork { Ride }
 import ./geometry { Point }
 import ./ground { Ground }
-import ./outline { Outline }
+import ./outline { Outline, is_lap_of }
 import ./terrain
 import ./town { JunctionId, Town }
 import ./turnaround { Move }
@@ -39,10 +39,31 @@ pub data Offer {
 
 pub fn Offer.first_lap(self) -> [Piece] { @course.pieces[..@course.pieces.size / @outline.laps] }
 
+// The outline is what's drawn, filed and saved as the route. The course starts where it does, and
+// runs just its streets, to its turnaround, for as many laps as it says.
+spec fn follows_its_outline(made: Offer, ground: Ground) -> Bool {
+  (shape, pieces) = (made.outline, made.course.pieces)
+  shape.is_on(ground.town) and 1 <= shape.laps <= 10 and {
+    lap = made.first_lap().map(piece => piece.span)
+    pieces[0].start == :junction(shape.start)
+      and is_lap_of(ground, lap, shape)
+      and pieces.map(piece => piece.span) == lap.repeat(shape.laps)
+  }
+}
+
+// The course keeps the rules in SPEC.md, and all that the offer says is true of that course.
+pub spec fn is_honest(made: Offer, ground: Ground, wanted_cm: Int) -> Bool {
+  opaque
+
+  may_be_offered(made.course, ground, wanted_cm) and follows_its_outline(made, ground)
+}
+
 // Returns none if the outline breaks any of a course's rules.
 pub fn make_offer(ground: Ground, source: OldCourse, outline: Outline, wanted_cm: Int) -> Offer? {
-  claim if result is some(offer) { may_be_offered(offer.course, ground, wanted_cm) }
+  claim if result is some(offer) { is_honest(offer, ground, wanted_cm) }
+  claim if result is some(offer) { offer.source == source and offer.outline == outline }
 
+  if not outline.is_on(ground.town) { return none }
   laid = try lay_out(ground, outline.spans(ground), wanted_cm)
   rides = fieldwork.rides_for(ground.survey, laid)
   Offer {

@@ -40,6 +40,9 @@ pub fn Outline.foot(self) -> JunctionId { @out.last()?.to else @start }
 
 // Whether it's a round trip along the town's streets.
 pub fn Outline.is_on(self, town: Town) -> Bool {
+  claim if result { 1 <= @laps <= 10 and (@turn?.cm else 1) > 0 }
+  claim if result { @ways().size > 0 and @ways()[0].from == @start }
+
   if @turn is some(turn) and not (turn.is_on(town) and turn.way.from == @foot()) { return false }
   var at = @start
   for way in @out + @back {
@@ -94,9 +97,39 @@ pub fn Outline.starting_at(self, start: JunctionId) -> Outline? {
   Outline { ..self, start, out: straighten(@back[at..] + @out), back: @back[..at] }
 }
 
+// The spans go from the junction to the turnaround and back, and stop nowhere but at a nail.
+spec fn is_there_and_back(ground: Ground, spans: [Span], turn: Mark) -> Bool {
+  ends = spans.map(span => (span.from_cm, span.to_cm))
+  nail = spans.first()?.to_cm else 0
+  is_split = nail < turn.cm and is_nailed(ground.survey, turn.way, nail)
+  (every span in spans { span.way == turn.way })
+    and (ends == [(0, turn.cm), (turn.cm, 0)]
+      or (is_split and ends == [(0, nail), (nail, turn.cm), (turn.cm, nail), (nail, 0)]))
+}
+
+// The spans are these ways in order, each from one junction to the next.
+spec fn are_whole(ground: Ground, spans: [Span], ways: [Way]) -> Bool {
+  spans.size == ways.size and every i, span in spans {
+    span.way == ways[i] and span.from_cm == 0 and span.to_cm == ground.length(span.way)
+  }
+}
+
+pub spec fn is_lap_of(ground: Ground, lap: [Span], outline: Outline) -> Bool {
+  (foot, home) = (outline.out.size, lap.size - outline.back.size)
+  foot <= home
+    and are_whole(ground, lap[..foot], outline.out)
+    and are_whole(ground, lap[home..], outline.back)
+    and match outline.turn {
+      some(turn) => is_there_and_back(ground, lap[foot..home], turn)
+      none => foot == home
+    }
+}
+
 // To a turnaround and back. If there's a nail on the way, the street up to it is measured already,
 // so it's a span of its own.
 fn turn_spans(ground: Ground, turn: Mark) -> List<Span> {
+  claim is_there_and_back(ground, result, turn)
+
   // A span that will be marked as needing measurement never runs past a nail.
   claim turn.cm <= 0 or every span in result {
     if not (span.is_fixed_at(ground, span.from_cm) and span.is_fixed_at(ground, span.to_cm)) {
@@ -122,10 +155,24 @@ fn turn_spans(ground: Ground, turn: Mark) -> List<Span> {
 }
 
 pub fn Outline.spans(self, ground: Ground) -> List<Span> {
+  spec lap_size = result.size / max(@laps, 1)
+  claim if @laps >= 1 { result == result[..lap_size].repeat(@laps) }
+  claim if @laps >= 1 { is_lap_of(ground, result[..lap_size], self) }
+
   var lap = whole_blocks(ground, @out)
   if @turn is some(turn) { lap.append(turn_spans(ground, turn)) }
   lap.append(whole_blocks(ground, @back))
+  prove is_lap_of(ground, lap, self)
+  proof first_of_repeats(lap, max(@laps, 1))
   lap.repeat(@laps)
+}
+
+proof fn first_of_repeats(lap: [Span], laps: Int) {
+  require laps >= 1
+  claim lap.repeat(laps).size / laps == lap.size
+  claim lap.repeat(laps)[..lap.size] == lap
+
+  if laps > 1 { first_of_repeats(lap, laps - 1) }
 }
 
 pub fn Outline.lap_cm(self, ground: Ground) -> Int {

@@ -1,8 +1,7 @@
 // Tries the ways of reusing one old course: where to start, which detours to take, how many laps
 // to run, and where the turnaround goes.
-import ../rules/course { may_be_offered }
 import ../rules/ground { Ground, Mark }
-import ../rules/offer { Offer, OldCourse, Request, StartArea, make_offer }
+import ../rules/offer { Offer, OldCourse, Request, StartArea, is_honest, make_offer }
 import ../rules/outline { Outline, max_laps }
 import ../rules/town { JunctionId, Town }
 import ./detour { Aim, around_closures }
@@ -61,7 +60,7 @@ fn offers_for(
   outlines: [Outline],
   wanted_cm: Int,
 ) -> List<Offer> {
-  claim every found in result { may_be_offered(found.course, ground, wanted_cm) }
+  claim every found in result { is_honest(found, ground, wanted_cm) }
 
   var offers = List<Offer>()
   for outline in outlines {
@@ -77,7 +76,7 @@ fn is_near(cm: Int, wanted_cm: Int) -> Bool { cm - wanted_cm <= wanted_cm / 100 
 // Uses the first start that gives any offers.
 pub fn reuse(ground: Ground, source: OldCourse, request: Request) -> Finding {
   claim if result is :offers(offers) {
-    every found in offers { may_be_offered(found.course, ground, request.wanted_cm) }
+    every found in offers { is_honest(found, ground, request.wanted_cm) }
   }
 
   starts = starts_in(ground.town, request.area, source.outline)
@@ -100,7 +99,7 @@ pub fn reuse(ground: Ground, source: OldCourse, request: Request) -> Finding {
 
 // Keeps to a route that's been chosen, and only moves its turnaround.
 pub fn refit(ground: Ground, source: OldCourse, chosen: Outline, request: Request) -> Offer? {
-  claim if result is some(made) { may_be_offered(made.course, ground, request.wanted_cm) }
+  claim if result is some(made) { is_honest(made, ground, request.wanted_cm) }
 
   if not request.area.has(ground.town, chosen.start) { return none }
   fitted = try fit_to(ground, :measured, chosen, request.wanted_cm)

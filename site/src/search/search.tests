@@ -70,7 +70,7 @@ test "in Wrenmouth, every proposal is a course, and a turnaround makes it exact"
   restarted = filed.starting_at(start) else panic("the course passes there")
   for proposed in variations(roadworks, restarted, wanted_cm) else [] {
     laid = lay_out(roadworks, proposed.spans(roadworks), wanted_cm) else panic("it was refused")
-    expect laid.pieces[0].start == :junction(start)
+    expect laid.pieces[0].start == :junction(start) and proposed.is_on(wrenmouth)
     if proposed.turn is not none { expect laid.cm < wanted_cm + 2 * proposed.laps }
 
     // The runners only double back at the turnaround.

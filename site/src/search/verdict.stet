@@ -1,8 +1,7 @@
 // What the search and the limits make of the files. Each old course is a finalist or is ruled out.
-import ../rules/course { may_be_offered }
 import ../rules/ground { Ground }
 import ../rules/notebook { Underway }
-import ../rules/offer { Offer, OldCourse, Request }
+import ../rules/offer { Offer, OldCourse, Request, is_honest }
 import ../rules/shortlist { Limits, finalist }
 import ./search { Obstacle, refit, reuse }
 
@@ -28,7 +27,7 @@ pub fn judge(
   limits: Limits,
   underway: Underway?,
 ) -> Verdicts {
-  claim every made in result.finalists { may_be_offered(made.course, ground, request.wanted_cm) }
+  claim every made in result.finalists { is_honest(made, ground, request.wanted_cm) }
   claim every made in result.finalists { shortlist.is_within(limits, made) }
   claim result.finalists.size + result.rejects.size == files.size
 
