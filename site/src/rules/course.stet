@@ -50,6 +50,7 @@ spec fn is_on_street(ground: Ground, piece: Piece) -> Bool {
     and is_at(ground, piece.end, span.way, span.to_cm)
     and piece.cm == max(span.from_cm, span.to_cm) - min(span.from_cm, span.to_cm)
     and piece.cm > 0
+    and ground.length(span.way) > 0
 }
 
 // Whether the distance to `spot` is a guess: either it's the far end of a block that nobody has
@@ -73,11 +74,24 @@ spec fn has_filed_length(ground: Ground, piece: Piece) -> Bool {
   }
 }
 
+// A turnaround on a nail needs no measuring, even where the plan puts the block's far end.
+spec fn turns_at_its_nail(ground: Ground, piece: Piece) -> Bool {
+  span = piece.span
+  (spot, cm) = if span.from_cm < span.to_cm {
+    (piece.end, span.to_cm)
+  } else {
+    (piece.start, span.from_cm)
+  }
+
+  if span.is_turn and is_nailed_at_estimated_end(ground, span.way, cm) { spot is :mid_block(_) }
+}
+
 spec fn is_sound(ground: Ground, piece: Piece) -> Bool {
   is_on_street(ground, piece)
     and not ground.closed.has(piece.span.way.block)
     and piece.needs_measuring == is_estimated(ground, piece)
     and has_filed_length(ground, piece)
+    and turns_at_its_nail(ground, piece)
 }
 
 // Together with Course's own claims, these are the rules in SPEC.md.

@@ -4,7 +4,7 @@ import ./outline { Outline }
 import ../wrenmouth/plan { wrenmouth }
 
 fn stretches(ground: Ground, outline: Outline) -> List<(Int, Int)> {
-  rides_for(ground.survey, laid(ground, outline)).map(ride => (ride.from_cm, ride.to_cm))
+  rides_for(ground, laid(ground, outline)).map(ride => (ride.from_cm, ride.to_cm))
 }
 
 test "a course on measured streets needs no riding" {
@@ -43,7 +43,7 @@ test "doing the ride to a turnaround leaves nothing to measure, wherever it is o
   places = [1, 30_00, length - 30_00, length - 1, length]
   ground.survey.nails.push(Mark { way: way(each("A1 B1", "B1 A1")), cm: places[each(0..5)] })
   there_and_back = with_turn("A1 B1", places[each(0..5)], "")
-  for ride in rides_for(ground.survey, laid(ground, there_and_back)) {
+  for ride in rides_for(ground, laid(ground, there_and_back)) {
     if ride.is_whole_block {
       ground.survey.block_cm[ride.way.block] = ride.to_cm
     } else {

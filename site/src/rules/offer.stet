@@ -1,7 +1,7 @@
 // What the measurer asks for, and what he's offered.
 import json { Json }
 import ./course { Course, Piece, lay_out, may_be_offered }
-import ./fieldwork { Ride }
+import ./fieldwork { Ride, are_rides_for }
 import ./geometry { Point }
 import ./ground { Ground }
 import ./outline { Outline, is_lap_of }
@@ -51,11 +51,29 @@ spec fn follows_its_outline(made: Offer, ground: Ground) -> Bool {
   }
 }
 
+spec fn has_true_fieldwork(made: Offer, ground: Ground) -> Bool {
+  are_rides_for(made.rides, ground.survey, made.course.pieces)
+    and made.fresh_cm == made.rides.sum(ride => (ride.to_cm - ride.from_cm).abs())
+}
+
+// The page says "Nothing" when there's no fresh measuring, and lets a course with no rides be
+// filed. Neither happens while a piece is an estimate. Nor is there a ride of no length, which
+// could be done for ever without settling anything.
+spec fn hides_no_estimate(made: Offer) -> Bool {
+  is_measured = every piece in made.course.pieces { not piece.needs_measuring }
+  (made.fresh_cm == 0) == is_measured
+    and made.rides.is_empty() == is_measured
+    and every ride in made.rides { ride.from_cm != ride.to_cm }
+}
+
 // The course keeps the rules in SPEC.md, and all that the offer says is true of that course.
 pub spec fn is_honest(made: Offer, ground: Ground, wanted_cm: Int) -> Bool {
   opaque
 
-  may_be_offered(made.course, ground, wanted_cm) and follows_its_outline(made, ground)
+  may_be_offered(made.course, ground, wanted_cm)
+    and follows_its_outline(made, ground)
+    and has_true_fieldwork(made, ground)
+    and hides_no_estimate(made)
 }
 
 // Returns none if the outline breaks any of a course's rules.
@@ -65,7 +83,8 @@ pub fn make_offer(ground: Ground, source: OldCourse, outline: Outline, wanted_cm
 
   if not outline.is_on(ground.town) { return none }
   laid = try lay_out(ground, outline.spans(ground), wanted_cm)
-  rides = fieldwork.rides_for(ground.survey, laid)
+  rides = fieldwork.rides_for(ground, laid)
+  proof fieldwork.rides_have_length(ground, laid, rides)
   Offer {
     source,
     outline,

@@ -102,7 +102,7 @@ spec fn is_there_and_back(ground: Ground, spans: [Span], turn: Mark) -> Bool {
   ends = spans.map(span => (span.from_cm, span.to_cm))
   nail = spans.first()?.to_cm else 0
   is_split = nail < turn.cm and is_nailed(ground.survey, turn.way, nail)
-  (every span in spans { span.way == turn.way })
+  (every span in spans { span.way == turn.way and span.is_turn })
     and (ends == [(0, turn.cm), (turn.cm, 0)]
       or (is_split and ends == [(0, nail), (nail, turn.cm), (turn.cm, nail), (nail, 0)]))
 }
