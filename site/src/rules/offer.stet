@@ -66,6 +66,12 @@ spec fn hides_no_estimate(made: Offer) -> Bool {
     and every ride in made.rides { ride.from_cm != ride.to_cm }
 }
 
+spec fn has_true_terrain(made: Offer, ground: Ground) -> Bool {
+  made.climb_cm == terrain.total_rise(ground, made.course)
+    and made.sharp_turns.size == terrain.count_of_sharp_turns(ground, made.course)
+    and terrain.are_posts_for(made.marshals, ground, made.course)
+}
+
 // The course keeps the rules in SPEC.md, and all that the offer says is true of that course.
 pub spec fn is_honest(made: Offer, ground: Ground, wanted_cm: Int) -> Bool {
   opaque
@@ -74,6 +80,7 @@ pub spec fn is_honest(made: Offer, ground: Ground, wanted_cm: Int) -> Bool {
     and follows_its_outline(made, ground)
     and has_true_fieldwork(made, ground)
     and hides_no_estimate(made)
+    and has_true_terrain(made, ground)
 }
 
 // Returns none if the outline breaks any of a course's rules.

@@ -1,8 +1,8 @@
 // What a course is like to run and to staff: its climb, its sharp turns and its marshals.
-import ./course { Course, Span }
+import ./course { Course, Span, Spot, may_be_offered }
 import ./geometry { Point }
 import ./ground { Ground }
-import ./town { JunctionId, Way }
+import ./town { JunctionId, Way, is_on_main_road }
 import ./turnaround
 
 // An ordinary street corner isn't sharp, but a turnaround is.
@@ -27,7 +27,29 @@ pub fn height_at(ground: Ground, way: Way, cm: Int) -> Int {
   from + (to - from) * cm / ground.length(way)
 }
 
+spec fn junction_height(ground: Ground, id: JunctionId) -> Int {
+  ground.town.junctions.get(id)?.height_cm else 0
+}
+
+spec fn height_of(ground: Ground, spot: Spot) -> Int {
+  match spot {
+    :junction(id) => junction_height(ground, id)
+    :mid_block(mark) => {
+      (from, to) = (junction_height(ground, mark.way.from), junction_height(ground, mark.way.to))
+      from + (to - from) * mark.cm / max(ground.length(mark.way), 1)
+    }
+  }
+}
+
+// All that the runners go up, on every lap, with nothing taken off for coming down.
+pub spec fn total_rise(ground: Ground, course: Course) -> Int {
+  course.pieces.sum(piece => max(height_of(ground, piece.end) - height_of(ground, piece.start), 0))
+}
+
 pub fn climb_cm(ground: Ground, course: Course) -> Int {
+  proved require may_be_offered(course, ground, course.cm)
+  claim result == total_rise(ground, course)
+
   course.pieces.sum(piece => {
     span = piece.span
     rise = height_at(ground, span.way, span.to_cm) - height_at(ground, span.way, span.from_cm)
@@ -42,8 +64,21 @@ pub fn heading_at(ground: Ground, span: Span, cm: Int) -> F64 {
   if span.from_cm < span.to_cm { behind.heading_to(ahead) } else { ahead.heading_to(behind) }
 }
 
+spec fn is_sharp(ground: Ground, before: Span, after: Span) -> Bool {
+  arriving = heading_at(ground, before, before.to_cm)
+  geometry.turn_between(arriving, heading_at(ground, after, after.from_cm)) > 110.0
+}
+
+// Every place where one piece leads into the next is looked at. The finish isn't a turn.
+pub spec fn count_of_sharp_turns(ground: Ground, course: Course) -> Int {
+  pieces = course.pieces
+  range_list(1, pieces.size).count(i => is_sharp(ground, pieces[i - 1].span, pieces[i].span))
+}
+
 // A corner is listed each time that it's run, so once for each lap.
 pub fn sharp_turns(ground: Ground, course: Course) -> List<Point> {
+  claim result.size == count_of_sharp_turns(ground, course)
+
   var corners = List<Point>()
   for i in 1..course.pieces.size {
     (before, after) = (course.pieces[i - 1].span, course.pieces[i].span)
@@ -57,11 +92,36 @@ pub fn sharp_turns(ground: Ground, course: Course) -> List<Point> {
   corners
 }
 
+spec fn passes(course: Course, id: JunctionId) -> Bool {
+  any piece in course.pieces { piece.start == :junction(id) or piece.end == :junction(id) }
+}
+
+pub spec fn are_posts_for(posts: [JunctionId], ground: Ground, course: Course) -> Bool {
+  (every id: JunctionId {
+    posts.has(id) == (passes(course, id) and is_on_main_road(ground.town, id))
+  })
+    and every later in 0..posts.size {
+      every earlier in 0..later { posts[earlier] != posts[later] }
+    }
+}
+
 // A junction is listed once, since its marshal stays there however often the runners pass.
 pub fn marshal_posts(ground: Ground, course: Course) -> List<JunctionId> {
+  claim are_posts_for(result, ground, course)
+
   var posts = Set<JunctionId>()
-  for piece in course.pieces {
+  for at, piece in course.pieces {
+    invariant every id: JunctionId {
+      posts.has(id)
+        == (is_on_main_road(ground.town, id)
+          and any done in course.pieces[..at] { done.start == :junction(id) })
+    }
+
     if piece.start is :junction(id) and ground.town.needs_marshal(id) { posts.add(id) }
+  }
+
+  prove every i, piece in course.pieces {
+    piece.end == course.pieces[if i + 1 < course.pieces.size { i + 1 } else { 0 }].start
   }
 
   posts.into_list()

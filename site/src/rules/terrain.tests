@@ -1,5 +1,7 @@
 import ./grid { circuit, grid_ground, grid_town, laid, with_turn }
+import ./ground { Mark, Survey }
 import ./outline { Outline }
+import ../wrenmouth/plan { wrenmouth }
 
 const unmeasured = grid_ground()
 const kite = with_turn("A2 A1 B1 C1 D1", 25_00, "C1 B1 B2 A2")
@@ -18,6 +20,38 @@ test "a corner at the start counts only between laps" {
   triangle = circuit("A3 B2 A2 A3")
   expect sharp_turns(unmeasured, laid(unmeasured, triangle)).size == 1
   expect sharp_turns(unmeasured, laid(unmeasured, Outline { ..triangle, laps: 2 })).size == 3
+}
+
+// The direction in which the way's line leaves its first junction, as a step of one meter.
+fn first_step(way: Way) -> Point {
+  block = wrenmouth.blocks[way.block]
+  line = if way.from == block.from { block.line } else { block.line.reversed() }
+  (dx, dy) = (line[1].x - line[0].x, line[1].y - line[0].y)
+  meters = (dx * dx + dy * dy).sqrt()
+  Point { x: dx / meters, y: dy / meters }
+}
+
+// The claims take the angles on trust, so this works them out another way.
+test "a corner in Wrenmouth is sharp just when its streets are less than 70 degrees apart" {
+  cosine_of_70 = 0.3420201
+  turn_cm = each(1, 50_00, 1000_00)
+  streets = Ground { town: wrenmouth, survey: Survey {} }
+  for junction, exits in wrenmouth.exits {
+    for home in exits {
+      for away in exits {
+        (a, b) = (first_step(home), first_step(away))
+        turn = Mark { way: away, cm: min(turn_cm, streets.length(away)) }
+        shape = Outline { start: home.to, out: [home.reversed()], turn, back: [home] }
+        corners = sharp_turns(streets, laid(streets, shape))
+        if a.x * b.x + a.y * b.y > cosine_of_70 {
+          expect corners.size == 3
+          expect corners[0].distance_to(wrenmouth.junctions[junction].at) < 0.01
+        } else {
+          expect corners.size == 1
+        }
+      }
+    }
+  }
 }
 
 test "one marshal serves a junction on every lap" {

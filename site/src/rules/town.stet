@@ -40,6 +40,24 @@ pub type Town {
   // For each junction, the ways that leave it.
   pub readonly exits: List<List<Way>>,
 }
+  // The exits are just the blocks, each from both of its ends.
+  claim every junction, ways in @exits {
+    every way in ways { way.from == junction and joins(@blocks, way) }
+  }
+  claim every id, block in @blocks {
+    way = Way { block: id, from: block.from, to: block.to }
+    is_listed(@exits, way) and is_listed(@exits, way.reversed())
+  }
+
+spec fn joins(blocks: [Block], way: Way) -> Bool {
+  blocks.get(way.block) is some(block)
+    and ((block.from == way.from and block.to == way.to)
+      or (block.from == way.to and block.to == way.from))
+}
+
+spec fn is_listed(exits: [List<Way>], way: Way) -> Bool {
+  0 <= way.from < exits.size and exits[way.from].has(way)
+}
 
 pub fn Town.new(junctions: [Junction], streets: [Street]) -> Town {
   var town = Town { junctions, exits: List.filled(junctions.size, List<Way>()) }
@@ -90,6 +108,8 @@ pub fn Town.ways(self, route: Str) -> List<Way> {
 
 // Whether the way's block exists, and really joins its two junctions.
 pub fn Town.has_way(self, way: Way) -> Bool {
+  claim result == joins(@blocks, way)
+
   block = @blocks.get(way.block) else return false
   (way.from, way.to) == (block.from, block.to) or (way.from, way.to) == (block.to, block.from)
 }
@@ -101,8 +121,16 @@ pub fn Town.point_on(self, way: Way, share: F64) -> Point {
   geometry.point_along(block.line, if way.from == block.from { share } else { 1.0 - share })
 }
 
+pub spec fn is_on_main_road(town: Town, junction: JunctionId) -> Bool {
+  any block in town.blocks {
+    block.kind == :main_road and (block.from == junction or block.to == junction)
+  }
+}
+
 // Traffic has to be held wherever runners meet a main road.
 pub fn Town.needs_marshal(self, junction: JunctionId) -> Bool {
+  claim result == is_on_main_road(self, junction)
+
   @exits[junction].any(way => @blocks[way.block].kind == :main_road)
 }
 
