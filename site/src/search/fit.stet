@@ -41,6 +41,10 @@ fn opened_for(rest: Outline, spur: Spur) -> Outline {
 // Returns none if there's no room for the turnaround. If the outline is long enough without one,
 // the result has none, and may be well over the distance.
 pub fn fit_to(ground: Ground, aim: Aim, outline: Outline, wanted_cm: Int) -> Outline? {
+  claim if result is some(fitted) {
+    fitted.start == outline.start and fitted.laps == outline.laps
+  }
+
   rest = outline.without_spur()
   reach_cm = turnaround.reach_for(wanted_cm, rest.lap_cm(ground), rest.laps)
   if reach_cm == 0 { return rest }

@@ -12,8 +12,17 @@ pub type Obstacle = misses_start_area | cut_off | too_short | too_long(Int)
 
 pub type Finding = offers(List<Offer>) | blocked(Obstacle)
 
+// The offer starts in the start area and is at most 1% over, besides keeping every course's rules.
+pub spec fn answers(made: Offer, ground: Ground, request: Request) -> Bool {
+  is_honest(made, ground, request.wanted_cm)
+    and request.area.has(ground.town, made.outline.start)
+    and 100 * made.course.cm <= 101 * request.wanted_cm
+}
+
 // The old start comes first if it's in the area, and then those nearest the area's center.
 fn starts_in(town: Town, area: StartArea, outline: Outline) -> List<JunctionId> {
+  claim every id in result { area.has(town, id) }
+
   Set.of(outline.ways().map(way => way.from))
     .into_list()
     .filter(id => area.has(town, id))
@@ -34,16 +43,26 @@ fn lap_counts(lap_cm: Int, wanted_cm: Int) -> List<Int> {
 }
 
 fn fits(ground: Ground, aim: Aim, outline: Outline, wanted_cm: Int) -> List<Outline> {
+  claim every fitted in result { fitted.start == outline.start }
+
   lap_counts(outline.lap_cm(ground), wanted_cm)
     .filter_map(laps => fit_to(ground, aim, Outline { ..copy outline, laps }, wanted_cm))
 }
 
 // Returns none if there's no way round the closures.
 fn variations(ground: Ground, outline: Outline, wanted_cm: Int) -> List<Outline>? {
+  claim if result is some(found) {
+    every varied in found { varied.start == outline.start }
+  }
+
   bases = Set.of([outline, cut_at_closure(ground, outline)])
   var fitted = Set<Outline>(), is_passable = false
   for aim in Aim.all {
+    invariant every varied in fitted { varied.start == outline.start }
+
     for base in bases {
+      invariant every varied in fitted { varied.start == outline.start }
+
       open = around_closures(ground, aim, base) else continue
       if not open.ways().any(way => ground.is_open(way)) { continue }
       is_passable = true
@@ -60,7 +79,9 @@ fn offers_for(
   outlines: [Outline],
   wanted_cm: Int,
 ) -> List<Offer> {
-  claim every found in result { is_honest(found, ground, wanted_cm) }
+  claim every found in result {
+    is_honest(found, ground, wanted_cm) and found.source == source and outlines.has(found.outline)
+  }
 
   var offers = List<Offer>()
   for outline in outlines {
@@ -76,7 +97,7 @@ fn is_near(cm: Int, wanted_cm: Int) -> Bool { cm - wanted_cm <= wanted_cm / 100 
 // Uses the first start that gives any offers.
 pub fn reuse(ground: Ground, source: OldCourse, request: Request) -> Finding {
   claim if result is :offers(offers) {
-    every found in offers { is_honest(found, ground, request.wanted_cm) }
+    every found in offers { answers(found, ground, request) and found.source == source }
   }
 
   starts = starts_in(ground.town, request.area, source.outline)
@@ -99,7 +120,7 @@ pub fn reuse(ground: Ground, source: OldCourse, request: Request) -> Finding {
 
 // Keeps to a route that's been chosen, and only moves its turnaround.
 pub fn refit(ground: Ground, source: OldCourse, chosen: Outline, request: Request) -> Offer? {
-  claim if result is some(made) { is_honest(made, ground, request.wanted_cm) }
+  claim if result is some(made) { answers(made, ground, request) and made.source == source }
 
   if not request.area.has(ground.town, chosen.start) { return none }
   fitted = try fit_to(ground, :measured, chosen, request.wanted_cm)

@@ -1,9 +1,9 @@
 // What the search and the limits make of the files. Each old course is a finalist or is ruled out.
 import ../rules/ground { Ground }
 import ../rules/notebook { Underway }
-import ../rules/offer { Offer, OldCourse, Request, is_honest }
+import ../rules/offer { Offer, OldCourse, Request }
 import ../rules/shortlist { Limits, finalist }
-import ./search { Obstacle, refit, reuse }
+import ./search { Obstacle, answers, refit, reuse }
 
 // `over_limits` has the offer that would have been the finalist without them.
 pub type Reason = blocked(Obstacle) | over_limits(Offer)
@@ -27,9 +27,19 @@ pub fn judge(
   limits: Limits,
   underway: Underway?,
 ) -> Verdicts {
-  claim every made in result.finalists { is_honest(made, ground, request.wanted_cm) }
+  claim every made in result.finalists { answers(made, ground, request) and files.has(made.source) }
   claim every made in result.finalists { shortlist.is_within(limits, made) }
-  claim result.finalists.size + result.rejects.size == files.size
+
+  // Those that need the least fresh measuring come first.
+  claim every i in 1..result.finalists.size {
+    result.finalists[i - 1].fresh_cm <= result.finalists[i].fresh_cm
+  }
+
+  // No old course is lost or listed twice.
+  claim is_permutation(
+    result.finalists.map(made => made.source.name) + result.rejects.map(reject => reject.name),
+    files.map(source => source.name),
+  )
 
   var finalists = List<Offer>(), rejects = List<Reject>()
   for source in files {
