@@ -19,9 +19,14 @@ pub spec fn answers(made: Offer, ground: Ground, request: Request) -> Bool {
     and 100 * made.course.cm <= 101 * request.wanted_cm
 }
 
+pub spec fn misses(outline: Outline, town: Town, area: StartArea) -> Bool {
+  every way in outline.ways() { not area.has(town, way.from) }
+}
+
 // The old start comes first if it's in the area, and then those nearest the area's center.
 fn starts_in(town: Town, area: StartArea, outline: Outline) -> List<JunctionId> {
   claim every id in result { area.has(town, id) }
+  claim result.is_empty() == misses(outline, town, area)
 
   Set.of(outline.ways().map(way => way.from))
     .into_list()
@@ -99,6 +104,11 @@ pub fn reuse(ground: Ground, source: OldCourse, request: Request) -> Finding {
   claim if result is :offers(offers) {
     every found in offers { answers(found, ground, request) and found.source == source }
   }
+
+  claim if result is :offers(offers) { not offers.is_empty() }
+  claim (result is :blocked(:misses_start_area))
+    == misses(source.outline, ground.town, request.area)
+  claim if result is :blocked(:too_long(cm)) { 100 * cm > 101 * request.wanted_cm }
 
   starts = starts_in(ground.town, request.area, source.outline)
   if starts.is_empty() { return :blocked(:misses_start_area) }

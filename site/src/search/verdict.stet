@@ -2,8 +2,8 @@
 import ../rules/ground { Ground }
 import ../rules/notebook { Underway }
 import ../rules/offer { Offer, OldCourse, Request }
-import ../rules/shortlist { Limits, finalist }
-import ./search { Obstacle, answers, refit, reuse }
+import ../rules/shortlist { Limits, finalist, is_within }
+import ./search { Finding, Obstacle, answers, refit, reuse }
 
 // `over_limits` has the offer that would have been the finalist without them.
 pub type Reason = blocked(Obstacle) | over_limits(Offer)
@@ -20,6 +20,24 @@ fn resumed(ground: Ground, source: OldCourse, request: Request, underway: Underw
   refit(ground, source, begun.outline, request)
 }
 
+// Nothing that the search found for this old course is within the limits and needs less measuring.
+spec fn is_best_found(made: Offer, found: Finding, limits: Limits) -> Bool {
+  found is :offers(offers) and every other in offers {
+    if is_within(limits, other) { made.fresh_cm <= other.fresh_cm }
+  }
+}
+
+// The limits are blamed only if all that the search found is over them, as is the offer that's
+// shown.
+spec fn is_true_reason(reason: Reason, found: Finding, limits: Limits) -> Bool {
+  match (reason, found) {
+    (:blocked(said), :blocked(obstacle)) => said == obstacle
+    (:over_limits(shown), :offers(offers)) => (any made in offers { identical(made, shown) })
+      and every made in offers { not is_within(limits, made) }
+    else => false
+  }
+}
+
 pub fn judge(
   ground: Ground,
   files: [OldCourse],
@@ -28,7 +46,19 @@ pub fn judge(
   underway: Underway?,
 ) -> Verdicts {
   claim every made in result.finalists { answers(made, ground, request) and files.has(made.source) }
-  claim every made in result.finalists { shortlist.is_within(limits, made) }
+  claim every made in result.finalists { is_within(limits, made) }
+
+  claim every made in result.finalists {
+    identical(resumed(ground, made.source, request, underway), some(made))
+      or is_best_found(made, reuse(ground, made.source, request), limits)
+  }
+
+  claim every reject in result.rejects {
+    any source in files {
+      source.name == reject.name
+        and is_true_reason(reject.reason, reuse(ground, source, request), limits)
+    }
+  }
 
   // Those that need the least fresh measuring come first.
   claim every i in 1..result.finalists.size {
