@@ -47,12 +47,32 @@ pub fn Ground.is_open(self, way: Way) -> Bool { not @closed.has(way.block) }
 
 pub fn Ground.is_measured(self, way: Way) -> Bool { @survey.block_cm.has(way.block) }
 
+pub spec fn length_of(ground: Ground, block: BlockId) -> Int {
+  ground.survey.block_cm.get(block) else (ground.town.blocks.get(block)?.plan_cm else 0)
+}
+
+pub spec fn length_of_all(ground: Ground, ways: [Way]) -> Int {
+  ways.sum(way => length_of(ground, way.block))
+}
+
+pub proof fn retracing_keeps_length(ground: Ground, ways: [Way]) {
+  claim if town.retrace(ways) returns back {
+    length_of_all(ground, back) == length_of_all(ground, ways)
+  }
+}
+
 // A block's measured length, or else the plan's estimate of it.
 pub fn Ground.length(self, way: Way) -> Int {
+  claim result == length_of(self, way.block)
+
   @survey.block_cm.get(way.block) else @town.blocks[way.block].plan_cm
 }
 
-pub fn Ground.total_length(self, ways: [Way]) -> Int { ways.sum(way => @length(way)) }
+pub fn Ground.total_length(self, ways: [Way]) -> Int {
+  claim result == length_of_all(self, ways)
+
+  ways.sum(way => @length(way))
+}
 
 // Whether a measurement fixes the point that's `cm` along the way.
 pub fn Ground.is_fixed(self, way: Way, cm: Int) -> Bool {

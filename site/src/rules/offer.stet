@@ -4,7 +4,7 @@ import ./course { Course, Piece, lay_out, may_be_offered }
 import ./fieldwork { Ride, are_rides_for }
 import ./geometry { Point }
 import ./ground { Ground }
-import ./outline { Outline, is_lap_of }
+import ./outline { Outline, is_lap_of, laps_add_up, length_of_lap, length_of_spans }
 import ./terrain
 import ./town { JunctionId, Town }
 import ./turnaround { Move }
@@ -41,14 +41,23 @@ pub fn Offer.first_lap(self) -> [Piece] { @course.pieces[..@course.pieces.size /
 
 // The outline is what's drawn, filed and saved as the route. The course starts where it does, and
 // runs just its streets, to its turnaround, for as many laps as it says.
-spec fn follows_its_outline(made: Offer, ground: Ground) -> Bool {
-  (shape, pieces) = (made.outline, made.course.pieces)
+spec fn follows(course: Course, shape: Outline, ground: Ground) -> Bool {
+  opaque
+
+  spans = course.pieces.map(piece => piece.span)
   shape.is_on(ground.town) and 1 <= shape.laps <= 10 and {
-    lap = made.first_lap().map(piece => piece.span)
-    pieces[0].start == :junction(shape.start)
+    lap = spans[..spans.size / shape.laps]
+    course.pieces[0].start == :junction(shape.start)
       and is_lap_of(ground, lap, shape)
-      and pieces.map(piece => piece.span) == lap.repeat(shape.laps)
+      and spans == lap.repeat(shape.laps)
   }
+}
+
+// The plan draws only the first lap, so the others have to be the same.
+spec fn is_drawn_whole(made: Offer) -> Bool {
+  made.outline.laps >= 1
+    and made.first_lap().map(piece => piece.span).repeat(made.outline.laps)
+      == made.course.pieces.map(piece => piece.span)
 }
 
 spec fn has_true_fieldwork(made: Offer, ground: Ground) -> Bool {
@@ -77,19 +86,40 @@ pub spec fn is_honest(made: Offer, ground: Ground, wanted_cm: Int) -> Bool {
   opaque
 
   may_be_offered(made.course, ground, wanted_cm)
-    and follows_its_outline(made, ground)
+    and follows(made.course, made.outline, ground)
+    and is_drawn_whole(made)
     and has_true_fieldwork(made, ground)
     and hides_no_estimate(made)
     and has_true_terrain(made, ground)
+}
+
+fn course_along(ground: Ground, shape: Outline, wanted_cm: Int) -> Course? {
+  claim if result is some(laid) { may_be_offered(laid, ground, wanted_cm) }
+  claim if result is some(laid) { follows(laid, shape, ground) }
+  claim if result is some(laid) { laid.cm == shape.laps * length_of_lap(ground, shape) }
+  claim if result is some(laid) {
+    every piece in laid.pieces { fieldwork.has_known_near_end(ground.survey, piece.span) }
+  }
+
+  if not shape.is_on(ground.town) { return none }
+  spans = shape.spans(ground)
+  laid = try lay_out(ground, spans, wanted_cm)
+  spec lap = spans[..spans.size / shape.laps]
+  prove every i, span in spans { span == laid.pieces[i].span and span.to_cm >= 0 }
+  prove laid.cm == length_of_spans(spans)
+  proof laps_add_up(ground, lap, shape)
+  laid
 }
 
 // Returns none if the outline breaks any of a course's rules.
 pub fn make_offer(ground: Ground, source: OldCourse, outline: Outline, wanted_cm: Int) -> Offer? {
   claim if result is some(offer) { is_honest(offer, ground, wanted_cm) }
   claim if result is some(offer) { offer.source == source and offer.outline == outline }
+  claim if result is some(offer) {
+    offer.course.cm == outline.laps * length_of_lap(ground, outline)
+  }
 
-  if not outline.is_on(ground.town) { return none }
-  laid = try lay_out(ground, outline.spans(ground), wanted_cm)
+  laid = try course_along(ground, outline, wanted_cm)
   rides = fieldwork.rides_for(ground, laid)
   proof fieldwork.rides_have_length(ground, laid, rides)
   Offer {

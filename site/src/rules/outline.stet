@@ -1,7 +1,7 @@
 // The shape of a course, without any lengths.
 import json { Json }
 import ./course { Span, whole_blocks }
-import ./ground { Ground, Mark, is_nailed }
+import ./ground { Ground, Mark, is_nailed, length_of, length_of_all }
 import ./town { JunctionId, Town, Way, retrace }
 
 pub const max_laps = 10
@@ -110,11 +110,13 @@ spec fn is_there_and_back(ground: Ground, spans: [Span], turn: Mark) -> Bool {
 // The spans are these ways in order, each from one junction to the next.
 spec fn are_whole(ground: Ground, spans: [Span], ways: [Way]) -> Bool {
   spans.size == ways.size and every i, span in spans {
-    span.way == ways[i] and span.from_cm == 0 and span.to_cm == ground.length(span.way)
+    span.way == ways[i] and span.from_cm == 0 and span.to_cm == length_of(ground, span.way.block)
   }
 }
 
 pub spec fn is_lap_of(ground: Ground, lap: [Span], outline: Outline) -> Bool {
+  opaque
+
   (foot, home) = (outline.out.size, lap.size - outline.back.size)
   foot <= home
     and are_whole(ground, lap[..foot], outline.out)
@@ -175,6 +177,55 @@ proof fn first_of_repeats(lap: [Span], laps: Int) {
   if laps > 1 { first_of_repeats(lap, laps - 1) }
 }
 
+pub spec fn length_of_lap(ground: Ground, outline: Outline) -> Int {
+  length_of_all(ground, outline.out)
+    + 2 * (outline.turn?.cm else 0)
+    + length_of_all(ground, outline.back)
+}
+
 pub fn Outline.lap_cm(self, ground: Ground) -> Int {
+  claim result == length_of_lap(ground, self)
+
   ground.total_length(@out) + 2 * (@turn?.cm else 0) + ground.total_length(@back)
+}
+
+pub spec fn length_of_spans(spans: [Span]) -> Int {
+  spans.sum(span => (span.to_cm - span.from_cm).abs())
+}
+
+pub proof fn laps_add_up(ground: Ground, lap: [Span], outline: Outline) {
+  require is_lap_of(ground, lap, outline) and outline.laps >= 1
+  require every span in lap { span.to_cm >= 0 }
+  claim length_of_spans(lap.repeat(outline.laps)) == outline.laps * length_of_lap(ground, outline)
+
+  spec (foot, home) = (outline.out.size, lap.size - outline.back.size)
+  whole_blocks_add_up(ground, lap[..foot], outline.out)
+  whole_blocks_add_up(ground, lap[home..], outline.back)
+  if outline.turn is some(turn) { turn_adds_up(ground, lap[foot..home], turn) }
+  prove lap == lap[..foot] + lap[foot..home] + lap[home..]
+  prove length_of_spans(lap) == length_of_lap(ground, outline)
+  repeats_add_up(lap, outline.laps)
+}
+
+proof fn whole_blocks_add_up(ground: Ground, spans: [Span], ways: [Way]) {
+  require are_whole(ground, spans, ways) and every span in spans { span.to_cm >= 0 }
+  claim length_of_spans(spans) == length_of_all(ground, ways)
+
+  if spans.size > 0 {
+    whole_blocks_add_up(ground, spans[..spans.size - 1], ways[..ways.size - 1])
+  }
+}
+
+proof fn turn_adds_up(ground: Ground, spans: [Span], turn: Mark) {
+  require is_there_and_back(ground, spans, turn) and every span in spans { span.to_cm >= 0 }
+  claim length_of_spans(spans) == 2 * turn.cm
+
+  prove spans == [spans[0], spans[1]] or spans == [spans[0], spans[1], spans[2], spans[3]]
+}
+
+proof fn repeats_add_up(lap: [Span], laps: Int) {
+  require laps >= 0
+  claim length_of_spans(lap.repeat(laps)) == laps * length_of_spans(lap)
+
+  if laps > 0 { repeats_add_up(lap, laps - 1) }
 }

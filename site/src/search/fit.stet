@@ -1,6 +1,6 @@
 // Brings an outline to the wanted distance by moving its turnaround.
-import ../rules/ground { Ground, Mark }
-import ../rules/outline { Outline }
+import ../rules/ground { Ground, Mark, length_of_all, retracing_keeps_length }
+import ../rules/outline { Outline, length_of_lap }
 import ../rules/town { Way }
 import ../rules/turnaround
 import ./detour { Aim }
@@ -32,17 +32,29 @@ fn find_spur(ground: Ground, aim: Aim, outline: Outline, reach_cm: Int) -> Spur?
 
 // The same lap, cut into `out` and `back` where the spur leaves it.
 fn opened_for(rest: Outline, spur: Spur) -> Outline {
+  proved require rest.turn is none
+  claim result.out + result.back == rest.out + rest.back
+  claim result.start == rest.start and result.laps == rest.laps
+
   if rest.foot() == spur.foot { return rest }
   ways = rest.ways()
   at = ways.find_where(way => way.from == spur.foot) else panic("a spur grows from its lap")
   Outline { ..rest, out: ways[..at], back: ways[at..] }
 }
 
+// If there's a turnaround, one that was a centimeter nearer would leave the course short.
+pub spec fn turns_in_time(ground: Ground, shape: Outline, wanted_cm: Int) -> Bool {
+  shape.turn is none or shape.laps * length_of_lap(ground, shape) - 2 * shape.laps < wanted_cm
+}
+
 // Returns none if there's no room for the turnaround. If the outline is long enough without one,
 // the result has none, and may be well over the distance.
 pub fn fit_to(ground: Ground, aim: Aim, outline: Outline, wanted_cm: Int) -> Outline? {
-  claim if result is some(fitted) {
-    fitted.start == outline.start and fitted.laps == outline.laps
+  claim if result is some(shape) { shape.start == outline.start and shape.laps == outline.laps }
+
+  claim if result is some(shape) {
+    shape.laps * length_of_lap(ground, shape) >= wanted_cm
+      and turns_in_time(ground, shape, wanted_cm)
   }
 
   rest = outline.without_spur()
@@ -52,5 +64,12 @@ pub fn fit_to(ground: Ground, aim: Aim, outline: Outline, wanted_cm: Int) -> Out
   found = try find_spur(ground, aim, outline, reach_cm)
   (at, cm) = turnaround.place(found.path.map(way => ground.length(way)), reach_cm)
     else panic("the spur was grown to this length")
-  opened_for(rest, found).with_spur(found.path[..at], Mark { way: found.path[at], cm })
+  opened = opened_for(rest, found)
+  fitted = opened.with_spur(found.path[..at], Mark { way: found.path[at], cm })
+  prove length_of_all(ground, found.path[..at]) + cm == reach_cm
+  prove length_of_all(ground, opened.out) + length_of_all(ground, opened.back)
+    == length_of_lap(ground, rest)
+  proof retracing_keeps_length(ground, found.path[..at])
+  prove length_of_lap(ground, fitted) == length_of_lap(ground, rest) + 2 * reach_cm
+  fitted
 }

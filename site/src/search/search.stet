@@ -2,21 +2,23 @@
 // to run, and where the turnaround goes.
 import ../rules/ground { Ground, Mark }
 import ../rules/offer { Offer, OldCourse, Request, StartArea, is_honest, make_offer }
-import ../rules/outline { Outline, max_laps }
+import ../rules/outline { Outline, length_of_lap, max_laps }
 import ../rules/town { JunctionId, Town }
 import ./detour { Aim, around_closures }
-import ./fit { fit_to }
+import ./fit { fit_to, turns_in_time }
 
 // Why an old course gave no offers. `too_long` has the shortest that it could be made.
 pub type Obstacle = misses_start_area | cut_off | too_short | too_long(Int)
 
 pub type Finding = offers(List<Offer>) | blocked(Obstacle)
 
-// The offer starts in the start area and is at most 1% over, besides keeping every course's rules.
+// Besides keeping every course's rules, the offer starts in the start area and is at most 1% over.
+// If it has a turnaround, that's no farther out than it has to be.
 pub spec fn answers(made: Offer, ground: Ground, request: Request) -> Bool {
   is_honest(made, ground, request.wanted_cm)
     and request.area.has(ground.town, made.outline.start)
     and 100 * made.course.cm <= 101 * request.wanted_cm
+    and (made.outline.turn is none or made.course.cm - 2 * made.outline.laps < request.wanted_cm)
 }
 
 pub spec fn misses(outline: Outline, town: Town, area: StartArea) -> Bool {
@@ -47,8 +49,12 @@ fn lap_counts(lap_cm: Int, wanted_cm: Int) -> List<Int> {
   [wanted_cm / lap_cm, wanted_cm.ceil_div(lap_cm)].filter(laps => 1 <= laps <= max_laps)
 }
 
+spec fn is_fit(shape: Outline, ground: Ground, start: JunctionId, wanted_cm: Int) -> Bool {
+  shape.start == start and turns_in_time(ground, shape, wanted_cm)
+}
+
 fn fits(ground: Ground, aim: Aim, outline: Outline, wanted_cm: Int) -> List<Outline> {
-  claim every fitted in result { fitted.start == outline.start }
+  claim every fitted in result { is_fit(fitted, ground, outline.start, wanted_cm) }
 
   lap_counts(outline.lap_cm(ground), wanted_cm)
     .filter_map(laps => fit_to(ground, aim, Outline { ..copy outline, laps }, wanted_cm))
@@ -57,16 +63,16 @@ fn fits(ground: Ground, aim: Aim, outline: Outline, wanted_cm: Int) -> List<Outl
 // Returns none if there's no way round the closures.
 fn variations(ground: Ground, outline: Outline, wanted_cm: Int) -> List<Outline>? {
   claim if result is some(found) {
-    every varied in found { varied.start == outline.start }
+    every varied in found { is_fit(varied, ground, outline.start, wanted_cm) }
   }
 
   bases = Set.of([outline, cut_at_closure(ground, outline)])
   var fitted = Set<Outline>(), is_passable = false
   for aim in Aim.all {
-    invariant every varied in fitted { varied.start == outline.start }
+    invariant every varied in fitted { is_fit(varied, ground, outline.start, wanted_cm) }
 
     for base in bases {
-      invariant every varied in fitted { varied.start == outline.start }
+      invariant every varied in fitted { is_fit(varied, ground, outline.start, wanted_cm) }
 
       open = around_closures(ground, aim, base) else continue
       if not open.ways().any(way => ground.is_open(way)) { continue }
@@ -85,7 +91,10 @@ fn offers_for(
   wanted_cm: Int,
 ) -> List<Offer> {
   claim every found in result {
-    is_honest(found, ground, wanted_cm) and found.source == source and outlines.has(found.outline)
+    is_honest(found, ground, wanted_cm)
+      and found.source == source
+      and outlines.has(found.outline)
+      and found.course.cm == found.outline.laps * length_of_lap(ground, found.outline)
   }
 
   var offers = List<Offer>()
