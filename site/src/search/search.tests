@@ -81,3 +81,34 @@ test "in Wrenmouth, every proposal is a course, and a turnaround makes it exact"
     }
   }
 }
+
+// Whether the runners pass the mark just `by_cm` before they turn.
+fn is_before_turn(ground: Ground, shape: Outline, mark: Mark, by_cm: Int) -> Bool {
+  turn = shape.turn else return false
+  var left_cm = ground.total_length(shape.out) + turn.cm
+  for way in shape.out + [turn.way] {
+    if way == mark.way and left_cm - mark.cm == by_cm { return true }
+    left_cm -= ground.length(way)
+  }
+
+  false
+}
+
+test "a turnaround has moved as far along the street as it's said to have" (seed: u32) {
+  var rng = random.new(seed)
+  closed = Set.of(List.filled_by(rng.below(6), _ => rng.below(wrenmouth.blocks.size)))
+  roadworks = Ground { town: wrenmouth, survey: archive.survey, closed }
+  source = archive.courses[rng.below(archive.courses.size)]
+  was = source.outline.turn else return
+  wanted_cm = source.outline.lap_cm(roadworks) * (1 + rng.below(2)) - 1500_00 + rng.below(3000_00)
+  area = StartArea { center: source.outline.start, radius_m: 500 }
+  :offers(offers) = reuse(roadworks, source, Request { wanted_cm, area }) else return
+  for made in offers {
+    now = made.outline.turn else continue
+    match made.move {
+      :farther(cm) => expect cm > 0 and is_before_turn(roadworks, made.outline, was, cm)
+      :nearer(cm) => expect cm > 0 and is_before_turn(roadworks, source.outline, now, cm)
+      else => expect now == was or now.way != was.way
+    }
+  }
+}
