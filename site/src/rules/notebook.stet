@@ -8,7 +8,7 @@ import ./town { BlockId, Town }
 pub data Reading { block: BlockId, cm: Int }
 pub Reading is Json
 
-// The route that he has begun to measure, with the distance and closures that it was made for.
+// A route that he has begun to measure, with the distance and closures that it was made for.
 pub data Underway { source: Text, outline: Outline, wanted_cm: Int, closed: List<BlockId> }
 pub Underway is Json
 
@@ -16,10 +16,36 @@ pub data Notebook {
   readings: List<Reading> = [],
   nails: List<Mark> = [],
   courses: List<OldCourse> = [],
+  // The route that he measured for last, and those that he'd begun for other old courses.
   underway: Underway? = none,
+  also_underway: List<Underway> = [],
 }
 
 pub Notebook is Json
+
+pub fn Notebook.routes(self) -> List<Underway> {
+  if @underway is some(latest) { [latest] + @also_underway } else { @also_underway }
+}
+
+// An old course has one route underway, which leaves those of the others alone.
+pub fn Notebook.keep_route(edit self, route: Underway) {
+  claim @routes() == [route] + (old @routes()).filter(other => other.source != route.source)
+  claim identical(self, Notebook { ..old self, underway: @underway, also_underway: @also_underway })
+
+  @also_underway = @routes().filter(other => other.source != route.source)
+  @underway = route
+}
+
+// Its route goes with it, or a course that's filed later under that name would be held to it.
+pub fn Notebook.forget_course(edit self, name: Str) {
+  claim @courses == (old @courses).filter(filed => filed.name != name)
+  claim @routes() == (old @routes()).filter(route => route.source != name)
+  claim @readings == old @readings and @nails == old @nails
+
+  @courses.retain(filed => filed.name != name)
+  @also_underway = @routes().filter(route => route.source != name)
+  @underway = none
+}
 
 pub fn Notebook.add_reading(edit self, reading: Reading) {
   @readings.retain(other => other.block != reading.block)
@@ -57,5 +83,5 @@ pub fn Notebook.is_on(self, town: Town) -> Bool {
   @readings.all(reading => reading.is_near_plan(town))
     and @nails.all(nail => nail.is_on(town))
     and @courses.all(filed => filed.outline.is_on(town))
-    and (@underway.map(begun => begun.outline.is_on(town)) else true)
+    and @routes().all(begun => begun.outline.is_on(town))
 }

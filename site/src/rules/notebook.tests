@@ -45,3 +45,21 @@ test "a block's nails are forgotten with it" {
   expect notes.readings.map(reading => reading.block) == [block("B1 C1")]
   expect notes.nails.map(nail => nail.way) == [way("B1 C1")]
 }
+
+fn route_for(source: Str, wanted_cm: Int) -> Underway {
+  Underway { source, outline: circuit("A1 B1 B2 A2 A1"), wanted_cm, closed: [] }
+}
+
+test "each old course has one route underway, until the course is removed" {
+  var notes = Notebook {}
+  for route in [route_for("A", 1), route_for("B", 2), route_for("A", 3)] { notes.keep_route(route) }
+  expect notes.routes() == [route_for("A", 3), route_for("B", 2)]
+  notes.forget_course("A")
+  expect notes.routes() == [route_for("B", 2)]
+}
+
+test "a notebook that was saved with a single route still has it" {
+  saved =
+    `{"readings":[],"nails":[],"courses":[],"underway":` + json.encode(route_for("A", 1)) + "}"
+  expect json.decode<Notebook>(saved).routes() == [route_for("A", 1)]
+}

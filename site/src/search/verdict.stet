@@ -13,10 +13,11 @@ pub data Reject { key name: Text, reason: Reason }
 pub data Verdicts { finalists: List<Offer> = [], rejects: List<Reject> = [] }
 
 // Each reading changes the ranking, which mustn't take away a route that's half measured.
-fn resumed(ground: Ground, source: OldCourse, request: Request, underway: Underway?) -> Offer? {
-  begun = try underway
-  is_same_job = begun.wanted_cm == request.wanted_cm and Set.of(begun.closed) == ground.closed
-  if begun.source != source.name or not is_same_job { return none }
+fn resumed(ground: Ground, source: OldCourse, request: Request, underway: [Underway]) -> Offer? {
+  claim if result is some(made) { answers(made, ground, request) and made.source == source }
+
+  begun = try underway.first_where(route => route.source == source.name)
+  if begun.wanted_cm != request.wanted_cm or Set.of(begun.closed) != ground.closed { return none }
   refit(ground, source, begun.outline, request)
 }
 
@@ -38,19 +39,29 @@ spec fn is_true_reason(reason: Reason, found: Finding, limits: Limits) -> Bool {
   }
 }
 
+spec fn account_for(finalists: [Offer], rejects: [Reject], files: [OldCourse]) -> Bool {
+  every name: Text {
+    finalists.count(made => made.source.name == name) + rejects.count(reject => reject.name == name)
+      == files.count(source => source.name == name)
+  }
+}
+
 pub fn judge(
   ground: Ground,
   files: [OldCourse],
   request: Request,
   limits: Limits,
-  underway: Underway?,
+  underway: [Underway],
 ) -> Verdicts {
   claim every made in result.finalists { answers(made, ground, request) and files.has(made.source) }
   claim every made in result.finalists { is_within(limits, made) }
 
+  // A route that's underway is kept if it can be, and otherwise the best that was found is picked.
   claim every made in result.finalists {
-    identical(resumed(ground, made.source, request, underway), some(made))
-      or is_best_found(made, reuse(ground, made.source, request), limits)
+    match resumed(ground, made.source, request, underway) {
+      some(begun) if is_within(limits, begun) => identical(made, begun)
+      else => is_best_found(made, reuse(ground, made.source, request), limits)
+    }
   }
 
   claim every reject in result.rejects {
@@ -66,13 +77,13 @@ pub fn judge(
   }
 
   // No old course is lost or listed twice.
-  claim is_permutation(
-    result.finalists.map(made => made.source.name) + result.rejects.map(reject => reject.name),
-    files.map(source => source.name),
-  )
+  claim account_for(result.finalists, result.rejects, files)
+  claim result.finalists.size + result.rejects.size == files.size
 
   var finalists = List<Offer>(), rejects = List<Reject>()
-  for source in files {
+  for at, source in files {
+    invariant account_for(finalists, rejects, files[..at])
+
     if resumed(ground, source, request, underway) is some(begun) and limits.allow(begun) {
       finalists.push(begun)
       continue

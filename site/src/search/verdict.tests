@@ -1,6 +1,7 @@
 import random
 import ../rules/grid { grid_ground, grid_town, with_turn }
 import ../rules/ground { Mark }
+import ../rules/fieldwork { Ride }
 import ../rules/notebook { Notebook, Reading }
 import ../rules/offer { StartArea }
 import ../rules/outline { Outline }
@@ -19,7 +20,7 @@ const half_measured = Underway {
 fn winner(ground: Ground, wanted_cm: Int) -> Outline {
   request = Request { wanted_cm, area: StartArea { center: grid_town.junction("A1"), radius_m: 0 } }
   files = [OldCourse { name: "Old", year: 2020, outline: on_file }]
-  judge(ground, files, request, Limits {}, half_measured).finalists[0].outline
+  judge(ground, files, request, Limits {}, [half_measured]).finalists[0].outline
 }
 
 test "a route that's being measured stays the finalist, and its turnaround follows each reading" {
@@ -31,6 +32,24 @@ test "another distance or closure starts the search afresh" {
   expect winner(grid_ground(closed: ["D1 E1"]), 300_00) == on_file
 }
 
+// A whole block turns out `error_cm` longer than the plan says.
+fn do_ride(edit notes: Notebook, ride: Ride, error_cm: Int = 0) {
+  if ride.is_whole_block {
+    notes.add_reading(Reading { block: ride.way.block, cm: ride.to_cm + error_cm })
+  } else {
+    notes.add_nail(Mark { way: ride.way, cm: ride.to_cm })
+  }
+}
+
+fn route_of(made: Offer, ground: Ground, request: Request) -> Underway {
+  Underway {
+    source: made.source.name,
+    outline: made.outline,
+    wanted_cm: request.wanted_cm,
+    closed: ground.closed.keys(),
+  }
+}
+
 test "a measurer who does each ride that's asked of him ends with a measured course" (seed: u32) {
   var rng = random.new(seed), notes = Notebook {}
   closed = Set.of(List.filled_by(rng.below(12), _ => rng.below(wrenmouth.blocks.size)))
@@ -39,25 +58,62 @@ test "a measurer who does each ride that's asked of him ends with a measured cou
   request = Request { wanted_cm: 3000_00 + rng.below(9000_00), area }
   for _ in 0..30 {
     today = Ground { town: wrenmouth, survey: notes.added_to(archive.survey), closed }
-    found = judge(today, files, request, Limits {}, notes.underway)
+    found = judge(today, files, request, Limits {}, notes.routes())
     made = found.finalists.first() else return
     expect area.has(wrenmouth, made.outline.start) and made.outline.is_on(wrenmouth)
     ride = made.rides.min_by(next => not next.is_whole_block) else return
-    if ride.is_whole_block {
-      notes.add_reading(Reading { block: ride.way.block, cm: ride.to_cm - 1_00 + rng.below(2_00) })
-    } else {
-      notes.add_nail(Mark { way: ride.way, cm: ride.to_cm })
-    }
-
-    notes.underway = Underway {
-      source: made.source.name,
-      outline: made.outline,
-      wanted_cm: request.wanted_cm,
-      closed: closed.keys(),
-    }
-
+    do_ride(edit notes, ride, error_cm: rng.below(2_00) - 1_00)
+    notes.keep_route(route_of(made, today, request))
     expect notes.is_on(wrenmouth)
   }
 
   panic("the rides never end")
+}
+
+// The turnaround would have to go past its block's end, where the course is or nothing is open.
+fn has_run_out_of_street(ground: Ground, shape: Outline, wanted_cm: Int) -> Bool {
+  way = shape.turn?.way else return false
+  longest = Outline { ..shape, turn: Mark { way, cm: ground.length(way) } }
+  is_blocked = shape.ways().any(other => other.from == way.to)
+    or wrenmouth.exits[way.to].all(
+      onward => onward.block == way.block or not ground.is_open(onward)
+    )
+  is_blocked and longest.lap_cm(ground) * shape.laps < wanted_cm
+}
+
+// Goes from one finalist to another, doing a ride for each, and watches the routes of those begun.
+fn measure_in_turns(seed: u32) {
+  var rng = random.new(seed), notes = Notebook {}, begun = Map<Text, Outline>()
+  closed = Set.of(List.filled_by(rng.below(12), _ => rng.below(wrenmouth.blocks.size)))
+  area = StartArea { center: rng.below(wrenmouth.junctions.size), radius_m: 1200 }
+  request = Request { wanted_cm: 3000_00 + rng.below(9000_00), area }
+  for _ in 0..8 {
+    today = Ground { town: wrenmouth, survey: notes.added_to(archive.survey), closed }
+    finalists = judge(today, archive.courses, request, Limits {}, notes.routes()).finalists
+    for made in finalists {
+      was = begun.get(made.source.name) else continue
+      now = made.outline
+      expect (now.start, now.laps) == (was.start, was.laps)
+      expect now.without_spur().ways() == was.without_spur().ways()
+      expect now.spur().starts_with(was.spur())
+        or was.spur().starts_with(now.spur())
+        or has_run_out_of_street(today, was, request.wanted_cm)
+    }
+
+    unfinished = finalists.filter(made => not made.rides.is_empty())
+    if unfinished.is_empty() { return }
+    made = unfinished[rng.below(unfinished.size)]
+    ride = made.rides.min_by(next => not next.is_whole_block) else panic("it has a ride")
+    do_ride(edit notes, ride, error_cm: rng.below(6_00) - 3_00)
+    notes.keep_route(route_of(made, today, request))
+    begun[made.source.name] = made.outline
+  }
+}
+
+test "each finalist that's been begun keeps its route" (seed: u32) { measure_in_turns(seed) }
+
+test "a finalist keeps its route after a measurement for another" { measure_in_turns(16) }
+
+test "a begun spur that has to grow, and meets its own lap, turns off sooner" {
+  measure_in_turns(2155608903)
 }

@@ -23,14 +23,14 @@ pub live courses = @notes.courses + archive.courses
 pub fn record_block(reading: Reading, route: Underway) {
   @saved.change(it => {
     it.add_reading(reading)
-    it.underway = route
+    it.keep_route(route)
   })
 }
 
 pub fn record_nail(nail: Mark, route: Underway) {
   @saved.change(it => {
     it.add_nail(nail)
-    it.underway = route
+    it.keep_route(route)
   })
 }
 
@@ -44,6 +44,4 @@ pub fn has_name(name: Str) -> Bool {
 
 pub fn file_course(filed: OldCourse) { @saved.change(it => it.courses.insert(0, filed)) }
 
-pub fn forget_course(name: Str) {
-  @saved.change(it => it.courses.retain(filed => filed.name != name))
-}
+pub fn forget_course(name: Str) { @saved.change(it => it.forget_course(name)) }

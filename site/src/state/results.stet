@@ -10,7 +10,7 @@ import ./race
 pub live streets = Ground { town: wrenmouth, survey: cabinet.survey, closed: race.closed }
 
 pub live verdicts = match race.request {
-  some(request) => judge(@streets, cabinet.courses, request, race.limits, cabinet.notes.underway)
+  some(request) => judge(@streets, cabinet.courses, request, race.limits, cabinet.notes.routes())
   none => Verdicts {}
 }
 
