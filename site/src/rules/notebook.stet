@@ -48,28 +48,73 @@ pub fn Notebook.forget_course(edit self, name: Str) {
 }
 
 pub fn Notebook.add_reading(edit self, reading: Reading) {
+  claim @readings == (old @readings).filter(other => other.block != reading.block) + [reading]
+  claim identical(self, Notebook { ..old self, readings: @readings })
+
   @readings.retain(other => other.block != reading.block)
   @readings.push(reading)
 }
 
 pub fn Notebook.add_nail(edit self, nail: Mark) {
+  claim @nails == if (old @nails).has(nail) { old @nails } else { old @nails + [nail] }
+  claim identical(self, Notebook { ..old self, nails: @nails })
+
   if not @nails.has(nail) { @nails.push(nail) }
 }
 
 // A nail may have been set by measuring back from the block's far end, so it goes with the reading.
 pub fn Notebook.forget_block(edit self, block: BlockId) {
+  claim every reading: Reading {
+    @readings.has(reading) == ((old @readings).has(reading) and reading.block != block)
+  }
+
+  claim every nail: Mark {
+    @nails.has(nail) == ((old @nails).has(nail) and nail.way.block != block)
+  }
+
+  claim identical(self, Notebook { ..old self, readings: @readings, nails: @nails })
+
   @readings.retain(reading => reading.block != block)
   @nails.retain(nail => nail.way.block != block)
 }
 
+spec fn latest_cm(on_file: Survey, readings: [Reading], block: BlockId) -> Int? {
+  latest = readings.last() else return on_file.block_cm.get(block)
+  if latest.block == block {
+    latest.cm
+  } else {
+    latest_cm(on_file, readings[..readings.size - 1], block)
+  }
+}
+
+// Each block has its latest reading, or else the figure on file. No other passes for measured.
+spec fn has_readings(survey: Survey, on_file: Survey, readings: [Reading]) -> Bool {
+  every block: BlockId {
+    survey.block_cm.get(block) == latest_cm(on_file, readings, block)
+  }
+}
+
 pub fn Notebook.added_to(self, take survey: Survey) -> Survey {
-  for reading in @readings { survey.block_cm[reading.block] = reading.cm }
+  claim has_readings(result, old survey, @readings)
+  claim result.nails == (old survey).nails + @nails
+
+  for at, reading in @readings {
+    invariant has_readings(survey, old survey, @readings[..at])
+      and survey.nails == (old survey).nails
+
+    survey.block_cm[reading.block] = reading.cm
+  }
+
   survey.nails.extend(@nails)
   survey
 }
 
 // The plan is never a tenth out, so such a reading is a slip of the finger.
 pub fn Reading.is_near_plan(self, town: Town) -> Bool {
+  claim if town.blocks.get(@block) is some(block) and block.plan_cm >= 0 {
+    result == (90 * block.plan_cm <= 100 * @cm <= 110 * block.plan_cm)
+  }
+
   plan_cm = town.blocks.get(@block)?.plan_cm else return false
   plan_cm - plan_cm / 10 <= @cm <= plan_cm + plan_cm / 10
 }
