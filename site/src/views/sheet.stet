@@ -1,57 +1,14 @@
-// The measurement sheet: every piece of a course, adding up to its length.
+// The measurement sheet, to read, print or download.
 import browser
 import csv
-import fields
 import icons { Icon }
 import extra/data_table
 import widgets/dialog { Dialog }
-import ../rules/course { Course, Spot }
 import ../rules/distance { exact }
-import ../rules/ground { Ground }
 import ../rules/offer { Offer }
-import ../rules/town { Way }
+import ../rules/sheet_lines { Line, lines_for }
 import ../state/results
 import ./wording
-
-data Line {
-  number: Int,
-  street: Text,
-  from: Text,
-  to: Text,
-  cm: Int,
-  total_cm: Int,
-  needs_measuring: Bool,
-}
-
-Line is fields.Fields
-Line is csv.Csv
-
-fn spot_name(streets: Ground, way: Way, spot: Spot) -> Text {
-  match spot {
-    :junction(id) => wording.end_name(way, id)
-    :mid_block(mark) if streets.survey.nails_along(way).has(mark.cm) => "nail at {exact(mark.cm)}"
-    :mid_block(_) => "new turnaround"
-  }
-}
-
-fn lines_for(streets: Ground, laid: Course) -> List<Line> {
-  var lines = List<Line>(), total_cm = 0
-  for i, piece in laid.pieces {
-    way = piece.span.way
-    total_cm += piece.cm
-    lines.push(Line {
-      number: i + 1,
-      street: streets.town.street(way),
-      from: spot_name(streets, way, piece.start),
-      to: spot_name(streets, way, piece.end),
-      cm: piece.cm,
-      total_cm,
-      needs_measuring: piece.needs_measuring,
-    })
-  }
-
-  lines
-}
 
 fn download(lines: [Line]) {
   var writer = csv.Writer.for_people(',')

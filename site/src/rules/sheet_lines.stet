@@ -1,0 +1,64 @@
+// The lines of a measurement sheet: every piece of a course, adding up to its length.
+import csv
+import fields
+import ./course { Course, Piece, Spot }
+import ./distance { exact }
+import ./ground { Ground }
+import ./town { Way }
+
+pub data Line {
+  number: Int,
+  street: Text,
+  from: Text,
+  to: Text,
+  cm: Int,
+  total_cm: Int,
+  needs_measuring: Bool,
+}
+
+pub Line is fields.Fields
+pub Line is csv.Csv
+
+fn spot_name(streets: Ground, way: Way, spot: Spot) -> Text {
+  match spot {
+    :junction(id) => streets.town.name_from(id, streets.town.street(way))
+    :mid_block(mark) if streets.survey.nails_along(way).has(mark.cm) => "nail at {exact(mark.cm)}"
+    :mid_block(_) => "new turnaround"
+  }
+}
+
+// Each piece has a line, in order, with its street, its length, its mark and the distance so far.
+spec fn lists(lines: [Line], streets: Ground, pieces: [Piece]) -> Bool {
+  lines.size == pieces.size and every i, line in lines {
+    line.number == i + 1
+      and streets.town.blocks.get(pieces[i].span.way.block)?.street == line.street
+      and line.cm == pieces[i].cm
+      and line.needs_measuring == pieces[i].needs_measuring
+      and line.total_cm == pieces[..i + 1].sum(piece => piece.cm)
+  }
+}
+
+pub fn lines_for(streets: Ground, laid: Course) -> List<Line> {
+  claim lists(result, streets, laid.pieces)
+  claim result.last()?.total_cm == laid.cm
+
+  var lines = List<Line>(), total_cm = 0
+  for i, piece in laid.pieces {
+    invariant lists(lines, streets, laid.pieces[..i])
+    invariant total_cm == laid.pieces[..i].sum(done => done.cm)
+
+    way = piece.span.way
+    total_cm += piece.cm
+    lines.push(Line {
+      number: i + 1,
+      street: streets.town.street(way),
+      from: spot_name(streets, way, piece.start),
+      to: spot_name(streets, way, piece.end),
+      cm: piece.cm,
+      total_cm,
+      needs_measuring: piece.needs_measuring,
+    })
+  }
+
+  lines
+}
