@@ -94,6 +94,7 @@ fn all_shown_with(route: Str, cm: Int) -> List<Text> {
 }
 
 // The nail is before the one on file, on it, short of the turnaround, at it, or past it.
+// The page is slow to open, so wording.tests draws the other places without it.
 test "it makes no difference which end a nail was measured from" {
   cm = each(50_00, 110_01, 150_00, 199_60, 210_00)
   expect all_shown_with("K4 K5", cm) == all_shown_with("K5 K4", 323_42 - cm)

@@ -1,27 +1,12 @@
 // The stretches that have to be measured before a course can be trusted.
 import ../rules/distance { exact }
 import ../rules/fieldwork { Ride }
-import ../rules/ground { Ground, Mark }
+import ../rules/ground { Mark }
 import ../rules/notebook { Reading }
 import ../rules/offer { Offer }
 import ../rules/town { Way }
 import ../state/results
-import ./wording { end_name }
-
-fn directions(streets: Ground, ride: Ride) -> Text {
-  way = ride.way
-  (from, to) = (end_name(way, way.from), end_name(way, way.to))
-  if ride.is_whole_block { return "The whole block, from {from} to {to}." }
-  if ride.from_cm == 0 { return "From {from} toward {to}, to the new turnaround." }
-  origin = if streets.survey.nails_along(way).has(ride.from_cm) {
-    "the nail at {exact(ride.from_cm)}"
-  } else {
-    to
-  }
-
-  goal = end_name(way, if ride.from_cm < ride.to_cm { way.to } else { way.from })
-  "From {origin} toward {goal}, to the new turnaround."
-}
+import ./wording { directions }
 
 pub view Rides(made: Offer) {
   <section class="rides" tabindex="-1">

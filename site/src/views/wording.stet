@@ -1,5 +1,7 @@
 // The sentences that describe the search's results.
 import ../rules/distance { exact }
+import ../rules/fieldwork { Ride }
+import ../rules/ground { Ground }
 import ../rules/offer { Offer }
 import ../rules/outline { max_laps }
 import ../rules/shortlist { Limits, is_over, whole_meters }
@@ -17,6 +19,21 @@ pub fn in_prose(items: [Text]) -> Text {
 // One end of a block is named by the street that it meets there, or else by the spot's own name.
 pub fn end_name(way: Way, end: JunctionId) -> Text {
   wrenmouth.name_from(end, wrenmouth.street(way))
+}
+
+pub fn directions(streets: Ground, ride: Ride) -> Text {
+  way = ride.way
+  (from, to) = (end_name(way, way.from), end_name(way, way.to))
+  if ride.is_whole_block { return "The whole block, from {from} to {to}." }
+  if ride.from_cm == 0 { return "From {from} toward {to}, to the new turnaround." }
+  origin = if streets.survey.nails_along(way).has(ride.from_cm) {
+    "the nail at {exact(ride.from_cm)}"
+  } else {
+    to
+  }
+
+  goal = end_name(way, if ride.from_cm < ride.to_cm { way.to } else { way.from })
+  "From {origin} toward {goal}, to the new turnaround."
 }
 
 pub fn move_text(move: Move) -> Text {
