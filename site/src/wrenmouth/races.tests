@@ -57,7 +57,7 @@ fn Race.measure_part_of(edit self, made: Offer, edit rng: random.Rng) {
     plan_cm = wrenmouth.blocks[ride.way.block].plan_cm
     reading = Reading { block: ride.way.block, cm: plan_cm - 5_00 + rng.below(10_00) }
     streets = @ground()
-    if rng.below(2) == 0 and not streets.is_measured(ride.way) and reading.reaches_nails(streets) {
+    if rng.below(3) == 0 and not streets.is_measured(ride.way) and reading.reaches_nails(streets) {
       @notes.add_reading(reading)
     }
   }
@@ -82,7 +82,7 @@ pub fn draw_race(seed: u32) -> Race {
     wanted_cm,
     landmark: Landmark.all[rng.below(Landmark.all.size)],
     radius_m: 50 * (6 + rng.below(25)),
-    closed: Set.of(List.filled_by(rng.below(13), _ => rng.below(wrenmouth.blocks.size)))
+    closed: Set.of(List.filled_by(rng.below(30), _ => rng.below(wrenmouth.blocks.size)))
       .into_list(),
   }
 
