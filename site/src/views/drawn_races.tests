@@ -1,0 +1,181 @@
+// Drawn races are given to the page as a measurer would give them, and what it shows is read back.
+import json
+import random
+import test_tabs { BrowserTab, css, open_blank_tab, role }
+import ../rules/ground { Mark }
+import ../rules/notebook { Reading, Underway }
+import ../rules/offer { Offer }
+import ../rules/sheet_lines { Line }
+import ../rules/town { BlockId, JunctionId }
+import ../wrenmouth/plan { wrenmouth }
+import ../wrenmouth/races { Race, draw_race }
+import ./checker { check_sheet, shown_cm }
+import ./steps { chosen_row }
+import ./wording { end_name }
+
+with test_tabs
+
+// This goes by name, since a test clicks the middle of a shape's box, which may miss a curved
+// block.
+fn close(tab: BrowserTab, block: BlockId) {
+  name = wrenmouth.block_name(block)
+  tab.type("Close a block", name)
+  tab.click(role(:option, name))
+}
+
+// Closing a block is slow, so all but the last were closed on an earlier visit.
+fn open_race(race: Race) -> BrowserTab {
+  earlier = max(race.closed.size - 1, 0)
+  closed = json.encode(race.closed[..earlier].list())
+  tab = open_blank_tab()
+  tab.store(:local, "notebook", json.encode(race.notes))
+  tab.store(
+    :local,
+    "race",
+    `{"amount":"","unit":"miles","center":0,"radius_m":50,"closed":` + closed + "}",
+  )
+  tab.visit("/")
+  for block in race.closed[earlier..] { close(tab, block) }
+  tab.type("Start near", race.landmark.label)
+  tab.type("Start radius", "{race.radius_m}")
+  tab.type("Unit", race.unit.label)
+  tab.type("Race distance", race.amount)
+  tab
+}
+
+fn number(text: Str) -> Int { text.to_int() else panic("{text} isn't a number") }
+
+fn to_measure_cm(text: Str) -> Int {
+  if text is "Nothing" | "None" { 0 } else { shown_cm(text) }
+}
+
+// The table has what `judge` makes of this race, in its order.
+fn check_table(tab: BrowserTab, race: Race) {
+  verdicts = race.verdicts()
+  expect tab.texts(css(".ruled-out b")) == verdicts.rejects.map(reject => reject.name)
+  expect tab.texts(css(".finalists .row-link")) == verdicts.finalists.map(made => made.source.name)
+  cells = tab.texts(css(".finalists tr:has(.row-link) > *"))
+  for i, made in verdicts.finalists {
+    row = cells[6 * i..6 * i + 6]
+    expect (to_measure_cm(row[1]), shown_cm(row[2])) == (made.fresh_cm, made.course.cm)
+    expect row[3..]
+      == ["{made.climb_cm.ceil_div(100)} m", "{made.sharp_turns.size}", "{made.marshals.size}"]
+  }
+}
+
+fn line_on_screen(cells: [Text]) -> Line {
+  expect cells[6] is "Measured" | "Needs measuring"
+  Line {
+    number: number(cells[0]),
+    street: cells[1],
+    from: cells[2],
+    to: cells[3],
+    cm: shown_cm(cells[4]),
+    total_cm: shown_cm(cells[5]),
+    needs_measuring: cells[6] == "Needs measuring",
+  }
+}
+
+// No name in Wrenmouth has a comma, so the file can be compared as plain text.
+fn as_csv_row(line: Line) -> Text {
+  "{line.number},{line.street},{line.from},{line.to},{line.cm},{line.total_cm},{line.needs_measuring}"
+}
+
+fn start_on_card(tab: BrowserTab) -> JunctionId {
+  said = tab.texts(css(".changes li:first-child p"))[0]
+  [start] = List
+      .filled_by(wrenmouth.junctions.size, id => id)
+      .filter(id => said == "At {wrenmouth.junction_name(id)}.")
+    else panic("{said} isn't one place")
+  start
+}
+
+fn turn_on_card(tab: BrowserTab) -> Mark? {
+  said = try tab.texts(css(".changes li:last-child p")).first()
+  (street, some(rest)) = said.cut_text(", ") else panic("{said} has no distance")
+  (length, some(ends)) = rest.cut_text(" from ") else panic("{said} has no direction")
+  [way] = wrenmouth.exits.flat_map(ways => ways).filter(exit => {
+    street == "On {wrenmouth.street(exit)}"
+      and ends == "{end_name(exit, exit.from)} toward {end_name(exit, exit.to)}."
+  }) else panic("{said} isn't one place")
+
+  Mark { way, cm: shown_cm(length) }
+}
+
+// Reads the chosen course's card, its sheet, its download and its line on the plan.
+fn check_chosen(tab: BrowserTab, race: Race) {
+  length = chosen_row(tab)[2]
+  expect tab.texts(css(".length > b")) == [length]
+  tab.click("Measurement sheet")
+  expect tab.texts(css(".course-sheet h2")) == ["Measurement sheet: {length}"]
+  lines = tab.texts(css(".pieces tbody tr:has(span) > *")).chunks(7).map(line_on_screen)
+  tab.click("Download CSV")
+  tab.click("Close")
+  check_sheet(race, lines, start_on_card(tab), turn_on_card(tab), shown_cm(length))
+
+  file = tab.downloads().last() else panic("nothing was downloaded")
+  rows = ["number,street,from,to,cm,total_cm,needs_measuring"] + lines.map(as_csv_row)
+  expect file.text() == rows.join("\r\n") + "\r\n"
+
+  laps = number(tab.texts(css(".course dd"))[0])
+  estimates = lines.count(line => line.needs_measuring)
+  expect laps * tab.count(css(".route .piece")) == lines.size
+  expect laps * tab.count(css(".route .piece.estimated")) == estimates
+  expect tab.count(css(".slope.estimated")) == estimates
+  expect (tab.count(css(".estimates")) == 0) == (estimates == 0)
+
+  fresh_cm = to_measure_cm(tab.texts(css(".fresh-total"))[0])
+  rides = tab.texts(css(".ride > b:nth-child(2)")).map(text => shown_cm(text.replace("about ", "")))
+  expect fresh_cm == rides.sum() and (fresh_cm == 0) == (estimates == 0)
+}
+
+// Records the finalist's first ride on the page, and in the race's own notebook.
+fn record_a_ride(tab: BrowserTab, edit race: Race, made: Offer) {
+  ride = made.rides.min_by(next => not next.is_whole_block) else return
+  if ride.is_whole_block {
+    cm = ride.to_cm + 1_23
+    tab.type(css(".ride:first-of-type input"), "{cm / 100}.{(cm % 100).zero_pad(2)}")
+    tab.click(css(".ride:first-of-type button"))
+    race.notes.add_reading(Reading { block: ride.way.block, cm })
+  } else {
+    tab.click("I've measured it and set the nail")
+    race.notes.add_nail(Mark { way: ride.way, cm: ride.to_cm })
+  }
+
+  race.notes.keep_route(Underway {
+    source: made.source.name,
+    outline: made.outline,
+    wanted_cm: race.wanted_cm,
+    closed: race.closed,
+  })
+}
+
+fn try_race(seed: u32) {
+  var race = draw_race(seed), rng = random.new(seed)
+  tab = open_race(race)
+  check_table(tab, race)
+  finalists = race.verdicts().finalists
+  if finalists.is_empty() { return }
+
+  // Half the time it's the one with the most to measure.
+  made = finalists[min(rng.below(2 * finalists.size), finalists.size - 1)]
+  tab.click(made.source.name)
+  expect chosen_row(tab)[0].starts_with(made.source.name)
+  check_chosen(tab, race)
+
+  record_a_ride(tab, edit race, made)
+  check_table(tab, race)
+  check_chosen(tab, race)
+
+  roadwork = made.course.pieces[rng.below(made.course.pieces.size)].span.way.block
+  close(tab, roadwork)
+  race.closed.push(roadwork)
+  check_table(tab, race)
+  if not race.verdicts().finalists.is_empty() { check_chosen(tab, race) }
+}
+
+// Each race takes some seconds in Chromium. checker.tests draws many more, without the page.
+test "the sheet and its download keep the rules, after a measurement and after a closure" {
+  set_time_limit(120s)
+  try_race(u32(each(0..20)))
+}
