@@ -1,4 +1,8 @@
-import test_tabs { css, open_tab, role }
+import json
+import test_tabs { css, open_blank_tab, open_tab, role }
+import ../rules/ground { Mark }
+import ../rules/notebook { Notebook, Reading, Underway }
+import ../rules/outline { Outline }
 
 with test_tabs
 
@@ -28,4 +32,37 @@ test "a nail that's removed has to be measured again" {
   tab.click("Remove")
   tab.click(role(:tab, "Finalists"))
   expect tab.texts(css(".fresh-total")) == ["5.93 m"]
+}
+
+// How many blocks pass for measured, given a saved notebook that has a good reading for The Pier.
+fn coverage_with(take notes: Notebook) -> Text {
+  notes.readings.push(Reading { block: wrenmouth.ways("G6 P1")[0].block, cm: 280_00 })
+  tab = open_blank_tab()
+  tab.store(:local, "notebook", json.encode(notes))
+  tab.visit("/")
+  tab.click("Your files")
+  tab.texts(css(".coverage b"))[0]
+}
+
+test "a saved notebook is used" {
+  expect coverage_with(Notebook {}) == "84 of the town's 107 blocks"
+}
+
+test "a saved notebook with anything that isn't on the plan is set aside" {
+  way = wrenmouth.ways("B4 C3")[0]
+  one_way = Underway {
+    source: "Old",
+    outline: Outline { start: way.from, out: [way] },
+    wanted_cm: 1,
+    closed: [],
+  }
+
+  notes = each(
+    Notebook { readings: [Reading { block: way.block, cm: 4172_70 }] },
+    Notebook { nails: [Mark { way, cm: 0 }] },
+    Notebook { underway: one_way },
+    Notebook { also_underway: [one_way] },
+  )
+
+  expect coverage_with(notes) == "83 of the town's 107 blocks"
 }

@@ -69,3 +69,11 @@ test "of the blocks that can be closed, only The Pier's has an end" {
   expect names.size == 107
   expect names.filter(name => name.contains("its end")) == ["The Pier, Stadium Way to its end"]
 }
+
+test "the shortest and the longest races are taken" {
+  (typed, wanted) = each(("0.1", "100.00 m"), ("100", "100,000.00 m"))
+  tab = open_tab("/")
+  tab.type("Race distance", typed)
+  expect tab.texts(css(".wanted")) == ["Never less than {wanted}"]
+  expect tab.count(css(".finalists .row-link")) > 0
+}

@@ -1,4 +1,7 @@
+import json
 import test_tabs { BrowserTab, css, open_tab, role }
+import ../rules/notebook { Notebook }
+import ../wrenmouth/plan { wrenmouth }
 import ./steps { chosen_row }
 
 with test_tabs
@@ -42,6 +45,31 @@ test "a reading that can't be right isn't recorded" {
   tab.click("Record")
   expect tab.texts(css(".ride [role=alert]")) == [problem]
   expect tab.texts(css(".fresh-total")) == ["460.42 m"]
+}
+
+test "a reading has to get past a nail that's on its block" {
+  tab = open_by_drovers_way()
+  nail = Mark { way: wrenmouth.ways("B4 C3")[0], cm: 415_27 }
+  tab.store(:local, "notebook", json.encode(Notebook { nails: [nail] }))
+  tab.type("Measured length of Drovers Way", "415.27")
+  tab.click("Record")
+  expect tab.texts(css(".ride [role=alert]"))
+    == ["That doesn't get past a nail that's on this block."]
+
+  tab.type("Measured length of Drovers Way", "415.28")
+  tab.click("Record")
+  expect tab.texts(css(".ride > b"))[0] == "West Road"
+}
+
+test "a reading that's removed is an estimate again" {
+  tab = open_by_drovers_way()
+  tab.type("Measured length of Drovers Way", "415.27")
+  tab.click("Record")
+  tab.click("Your files")
+  tab.click("Remove Drovers Way, High Street to Park Avenue")
+  tab.click("Remove")
+  tab.click(role(:tab, "Finalists"))
+  expect tab.texts(css(".ride > b")) == ["Drovers Way", "about 417.27 m", "West Road", "43.15 m"]
 }
 
 test "two tabs add to the same notebook" {
