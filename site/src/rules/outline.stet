@@ -97,12 +97,21 @@ pub fn Outline.starting_at(self, start: JunctionId) -> Outline? {
   Outline { ..self, start, out: straighten(@back[at..] + @out), back: @back[..at] }
 }
 
+// Unless the turnaround's own distance is known, the last stretch to it will be marked as needing
+// measurement. Such a stretch never runs past a nail.
+spec fn passes_no_nail_unmeasured(ground: Ground, turn: Mark, from_cm: Int) -> Bool {
+  ground.survey.block_cm.get(turn.way.block) == turn.cm
+    or is_nailed(ground.survey, turn.way, turn.cm)
+    or every cm in from_cm + 1..turn.cm { not is_nailed(ground.survey, turn.way, cm) }
+}
+
 // The spans go from the junction to the turnaround and back, and stop nowhere but at a nail.
 spec fn is_there_and_back(ground: Ground, spans: [Span], turn: Mark) -> Bool {
   ends = spans.map(span => (span.from_cm, span.to_cm))
   nail = spans.first()?.to_cm else 0
   is_split = nail < turn.cm and is_nailed(ground.survey, turn.way, nail)
   (every span in spans { span.way == turn.way and span.is_turn })
+    and passes_no_nail_unmeasured(ground, turn, if spans.size == 4 { nail } else { 0 })
     and (ends == [(0, turn.cm), (turn.cm, 0)]
       or (is_split and ends == [(0, nail), (nail, turn.cm), (turn.cm, nail), (nail, 0)]))
 }
@@ -131,15 +140,6 @@ pub spec fn is_lap_of(ground: Ground, lap: [Span], outline: Outline) -> Bool {
 // so it's a span of its own.
 fn turn_spans(ground: Ground, turn: Mark) -> List<Span> {
   claim is_there_and_back(ground, result, turn)
-
-  // A span that will be marked as needing measurement never runs past a nail.
-  claim turn.cm <= 0 or every span in result {
-    if not (span.is_fixed_at(ground, span.from_cm) and span.is_fixed_at(ground, span.to_cm)) {
-      every cm in min(span.from_cm, span.to_cm) + 1..max(span.from_cm, span.to_cm) {
-        not is_nailed(ground.survey, span.way, cm)
-      }
-    }
-  }
 
   way = turn.way
   nails = ground.survey.nails_along(way).filter(cm => cm < turn.cm)

@@ -21,8 +21,10 @@ pub spec fn answers(made: Offer, ground: Ground, request: Request) -> Bool {
     and (made.outline.turn is none or made.course.cm - 2 * made.outline.laps < request.wanted_cm)
 }
 
-pub spec fn misses(outline: Outline, town: Town, area: StartArea) -> Bool {
-  every way in outline.ways() { not area.has(town, way.from) }
+// None of the junctions that the runners go on from is in the area.
+spec fn misses(outline: Outline, town: Town, area: StartArea) -> Bool {
+  (every way in outline.out + outline.back { not area.has(town, way.from) })
+    and if outline.turn is some(turn) { not area.has(town, turn.way.from) }
 }
 
 // The old start comes first if it's in the area, and then those nearest the area's center.
@@ -30,7 +32,11 @@ fn starts_in(town: Town, area: StartArea, outline: Outline) -> List<JunctionId> 
   claim every id in result { area.has(town, id) }
   claim result.is_empty() == misses(outline, town, area)
 
-  Set.of(outline.ways().map(way => way.from))
+  ways = outline.ways()
+
+  // The proof is slow without this step.
+  prove misses(outline, town, area) == every way in ways { not area.has(town, way.from) }
+  Set.of(ways.map(way => way.from))
     .into_list()
     .filter(id => area.has(town, id))
     .sorted_by(id => (id != outline.start, area.meters_to(town, id)))

@@ -1,7 +1,6 @@
 // What's said of a race, without the page, so that many races can be drawn.
 import random
 import ../rules/ground { Mark }
-import ../rules/notebook { Notebook }
 import ../rules/offer { Request }
 import ../rules/sheet_lines { Line, lines_for }
 import ../search/verdict { Verdicts, judge }
