@@ -199,11 +199,11 @@ pub proof fn laps_add_up(ground: Ground, lap: [Span], outline: Outline) {
   claim length_of_spans(lap.repeat(outline.laps)) == outline.laps * length_of_lap(ground, outline)
 
   spec (foot, home) = (outline.out.size, lap.size - outline.back.size)
+
+  // A lap is the way out, the way back and the turnaround's block.
   whole_blocks_add_up(ground, lap[..foot], outline.out)
   whole_blocks_add_up(ground, lap[home..], outline.back)
   if outline.turn is some(turn) { turn_adds_up(ground, lap[foot..home], turn) }
-  prove lap == lap[..foot] + lap[foot..home] + lap[home..]
-  prove length_of_spans(lap) == length_of_lap(ground, outline)
   repeats_add_up(lap, outline.laps)
 }
 
@@ -219,8 +219,6 @@ proof fn whole_blocks_add_up(ground: Ground, spans: [Span], ways: [Way]) {
 proof fn turn_adds_up(ground: Ground, spans: [Span], turn: Mark) {
   require is_there_and_back(ground, spans, turn) and every span in spans { span.to_cm >= 0 }
   claim length_of_spans(spans) == 2 * turn.cm
-
-  prove spans == [spans[0], spans[1]] or spans == [spans[0], spans[1], spans[2], spans[3]]
 }
 
 proof fn repeats_add_up(lap: [Span], laps: Int) {

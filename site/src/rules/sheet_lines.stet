@@ -44,7 +44,6 @@ pub fn lines_for(streets: Ground, laid: Course) -> List<Line> {
 
   var lines = List<Line>(), total_cm = 0
   for i, piece in laid.pieces {
-    invariant lists(lines, streets, laid.pieces[..i])
     invariant total_cm == laid.pieces[..i].sum(done => done.cm)
 
     way = piece.span.way

@@ -24,6 +24,7 @@ pub fn place(lengths: [Int], reach_cm: Int) -> (Int, Int)? {
 
   var left = reach_cm
   for at, length in lengths {
+    // What's left is the reach, less the blocks that have been passed.
     invariant left > 0 and left == reach_cm - lengths[..at].sum()
 
     if left <= length { return (at, left) }

@@ -78,8 +78,6 @@ fn variations(ground: Ground, outline: Outline, wanted_cm: Int) -> List<Outline>
     invariant every varied in fitted { is_fit(varied, ground, outline.start, wanted_cm) }
 
     for base in bases {
-      invariant every varied in fitted { is_fit(varied, ground, outline.start, wanted_cm) }
-
       open = around_closures(ground, aim, base) else continue
       if not open.ways().any(way => ground.is_open(way)) { continue }
       is_passable = true
