@@ -37,7 +37,14 @@ pub data Offer {
   marshals: List<JunctionId>,
 }
 
-pub fn Offer.first_lap(self) -> [Piece] { @course.pieces[..@course.pieces.size / @outline.laps] }
+pub fn Offer.first_lap(self) -> [Piece] {
+  require @outline.laps >= 1
+
+  // The claims below call this, and would say nothing of an offer for which it panicked.
+  claim never panics
+
+  @course.pieces[..@course.pieces.size / @outline.laps]
+}
 
 // The outline is what's drawn, filed and saved as the route. The course starts where it does, and
 // runs just its streets, to its turnaround, for as many laps as it says.
@@ -81,7 +88,7 @@ spec fn has_true_terrain(made: Offer, ground: Ground) -> Bool {
     and terrain.are_posts_for(made.marshals, ground, made.course)
 }
 
-// The course keeps the rules in SPEC.md, and all that the offer says is true of that course.
+// The course keeps the rules in SPEC.md, and the offer's outline and figures are that course's.
 pub spec fn is_honest(made: Offer, ground: Ground, wanted_cm: Int) -> Bool {
   opaque
 
