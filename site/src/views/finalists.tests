@@ -48,3 +48,14 @@ test "the table says why it's empty" {
   expect tab.is_visible("Give a distance, and your files will be searched.")
   expect tab.count(css(".ruled-out li")) == 0
 }
+
+// The circuit is 2,376.26 m, so ten laps leave 243.74 m a lap for an out-and-back.
+test "a course that would need over ten laps as it is gets a longer out-and-back" {
+  tab = open_tab("/")
+  tab.click("Reopen all")
+  tab.type("Race distance", "26.2")
+  expect not tab.texts(css(".ruled-out b")).has("Old Town Circuit")
+  tab.click("Old Town Circuit")
+  expect chosen_row(tab)[..3]
+    == ["Old Town Circuit 10 laps · New turnaround", "121.87 m", "26,200.00 m"]
+}
