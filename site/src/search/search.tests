@@ -82,6 +82,32 @@ test "in Wrenmouth, every proposal is a course, and a turnaround makes it exact"
   }
 }
 
+// Tries every number of laps, where the search tries only the likely ones.
+fn fits_in_some_laps(ground: Ground, shape: Outline, wanted_cm: Int) -> Bool {
+  for aim in Aim.all {
+    open = around_closures(ground, aim, shape) else continue
+    for laps in 1..=10 {
+      fitted = fit_to(ground, aim, Outline { ..open, laps }, wanted_cm) else continue
+      if 100 * laps * fitted.lap_cm(ground) <= 101 * wanted_cm { return true }
+    }
+  }
+
+  false
+}
+
+test "a course isn't ruled out if some number of laps would fit" (seed: u32) {
+  var rng = random.new(seed)
+  closed = Set.of(List.filled_by(rng.below(40), _ => rng.below(wrenmouth.blocks.size)))
+  roadworks = Ground { town: wrenmouth, survey: archive.survey, closed }
+  wanted_cm = 100_00 + rng.below(if rng.below(2) == 0 { 15_000_00 } else { 99_900_00 })
+  for source in archive.courses {
+    area = StartArea { center: source.outline.start, radius_m: 0 }
+    if reuse(roadworks, source, Request { wanted_cm, area }) is :blocked(_) {
+      expect not fits_in_some_laps(roadworks, source.outline, wanted_cm)
+    }
+  }
+}
+
 // Whether the runners pass the mark just `by_cm` before they turn.
 fn is_before_turn(ground: Ground, shape: Outline, mark: Mark, by_cm: Int) -> Bool {
   turn = shape.turn else return false
