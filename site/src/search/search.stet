@@ -49,21 +49,26 @@ fn cut_at_closure(ground: Ground, outline: Outline) -> Outline {
   outline.without_spur().with_spur(spur[..at], Mark { way: spur[at], cm: 1 })
 }
 
-// The whole numbers of laps on either side of the distance.
-fn lap_counts(lap_cm: Int, wanted_cm: Int) -> List<Int> {
-  if lap_cm <= 0 { return [] }
-  [wanted_cm / lap_cm, wanted_cm.ceil_div(lap_cm)].filter(laps => 1 <= laps <= max_laps)
-}
-
 spec fn is_fit(shape: Outline, ground: Ground, start: JunctionId, wanted_cm: Int) -> Bool {
   shape.start == start and turns_in_time(ground, shape, wanted_cm)
 }
 
+// Tries the whole numbers of laps on either side of the distance, and then more if neither has
+// room. If ten laps fall short, the turnaround has to make up the rest.
 fn fits(ground: Ground, aim: Aim, outline: Outline, wanted_cm: Int) -> List<Outline> {
   claim every fitted in result { is_fit(fitted, ground, outline.start, wanted_cm) }
 
-  lap_counts(outline.lap_cm(ground), wanted_cm)
-    .filter_map(laps => fit_to(ground, aim, Outline { ..copy outline, laps }, wanted_cm))
+  lap_cm = outline.lap_cm(ground)
+  var found = List<Outline>()
+  for laps in (wanted_cm / lap_cm).clamp(1, max_laps)..=max_laps {
+    if fit_to(ground, aim, Outline { ..outline, laps }, wanted_cm) is some(fitted) {
+      found.push(fitted)
+    }
+
+    if laps * lap_cm >= wanted_cm and not found.is_empty() { break }
+  }
+
+  found
 }
 
 // Returns none if there's no way round the closures.

@@ -48,6 +48,12 @@ test "a short loop is run several times" {
   expect outlines_in(find(grid_ground(), square, 1200_00, "A1")) == [Outline { ..square, laps: 3 }]
 }
 
+test "what ten laps leave over is made up by a turnaround" {
+  found = outlines_in(find(grid_ground(), square, 5000_00, "A1"))
+  expect Set.of(found.map(shape => (shape.laps, shape.turn?.cm else 0))).into_list()
+    == [(10, 50_00)]
+}
+
 test "a loop may be 1% over, and no more" {
   expect outlines_in(find(grid_ground(), square, 396_04, "A1")) == [square]
   expect find(grid_ground(), square, 396_03, "A1") == :blocked(:too_long(400_00))
@@ -56,7 +62,7 @@ test "a loop may be 1% over, and no more" {
 test "each other obstacle is told apart" {
   expect find(grid_ground(), square, 400_00, "E3") == :blocked(:misses_start_area)
   expect find(grid_ground(closed: ["A1 B1", "A1 A2"]), square, 400_00, "A1") == :blocked(:cut_off)
-  expect find(grid_ground(), square, 5000_00, "A1") == :blocked(:too_short)
+  expect find(grid_ground(), square, 50_000_00, "A1") == :blocked(:too_short)
 }
 
 // `reuse` would quietly drop a faulty proposal, so this looks at them before they're checked.
