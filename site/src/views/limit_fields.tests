@@ -34,3 +34,15 @@ test "the last notch lifts a limit, and so does Clear limits" {
   expect tab.texts(css(".finalists .row-link")) == everything
   expect not tab.is_visible("Clear limits")
 }
+
+// From where it starts in the smaller area, the circuit has one sharp turn. From its old start,
+// which the larger area takes in, it has more.
+test "a course that's within the limits stays when the start area grows" {
+  tab = open_tab("/")
+  tab.type("Start near", "Heron Park")
+  tab.type("Sharp turns limit", "1")
+  for radius in ["350", "700"] {
+    tab.type("Start radius", radius)
+    expect tab.texts(css(".finalists .row-link")).has("Old Town Circuit")
+  }
+}
