@@ -117,3 +117,26 @@ test "a finalist keeps its route after a measurement for another" { measure_in_t
 test "a begun spur that has to grow, and meets its own lap, turns off sooner" {
   measure_in_turns(2155608903)
 }
+
+// The limits are the very figures of a finalist from one junction, so there's little to spare.
+test "a finalist isn't lost by making the start area larger" (seed: u32) {
+  var rng = random.new(seed)
+  closed = Set.of(List.filled_by(rng.below(12), _ => rng.below(wrenmouth.blocks.size)))
+  today = Ground { town: wrenmouth, survey: archive.survey, closed }
+  wanted_cm = 1000_00 + rng.below(11_000_00)
+  for source in archive.courses {
+    ways = source.outline.ways()
+    spot = StartArea { center: ways[rng.below(ways.size)].from, radius_m: 0 }
+    made = judge(today, [source], Request { wanted_cm, area: spot }, Limits {}, []).finalists
+        .first()
+      else continue
+    limits = Limits {
+      climb_m: made.climb_cm.ceil_div(100),
+      sharp_turns: made.sharp_turns.size,
+      marshals: made.marshals.size,
+    }
+
+    area = StartArea { ..spot, radius_m: rng.below(1501) }
+    expect judge(today, [source], Request { wanted_cm, area }, limits, []).finalists.size == 1
+  }
+}
