@@ -3,6 +3,7 @@
 import ../rules/ground { Ground, Mark }
 import ../rules/offer { Offer, OldCourse, Request, StartArea, is_honest, make_offer }
 import ../rules/outline { Outline, length_of_lap, max_laps }
+import ../rules/shortlist { Limits }
 import ../rules/town { JunctionId, Town }
 import ./detour { Aim, around_closures }
 import ./fit { fit_to, turns_in_time }
@@ -61,7 +62,7 @@ fn fits(ground: Ground, aim: Aim, outline: Outline, wanted_cm: Int) -> List<Outl
   lap_cm = outline.lap_cm(ground)
   var found = List<Outline>()
   for laps in (wanted_cm / lap_cm).clamp(1, max_laps)..=max_laps {
-    if fit_to(ground, aim, Outline { ..outline, laps }, wanted_cm) is some(fitted) {
+    if fit_to(ground, aim, Outline { ..copy outline, laps }, wanted_cm) is some(fitted) {
       found.push(fitted)
     }
 
@@ -117,8 +118,8 @@ fn offers_for(
 // A lap with no turnaround can't be trimmed, and is let off if it's at most 1% over.
 fn is_near(cm: Int, wanted_cm: Int) -> Bool { cm - wanted_cm <= wanted_cm / 100 }
 
-// Uses the first start that gives any offers.
-pub fn reuse(ground: Ground, source: OldCourse, request: Request) -> Finding {
+// Uses the first start that gives an offer within the limits, or else the first that gives any.
+pub fn reuse(ground: Ground, source: OldCourse, request: Request, limits: Limits) -> Finding {
   claim if result is :offers(offers) {
     every found in offers { answers(found, ground, request) and found.source == source }
   }
@@ -131,17 +132,27 @@ pub fn reuse(ground: Ground, source: OldCourse, request: Request) -> Finding {
   starts = starts_in(ground.town, request.area, source.outline)
   if starts.is_empty() { return :blocked(:misses_start_area) }
 
-  var is_passable = false, lengths = List<Int>()
+  var is_passable = false, lengths = List<Int>(), over_limits = List<Offer>()
   for start in starts {
+    invariant every found in over_limits {
+      answers(found, ground, request) and found.source == source
+    }
+
+    invariant if over_limits.is_empty() {
+      every cm in lengths { 100 * cm > 101 * request.wanted_cm }
+    }
+
     restarted = source.outline.starting_at(start) else continue
     outlines = variations(ground, restarted, request.wanted_cm) else continue
     offers = offers_for(ground, source, outlines, request.wanted_cm)
     near = offers.filter(made => is_near(made.course.cm, request.wanted_cm))
-    if not near.is_empty() { return :offers(near) }
+    if near.any(made => limits.allow(made)) { return :offers(near) }
+    if over_limits.is_empty() { over_limits = near }
     is_passable = true
     lengths.append(offers.map(made => made.course.cm))
   }
 
+  if not over_limits.is_empty() { return :offers(over_limits) }
   if lengths.min() is some(cm) { return :blocked(:too_long(cm)) }
   :blocked(if is_passable { :too_short } else { :cut_off })
 }

@@ -9,7 +9,12 @@ const square = circuit("A1 B1 B2 A2 A1")
 
 fn find(ground: Ground, outline: Outline, wanted_cm: Int, near: Str, radius_m: Int = 0) -> Finding {
   area = StartArea { center: grid_town.junction(near), radius_m }
-  reuse(ground, OldCourse { name: "Old", year: 2020, outline }, Request { wanted_cm, area })
+  reuse(
+    ground,
+    OldCourse { name: "Old", year: 2020, outline },
+    Request { wanted_cm, area },
+    Limits {},
+  )
 }
 
 fn outlines_in(finding: Finding) -> List<Outline> {
@@ -108,7 +113,7 @@ test "a course isn't ruled out if some number of laps would fit" (seed: u32) {
   wanted_cm = 100_00 + rng.below(if rng.below(2) == 0 { 15_000_00 } else { 99_900_00 })
   for source in archive.courses {
     area = StartArea { center: source.outline.start, radius_m: 0 }
-    if reuse(roadworks, source, Request { wanted_cm, area }) is :blocked(_) {
+    if reuse(roadworks, source, Request { wanted_cm, area }, Limits {}) is :blocked(_) {
       expect not fits_in_some_laps(roadworks, source.outline, wanted_cm)
     }
   }
@@ -134,7 +139,7 @@ test "a turnaround has moved as far along the street as it's said to have" (seed
   was = source.outline.turn else return
   wanted_cm = source.outline.lap_cm(roadworks) * (1 + rng.below(2)) - 1500_00 + rng.below(3000_00)
   area = StartArea { center: source.outline.start, radius_m: 500 }
-  :offers(offers) = reuse(roadworks, source, Request { wanted_cm, area }) else return
+  :offers(offers) = reuse(roadworks, source, Request { wanted_cm, area }, Limits {}) else return
   for made in offers {
     now = made.outline.turn else continue
     match made.move {

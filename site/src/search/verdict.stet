@@ -60,14 +60,14 @@ pub fn judge(
   claim every made in result.finalists {
     match resumed(ground, made.source, request, underway) {
       some(begun) if is_within(limits, begun) => identical(made, begun)
-      else => is_best_found(made, reuse(ground, made.source, request), limits)
+      else => is_best_found(made, reuse(ground, made.source, request, limits), limits)
     }
   }
 
   claim every reject in result.rejects {
     any source in files {
       source.name == reject.name
-        and is_true_reason(reject.reason, reuse(ground, source, request), limits)
+        and is_true_reason(reject.reason, reuse(ground, source, request, limits), limits)
     }
   }
 
@@ -89,7 +89,7 @@ pub fn judge(
       continue
     }
 
-    match reuse(ground, source, request) {
+    match reuse(ground, source, request, limits) {
       :blocked(obstacle) => rejects.push(Reject { name: source.name, reason: :blocked(obstacle) })
       :offers(offers) => if finalist(offers, limits) is some(best) {
         finalists.push(best)
