@@ -34,6 +34,21 @@ test "a nail that's removed has to be measured again" {
   expect tab.texts(css(".fresh-total")) == ["5.93 m"]
 }
 
+test "a nail that was measured from a mistaken one has to be measured again too" {
+  tab = open_tab("/")
+  tab.click("I've measured it and set the nail")
+  tab.type("Race distance", "4.99")
+  expect tab.texts(css(".ride p"))
+    == ["From the nail at 121.01 m toward Stadium Way, to the new turnaround."]
+  tab.click("I've measured it and set the nail")
+
+  tab.click("Your files")
+  tab.click(css(".notes li:first-child button"))
+  tab.click("Remove")
+  tab.click(role(:tab, "Finalists"))
+  expect tab.texts(css(".fresh-total")) == ["10.93 m"]
+}
+
 // How many blocks pass for measured, given a saved notebook that has a good reading for The Pier.
 fn coverage_with(take notes: Notebook) -> Text {
   notes.readings.push(Reading { block: wrenmouth.ways("G6 P1")[0].block, cm: 280_00 })
