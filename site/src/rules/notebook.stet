@@ -78,6 +78,8 @@ pub fn Notebook.forget_block(edit self, block: BlockId) {
   @nails.retain(nail => nail.way.block != block)
 }
 
+pub fn Notebook.forget_nail(edit self, nail: Mark) { @nails.retain(other => other != nail) }
+
 spec fn latest_cm(on_file: Survey, readings: [Reading], block: BlockId) -> Int? {
   latest = readings.last() else return on_file.block_cm.get(block)
   if latest.block == block {

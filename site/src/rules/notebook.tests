@@ -1,4 +1,6 @@
-import ./grid { block, circuit, grid_ground, grid_town, way, with_turn }
+import random
+import ./fieldwork { rides_for }
+import ./grid { block, circuit, grid_ground, grid_town, laid, way, with_turn }
 
 test "a second reading replaces the first, and a nail is noted once" {
   var notes = Notebook {}
@@ -44,6 +46,32 @@ test "a block's nails are forgotten with it" {
   notes.forget_block(block("A1 B1"))
   expect notes.readings.map(reading => reading.block) == [block("B1 C1")]
   expect notes.nails.map(nail => nail.way) == [way("B1 C1")]
+}
+
+// The measurer sets nails by the rides that he's given, from either end of two blocks. One of them
+// is in the wrong place, and so is any that he measures from a wrong one.
+test "once a mistaken nail is removed, no nail that rests on it passes for measured" (seed: u32) {
+  var rng = random.new(seed), notes = Notebook {}, wrong = List<Mark>()
+  mistake = rng.below(8)
+  for step in 0..8 {
+    ground = Ground {
+      town: grid_town,
+      survey: notes.added_to(grid_ground(measured: "A1 B1").survey),
+    }
+
+    shape = with_turn(["A1 B1", "B1 A1", "B1 C1", "C1 B1"][rng.below(4)], 1 + rng.below(99_00), "")
+    [ride] = rides_for(ground, laid(ground, shape)) else continue
+    nail = Mark { way: ride.way, cm: ride.to_cm }
+    if step == mistake
+        or Survey { ..ground.survey, nails: wrong }.nails_along(ride.way).has(ride.from_cm) {
+      wrong.push(nail)
+    }
+
+    notes.add_nail(nail)
+  }
+
+  notes.forget_nail(wrong.first() else return)
+  expect notes.nails.filter(nail => wrong.has(nail)) == []
 }
 
 fn route_for(source: Str, wanted_cm: Int) -> Underway {

@@ -35,7 +35,7 @@ pub fn record_nail(nail: Mark, route: Underway) {
 }
 
 pub fn forget_block(block: BlockId) { @saved.change(it => it.forget_block(block)) }
-pub fn forget_nail(nail: Mark) { @saved.change(it => it.nails.retain(other => other != nail)) }
+pub fn forget_nail(nail: Mark) { @saved.change(it => it.forget_nail(nail)) }
 
 pub fn has_name(name: Str) -> Bool {
   names = @courses.map(filed => filed.name) + archive.detours.map(filed => filed.name)
