@@ -78,7 +78,23 @@ pub fn Notebook.forget_block(edit self, block: BlockId) {
   @nails.retain(nail => nail.way.block != block)
 }
 
-pub fn Notebook.forget_nail(edit self, nail: Mark) { @nails.retain(other => other != nail) }
+// Any nail that was set on its block afterward may have been measured from it, and so goes too.
+pub fn Notebook.forget_nail(edit self, nail: Mark) {
+  spec earlier = (old @nails)[..(old @nails).find(nail) else (old @nails).size]
+  claim every other: Mark {
+    @nails.has(other)
+      == if other.way.block == nail.way.block {
+        earlier.has(other)
+      } else {
+        (old @nails).has(other)
+      }
+  }
+
+  claim identical(self, Notebook { ..old self, nails: @nails })
+
+  at = @nails.find(nail) else return
+  @nails = @nails[..at] + @nails[at..].filter(later => later.way.block != nail.way.block)
+}
 
 spec fn latest_cm(on_file: Survey, readings: [Reading], block: BlockId) -> Int? {
   latest = readings.last() else return on_file.block_cm.get(block)

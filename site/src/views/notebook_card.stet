@@ -43,7 +43,7 @@ pub view NotebookCard() {
           <Note
             title="Nail on {wrenmouth.street(nail.way)}"
             detail="{exact(nail.cm)} from {end_name(nail.way, nail.way.from)}"
-            warning="A turnaround there will need measuring again."
+            warning="It will need measuring again, and so will any nail that you've set on its block since."
             on.remove={cabinet.forget_nail(nail)}
           />
         }
