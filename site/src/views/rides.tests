@@ -72,6 +72,18 @@ test "a reading that's removed is an estimate again" {
   expect tab.texts(css(".ride > b")) == ["Drovers Way", "about 417.27 m", "West Road", "43.15 m"]
 }
 
+test "a finalist isn't held to its route by a reading that's been removed" {
+  tab = open_by_drovers_way()
+  tab.type("Measured length of Drovers Way", "415.27")
+  tab.click("Record")
+  tab.click("Your files")
+  tab.click("Remove Drovers Way, High Street to Park Avenue")
+  tab.click("Remove")
+  tab.click(role(:tab, "Finalists"))
+  tab.click("Clear limits")
+  expect chosen_row(tab)[..2] == ["Heron Park 5K Turnaround pulled back 15.40 m", "15.40 m"]
+}
+
 test "two tabs add to the same notebook" {
   (first, second) = (open_by_drovers_way(), open_tab("/"))
   first.type("Measured length of Drovers Way", "415.27")
