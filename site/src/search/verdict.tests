@@ -118,6 +118,40 @@ test "a begun spur that has to grow, and meets its own lap, turns off sooner" {
   measure_in_turns(2155608903)
 }
 
+// He measures under a limit, which brings out routes that wouldn't be finalists without it.
+test "removing all that was measured leaves the finalists as they were" (seed: u32) {
+  var rng = random.new(seed), notes = Notebook {}
+  closed = Set.of(List.filled_by(rng.below(12), _ => rng.below(wrenmouth.blocks.size)))
+  area = StartArea { center: rng.below(wrenmouth.junctions.size), radius_m: 1200 }
+  request = Request { wanted_cm: 3000_00 + rng.below(9000_00), area }
+  limits = Limits { marshals: 2 + rng.below(4) }
+  for _ in 0..4 {
+    today = Ground { town: wrenmouth, survey: notes.added_to(archive.survey), closed }
+    unfinished = judge(today, archive.courses, request, limits, notes.routes()).finalists
+      .filter(made => not made.rides.is_empty())
+    if unfinished.is_empty() { break }
+    made = unfinished[rng.below(unfinished.size)]
+    do_ride(
+      edit notes,
+      made.rides.min_by(next => not next.is_whole_block) else panic("it has a ride"),
+    )
+    notes.keep_route(route_of(made, today, request))
+  }
+
+  while notes.readings.size + notes.nails.size > 0 {
+    at = rng.below(notes.readings.size + notes.nails.size)
+    if at < notes.nails.size {
+      notes.forget_nail(copy notes.nails[at])
+    } else {
+      notes.forget_block(notes.readings[at - notes.nails.size].block)
+    }
+  }
+
+  untouched = Ground { town: wrenmouth, survey: archive.survey, closed }
+  expect judge(untouched, archive.courses, request, Limits {}, notes.routes())
+    == judge(untouched, archive.courses, request, Limits {}, [])
+}
+
 // The limits are the very figures of a finalist from one junction, so there's little to spare.
 test "a finalist isn't lost by making the start area larger" (seed: u32) {
   var rng = random.new(seed)
