@@ -93,16 +93,16 @@ test "two tabs add to the same notebook" {
   expect second.texts(css(".finalists .badge")) == ["Nothing", "44.15 m"]
 }
 
-// Left to the search, the Heron Park 5K would take Drovers Way, and have 42.15 m to measure again.
+// Left to the search, the Old Town Circuit would take Drovers Way, and be too long.
 test "a measured finalist keeps its route when another is measured" {
   tab = open_tab("/")
-  tab.type("Race distance", "20")
-  tab.click("Heron Park 5K")
-  tab.click("I've measured it and set the nail")
+  tab.type("Race distance", "2.7")
   tab.click("Old Town Circuit")
+  tab.click("I've measured it and set the nail")
+  tab.click("Heron Park 5K")
   tab.type("Measured length of Drovers Way", "419.27")
   tab.click("Record")
   tab.reload()
-  tab.click("Heron Park 5K")
-  expect chosen_row(tab)[1..3] == ["Nothing", "20,000.00 m"]
+  tab.click("Old Town Circuit")
+  expect chosen_row(tab)[1..3] == ["Nothing", "2,700.01 m"]
 }
