@@ -62,6 +62,22 @@ pub fn Notebook.add_nail(edit self, nail: Mark) {
   if not @nails.has(nail) { @nails.push(nail) }
 }
 
+// Whether the notebook has a reading for one of the route's blocks, or a nail on its turnaround's.
+fn Notebook.has_begun(self, route: Underway) -> Bool {
+  shape = route.outline
+  @readings.any(reading => shape.ways().any(way => way.block == reading.block))
+    or @nails.any(nail => shape.turn?.way.block == nail.way.block)
+}
+
+// The routes aren't shown, so one that outlasted its measurements could never be undone.
+fn Notebook.release_routes(edit self) {
+  claim @routes() == (old @routes()).filter(route => (old self).has_begun(route))
+  claim @readings == old @readings and @nails == old @nails and @courses == old @courses
+
+  @also_underway = @routes().filter(route => @has_begun(route))
+  @underway = none
+}
+
 // A nail may have been set by measuring back from the block's far end, so it goes with the reading.
 pub fn Notebook.forget_block(edit self, block: BlockId) {
   claim every reading: Reading {
@@ -72,10 +88,12 @@ pub fn Notebook.forget_block(edit self, block: BlockId) {
     @nails.has(nail) == ((old @nails).has(nail) and nail.way.block != block)
   }
 
-  claim identical(self, Notebook { ..old self, readings: @readings, nails: @nails })
+  claim @courses == old @courses
+  claim @routes() == (old @routes()).filter(route => @has_begun(route))
 
   @readings.retain(reading => reading.block != block)
   @nails.retain(nail => nail.way.block != block)
+  @release_routes()
 }
 
 // Any nail that was set on its block afterward may have been measured from it, and so goes too.
@@ -90,10 +108,12 @@ pub fn Notebook.forget_nail(edit self, nail: Mark) {
       }
   }
 
-  claim identical(self, Notebook { ..old self, nails: @nails })
+  claim @readings == old @readings and @courses == old @courses
+  claim @routes() == (old @routes()).filter(route => @has_begun(route))
 
-  at = @nails.find(nail) else return
+  at = @nails.find(nail) else @nails.size
   @nails = @nails[..at] + @nails[at..].filter(later => later.way.block != nail.way.block)
+  @release_routes()
 }
 
 spec fn latest_cm(on_file: Survey, readings: [Reading], block: BlockId) -> Int? {

@@ -86,6 +86,21 @@ test "each old course has one route underway, until the course is removed" {
   expect notes.routes() == [route_for("B", 2)]
 }
 
+test "a route stays underway until the last of its measurements is removed" {
+  kite = Underway { ..route_for("A", 1), outline: with_turn("A2 A1 B1 C1", 30_00, "B1 B2 A2") }
+  (nail, elsewhere) = (Mark { way: way("B1 C1"), cm: 30_00 }, Mark { way: way("D1 E1"), cm: 30_00 })
+  var notes = Notebook { nails: [nail, elsewhere], underway: kite }
+  for route in ["B2 A2", "D3 E3"] {
+    notes.add_reading(Reading { block: block(route), cm: 99_00 })
+  }
+
+  is_nail_first = each(true, false)
+  if is_nail_first { notes.forget_nail(nail) } else { notes.forget_block(block("B2 A2")) }
+  expect notes.routes() == [kite]
+  if is_nail_first { notes.forget_block(block("B2 A2")) } else { notes.forget_nail(nail) }
+  expect notes.routes() == []
+}
+
 test "a notebook that was saved with a single route still has it" {
   saved =
     `{"readings":[],"nails":[],"courses":[],"underway":` + json.encode(route_for("A", 1)) + "}"
