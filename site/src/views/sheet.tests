@@ -1,4 +1,5 @@
 import test_tabs { css, open_tab }
+import ./steps { sheet_rows }
 
 with test_tabs
 
@@ -25,4 +26,18 @@ test "the downloaded sheet adds up to the course's length" {
   lines = csv.decode<Line>(tab.downloads()[0].body.utf8_lossy(), ',')
   expect lines.sum(line => line.cm) == 5000_00
   expect lines.filter(line => line.needs_measuring).map(line => line.number) == [8, 9]
+}
+
+// Foundry Street crosses Tannery Row, so the runners could turn north or south there.
+test "the sheet and its download say which way the turnaround lies" {
+  tab = open_tab("/")
+  tab.type("Race distance", "4")
+  tab.click("Riverside 5K")
+  expect sheet_rows(tab)[6]
+    .starts_with("7 Foundry Street Tannery Row new turnaround toward East Road ")
+  tab.click("Measurement sheet")
+  tab.click("Download CSV")
+  expect tab.downloads()[0]
+    .text()
+    .contains("7,Foundry Street,Tannery Row,new turnaround toward East Road,")
 }
