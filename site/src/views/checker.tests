@@ -8,7 +8,7 @@ import ../wrenmouth/plan { wrenmouth }
 import ../wrenmouth/races { Race, draw_race }
 
 // Only the turnaround's block has places inside it.
-type Place = junction(JunctionId) | inside(cm: Int)
+type Place = junction(JunctionId) | inside(way: Way, cm: Int)
 
 // Such as 5000_02 for "5,000.02 m".
 pub fn shown_cm(text: Str) -> Int {
@@ -36,16 +36,18 @@ fn is_inside_a_block(name: Str) -> Bool { name == "new turnaround" or name.start
 
 fn name_of(way: Way, end: JunctionId) -> Text { wrenmouth.name_from(end, wrenmouth.street(way)) }
 
-fn way_of(line: Line, at: Place, turn: Mark?) -> Way {
-  if is_inside_a_block(line.from) or is_inside_a_block(line.to) {
-    return turn?.way else panic("line {line.number} needs a turnaround")
+// A line that leaves a junction has to name the next one along its street, even if it stops short.
+fn way_of(line: Line, at: Place) -> Way {
+  match at {
+    :inside(way, _) => way
+    :junction(id) => {
+      goal = line.to.cut_text(" toward ").1 else line.to
+      [way] = wrenmouth.exits[id].filter(
+        exit => wrenmouth.street(exit) == line.street and name_of(exit, exit.to) == goal
+      ) else panic("line {line.number} can't be followed")
+      way
+    }
   }
-
-  :junction(id) = at else panic("there's a gap before line {line.number}")
-  [way] = wrenmouth.exits[id].filter(
-    exit => wrenmouth.street(exit) == line.street and name_of(exit, exit.to) == line.to
-  ) else panic("line {line.number} can't be followed")
-  way
 }
 
 // Where a name is, how far along the way that is, and whether the distance is known by measuring.
@@ -64,17 +66,19 @@ fn find(race: Race, way: Way, name: Str, turn: Mark?) -> Sighting {
 
   cm = if name.strip_prefix("nail at ") is some(text) { shown_cm(text) } else { turn?.cm else 0 }
   is_known = has_nail(race, way, cm)
+  expect way == turn?.way
   expect is_inside_a_block(name) and (name != "new turnaround") == is_known
   expect 0 < cm < length or (cm == length and is_known and measured is none)
-  Sighting { place: :inside(cm), cm, is_known }
+  Sighting { place: :inside(way, cm), cm, is_known }
 }
 
-// The sheet doesn't say where it starts or which way its spur points, so those come with it.
+// The sheet has to lead from the start to the same turnaround as the card gives.
 pub fn check_sheet(race: Race, lines: [Line], start: JunctionId, turn: Mark?, length_cm: Int) {
   var at = Place.junction(start), total_cm = 0
   for i, line in lines {
-    way = way_of(line, at, turn)
-    (from, to) = (find(race, way, line.from, turn), find(race, way, line.to, turn))
+    way = way_of(line, at)
+    from = find(race, way, line.from, turn)
+    to = find(race, way, line.to.cut_text(" toward ").0, turn)
     expect (line.number, line.street) == (i + 1, wrenmouth.street(way))
     expect from.place == at
     expect not race.closed.has(way.block)
