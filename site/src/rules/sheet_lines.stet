@@ -27,6 +27,17 @@ fn spot_name(streets: Ground, way: Way, spot: Spot) -> Text {
   }
 }
 
+// A street may run both ways from a junction, so a piece that stops short of the next names that.
+fn goal_name(streets: Ground, piece: Piece) -> Text {
+  way = piece.span.way
+  name = spot_name(streets, way, piece.end)
+  if piece.start is :junction(_) and piece.end is :mid_block(_) {
+    "{name} toward {spot_name(streets, way, :junction(way.to))}"
+  } else {
+    name
+  }
+}
+
 // Each piece has a line, in order, with its street, its length, its mark and the distance so far.
 spec fn lists(lines: [Line], streets: Ground, pieces: [Piece]) -> Bool {
   lines.size == pieces.size and every i, line in lines {
@@ -52,7 +63,7 @@ pub fn lines_for(streets: Ground, laid: Course) -> List<Line> {
       number: i + 1,
       street: streets.town.street(way),
       from: spot_name(streets, way, piece.start),
-      to: spot_name(streets, way, piece.end),
+      to: goal_name(streets, piece),
       cm: piece.cm,
       total_cm,
       needs_measuring: piece.needs_measuring,

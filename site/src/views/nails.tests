@@ -38,7 +38,7 @@ test "a turnaround past a nail from the other end is measured from that nail" {
   ]
 
   expect sheet_rows(tab)[9..13] == [
-    "10 Cliff Road East Road nail at 110.01 m 110.01 m 2,973.82 m Measured",
+    "10 Cliff Road East Road nail at 110.01 m toward Tannery Row 110.01 m 2,973.82 m Measured",
     "11 Cliff Road nail at 110.01 m new turnaround 89.59 m 3,063.41 m Needs measuring",
     "12 Cliff Road new turnaround nail at 110.01 m 89.59 m 3,153.00 m Needs measuring",
     "13 Cliff Road nail at 110.01 m East Road 110.01 m 3,263.01 m Measured",
@@ -65,7 +65,7 @@ test "a turnaround short of a nail from the other end is measured back from it" 
   expect tab.texts(css(".ride p"))
     == ["From the nail at 110.01 m toward East Road, to the new turnaround."]
   expect sheet_rows(tab).filter(row => row.ends_with("Needs measuring")) == [
-    "10 Cliff Road East Road new turnaround 99.60 m 2,963.41 m Needs measuring",
+    "10 Cliff Road East Road new turnaround toward Tannery Row 99.60 m 2,963.41 m Needs measuring",
     "11 Cliff Road new turnaround East Road 99.60 m 3,063.01 m Needs measuring",
   ]
 }
@@ -110,7 +110,7 @@ test "a nail is good where the plan puts the far end of an unmeasured block" {
   tab.click("I've measured it and set the nail")
   expect tab.is_visible("Every piece of this course is measured.")
   expect sheet_rows(tab)[7]
-    == "8 The Pier Stadium Way nail at 278.57 m 278.57 m 2,313.60 m Measured"
+    == "8 The Pier Stadium Way nail at 278.57 m toward its end 278.57 m 2,313.60 m Measured"
 
   tab.type("Name for the new course", "Pier Head")
   tab.click("Add to files")

@@ -1,4 +1,4 @@
-.course-sheet { width: 58rem; max-width: calc(100vw - 1rem) }
+.course-sheet { width: 61rem; max-width: calc(100vw - 1rem) }
 footer { display: flex; flex-wrap: wrap; justify-content: end; gap: 0.5rem }
 
 @media screen {

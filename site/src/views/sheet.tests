@@ -10,7 +10,7 @@ test "the sheet lists each piece, and marks the estimated ones" {
   expect rows.size == 18
   expect rows[0] == "1 High Street Station Road Cooper Street 287.46 m 287.46 m Measured"
   expect rows.filter(row => row.ends_with("Needs measuring")) == [
-    "8 The Pier Stadium Way new turnaround 121.01 m 2,156.04 m Needs measuring",
+    "8 The Pier Stadium Way new turnaround toward its end 121.01 m 2,156.04 m Needs measuring",
     "9 The Pier new turnaround Stadium Way 121.01 m 2,277.05 m Needs measuring",
   ]
 

@@ -21,7 +21,7 @@ test "a turnaround on North Road is found from a spot that's named on the plan" 
   tab.click("Measurement sheet")
   tab.click("Download CSV")
   download = tab.downloads()[0].text()
-  expect download.contains("6,North Road,The Water Tower,new turnaround,")
+  expect download.contains("6,North Road,The Water Tower,new turnaround toward West Road,")
   for text in tab.texts(css(".course")) + rows + [download] { expect not text.contains(" end") }
 
   tab.click("Close")
