@@ -1,4 +1,4 @@
-import test_tabs { css, open_tab }
+import test_tabs { css, open_tab, wait }
 import ./steps { sheet_rows }
 
 with test_tabs
@@ -40,4 +40,26 @@ test "the sheet and its download say which way the turnaround lies" {
   expect tab.downloads()[0]
     .text()
     .contains("7,Foundry Street,Tannery Row,new turnaround toward East Road,")
+}
+
+// Between them, these have the longest names, the longest directions and the longest distance.
+test "nothing on the sheet is cut short, down to its last line" {
+  (kilometers, name, total) = each(
+    ("4", "Riverside 5K", "4,000.00 m"),
+    ("3.5", "Heron Park 5K", "3,500.00 m"),
+    ("100", "Two Bridges 10K", "100,000.00 m"),
+  )
+
+  tab = open_tab("/")
+  tab.resize(1440, 900)
+  tab.type("Race distance", kilometers)
+  tab.click(name)
+  tab.click("Measurement sheet")
+  for down in [0.0, 50_000.0] {
+    tab.scroll_by(css(".pieces"), 0.0, down)
+    wait(1s)
+    expect not tab.overflows_horizontally(css(".pieces, .pieces tbody tr > *"))
+  }
+
+  expect tab.texts(css(".pieces tbody tr:has(span)")).last()?.ends_with("{total} Measured") == true
 }
