@@ -19,9 +19,9 @@ fn download(lines: [Line]) {
 
 const columns = [
   data_table.column("number", "No.", sortable: false, width: 48),
-  data_table.column("street", "Street", sortable: false, width: 166, cell_class: "wrap"),
-  data_table.column("from", "From", sortable: false, width: 138, cell_class: "wrap"),
-  data_table.column("to", "To", sortable: false, width: 186, cell_class: "wrap"),
+  data_table.column("street", "Street", sortable: false, width: 166),
+  data_table.column("from", "From", sortable: false, width: 138),
+  data_table.column("to", "To", sortable: false, width: 186),
   data_table.column("cm", "Length", sortable: false, width: 96),
   data_table.column("total_cm", "So far", sortable: false, width: 112),
   data_table.column("needs_measuring", "Status", sortable: false, width: 160),

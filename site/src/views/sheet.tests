@@ -62,4 +62,9 @@ test "nothing on the sheet is cut short, down to its last line" {
   }
 
   expect tab.texts(css(".pieces tbody tr:has(span)")).last()?.ends_with("{total} Measured") == true
+
+  // This is as wide as Letter paper, less its margins.
+  tab.resize(740, 900)
+  tab.set_printing(true)
+  expect not tab.overflows_horizontally(css(".course-sheet, .pieces"))
 }
