@@ -74,6 +74,11 @@ async function openTab() {
     until,
     click: label => until(`[...document.querySelectorAll("button")]
       .find(button => button.textContent.trim() == "${label}").click(), true`),
+    setDistance: amount => until(`{
+      const field = document.querySelector("[aria-label='Race distance']");
+      field.value = "${amount}";
+      field.dispatchEvent(new Event("input", { bubbles: true }));
+    }`),
     async print(options) {
       const letter = { paperWidth: 8.5, paperHeight: 11, ...options };
       const { data } = await send("Page.printToPDF", letter, sessionId);
@@ -139,6 +144,12 @@ try {
     await checkPrintout(long, 75, { landscape });
     await checkPrintout(short, 6, { landscape });
   }
+
+  // The longest race has far more pieces than the table draws on the screen.
+  const longest = await openSheet();
+  await longest.setDistance(100);
+  await longest.until(`document.querySelector(".course-sheet h2").textContent.includes("100,000")`);
+  await checkPrintout(longest, 360);
 
   // Space below the table would spill onto a page of its own just when the last piece only just
   // fits. So the foot of the page is moved up, a little at a time, until that piece no longer does.
