@@ -1,6 +1,6 @@
 // A nail on a measured block counts from either end, wherever the page uses it.
 import json
-import test_tabs { BrowserTab, css, open_blank_tab, open_tab }
+import test_tabs { BrowserTab, css, open_blank_tab, open_tab, role }
 import ../rules/ground { Mark }
 import ../rules/notebook { Notebook }
 import ../wrenmouth/plan { wrenmouth }
@@ -116,4 +116,15 @@ test "a nail is good where the plan puts the far end of an unmeasured block" {
   tab.click("Add to files")
   tab.click("Your files")
   expect tab.texts(css(".files tbody tr"))[0] == "Pier Head Course 2027 5,315.12 m Open"
+}
+
+// The nail is 258.77 m from North Road, on a block of 295.12 m.
+test "a turnaround on its old nail stays put, though the runners come from the other side" {
+  tab = open_tab("/")
+  tab.type("Close a block", "North Road, West Road")
+  tab.click(role(:option, "North Road, West Road to The Water Tower"))
+  tab.type("Race distance", "4.83792")
+  tab.click("Heron Park 5K")
+  expect tab.is_visible("On West Road, 36.35 m from Heron Gate toward North Road.")
+  expect chosen_row(tab)[..2] == ["Heron Park 5K Turnaround stays put", "Nothing"]
 }
