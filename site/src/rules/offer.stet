@@ -95,7 +95,7 @@ pub spec fn is_honest(made: Offer, ground: Ground, wanted_cm: Int) -> Bool {
   may_be_offered(made.course, ground, wanted_cm)
     and follows(made.course, made.outline, ground)
     and is_drawn_whole(made)
-    and turnaround.is_kind_of_move(made.move, made.source.outline.turn, made.outline.turn)
+    and turnaround.is_kind_of_move(ground, made.move, made.source.outline.turn, made.outline.turn)
     and has_true_fieldwork(made, ground)
     and hides_no_estimate(made)
     and has_true_terrain(made, ground)

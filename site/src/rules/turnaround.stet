@@ -44,19 +44,28 @@ fn distance_past(ground: Ground, outline: Outline, mark: Mark) -> Int? {
   ground.total_length(spur[at..spur.size - 1]) + (try outline.turn).cm - mark.cm
 }
 
+// On a measured block, a place can be given from either end.
+spec fn is_same_place(ground: Ground, was: Mark?, now: Mark?) -> Bool {
+  (some(one), some(other)) = (was, now) else return false
+  one == other
+    or (other.way == one.way.reversed()
+      and ground.survey.block_cm.get(one.way.block) == one.cm + other.cm)
+}
+
 // This says which kind of move it is, and leaves the distance to the tests.
-pub spec fn is_kind_of_move(move: Move, was: Mark?, now: Mark?) -> Bool {
+pub spec fn is_kind_of_move(ground: Ground, move: Move, was: Mark?, now: Mark?) -> Bool {
   match move {
     :never_had => was is none and now is none
     :added => was is none and now is not none
     :dropped => was is not none and now is none
-    :stays => was is not none and was == now
-    :farther(_) | :nearer(_) | :elsewhere => was is not none and now is not none and was != now
+    :stays => is_same_place(ground, was, now)
+    :farther(_) | :nearer(_) | :elsewhere =>
+      was is not none and now is not none and not is_same_place(ground, was, now)
   }
 }
 
 pub fn move_between(ground: Ground, before: Outline, after: Outline) -> Move {
-  claim is_kind_of_move(result, before.turn, after.turn)
+  claim is_kind_of_move(ground, result, before.turn, after.turn)
 
   was = before.turn else return if after.turn is none { :never_had } else { :added }
   now = after.turn else return :dropped
