@@ -44,6 +44,11 @@ fn distance_past(ground: Ground, outline: Outline, mark: Mark) -> Int? {
   ground.total_length(spur[at..spur.size - 1]) + (try outline.turn).cm - mark.cm
 }
 
+// Returns none if the mark's block hasn't been measured.
+fn from_far_end(ground: Ground, mark: Mark) -> Mark? {
+  Mark { way: mark.way.reversed(), cm: (try ground.survey.block_cm.get(mark.way.block)) - mark.cm }
+}
+
 // On a measured block, a place can be given from either end.
 spec fn is_same_place(ground: Ground, was: Mark?, now: Mark?) -> Bool {
   (some(one), some(other)) = (was, now) else return false
@@ -69,7 +74,7 @@ pub fn move_between(ground: Ground, before: Outline, after: Outline) -> Move {
 
   was = before.turn else return if after.turn is none { :never_had } else { :added }
   now = after.turn else return :dropped
-  if was == now { return :stays }
+  if was == now or from_far_end(ground, was) == now { return :stays }
   if distance_past(ground, after, was) is some(cm) and cm > 0 { return :farther(cm) }
   if distance_past(ground, before, now) is some(cm) { :nearer(cm) } else { :elsewhere }
 }
