@@ -39,3 +39,17 @@ test "the profile follows the course's heights, and pointing at it finds the run
   tab.hover(css("h1"))
   expect tab.count(css(".runner")) == 0
 }
+
+test "the arrow keys move the runner along the profile, as far as its ends" {
+  tab = open_tab("/")
+  tab.focus(css(".profile"))
+  tab.press("left")
+  expect tab.texts(css(".pointed")) == ["0.0 km · High Street · 9 m"]
+  for _ in 0..25 { tab.press("right") }
+  expect tab.texts(css(".pointed")) == ["2.5 km · The Quay · 3 m"]
+  expect tab.count(css(".runner[cx^='247']")) == 1
+  for _ in 0..26 { tab.press("right") }
+  expect tab.texts(css(".pointed")) == ["5.0 km · High Street · 9 m"]
+  tab.focus("Race distance")
+  expect tab.count(css(".runner")) == 0
+}

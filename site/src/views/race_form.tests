@@ -57,6 +57,18 @@ test "the start area moves to a landmark or a junction, and is there after a rel
   expect tab.texts(css("option")).has("Rope Walk & Orchard Street")
 }
 
+test "the start area can be centered on any junction without a mouse" {
+  tab = open_tab("/")
+  tab.type("Start radius", "50")
+  for id, junction in wrenmouth.junctions {
+    landmark = Landmark.all.first_where(place => place.code == junction.code)
+    tab.type("Start near", landmark?.label else wrenmouth.junction_name(id))
+    expect tab.count(
+      css(".start-area[cx='{junction.at.x.to_fixed(0)}'][cy='{junction.at.y.to_fixed(0)}']")
+    ) == 1
+  }
+}
+
 test "a saved race that isn't on the plan is set aside" {
   tab = open_blank_tab()
   tab.store(:local, "race", `{"amount":"8","unit":"miles","center":0,"radius_m":50,"closed":[999]}`)
