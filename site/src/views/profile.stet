@@ -1,4 +1,4 @@
-// A course's heights from start to finish. Pointing at it puts a runner on the plan.
+// A course's heights from start to finish. The pointer or the arrow keys put a runner on the plan.
 import ../rules/course { Course }
 import ../rules/geometry { Point }
 import ../rules/ground { Ground }
@@ -12,6 +12,10 @@ const floor = 220.0
 
 // How far along the profile the pointer is, from 0 to 1.
 var pointed: F64? = none
+
+const key_step = 0.02
+
+fn move_pointer(step: F64) { @pointed = ((@pointed else 0.0) + step).clamp(0.0, 1.0) }
 
 fn x_at(laid: Course, run_cm: Int) -> F64 { width * F64(run_cm) / F64(laid.cm) }
 
@@ -54,8 +58,14 @@ pub view Profile(laid: Course) {
   <svg
     class="profile"
     viewBox="0 -50 {width} 320"
-    role="img"
+    role="slider"
+    tabindex="0"
     aria-label="Height along the course"
+    aria-valuenow={(@pointed else 0.0) * 100.0}
+    aria-valuetext={reading_at(results.streets, laid, @pointed else 0.0)}
+    on.keydown.left.prevent={move_pointer(-key_step)}
+    on.keydown.right.prevent={move_pointer(key_step)}
+    on.blur={@pointed = none}
     on.pointermove={@pointed = (event.x / event.width).clamp(0.0, 1.0)}
     on.pointerleave={@pointed = none}
   >

@@ -54,20 +54,23 @@ pub view DistanceFields() {
   </section>
 }
 
-pub view StartFields() {
-  live near = Landmark.all.first_where(place => wrenmouth.junction(place.code) == race.area.center)
+const other_junctions = List
+  .filled_by(wrenmouth.junctions.size, id => id)
+  .filter(id => not Landmark.all.any(place => wrenmouth.junction(place.code) == id))
+  .sorted_by(id => wrenmouth.junction_name(id))
 
+pub view StartFields() {
   <section>
     <h2>"Start area"</h2>
-    <select
-      aria-label="Start near"
-      value={@near}
-      on.change={if value is some(place) { race.move_start(wrenmouth.junction(place.code)) }}
-    >
-      if @near is none {
-        <option value="">{wrenmouth.junction_name(race.area.center)}</option>
+    <select aria-label="Start near" value={race.area.center} on.change={race.move_start(value)}>
+      for place in Landmark.all {
+        <option value="{wrenmouth.junction(place.code)}">{place.label}</option>
       }
-      for place in Landmark.all { <option value={place.name}>{place.label}</option> }
+      <optgroup label="Other junctions">
+        for id in other_junctions {
+          <option value="{id}">{wrenmouth.junction_name(id)}</option>
+        }
+      </optgroup>
     </select>
     <label>
       <span class="reading">"Within" <output>"{race.area.radius_m.with_commas()} m"</output></span>

@@ -54,7 +54,8 @@ test "the start area moves to a landmark or a junction, and is there after a rel
   tab.type("Start radius", "600")
   tab.reload()
   expect tab.count(css(".start-area[cx='550'][cy='1410'][r='600']")) == 1
-  expect tab.texts(css("option")).has("Rope Walk & Orchard Street")
+  expect tab.texts(css("option[value='{tab.value("Start near")}']"))
+    == ["Rope Walk & Orchard Street"]
 }
 
 test "the start area can be centered on any junction without a mouse" {

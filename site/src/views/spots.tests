@@ -1,5 +1,5 @@
 // Where two blocks of one street meet with no cross street, the spot has a name of its own.
-import test_tabs { css, open_tab, role }
+import test_tabs { css, open_tab }
 import ../wrenmouth/plan { wrenmouth }
 import ./steps { sheet_rows }
 import ./wording { end_name }
@@ -51,10 +51,10 @@ test "a start and a closure at such a spot are called by its name" {
   tab.click("Move start area")
   tab.click(css("[data-junction='{wrenmouth.junction("L2")}']"))
   tab.type("Start radius", "50")
-  expect tab.texts(css("option")).has("The Boathouse")
+  expect tab.texts(css("option[value='{tab.value("Start near")}']")) == ["The Boathouse"]
   expect tab.texts(css(".changes li"))[0] == "Start and finish move At The Boathouse."
 
   tab.type("Close a block", "obelisk")
-  expect tab.texts(role(:option)).filter(name => name.contains("Obelisk"))
+  expect tab.texts(css(".closures [role=option]")).filter(name => name.contains("Obelisk"))
     == ["The Crescent, Quarry Road to The Obelisk", "The Crescent, The Obelisk to Cliff Road"]
 }
