@@ -81,3 +81,16 @@ test "a saved notebook with anything that isn't on the plan is set aside" {
 
   expect coverage_with(notes) == "83 of the town's 107 blocks"
 }
+
+test "the page says so when it can't read the notebook, and keeps a copy at the next save" {
+  saved = each(`{"readings":[{"block":1,"cm":5}]}`, `{"readings":[{"blo`)
+  tab = open_tab("/")
+  expect tab.texts(role(:alert)) == []
+  tab.store(:local, "notebook", saved)
+  tab.reload()
+  [warning] = tab.texts(role(:alert)) else panic("there's no warning")
+  expect warning.starts_with("Your saved notebook couldn't be read")
+
+  tab.click("I've measured it and set the nail")
+  expect tab.stored(:local, "notebook.unread") == saved
+}
