@@ -20,6 +20,7 @@ main {
   align-items: start;
   gap: 0.75rem;
 }
+.unreadable { grid-column: 1 / -1; order: -2; margin: 0 }
 .middle { display: grid; grid-template-columns: minmax(0, 1fr); gap: 0.75rem }
 .lists { padding: 0.15rem 1rem 1rem }
 .lists .panel { margin: 0; padding: 0 }

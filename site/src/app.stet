@@ -2,6 +2,7 @@ import icons { Icon }
 import widgets/dialog { ConfirmDialog }
 import widgets/tabs
 import widgets/toasts { ToastList }
+import ./state/cabinet
 import ./state/race
 import ./state/results
 import ./views/course_card { CourseCard }
@@ -29,6 +30,13 @@ view Page() {
       </hgroup>
     </header>
     <main>
+      if cabinet.is_unreadable {
+        <p class="alert danger unreadable" role="alert">
+          "Your saved notebook couldn't be read, so your own measurements and courses are left out. "
+          "If you record anything, a new one is begun, and the old text is kept in this browser's "
+          "storage as “notebook.unread”."
+        </p>
+      }
       <aside class="card panel race" aria-label="The race">
         <DistanceFields/>
         <StartFields/>

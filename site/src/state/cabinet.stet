@@ -16,6 +16,7 @@ fn read_notebook(text: Str) -> Notebook? {
 
 live saved = storage.slot("notebook", Notebook {}, from_text: read_notebook)
 
+pub live is_unreadable = @saved.is_unreadable
 pub live notes = @saved.value
 pub live survey = @notes.added_to(archive.survey)
 pub live courses = @notes.courses + archive.courses
