@@ -4,7 +4,7 @@ import test_tabs { BrowserTab, css, open_blank_tab, open_tab, role }
 import ../rules/ground { Mark }
 import ../rules/notebook { Notebook }
 import ../wrenmouth/plan { wrenmouth }
-import ./steps { chosen_row, sheet_rows }
+import ./steps { chosen_row, ranking, sheet_rows }
 
 with test_tabs
 
@@ -15,12 +15,6 @@ fn open_beacon_hill(kilometers: Str) -> BrowserTab {
   tab.click("Beacon Hill 8K")
   tab.type("Race distance", kilometers)
   tab
-}
-
-fn ranking(tab: BrowserTab) -> List<Text> {
-  figures = tab.texts(css(".finalists .badge"))
-  names = tab.texts(css(".finalists .row-link"))
-  List.filled_by(names.size, i => "{names[i]}: {figures[i]}")
 }
 
 test "a turnaround past a nail from the other end is measured from that nail" {

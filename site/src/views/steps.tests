@@ -11,6 +11,21 @@ pub fn chosen_row(tab: BrowserTab) -> List<Text> {
   tab.texts(css(".finalists tr:has([aria-current]) > *"))
 }
 
+// Each finalist, with what it has to measure.
+pub fn ranking(tab: BrowserTab) -> List<Text> {
+  figures = tab.texts(css(".finalists .badge"))
+  names = tab.texts(css(".finalists .row-link"))
+  List.filled_by(names.size, i => "{names[i]}: {figures[i]}")
+}
+
+// At 2.7 km, the Heron Park 5K takes Drovers Way.
+pub fn read_drovers_way(tab: BrowserTab) {
+  tab.type("Race distance", "2.7")
+  tab.click("Heron Park 5K")
+  tab.type("Measured length of Drovers Way", "419.27")
+  tab.press("enter")
+}
+
 // Opens the chosen course's sheet, reads it and closes it.
 pub fn sheet_rows(tab: BrowserTab) -> List<Text> {
   tab.click("Measurement sheet")
