@@ -5,6 +5,7 @@ import ../rules/fieldwork { Ride }
 import ../rules/notebook { Notebook, Reading }
 import ../rules/offer { StartArea }
 import ../rules/outline { Outline }
+import ../rules/town { BlockId }
 import ../wrenmouth/archive
 import ../wrenmouth/plan { wrenmouth }
 
@@ -173,4 +174,70 @@ test "a finalist isn't lost by making the start area larger" (seed: u32) {
     area = StartArea { ..spot, radius_m: rng.below(1501) }
     expect judge(today, [source], Request { wanted_cm, area }, limits, []).finalists.size == 1
   }
+}
+
+// One old course, and a race to reuse it for.
+data Trial { source: OldCourse, request: Request, limits: Limits, closed: Set<BlockId> }
+
+fn Trial.ground(self, notes: Notebook) -> Ground {
+  Ground { town: wrenmouth, survey: notes.added_to(archive.survey), closed: @closed }
+}
+
+fn Trial.finalist(self, notes: Notebook) -> Offer? {
+  judge(@ground(notes), [@source], @request, @limits, notes.routes()).finalists.first()
+}
+
+fn draw_trial(edit rng: random.Rng, source: OldCourse) -> Trial {
+  ways = source.outline.ways()
+  area = StartArea { center: ways[rng.below(ways.size)].from, radius_m: rng.below(800) }
+  Trial {
+    source,
+    request: Request { wanted_cm: 1000_00 + rng.below(11_000_00), area },
+    limits: if rng.below(3) == 0 { Limits { marshals: 2 + rng.below(4) } } else { Limits {} },
+    closed: Set.of(List.filled_by(rng.below(25), _ => rng.below(wrenmouth.blocks.size))),
+  }
+}
+
+// A trial for each course on file, and for one that the measurer has made from it and filed.
+fn draw_trials(edit rng: random.Rng) -> List<Trial> {
+  var trials = List<Trial>()
+  for source in archive.courses {
+    trial = draw_trial(edit rng, source)
+    if trial.finalist(Notebook {}) is some(made) {
+      trials.push(draw_trial(edit rng, OldCourse { ..source, outline: made.outline }))
+    }
+
+    trials.push(trial)
+  }
+
+  trials
+}
+
+// Any length that the page would accept.
+fn draw_reading(edit rng: random.Rng, block: BlockId) -> Reading {
+  plan_cm = wrenmouth.blocks[block].plan_cm
+  Reading { block, cm: plan_cm - plan_cm / 10 + rng.below(2 * (plan_cm / 10) + 1) }
+}
+
+fn uses(made: Offer, block: BlockId) -> Bool {
+  made.course.pieces.any(piece => piece.span.way.block == block)
+}
+
+fn read_elsewhere(seed: u32) {
+  var rng = random.new(seed)
+  for trial in draw_trials(edit rng) {
+    before = trial.finalist(Notebook {}) else continue
+    var notes = Notebook {}
+    for block in 0..wrenmouth.blocks.size {
+      if archive.survey.block_cm.has(block) or uses(before, block) or rng.below(2) == 0 { continue }
+      notes.add_reading(draw_reading(edit rng, block))
+    }
+
+    after = trial.finalist(notes) else panic("the readings ruled out {trial.source.name}")
+    if after.outline.start == before.outline.start { expect after.fresh_cm <= before.fresh_cm }
+  }
+}
+
+test "readings off a finalist's route neither rule it out nor add to its measuring" (seed: u32) {
+  read_elsewhere(seed)
 }
