@@ -73,3 +73,20 @@ pub fn fit_to(ground: Ground, aim: Aim, outline: Outline, wanted_cm: Int) -> Out
   prove length_of_lap(ground, fitted) == length_of_lap(ground, rest) + 2 * reach_cm
   fitted
 }
+
+// Brings an outline that was fitted to other figures up to date. One that still fits is left alone,
+// since `fit_to` would reroute a spur that shares a block with its lap.
+pub fn adjust(ground: Ground, outline: Outline, wanted_cm: Int) -> Outline? {
+  claim if result is some(shape) {
+    shape.start == outline.start and turns_in_time(ground, shape, wanted_cm)
+  }
+
+  over_cm = outline.laps * outline.lap_cm(ground) - wanted_cm
+  if outline.turn is some(turn)
+      and turn.cm <= ground.length(turn.way)
+      and 0 <= over_cm < 2 * outline.laps {
+    return outline
+  }
+
+  fit_to(ground, :measured, outline, wanted_cm)
+}

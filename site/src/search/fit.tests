@@ -37,3 +37,14 @@ test "a lap that's long enough loses its spur" {
 test "there's no fit when the open streets run out" {
   expect fit_to(grid_ground(closed: ["B1 C1", "B2 C2", "B3 C3"]), :direct, kite, 2000_00) is none
 }
+
+test "an outline that still fits is left alone, even if its spur sets out along its lap" {
+  shape = with_turn("A1 B1 B2 A2 A1 B1 C1", 30_00, "B1 A1")
+  expect adjust(grid_ground(measured: "D1 E1"), shape, 660_00) == shape
+}
+
+test "an outline that no longer fits has its turnaround moved" {
+  shape = with_turn("A1 B1 C1", 30_00, "B1 A1")
+  expect adjust(grid_ground(measured: "A1 B1"), shape, 260_00)
+    == with_turn("A1 B1 C1", 29_00, "B1 A1")
+}

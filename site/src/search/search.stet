@@ -6,7 +6,7 @@ import ../rules/outline { Outline, length_of_lap, max_laps }
 import ../rules/shortlist { Limits }
 import ../rules/town { JunctionId, Town }
 import ./detour { Aim, around_closures }
-import ./fit { fit_to, turns_in_time }
+import ./fit { adjust, fit_to, turns_in_time }
 
 // Why an old course gave no offers. `too_long` has the shortest that it could be made.
 pub type Obstacle = misses_start_area | cut_off | too_short | too_long(Int)
@@ -94,6 +94,20 @@ fn variations(ground: Ground, outline: Outline, wanted_cm: Int) -> List<Outline>
   if is_passable { fitted.into_list() } else { none }
 }
 
+// A reading can draw a detour onto a worse way. So the variations on the `unread` ground, which has
+// none of the measurer's readings, are tried too, with their turnarounds moved to suit his figures.
+fn candidates(ground: Ground, unread: Ground, outline: Outline, wanted_cm: Int) -> List<Outline>? {
+  claim if result is some(found) {
+    every varied in found { is_fit(varied, ground, outline.start, wanted_cm) }
+  }
+
+  found = variations(ground, outline, wanted_cm)
+  if ground.survey.block_cm == unread.survey.block_cm { return found }
+  earlier = variations(unread, outline, wanted_cm) else return found
+  refitted = earlier.filter_map(varied => adjust(ground, varied, wanted_cm))
+  Set.of((found else []) + refitted).into_list()
+}
+
 fn offers_for(
   ground: Ground,
   source: OldCourse,
@@ -119,7 +133,13 @@ fn offers_for(
 fn is_near(cm: Int, wanted_cm: Int) -> Bool { cm - wanted_cm <= wanted_cm / 100 }
 
 // Uses the first start that gives an offer within the limits, or else the first that gives any.
-pub fn reuse(ground: Ground, source: OldCourse, request: Request, limits: Limits) -> Finding {
+pub fn reuse(
+  ground: Ground,
+  unread: Ground,
+  source: OldCourse,
+  request: Request,
+  limits: Limits,
+) -> Finding {
   claim if result is :offers(offers) {
     every found in offers { answers(found, ground, request) and found.source == source }
   }
@@ -143,7 +163,7 @@ pub fn reuse(ground: Ground, source: OldCourse, request: Request, limits: Limits
     }
 
     restarted = source.outline.starting_at(start) else continue
-    outlines = variations(ground, restarted, request.wanted_cm) else continue
+    outlines = candidates(ground, unread, restarted, request.wanted_cm) else continue
     offers = offers_for(ground, source, outlines, request.wanted_cm)
     near = offers.filter(made => is_near(made.course.cm, request.wanted_cm))
     if near.any(made => limits.allow(made)) { return :offers(near) }
@@ -162,7 +182,7 @@ pub fn refit(ground: Ground, source: OldCourse, chosen: Outline, request: Reques
   claim if result is some(made) { answers(made, ground, request) and made.source == source }
 
   if not request.area.has(ground.town, chosen.start) { return none }
-  fitted = try fit_to(ground, :measured, chosen, request.wanted_cm)
+  fitted = try adjust(ground, chosen, request.wanted_cm)
   made = try make_offer(ground, source, fitted, request.wanted_cm)
   if is_near(made.course.cm, request.wanted_cm) { made } else { none }
 }

@@ -11,6 +11,7 @@ fn find(ground: Ground, outline: Outline, wanted_cm: Int, near: Str, radius_m: I
   area = StartArea { center: grid_town.junction(near), radius_m }
   reuse(
     ground,
+    ground,
     OldCourse { name: "Old", year: 2020, outline },
     Request { wanted_cm, area },
     Limits {},
@@ -113,7 +114,7 @@ test "a course isn't ruled out if some number of laps would fit" (seed: u32) {
   wanted_cm = 100_00 + rng.below(if rng.below(2) == 0 { 15_000_00 } else { 99_900_00 })
   for source in archive.courses {
     area = StartArea { center: source.outline.start, radius_m: 0 }
-    if reuse(roadworks, source, Request { wanted_cm, area }, Limits {}) is :blocked(_) {
+    if reuse(roadworks, roadworks, source, Request { wanted_cm, area }, Limits {}) is :blocked(_) {
       expect not fits_in_some_laps(roadworks, source.outline, wanted_cm)
     }
   }
@@ -139,7 +140,8 @@ test "a turnaround has moved as far along the street as it's said to have" (seed
   was = source.outline.turn else return
   wanted_cm = source.outline.lap_cm(roadworks) * (1 + rng.below(2)) - 1500_00 + rng.below(3000_00)
   area = StartArea { center: source.outline.start, radius_m: 500 }
-  :offers(offers) = reuse(roadworks, source, Request { wanted_cm, area }, Limits {}) else return
+  :offers(offers) =
+    reuse(roadworks, roadworks, source, Request { wanted_cm, area }, Limits {}) else return
   for made in offers {
     now = made.outline.turn else continue
     match made.move {

@@ -1,5 +1,5 @@
 // What the search and the limits make of the files. Each old course is a finalist or is ruled out.
-import ../rules/ground { Ground }
+import ../rules/ground { Ground, Survey }
 import ../rules/notebook { Underway }
 import ../rules/offer { Offer, OldCourse, Request }
 import ../rules/shortlist { Limits, finalist, is_within }
@@ -46,13 +46,16 @@ spec fn account_for(finalists: [Offer], rejects: [Reject], files: [OldCourse]) -
   }
 }
 
+// `on_file` is the ground's survey as it was before the measurer added to it.
 pub fn judge(
   ground: Ground,
+  on_file: Survey,
   files: [OldCourse],
   request: Request,
   limits: Limits,
   underway: [Underway],
 ) -> Verdicts {
+  spec unread = Ground { ..ground, survey: on_file }
   claim every made in result.finalists { answers(made, ground, request) and files.has(made.source) }
   claim every made in result.finalists { is_within(limits, made) }
 
@@ -60,14 +63,14 @@ pub fn judge(
   claim every made in result.finalists {
     match resumed(ground, made.source, request, underway) {
       some(begun) if is_within(limits, begun) => identical(made, begun)
-      else => is_best_found(made, reuse(ground, made.source, request, limits), limits)
+      else => is_best_found(made, reuse(ground, unread, made.source, request, limits), limits)
     }
   }
 
   claim every reject in result.rejects {
     any source in files {
       source.name == reject.name
-        and is_true_reason(reject.reason, reuse(ground, source, request, limits), limits)
+        and is_true_reason(reject.reason, reuse(ground, unread, source, request, limits), limits)
     }
   }
 
@@ -80,6 +83,7 @@ pub fn judge(
   claim account_for(result.finalists, result.rejects, files)
   claim result.finalists.size + result.rejects.size == files.size
 
+  unread = Ground { ..ground, survey: on_file }
   var finalists = List<Offer>(), rejects = List<Reject>()
   for at, source in files {
     invariant account_for(finalists, rejects, files[..at])
@@ -89,7 +93,7 @@ pub fn judge(
       continue
     }
 
-    match reuse(ground, source, request, limits) {
+    match reuse(ground, unread, source, request, limits) {
       :blocked(obstacle) => rejects.push(Reject { name: source.name, reason: :blocked(obstacle) })
       :offers(offers) => if finalist(offers, limits) is some(best) {
         finalists.push(best)

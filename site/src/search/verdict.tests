@@ -21,7 +21,7 @@ const half_measured = Underway {
 fn winner(ground: Ground, wanted_cm: Int) -> Outline {
   request = Request { wanted_cm, area: StartArea { center: grid_town.junction("A1"), radius_m: 0 } }
   files = [OldCourse { name: "Old", year: 2020, outline: on_file }]
-  judge(ground, files, request, Limits {}, [half_measured]).finalists[0].outline
+  judge(ground, Survey {}, files, request, Limits {}, [half_measured]).finalists[0].outline
 }
 
 test "a route that's being measured stays the finalist, and its turnaround follows each reading" {
@@ -59,7 +59,7 @@ test "a measurer who does each ride that's asked of him ends with a measured cou
   request = Request { wanted_cm: 3000_00 + rng.below(9000_00), area }
   for _ in 0..30 {
     today = Ground { town: wrenmouth, survey: notes.added_to(archive.survey), closed }
-    found = judge(today, files, request, Limits {}, notes.routes())
+    found = judge(today, archive.survey, files, request, Limits {}, notes.routes())
     made = found.finalists.first() else return
     expect area.has(wrenmouth, made.outline.start) and made.outline.is_on(wrenmouth)
     ride = made.rides.min_by(next => not next.is_whole_block) else return
@@ -90,7 +90,8 @@ fn measure_in_turns(seed: u32) {
   request = Request { wanted_cm: 3000_00 + rng.below(9000_00), area }
   for _ in 0..8 {
     today = Ground { town: wrenmouth, survey: notes.added_to(archive.survey), closed }
-    finalists = judge(today, archive.courses, request, Limits {}, notes.routes()).finalists
+    finalists =
+      judge(today, archive.survey, archive.courses, request, Limits {}, notes.routes()).finalists
     for made in finalists {
       was = begun.get(made.source.name) else continue
       now = made.outline
@@ -128,8 +129,14 @@ test "removing all that was measured leaves the finalists as they were" (seed: u
   limits = Limits { marshals: 2 + rng.below(4) }
   for _ in 0..4 {
     today = Ground { town: wrenmouth, survey: notes.added_to(archive.survey), closed }
-    unfinished = judge(today, archive.courses, request, limits, notes.routes()).finalists
-      .filter(made => not made.rides.is_empty())
+    unfinished = judge(
+      today,
+      archive.survey,
+      archive.courses,
+      request,
+      limits,
+      notes.routes(),
+    ).finalists.filter(made => not made.rides.is_empty())
     if unfinished.is_empty() { break }
     made = unfinished[rng.below(unfinished.size)]
     do_ride(
@@ -149,8 +156,8 @@ test "removing all that was measured leaves the finalists as they were" (seed: u
   }
 
   untouched = Ground { town: wrenmouth, survey: archive.survey, closed }
-  expect judge(untouched, archive.courses, request, Limits {}, notes.routes())
-    == judge(untouched, archive.courses, request, Limits {}, [])
+  expect judge(untouched, archive.survey, archive.courses, request, Limits {}, notes.routes())
+    == judge(untouched, archive.survey, archive.courses, request, Limits {}, [])
 }
 
 // The limits are the very figures of a finalist from one junction, so there's little to spare.
@@ -162,9 +169,14 @@ test "a finalist isn't lost by making the start area larger" (seed: u32) {
   for source in archive.courses {
     ways = source.outline.ways()
     spot = StartArea { center: ways[rng.below(ways.size)].from, radius_m: 0 }
-    made = judge(today, [source], Request { wanted_cm, area: spot }, Limits {}, []).finalists
-        .first()
-      else continue
+    made = judge(
+      today,
+      archive.survey,
+      [source],
+      Request { wanted_cm, area: spot },
+      Limits {},
+      [],
+    ).finalists.first() else continue
     limits = Limits {
       climb_m: made.climb_cm.ceil_div(100),
       sharp_turns: made.sharp_turns.size,
@@ -172,7 +184,14 @@ test "a finalist isn't lost by making the start area larger" (seed: u32) {
     }
 
     area = StartArea { ..spot, radius_m: rng.below(1501) }
-    expect judge(today, [source], Request { wanted_cm, area }, limits, []).finalists.size == 1
+    expect judge(
+      today,
+      archive.survey,
+      [source],
+      Request { wanted_cm, area },
+      limits,
+      [],
+    ).finalists.size == 1
   }
 }
 
@@ -184,7 +203,8 @@ fn Trial.ground(self, notes: Notebook) -> Ground {
 }
 
 fn Trial.finalist(self, notes: Notebook) -> Offer? {
-  judge(@ground(notes), [@source], @request, @limits, notes.routes()).finalists.first()
+  judge(@ground(notes), archive.survey, [@source], @request, @limits, notes.routes()).finalists
+    .first()
 }
 
 fn draw_trial(edit rng: random.Rng, source: OldCourse) -> Trial {

@@ -3,6 +3,7 @@ import ../rules/ground { Ground, Mark }
 import ../rules/notebook { Reading, Underway }
 import ../rules/offer { Offer }
 import ../search/verdict { Verdicts, judge }
+import ../wrenmouth/archive
 import ../wrenmouth/plan { wrenmouth }
 import ./cabinet
 import ./race
@@ -10,7 +11,8 @@ import ./race
 pub live streets = Ground { town: wrenmouth, survey: cabinet.survey, closed: race.closed }
 
 pub live verdicts = match race.request {
-  some(request) => judge(@streets, cabinet.courses, request, race.limits, cabinet.notes.routes())
+  some(request) =>
+    judge(@streets, archive.survey, cabinet.courses, request, race.limits, cabinet.notes.routes())
   none => Verdicts {}
 }
 

@@ -93,7 +93,6 @@ test "two tabs add to the same notebook" {
   expect second.texts(css(".finalists .badge")) == ["Nothing", "44.15 m"]
 }
 
-// Left to the search, the Old Town Circuit would take Drovers Way, and be too long.
 test "a measured finalist keeps its route when another is measured" {
   tab = open_tab("/")
   tab.type("Race distance", "2.7")

@@ -14,7 +14,7 @@ fn all_said_of(race: Race, nails: [Mark]) -> Said {
   var streets = race.ground()
   streets.survey.nails = nails
   request = Request { wanted_cm: race.wanted_cm, area: race.area() }
-  verdicts = judge(streets, archive.courses, request, Limits {}, [])
+  verdicts = judge(streets, archive.survey, archive.courses, request, Limits {}, [])
   rides = verdicts.finalists.flat_map(made => made.rides)
   Said {
     verdicts,

@@ -31,7 +31,7 @@ pub fn Race.ground(self) -> Ground {
 
 pub fn Race.verdicts(self) -> Verdicts {
   request = Request { wanted_cm: @wanted_cm, area: @area() }
-  judge(@ground(), archive.courses, request, Limits {}, @notes.routes())
+  judge(@ground(), archive.survey, archive.courses, request, Limits {}, @notes.routes())
 }
 
 // From about 1 km to 15 km, and seldom a whole number of centimeters.
