@@ -1,0 +1,78 @@
+// What closing and reopening streets does to a route that's been measured for.
+import test_tabs { BrowserTab, css, open_tab }
+import ./steps { chosen_row, click_block, ranking, read_drovers_way }
+
+with test_tabs
+
+const pier = "G6 P1"
+
+fn set_nail(tab: BrowserTab, course: Str) {
+  tab.click(course)
+  tab.click("I've measured it and set the nail")
+}
+
+// The course's length, its fresh measuring and where it turns.
+fn figures(tab: BrowserTab, course: Str) -> List<Text> {
+  tab.click(course)
+  row = chosen_row(tab)
+  [row[2], row[1]] + tab.texts(css(".changes li:last-child p"))
+}
+
+test "a closure elsewhere leaves a measured route alone" {
+  tab = open_tab("/")
+  tab.type("Race distance", "2.7")
+  set_nail(tab, "Old Town Circuit")
+  measured = figures(tab, "Old Town Circuit")
+  expect measured[..2] == ["2,700.01 m", "Nothing"]
+
+  read_drovers_way(tab)
+  click_block(tab, pier)
+  expect figures(tab, "Old Town Circuit") == measured
+  tab.reload()
+  expect figures(tab, "Old Town Circuit") == measured
+}
+
+test "a closure elsewhere leaves a half measured route alone" {
+  tab = open_tab("/")
+  tab.click("Heron Park 5K")
+  tab.type("Marshals limit", "3")
+  tab.type("Measured length of Drovers Way", "415.27")
+  tab.press("enter")
+  tab.click("Clear limits")
+  click_block(tab, pier)
+  expect ranking(tab).has("Heron Park 5K: 44.15 m")
+}
+
+test "when the roadwork ends, a measured route gives way only to one with nothing to measure" {
+  tab = open_tab("/")
+  set_nail(tab, "Harbor 5K")
+  set_nail(tab, "Old Town Circuit")
+  expect tab.is_visible("Avoids closed Chapel Street")
+
+  tab.click("Reopen all")
+  expect figures(tab, "Harbor 5K")
+    == ["5,000.00 m", "Nothing", "On The Pier, 126.94 m from Stadium Way toward its end."]
+  kept: List<Text> = [
+    "5,000.02 m",
+    "Nothing",
+    "On Mill Lane, 356.98 m from High Street toward Park Avenue.",
+  ]
+  expect figures(tab, "Old Town Circuit") == kept
+  expect tab.texts(css(".course dd"))[0] == "2"
+  expect not tab.has_text(css(".course"), "closed")
+
+  click_block(tab, pier)
+  expect figures(tab, "Old Town Circuit") == kept
+}
+
+test "a route comes back when its own block reopens" {
+  tab = open_tab("/")
+  set_nail(tab, "Harbor 5K")
+  click_block(tab, pier)
+  expect figures(tab, "Harbor 5K")[1..]
+    == ["121.01 m", "On Cliff Road, 121.01 m from Stadium Way toward Tannery Row."]
+
+  click_block(tab, pier)
+  expect figures(tab, "Harbor 5K")[1..]
+    == ["Nothing", "On The Pier, 121.01 m from Stadium Way toward its end."]
+}
