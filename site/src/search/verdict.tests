@@ -261,3 +261,51 @@ fn read_elsewhere(seed: u32) {
 test "readings off a finalist's route neither rule it out nor add to its measuring" (seed: u32) {
   read_elsewhere(seed)
 }
+
+// Does a ride, or reads the turnaround's block, which may push the turnaround on to another.
+fn Trial.measure(self, edit notes: Notebook, edit rng: random.Rng) {
+  made = @finalist(notes) else return
+  ride = made.rides.min_by(next => not next.is_whole_block) else return
+  today = @ground(notes)
+  reading = draw_reading(edit rng, ride.way.block)
+  if not today.is_measured(ride.way) and reading.reaches_nails(today) and rng.below(3) > 0 {
+    notes.add_reading(reading)
+  } else {
+    do_ride(edit notes, ride)
+  }
+
+  notes.keep_route(route_of(made, today, @request))
+}
+
+// The closures change a block at a time, often where it could matter to the route.
+fn change_roadwork(seed: u32) {
+  var rng = random.new(seed)
+  for trial in draw_trials(edit rng) {
+    var notes = Notebook {}, later = copy trial
+    for _ in 0..=rng.below(2) { trial.measure(edit notes, edit rng) }
+    begun = resumed(trial.ground(notes), trial.source, trial.request, notes.routes()) else continue
+    if not trial.limits.allow(begun) { continue }
+
+    nearby = (begun.outline.ways() + notes.routes()[0].outline.spur()).flat_map(
+      way => wrenmouth.exits[way.to].map(exit => exit.block)
+    )
+    for _ in 0..6 {
+      if rng.below(2) == 0 {
+        later.closed.add(nearby[rng.below(nearby.size)])
+      } else {
+        later.closed.retain(_ => rng.below(3) == 0)
+      }
+
+      searched = later.finalist(Notebook { ..notes, underway: none })
+      is_spoiled = later.closed.any(block => uses(begun, block))
+      has_reopened = trial.closed.any(block => not later.closed.has(block))
+      gives_way = is_spoiled or (has_reopened and searched?.fresh_cm == 0)
+      expect later.finalist(notes)?.outline
+        == if gives_way { searched?.outline } else { begun.outline }
+    }
+  }
+}
+
+test "a route that's underway gives way only as the roadwork requires" (seed: u32) {
+  change_roadwork(seed)
+}
