@@ -8,7 +8,7 @@ import ./town { BlockId, Town }
 pub data Reading { block: BlockId, cm: Int }
 pub Reading is Json
 
-// A route that he has begun to measure, with the distance and closures that it was made for.
+// A route that he has begun to measure, with its distance and what was closed when he last did.
 pub data Underway { source: Text, outline: Outline, wanted_cm: Int, closed: List<BlockId> }
 pub Underway is Json
 

@@ -1,6 +1,7 @@
 // Tries the ways of reusing one old course: where to start, which detours to take, how many laps
 // to run, and where the turnaround goes.
 import ../rules/ground { Ground, Mark }
+import ../rules/notebook { Underway }
 import ../rules/offer { Offer, OldCourse, Request, StartArea, is_honest, make_offer }
 import ../rules/outline { Outline, length_of_lap, max_laps }
 import ../rules/shortlist { Limits }
@@ -177,12 +178,14 @@ pub fn reuse(
   :blocked(if is_passable { :too_short } else { :cut_off })
 }
 
-// Keeps to a route that's been chosen, and only moves its turnaround.
-pub fn refit(ground: Ground, source: OldCourse, chosen: Outline, request: Request) -> Offer? {
+// Keeps to a route that's been begun, and only moves its turnaround. That's done among the closures
+// that it was measured for, so today's can't reshape it. Returns none if one of them is on it.
+pub fn refit(ground: Ground, source: OldCourse, begun: Underway, request: Request) -> Offer? {
   claim if result is some(made) { answers(made, ground, request) and made.source == source }
 
-  if not request.area.has(ground.town, chosen.start) { return none }
-  fitted = try adjust(ground, chosen, request.wanted_cm)
+  if not request.area.has(ground.town, begun.outline.start) { return none }
+  as_begun = Ground { ..ground, closed: Set.of(begun.closed) }
+  fitted = try adjust(as_begun, begun.outline, request.wanted_cm)
   made = try make_offer(ground, source, fitted, request.wanted_cm)
   if is_near(made.course.cm, request.wanted_cm) { made } else { none }
 }

@@ -12,13 +12,56 @@ pub data Reject { key name: Text, reason: Reason }
 
 pub data Verdicts { finalists: List<Offer> = [], rejects: List<Reject> = [] }
 
-// Each reading changes the ranking, which mustn't take away a route that's half measured.
+fn route_for(source: OldCourse, underway: [Underway]) -> Underway? {
+  underway.first_where(route => route.source == source.name)
+}
+
+// Readings and closures change the ranking, which mustn't take away a route that's half measured.
 fn resumed(ground: Ground, source: OldCourse, request: Request, underway: [Underway]) -> Offer? {
   claim if result is some(made) { answers(made, ground, request) and made.source == source }
 
-  begun = try underway.first_where(route => route.source == source.name)
-  if begun.wanted_cm != request.wanted_cm or Set.of(begun.closed) != ground.closed { return none }
-  refit(ground, source, begun.outline, request)
+  begun = try route_for(source, underway)
+  if begun.wanted_cm != request.wanted_cm { return none }
+  refit(ground, source, begun, request)
+}
+
+// Whether a block that was closed when he last measured for the course is open now.
+fn has_reopened(ground: Ground, source: OldCourse, underway: [Underway]) -> Bool {
+  route_for(source, underway) is some(begun) and begun.closed.any(id => not ground.closed.has(id))
+}
+
+spec fn has_measured_offer(found: Finding, limits: Limits) -> Bool {
+  found is :offers(offers) and any made in offers { is_within(limits, made) and made.fresh_cm == 0 }
+}
+
+// The route that's underway, if it's to be the course's finalist.
+fn kept_route(
+  ground: Ground,
+  unread: Ground,
+  source: OldCourse,
+  request: Request,
+  limits: Limits,
+  underway: [Underway],
+) -> Offer? {
+  claim if result is some(made) {
+    identical(result, resumed(ground, source, request, underway)) and is_within(limits, made)
+  }
+
+  // A route that can still be run gives way just when a block has reopened and there's a course to
+  // be had with no measuring.
+  claim if resumed(ground, source, request, underway) is some(begun) and is_within(limits, begun) {
+    (result is none)
+      == (has_reopened(ground, source, underway)
+        and has_measured_offer(reuse(ground, unread, source, request, limits), limits))
+  }
+
+  made = try resumed(ground, source, request, underway)
+  if not limits.allow(made) { return none }
+  if not has_reopened(ground, source, underway) { return made }
+
+  // When the roadwork ends, he gets his old course back.
+  :offers(offers) = reuse(ground, unread, source, request, limits) else return made
+  if offers.any(other => limits.allow(other) and other.fresh_cm == 0) { none } else { made }
 }
 
 // Nothing that the search found for this old course is within the limits and needs less measuring.
@@ -59,17 +102,18 @@ pub fn judge(
   claim every made in result.finalists { answers(made, ground, request) and files.has(made.source) }
   claim every made in result.finalists { is_within(limits, made) }
 
-  // A route that's underway is kept if it can be, and otherwise the best that was found is picked.
+  // A route that's underway comes first, and otherwise the best that was found is picked.
   claim every made in result.finalists {
-    match resumed(ground, made.source, request, underway) {
-      some(begun) if is_within(limits, begun) => identical(made, begun)
-      else => is_best_found(made, reuse(ground, unread, made.source, request, limits), limits)
+    match kept_route(ground, unread, made.source, request, limits, underway) {
+      some(begun) => identical(made, begun)
+      none => is_best_found(made, reuse(ground, unread, made.source, request, limits), limits)
     }
   }
 
   claim every reject in result.rejects {
     any source in files {
       source.name == reject.name
+        and kept_route(ground, unread, source, request, limits, underway) is none
         and is_true_reason(reject.reason, reuse(ground, unread, source, request, limits), limits)
     }
   }
@@ -88,7 +132,7 @@ pub fn judge(
   for at, source in files {
     invariant account_for(finalists, rejects, files[..at])
 
-    if resumed(ground, source, request, underway) is some(begun) and limits.allow(begun) {
+    if kept_route(ground, unread, source, request, limits, underway) is some(begun) {
       finalists.push(begun)
       continue
     }

@@ -28,9 +28,13 @@ test "a route that's being measured stays the finalist, and its turnaround follo
   expect winner(grid_ground(measured: "A1 B1"), 300_00) == with_turn("A1 B1 B2", 49_00, "B1 A1")
 }
 
-test "another distance or closure starts the search afresh" {
+test "another distance, or a closure on the route, starts the search afresh" {
   expect winner(grid_ground(), 290_00) == with_turn("A1 B1 C1", 45_00, "B1 A1")
-  expect winner(grid_ground(closed: ["D1 E1"]), 300_00) == on_file
+  expect winner(grid_ground(closed: ["B1 B2"]), 300_00) == on_file
+}
+
+test "a closure elsewhere leaves the route alone" {
+  expect winner(grid_ground(closed: ["D1 E1"]), 300_00) == half_measured.outline
 }
 
 // A whole block turns out `error_cm` longer than the plan says.

@@ -76,3 +76,29 @@ test "a route comes back when its own block reopens" {
   expect figures(tab, "Harbor 5K")[1..]
     == ["Nothing", "On The Pier, 121.01 m from Stadium Way toward its end."]
 }
+
+// The route by Mill Lane is measured first, and then another while Mill Lane is closed.
+fn open_with_two_circuits() -> BrowserTab {
+  tab = open_tab("/")
+  set_nail(tab, "Old Town Circuit")
+  click_block(tab, "D4 E3")
+  set_nail(tab, "Old Town Circuit")
+  tab
+}
+
+test "a route doesn't come back once another of its course has been measured for" {
+  tab = open_with_two_circuits()
+  second = figures(tab, "Old Town Circuit")
+  expect not second[2].starts_with("On Mill Lane")
+  tab.click("Reopen all")
+  expect figures(tab, "Old Town Circuit") == second
+}
+
+// README.md asks the owner about this.
+test "after a reopening, a closure can bring out a finalist with nothing to measure" {
+  tab = open_with_two_circuits()
+  tab.click("Reopen all")
+  click_block(tab, "C3 C4")
+  expect figures(tab, "Old Town Circuit")[1..]
+    == ["Nothing", "On Mill Lane, 356.98 m from High Street toward Park Avenue."]
+}
