@@ -1,0 +1,54 @@
+// The whole of a turnaround's block can be read, if it isn't measured.
+import test_tabs { BrowserTab, css, open_tab, role }
+import ./steps { chosen_row }
+
+with test_tabs
+
+// It turns 278.57 m along The Pier, just where the plan puts its end.
+fn open_at_pier_head() -> BrowserTab {
+  tab = open_tab("/")
+  tab.click("Harbor 5K")
+  tab.type("Race distance", "5.31512")
+  expect chosen_row(tab)[1..3] == ["151.63 m", "5,315.12 m"]
+  tab
+}
+
+fn read_the_pier(tab: BrowserTab, meters: Str) {
+  tab.type("Measured length of The Pier", meters)
+  tab.click("Record")
+}
+
+test "a slip in the reading of a turnaround's block is refused" {
+  tab = open_at_pier_head()
+  read_the_pier(tab, "250.00")
+  expect tab.texts(css(".ride [role=alert]"))
+    == ["That's over 10% from the plan's length. Check it for a slip."]
+  expect chosen_row(tab)[1] == "151.63 m"
+}
+
+test "a block that's too short for the turnaround sends it elsewhere, until that's removed" {
+  tab = open_at_pier_head()
+  read_the_pier(tab, "275.00")
+  tab.reload()
+  tab.click("Harbor 5K")
+  expect chosen_row(tab)[1..3] == ["75.81 m", "5,315.12 m"]
+  expect tab.is_visible("On Cliff Road, 278.57 m from Stadium Way toward Tannery Row.")
+  expect tab.texts(css(".ride p"))
+    == ["From Tannery Row toward Stadium Way, to the new turnaround."]
+  expect tab.count(css(".ride input")) == 0
+
+  tab.click("Your files")
+  tab.click("Remove The Pier, Stadium Way to its end")
+  tab.click("Remove")
+  tab.click(role(:tab, "Finalists"))
+  expect tab.texts(css(".ride > b")) == ["The Pier", "151.63 m"]
+  expect tab.count(css(".ride input")) == 1
+}
+
+test "a block that's long enough lets the turnaround be measured from its far end" {
+  tab = open_at_pier_head()
+  read_the_pier(tab, "280.00")
+  expect tab.is_visible("On The Pier, 278.57 m from Stadium Way toward its end.")
+  expect chosen_row(tab)[1..3] == ["1.43 m", "5,315.12 m"]
+  expect tab.texts(css(".ride p")) == ["From its end toward Stadium Way, to the new turnaround."]
+}
