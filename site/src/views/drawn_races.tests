@@ -102,6 +102,25 @@ fn turn_on_card(tab: BrowserTab) -> Mark? {
   Mark { way, cm: shown_cm(length) }
 }
 
+// A figure that comes from the plan can always be put right, and one that's measured isn't asked
+// for.
+fn check_reading_fields(tab: BrowserTab, race: Race) {
+  [name] = tab.texts(css(".course h2")) else panic("no course is chosen")
+  made = race.verdicts().finalists.first_where(it => it.source.name == name)
+    else panic("{name} isn't a finalist")
+  measured = race.ground().survey.block_cm
+  blocks =
+    made.course.pieces.filter(piece => piece.needs_measuring).map(piece => piece.span.way.block)
+  streets = Set.of(blocks)
+    .into_list()
+    .filter(id => not measured.has(id))
+    .map(id => wrenmouth.blocks[id].street)
+  expect tab.count(css(".ride input")) == streets.size
+  for street in streets {
+    expect tab.count("Measured length of {street}") == streets.count(other => other == street)
+  }
+}
+
 // Reads the chosen course's card, its sheet, its download and its line on the plan.
 fn check_chosen(tab: BrowserTab, race: Race) {
   length = chosen_row(tab)[2]
@@ -127,6 +146,7 @@ fn check_chosen(tab: BrowserTab, race: Race) {
   fresh_cm = to_measure_cm(tab.texts(css(".fresh-total"))[0])
   rides = tab.texts(css(".ride > b:nth-child(2)")).map(text => shown_cm(text.replace("about ", "")))
   expect fresh_cm == rides.sum() and (fresh_cm == 0) == (estimates == 0)
+  check_reading_fields(tab, race)
 }
 
 // Records the finalist's first ride on the page, and in the race's own notebook.
