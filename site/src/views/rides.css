@@ -13,3 +13,6 @@
 .ride form { display: grid; grid-template-columns: minmax(0, 1fr) auto; gap: 0.4rem; margin-top: 0.25rem }
 .ride form small { grid-column: 1 / -1 }
 .ride > button { justify-self: start; margin-top: 0.25rem }
+
+.optional { margin-top: 0.4rem; padding-top: 0.45rem; border-top: 1px dashed var(--border) }
+.optional > small { display: block; color: var(--muted-foreground); line-height: 1.35 }

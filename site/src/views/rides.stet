@@ -45,6 +45,16 @@ view RideCard(made: Offer, ride: Ride) {
         "I've measured it and set the nail"
       </button>
     }
+    // The block may end before the turnaround, and then there's nowhere to set the nail.
+    if not ride.is_whole_block and not results.streets.is_measured(ride.way) {
+      <div class="optional">
+        <small>
+          <strong>"Optional: "</strong>
+          "record the whole block, which the plan puts at {exact(results.streets.length(ride.way))}."
+        </small>
+        <ReadingForm way={ride.way} on.record={results.record_block(made, value)}/>
+      </div>
+    }
   </div>
 }
 

@@ -1,6 +1,8 @@
 // The whole of a turnaround's block can be read, if it isn't measured.
+import json
 import test_tabs { BrowserTab, css, open_tab, role }
-import ./steps { chosen_row }
+import ../rules/notebook { Notebook }
+import ./steps { chosen_row, click_block }
 
 with test_tabs
 
@@ -51,4 +53,39 @@ test "a block that's long enough lets the turnaround be measured from its far en
   expect tab.is_visible("On The Pier, 278.57 m from Stadium Way toward its end.")
   expect chosen_row(tab)[1..3] == ["1.43 m", "5,315.12 m"]
   expect tab.texts(css(".ride p")) == ["From its end toward Stadium Way, to the new turnaround."]
+}
+
+test "the reading is marked as optional, and the nail can be set without it" {
+  tab = open_at_pier_head()
+  expect tab.texts(css(".optional > small"))
+    == ["Optional: record the whole block, which the plan puts at 278.57 m."]
+  expect tab.texts(css(".fresh-total")) == ["151.63 m"]
+  tab.click("I've measured it and set the nail")
+  expect chosen_row(tab)[1] == "Nothing" and tab.count(css(".optional")) == 0
+}
+
+test "the reading puts the route underway" {
+  tab = open_at_pier_head()
+  read_the_pier(tab, "275.00")
+  notes = json.decode<Notebook>(tab.stored(:local, "notebook") else panic("nothing was saved"))
+  expect notes.routes().map(route => (route.source, route.wanted_cm)) == [("Harbor 5K", 5315_12)]
+
+  click_block(tab, "G6 P1")
+  expect tab.is_visible("On Cliff Road, 278.57 m from Stadium Way toward Tannery Row.")
+}
+
+test "a filed course whose turnaround proves to be past the end of its block is mended" {
+  tab = open_at_pier_head()
+  tab.click("I've measured it and set the nail")
+  tab.type("Name for the new course", "Pier Head")
+  tab.click("Add to files")
+  tab.click("Your files")
+  tab.click("Remove Nail on The Pier")
+  tab.click("Remove")
+  tab.click(role(:tab, "Finalists"))
+
+  read_the_pier(tab, "275.00")
+  expect chosen_row(tab)[..3] == ["Pier Head Turnaround relocated", "75.81 m", "5,315.12 m"]
+  tab.click("Your files")
+  expect tab.texts(css(".files .warning")) == ["about 5,315.12 m"]
 }
