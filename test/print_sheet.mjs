@@ -145,6 +145,8 @@ try {
     await checkPrintout(short, 6, { landscape });
   }
 
+  assert.equal(await checkPrintout(first, 18), 1, "a 5K's sheet takes more than one page");
+
   // The longest race has far more pieces than the table draws on the screen.
   const longest = await openSheet();
   await longest.setDistance(100);
