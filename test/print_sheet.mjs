@@ -79,6 +79,21 @@ async function openTab() {
       field.value = "${amount}";
       field.dispatchEvent(new Event("input", { bubbles: true }));
     }`),
+    // The cells that are cut short on Letter paper, and those that wrap with no directions in them.
+    async crampedCells() {
+      const paper = { width: 739, height: 979, deviceScaleFactor: 1, mobile: false };
+      await send("Emulation.setDeviceMetricsOverride", paper, sessionId);
+      await send("Emulation.setEmulatedMedia", { media: "print" }, sessionId);
+      return JSON.parse(await until(`JSON.stringify(
+        [...document.querySelectorAll(".pieces tbody tr:has(span) > *")].filter(cell => {
+          const text = new Range();
+          text.selectNodeContents(cell.querySelector("span") ?? cell);
+          const lines = new Set([...text.getClientRects()].map(line => line.top)).size;
+          return cell.scrollWidth > cell.clientWidth
+            || cell.getBoundingClientRect().right > ${paper.width}
+            || (lines > 1 && !cell.textContent.includes(" toward "));
+        }).map(cell => cell.textContent))`));
+    },
     async print(options) {
       const letter = { paperWidth: 8.5, paperHeight: 11, ...options };
       const { data } = await send("Page.printToPDF", letter, sessionId);
@@ -158,6 +173,11 @@ try {
   let marginBottom = 5;
   while ((await checkPrintout(short, 6, { marginBottom })) == 1) marginBottom += 0.1;
   assert.ok(marginBottom > 5, "the sheet never fitted on one page");
+
+  // Between them, these have the longest names, the longest directions and the longest distance.
+  const others = ["Heron Park 5K", "Riverside 5K", "Beacon Hill 8K", "Old Town Circuit"];
+  for (const tab of [first, long, longest]) assert.deepEqual(await tab.crampedCells(), []);
+  for (const name of others) assert.deepEqual(await (await openSheet(name)).crampedCells(), []);
 } finally {
   await send("Browser.close").catch(() => {});
   await exited;
