@@ -11,7 +11,11 @@ footer { display: flex; flex-wrap: wrap; justify-content: end; gap: 0.5rem }
 @media print {
   footer { display: none }
 
-  /* Space below the last piece could spill onto a page of its own. */
-  .course-sheet { padding-bottom: 0 }
+  /* The paper has margins, and space below the last piece could spill onto a page of its own. */
+  .course-sheet { padding: 0 0.75rem }
   .pieces { margin-bottom: 0 }
+
+  /* Only the "To" column may wrap, since it has the directions. */
+  .pieces :global(:is(th, td)) { width: auto; height: auto; padding: 0.35rem 0.5rem; font-size: 0.8rem }
+  .pieces :global(td:not(:nth-child(4))) { white-space: nowrap }
 }
