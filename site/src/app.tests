@@ -1,4 +1,4 @@
-import test_tabs { css, open_tab, wait }
+import test_tabs { BrowserTab, css, open_tab, wait }
 import ./views/steps { block_target, chosen_row, click_block }
 
 with test_tabs
@@ -15,6 +15,20 @@ test "the page fits a phone, a tablet and a small laptop" {
   tab.resize(each(360, 920, 1061, 1260, 1280), 800)
   expect not tab.overflows_horizontally(css("html"))
   expect not tab.overflows_horizontally(css(".finalists"))
+}
+
+fn is_under_zoom_buttons(tab: BrowserTab, target: Text) -> Bool {
+  (buttons, box) = (tab.bounding_box(css(".zoomable-buttons")), tab.bounding_box(target))
+  max(buttons.x, box.x) < min(buttons.x + buttons.width, box.x + box.width)
+    and max(buttons.y, box.y) < min(buttons.y + buttons.height, box.y + box.height)
+}
+
+test "on a phone, the top of Beacon Hill is clear of the zoom buttons" {
+  tab = open_tab("/")
+  tab.resize(390, 844)
+  names = ["The Obelisk", "The Weighbridge"].map(name => css(".spot text", text: name))
+  streets = ["T1 F1", "F1 H2", "H2 H3", "H3 H4"].map(block_target)
+  expect (names + streets).filter(target => is_under_zoom_buttons(tab, target)) == []
 }
 
 test "closing a block of the course on the plan mends that course" {
