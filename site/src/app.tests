@@ -1,4 +1,4 @@
-import test_tabs { BrowserTab, css, open_tab, wait }
+import test_tabs { BrowserTab, css, open_blank_tab, open_tab, wait }
 import ./views/steps { block_target, chosen_row, click_block }
 
 with test_tabs
@@ -29,6 +29,22 @@ test "on a phone, the top of Beacon Hill is clear of the zoom buttons" {
   names = ["The Obelisk", "The Weighbridge"].map(name => css(".spot text", text: name))
   streets = ["T1 F1", "F1 H2", "H2 H3", "H3 H4"].map(block_target)
   expect (names + streets).filter(target => is_under_zoom_buttons(tab, target)) == []
+}
+
+// Zooming can bring a street to any part of the frame.
+test "the zoom buttons cover none of the plan or its tools, on any screen" {
+  tab = open_blank_tab()
+  if each(false, true) { tab.add_touch_screen() }
+  tab.visit("/")
+  for width in [320, 390, 480, 600, 768, 1061, 1280, 1920] {
+    tab.resize(width, 844)
+    parts =
+      [".zoomable-frame", ".tools .segmented", ".tools small", ".legend"].map(part => css(part))
+    expect parts.filter(target => is_under_zoom_buttons(tab, target)) == []
+
+    (buttons, card) = (tab.bounding_box(css(".zoomable-buttons")), tab.bounding_box(css(".plan")))
+    expect card.y <= buttons.y and buttons.x + buttons.width <= card.x + card.width
+  }
 }
 
 test "closing a block of the course on the plan mends that course" {
