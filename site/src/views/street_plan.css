@@ -3,6 +3,10 @@ svg { display: block; width: 100% }
 
 .tools { display: flex; flex-wrap: wrap; align-items: center; gap: 0.4rem 0.75rem; padding: 0.5rem }
 
+/* In any corner of the plan the zoom buttons would hide something, so they go beside the hint. */
+.plan :global(.zoomable-buttons) { bottom: calc(100% + 0.5rem) }
+.tools small { flex: 1 1 8rem; align-content: center; min-height: 2rem; margin-inline-end: 7rem }
+
 .start-area {
   fill: var(--start);
   fill-opacity: 0.09;
@@ -21,6 +25,3 @@ svg { display: block; width: 100% }
 @media (hover: hover) {
   .block-target:hover, .junction-target:hover { stroke-opacity: 0.22 }
 }
-
-/* In their usual corner, the zoom buttons would hide the pier. */
-.plan :global(:has(> button[aria-label="Zoom in"])) { top: 0.5rem; bottom: auto }
