@@ -95,11 +95,32 @@ fn variations(ground: Ground, outline: Outline, wanted_cm: Int) -> List<Outline>
   if is_passable { fitted.into_list() } else { none }
 }
 
+// The variation would be found without the readings, and has been brought to today's figures.
+spec fn is_found_unread(
+  shape: Outline,
+  ground: Ground,
+  unread: Ground,
+  outline: Outline,
+  wanted_cm: Int,
+) -> Bool {
+  opaque
+
+  ground.survey.block_cm != unread.survey.block_cm
+    and variations(unread, outline, wanted_cm) is some(earlier)
+    and any varied in earlier { adjust(ground, varied, wanted_cm) == shape }
+}
+
 // A reading can draw a detour onto a worse way. So the variations on the `unread` ground, which has
 // none of the measurer's readings, are tried too, with their turnarounds moved to suit his figures.
 fn candidates(ground: Ground, unread: Ground, outline: Outline, wanted_cm: Int) -> List<Outline>? {
   claim if result is some(found) {
     every varied in found { is_fit(varied, ground, outline.start, wanted_cm) }
+  }
+
+  claim every shape: Outline {
+    if is_found_unread(shape, ground, unread, outline, wanted_cm) {
+      result is some(found) and found.has(shape)
+    }
   }
 
   found = variations(ground, outline, wanted_cm)
@@ -122,6 +143,14 @@ fn offers_for(
       and found.course.cm == found.outline.laps * length_of_lap(ground, found.outline)
   }
 
+  claim every outline in outlines {
+    if make_offer(ground, source, outline, wanted_cm) is some(made) {
+      any found in result {
+        found.outline == outline and found.course.cm == made.course.cm
+      }
+    }
+  }
+
   var offers = List<Offer>()
   for outline in outlines {
     if make_offer(ground, source, outline, wanted_cm) is some(made) { offers.push(made) }
@@ -133,6 +162,27 @@ fn offers_for(
 // A lap with no turnaround can't be trimmed, and is let off if it's at most 1% over.
 fn is_near(cm: Int, wanted_cm: Int) -> Bool { cm - wanted_cm <= wanted_cm / 100 }
 
+// Each variation from this start that's found without the readings is among the offers, if it's
+// still a course that's near the distance.
+spec fn has_unread_offers(
+  offers: [Offer],
+  ground: Ground,
+  unread: Ground,
+  source: OldCourse,
+  start: JunctionId,
+  wanted_cm: Int,
+) -> Bool {
+  opaque
+
+  source.outline.starting_at(start) is some(restarted) and every shape: Outline {
+    if is_found_unread(shape, ground, unread, restarted, wanted_cm)
+        and make_offer(ground, source, shape, wanted_cm) is some(made)
+        and is_near(made.course.cm, wanted_cm) {
+      any found in offers { found.outline == shape }
+    }
+  }
+}
+
 // Uses the first start that gives an offer within the limits, or else the first that gives any.
 pub fn reuse(
   ground: Ground,
@@ -143,6 +193,10 @@ pub fn reuse(
 ) -> Finding {
   claim if result is :offers(offers) {
     every found in offers { answers(found, ground, request) and found.source == source }
+  }
+
+  claim if result is :offers(offers) {
+    has_unread_offers(offers, ground, unread, source, offers[0].outline.start, request.wanted_cm)
   }
 
   claim if result is :offers(offers) { not offers.is_empty() }
@@ -159,6 +213,17 @@ pub fn reuse(
       answers(found, ground, request) and found.source == source
     }
 
+    invariant if not over_limits.is_empty() {
+      has_unread_offers(
+        over_limits,
+        ground,
+        unread,
+        source,
+        over_limits[0].outline.start,
+        request.wanted_cm,
+      )
+    }
+
     invariant if over_limits.is_empty() {
       every cm in lengths { 100 * cm > 101 * request.wanted_cm }
     }
@@ -167,6 +232,10 @@ pub fn reuse(
     outlines = candidates(ground, unread, restarted, request.wanted_cm) else continue
     offers = offers_for(ground, source, outlines, request.wanted_cm)
     near = offers.filter(made => is_near(made.course.cm, request.wanted_cm))
+    prove restarted.start == start
+    prove every found in near { found.outline.start == start }
+    prove every found in near { answers(found, ground, request) and found.source == source }
+    prove has_unread_offers(near, ground, unread, source, start, request.wanted_cm)
     if near.any(made => limits.allow(made)) { return :offers(near) }
     if over_limits.is_empty() { over_limits = near }
     is_passable = true

@@ -266,6 +266,25 @@ test "readings off a finalist's route neither rule it out nor add to its measuri
   read_elsewhere(seed)
 }
 
+test "the finalist with no readings still competes when its own blocks are read" (seed: u32) {
+  var rng = random.new(seed)
+  for trial in draw_trials(edit rng) {
+    before = trial.finalist(Notebook {}) else continue
+    var notes = Notebook {}
+    for block in 0..wrenmouth.blocks.size {
+      if archive.survey.block_cm.has(block) or rng.below(2) == 0 { continue }
+      notes.add_reading(draw_reading(edit rng, block))
+    }
+
+    today = trial.ground(notes)
+    rival = refit(today, trial.source, route_of(before, today, trial.request), trial.request)
+      else continue
+    if not trial.limits.allow(rival) { continue }
+    after = trial.finalist(notes) else panic("the readings ruled out {trial.source.name}")
+    if after.outline.start == rival.outline.start { expect after.fresh_cm <= rival.fresh_cm }
+  }
+}
+
 // Does a ride, or reads the turnaround's block, which may push the turnaround on to another.
 fn Trial.measure(self, edit notes: Notebook, edit rng: random.Rng) {
   made = @finalist(notes) else return
