@@ -50,7 +50,8 @@ view RideCard(made: Offer, ride: Ride) {
       <div class="optional">
         <small>
           <strong>"Optional: "</strong>
-          "record the whole block, which the plan puts at {exact(results.streets.length(ride.way))}."
+          "record the whole block, which the plan puts at "
+          "{exact(results.streets.length(ride.way))}."
         </small>
         <ReadingForm way={ride.way} on.record={results.record_block(made, value)}/>
       </div>
