@@ -94,7 +94,7 @@ test "a route doesn't come back once another of its course has been measured for
   expect figures(tab, "Old Town Circuit") == second
 }
 
-// README.md asks the owner about this.
+// The second route doesn't use Chapel Street, but the owner has chosen to be offered the first.
 test "after a reopening, a closure can bring out a finalist with nothing to measure" {
   tab = open_with_two_circuits()
   tab.click("Reopen all")
