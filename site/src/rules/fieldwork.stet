@@ -8,12 +8,19 @@ pub data Ride { way: Way, from_cm: Int, to_cm: Int, is_whole_block: Bool }
 
 pub fn Ride.cm(self) -> Int { (@to_cm - @from_cm).abs() }
 
-// The nail or measured end of a block that's nearest to `cm`, on either side of it.
-fn nearest_fixed_point(survey: Survey, way: Way, cm: Int) -> Int {
+// How far along the way each of its block's nails and measured ends is.
+pub fn fixed_points(survey: Survey, way: Way) -> List<Int> {
+  claim every cm: Int { result.has(cm) == is_known(survey, way, cm) }
+
   var points = survey.nails_along(way)
   if survey.block_cm.get(way.block) is some(length) { points.push(length) }
   points.push(0)
-  points.min_by(point => (i128(point) - i128(cm)).abs()) else 0
+  points
+}
+
+// The one that's nearest to `cm`, on either side of it.
+fn nearest_fixed_point(survey: Survey, way: Way, cm: Int) -> Int {
+  fixed_points(survey, way).min_by(point => (i128(point) - i128(cm)).abs()) else 0
 }
 
 // A stretch is the same ride whichever way the runners take it.
@@ -43,11 +50,11 @@ spec fn settles(ride: Ride, piece: Piece) -> Bool {
 }
 
 // Whether the distance to the point that's `cm` along the way is known by measuring.
-spec fn is_known(survey: Survey, way: Way, cm: Int) -> Bool {
+pub spec fn is_known(survey: Survey, way: Way, cm: Int) -> Bool {
   cm == 0 or survey.block_cm.get(way.block) == cm or is_nailed(survey, way, cm)
 }
 
-spec fn begins_at_nearest_known_point(survey: Survey, ride: Ride) -> Bool {
+pub spec fn begins_at_nearest_known_point(survey: Survey, ride: Ride) -> Bool {
   is_known(survey, ride.way, ride.from_cm) and every cm: Int {
     if is_known(survey, ride.way, cm) {
       (ride.to_cm - ride.from_cm).abs() <= (ride.to_cm - cm).abs()

@@ -12,12 +12,18 @@ pub fn point_at(ground: Ground, way: Way, cm: Int) -> Point {
   ground.town.point_on(way, F64(cm) / F64(ground.length(way)))
 }
 
-// The span that a runner is on after `run_cm`, and how far along its way.
-pub fn locate(course: Course, run_cm: Int) -> (Span, Int) {
+// The index of the piece that a runner is on after `run_cm`, and how far along its way.
+pub fn find_piece(course: Course, run_cm: Int) -> (Int, Int) {
   (at, cm) = turnaround.place(course.pieces.map(piece => piece.cm), run_cm)
     else panic("that's past the finish")
   span = course.pieces[at].span
-  (span, if span.from_cm < span.to_cm { span.from_cm + cm } else { span.from_cm - cm })
+  (at, if span.from_cm < span.to_cm { span.from_cm + cm } else { span.from_cm - cm })
+}
+
+// The same, with the piece's span.
+pub fn locate(course: Course, run_cm: Int) -> (Span, Int) {
+  (at, cm) = find_piece(course, run_cm)
+  (course.pieces[at].span, cm)
 }
 
 // A block rises evenly from one junction to the next.
