@@ -8,7 +8,12 @@ import ./terrain
 
 // Only a mark that's `ready` can be set. One that's `awaiting_turn` is set by the turnaround's
 // nail.
-pub type Status = provisional | ready | awaiting_turn | set
+pub table Status | label: Str {
+  provisional | "Provisional"
+  ready | "Not set"
+  awaiting_turn | "Awaits its nail"
+  set | "Set"
+}
 
 // `piece` is the index of the piece that it's on. It has no ride if it's on a known point or the
 // turnaround.

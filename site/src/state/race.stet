@@ -1,7 +1,8 @@
-// The race that's being planned: its distance, its start area, the closures and the limits.
+// The race that's being planned: its distance and marks, its start area, the closures and the limits.
 import json { Json }
 import storage
 import ../rules/distance { Unit }
+import ../rules/milestones { Marking }
 import ../rules/offer { Request, StartArea }
 import ../rules/shortlist { Limits }
 import ../rules/town { BlockId, JunctionId }
@@ -18,6 +19,7 @@ data Race {
   radius_m: Int,
   closed: List<BlockId>,
   limits: Limits = Limits {},
+  marking: Marking = :kilometers,
 }
 
 Race is Json
@@ -47,6 +49,7 @@ pub live unit = @saved.value.unit
 pub live area = StartArea { center: @saved.value.center, radius_m: @saved.value.radius_m }
 pub live closed = Set.of(@saved.value.closed)
 pub live limits = @saved.value.limits
+pub live marking = @saved.value.marking
 
 // This is none while the distance can't be read.
 pub live request: Request? = match distance.read_cm(@amount, @unit) {
@@ -61,6 +64,7 @@ pub fn set_distance(typed: Str, chosen: Unit) {
   })
 }
 
+pub fn set_marking(chosen: Marking) { @saved.change(it => it.marking = chosen) }
 pub fn move_start(center: JunctionId) { @saved.change(it => it.center = center) }
 pub fn set_radius(meters: Int) { @saved.change(it => it.radius_m = meters) }
 pub fn set_limits(chosen: Limits) { @saved.change(it => it.limits = chosen) }

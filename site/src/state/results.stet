@@ -1,5 +1,6 @@
 // The search's results, which follow the race and the files, and which of them is being looked at.
 import ../rules/ground { Ground, Mark }
+import ../rules/marks { RaceMark, marks_for }
 import ../rules/notebook { Reading, Underway }
 import ../rules/offer { Offer }
 import ../search/verdict { Verdicts, judge }
@@ -22,6 +23,12 @@ var chosen_name = ""
 pub live chosen: Offer? = @verdicts.finalists.min_by(made => made.source.name != @chosen_name)
 
 pub fn choose(name: Str) { @chosen_name = name }
+
+// The marks are worked out after the search, so they have no say in it.
+pub fn marks_of(made: Offer) -> List<RaceMark> {
+  request = race.request else return []
+  marks_for(@streets, made, race.marking, request.wanted_cm)
+}
 
 // Keeps a finalist on the screen, and on the same route, however a measurement reorders the rest.
 fn stay_on(made: Offer) -> Underway {

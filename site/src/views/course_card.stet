@@ -5,6 +5,7 @@ import ../rules/offer { Offer }
 import ../rules/shortlist { whole_meters }
 import ./changes { Changes }
 import ./filing { FilingForm }
+import ./mark_list { MarkList }
 import ./profile { Profile }
 import ./rides { Rides }
 import ./sheet { Sheet }
@@ -50,6 +51,7 @@ pub view CourseCard(made: Offer, wanted_cm: Int) {
     if made.rides.is_empty() {
       <FilingForm key={made.source.name} shape={made.outline}/>
     }
+    <MarkList made={made}/>
     <button on.click={@shows_sheet = true}>
       <Icon name={icons.clipboard_list}/>"Measurement sheet"
     </button>

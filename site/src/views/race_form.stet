@@ -1,8 +1,9 @@
-// The fields for the race's distance, its start area and the closures.
+// The fields for the race's distance and marks, its start area and the closures.
 import text_search
 import widgets/combobox { MultiSelect, Option }
 import widgets/toasts
 import ../rules/distance { Unit }
+import ../rules/milestones { Marking }
 import ../rules/town { BlockId }
 import ../state/race
 import ../wrenmouth/plan { Landmark, wrenmouth }
@@ -51,6 +52,14 @@ pub view DistanceFields() {
         "Give a distance from 100 m to 100 km, such as 7.5."
       </small>
     }
+    <h2 class="marking">"Marks"</h2>
+    <div class="segmented presets" role="group" aria-label="Marks">
+      for choice in Marking.all {
+        <button aria-pressed={race.marking == choice} on.click={race.set_marking(choice)}>
+          {choice.label}
+        </button>
+      }
+    </div>
   </section>
 }
 

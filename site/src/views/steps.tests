@@ -33,3 +33,8 @@ pub fn sheet_rows(tab: BrowserTab) -> List<Text> {
   tab.click("Close")
   rows
 }
+
+// The chosen course's marks, as its card lists them.
+pub fn mark_items(tab: BrowserTab) -> List<Text> { tab.texts(css(".marks li")) }
+
+pub fn riding(tab: BrowserTab) -> Text { tab.texts(css(".riding-total")).join("") }

@@ -2,6 +2,7 @@
 import ../rules/distance { exact }
 import ../rules/fieldwork { Ride }
 import ../rules/ground { Ground }
+import ../rules/marks { RaceMark }
 import ../rules/offer { Offer }
 import ../rules/outline { max_laps }
 import ../rules/shortlist { Limits, is_over, whole_meters }
@@ -34,6 +35,35 @@ pub fn directions(streets: Ground, ride: Ride) -> Text {
 
   goal = end_name(way, if ride.from_cm < ride.to_cm { way.to } else { way.from })
   "From {origin} toward {goal}, to the new turnaround."
+}
+
+// A nail's distance is given from a named end, since a course may take its block both ways.
+fn known_point_name(streets: Ground, way: Way, cm: Int) -> Text {
+  from = end_name(way, way.from)
+  if cm == 0 { return from }
+  if streets.survey.block_cm.get(way.block) == cm { return end_name(way, way.to) }
+  "the nail ({exact(cm)} from {from})"
+}
+
+pub fn mark_directions(streets: Ground, made: Offer, mark: RaceMark) -> Text {
+  (way, cm) = (mark.at.way, mark.at.cm)
+  if mark.ride is some(ride) {
+    goal = end_name(way, if ride.from_cm < cm { way.to } else { way.from })
+    return "{exact(ride.cm())} from {known_point_name(streets, way, ride.from_cm)} toward {goal}."
+  }
+
+  if mark.is_on_turn { return "At the turnaround." }
+  if [(0, way.from), (streets.length(way), way.to)].has((cm, made.outline.start)) {
+    return "At the start."
+  }
+
+  "At {known_point_name(streets, way, cm)}."
+}
+
+pub fn are_provisional(marks: [RaceMark]) -> Bool { marks.any(mark => mark.status == :provisional) }
+
+pub fn riding_text(cm: Int, is_provisional: Bool) -> Text {
+  if is_provisional { "about {exact(cm)}" } else if cm == 0 { "None" } else { exact(cm) }
 }
 
 pub fn move_text(move: Move) -> Text {

@@ -1,0 +1,20 @@
+p { margin: 0; line-height: 1.35 }
+
+/* A long race has over a hundred marks, which would push the sheet's button out of reach. */
+ol { margin: 0; padding: 0; list-style: none }
+@media screen {
+  ol { max-height: 30rem; overflow-y: auto }
+}
+
+li {
+  display: grid;
+  grid-template-columns: minmax(0, 1fr) auto;
+  align-items: center;
+  gap: 0.1rem 0.5rem;
+  margin: 0;
+  padding: 0.4rem 0;
+  border-top: 1px solid var(--border);
+}
+li b { font-weight: 600 }
+li p { grid-column: 1; color: var(--muted-foreground) }
+li > :last-child { grid-area: 1 / 2 / 3 }

@@ -1,0 +1,50 @@
+// The chosen course's kilometer and mile marks, in running order.
+import ../rules/distance { exact }
+import ../rules/marks { RaceMark, Status, riding_cm }
+import ../rules/offer { Offer }
+import ../state/results
+import ./wording { are_provisional, mark_directions, riding_text }
+
+pub view MarkList(made: Offer) {
+  live all = results.marks_of(made)
+
+  <section class="marks" tabindex="-1">
+    <header>
+      <h3>"Marks' riding"</h3>
+      <b class="riding-total">
+        {riding_text(riding_cm(results.streets, @all), are_provisional(@all))}
+      </b>
+    </header>
+    if @all.is_empty() {
+      <p class="muted">"This race finishes before its first mark."</p>
+      return
+    }
+    if are_provisional(@all) {
+      <p class="muted">"A block's reading may move these marks, so they can't be set yet."</p>
+    }
+    <ol>
+      for mark in @all key mark.stone.name() {
+        <MarkItem made={made} mark={mark}/>
+      }
+    </ol>
+  </section>
+}
+
+view MarkItem(made: Offer, mark: RaceMark) {
+  <li tabindex="-1">
+    <div class="mark-name">
+      <b>{mark.stone.name()}</b>
+      if mark.stone.unit == :mile { " ({exact(mark.stone.run_cm)})" }
+      " · {results.streets.town.street(mark.at.way)}"
+      if made.outline.laps > 1 { " · lap {mark.lap}" }
+    </div>
+    <p>{mark_directions(results.streets, made, mark)}</p>
+    <StatusBadge status={mark.status}/>
+  </li>
+}
+
+pub view StatusBadge(status: Status) {
+  <span class="badge" class.success={status == :set} class.warning={status == :provisional}>
+    {status.label}
+  </span>
+}

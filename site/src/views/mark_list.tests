@@ -1,0 +1,88 @@
+import test_tabs { css, open_blank_tab, open_tab }
+import ./steps { chosen_row, mark_items, riding }
+
+with test_tabs
+
+test "the card lists the kilometer marks, each with its ride" {
+  tab = open_tab("/")
+  expect riding(tab) == "403.41 m"
+  expect mark_items(tab) == [
+    "Km 1 · River Walk 129.00 m from Rope Walk toward Esplanade. Not set",
+    "Km 2 · The Quay 35.03 m from Stadium Way toward Foundry Street. Not set",
+    "Km 3 · Harbor Bridge 149.50 m from Esplanade toward The Quay. Not set",
+    "Km 4 · Esplanade 89.88 m from Chapel Street toward Station Road. Not set",
+  ]
+}
+
+test "miles can be chosen, or both, and the choice is saved" {
+  tab = open_tab("/")
+  tab.click("Miles")
+  expect riding(tab) == "329.00 m"
+  expect mark_items(tab) == [
+    "Mile 1 (1,609.35 m) · The Quay 123.50 m from Harbor Bridge toward Foundry Street. Not set",
+    "Mile 2 (3,218.69 m) · Esplanade 69.19 m from Fish Lane toward Cooper Street. Not set",
+    "Mile 3 (4,828.04 m) · High Street 136.31 m from Chapel Street toward Station Road. Not set",
+  ]
+
+  tab.click("Both")
+  tab.reload()
+  expect tab.texts(css(".marks li b"))
+    == ["Km 1", "Mile 1", "Km 2", "Km 3", "Mile 2", "Km 4", "Mile 3"]
+  expect riding(tab) == "732.41 m"
+}
+
+test "a race that was saved before there were marks has kilometers, whatever its unit" {
+  tab = open_blank_tab()
+  tab.store(:local, "race", `{"amount":"2","unit":"miles","center":19,"radius_m":350,"closed":[]}`)
+  tab.visit("/")
+  expect tab.value("Race distance") == "2"
+  expect tab.texts(css("[aria-label=Marks] [aria-pressed=true]")) == ["Kilometers"]
+  expect tab.texts(css(".marks li b")) == ["Km 1", "Km 2", "Km 3"]
+}
+
+test "the marks stop short of the race distance, and not of the course's length" {
+  tab = open_tab("/")
+  tab.type("Race distance", "3")
+  tab.click("Harbor 5K")
+  expect chosen_row(tab)[2] == "3,013.08 m"
+  expect tab.texts(css(".marks li b")) == ["Km 1", "Km 2"]
+
+  tab.type("Race distance", "1")
+  expect (mark_items(tab), riding(tab)) == ([], "None")
+  expect tab.is_visible("This race finishes before its first mark.")
+}
+
+test "marks are provisional until a whole block is read" {
+  tab = open_tab("/")
+  tab.type("Race distance", "2.7")
+  tab.click("Heron Park 5K")
+  expect riding(tab) == "about 86.09 m"
+  expect mark_items(tab) == [
+    "Km 1 · Lake Path 59.54 m from The Boathouse toward Willow Gate. Provisional",
+    "Km 2 · Drovers Way 26.55 m from High Street toward Park Avenue. Provisional",
+  ]
+
+  tab.type("Measured length of Drovers Way", "419.27")
+  tab.press("enter")
+  expect riding(tab) == "86.09 m"
+  expect mark_items(tab) == [
+    "Km 1 · Lake Path 57.54 m from The Boathouse toward Willow Gate. Not set",
+    "Km 2 · Drovers Way 28.55 m from High Street toward Park Avenue. Not set",
+  ]
+}
+
+test "marks at the start are set, and those on the turnaround are once its nail is" {
+  tab = open_tab("/")
+  tab.click("Riverside 5K")
+  tab.click("8K")
+  expect (tab.texts(css(".course dd"))[0], riding(tab)) == ("4", "None")
+  expect tab.texts(css(".mark-name")).map(name => name.cut_last(' ').1 else "")
+    == ["1", "1", "2", "2", "3", "3", "4"]
+  (turn, start) = ("At the turnaround.", "At the start.")
+  expect tab.texts(css(".marks li p")) == [turn, start, turn, start, turn, start, turn]
+  waits = "Awaits its nail"
+  expect tab.texts(css(".marks .badge")) == [waits, "Set", waits, "Set", waits, "Set", waits]
+
+  tab.click("I've measured it and set the nail")
+  expect tab.texts(css(".marks .badge")) == List.filled(7, "Set")
+}
