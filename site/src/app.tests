@@ -12,9 +12,18 @@ test "the plan shows the town's streets and landmarks" {
 
 test "the page fits a phone, a tablet and a small laptop" {
   tab = open_tab("/")
-  tab.resize(each(360, 920, 1061, 1260, 1280), 800)
-  expect not tab.overflows_horizontally(css("html"))
-  expect not tab.overflows_horizontally(css(".finalists"))
+
+  // The longest race has the widest figures.
+  if each(false, true) {
+    tab.type("Race distance", "100")
+    tab.click("Both")
+  }
+
+  for width in [360, 700, 920, 1061, 1260, 1280] {
+    tab.resize(width, 800)
+    expect not tab.overflows_horizontally(css("html"))
+    expect not tab.overflows_horizontally(css(".finalists"))
+  }
 }
 
 fn is_under_zoom_buttons(tab: BrowserTab, target: Text) -> Bool {

@@ -9,10 +9,10 @@ import ./terrain
 // Only a mark that's `ready` can be set. One that's `awaiting_turn` is set by the turnaround's
 // nail.
 pub table Status | label: Str {
-  provisional | "Provisional"
-  ready | "Not set"
-  awaiting_turn | "Awaits its nail"
-  set | "Set"
+  provisional    | "Provisional"
+  ready          | "Not set"
+  awaiting_turn  | "Awaits its nail"
+  set            | "Set"
 }
 
 // `piece` is the index of the piece that it's on. It has no ride if it's on a known point or the

@@ -1,4 +1,5 @@
-// The race that's being planned: its distance and marks, its start area, the closures and the limits.
+// The race that's being planned: its distance and marks, its start area, the closures and the
+// limits.
 import json { Json }
 import storage
 import ../rules/distance { Unit }

@@ -51,10 +51,11 @@ pub view CourseCard(made: Offer, wanted_cm: Int) {
     if made.rides.is_empty() {
       <FilingForm key={made.source.name} shape={made.outline}/>
     }
-    <MarkList made={made}/>
     <button on.click={@shows_sheet = true}>
       <Icon name={icons.clipboard_list}/>"Measurement sheet"
     </button>
+    // These come last, since a long race has over a hundred.
+    <MarkList made={made}/>
   </article>
   if @shows_sheet { <Sheet made={made} on.close={@shows_sheet = false}/> }
 }

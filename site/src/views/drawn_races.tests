@@ -56,9 +56,9 @@ fn check_table(tab: BrowserTab, race: Race) {
   expect tab.texts(css(".finalists .row-link")) == verdicts.finalists.map(made => made.source.name)
   cells = tab.texts(css(".finalists tr:has(.row-link) > *"))
   for i, made in verdicts.finalists {
-    row = cells[6 * i..6 * i + 6]
+    row = cells[7 * i..7 * i + 7]
     expect (to_measure_cm(row[1]), shown_cm(row[2])) == (made.fresh_cm, made.course.cm)
-    expect row[3..]
+    expect row[3..6]
       == ["{made.climb_cm.ceil_div(100)} m", "{made.sharp_turns.size}", "{made.marshals.size}"]
   }
 }

@@ -2,6 +2,7 @@
 import fields
 import extra/data_table
 import ../rules/distance { exact }
+import ../rules/marks { riding_cm }
 import ../rules/offer { Offer }
 import ../rules/shortlist { whole_meters }
 import ../state/race
@@ -16,11 +17,14 @@ data Row {
   climb_m: Int,
   turns: Int,
   marshals: Int,
+  riding_cm: Int,
+  is_provisional: Bool,
 }
 
 Row is fields.Fields
 
 fn row_for(made: Offer) -> Row {
+  its_marks = results.marks_of(made)
   Row {
     name: made.source.name,
     summary: wording.summary(made),
@@ -29,6 +33,8 @@ fn row_for(made: Offer) -> Row {
     climb_m: whole_meters(made.climb_cm),
     turns: made.sharp_turns.size,
     marshals: made.marshals.size,
+    riding_cm: riding_cm(results.streets, its_marks),
+    is_provisional: wording.are_provisional(its_marks),
   }
 }
 
@@ -39,10 +45,11 @@ const columns = [
   data_table.column("climb_m", "Climb"),
   data_table.column("turns", "Sharp turns"),
   data_table.column("marshals", "Marshals"),
+  data_table.column("riding_cm", "Marks' riding"),
 ]
 
 pub view Finalists() {
-  live rows = results.verdicts.finalists.map(row_for)
+  live rows = results.verdicts.finalists.map(made => row_for(made))
   live table = data_table.table(@rows, row => row.name, columns, default_sort: "fresh_cm")
 
   if race.request is none {
@@ -57,6 +64,10 @@ pub view Finalists() {
           "fresh_cm" => <FreshBadge cm={row.fresh_cm}/>
           "cm" => "{exact(row.cm)}"
           "climb_m" => "{row.climb_m} m"
+          "riding_cm" if row.is_provisional => <span>
+            "about " <span class="figure">{exact(row.riding_cm)}</span>
+          </span>
+          "riding_cm" => <span class="figure">{wording.riding_text(row.riding_cm, false)}</span>
           else => "{@table.cell_text(row, field)}"
         }
       }

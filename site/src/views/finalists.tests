@@ -1,5 +1,5 @@
 import test_tabs { css, open_tab }
-import ./steps { chosen_row, click_block }
+import ./steps { chosen_row, click_block, ranking }
 
 with test_tabs
 
@@ -7,8 +7,15 @@ with test_tabs
 // comes back by half of that. The climb is 10.43 m, and marshals stand at D4, E4, D6 and C4.
 test "the Harbor 5K is mended with a measured detour" {
   tab = open_tab("/")
-  expect chosen_row(tab)
-    == ["Harbor 5K Turnaround pulled back 5.93 m", "5.93 m", "5,000.00 m", "11 m", "1", "4"]
+  expect chosen_row(tab) == [
+    "Harbor 5K Turnaround pulled back 5.93 m",
+    "5.93 m",
+    "5,000.00 m",
+    "11 m",
+    "1",
+    "4",
+    "403.41 m",
+  ]
   expect tab.texts(css(".ruled-out li")).last() == "Stadium 3K Doesn't pass through the start area."
   expect tab.count(css(".finalists .row-link")) + tab.count(css(".ruled-out li")) == 8
 }
@@ -35,6 +42,7 @@ test "two laps of a 5K make a 10K, and a turnaround makes a little more" {
     "22 m",
     "2",
     "5",
+    "925.02 m",
   ]
 }
 
@@ -58,4 +66,26 @@ test "a course that would need over ten laps as it is gets a longer out-and-back
   tab.click("Old Town Circuit")
   expect chosen_row(tab)[..3]
     == ["Old Town Circuit 10 laps · New turnaround", "121.87 m", "26,200.00 m"]
+}
+
+test "the marks' riding is a column to sort by, and has no say in the usual order" {
+  tab = open_tab("/")
+  column = css(".finalists tr:has(.row-link) > :last-child")
+  expect tab.texts(column)
+    == ["403.41 m", "300.86 m", "285.92 m", "408.45 m", "298.30 m", "254.62 m"]
+  usual = ranking(tab)
+  tab.click("Both")
+  expect (tab.texts(column)[0], ranking(tab)) == ("732.41 m", usual)
+
+  tab.click("Kilometers")
+  tab.click(css(".finalists th button", text: "Marks' riding"))
+  expect tab.texts(column)
+    == ["254.62 m", "285.92 m", "298.30 m", "300.86 m", "403.41 m", "408.45 m"]
+}
+
+test "the marks' riding is a rough figure while they're provisional" {
+  tab = open_tab("/")
+  tab.type("Race distance", "2.7")
+  tab.click("Heron Park 5K")
+  expect chosen_row(tab)[6] == "about 86.09 m"
 }

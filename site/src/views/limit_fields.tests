@@ -8,7 +8,7 @@ test "a course at a limit stays, and one that's over it is ruled out" {
   tab.type("Marshals limit", "4")
   tab.type("Sharp turns limit", "1")
   tab.type("Climb limit", "15")
-  expect chosen_row(tab)[3..] == ["11 m", "1", "4"]
+  expect chosen_row(tab)[3..6] == ["11 m", "1", "4"]
   expect tab.texts(css(".ruled-out li"))
     .has("Heron Park 5K Over your limits, with 26 m of climb and 5 marshals.")
 

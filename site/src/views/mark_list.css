@@ -1,10 +1,5 @@
 p { margin: 0; line-height: 1.35 }
-
-/* A long race has over a hundred marks, which would push the sheet's button out of reach. */
 ol { margin: 0; padding: 0; list-style: none }
-@media screen {
-  ol { max-height: 30rem; overflow-y: auto }
-}
 
 li {
   display: grid;
@@ -16,5 +11,6 @@ li {
   border-top: 1px solid var(--border);
 }
 li b { font-weight: 600 }
+.lap { white-space: nowrap }
 li p { grid-column: 1; color: var(--muted-foreground) }
 li > :last-child { grid-area: 1 / 2 / 3 }

@@ -36,7 +36,7 @@ view MarkItem(made: Offer, mark: RaceMark) {
       <b>{mark.stone.name()}</b>
       if mark.stone.unit == :mile { " ({exact(mark.stone.run_cm)})" }
       " · {results.streets.town.street(mark.at.way)}"
-      if made.outline.laps > 1 { " · lap {mark.lap}" }
+      if made.outline.laps > 1 { " · " <span class="lap">"lap {mark.lap}"</span> }
     </div>
     <p>{mark_directions(results.streets, made, mark)}</p>
     <StatusBadge status={mark.status}/>

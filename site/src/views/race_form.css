@@ -1,6 +1,7 @@
 .presets { display: flex }
 .presets button { flex: 1; padding-inline: 0 }
 .marking { margin-top: 0.6rem }
+.marking + .presets button { flex: auto }
 .amount { display: grid; grid-template-columns: minmax(0, 1fr) 5.5rem; gap: 0.5rem }
 
 .closures :global(.multi-select) { max-height: 13rem; overflow-y: auto }
