@@ -62,11 +62,11 @@ pub fn Notebook.add_nail(edit self, nail: Mark) {
   if not @nails.has(nail) { @nails.push(nail) }
 }
 
-// Whether the notebook has a reading for one of the route's blocks, or a nail on its turnaround's.
+// Whether the notebook has a reading or a nail on one of the route's blocks.
 fn Notebook.has_begun(self, route: Underway) -> Bool {
-  shape = route.outline
-  @readings.any(reading => shape.ways().any(way => way.block == reading.block))
-    or @nails.any(nail => shape.turn?.way.block == nail.way.block)
+  ways = route.outline.ways()
+  @readings.any(reading => ways.any(way => way.block == reading.block))
+    or @nails.any(nail => ways.any(way => way.block == nail.way.block))
 }
 
 // The routes aren't shown, so one that outlasted its measurements could never be undone.

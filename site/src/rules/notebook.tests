@@ -101,6 +101,20 @@ test "a route stays underway until the last of its measurements is removed" {
   expect notes.routes() == []
 }
 
+test "a nail on any of a route's blocks keeps it underway, from either end" {
+  kite = Underway { ..route_for("A", 1), outline: with_turn("A2 A1 B1 C1", 30_00, "B1 B2 A2") }
+  [kept, other] = [each("A2 A1", "B1 A1", "B2 A2"), "D1 E1"].map(route => Mark {
+    way: way(route),
+    cm: 30_00,
+  }) else panic("there are two")
+
+  var notes = Notebook { nails: [kept, other], underway: kite }
+  notes.forget_nail(other)
+  expect notes.routes() == [kite]
+  notes.forget_nail(kept)
+  expect notes.routes() == []
+}
+
 test "a notebook that was saved with a single route still has it" {
   saved =
     `{"readings":[],"nails":[],"courses":[],"underway":` + json.encode(route_for("A", 1)) + "}"

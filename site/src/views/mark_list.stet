@@ -39,7 +39,17 @@ view MarkItem(made: Offer, mark: RaceMark) {
       if made.outline.laps > 1 { " · " <span class="lap">"lap {mark.lap}"</span> }
     </div>
     <p>{mark_directions(results.streets, made, mark)}</p>
-    <StatusBadge status={mark.status}/>
+    if mark.status == :ready {
+      <button
+        class="small"
+        aria-label="I've set it: {mark.stone.name()}"
+        on.click={results.record_nail(made, mark.at)}
+      >
+        "I've set it"
+      </button>
+    } else {
+      <StatusBadge status={mark.status}/>
+    }
   </li>
 }
 

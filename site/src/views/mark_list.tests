@@ -7,10 +7,10 @@ test "the card lists the kilometer marks, each with its ride" {
   tab = open_tab("/")
   expect riding(tab) == "403.41 m"
   expect mark_items(tab) == [
-    "Km 1 · River Walk 129.00 m from Rope Walk toward Esplanade. Not set",
-    "Km 2 · The Quay 35.03 m from Stadium Way toward Foundry Street. Not set",
-    "Km 3 · Harbor Bridge 149.50 m from Esplanade toward The Quay. Not set",
-    "Km 4 · Esplanade 89.88 m from Chapel Street toward Station Road. Not set",
+    "Km 1 · River Walk 129.00 m from Rope Walk toward Esplanade. I've set it",
+    "Km 2 · The Quay 35.03 m from Stadium Way toward Foundry Street. I've set it",
+    "Km 3 · Harbor Bridge 149.50 m from Esplanade toward The Quay. I've set it",
+    "Km 4 · Esplanade 89.88 m from Chapel Street toward Station Road. I've set it",
   ]
 }
 
@@ -19,9 +19,9 @@ test "miles can be chosen, or both, and the choice is saved" {
   tab.click("Miles")
   expect riding(tab) == "329.00 m"
   expect mark_items(tab) == [
-    "Mile 1 (1,609.35 m) · The Quay 123.50 m from Harbor Bridge toward Foundry Street. Not set",
-    "Mile 2 (3,218.69 m) · Esplanade 69.19 m from Fish Lane toward Cooper Street. Not set",
-    "Mile 3 (4,828.04 m) · High Street 136.31 m from Chapel Street toward Station Road. Not set",
+    "Mile 1 (1,609.35 m) · The Quay 123.50 m from Harbor Bridge toward Foundry Street. I've set it",
+    "Mile 2 (3,218.69 m) · Esplanade 69.19 m from Fish Lane toward Cooper Street. I've set it",
+    "Mile 3 (4,828.04 m) · High Street 136.31 m from Chapel Street toward Station Road. I've set it",
   ]
 
   tab.click("Both")
@@ -62,12 +62,13 @@ test "marks are provisional until a whole block is read" {
     "Km 2 · Drovers Way 26.55 m from High Street toward Park Avenue. Provisional",
   ]
 
+  expect tab.count(css(".marks button")) == 0
   tab.type("Measured length of Drovers Way", "419.27")
   tab.press("enter")
   expect riding(tab) == "86.09 m"
   expect mark_items(tab) == [
-    "Km 1 · Lake Path 57.54 m from The Boathouse toward Willow Gate. Not set",
-    "Km 2 · Drovers Way 28.55 m from High Street toward Park Avenue. Not set",
+    "Km 1 · Lake Path 57.54 m from The Boathouse toward Willow Gate. I've set it",
+    "Km 2 · Drovers Way 28.55 m from High Street toward Park Avenue. I've set it",
   ]
 }
 

@@ -38,3 +38,5 @@ pub fn sheet_rows(tab: BrowserTab) -> List<Text> {
 pub fn mark_items(tab: BrowserTab) -> List<Text> { tab.texts(css(".marks li")) }
 
 pub fn riding(tab: BrowserTab) -> Text { tab.texts(css(".riding-total")).join("") }
+
+pub fn set_mark(tab: BrowserTab, name: Str) { tab.click("I've set it: {name}") }
