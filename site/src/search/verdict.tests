@@ -2,6 +2,7 @@ import random
 import ../rules/grid { grid_ground, grid_town, with_turn }
 import ../rules/ground { Mark }
 import ../rules/fieldwork { Ride }
+import ../rules/marks { RaceMark, marks_for, riding_cm }
 import ../rules/notebook { Notebook, Reading }
 import ../rules/offer { StartArea }
 import ../rules/outline { Outline }
@@ -331,4 +332,45 @@ fn change_roadwork(seed: u32) {
 
 test "a route that's underway gives way only as the roadwork requires" (seed: u32) {
   change_roadwork(seed)
+}
+
+fn Trial.marks(self, notes: Notebook, made: Offer) -> List<RaceMark> {
+  marks_for(@ground(notes), made, :both, @request.wanted_cm)
+}
+
+// The route may be underway already, from before some roadwork ended. Its limits are then made the
+// route's very figures, so that a nail that added to one of them would lose it.
+test "setting a mark never changes its course's route or length, or moves a mark" (seed: u32) {
+  var rng = random.new(seed)
+  for drawn in draw_trials(edit rng) {
+    var notes = Notebook {}, trial = copy drawn
+    for _ in 0..rng.below(4) { trial.measure(edit notes, edit rng) }
+    if rng.below(2) == 0 { trial.closed.retain(_ => rng.below(2) == 0) }
+    first = trial.finalist(notes) else continue
+    trial.limits = Limits {
+      climb_m: first.climb_cm.ceil_div(100),
+      sharp_turns: first.sharp_turns.size,
+      marshals: first.marshals.size,
+    }
+
+    var made = copy first
+    for _ in 0..3 {
+      before = trial.marks(notes, made)
+      ready = before.filter(mark => mark.status == :ready)
+      if ready.is_empty() { break }
+      chosen = ready[rng.below(ready.size)]
+      riding_before = riding_cm(trial.ground(notes), before)
+      notes.add_nail(chosen.at)
+      notes.keep_route(route_of(made, trial.ground(notes), trial.request))
+      expect notes.is_on(wrenmouth)
+
+      made = trial.finalist(notes) else panic("the nail ruled out {trial.source.name}")
+      after = trial.marks(notes, made)
+      expect (made.outline, made.course.cm) == (first.outline, first.course.cm)
+      expect after.map(mark => (mark.stone, mark.lap, mark.at))
+        == before.map(mark => (mark.stone, mark.lap, mark.at))
+      expect after.any(mark => mark.stone == chosen.stone and mark.status == :set)
+      expect riding_cm(trial.ground(notes), after) < riding_before
+    }
+  }
 }

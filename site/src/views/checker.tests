@@ -1,11 +1,14 @@
 // Reads a measurement sheet as a stranger would, with the street plan and the measurer's figures,
 // and holds it to the rules in SPEC.md. It uses none of the code that lays out or marks a course.
+import ../rules/distance { exact }
 import ../rules/ground { Mark }
+import ../rules/marks { marks_for, riding_cm }
 import ../rules/sheet_lines { Line }
 import ../rules/town { BlockId, JunctionId, Way }
 import ../wrenmouth/archive
 import ../wrenmouth/plan { wrenmouth }
 import ../wrenmouth/races { Race, draw_race }
+import ./wording { are_provisional, mark_directions, riding_text }
 
 // Only the turnaround's block has places inside it.
 type Place = junction(JunctionId) | inside(way: Way, cm: Int)
@@ -104,7 +107,142 @@ test "every finalist's sheet can be followed on the plan, and keeps the rules" (
   }
 }
 
-// A search that gave up would keep every claim, and pass the test above.
+// A line of the sheet, as distances along its block.
+data Leg { way: Way, from_cm: Int, to_cm: Int, is_whole_estimate: Bool }
+
+fn legs_of(race: Race, lines: [Line], start: JunctionId, turn: Mark?) -> List<Leg> {
+  var at = Place.junction(start), legs = List<Leg>()
+  for line in lines {
+    way = way_of(line, at)
+    from = find(race, way, line.from, turn)
+    to = find(race, way, line.to.cut_text(" toward ").0, turn)
+    is_whole = from.place is :junction(_) and to.place is :junction(_)
+    legs.push(Leg {
+      way,
+      from_cm: from.cm,
+      to_cm: to.cm,
+      is_whole_estimate: is_whole and line.needs_measuring,
+    })
+
+    at = to.place
+  }
+
+  legs
+}
+
+// The known points on a leg's block with their names, in the order that its runners would pass
+// them.
+fn known_points(race: Race, leg: Leg) -> List<(Int, Text)> {
+  (way, measured) = (leg.way, measured_cm(race, leg.way.block))
+  var points: List<(Int, Text)> = [(0, name_of(way, way.from))]
+  if measured is some(length) { points.push((length, name_of(way, way.to))) }
+  for nail in archive.survey.nails + race.notes.nails {
+    for cm in [nail.cm, (measured else 0) - nail.cm] {
+      if has_nail(race, way, cm) {
+        points.push((cm, "the nail ({exact(cm)} from {name_of(way, way.from)})"))
+      }
+    }
+  }
+
+  points.sorted_by(((cm, _)) => if leg.from_cm < leg.to_cm { cm } else { -cm })
+}
+
+// The block, and how far it is from the lower numbered of its junctions.
+fn spot_of(race: Race, way: Way, cm: Int) -> (BlockId, Int) {
+  length = measured_cm(race, way.block) else wrenmouth.blocks[way.block].plan_cm
+  (way.block, if way.from < way.to { cm } else { length - cm })
+}
+
+pub data ShownMark { name: Text, street: Text, lap: Int, directions: Text, status: Text }
+
+// The kilometer and mile marks and their riding, found by following the sheet from the start.
+pub fn marks_by_sheet(
+  race: Race,
+  lines: [Line],
+  start: JunctionId,
+  turn: Mark?,
+  laps: Int,
+) -> (List<ShownMark>, Text) {
+  legs = legs_of(race, lines, start, turn)
+  is_provisional = legs.any(leg => leg.is_whole_estimate)
+  stones = (
+    List.filled_by(100, i => ((i + 1) * 1000_00, "Km {i + 1}"))
+      + List.filled_by(100, i => (((i + 1) * 1609_344 + 9) / 10, "Mile {i + 1}"))
+  )
+    .filter(((run_cm, _)) => run_cm < race.wanted_cm)
+    .sorted()
+  var shown = List<ShownMark>(), rides = Map<(BlockId, Int), Int>()
+  for (run_cm, name) in stones {
+    at = lines.find_where(line => line.total_cm >= run_cm) else panic("{name} is past the finish")
+    (leg, way, short_by) = (legs[at], legs[at].way, lines[at].total_cm - run_cm)
+    cm = if leg.from_cm < leg.to_cm { leg.to_cm - short_by } else { leg.to_cm + short_by }
+    (from_cm, from) = known_points(race, leg).min_by(((point, _)) => (point - cm).abs())
+      else panic("nothing is known")
+    is_on_turn = turn.map(it => spot_of(race, it.way, it.cm)) == spot_of(race, way, cm)
+    ride_cm = if is_on_turn { 0 } else { (cm - from_cm).abs() }
+    _ = rides.get_or_insert(spot_of(race, way, cm), ride_cm)
+
+    directions: Text = if ride_cm > 0 {
+      "{exact(ride_cm)} from {from} toward {name_of(way, if from_cm < cm { way.to } else { way.from })}."
+    } else if is_on_turn {
+      "At the turnaround."
+    } else if not from.starts_with("the nail")
+        and (if cm == 0 { way.from } else { way.to }) == start {
+      "At the start."
+    } else {
+      "At {from}."
+    }
+
+    status = match (is_provisional, from_cm == cm, is_on_turn) {
+      (true, _, _) => "Provisional"
+      (_, true, _) => "Set"
+      (_, _, true) => "Awaits its nail"
+      else => "Not set"
+    }
+
+    lap = at / (lines.size / laps) + 1
+    shown.push(ShownMark { name, street: lines[at].street, lap, directions, status })
+  }
+
+  total_cm = rides.values().sum()
+  if is_provisional and not shown.is_empty() { return (shown, "about {exact(total_cm)}") }
+  (shown, if total_cm == 0 { "None" } else { exact(total_cm) })
+}
+
+// Some marks are set along the way, so that the second look has their nails.
+fn check_marks(take race: Race) {
+  for _ in 0..2 {
+    (looked_at, streets) = (copy race, race.ground())
+    for made in looked_at.verdicts().finalists {
+      found = marks_for(streets, made, :both, race.wanted_cm)
+      shown = found.map(mark => ShownMark {
+        name: mark.stone.name(),
+        street: wrenmouth.street(mark.at.way),
+        lap: mark.lap,
+        directions: mark_directions(streets, made, mark),
+        status: mark.status.label,
+      })
+
+      (lines, shape) = (sheet_lines.lines_for(streets, made.course), made.outline)
+      expect (shown, riding_text(riding_cm(streets, found), are_provisional(found)))
+        == marks_by_sheet(looked_at, lines, shape.start, shape.turn, shape.laps)
+      for mark in found {
+        if mark.status == :ready and mark.stone.number % 3 == 1 { race.notes.add_nail(mark.at) }
+      }
+    }
+  }
+}
+
+// At a whole number of kilometers, marks often fall on the start, the turnaround and each other.
+test "every mark is where the sheet leads, and is ridden to from the nearest known point" (
+  seed: u32,
+) {
+  race = draw_race(seed)
+  check_marks(race)
+  check_marks(Race { ..race, wanted_cm: race.wanted_cm.ceil_div(2000_00) * 2000_00 })
+}
+
+// A search that gave up would keep every claim, and pass the tests above.
 test "drawn races have plenty of finalists, of every kind" {
   offers =
     List.filled_by(100, seed => draw_race(u32(seed))).flat_map(race => race.verdicts().finalists)

@@ -9,8 +9,8 @@ import ../rules/sheet_lines { Line }
 import ../rules/town { BlockId, JunctionId }
 import ../wrenmouth/plan { wrenmouth }
 import ../wrenmouth/races { Race, draw_race }
-import ./checker { check_sheet, shown_cm }
-import ./steps { chosen_row }
+import ./checker { check_sheet, marks_by_sheet, shown_cm }
+import ./steps { chosen_row, mark_items, riding }
 import ./wording { end_name }
 
 with test_tabs
@@ -40,6 +40,7 @@ fn open_race(race: Race) -> BrowserTab {
   tab.type("Start radius", "{race.radius_m}")
   tab.type("Unit", race.unit.label)
   tab.type("Race distance", race.amount)
+  tab.click("Both")
   tab
 }
 
@@ -147,6 +148,17 @@ fn check_chosen(tab: BrowserTab, race: Race) {
   rides = tab.texts(css(".ride > b:nth-child(2)")).map(text => shown_cm(text.replace("about ", "")))
   expect fresh_cm == rides.sum() and (fresh_cm == 0) == (estimates == 0)
   check_reading_fields(tab, race)
+
+  (marks, total) = marks_by_sheet(race, lines, start_on_card(tab), turn_on_card(tab), laps)
+  expect (riding(tab), chosen_row(tab)[6]) == (total, total)
+  items = mark_items(tab)
+  expect items.size == marks.size
+  for i, mark in marks {
+    lap = if laps > 1 { " · lap {mark.lap}" } else { "" }
+    status = mark.status.replace("Not set", "I've set it")
+    expect items[i].starts_with("{mark.name} ")
+      and items[i].ends_with(" · {mark.street}{lap} {mark.directions} {status}")
+  }
 }
 
 // Records the finalist's first ride on the page, and in the race's own notebook.
