@@ -13,8 +13,16 @@
 .glyph { stroke: var(--card); stroke-width: 7 }
 .old-nail { fill: none; stroke: var(--foreground); stroke-width: 6; stroke-dasharray: 13 10 }
 
-.kilometer circle { fill: var(--card); stroke: var(--measured); stroke-width: 6 }
-.kilometer text { fill: var(--measured); font-size: 35px; font-weight: 700; text-anchor: middle }
+.leader { stroke: var(--foreground); stroke-width: 5 }
+.pin { fill: var(--foreground); stroke: var(--card); stroke-width: 4 }
+.plate { fill: var(--card); stroke: var(--foreground); stroke-width: 4 }
+.tag { color: var(--measured) }
+.tag.unit-mile { color: light-dark(#a3246c, #f59ac9) }
+.tag :is(circle, rect) { fill: var(--card); stroke: currentColor; stroke-width: 6 }
+.tag text { fill: currentColor; font-size: 35px; font-weight: 700; text-anchor: middle }
+.tag.set :is(circle, rect) { fill: currentColor; stroke: var(--card) }
+.tag.set text { fill: var(--card) }
+.tag.provisional :is(circle, rect) { stroke: var(--estimated); stroke-dasharray: 16 7 }
 
 .legend {
   display: flex;

@@ -2,6 +2,8 @@
 import ../rules/course { Course, Span }
 import ../rules/geometry { Point }
 import ../rules/ground { Ground, Mark }
+import ../rules/marks { RaceMark, Status }
+import ../rules/milestones { Milestone }
 import ../rules/offer { Offer }
 import ../rules/outline { Outline }
 import ../rules/terrain { heading_at, point_at }
@@ -9,6 +11,7 @@ import ../rules/town { BlockId }
 import ../state/results
 import ../wrenmouth/plan { wrenmouth }
 import ./drawing { Pose, path_through }
+import ./signposts { Pin, Signpost, half_tag_width, plot_around, signposts_for }
 
 // Runners are drawn on their own right, so that a street that's run both ways shows two lanes.
 const lane_offset = 12.0
@@ -66,9 +69,14 @@ pub view Route(made: Offer) {
   </g>
 }
 
-// A long race has a sign only every 5 km, or they'd hide the route.
+// A long race has a sign only at every fifth mark, or they'd hide the route.
+fn sign_gap(cm: Int) -> Int {
+  if cm > 12_000_00 { 5 } else { 1 }
+}
+
+// These label the profile, which is always in kilometers.
 pub fn kilometer_signs(cm: Int) -> List<Int> {
-  gap = if cm > 12_000_00 { 5 } else { 1 }
+  gap = sign_gap(cm)
   List.filled_by(max(cm - 50_00, 0) / (gap * 1000_00), i => (i + 1) * gap)
 }
 
@@ -76,23 +84,40 @@ fn stand(at: Point) -> Text { Pose { at }.transform() }
 
 fn stand_at(streets: Ground, mark: Mark) -> Text { stand(point_at(streets, mark.way, mark.cm)) }
 
+// A sharp turn's sign stands beside the corner, where it can't hide a marshal.
+fn beside(corner: Point) -> Point { Point { x: corner.x - 52.0, y: corner.y + 56.0 } }
+
+fn mark_signs(streets: Ground, made: Offer, all: [RaceMark]) -> List<Signpost> {
+  var taken = [plot_around(wrenmouth.junctions[made.outline.start].at, 52)].list()
+  taken += made.marshals.map(id => plot_around(wrenmouth.junctions[id].at, 38))
+  taken += made.sharp_turns.map(corner => plot_around(beside(corner), 34))
+  if made.outline.turn is some(turn) {
+    taken.push(plot_around(point_at(streets, turn.way, turn.cm), 48))
+  }
+
+  pins = all
+    .filter(mark => mark.stone.number % sign_gap(made.course.cm) == 0)
+    .map(mark => Pin { mark, at: runner_pose(streets, made.course, mark.stone.run_cm).at })
+  signposts_for(pins, taken)
+}
+
 pub view Signs(made: Offer) {
+  live posts = mark_signs(results.streets, made, results.marks_of(made))
+
+  // These go under all the signs, and only show where one isn't on its mark's spot.
+  for i, post in @posts key i {
+    for j, pin in post.pins key j {
+      <path class="leader" d="{path_through([pin.at])}L{post.plot.x} {post.plot.y}"/>
+      <circle class="pin" r="11" transform={stand(pin.at)}/>
+    }
+  }
   for id in made.marshals {
     <g class="marshal-sign" transform={stand(wrenmouth.junctions[id].at)}><MarshalSign/></g>
   }
   for i, corner in made.sharp_turns key i {
-    // It stands beside the corner, where it can't hide a marshal.
-    <g transform={stand(Point { x: corner.x - 52.0, y: corner.y + 56.0 })}><SharpSign/></g>
+    <g transform={stand(beside(corner))}><SharpSign/></g>
   }
-  for km in kilometer_signs(made.course.cm) {
-    <g
-      class="kilometer"
-      transform={stand(runner_pose(results.streets, made.course, km * 1000_00).at)}
-    >
-      <circle r="30"/>
-      <text y="12">"{km}"</text>
-    </g>
-  }
+  for i, post in @posts key i { <MarkSign post={post}/> }
   <Ends shape={made.outline}/>
   if made.source.outline.turn is some(nail) and made.move != :stays {
     <g class="old-turn" transform={stand_at(results.streets, nail)}><OldTurnSign/></g>
@@ -105,6 +130,39 @@ pub view Ends(shape: Outline) {
   if shape.turn is some(turn) {
     <g class="turn" transform={stand_at(results.streets, turn)}><TurnSign/></g>
   }
+}
+
+view MarkSign(post: Signpost) {
+  live offsets = post.tag_offsets()
+  plot = post.plot
+
+  <g class="mark-sign" transform="translate({plot.x} {plot.y})">
+    if post.pins.size > 1 {
+      (right, down) = (plot.half_width - 2, plot.half_height - 2)
+      <rect class="plate" x={-right} y={-down} width={2 * right} height={2 * down} rx="22"/>
+    }
+    for i, pin in post.pins key i {
+      (x, y) = @offsets[i]
+      <g transform="translate({x} {y})"><Tag stone={pin.mark.stone} status={pin.mark.status}/></g>
+    }
+  </g>
+}
+
+view Tag(stone: Milestone, status: Status = :ready) {
+  <g
+    class="tag unit-{stone.unit.name}"
+    class.set={status == :set}
+    class.provisional={status == :provisional}
+  >
+    if stone.unit == :mile {
+      right = half_tag_width(stone) - 4
+      <rect x={-right} y="-28" width={2 * right} height="56"/>
+      <text y="12">"{stone.number} mi"</text>
+    } else {
+      <circle r="30"/>
+      <text y="12">"{stone.number}"</text>
+    }
+  </g>
 }
 
 view MarshalSign() { <path class="sign marshal" d="M0 -30L30 0L0 30L-30 0Z"/> }
@@ -121,6 +179,9 @@ view TurnSign() {
   <path class="glyph" d="M15 19V-6A13 13 0 0 0 -11 -6V17M-20 8L-11 19L-2 8"/>
 }
 
+const first_kilometer = Milestone { unit: :kilometer, number: 1, run_cm: 1000_00 }
+const first_mile = Milestone { unit: :mile, number: 1, run_cm: 1609_35 }
+
 pub view Legend() {
   <ul class="legend" aria-label="Legend">
     <Key label="Measured"><path class="piece" d="M-45 0H45"/></Key>
@@ -131,6 +192,11 @@ pub view Legend() {
     <Key label="Old turnaround"><OldTurnSign/></Key>
     <Key label="Marshal"><MarshalSign/></Key>
     <Key label="Sharp turn"><SharpSign/></Key>
+    <Key label="Kilometer"><g transform="scale(1.6)"><Tag stone={first_kilometer}/></g></Key>
+    <Key label="Mile"><g transform="scale(1.2)"><Tag stone={first_mile}/></g></Key>
+    <Key label="Filled in once set">
+      <g transform="scale(1.6)"><Tag stone={first_kilometer} status={:set}/></g>
+    </Key>
   </ul>
 }
 
