@@ -84,14 +84,15 @@ async function openTab() {
       const paper = { width: 739, height: 979, deviceScaleFactor: 1, mobile: false };
       await send("Emulation.setDeviceMetricsOverride", paper, sessionId);
       await send("Emulation.setEmulatedMedia", { media: "print" }, sessionId);
+      const cells = ".pieces tbody tr:has(span) > *, .sheet-marks tbody tr:has(.directions) > *";
       return JSON.parse(await until(`JSON.stringify(
-        [...document.querySelectorAll(".pieces tbody tr:has(span) > *")].filter(cell => {
+        [...document.querySelectorAll("${cells}")].filter(cell => {
           const text = new Range();
           text.selectNodeContents(cell.querySelector("span") ?? cell);
           const lines = new Set([...text.getClientRects()].map(line => line.top)).size;
           return cell.scrollWidth > cell.clientWidth
             || cell.getBoundingClientRect().right > ${paper.width}
-            || (lines > 1 && !cell.textContent.includes(" toward "));
+            || (lines > 1 && !cell.textContent.includes(" toward ") && !cell.matches(".directions"));
         }).map(cell => cell.textContent))`));
     },
     async print(options) {
@@ -132,6 +133,9 @@ function pageTexts(pdf) {
 }
 
 const piecesOn = page => page.match(/mMeasured|mNeedsmeasuring/g)?.length ?? 0;
+const marksOn = page => page.match(/\.(Notset|Set|Provisional|Awaitsitsnail)/g)?.length ?? 0;
+const hasPlan = page => page.includes("WestSands");
+const total = counts => counts.reduce((sum, count) => sum + count);
 
 async function openSheet(...clicks) {
   const tab = await openTab();
@@ -141,13 +145,16 @@ async function openSheet(...clicks) {
   return tab;
 }
 
-// Every page has a piece on it, and no piece is left off. Returns the number of pages.
-async function checkPrintout(tab, pieces, options = {}) {
-  const counts = (await tab.print(options)).map(piecesOn);
-  const report = `${pieces} pieces with ${JSON.stringify(options)} were printed as ${counts}`;
-  assert.ok(!counts.includes(0), report);
-  assert.equal(counts.reduce((sum, count) => sum + count), pieces, report);
-  return counts.length;
+// The plan is on the first page, every other has a mark or a piece on it, and none of those is left
+// off. Returns the text of each page.
+async function checkPrintout(tab, pieces, marks, options = {}) {
+  const pages = await tab.print(options);
+  const counts = pages.map(page => `${marksOn(page)} marks and ${piecesOn(page)} pieces`);
+  const report = `with ${JSON.stringify(options)}, the pages had ${counts.join("; ")}`;
+  assert.deepEqual(pages.map(hasPlan), pages.map((_, at) => at == 0), report);
+  assert.ok(pages.slice(1).every(page => marksOn(page) + piecesOn(page) > 0), report);
+  assert.deepEqual([total(pages.map(piecesOn)), total(pages.map(marksOn))], [pieces, marks], report);
+  return pages;
 }
 
 try {
@@ -155,24 +162,28 @@ try {
   const long = await openSheet("Half", "Esplanade 4 Miler");
   const short = await openSheet("Mile");
   for (const landscape of [false, true]) {
-    await checkPrintout(first, 18, { landscape });
-    await checkPrintout(long, 75, { landscape });
-    await checkPrintout(short, 6, { landscape });
+    await checkPrintout(first, 18, 4, { landscape });
+    await checkPrintout(long, 75, 21, { landscape });
+    await checkPrintout(short, 6, 1, { landscape });
   }
 
-  assert.equal(await checkPrintout(first, 18), 1, "a 5K's sheet takes more than one page");
+  const pages = await checkPrintout(first, 18, 4);
+  assert.deepEqual(pages.map(piecesOn), [0, 18], "a 5K's pieces aren't all on its second page");
+  for (const words of ["5,000.00 m is an estimate", "The Pier, 5.93 m", "Marks' riding: 403.41 m"]) {
+    assert.ok(pages[0].includes(words.replaceAll(" ", "")), `the first page lacks ${words}`);
+  }
 
-  // The longest race has far more pieces than the table draws on the screen.
-  const longest = await openSheet();
+  // The longest race has far more pieces and marks than the tables draw on the screen.
+  const longest = await openSheet("Both");
   await longest.setDistance(100);
   await longest.until(`document.querySelector(".course-sheet h2").textContent.includes("100,000")`);
-  await checkPrintout(longest, 360);
+  await checkPrintout(longest, 360, 161);
 
   // Space below the table would spill onto a page of its own just when the last piece only just
   // fits. So the foot of the page is moved up, a little at a time, until that piece no longer does.
-  let marginBottom = 5;
-  while ((await checkPrintout(short, 6, { marginBottom })) == 1) marginBottom += 0.1;
-  assert.ok(marginBottom > 5, "the sheet never fitted on one page");
+  let marginBottom = 0;
+  while ((await checkPrintout(short, 6, 1, { marginBottom })).length == 1) marginBottom += 0.1;
+  assert.ok(marginBottom > 0, "the sheet never fitted on one page");
 
   // Between them, these have the longest names, the longest directions and the longest distance.
   const others = ["Heron Park 5K", "Riverside 5K", "Beacon Hill 8K", "Old Town Circuit"];

@@ -10,7 +10,7 @@ import ../rules/town { BlockId, JunctionId }
 import ../wrenmouth/plan { wrenmouth }
 import ../wrenmouth/races { Race, draw_race }
 import ./checker { check_sheet, marks_by_sheet, shown_cm }
-import ./steps { chosen_row, mark_items, riding }
+import ./steps { chosen_row, mark_items, riding, sheet_marks }
 import ./wording { end_name }
 
 with test_tabs
@@ -127,8 +127,10 @@ fn check_chosen(tab: BrowserTab, race: Race) {
   length = chosen_row(tab)[2]
   expect tab.texts(css(".length > b")) == [length]
   tab.click("Measurement sheet")
-  expect tab.texts(css(".course-sheet h2")) == ["Measurement sheet: {length}"]
   lines = tab.texts(css(".pieces tbody tr:has(span) > *")).chunks(7).map(line_on_screen)
+  caveat = if lines.any(line => line.needs_measuring) { " is an estimate" } else { "" }
+  expect tab.texts(css(".course-sheet h2")) == ["Measurement sheet: {length}{caveat}"]
+  on_sheet = sheet_marks(tab)
   tab.click("Download CSV")
   tab.click("Close")
   check_sheet(race, lines, start_on_card(tab), turn_on_card(tab), shown_cm(length))
@@ -152,12 +154,15 @@ fn check_chosen(tab: BrowserTab, race: Race) {
   (marks, total) = marks_by_sheet(race, lines, start_on_card(tab), turn_on_card(tab), laps)
   expect (riding(tab), chosen_row(tab)[6]) == (total, total)
   items = mark_items(tab)
-  expect items.size == marks.size
+  expect (items.size, on_sheet.size) == (marks.size, marks.size)
   for i, mark in marks {
     lap = if laps > 1 { " · lap {mark.lap}" } else { "" }
     status = mark.status.replace("Not set", "I've set it")
     expect items[i].starts_with("{mark.name} ")
       and items[i].ends_with(" · {mark.street}{lap} {mark.directions} {status}")
+    lap_cell = if laps > 1 { " {mark.lap}" } else { "" }
+    expect on_sheet[i].starts_with("{mark.name} ")
+      and on_sheet[i].ends_with(" m{lap_cell} {mark.street} {mark.directions} {mark.status}")
   }
 }
 

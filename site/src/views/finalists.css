@@ -5,7 +5,7 @@
 /* Seven columns only fit beside the card if they're close, and their headings and "about" wrap. */
 @media (min-width: 601px) {
   .finalists :global(:is(th, td):not(:first-child)) { padding-inline-start: 0 }
-  .finalists :global(:is(thead button, td:last-child)) { white-space: normal }
+  .finalists :global(:is(th:nth-child(n + 3) button, td:last-child)) { white-space: normal }
   .finalists :global(thead button) { line-height: 1.2; text-align: inherit }
 }
 .figure { white-space: nowrap }

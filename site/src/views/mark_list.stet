@@ -1,6 +1,6 @@
 // The chosen course's kilometer and mile marks, in running order.
 import ../rules/distance { exact }
-import ../rules/marks { RaceMark, Status, riding_cm }
+import ../rules/marks { RaceMark, riding_cm }
 import ../rules/offer { Offer }
 import ../state/results
 import ./wording { are_provisional, mark_directions, riding_text }
@@ -48,13 +48,13 @@ view MarkItem(made: Offer, mark: RaceMark) {
         "I've set it"
       </button>
     } else {
-      <StatusBadge status={mark.status}/>
+      <span
+        class="badge"
+        class.success={mark.status == :set}
+        class.warning={mark.status == :provisional}
+      >
+        {mark.status.label}
+      </span>
     }
   </li>
-}
-
-pub view StatusBadge(status: Status) {
-  <span class="badge" class.success={status == :set} class.warning={status == :provisional}>
-    {status.label}
-  </span>
 }

@@ -1,13 +1,16 @@
 // The measurement sheet, to read, print or download.
 import browser
 import csv
+import fields
 import icons { Icon }
 import extra/data_table
 import widgets/dialog { Dialog }
 import ../rules/distance { exact }
+import ../rules/marks { RaceMark, riding_cm }
 import ../rules/offer { Offer }
 import ../rules/sheet_lines { Line, lines_for }
 import ../state/results
+import ./street_plan { CoursePlan }
 import ./wording
 
 fn download(lines: [Line]) {
@@ -29,13 +32,101 @@ const columns = [
 
 pub view Sheet(made: Offer, on.close) {
   live lines = lines_for(results.streets, made.course)
-  live table = data_table.table(@lines, line => "{line.number}", columns, is_paged: false)
 
   <Dialog class="course-sheet" aria-label="Measurement sheet" on.close={on.close()}>
     <hgroup>
-      <h2>"Measurement sheet: {exact(made.course.cm)}"</h2>
+      <h2>
+        "Measurement sheet: {exact(made.course.cm)}"
+        if @lines.any(line => line.needs_measuring) { " is an estimate" }
+      </h2>
       <p>"Made from {made.source.name} · {wording.summary(made)}"</p>
     </hgroup>
+    <div class="pages" tabindex="0" role="group" aria-label="The sheet's contents">
+      <CoursePlan made={made}/>
+      <Stretches made={made}/>
+      <MarkTable made={made}/>
+      <Pieces lines={@lines}/>
+    </div>
+    <footer>
+      <button on.click={download(@lines)}>
+        <Icon name={icons.download}/>"Download CSV"
+      </button>
+      <button on.click={Window.print()}><Icon name={icons.printer}/>"Print"</button>
+      <button class="primary" autofocus on.click={on.close()}>"Close"</button>
+    </footer>
+  </Dialog>
+}
+
+view Stretches(made: Offer) {
+  <section class="stretches">
+    <h3>
+      "Fresh measuring: " if made.rides.is_empty() { "None" } else { {exact(made.fresh_cm)} }
+    </h3>
+    <ul>
+      for i, ride in made.rides.sorted_by(ride => not ride.is_whole_block) key i {
+        <li>
+          <b>
+            "{results.streets.town.street(ride.way)}, "
+            if ride.is_whole_block { "about " }
+            "{exact(ride.cm())}. "
+          </b>
+          {wording.directions(results.streets, ride)}
+          if not ride.is_whole_block and made.rides.any(other => other.is_whole_block) {
+            " Leave this until last, since each block's reading will move it."
+          }
+        </li>
+      }
+    </ul>
+  </section>
+}
+
+data MarkRow { name: Text, run_cm: Int, lap: Int, street: Text, directions: Text, status: Text }
+MarkRow is fields.Fields
+
+fn mark_row(made: Offer, mark: RaceMark) -> MarkRow {
+  MarkRow {
+    name: mark.stone.name(),
+    run_cm: mark.stone.run_cm,
+    lap: mark.lap,
+    street: results.streets.town.street(mark.at.way),
+    directions: wording.mark_directions(results.streets, made, mark),
+    status: mark.status.label,
+  }
+}
+
+view MarkTable(made: Offer) {
+  live all = results.marks_of(made)
+  live rows = @all.map(mark => mark_row(made, mark))
+  live mark_columns = [
+    data_table.column("name", "Mark", sortable: false, width: 76),
+    data_table.column("run_cm", "So far", sortable: false, width: 112),
+    data_table.column("lap", "Lap", sortable: false, hidden: made.outline.laps == 1, width: 56),
+    data_table.column("street", "Street", sortable: false, width: 166),
+    data_table.column("directions", "Ride", sortable: false, width: 356, cell_class: "directions"),
+    data_table.column("status", "Status", sortable: false, width: 130),
+  ]
+
+  live table = data_table.table(@rows, row => row.name, @mark_columns, is_paged: false)
+
+  if @all.is_empty() { return }
+  <section>
+    <h3>
+      "Marks' riding: "
+      {wording.riding_text(riding_cm(results.streets, @all), wording.are_provisional(@all))}
+    </h3>
+    <data_table.Table table={@table} label="Marks" class="sheet-marks" cards={false}>
+      view cell(row, field) {
+        if field == "run_cm" { "{exact(row.run_cm)}" } else { "{@table.cell_text(row, field)}" }
+      }
+    </data_table.Table>
+  </section>
+}
+
+view Pieces(lines: List<Line>) {
+  live table = data_table.table(lines, line => "{line.number}", columns, is_paged: false)
+
+  <section class="all-pieces">
+    <h3>"Pieces"</h3>
     <data_table.Table table={@table} label="Pieces" class="pieces" cards={false}>
       view cell(line, field) {
         match field {
@@ -49,12 +140,5 @@ pub view Sheet(made: Offer, on.close) {
         }
       }
     </data_table.Table>
-    <footer>
-      <button on.click={download(@lines)}>
-        <Icon name={icons.download}/>"Download CSV"
-      </button>
-      <button on.click={Window.print()}><Icon name={icons.printer}/>"Print"</button>
-      <button class="primary" autofocus on.click={on.close()}>"Close"</button>
-    </footer>
-  </Dialog>
+  </section>
 }

@@ -1,4 +1,5 @@
-// Where the marks' signs stand on the plan, so that they hide neither each other nor the other signs.
+// Where the marks' signs stand on the plan, so that they hide neither each other nor the other
+// signs.
 import ../rules/geometry { Point, degrees_per_radian }
 import ../rules/marks { RaceMark }
 import ../rules/milestones { Milestone }
@@ -89,14 +90,20 @@ fn room_near(home: Plot, taken: [Plot]) -> Plot {
 
 fn signpost_for(pins: [Pin], taken: [Plot]) -> Signpost {
   home = home_for(pins)
-  Signpost { pins: pins.sorted_by(pin => pin.mark.stone.run_cm), home, plot: room_near(home, taken) }
+  Signpost {
+    pins: pins.sorted_by(pin => pin.mark.stone.run_cm),
+    home,
+    plot: room_near(home, taken),
+  }
 }
 
 fn Signpost.meets(self, other: Signpost) -> Bool {
   @plot.overlaps(other.plot) or @home.overlaps(other.home)
 }
 
-spec fn times_named(stone: Milestone, pins: [Pin]) -> Int { pins.count(pin => pin.mark.stone == stone) }
+spec fn times_named(stone: Milestone, pins: [Pin]) -> Int {
+  pins.count(pin => pin.mark.stone == stone)
+}
 
 // Signs that would overlap become one, which is larger and so may take in others.
 pub fn signposts_for(pins: [Pin], taken: [Plot]) -> List<Signpost> {
@@ -104,7 +111,10 @@ pub fn signposts_for(pins: [Pin], taken: [Plot]) -> List<Signpost> {
     result.sum(post => times_named(stone, post.pins)) == times_named(stone, pins)
   }
 
-  claim every post in result { every other in taken { are_apart(post.plot, other) } }
+  claim every post in result {
+    every other in taken { are_apart(post.plot, other) }
+  }
+
   claim every later in 0..result.size {
     every earlier in 0..later { are_apart(result[earlier].plot, result[later].plot) }
   }

@@ -40,3 +40,8 @@ pub fn mark_items(tab: BrowserTab) -> List<Text> { tab.texts(css(".marks li")) }
 pub fn riding(tab: BrowserTab) -> Text { tab.texts(css(".riding-total")).join("") }
 
 pub fn set_mark(tab: BrowserTab, name: Str) { tab.click("I've set it: {name}") }
+
+// The marks on a sheet that's open.
+pub fn sheet_marks(tab: BrowserTab) -> List<Text> {
+  tab.texts(css(".sheet-marks tbody tr")).filter(row => not row.is_empty())
+}

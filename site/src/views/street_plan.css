@@ -1,6 +1,11 @@
 .plan { padding: 0; overflow: hidden }
 svg { display: block; width: 100% }
 
+.course-plan { margin: 0; break-inside: avoid }
+
+/* Any wider, and it wouldn't fit under the heading on a page that's turned sideways. */
+.course-plan > svg { max-width: 46rem; margin-inline: auto }
+
 .tools { display: flex; flex-wrap: wrap; align-items: center; gap: 0.4rem 0.75rem; padding: 0.5rem }
 
 /* In any corner of the plan the zoom buttons would hide something, so they go beside the hint. */

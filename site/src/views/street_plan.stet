@@ -1,6 +1,7 @@
 // The plan, on which blocks are closed and the start area is moved.
 import icons { Icon }
 import extra/zoomable { Zoomable }
+import ../rules/offer { Offer }
 import ../rules/town { BlockId }
 import ../state/race
 import ../state/results
@@ -52,6 +53,20 @@ pub view StreetPlan(shows_files: Bool) {
     </Zoomable>
     <Legend/>
   </section>
+}
+
+// The plan with one course on it, and nothing to click.
+pub view CoursePlan(made: Offer) {
+  <figure class="course-plan">
+    <svg viewBox="0 0 {plan_width} {plan_height}" role="img" aria-label="The route and its marks">
+      <Scenery/>
+      <Route made={made}/>
+      <PlaceNames/>
+      <Barriers/>
+      <Signs made={made}/>
+    </svg>
+    <Legend/>
+  </figure>
 }
 
 view StartCircle() {
