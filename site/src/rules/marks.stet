@@ -1,9 +1,9 @@
 // Where a course's kilometer and mile marks go, and the riding that it takes to set them.
-import ./course { Course, Span }
-import ./fieldwork { Ride, begins_at_nearest_known_point, fixed_points, is_known }
+import ./course { Course, Span, may_be_offered }
+import ./fieldwork { Ride, are_rides_for, begins_at_nearest_known_point, fixed_points, is_known }
 import ./ground { Ground, Mark, Survey, length_of }
 import ./milestones { Marking, Milestone, milestones_for }
-import ./offer { Offer }
+import ./offer { Offer, is_honest }
 import ./terrain
 
 // Only a mark that's `ready` can be set. One that's `awaiting_turn` is set by the turnaround's
@@ -90,10 +90,14 @@ fn is_same_spot(ground: Ground, one: Mark, other: Mark) -> Bool {
 
 // Of two points that are equally near, it begins at the one that the runners come from.
 fn ride_to(survey: Survey, span: Span, cm: Int) -> Ride {
-  is_outward = span.from_cm < span.to_cm
-  from_cm = fixed_points(survey, span.way)
-      .min_by(point => ((point - cm).abs(), (point < cm) != is_outward))
-    else panic("a block's near end is always known")
+  claim if not is_known(survey, span.way, cm) {
+    is_ride_to(result, Mark { way: span.way, cm }, survey, span)
+  }
+
+  (points, is_outward) = (fixed_points(survey, span.way), span.from_cm < span.to_cm)
+  nearest = points.min_by(point => (point - cm).abs()) else panic("a block's near end is known")
+  opposite = 2 * cm - nearest
+  from_cm = if points.has(opposite) and (opposite < cm) == is_outward { opposite } else { nearest }
   Ride { way: span.way, from_cm, to_cm: cm, is_whole_block: false }
 }
 
@@ -105,7 +109,11 @@ table status_of(is_provisional: Bool, is_fixed: Bool, is_on_turn: Bool) -> Statu
 }
 
 fn mark_for(ground: Ground, made: Offer, stone: Milestone) -> RaceMark {
-  claim result.stone == stone and is_true_mark(result, ground, made)
+  claim result.stone == stone
+  claim if may_be_offered(made.course, ground, 0)
+      and are_rides_for(made.rides, ground.survey, made.course.pieces) {
+    is_true_mark(result, ground, made)
+  }
 
   (piece, cm) = terrain.find_piece(made.course, stone.run_cm)
   span = made.course.pieces[piece].span
@@ -125,7 +133,11 @@ fn mark_for(ground: Ground, made: Offer, stone: Milestone) -> RaceMark {
 
 pub fn marks_for(ground: Ground, made: Offer, marking: Marking, wanted_cm: Int) -> List<RaceMark> {
   claim result.map(mark => mark.stone) == milestones_for(marking, wanted_cm)
-  claim every mark in result { is_true_mark(mark, ground, made) }
+
+  // Each of `judge`'s finalists is honest.
+  claim if is_honest(made, ground, wanted_cm) {
+    every mark in result { is_true_mark(mark, ground, made) }
+  }
 
   // The measurer is never sent out from a guess, or told that a mark is set on one.
   claim every mark in result {

@@ -38,12 +38,25 @@ pub spec fn is_wanted(stone: Milestone, marking: Marking, wanted_cm: Int) -> Boo
 }
 
 fn every_whole(unit: MarkUnit, wanted_cm: Int) -> List<Milestone> {
-  count = max((wanted_cm - 1) * 10 / unit.mm, 0)
-  List.filled_by(count, i => Milestone {
-    unit,
-    number: i + 1,
-    run_cm: ((i + 1) * unit.mm).ceil_div(10),
-  })
+  claim every stone: Milestone {
+    is_due = stone.unit == unit and is_whole_unit(stone) and stone.run_cm < wanted_cm
+    result.count(other => other == stone) == if is_due { 1 } else { 0 }
+  }
+
+  var found = List<Milestone>()
+  loop {
+    invariant every stone: Milestone {
+      is_due = stone.unit == unit and is_whole_unit(stone) and stone.number <= found.size
+      found.count(other => other == stone) == if is_due { 1 } else { 0 }
+    }
+
+    invariant found.is_empty() or found.size * unit.mm <= 10 * (wanted_cm - 1)
+
+    number = found.size + 1
+    run_cm = (number * unit.mm).ceil_div(10)
+    if run_cm >= wanted_cm { return found }
+    found.push(Milestone { unit, number, run_cm })
+  }
 }
 
 pub fn milestones_for(marking: Marking, wanted_cm: Int) -> List<Milestone> {

@@ -89,6 +89,9 @@ fn room_near(home: Plot, taken: [Plot]) -> Plot {
 }
 
 fn signpost_for(pins: [Pin], taken: [Plot]) -> Signpost {
+  claim every stone: Milestone { times_named(stone, result.pins) == times_named(stone, pins) }
+  claim every other in taken { are_apart(result.plot, other) }
+
   home = home_for(pins)
   Signpost {
     pins: pins.sorted_by(pin => pin.mark.stone.run_cm),
@@ -120,9 +123,18 @@ pub fn signposts_for(pins: [Pin], taken: [Plot]) -> List<Signpost> {
   }
 
   var posts = List<Signpost>()
-  for pin in pins {
+  for done, pin in pins {
+    invariant every stone: Milestone {
+      posts.sum(post => times_named(stone, post.pins)) == times_named(stone, pins[..done])
+    }
+
     var post = signpost_for([pin], taken)
     while posts.find_where(other => post.meets(other)) is some(at) {
+      invariant every stone: Milestone {
+        posts.sum(other => times_named(stone, other.pins)) + times_named(stone, post.pins)
+          == times_named(stone, pins[..done + 1])
+      }
+
       post = signpost_for(posts.remove(at).pins + post.pins, taken)
     }
 
