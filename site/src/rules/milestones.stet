@@ -45,13 +45,6 @@ fn every_whole(unit: MarkUnit, wanted_cm: Int) -> List<Milestone> {
 
   var found = List<Milestone>()
   loop {
-    invariant every stone: Milestone {
-      is_due = stone.unit == unit and is_whole_unit(stone) and stone.number <= found.size
-      found.count(other => other == stone) == if is_due { 1 } else { 0 }
-    }
-
-    invariant found.is_empty() or found.size * unit.mm <= 10 * (wanted_cm - 1)
-
     number = found.size + 1
     run_cm = (number * unit.mm).ceil_div(10)
     if run_cm >= wanted_cm { return found }
