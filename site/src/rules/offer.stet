@@ -24,12 +24,14 @@ pub fn StartArea.has(self, town: Town, junction: JunctionId) -> Bool {
 
 pub data Request { wanted_cm: Int, area: StartArea }
 
-// A course that's been made from an old one, with the figures that it's judged by.
+// A course that's been made from an old one, with the figures that it's judged by. Its
+// route's exact spot is the nearest that the turnaround could be without leaving it short.
 pub data Offer {
   source: OldCourse,
   outline: Outline,
   course: Course,
   move: Move,
+  past_exact_cm: Int,
   rides: List<Ride>,
   fresh_cm: Int,
   climb_cm: Int,
@@ -44,6 +46,15 @@ pub fn Offer.first_lap(self) -> [Piece] {
   claim never panics
 
   @course.pieces[..@course.pieces.size / @outline.laps]
+}
+
+// Pulling the turnaround back by `past_exact_cm` leaves the course long enough, and a centimeter
+// more leaves it short.
+pub spec fn has_true_exact_spot(made: Offer, wanted_cm: Int) -> Bool {
+  laps = made.outline.laps
+  if made.outline.turn is none { return made.past_exact_cm == 0 }
+  made.past_exact_cm >= 0
+    and wanted_cm <= made.course.cm - 2 * laps * made.past_exact_cm < wanted_cm + 2 * laps
 }
 
 // The outline is what's drawn, filed and saved as the route. The course starts where it does, and
@@ -122,6 +133,7 @@ fn course_along(ground: Ground, shape: Outline, wanted_cm: Int) -> Course? {
 // Returns none if the outline breaks any of a course's rules.
 pub fn make_offer(ground: Ground, source: OldCourse, outline: Outline, wanted_cm: Int) -> Offer? {
   claim if result is some(offer) { is_honest(offer, ground, wanted_cm) }
+  claim if result is some(offer) { has_true_exact_spot(offer, wanted_cm) }
   claim if result is some(offer) { offer.source == source and offer.outline == outline }
   claim if result is some(offer) {
     offer.course.cm == outline.laps * length_of_lap(ground, outline)
@@ -135,6 +147,11 @@ pub fn make_offer(ground: Ground, source: OldCourse, outline: Outline, wanted_cm
     outline,
     course: laid,
     move: turnaround.move_between(ground, source.outline, outline),
+    past_exact_cm: if outline.turn is none {
+      0
+    } else {
+      (laid.cm - wanted_cm) / (2 * outline.laps)
+    },
     rides,
     fresh_cm: rides.sum(ride => ride.cm()),
     climb_cm: terrain.climb_cm(ground, laid),

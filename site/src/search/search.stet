@@ -1,8 +1,10 @@
 // Tries the ways of reusing one old course: where to start, which detours to take, how many laps
 // to run, and where the turnaround goes.
-import ../rules/ground { Ground, Mark }
+import ../rules/ground { Ground, Mark, is_nailed }
 import ../rules/notebook { Underway }
-import ../rules/offer { Offer, OldCourse, Request, StartArea, is_honest, make_offer }
+import ../rules/offer {
+  Offer, OldCourse, Request, StartArea, has_true_exact_spot, is_honest, make_offer,
+}
 import ../rules/outline { Outline, length_of_lap, max_laps }
 import ../rules/shortlist { Limits }
 import ../rules/town { JunctionId, Town }
@@ -14,13 +16,28 @@ pub type Obstacle = misses_start_area | cut_off | too_short | too_long(Int)
 
 pub type Finding = offers(List<Offer>) | blocked(Obstacle)
 
+// A turnaround is on its exact spot, or else on a nail of that spot's block that's within the
+// leeway.
+spec fn turns_within(made: Offer, ground: Ground, leeway_cm: Int) -> Bool {
+  made.past_exact_cm == 0
+    or (made.outline.turn is some(turn)
+      and made.past_exact_cm <= leeway_cm
+      and made.past_exact_cm < turn.cm
+      and is_nailed(ground.survey, turn.way, turn.cm))
+}
+
 // Besides keeping every course's rules, the offer starts in the start area and is at most 1% over.
-// If it has a turnaround, that's no farther out than it has to be.
-pub spec fn answers(made: Offer, ground: Ground, request: Request) -> Bool {
+pub spec fn answers_within(made: Offer, ground: Ground, request: Request, leeway_cm: Int) -> Bool {
   is_honest(made, ground, request.wanted_cm)
     and request.area.has(ground.town, made.outline.start)
     and 100 * made.course.cm <= 101 * request.wanted_cm
-    and (made.outline.turn is none or made.course.cm - 2 * made.outline.laps < request.wanted_cm)
+    and has_true_exact_spot(made, request.wanted_cm)
+    and turns_within(made, ground, leeway_cm)
+}
+
+// The search knows nothing of the leeway, so its turnarounds are no farther out than they must be.
+pub spec fn answers(made: Offer, ground: Ground, request: Request) -> Bool {
+  answers_within(made, ground, request, 0)
 }
 
 // None of the junctions that the runners go on from is in the area.
@@ -138,6 +155,7 @@ fn offers_for(
 ) -> List<Offer> {
   claim every found in result {
     is_honest(found, ground, wanted_cm)
+      and has_true_exact_spot(found, wanted_cm)
       and found.source == source
       and outlines.has(found.outline)
       and found.course.cm == found.outline.laps * length_of_lap(ground, found.outline)
@@ -160,7 +178,7 @@ fn offers_for(
 }
 
 // A lap with no turnaround can't be trimmed, and is let off if it's at most 1% over.
-fn is_near(cm: Int, wanted_cm: Int) -> Bool { cm - wanted_cm <= wanted_cm / 100 }
+pub fn is_near(cm: Int, wanted_cm: Int) -> Bool { cm - wanted_cm <= wanted_cm / 100 }
 
 // Each variation from this start that's found without the readings is among the offers, if it's
 // still a course that's near the distance.

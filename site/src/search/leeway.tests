@@ -1,0 +1,81 @@
+import ../rules/grid { circuit, grid_ground, grid_town, way, with_turn }
+import ../rules/offer { OldCourse, StartArea }
+
+// It's 4,010 m in all, so 1% is 4.01 m at the turnaround.
+const five_laps = Outline { ..with_turn("A1 A2 B2 C2 C1 D1", 1_00, "C1 C2 B2 A2 A1"), laps: 5 }
+
+// It's 2,154 m in all, so 1% is 10.77 m at the turnaround.
+const dash =
+  with_turn("A3 A2 A1 B1 B2 B3 C3 C2 C1 D1 D2 E2", 77_00, "D2 D1 C1 C2 C3 B3 B2 B1 A1 A2 A3")
+
+fn nail(route: Str, cm: Int) -> Mark { Mark { way: way(route), cm } }
+
+// The race is just as long as the outline.
+fn offered(ground: Ground, shape: Outline, leeway_cm: Int, limits: Limits = Limits {}) -> Offer {
+  wanted_cm = shape.laps * shape.lap_cm(ground)
+  source = OldCourse { name: "Old", year: 2020, outline: shape }
+  made = make_offer(ground, source, shape, wanted_cm) else panic("it was refused")
+  area = StartArea { center: grid_town.junction("A1"), radius_m: 500 }
+  with_leeway(ground, made, Request { wanted_cm, area }, limits, leeway_cm)
+}
+
+fn dash_turn(nails: [Int], leeway_cm: Int) -> Int? {
+  ground = grid_ground(nails: nails.map(cm => nail("D2 E2", cm)))
+  offered(ground, dash, leeway_cm).outline.turn?.cm
+}
+
+test "a course turns at a nail that's within the leeway, and needs no ride to it" {
+  made = offered(grid_ground(nails: [nail("D2 E2", 80_00)]), dash, 5_00)
+  expect (made.course.cm, made.past_exact_cm) == (2160_00, 3_00)
+  expect made.rides.all(ride => ride.is_whole_block)
+}
+
+test "a nail at exactly the leeway counts, and one a centimeter farther doesn't" {
+  expect dash_turn([82_00], 5_00) == 82_00
+  expect dash_turn([82_01], 5_00) == 77_00
+  expect dash_turn([77_01], 0) == 77_00
+}
+
+test "the nearest nail is taken, but never one that would leave the course short" {
+  expect dash_turn([84_00, 79_00, 81_00], 20_00) == 79_00
+  expect dash_turn([79_00, 77_00], 20_00) == 77_00
+  expect dash_turn([76_99], 20_00) == 77_00
+  expect dash_turn([76_99, 84_00], 20_00) == 84_00
+}
+
+test "a nail isn't taken if the course would be more than 1% over, counting every lap" {
+  expect dash_turn([87_77], 20_00) == 87_77
+  expect dash_turn([87_78], 20_00) == 77_00
+  for (cm, turn_cm) in [(5_01, 5_01), (5_02, 1_00)] {
+    made = offered(grid_ground(nails: [nail("C1 D1", cm)]), five_laps, 20_00)
+    expect (made.outline.turn?.cm, made.past_exact_cm) == (turn_cm, turn_cm - 1_00)
+  }
+}
+
+// The dash climbs 6 m to column D, and another meter in the next 50 m.
+test "a nail isn't taken if the course would be over a limit" {
+  uphill = Outline { ..dash, turn: nail("D2 E2", 48_00) }
+  for (cm, turn_cm) in [(50_00, 50_00), (51_00, 48_00)] {
+    ground = grid_ground(nails: [nail("D2 E2", cm)])
+    expect offered(ground, uphill, 20_00, limits: Limits { climb_m: 7 }).outline.turn?.cm == turn_cm
+  }
+}
+
+test "a nail from the other end counts only once its block is measured" {
+  nails = [nail("E2 D2", 21_00)]
+  expect offered(grid_ground(nails: nails), dash, 20_00).outline == dash
+  expect offered(grid_ground(measured: "D2 E2", nails: nails), dash, 20_00).outline.turn?.cm
+    == 80_00
+}
+
+test "neither a junction nor a nail on the next block counts" {
+  late = Outline { ..dash, turn: nail("D2 E2", 99_00) }
+  ground = grid_ground(measured: "D2 E2 E1", nails: [nail("E2 E1", 1_00)])
+  expect offered(ground, late, 20_00).outline == late
+}
+
+test "a course with no turnaround is left alone" {
+  square = circuit("A1 B1 B2 A2 A1")
+  made = offered(grid_ground(nails: [nail("A1 B1", 1_00)]), square, 20_00)
+  expect (made.outline, made.past_exact_cm) == (square, 0)
+}
