@@ -1,7 +1,7 @@
 // What the measurer has added to his files.
 import json { Json }
 import ./ground { Ground, Mark, Survey }
-import ./offer { OldCourse }
+import ./offer { Offer, OldCourse }
 import ./outline { Outline }
 import ./town { BlockId, Town }
 
@@ -11,6 +11,16 @@ pub Reading is Json
 // A route that he has begun to measure, with its distance and what was closed when he last did.
 pub data Underway { source: Text, outline: Outline, wanted_cm: Int, closed: List<BlockId> }
 pub Underway is Json
+
+// The route is kept with its exact spot, so that it's the same route whatever the leeway.
+pub fn Underway.new(made: Offer, ground: Ground, wanted_cm: Int) -> Underway {
+  Underway {
+    source: made.source.name,
+    outline: made.exact_outline(),
+    wanted_cm,
+    closed: ground.closed.keys(),
+  }
+}
 
 pub data Notebook {
   readings: List<Reading> = [],

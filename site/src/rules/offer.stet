@@ -3,7 +3,7 @@ import json { Json }
 import ./course { Course, Piece, lay_out, may_be_offered }
 import ./fieldwork { Ride, are_rides_for }
 import ./geometry { Point }
-import ./ground { Ground }
+import ./ground { Ground, Mark }
 import ./outline { Outline, is_lap_of, laps_add_up, length_of_lap, length_of_spans }
 import ./terrain
 import ./town { JunctionId, Town }
@@ -46,6 +46,12 @@ pub fn Offer.first_lap(self) -> [Piece] {
   claim never panics
 
   @course.pieces[..@course.pieces.size / @outline.laps]
+}
+
+// Its route, turning on the exact spot.
+pub fn Offer.exact_outline(self) -> Outline {
+  turn = @outline.turn else return @outline
+  Outline { ..@outline, turn: Mark { way: turn.way, cm: turn.cm - @past_exact_cm } }
 }
 
 // Pulling the turnaround back by `past_exact_cm` leaves the course long enough, and a centimeter

@@ -25,8 +25,9 @@ pub fn Limits.allow(self, made: Offer) -> Bool {
     and not is_over(made.marshals.size, @marshals)
 }
 
-fn rank(made: Offer) -> (Int, Int, Int) {
-  (made.fresh_cm, made.outline.laps, made.sharp_turns.size)
+// A course that runs past its exact spot wins only by saving some measuring.
+fn rank(made: Offer) -> (Int, Int, Int, Int) {
+  (made.fresh_cm, made.past_exact_cm, made.outline.laps, made.sharp_turns.size)
 }
 
 // Of the offers within the limits, the one that needs the least fresh measuring.

@@ -36,7 +36,9 @@ pub fn with_leeway(
   leeway_cm: Int,
 ) -> Offer {
   claim if answers(made, ground, request) { answers_within(result, ground, request, leeway_cm) }
-  claim if leeway_cm == 0 or made.outline.turn is none { identical(result, made) }
+  claim if leeway_cm == 0 or made.outline.turn is none or not is_within(limits, made) {
+    identical(result, made)
+  }
 
   // It's the same route, and a leeway costs it neither its place within the limits nor any
   // measuring.

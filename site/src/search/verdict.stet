@@ -3,9 +3,10 @@ import ../rules/ground { Ground, Survey }
 import ../rules/notebook { Underway }
 import ../rules/offer { Offer, OldCourse, Request }
 import ../rules/shortlist { Limits, finalist, is_within }
-import ./search { Finding, Obstacle, answers, refit, reuse }
+import ./leeway { with_leeway }
+import ./search { Finding, Obstacle, answers, answers_within, refit, reuse }
 
-// `over_limits` has the offer that would have been the finalist without them.
+// `over_limits` has the offer that would have been the finalist without them or a leeway.
 pub type Reason = blocked(Obstacle) | over_limits(Offer)
 
 pub data Reject { key name: Text, reason: Reason }
@@ -30,11 +31,28 @@ fn has_reopened(ground: Ground, source: OldCourse, underway: [Underway]) -> Bool
   route_for(source, underway) is some(begun) and begun.closed.any(id => not ground.closed.has(id))
 }
 
+// What the search finds, with each turnaround on a nail where the leeway allows.
+fn searched(
+  ground: Ground,
+  unread: Ground,
+  source: OldCourse,
+  request: Request,
+  limits: Limits,
+  leeway_cm: Int,
+) -> Finding {
+  spec exact = reuse(ground, unread, source, request, limits)
+  claim if leeway_cm == 0 { identical(result, exact) }
+
+  found = reuse(ground, unread, source, request, limits)
+  :offers(offers) = found else return found
+  :offers(offers.map(made => with_leeway(ground, made, request, limits, leeway_cm)))
+}
+
 spec fn has_measured_offer(found: Finding, limits: Limits) -> Bool {
   found is :offers(offers) and any made in offers { is_within(limits, made) and made.fresh_cm == 0 }
 }
 
-// The route that's underway, if it's to be the course's finalist.
+// The route that's underway, if it's to be the course's finalist. It turns on its exact spot.
 fn kept_route(
   ground: Ground,
   unread: Ground,
@@ -42,6 +60,7 @@ fn kept_route(
   request: Request,
   limits: Limits,
   underway: [Underway],
+  leeway_cm: Int,
 ) -> Offer? {
   claim if result is some(made) {
     identical(result, resumed(ground, source, request, underway)) and is_within(limits, made)
@@ -52,7 +71,10 @@ fn kept_route(
   claim if resumed(ground, source, request, underway) is some(begun) and is_within(limits, begun) {
     (result is none)
       == (has_reopened(ground, source, underway)
-        and has_measured_offer(reuse(ground, unread, source, request, limits), limits))
+        and has_measured_offer(
+          searched(ground, unread, source, request, limits, leeway_cm),
+          limits,
+        ))
   }
 
   made = try resumed(ground, source, request, underway)
@@ -60,7 +82,7 @@ fn kept_route(
   if not has_reopened(ground, source, underway) { return made }
 
   // When the roadwork ends, he gets his old course back.
-  :offers(offers) = reuse(ground, unread, source, request, limits) else return made
+  :offers(offers) = searched(ground, unread, source, request, limits, leeway_cm) else return made
   if offers.any(other => limits.allow(other) and other.fresh_cm == 0) { none } else { made }
 }
 
@@ -97,23 +119,32 @@ pub fn judge(
   request: Request,
   limits: Limits,
   underway: [Underway],
+  leeway_cm: Int = 0,
 ) -> Verdicts {
   spec unread = Ground { ..ground, survey: on_file }
-  claim every made in result.finalists { answers(made, ground, request) and files.has(made.source) }
+  claim every made in result.finalists {
+    answers_within(made, ground, request, leeway_cm) and files.has(made.source)
+  }
+
   claim every made in result.finalists { is_within(limits, made) }
 
   // A route that's underway comes first, and otherwise the best that was found is picked.
   claim every made in result.finalists {
-    match kept_route(ground, unread, made.source, request, limits, underway) {
-      some(begun) => identical(made, begun)
+    match kept_route(ground, unread, made.source, request, limits, underway, leeway_cm) {
+      some(begun) => identical(made, with_leeway(ground, begun, request, limits, leeway_cm))
       none => is_best_found(made, reuse(ground, unread, made.source, request, limits), limits)
+        and is_best_found(
+          made,
+          searched(ground, unread, made.source, request, limits, leeway_cm),
+          limits,
+        )
     }
   }
 
   claim every reject in result.rejects {
     any source in files {
       source.name == reject.name
-        and kept_route(ground, unread, source, request, limits, underway) is none
+        and kept_route(ground, unread, source, request, limits, underway, leeway_cm) is none
         and is_true_reason(reject.reason, reuse(ground, unread, source, request, limits), limits)
     }
   }
@@ -132,12 +163,12 @@ pub fn judge(
   for at, source in files {
     invariant account_for(finalists, rejects, files[..at])
 
-    if kept_route(ground, unread, source, request, limits, underway) is some(begun) {
-      finalists.push(begun)
+    if kept_route(ground, unread, source, request, limits, underway, leeway_cm) is some(begun) {
+      finalists.push(with_leeway(ground, begun, request, limits, leeway_cm))
       continue
     }
 
-    match reuse(ground, unread, source, request, limits) {
+    match searched(ground, unread, source, request, limits, leeway_cm) {
       :blocked(obstacle) => rejects.push(Reject { name: source.name, reason: :blocked(obstacle) })
       :offers(offers) => if finalist(offers, limits) is some(best) {
         finalists.push(best)

@@ -4,11 +4,12 @@ import ../rules/ground { Mark }
 import ../rules/fieldwork { Ride }
 import ../rules/marks { RaceMark, marks_for, riding_cm }
 import ../rules/notebook { Notebook, Reading }
-import ../rules/offer { StartArea }
+import ../rules/offer { StartArea, make_offer }
 import ../rules/outline { Outline }
 import ../rules/town { BlockId }
 import ../wrenmouth/archive
 import ../wrenmouth/plan { wrenmouth }
+import ../wrenmouth/races { from_other_end }
 
 const on_file = with_turn("A1 B1 C1", 50_00, "B1 A1")
 
@@ -48,12 +49,7 @@ fn do_ride(edit notes: Notebook, ride: Ride, error_cm: Int = 0) {
 }
 
 fn route_of(made: Offer, ground: Ground, request: Request) -> Underway {
-  Underway {
-    source: made.source.name,
-    outline: made.outline,
-    wanted_cm: request.wanted_cm,
-    closed: ground.closed.keys(),
-  }
+  Underway(made, ground, request.wanted_cm)
 }
 
 test "a measurer who does each ride that's asked of him ends with a measured course" (seed: u32) {
@@ -201,15 +197,28 @@ test "a finalist isn't lost by making the start area larger" (seed: u32) {
 }
 
 // One old course, and a race to reuse it for.
-data Trial { source: OldCourse, request: Request, limits: Limits, closed: Set<BlockId> }
+data Trial {
+  source: OldCourse,
+  request: Request,
+  limits: Limits,
+  closed: Set<BlockId>,
+  leeway_cm: Int = 0,
+}
 
 fn Trial.ground(self, notes: Notebook) -> Ground {
   Ground { town: wrenmouth, survey: notes.added_to(archive.survey), closed: @closed }
 }
 
 fn Trial.finalist(self, notes: Notebook) -> Offer? {
-  judge(@ground(notes), archive.survey, [@source], @request, @limits, notes.routes()).finalists
-    .first()
+  judge(
+    @ground(notes),
+    archive.survey,
+    [@source],
+    @request,
+    @limits,
+    notes.routes(),
+    leeway_cm: @leeway_cm,
+  ).finalists.first()
 }
 
 fn draw_trial(edit rng: random.Rng, source: OldCourse) -> Trial {
@@ -371,6 +380,75 @@ test "setting a mark never changes its course's route or length, or moves a mark
         == before.map(mark => (mark.stone, mark.lap, mark.at))
       expect after.any(mark => mark.stone == chosen.stone and mark.status == :set)
       expect riding_cm(trial.ground(notes), after) < riding_before
+    }
+  }
+}
+
+// Nails are set on both sides of the finalist's exact spot, from either end of the block. Half the
+// time the limit on climb has nothing to spare.
+fn Trial.scatter_nails(edit self, edit notes: Notebook, edit rng: random.Rng) {
+  made = @finalist(notes) else return
+  exact = made.exact_outline().turn else return
+  length = @ground(notes).length(exact.way)
+  for _ in 0..=rng.below(3) {
+    nail = Mark { way: exact.way, cm: exact.cm - 8_00 + rng.below(30_00) }
+    if not 0 < nail.cm < length { continue }
+    notes.add_nail(if rng.below(3) == 0 { from_other_end(nail, length) } else { nail })
+  }
+
+  if rng.below(2) == 0 { @limits.climb_m = made.climb_cm.ceil_div(100) }
+}
+
+// Walks out from the exact spot a centimeter at a time, to the first nail that will do.
+fn Trial.turn_by_walking(self, notes: Notebook, exact: Outline) -> Mark? {
+  (spot, today, wanted_cm) = (try exact.turn, @ground(notes), @request.wanted_cm)
+  measured = today.survey.block_cm.get(spot.way.block)
+  nails = today.survey.nails.filter(nail => nail.way.block == spot.way.block)
+  for cm in spot.cm - @leeway_cm..=spot.cm + @leeway_cm {
+    turn = Mark { way: spot.way, cm }
+    if not nails.any(nail => nail == turn or (nail.way != turn.way and measured == nail.cm + cm)) {
+      continue
+    }
+
+    made = make_offer(today, @source, Outline { ..exact, turn }, wanted_cm) else continue
+    if 100 * made.course.cm <= 101 * wanted_cm and @limits.allow(made) { return turn }
+  }
+
+  spot
+}
+
+test "a finalist turns at the nearest nail that will do, and none is lost to a leeway" (seed: u32) {
+  var rng = random.new(seed)
+  for drawn in draw_trials(edit rng) {
+    var notes = Notebook {}, trial = copy drawn
+    for _ in 0..rng.below(3) { trial.measure(edit notes, edit rng) }
+    trial.scatter_nails(edit notes, edit rng)
+    without = trial.finalist(notes)
+    trial.leeway_cm = 1_00 * rng.below(21)
+    found = trial.finalist(notes)
+    expect (found is none) == (without is none)
+    (some(made), some(before)) = (found, without) else continue
+
+    exact = made.exact_outline()
+    over_cm = exact.laps * exact.lap_cm(trial.ground(notes)) - trial.request.wanted_cm
+    expect over_cm >= 0 and (exact.turn is none or over_cm < 2 * exact.laps)
+    expect made.outline.turn == trial.turn_by_walking(notes, exact)
+    expect made == before or made.fresh_cm < before.fresh_cm
+  }
+}
+
+test "a route that's underway keeps its streets, whatever the leeway was or becomes" (seed: u32) {
+  var rng = random.new(seed)
+  for drawn in draw_trials(edit rng) {
+    var notes = Notebook {}, trial = Trial { ..drawn, leeway_cm: 1_00 * rng.below(21) }
+    trial.scatter_nails(edit notes, edit rng)
+    begun = trial.finalist(notes) else continue
+    notes.keep_route(route_of(begun, trial.ground(notes), trial.request))
+    for leeway_cm in [0, 1_00 * rng.below(21), 20_00] {
+      trial.leeway_cm = leeway_cm
+      made = trial.finalist(notes) else panic("the leeway ruled out {trial.source.name}")
+      turn = trial.turn_by_walking(notes, begun.exact_outline())
+      expect made.outline == Outline { ..begun.outline, turn }
     }
   }
 }

@@ -34,12 +34,7 @@ pub fn marks_of(made: Offer) -> List<RaceMark> {
 fn stay_on(made: Offer) -> Underway {
   wanted_cm = race.request?.wanted_cm else panic("an offer answers a request")
   choose(made.source.name)
-  Underway {
-    source: made.source.name,
-    outline: made.outline,
-    wanted_cm,
-    closed: race.closed.keys(),
-  }
+  Underway(made, @streets, wanted_cm)
 }
 
 pub fn record_block(made: Offer, reading: Reading) { cabinet.record_block(reading, stay_on(made)) }
