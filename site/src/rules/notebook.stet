@@ -9,16 +9,33 @@ pub data Reading { block: BlockId, cm: Int }
 pub Reading is Json
 
 // A route that he has begun to measure, with its distance and what was closed when he last did.
-pub data Underway { source: Text, outline: Outline, wanted_cm: Int, closed: List<BlockId> }
+// `passed_nails` are the marks that he has set from its exact spot to the nail where it turned.
+pub data Underway {
+  source: Text,
+  outline: Outline,
+  wanted_cm: Int,
+  closed: List<BlockId>,
+  passed_nails: List<Mark> = [],
+}
+
 pub Underway is Json
 
 // The route is kept with its exact spot, so that it's the same route whatever the leeway.
-pub fn Underway.new(made: Offer, ground: Ground, wanted_cm: Int) -> Underway {
+// `new_nail` is one that's being set, and isn't on the ground yet.
+pub fn Underway.new(
+  made: Offer,
+  ground: Ground,
+  wanted_cm: Int,
+  new_nail: Mark? = none,
+) -> Underway {
+  var nails = ground.survey.nails
+  if new_nail is some(nail) { nails.push(nail) }
   Underway {
     source: made.source.name,
     outline: made.exact_outline(),
     wanted_cm,
     closed: ground.closed.keys(),
+    passed_nails: nails.filter(nail => made.runs_past(nail)),
   }
 }
 

@@ -54,6 +54,11 @@ pub fn Offer.exact_outline(self) -> Outline {
   Outline { ..@outline, turn: Mark { way: turn.way, cm: turn.cm - @past_exact_cm } }
 }
 
+// Whether the mark is on the exact spot or beyond it, and short of the turnaround.
+pub fn Offer.runs_past(self, mark: Mark) -> Bool {
+  @outline.turn is some(turn) and mark.way == turn.way and 0 < turn.cm - mark.cm <= @past_exact_cm
+}
+
 // Pulling the turnaround back by `past_exact_cm` leaves the course long enough, and a centimeter
 // more leaves it short.
 pub spec fn has_true_exact_spot(made: Offer, wanted_cm: Int) -> Bool {

@@ -1,5 +1,6 @@
 // Turns a course at a nail that's already there, to save setting a new one on its exact spot.
 import ../rules/ground { Ground, Mark, is_nailed }
+import ../rules/notebook { Underway }
 import ../rules/offer { Offer, Request, make_offer }
 import ../rules/outline { Outline }
 import ../rules/shortlist { Limits, is_within }
@@ -27,12 +28,24 @@ fn nails_within(ground: Ground, exact: Mark, leeway_cm: Int) -> List<Mark> {
     .map(cm => Mark { way: exact.way, cm })
 }
 
+// These go by the route and not by its old course, so that they still count once it's been filed.
+fn passed_nails(route: Outline, underway: [Underway]) -> List<Mark> {
+  underway.first_where(begun => begun.outline == route)?.passed_nails else []
+}
+
+// The nearest nail wins. But setting a mark mustn't change its course, so those nails come last.
+fn rank(choice: Offer, passed: [Mark]) -> (Int, Bool, Int) {
+  is_passed = choice.outline.turn is some(turn) and passed.has(turn)
+  (choice.fresh_cm, is_passed, choice.past_exact_cm)
+}
+
 // Takes an offer that turns on its exact spot, and returns it as it is if no nail will do.
 pub fn with_leeway(
   ground: Ground,
   made: Offer,
   request: Request,
   limits: Limits,
+  underway: [Underway],
   leeway_cm: Int,
 ) -> Offer {
   claim if answers(made, ground, request) { answers_within(result, ground, request, leeway_cm) }
@@ -52,5 +65,6 @@ pub fn with_leeway(
   nails = nails_within(ground, exact, leeway_cm)
   if nails.is_empty() or not limits.allow(made) { return made }
   choices = [made] + nails.filter_map(nail => turned_at(ground, made, nail, request, limits))
-  choices.min_by(choice => (choice.fresh_cm, choice.past_exact_cm)) else panic("there's a choice")
+  passed = passed_nails(made.outline, underway)
+  choices.min_by(choice => rank(choice, passed)) else panic("there's a choice")
 }

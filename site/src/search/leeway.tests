@@ -11,12 +11,18 @@ const dash =
 fn nail(route: Str, cm: Int) -> Mark { Mark { way: way(route), cm } }
 
 // The race is just as long as the outline.
-fn offered(ground: Ground, shape: Outline, leeway_cm: Int, limits: Limits = Limits {}) -> Offer {
+fn offered(
+  ground: Ground,
+  shape: Outline,
+  leeway_cm: Int,
+  limits: Limits = Limits {},
+  underway: [Underway] = [],
+) -> Offer {
   wanted_cm = shape.laps * shape.lap_cm(ground)
   source = OldCourse { name: "Old", year: 2020, outline: shape }
   made = make_offer(ground, source, shape, wanted_cm) else panic("it was refused")
   area = StartArea { center: grid_town.junction("A1"), radius_m: 500 }
-  with_leeway(ground, made, Request { wanted_cm, area }, limits, leeway_cm)
+  with_leeway(ground, made, Request { wanted_cm, area }, limits, underway, leeway_cm)
 }
 
 fn dash_turn(nails: [Int], leeway_cm: Int) -> Int? {
@@ -78,4 +84,24 @@ test "a course with no turnaround is left alone" {
   square = circuit("A1 B1 B2 A2 A1")
   made = offered(grid_ground(nails: [nail("A1 B1", 1_00)]), square, 20_00)
   expect (made.outline, made.past_exact_cm) == (square, 0)
+}
+
+// The course turns at 84 m, and a mark is set short of that. Another nail may be set afterward.
+fn turn_after_marking(mark_cm: Int, leeway_cm: Int, later: [Mark] = []) -> Int? {
+  (old_nail, mark) = (nail("D2 E2", 84_00), nail("D2 E2", mark_cm))
+  before = grid_ground(nails: [old_nail])
+  begun = Underway(offered(before, dash, 10_00), before, 2154_00, new_nail: mark)
+  after = grid_ground(nails: [old_nail, mark] + later)
+  offered(after, dash, leeway_cm, underway: [begun]).outline.turn?.cm
+}
+
+test "a mark's nail is turned at only when no other will do" {
+  mark_cm = each(77_00, 80_00, 83_00)
+  expect turn_after_marking(mark_cm, 10_00) == 84_00
+  expect turn_after_marking(mark_cm, 6_00) == mark_cm
+  expect turn_after_marking(mark_cm, 0) == 77_00
+}
+
+test "a nearer nail that isn't one of the route's marks is still preferred" {
+  expect turn_after_marking(each(50_00, 80_00), 10_00, later: [nail("D2 E2", 78_00)]) == 78_00
 }

@@ -38,6 +38,7 @@ fn searched(
   source: OldCourse,
   request: Request,
   limits: Limits,
+  underway: [Underway],
   leeway_cm: Int,
 ) -> Finding {
   spec exact = reuse(ground, unread, source, request, limits)
@@ -45,7 +46,7 @@ fn searched(
 
   found = reuse(ground, unread, source, request, limits)
   :offers(offers) = found else return found
-  :offers(offers.map(made => with_leeway(ground, made, request, limits, leeway_cm)))
+  :offers(offers.map(made => with_leeway(ground, made, request, limits, underway, leeway_cm)))
 }
 
 spec fn has_measured_offer(found: Finding, limits: Limits) -> Bool {
@@ -72,7 +73,7 @@ fn kept_route(
     (result is none)
       == (has_reopened(ground, source, underway)
         and has_measured_offer(
-          searched(ground, unread, source, request, limits, leeway_cm),
+          searched(ground, unread, source, request, limits, underway, leeway_cm),
           limits,
         ))
   }
@@ -82,7 +83,8 @@ fn kept_route(
   if not has_reopened(ground, source, underway) { return made }
 
   // When the roadwork ends, he gets his old course back.
-  :offers(offers) = searched(ground, unread, source, request, limits, leeway_cm) else return made
+  :offers(offers) =
+    searched(ground, unread, source, request, limits, underway, leeway_cm) else return made
   if offers.any(other => limits.allow(other) and other.fresh_cm == 0) { none } else { made }
 }
 
@@ -131,11 +133,12 @@ pub fn judge(
   // A route that's underway comes first, and otherwise the best that was found is picked.
   claim every made in result.finalists {
     match kept_route(ground, unread, made.source, request, limits, underway, leeway_cm) {
-      some(begun) => identical(made, with_leeway(ground, begun, request, limits, leeway_cm))
+      some(begun) =>
+        identical(made, with_leeway(ground, begun, request, limits, underway, leeway_cm))
       none => is_best_found(made, reuse(ground, unread, made.source, request, limits), limits)
         and is_best_found(
           made,
-          searched(ground, unread, made.source, request, limits, leeway_cm),
+          searched(ground, unread, made.source, request, limits, underway, leeway_cm),
           limits,
         )
     }
@@ -164,11 +167,11 @@ pub fn judge(
     invariant account_for(finalists, rejects, files[..at])
 
     if kept_route(ground, unread, source, request, limits, underway, leeway_cm) is some(begun) {
-      finalists.push(with_leeway(ground, begun, request, limits, leeway_cm))
+      finalists.push(with_leeway(ground, begun, request, limits, underway, leeway_cm))
       continue
     }
 
-    match searched(ground, unread, source, request, limits, leeway_cm) {
+    match searched(ground, unread, source, request, limits, underway, leeway_cm) {
       :blocked(obstacle) => rejects.push(Reject { name: source.name, reason: :blocked(obstacle) })
       :offers(offers) => if finalist(offers, limits) is some(best) {
         finalists.push(best)

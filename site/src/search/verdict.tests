@@ -347,6 +347,31 @@ fn Trial.marks(self, notes: Notebook, made: Offer) -> List<RaceMark> {
   marks_for(@ground(notes), made, :both, @request.wanted_cm)
 }
 
+// Sets three marks. If the course runs past its exact spot, those on that block come first.
+fn Trial.set_marks(self, edit notes: Notebook, first: Offer, edit rng: random.Rng) {
+  var made = copy first
+  for _ in 0..3 {
+    before = @marks(notes, made)
+    ready = before.filter(mark => mark.status == :ready)
+    if ready.is_empty() { break }
+    by_turn = ready.filter(mark => mark.at.way == made.outline.turn?.way)
+    pool = if made.past_exact_cm > 0 and not by_turn.is_empty() { by_turn } else { ready }
+    chosen = pool[rng.below(pool.size)]
+    riding_before = riding_cm(@ground(notes), before)
+    notes.keep_route(Underway(made, @ground(notes), @request.wanted_cm, new_nail: chosen.at))
+    notes.add_nail(chosen.at)
+    expect notes.is_on(wrenmouth)
+
+    made = @finalist(notes) else panic("the nail ruled out {@source.name}")
+    after = @marks(notes, made)
+    expect (made.outline, made.course.cm) == (first.outline, first.course.cm)
+    expect after.map(mark => (mark.stone, mark.lap, mark.at))
+      == before.map(mark => (mark.stone, mark.lap, mark.at))
+    expect after.any(mark => mark.stone == chosen.stone and mark.status == :set)
+    expect riding_cm(@ground(notes), after) < riding_before
+  }
+}
+
 // The route may be underway already, from before some roadwork ended. Its limits are then made the
 // route's very figures, so that a nail that added to one of them would lose it.
 test "setting a mark never changes its course's route or length, or moves a mark" (seed: u32) {
@@ -362,25 +387,19 @@ test "setting a mark never changes its course's route or length, or moves a mark
       marshals: first.marshals.size,
     }
 
-    var made = copy first
-    for _ in 0..3 {
-      before = trial.marks(notes, made)
-      ready = before.filter(mark => mark.status == :ready)
-      if ready.is_empty() { break }
-      chosen = ready[rng.below(ready.size)]
-      riding_before = riding_cm(trial.ground(notes), before)
-      notes.add_nail(chosen.at)
-      notes.keep_route(route_of(made, trial.ground(notes), trial.request))
-      expect notes.is_on(wrenmouth)
+    trial.set_marks(edit notes, first, edit rng)
+  }
+}
 
-      made = trial.finalist(notes) else panic("the nail ruled out {trial.source.name}")
-      after = trial.marks(notes, made)
-      expect (made.outline, made.course.cm) == (first.outline, first.course.cm)
-      expect after.map(mark => (mark.stone, mark.lap, mark.at))
-        == before.map(mark => (mark.stone, mark.lap, mark.at))
-      expect after.any(mark => mark.stone == chosen.stone and mark.status == :set)
-      expect riding_cm(trial.ground(notes), after) < riding_before
-    }
+// In a race of an even number of kilometers, a mark is often on or just past the exact spot.
+test "setting a mark doesn't draw the turnaround off the nail that a leeway gave it" (seed: u32) {
+  var rng = random.new(seed)
+  for drawn in draw_trials(edit rng) {
+    var notes = Notebook {}, trial = Trial { ..drawn, leeway_cm: 20_00 }
+    trial.request.wanted_cm =
+      trial.request.wanted_cm.ceil_div(2000_00) * 2000_00 - rng.below(2) * 6_00
+    trial.scatter_nails(edit notes, edit rng)
+    if trial.finalist(notes) is some(first) { trial.set_marks(edit notes, first, edit rng) }
   }
 }
 

@@ -31,11 +31,11 @@ pub fn marks_of(made: Offer) -> List<RaceMark> {
 }
 
 // Keeps a finalist on the screen, and on the same route, however a measurement reorders the rest.
-fn stay_on(made: Offer) -> Underway {
+fn stay_on(made: Offer, new_nail: Mark? = none) -> Underway {
   wanted_cm = race.request?.wanted_cm else panic("an offer answers a request")
   choose(made.source.name)
-  Underway(made, @streets, wanted_cm)
+  Underway(made, @streets, wanted_cm, new_nail: new_nail)
 }
 
 pub fn record_block(made: Offer, reading: Reading) { cabinet.record_block(reading, stay_on(made)) }
-pub fn record_nail(made: Offer, nail: Mark) { cabinet.record_nail(nail, stay_on(made)) }
+pub fn record_nail(made: Offer, nail: Mark) { cabinet.record_nail(nail, stay_on(made, new_nail: nail)) }
