@@ -1,5 +1,5 @@
-// The race that's being planned: its distance and marks, its start area, the closures and the
-// limits.
+// The race that's being planned: its distance, leeway and marks, its start area, the closures and
+// the limits.
 import json { Json }
 import storage
 import ../rules/distance { Unit }
@@ -12,6 +12,10 @@ import ../wrenmouth/plan { wrenmouth }
 const shortest_cm = 100_00
 const longest_cm = 100_000_00
 
+pub const max_leeway_m = 20
+
+pub type Leeway = Int where 0 <= it <= max_leeway_m
+
 // The distance is kept as it was typed.
 data Race {
   amount: Text,
@@ -21,6 +25,7 @@ data Race {
   closed: List<BlockId>,
   limits: Limits = Limits {},
   marking: Marking = :kilometers,
+  leeway_m: Leeway = 0,
 }
 
 Race is Json
@@ -51,6 +56,7 @@ pub live area = StartArea { center: @saved.value.center, radius_m: @saved.value.
 pub live closed = Set.of(@saved.value.closed)
 pub live limits = @saved.value.limits
 pub live marking = @saved.value.marking
+pub live leeway_m = @saved.value.leeway_m
 
 // This is none while the distance can't be read.
 pub live request: Request? = match distance.read_cm(@amount, @unit) {
@@ -65,6 +71,7 @@ pub fn set_distance(typed: Str, chosen: Unit) {
   })
 }
 
+pub fn set_leeway(meters: Leeway) { @saved.change(it => it.leeway_m = meters) }
 pub fn set_marking(chosen: Marking) { @saved.change(it => it.marking = chosen) }
 pub fn move_start(center: JunctionId) { @saved.change(it => it.center = center) }
 pub fn set_radius(meters: Int) { @saved.change(it => it.radius_m = meters) }

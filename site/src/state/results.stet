@@ -13,7 +13,7 @@ pub live streets = Ground { town: wrenmouth, survey: cabinet.survey, closed: rac
 
 pub live verdicts = match race.request {
   some(request) =>
-    judge(@streets, archive.survey, cabinet.courses, request, race.limits, cabinet.notes.routes())
+    judge(@streets, archive.survey, cabinet.courses, request, race.limits, cabinet.notes.routes(), leeway_cm: 100 * race.leeway_m)
   none => Verdicts {}
 }
 

@@ -53,6 +53,13 @@ pub view Changes(made: Offer) {
             (wording.end_name(turn.way, turn.way.from), wording.end_name(turn.way, turn.way.to))
           <p>"On {wrenmouth.street(turn.way)}, {exact(turn.cm)} from {from} toward {to}."</p>
         }
+        if made.past_exact_cm > 0 {
+          <p class="leeway">
+            "The nail is "
+            if made.rides.any(ride => ride.is_whole_block) { "about " }
+            "{exact(made.past_exact_cm)} from the exact spot."
+          </p>
+        }
       </div>
     </li>
   </ul>

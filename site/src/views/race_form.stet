@@ -1,4 +1,4 @@
-// The fields for the race's distance and marks, its start area and the closures.
+// The fields for the race's distance, leeway and marks, its start area and the closures.
 import text_search
 import widgets/combobox { MultiSelect, Option }
 import widgets/toasts
@@ -52,6 +52,19 @@ pub view DistanceFields() {
         "Give a distance from 100 m to 100 km, such as 7.5."
       </small>
     }
+    <label>
+      <span class="reading">"Leeway" <output>"{race.leeway_m} m"</output></span>
+      <input
+        type="range"
+        aria-label="Leeway"
+        aria-valuetext="{race.leeway_m} m"
+        min="0"
+        max={race.max_leeway_m}
+        value={race.leeway_m}
+        on.input={race.set_leeway(value)}
+      />
+    </label>
+    <small class="muted">"A course may turn at a nail up to this far past its exact spot."</small>
     <h2 class="marking">"Marks"</h2>
     <div class="segmented presets" role="group" aria-label="Marks">
       for choice in Marking.all {
