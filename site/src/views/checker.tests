@@ -7,7 +7,7 @@ import ../rules/sheet_lines { Line }
 import ../rules/town { BlockId, JunctionId, Way }
 import ../wrenmouth/archive
 import ../wrenmouth/plan { wrenmouth }
-import ../wrenmouth/races { Race, draw_race }
+import ../wrenmouth/races { Race, draw_race, draw_race_with_leeway }
 import ./wording { are_provisional, mark_directions, riding_text }
 
 // Only the turnaround's block has places inside it.
@@ -240,6 +240,23 @@ test "every mark is where the sheet leads, and is ridden to from the nearest kno
   race = draw_race(seed)
   check_marks(race)
   check_marks(Race { ..race, wanted_cm: race.wanted_cm.ceil_div(2000_00) * 2000_00 })
+}
+
+test "with a leeway, the sheet and the marks are those of the course as it's run" (seed: u32) {
+  race = draw_race_with_leeway(seed)
+  for made in race.verdicts().finalists {
+    lines = sheet_lines.lines_for(race.ground(), made.course)
+    check_sheet(race, lines, made.outline.start, made.outline.turn, made.course.cm)
+  }
+
+  check_marks(race)
+}
+
+test "drawn races with a leeway have plenty of finalists that use it" {
+  offers = List
+    .filled_by(40, seed => draw_race_with_leeway(u32(seed)))
+    .flat_map(race => race.verdicts().finalists)
+  expect offers.count(made => made.past_exact_cm > 0) >= 80
 }
 
 // A search that gave up would keep every claim, and pass the tests above.

@@ -2,13 +2,14 @@
 import json
 import random
 import test_tabs { BrowserTab, css, open_blank_tab, role }
+import ../rules/distance { exact }
 import ../rules/ground { Mark }
 import ../rules/notebook { Reading, Underway }
 import ../rules/offer { Offer }
 import ../rules/sheet_lines { Line }
 import ../rules/town { BlockId, JunctionId }
 import ../wrenmouth/plan { wrenmouth }
-import ../wrenmouth/races { Race, draw_race }
+import ../wrenmouth/races { Race, draw_race, draw_race_with_leeway }
 import ./checker { check_sheet, marks_by_sheet, shown_cm }
 import ./steps { chosen_row, mark_items, riding, sheet_marks }
 import ./wording { end_name }
@@ -41,6 +42,7 @@ fn open_race(race: Race) -> BrowserTab {
   tab.type("Unit", race.unit.label)
   tab.type("Race distance", race.amount)
   tab.click("Both")
+  if race.leeway_m > 0 { tab.type("Leeway", "{race.leeway_m}") }
   tab
 }
 
@@ -122,6 +124,15 @@ fn check_reading_fields(tab: BrowserTab, race: Race) {
   }
 }
 
+// Each centimeter past the exact spot adds two to a lap.
+fn check_leeway(tab: BrowserTab, race: Race, length_cm: Int, laps: Int) {
+  past_cm = if turn_on_card(tab) is none { 0 } else { (length_cm - race.wanted_cm) / (2 * laps) }
+  said = tab.texts(css(".leeway")).map(text => text.replace("about ", ""))
+  expect past_cm <= 100 * race.leeway_m
+  expect said
+    == if past_cm == 0 { [] } else { ["The nail is {exact(past_cm)} from the exact spot."] }
+}
+
 // Reads the chosen course's card, its sheet, its download and its line on the plan.
 fn check_chosen(tab: BrowserTab, race: Race) {
   length = chosen_row(tab)[2]
@@ -142,6 +153,7 @@ fn check_chosen(tab: BrowserTab, race: Race) {
   laps = number(tab.texts(css(".course dd"))[0])
   estimates = lines.count(line => line.needs_measuring)
   expect laps * tab.count(css(".route .piece")) == lines.size
+  check_leeway(tab, race, shown_cm(length), laps)
   expect laps * tab.count(css(".route .piece.estimated")) == estimates
   expect tab.count(css(".slope.estimated")) == estimates
   expect (tab.count(css(".estimates")) == 0) == (estimates == 0)
@@ -181,14 +193,14 @@ fn record_a_ride(tab: BrowserTab, edit race: Race, made: Offer) {
 
   race.notes.keep_route(Underway {
     source: made.source.name,
-    outline: made.outline,
+    outline: made.exact_outline(),
     wanted_cm: race.wanted_cm,
     closed: race.closed,
   })
 }
 
-fn try_race(seed: u32) {
-  var race = draw_race(seed), rng = random.new(seed)
+fn try_race(take race: Race, seed: u32) {
+  var rng = random.new(seed)
   tab = open_race(race)
   check_table(tab, race)
   finalists = race.verdicts().finalists
@@ -214,5 +226,12 @@ fn try_race(seed: u32) {
 // Each race takes some seconds in Chromium. checker.tests draws many more, without the page.
 test "the sheet and its download keep the rules, after a measurement and after a closure" {
   set_time_limit(120s)
-  try_race(u32(each(0..20)))
+  seed = u32(each(0..20))
+  try_race(draw_race(seed), seed)
+}
+
+test "so do those of a race with a leeway" {
+  set_time_limit(120s)
+  seed = u32(each(0..5))
+  try_race(draw_race_with_leeway(seed), seed)
 }

@@ -19,6 +19,7 @@ pub data Race {
   radius_m: Int,
   closed: List<BlockId>,
   notes: Notebook = Notebook {},
+  leeway_m: Int = 0,
 }
 
 pub fn Race.area(self) -> StartArea {
@@ -31,7 +32,7 @@ pub fn Race.ground(self) -> Ground {
 
 pub fn Race.verdicts(self) -> Verdicts {
   request = Request { wanted_cm: @wanted_cm, area: @area() }
-  judge(@ground(), archive.survey, archive.courses, request, Limits {}, @notes.routes())
+  judge(@ground(), archive.survey, archive.courses, request, Limits {}, @notes.routes(), leeway_cm: 100 * @leeway_m)
 }
 
 // From about 1 km to 15 km, and seldom a whole number of centimeters.
@@ -93,4 +94,16 @@ pub fn draw_race(seed: u32) -> Race {
   }
 
   race
+}
+
+// The same race with a leeway, and a nail near each finalist's exact spot.
+pub fn draw_race_with_leeway(seed: u32) -> Race {
+  var rng = random.new(seed), race = draw_race(seed)
+  for made in race.verdicts().finalists {
+    exact = made.outline.turn else continue
+    nail = Mark { way: exact.way, cm: exact.cm - 3_00 + rng.below(15_00) }
+    if 0 < nail.cm < race.ground().length(nail.way) { race.notes.add_nail(nail) }
+  }
+
+  Race { ..race, leeway_m: 1 + rng.below(20) }
 }
