@@ -61,11 +61,46 @@ pub fn Offer.runs_past(self, mark: Mark) -> Bool {
 
 // Pulling the turnaround back by `past_exact_cm` leaves the course long enough, and a centimeter
 // more leaves it short.
-pub spec fn has_true_exact_spot(made: Offer, wanted_cm: Int) -> Bool {
+pub spec fn has_true_exact_spot(made: Offer, ground: Ground, wanted_cm: Int) -> Bool {
+  opaque
+
   laps = made.outline.laps
   if made.outline.turn is none { return made.past_exact_cm == 0 }
-  made.past_exact_cm >= 0
+  laps >= 1
+    and made.past_exact_cm >= 0
+    and made.course.cm == laps * length_of_lap(ground, made.outline)
     and wanted_cm <= made.course.cm - 2 * laps * made.past_exact_cm < wanted_cm + 2 * laps
+}
+
+// Each centimeter at the turnaround adds two to every lap.
+fn past_exact_spot(outline: Outline, over_cm: Int) -> Int {
+  proved require outline.laps >= 1 and over_cm >= 0
+  claim (result == 0) == (outline.turn is none or over_cm < 2 * outline.laps)
+  claim if outline.turn is not none {
+    result >= 0 and 0 <= over_cm - 2 * outline.laps * result < 2 * outline.laps
+  }
+
+  if outline.turn is none { 0 } else { over_cm / (2 * outline.laps) }
+}
+
+// A route has one exact spot, wherever on that block it turns.
+pub proof fn shares_exact_spot(
+  ground: Ground,
+  made: Offer,
+  moved: Offer,
+  exact: Mark,
+  nail: Mark,
+  wanted_cm: Int,
+) {
+  require has_true_exact_spot(made, ground, wanted_cm)
+    and has_true_exact_spot(moved, ground, wanted_cm)
+  require made.outline.turn == exact and made.past_exact_cm == 0
+  require moved.outline == Outline { ..made.outline, turn: nail }
+  claim moved.past_exact_cm == nail.cm - exact.cm
+
+  prove length_of_lap(ground, moved.outline)
+    == length_of_lap(ground, made.outline) + 2 * (nail.cm - exact.cm)
+  prove moved.course.cm == made.course.cm + 2 * made.outline.laps * (nail.cm - exact.cm)
 }
 
 // The outline is what's drawn, filed and saved as the route. The course starts where it does, and
@@ -144,7 +179,12 @@ fn course_along(ground: Ground, shape: Outline, wanted_cm: Int) -> Course? {
 // Returns none if the outline breaks any of a course's rules.
 pub fn make_offer(ground: Ground, source: OldCourse, outline: Outline, wanted_cm: Int) -> Offer? {
   claim if result is some(offer) { is_honest(offer, ground, wanted_cm) }
-  claim if result is some(offer) { has_true_exact_spot(offer, wanted_cm) }
+  claim if result is some(offer) { has_true_exact_spot(offer, ground, wanted_cm) }
+  claim if result is some(offer) {
+    (offer.past_exact_cm == 0)
+      == (outline.turn is none or offer.course.cm - 2 * outline.laps < wanted_cm)
+  }
+
   claim if result is some(offer) { offer.source == source and offer.outline == outline }
   claim if result is some(offer) {
     offer.course.cm == outline.laps * length_of_lap(ground, outline)
@@ -158,11 +198,7 @@ pub fn make_offer(ground: Ground, source: OldCourse, outline: Outline, wanted_cm
     outline,
     course: laid,
     move: turnaround.move_between(ground, source.outline, outline),
-    past_exact_cm: if outline.turn is none {
-      0
-    } else {
-      (laid.cm - wanted_cm) / (2 * outline.laps)
-    },
+    past_exact_cm: past_exact_spot(outline, laid.cm - wanted_cm),
     rides,
     fresh_cm: rides.sum(ride => ride.cm()),
     climb_cm: terrain.climb_cm(ground, laid),

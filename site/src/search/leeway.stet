@@ -1,15 +1,39 @@
 // Turns a course at a nail that's already there, to save setting a new one on its exact spot.
 import ../rules/ground { Ground, Mark, is_nailed }
 import ../rules/notebook { Underway }
-import ../rules/offer { Offer, Request, make_offer }
+import ../rules/offer { Offer, Request, make_offer, shares_exact_spot }
 import ../rules/outline { Outline }
 import ../rules/shortlist { Limits, is_within }
 import ./search { answers, answers_within, is_near }
 
 // The same route with its turnaround at `nail`. Returns none if it's then over 1% or a limit.
 fn turned_at(ground: Ground, made: Offer, nail: Mark, request: Request, limits: Limits) -> Offer? {
+  claim (result is not none)
+    == (make_offer(ground, made.source, Outline { ..made.outline, turn: nail }, request.wanted_cm)
+        is some(moved)
+      and 100 * moved.course.cm <= 101 * request.wanted_cm
+      and is_within(limits, moved))
+  claim if result is some(moved) {
+    moved.source == made.source
+      and is_within(limits, moved)
+      and moved.outline == Outline { ..made.outline, turn: nail }
+  }
+
+  claim if result is some(moved)
+      and answers(made, ground, request)
+      and made.outline.turn is some(exact)
+      and nail.way == exact.way
+      and is_nailed(ground.survey, nail.way, nail.cm) {
+    moved.past_exact_cm == nail.cm - exact.cm
+      and answers_within(moved, ground, request, nail.cm - exact.cm)
+  }
+
   moved =
     try make_offer(ground, made.source, Outline { ..made.outline, turn: nail }, request.wanted_cm)
+  proof if answers(made, ground, request) and made.outline.turn is some(exact) {
+    shares_exact_spot(ground, made, moved, exact, nail, request.wanted_cm)
+  }
+
   if is_near(moved.course.cm, request.wanted_cm) and limits.allow(moved) { moved } else { none }
 }
 
@@ -33,10 +57,24 @@ fn passed_nails(route: Outline, underway: [Underway]) -> List<Mark> {
   underway.first_where(begun => begun.outline == route)?.passed_nails else []
 }
 
+// It needs less measuring, or as little and is no farther out, unless `other` turns at a mark that
+// the route has passed.
+spec fn is_as_good(chosen: Offer, other: Offer, passed: [Mark]) -> Bool {
+  chosen.fresh_cm < other.fresh_cm
+    or (chosen.fresh_cm == other.fresh_cm
+      and (chosen.past_exact_cm <= other.past_exact_cm
+        or (other.outline.turn is some(turn) and passed.has(turn))))
+}
+
 // The nearest nail wins. But setting a mark mustn't change its course, so those nails come last.
-fn rank(choice: Offer, passed: [Mark]) -> (Int, Bool, Int) {
-  is_passed = choice.outline.turn is some(turn) and passed.has(turn)
-  (choice.fresh_cm, is_passed, choice.past_exact_cm)
+fn best_of(choices: [Offer], passed: [Mark]) -> Offer {
+  claim any choice in choices { identical(choice, result) }
+  claim every other in choices { is_as_good(result, other, passed) }
+
+  choices.min_by(choice => {
+    is_passed = choice.outline.turn is some(turn) and passed.has(turn)
+    (choice.fresh_cm, is_passed, choice.past_exact_cm)
+  }) else panic("the exact spot is always a choice")
 }
 
 // Takes an offer that turns on its exact spot, and returns it as it is if no nail will do.
@@ -56,15 +94,22 @@ pub fn with_leeway(
   // It's the same route, and a leeway costs it neither its place within the limits nor any
   // measuring.
   claim result.source == made.source
-  claim Outline { ..result.outline, turn: made.outline.turn } == made.outline
-  claim result.outline.turn?.way == made.outline.turn?.way
   claim is_within(limits, result) == is_within(limits, made)
   claim result.fresh_cm <= made.fresh_cm
+  claim if answers(made, ground, request) { result.exact_outline() == made.outline }
+
+  // No nail that will do is overlooked.
+  claim if made.outline.turn is some(exact) and is_within(limits, made) {
+    every nail in nails_within(ground, exact, leeway_cm) {
+      if turned_at(ground, made, nail, request, limits) is some(other) {
+        is_as_good(result, other, passed_nails(made.outline, underway))
+      }
+    }
+  }
 
   exact = made.outline.turn else return made
   nails = nails_within(ground, exact, leeway_cm)
   if nails.is_empty() or not limits.allow(made) { return made }
-  choices = [made] + nails.filter_map(nail => turned_at(ground, made, nail, request, limits))
-  passed = passed_nails(made.outline, underway)
-  choices.min_by(choice => rank(choice, passed)) else panic("there's a choice")
+  at_nails = nails.filter_map(nail => turned_at(ground, made, nail, request, limits))
+  best_of([made] + at_nails, passed_nails(made.outline, underway))
 }

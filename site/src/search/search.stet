@@ -31,7 +31,7 @@ pub spec fn answers_within(made: Offer, ground: Ground, request: Request, leeway
   is_honest(made, ground, request.wanted_cm)
     and request.area.has(ground.town, made.outline.start)
     and 100 * made.course.cm <= 101 * request.wanted_cm
-    and has_true_exact_spot(made, request.wanted_cm)
+    and has_true_exact_spot(made, ground, request.wanted_cm)
     and turns_within(made, ground, leeway_cm)
 }
 
@@ -155,7 +155,8 @@ fn offers_for(
 ) -> List<Offer> {
   claim every found in result {
     is_honest(found, ground, wanted_cm)
-      and has_true_exact_spot(found, wanted_cm)
+      and has_true_exact_spot(found, ground, wanted_cm)
+      and (if turns_in_time(ground, found.outline, wanted_cm) { found.past_exact_cm == 0 })
       and found.source == source
       and outlines.has(found.outline)
       and found.course.cm == found.outline.laps * length_of_lap(ground, found.outline)

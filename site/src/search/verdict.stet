@@ -31,6 +31,16 @@ fn has_reopened(ground: Ground, source: OldCourse, underway: [Underway]) -> Bool
   route_for(source, underway) is some(begun) and begun.closed.any(id => not ground.closed.has(id))
 }
 
+// The same routes, each as much within the limits as it was, and with no more to measure.
+spec fn is_no_worse(found: Finding, exact: Finding, limits: Limits) -> Bool {
+  (:offers(offers), :offers(originals)) = (found, exact) else return identical(found, exact)
+  offers.size == originals.size and every i, made in offers {
+    is_within(limits, made) == is_within(limits, originals[i])
+      and made.fresh_cm <= originals[i].fresh_cm
+      and (is_within(limits, made) or identical(made, originals[i]))
+  }
+}
+
 // What the search finds, with each turnaround on a nail where the leeway allows.
 fn searched(
   ground: Ground,
@@ -43,6 +53,12 @@ fn searched(
 ) -> Finding {
   spec exact = reuse(ground, unread, source, request, limits)
   claim if leeway_cm == 0 { identical(result, exact) }
+  claim is_no_worse(result, exact, limits)
+  claim if result is :offers(offers) {
+    every made in offers {
+      answers_within(made, ground, request, leeway_cm) and made.source == source
+    }
+  }
 
   found = reuse(ground, unread, source, request, limits)
   :offers(offers) = found else return found
@@ -106,6 +122,20 @@ spec fn is_true_reason(reason: Reason, found: Finding, limits: Limits) -> Bool {
   }
 }
 
+// Neither the route that's underway nor the search has a leeway here.
+spec fn has_course(
+  ground: Ground,
+  unread: Ground,
+  source: OldCourse,
+  request: Request,
+  limits: Limits,
+  underway: [Underway],
+) -> Bool {
+  (resumed(ground, source, request, underway) is some(begun) and is_within(limits, begun))
+    or (reuse(ground, unread, source, request, limits) is :offers(offers)
+      and any made in offers { is_within(limits, made) })
+}
+
 spec fn account_for(finalists: [Offer], rejects: [Reject], files: [OldCourse]) -> Bool {
   every name: Text {
     finalists.count(made => made.source.name == name) + rejects.count(reject => reject.name == name)
@@ -150,6 +180,12 @@ pub fn judge(
         and kept_route(ground, unread, source, request, limits, underway, leeway_cm) is none
         and is_true_reason(reject.reason, reuse(ground, unread, source, request, limits), limits)
     }
+  }
+
+  // A leeway never rules a course out.
+  claim every source in files {
+    (any made in result.finalists { made.source == source })
+      == has_course(ground, unread, source, request, limits, underway)
   }
 
   // Those that need the least fresh measuring come first.

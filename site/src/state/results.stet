@@ -12,8 +12,15 @@ import ./race
 pub live streets = Ground { town: wrenmouth, survey: cabinet.survey, closed: race.closed }
 
 pub live verdicts = match race.request {
-  some(request) =>
-    judge(@streets, archive.survey, cabinet.courses, request, race.limits, cabinet.notes.routes(), leeway_cm: 100 * race.leeway_m)
+  some(request) => judge(
+    @streets,
+    archive.survey,
+    cabinet.courses,
+    request,
+    race.limits,
+    cabinet.notes.routes(),
+    leeway_cm: 100 * race.leeway_m,
+  )
   none => Verdicts {}
 }
 
@@ -38,4 +45,7 @@ fn stay_on(made: Offer, new_nail: Mark? = none) -> Underway {
 }
 
 pub fn record_block(made: Offer, reading: Reading) { cabinet.record_block(reading, stay_on(made)) }
-pub fn record_nail(made: Offer, nail: Mark) { cabinet.record_nail(nail, stay_on(made, new_nail: nail)) }
+
+pub fn record_nail(made: Offer, nail: Mark) {
+  cabinet.record_nail(nail, stay_on(made, new_nail: nail))
+}

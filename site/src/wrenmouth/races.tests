@@ -32,7 +32,15 @@ pub fn Race.ground(self) -> Ground {
 
 pub fn Race.verdicts(self) -> Verdicts {
   request = Request { wanted_cm: @wanted_cm, area: @area() }
-  judge(@ground(), archive.survey, archive.courses, request, Limits {}, @notes.routes(), leeway_cm: 100 * @leeway_m)
+  judge(
+    @ground(),
+    archive.survey,
+    archive.courses,
+    request,
+    Limits {},
+    @notes.routes(),
+    leeway_cm: 100 * @leeway_m,
+  )
 }
 
 // From about 1 km to 15 km, and seldom a whole number of centimeters.
