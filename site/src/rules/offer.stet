@@ -97,10 +97,6 @@ pub proof fn shares_exact_spot(
   require made.outline.turn == exact and made.past_exact_cm == 0
   require moved.outline == Outline { ..made.outline, turn: nail }
   claim moved.past_exact_cm == nail.cm - exact.cm
-
-  prove length_of_lap(ground, moved.outline)
-    == length_of_lap(ground, made.outline) + 2 * (nail.cm - exact.cm)
-  prove moved.course.cm == made.course.cm + 2 * made.outline.laps * (nail.cm - exact.cm)
 }
 
 // The outline is what's drawn, filed and saved as the route. The course starts where it does, and

@@ -178,8 +178,8 @@ fn offers_for(
   offers
 }
 
-// A lap with no turnaround can't be trimmed, and is let off if it's at most 1% over.
-pub fn is_near(cm: Int, wanted_cm: Int) -> Bool { cm - wanted_cm <= wanted_cm / 100 }
+// A course that has no turnaround to trim, or that turns at a nail, may be at most 1% over.
+pub fn is_near(cm: Int, wanted_cm: Int) -> Bool { 100 * cm <= 101 * wanted_cm }
 
 // Each variation from this start that's found without the readings is among the offers, if it's
 // still a course that's near the distance.
