@@ -79,3 +79,70 @@ These follow README.md, or are gaps that it names, but each can cost the measure
 5. **Should removing a nail spare a later one that wasn't measured from it?** Set the Harbor 5K's
    nail at 5 km and then at 4.8 km, where it's 21.01 m from Stadium Way and is measured from there.
    Removing the first removes both, as the dialog warns, and there's no undo.
+
+## 2027-01-09, at 20acd3c
+
+A second review, of what the first left alone. It found one more bug, a small one in printing, and
+no course that was broken, closed or short. The code hasn't changed, so bugs 1 to 3 are still open,
+and the numbers here go on from the first review's. Each case begins from a first visit, and was
+seen in Chromium.
+
+### What I tried
+
+- Printing: some 300 sheets from 5 km to 100 km, on Letter and A4, and a few sideways, in dark mode
+  and from a phone's width. None that I counted lacked a mark or a piece.
+- On the page: double clicks on the buttons that record and remove, which act once; whether each
+  block is the one under the pointer; odd names for a course; a notebook that's cut short, and one
+  in an older form; a closure from a second tab while the sheet is open; and paging through 43 filed
+  courses, whose search took about a second with the widest start area and no marshals allowed.
+- Killing the browser. A nail that was set 2 seconds before was lost, and one set 8 seconds before
+  was kept. Of two marks that a script set in two tabs at the same instant, one was lost, and both
+  tabs showed it as not set. I count neither as a bug.
+- Without the page: 130,000 drawn races with up to 16 closures, in tens of thousands of which the
+  finalist was then measured and filed, often under limits. Twice a reading ended its own route, as
+  in question 3. Also 3,000 drawn sessions of 40 steps, which mixed limits, start areas, leeways,
+  readings up to 10% out, and removing nails, readings and courses. Nothing panicked, and no
+  notebook became unreadable. Setting a nail or a mark never changed its own course, and a course
+  that had just been filed never needed measuring.
+- I didn't try another browser, or a real printer.
+
+### Bugs
+
+**4. A long sheet that's been scrolled prints with a gap, which can be a whole empty page.**
+
+- Input: in a window of 1440 by 900, type 100 km and open the Riverside 5K's sheet. Drag the
+  scrollbar of its pieces about halfway down, and print on Letter.
+- Right answer: the same printout as before scrolling. README.md says that the sheet "prints with no
+  page left empty".
+- What it did: each of 12 drags left about a page of blank paper in the middle of the pieces, near
+  the row that was on the screen. It's usually split over two pages. With piece 185 at the top, page
+  11 of 18 had only the columns' headings, between pieces 178 and 179. No piece was lost, but it
+  looks as if some were.
+- A drag is hard to repeat exactly, so here's a case for a script. Type 100 km, click "Both", and
+  open the Esplanade 4 Miler's sheet. Scroll `.pages` to its end, and set the `scrollTop` of
+  `.pieces` to 0.8 of its `scrollHeight`. Page 17 of 20 is empty. The Harbor 5K at 42.195 km gets a
+  smaller gap that way. Scrolling with the wheel left none.
+
+### For the owner to decide
+
+6. **Should an old course keep a route underway for each distance?** Choose the Riverside 5K, and
+   set its nail and its four marks. It's three laps, turning on Mill Bridge. Click 10K, set that
+   course's nail, and click 5K again. It's now two laps, turning on North Road, with no mark set and
+   178.52 m of riding. There's no warning, and the marked course hadn't been filed, so its card and
+   sheet are gone. Removing the 10K's nail brings it back. Only looking at the 10K does no harm.
+   README.md keeps a route "while the distance is the same", but a club with a 5K and a 10K would
+   meet this.
+7. **Should Backspace reopen a street, with no undo?** Type "Hi" among the closures, and press
+   Backspace three times. The third reopens North Bridge, and that's saved. The Riverside 5K, which
+   crosses it, becomes the first finalist, with nothing to measure. Each further press reopens
+   another block, though holding the key doesn't. "Reopen all" has a notice and an undo, and this
+   has neither.
+8. **Should a course that's too long be offered a short cut?** Reopen all, and type 3.2 km. The
+   Beacon Hill 8K is ruled out, at "Still 4,600.80 m". Close "The Crescent, Kiln Rise to Quarry
+   Road", and it's a finalist of 3,200.00 m, on streets that were open all along. README.md says
+   that no corner is cut, so a closure can be the only way to be shown such a course.
+9. **Should two files be able to look alike?** Set the Harbor 5K's nail, and file it under the same
+   name with two spaces in the middle. The finalists then have two rows that read "Harbor 5K". A
+   name that's only a zero-width space is taken too.
+10. **Should a phone's sheet open on its heading?** At 390 by 844 or 360 by 740, it opens scrolled
+    just past "Measurement sheet: 5,000.00 m is an estimate".
