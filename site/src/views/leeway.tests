@@ -197,7 +197,6 @@ test "a mark that's set short of the turnaround leaves it there, also once it's 
   expect figures(tab) == ["Nothing", "8,000.00 m"]
 }
 
-// This is README.md's open question.
 test "after a reopening, a leeway can bring out a finalist with nothing to measure" {
   tab = open_with(0)
   tab.type("Race distance", "4.99")
