@@ -1,7 +1,7 @@
 // Drawn races are given to the page as a measurer would give them, and what it shows is read back.
 import json
 import random
-import test_tabs { BrowserTab, css, open_blank_tab, role }
+import test_tabs { BrowserTab, css, open_blank_tab }
 import ../rules/distance { exact }
 import ../rules/ground { Mark }
 import ../rules/notebook { Reading, Underway }
@@ -11,18 +11,14 @@ import ../rules/town { BlockId, JunctionId }
 import ../wrenmouth/plan { wrenmouth }
 import ../wrenmouth/races { Race, draw_race, draw_race_with_leeway }
 import ./checker { check_sheet, marks_by_sheet, shown_cm }
-import ./steps { chosen_row, mark_items, riding, sheet_marks }
+import ./steps { chosen_row, close_by_name, mark_items, riding, sheet_marks }
 import ./wording { end_name }
 
 with test_tabs
 
 // This goes by name, since a test clicks the middle of a shape's box, which may miss a curved
 // block.
-fn close(tab: BrowserTab, block: BlockId) {
-  name = wrenmouth.block_name(block)
-  tab.type("Close a block", name)
-  tab.click(role(:option, name))
-}
+fn close(tab: BrowserTab, block: BlockId) { close_by_name(tab, wrenmouth.block_name(block)) }
 
 // Closing a block is slow, so all but the last were closed on an earlier visit.
 fn open_race(race: Race) -> BrowserTab {

@@ -4,7 +4,7 @@ import test_tabs { BrowserTab, css, open_blank_tab, open_tab }
 import ../rules/ground { Mark }
 import ../rules/notebook { Notebook }
 import ../wrenmouth/plan { wrenmouth }
-import ./steps { chosen_row, mark_items, ranking, riding, set_mark, sheet_rows }
+import ./steps { chosen_row, mark_items, ranking, riding, set_mark, sheet_rows, turnaround }
 
 with test_tabs
 
@@ -21,8 +21,6 @@ fn open_with(leeway_m: Int, course: Str = "Harbor 5K") -> BrowserTab {
 fn figures(tab: BrowserTab) -> List<Text> { chosen_row(tab)[1..3] }
 
 fn rows(tab: BrowserTab) -> List<Text> { tab.texts(css(".finalists tr:has(.row-link)")) }
-
-fn turnaround(tab: BrowserTab) -> List<Text> { tab.texts(css(".changes li:last-child :is(b, p)")) }
 
 test "the leeway begins at 0, and one that reaches no nail changes nothing" {
   tab = open_tab("/")

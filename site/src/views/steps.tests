@@ -1,10 +1,30 @@
 // Steps that the page tests share.
-import test_tabs { BrowserTab, css }
+import test_tabs { BrowserTab, css, role }
 import ../wrenmouth/plan { wrenmouth }
 
 pub fn block_target(route: Str) -> Text { css("[data-block='{wrenmouth.ways(route)[0].block}']") }
 
 pub fn click_block(tab: BrowserTab, route: Str) { tab.click(block_target(route)) }
+
+pub fn close_by_name(tab: BrowserTab, name: Str) {
+  tab.type("Close a block", name)
+  tab.click(role(:option, name))
+}
+
+pub fn choose_at(tab: BrowserTab, km: Str, course: Str) {
+  tab.type("Race distance", km)
+  tab.click(course)
+}
+
+pub fn file_as(tab: BrowserTab, name: Str) {
+  tab.type("Name for the new course", name)
+  tab.click("Add to files")
+}
+
+// What the chosen course's card says of its turnaround.
+pub fn turnaround(tab: BrowserTab) -> List<Text> {
+  tab.texts(css(".changes li:last-child :is(b, p)"))
+}
 
 // The cells of the finalist that's chosen.
 pub fn chosen_row(tab: BrowserTab) -> List<Text> {
