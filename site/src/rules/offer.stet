@@ -1,6 +1,6 @@
 // What the measurer asks for, and what he's offered.
 import json { Json }
-import ./course { Course, Piece, lay_out, may_be_offered }
+import ./course { Course, Piece, Span, lay_out, may_be_offered }
 import ./fieldwork { Ride, are_rides_for }
 import ./geometry { Point }
 import ./ground { Ground, Mark }
@@ -120,6 +120,24 @@ spec fn is_drawn_whole(made: Offer) -> Bool {
       == made.course.pieces.map(piece => piece.span)
 }
 
+// The junction that a runner on the span is facing.
+spec fn facing(span: Span) -> JunctionId {
+  if span.from_cm < span.to_cm { span.way.to } else { span.way.from }
+}
+
+// Within a lap, the runners go back along the block that they're on only at the outline's
+// turnaround. Between laps they may, since that's at the start.
+spec fn turns_only_where_named(spans: [Span], shape: Outline) -> Bool {
+  opaque
+
+  shape.laps >= 1 and every i in 1..spans.size / shape.laps {
+    (before, after) = (spans[i - 1], spans[i])
+    if before.way.block == after.way.block and facing(before) != facing(after) {
+      after.is_turn and shape.turn == Mark { way: after.way, cm: after.from_cm }
+    }
+  }
+}
+
 spec fn has_true_fieldwork(made: Offer, ground: Ground) -> Bool {
   are_rides_for(made.rides, ground.survey, made.course.pieces)
     and made.fresh_cm == made.rides.sum(ride => (ride.to_cm - ride.from_cm).abs())
@@ -148,6 +166,7 @@ pub spec fn is_honest(made: Offer, ground: Ground, wanted_cm: Int) -> Bool {
   may_be_offered(made.course, ground, wanted_cm)
     and follows(made.course, made.outline, ground)
     and is_drawn_whole(made)
+    and turns_only_where_named(made.course.pieces.map(piece => piece.span), made.outline)
     and turnaround.is_kind_of_move(ground, made.move, made.source.outline.turn, made.outline.turn)
     and has_true_fieldwork(made, ground)
     and hides_no_estimate(made)
@@ -157,6 +176,10 @@ pub spec fn is_honest(made: Offer, ground: Ground, wanted_cm: Int) -> Bool {
 fn course_along(ground: Ground, shape: Outline, wanted_cm: Int) -> Course? {
   claim if result is some(laid) { may_be_offered(laid, ground, wanted_cm) }
   claim if result is some(laid) { follows(laid, shape, ground) }
+  claim if result is some(laid) {
+    turns_only_where_named(laid.pieces.map(piece => piece.span), shape)
+  }
+
   claim if result is some(laid) { laid.cm == shape.laps * length_of_lap(ground, shape) }
   claim if result is some(laid) {
     every piece in laid.pieces { fieldwork.has_known_near_end(ground.survey, piece.span) }

@@ -1,6 +1,7 @@
 import random
 import ../rules/course { lay_out }
 import ../rules/grid { circuit, grid_ground, grid_town, with_turn }
+import ../rules/town { Way }
 import ../wrenmouth/archive
 import ../wrenmouth/plan { wrenmouth }
 
@@ -72,24 +73,42 @@ test "each other obstacle is told apart" {
 }
 
 // `reuse` would quietly drop a faulty proposal, so this looks at them before they're checked.
-test "in Wrenmouth, every proposal is a course, and a turnaround makes it exact" (seed: u32) {
-  var rng = random.new(seed)
-  closed = Set.of(List.filled_by(rng.below(25), _ => rng.below(wrenmouth.blocks.size)))
+fn checked_proposals(edit rng: random.Rng, filed: Outline) -> List<Outline> {
+  ways = filed.ways()
+  var closed = Set.of(List.filled_by(rng.below(25), _ => rng.below(wrenmouth.blocks.size)))
+  if rng.below(2) == 0 { closed.add(ways[rng.below(ways.size)].block) }
   roadworks = Ground { town: wrenmouth, survey: archive.survey, closed }
   wanted_cm = 100_00 + rng.below(22_000_00)
-  filed = archive.courses[rng.below(archive.courses.size)].outline
-  start = filed.ways()[rng.below(filed.ways().size)].from
+  start = if rng.below(2) == 0 { filed.start } else { ways[rng.below(ways.size)].from }
   restarted = filed.starting_at(start) else panic("the course passes there")
-  for proposed in variations(roadworks, restarted, wanted_cm) else [] {
+  found = variations(roadworks, restarted, wanted_cm) else []
+  for proposed in found {
     laid = lay_out(roadworks, proposed.spans(roadworks), wanted_cm) else panic("it was refused")
     expect laid.pieces[0].start == :junction(start) and proposed.is_on(wrenmouth)
     if proposed.turn is not none { expect laid.cm < wanted_cm + 2 * proposed.laps }
 
     // The runners only double back at the turnaround.
-    expect outline.straighten(proposed.out) == proposed.out
-    expect outline.straighten(proposed.back) == proposed.back
-    if proposed.turn is none {
-      expect outline.straighten(proposed.ways()) == proposed.ways()
+    legs: List<List<Way>> = match proposed.turn {
+      some(turn) => [proposed.out + [turn.way], [turn.way.reversed()].list() + proposed.back]
+      none => [proposed.ways()]
+    }
+
+    for leg in legs { expect outline.straighten(leg) == leg }
+  }
+
+  found
+}
+
+// Any proposal may be filed and searched in its turn, also once it has lost its turnaround.
+test "in Wrenmouth, every proposal is a course, and a turnaround makes it exact" (seed: u32) {
+  var rng = random.new(seed)
+  for source in archive.courses {
+    var filed = copy source.outline
+    for _ in 0..3 {
+      found = checked_proposals(edit rng, filed)
+      if not found.is_empty() { filed = found[rng.below(found.size)] }
+      rest = filed.without_spur()
+      if rng.below(2) == 0 and rest.is_on(wrenmouth) { filed = rest }
     }
   }
 }
