@@ -1,10 +1,13 @@
 // What the measurer asks for, and what he's offered.
 import json { Json }
-import ./course { Course, Piece, Span, lay_out, may_be_offered }
+import ./course { Course, Piece, lay_out, may_be_offered }
 import ./fieldwork { Ride, are_rides_for }
 import ./geometry { Point }
 import ./ground { Ground, Mark }
-import ./outline { Outline, is_lap_of, laps_add_up, length_of_lap, length_of_spans }
+import ./outline {
+  Outline, hides_no_turn, is_lap_of, laps_add_up, length_of_lap, length_of_spans,
+  turns_only_where_named,
+}
 import ./terrain
 import ./town { JunctionId, Town }
 import ./turnaround { Move }
@@ -120,24 +123,6 @@ spec fn is_drawn_whole(made: Offer) -> Bool {
       == made.course.pieces.map(piece => piece.span)
 }
 
-// The junction that a runner on the span is facing.
-spec fn facing(span: Span) -> JunctionId {
-  if span.from_cm < span.to_cm { span.way.to } else { span.way.from }
-}
-
-// Within a lap, the runners go back along the block that they're on only at the outline's
-// turnaround. Between laps they may, since that's at the start.
-spec fn turns_only_where_named(spans: [Span], shape: Outline) -> Bool {
-  opaque
-
-  shape.laps >= 1 and every i in 1..spans.size / shape.laps {
-    (before, after) = (spans[i - 1], spans[i])
-    if before.way.block == after.way.block and facing(before) != facing(after) {
-      after.is_turn and shape.turn == Mark { way: after.way, cm: after.from_cm }
-    }
-  }
-}
-
 spec fn has_true_fieldwork(made: Offer, ground: Ground) -> Bool {
   are_rides_for(made.rides, ground.survey, made.course.pieces)
     and made.fresh_cm == made.rides.sum(ride => (ride.to_cm - ride.from_cm).abs())
@@ -185,13 +170,14 @@ fn course_along(ground: Ground, shape: Outline, wanted_cm: Int) -> Course? {
     every piece in laid.pieces { fieldwork.has_known_near_end(ground.survey, piece.span) }
   }
 
-  if not shape.is_on(ground.town) { return none }
+  if not shape.is_on(ground.town) or shape.has_hidden_turn() { return none }
   spans = shape.spans(ground)
   laid = try lay_out(ground, spans, wanted_cm)
   spec lap = spans[..spans.size / shape.laps]
   prove every i, span in spans { span == laid.pieces[i].span and span.to_cm >= 0 }
   prove laid.cm == length_of_spans(spans)
   proof laps_add_up(ground, lap, shape)
+  proof hides_no_turn(ground, spans, shape)
   laid
 }
 

@@ -1,4 +1,4 @@
-import ./grid { circuit, grid_ground, grid_town }
+import ./grid { circuit, grid_ground, grid_town, with_turn }
 import ../wrenmouth/plan { wrenmouth }
 
 const square = circuit("A1 B1 B2 A2 A1")
@@ -14,6 +14,20 @@ test "an outline may have ten laps, and no more" {
 
 test "an outline whose start isn't where its streets begin is refused" {
   expect offer_for(Outline { ..square, start: grid_town.junction("B1") }) is none
+}
+
+test "an outline that doubles back is refused, unless that's at its turnaround or between laps" {
+  hidden = each(
+    circuit("A1 B1 C1 B1 B2 A2 A1"),
+    Outline { ..circuit("A1 B1 C1"), back: grid_town.ways("C1 B1 B2 A2 A1") },
+    with_turn("A1 B1 C1 B1", 30_00, "C1 C2 B2 A2 A1"),
+    with_turn("A1 B1 C1", 30_00, "B1 C1 C2 B2 A2 A1"),
+    with_turn("A1 B1 C1", 30_00, "B1 B2 B3 B2 A2 A1"),
+  )
+
+  expect hidden.is_on(grid_town) and offer_for(hidden) is none
+  named = each(with_turn("A1 B1 C1", 100_00, "B1 A1"), circuit("A1 B1 C1 C2 B2 B1 A1"))
+  expect offer_for(Outline { ..named, laps: 2 }) is not none
 }
 
 // The claims take `has` on trust. The plan is in whole meters, so this can do without square roots.

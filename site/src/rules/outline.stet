@@ -80,6 +80,22 @@ pub fn straighten(ways: [Way]) -> List<Way> {
   kept
 }
 
+fn doubles_back(ways: [Way]) -> Bool {
+  claim result == any i in 1..ways.size { ways[i - 1].block == ways[i].block }
+
+  for i in 1..ways.size {
+    if ways[i - 1].block == ways[i].block { return true }
+  }
+
+  false
+}
+
+// Whether a lap goes straight back the way it came anywhere but at its turnaround.
+pub fn Outline.has_hidden_turn(self) -> Bool {
+  turn = @turn else return doubles_back(@out + @back)
+  doubles_back(@out + [turn.way]) or doubles_back([turn.way].list() + @back)
+}
+
 // The same circuit from another of its junctions, or none if it doesn't pass there.
 pub fn Outline.starting_at(self, start: JunctionId) -> Outline? {
   if start == @start { return self }
@@ -134,6 +150,31 @@ pub spec fn is_lap_of(ground: Ground, lap: [Span], outline: Outline) -> Bool {
       some(turn) => is_there_and_back(ground, lap[foot..home], turn)
       none => foot == home
     }
+}
+
+// The junction that a runner on the span is facing.
+spec fn facing(span: Span) -> JunctionId {
+  if span.from_cm < span.to_cm { span.way.to } else { span.way.from }
+}
+
+// Within a lap, the runners go back along the block that they're on only at the outline's
+// turnaround. Between laps they may, since that's at the start.
+pub spec fn turns_only_where_named(spans: [Span], outline: Outline) -> Bool {
+  opaque
+
+  outline.laps >= 1 and every i in 1..spans.size / outline.laps {
+    (before, after) = (spans[i - 1], spans[i])
+    if before.way.block == after.way.block and facing(before) != facing(after) {
+      after.is_turn and outline.turn == Mark { way: after.way, cm: after.from_cm }
+    }
+  }
+}
+
+pub proof fn hides_no_turn(ground: Ground, spans: [Span], outline: Outline) {
+  require outline.laps >= 1 and is_lap_of(ground, spans[..spans.size / outline.laps], outline)
+  require not outline.has_hidden_turn()
+  require every span in spans { span.to_cm >= 0 and span.from_cm != span.to_cm }
+  claim turns_only_where_named(spans, outline)
 }
 
 // To a turnaround and back. If there's a nail on the way, the street up to it is measured already,

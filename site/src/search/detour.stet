@@ -1,5 +1,5 @@
 // Ways round closures.
-import ../rules/ground { Ground }
+import ../rules/ground { Ground, Mark }
 import ../rules/outline { Outline, straighten }
 import ../rules/town { JunctionId, Way }
 
@@ -51,7 +51,7 @@ fn best_path(ground: Ground, aim: Aim, from: JunctionId, to: JunctionId) -> List
 // Keeps every open block that can still be reached, and joins them up between the same two ends.
 // A detour that begins by doubling back is straightened, so that it leaves the route earlier.
 fn reroute(ground: Ground, aim: Aim, ways: [Way]) -> List<Way>? {
-  if ways.all(way => ground.is_open(way)) { return ways.list() }
+  if ways.all(way => ground.is_open(way)) { return straighten(ways) }
   var route = List<Way>(), at = ways[0].from
   for way in ways {
     if ground.is_open(way) and best_path(ground, aim, at, way.from) is some(link) {
@@ -68,5 +68,12 @@ fn reroute(ground: Ground, aim: Aim, ways: [Way]) -> List<Way>? {
 pub fn around_closures(ground: Ground, aim: Aim, outline: Outline) -> Outline? {
   out = try reroute(ground, aim, outline.out)
   back = try reroute(ground, aim, outline.back)
+
+  // A loop's two parts are mended apart, so one may now come back the way that the other went.
+  if outline.turn is none and out.last() is some(last) and back.first() == last.reversed() {
+    turn = Mark { way: last, cm: ground.length(last) }
+    return Outline { ..outline, out: out[..out.size - 1], turn, back: back[1..] }
+  }
+
   Outline { ..outline, out, back }
 }

@@ -34,3 +34,15 @@ test "there's no detour through a wall of closures" {
   ground = grid_ground(closed: ["B1 C1", "B2 C2", "B3 C3"])
   expect around_closures(ground, :direct, with_turn("B1 C1 D1", 30_00, "C1 B1")) is none
 }
+
+test "a loop that a detour sends up a street and back has a turnaround there" {
+  ring = Outline { ..circuit("A1 B1 C1"), back: grid_town.ways("C1 C2 B2 A2 A1") }
+
+  expect around_closures(grid_ground(closed: ["C1 C2", "C1 D1"]), :direct, ring)
+    == with_turn("A1 B1 C1", 100_00, "B1 B2 A2 A1")
+}
+
+test "a saved course that doubles back is straightened, though nothing is closed" {
+  expect around_closures(grid_ground(), :direct, circuit("A1 B1 C1 B1 B2 A2 A1"))
+    == circuit("A1 B1 B2 A2 A1")
+}
