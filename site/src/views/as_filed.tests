@@ -1,0 +1,94 @@
+// A course that the measurer has filed is its own finalist whenever it suits the race.
+import test_tabs { BrowserTab, css, open_tab }
+import ./steps { choose_at, chosen_row, file_as, riding, set_mark, turnaround }
+
+with test_tabs
+
+const set_nail = "I've measured it and set the nail"
+
+// The course's summary, its fresh measuring and its length.
+fn figures(tab: BrowserTab, course: Str) -> List<Text> {
+  tab.click(course)
+  chosen_row(tab)[..3]
+}
+
+fn set_marks(tab: BrowserTab, count: Int) {
+  for km in 1..=count { set_mark(tab, "Km {km}") }
+}
+
+fn marks_set(tab: BrowserTab) -> Int { tab.count(css(".marks .badge.success")) }
+
+test "work on another race leaves a filed course's turnaround and marks alone" {
+  tab = open_tab("/")
+  tab.type("Leeway", "20")
+  choose_at(tab, "9.5", "Riverside 5K")
+  set_marks(tab, 9)
+  file_as(tab, "Club race")
+  tab.click("5K")
+  tab.click("Riverside 5K")
+  set_mark(tab, "Km 1")
+  tab.type("Race distance", "9.5")
+  for _ in 0..2 {
+    expect figures(tab, "Club race")
+      == ["Club race 4 laps · Turnaround stays put", "Nothing", "9,590.16 m"]
+    expect turnaround(tab)[1].starts_with("On Towpath, 41.36 m from Town Bridge ")
+    expect (marks_set(tab), riding(tab)) == (9, "None")
+    tab.reload()
+  }
+}
+
+const three_laps: List<Text> = ["Town 6K 3 laps · Turnaround stays put", "Nothing", "6,000.03 m"]
+
+// The nail at 3 km gives the search a variation of two laps with nothing to measure.
+fn open_with_town_6k() -> BrowserTab {
+  tab = open_tab("/")
+  choose_at(tab, "3", "Old Town Circuit")
+  tab.click(set_nail)
+  tab.type("Race distance", "6")
+  tab.click(set_nail)
+  set_marks(tab, 5)
+  file_as(tab, "Town 6K")
+  tab
+}
+
+test "a filed course beats its other variations, while it's within the limits" {
+  tab = open_with_town_6k()
+  expect chosen_row(tab)[..3] == three_laps
+  expect (marks_set(tab), riding(tab)) == (5, "None")
+  expect not tab.is_visible("Add to files")
+  tab.click("Measurement sheet")
+  expect tab.texts(css(".course-sheet h2")) == ["Measurement sheet: 6,000.03 m"]
+  tab.click("Close")
+
+  tab.type("Sharp turns limit", "2")
+  expect figures(tab, "Town 6K")
+    == ["Town 6K 2 laps · Turnaround 500.00 m farther out", "Nothing", "6,000.02 m"]
+  tab.click("Clear limits")
+  expect figures(tab, "Town 6K") == three_laps
+}
+
+// The Harbor 5K gets a nail on its exact spot after it's been filed with its old one.
+fn open_with_club_5k(marks: Int) -> BrowserTab {
+  tab = open_tab("/")
+  tab.type("Leeway", "6")
+  tab.click("Harbor 5K")
+  set_marks(tab, marks)
+  file_as(tab, "Club 5K")
+  tab.type("Leeway", "0")
+  tab.click("Harbor 5K")
+  tab.click(set_nail)
+  tab.type("Leeway", "6")
+  tab
+}
+
+fn lengths(tab: BrowserTab) -> List<Text> {
+  ["Harbor 5K", "Club 5K"].map(course => figures(tab, course)[2])
+}
+
+test "a filed course beats a nearer nail, while it's within the leeway" {
+  tab = open_with_club_5k(4)
+  expect lengths(tab) == ["5,000.00 m", "5,011.86 m"]
+  expect (marks_set(tab), riding(tab)) == (4, "None")
+  tab.type("Leeway", "5")
+  expect lengths(tab) == ["5,000.00 m", "5,000.00 m"]
+}
