@@ -1,7 +1,7 @@
 // What the search and the limits make of the files. Each old course is a finalist or is ruled out.
 import ../rules/ground { Ground, Survey }
 import ../rules/notebook { Underway }
-import ../rules/offer { Offer, OldCourse, Request }
+import ../rules/offer { Offer, OldCourse, Request, make_offer }
 import ../rules/shortlist { Limits, finalist, is_within }
 import ./leeway { with_leeway }
 import ./search { Finding, Obstacle, answers, answers_within, refit, reuse }
@@ -143,7 +143,23 @@ spec fn account_for(finalists: [Offer], rejects: [Reject], files: [OldCourse]) -
   }
 }
 
-// `on_file` is the ground's survey as it was before the measurer added to it.
+// The course, just as it was filed, is open, needs no measuring, is long enough and at most 1% over,
+// and is within the start area, the limits and the leeway.
+spec fn suits(
+  ground: Ground,
+  source: OldCourse,
+  request: Request,
+  limits: Limits,
+  leeway_cm: Int,
+) -> Bool {
+  make_offer(ground, source, source.outline, request.wanted_cm) is some(made)
+    and made.fresh_cm == 0
+    and answers_within(made, ground, request, leeway_cm)
+    and is_within(limits, made)
+}
+
+// `on_file` is the ground's survey as it was before the measurer added to it, and `filed` has those
+// of the files that he has added.
 pub fn judge(
   ground: Ground,
   on_file: Survey,
@@ -152,6 +168,7 @@ pub fn judge(
   limits: Limits,
   underway: [Underway],
   leeway_cm: Int = 0,
+  filed: [OldCourse] = [],
 ) -> Verdicts {
   spec unread = Ground { ..ground, survey: on_file }
   claim every made in result.finalists {
@@ -159,6 +176,15 @@ pub fn judge(
   }
 
   claim every made in result.finalists { is_within(limits, made) }
+
+  // Nothing that he does for another course or another distance takes a filed course from him.
+  claim every source in files {
+    if filed.has(source)
+        and suits(ground, source, request, limits, leeway_cm)
+        and not underway.any(it => it.source == source.name and it.wanted_cm == request.wanted_cm) {
+      any made in result.finalists { made.source == source and made.outline == source.outline }
+    }
+  }
 
   // A route that's underway comes first, and otherwise the best that was found is picked.
   claim every made in result.finalists {

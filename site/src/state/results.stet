@@ -20,6 +20,7 @@ pub live verdicts = match race.request {
     race.limits,
     cabinet.notes.routes(),
     leeway_cm: 100 * race.leeway_m,
+    filed: cabinet.notes.courses,
   )
   none => Verdicts {}
 }
