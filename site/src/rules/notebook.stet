@@ -20,15 +20,23 @@ pub data Underway {
 
 pub Underway is Json
 
+// These go by the route and not by its old course, so that they still count once it's been filed.
+pub fn passed_nails(route: Outline, underway: [Underway]) -> List<Mark> {
+  underway.first_where(begun => begun.outline == route)?.passed_nails else []
+}
+
 // The route is kept with its exact spot, so that it's the same route whatever the leeway.
 // `new_nail` is one that's being set, and isn't on the ground yet.
 pub fn Underway.new(
   made: Offer,
   ground: Ground,
   wanted_cm: Int,
+  underway: [Underway],
   new_nail: Mark? = none,
 ) -> Underway {
-  var nails = ground.survey.nails
+  // A filed course may run past other nails too, which aren't its marks.
+  passed = passed_nails(made.exact_outline(), underway)
+  var nails = ground.survey.nails.filter(nail => passed.has(nail))
   if new_nail is some(nail) { nails.push(nail) }
   Underway {
     source: made.source.name,

@@ -1,10 +1,7 @@
-// A course that the measurer has filed is its own finalist whenever it suits the race.
 import random
-import ../rules/offer { Offer, OldCourse, make_offer }
 import ../wrenmouth/sessions { Session, draw_session }
 
-// This is worked out from README.md's words.
-fn suits(session: Session, filed: OldCourse) -> Bool {
+fn suits_by_readme(session: Session, filed: OldCourse) -> Bool {
   (ground, shape, wanted_cm) = (session.ground(), filed.outline, session.request.wanted_cm)
   made = make_offer(ground, filed, shape, 0) else return false
   cm = made.course.pieces.sum(piece => piece.cm)
@@ -37,7 +34,10 @@ fn watch_filed_courses(seed: u32) -> Int {
   for _ in 0..40 {
     (finalists, wanted_cm) = (session.finalists(), session.request.wanted_cm)
     for filed in session.notes.courses {
-      if not suits(session, filed) or has_strayed.get((filed.name, wanted_cm)) == true { continue }
+      if not suits_by_readme(session, filed) or has_strayed.get((filed.name, wanted_cm)) == true {
+        continue
+      }
+
       expect finalists.any(made => made.source == filed and made.outline == filed.outline)
       suited += 1
     }

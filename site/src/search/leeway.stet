@@ -1,6 +1,6 @@
 // Turns a course at a nail that's already there, to save setting a new one on its exact spot.
 import ../rules/ground { Ground, Mark, is_nailed }
-import ../rules/notebook { Underway }
+import ../rules/notebook { Underway, passed_nails }
 import ../rules/offer { Offer, Request, make_offer, shares_exact_spot }
 import ../rules/outline { Outline }
 import ../rules/shortlist { Limits, is_within }
@@ -50,11 +50,6 @@ fn nails_within(ground: Ground, exact: Mark, leeway_cm: Int) -> List<Mark> {
   ground.survey.nails_along(exact.way)
     .filter(cm => 0 < cm - exact.cm <= leeway_cm)
     .map(cm => Mark { way: exact.way, cm })
-}
-
-// These go by the route and not by its old course, so that they still count once it's been filed.
-fn passed_nails(route: Outline, underway: [Underway]) -> List<Mark> {
-  underway.first_where(begun => begun.outline == route)?.passed_nails else []
 }
 
 // It needs less measuring, or as little and is no farther out, unless `other` turns at a mark that

@@ -90,7 +90,7 @@ test "a course with no turnaround is left alone" {
 fn turn_after_marking(mark_cm: Int, leeway_cm: Int, later: [Mark] = []) -> Int? {
   (old_nail, mark) = (nail("D2 E2", 84_00), nail("D2 E2", mark_cm))
   before = grid_ground(nails: [old_nail])
-  begun = Underway(offered(before, dash, 10_00), before, 2154_00, new_nail: mark)
+  begun = Underway(offered(before, dash, 10_00), before, 2154_00, [], new_nail: mark)
   after = grid_ground(nails: [old_nail, mark] + later)
   offered(after, dash, leeway_cm, underway: [begun]).outline.turn?.cm
 }

@@ -1,8 +1,9 @@
 // What the search and the limits make of the files. Each old course is a finalist or is ruled out.
 import ../rules/ground { Ground, Survey }
 import ../rules/notebook { Underway }
-import ../rules/offer { Offer, OldCourse, Request, make_offer }
+import ../rules/offer { Offer, OldCourse, Request }
 import ../rules/shortlist { Limits, finalist, is_within }
+import ./filed { as_it_stands, suits }
 import ./leeway { with_leeway }
 import ./search { Finding, Obstacle, answers, answers_within, refit, reuse }
 
@@ -104,6 +105,64 @@ fn kept_route(
   if offers.any(other => limits.allow(other) and other.fresh_cm == 0) { none } else { made }
 }
 
+// Whether the route that's underway for a filed course is another than the one that `standing`
+// runs. So is one that set a mark on that turnaround and ran on, since a mark never changes its
+// course.
+fn has_begun_another(
+  ground: Ground,
+  standing: Offer,
+  request: Request,
+  limits: Limits,
+  underway: [Underway],
+) -> Bool {
+  begun = resumed(ground, standing.source, request, underway) else return false
+  passed = route_for(standing.source, underway)?.passed_nails else []
+  limits.allow(begun)
+    and (begun.outline != standing.exact_outline()
+      or (standing.outline.turn is some(turn) and passed.has(turn)))
+}
+
+// A filed course just as it stands, if that's to be its finalist.
+fn kept_as_filed(
+  ground: Ground,
+  source: OldCourse,
+  request: Request,
+  limits: Limits,
+  underway: [Underway],
+  leeway_cm: Int,
+  filed: [OldCourse],
+) -> Offer? {
+  spec is_suited = filed.has(source) and suits(ground, source, request, limits, leeway_cm)
+  claim if result is some(made) {
+    is_suited
+      and made.source == source
+      and made.outline == source.outline
+      and answers_within(made, ground, request, leeway_cm)
+      and is_within(limits, made)
+  }
+
+  // A course that suits gives way only to a route that's underway for it, and can still be run.
+  claim if is_suited and result is none {
+    resumed(ground, source, request, underway) is some(begun)
+      and is_within(limits, begun)
+      and not has_reopened(ground, source, underway)
+  }
+
+  // It takes the place of a different route only once a block has reopened.
+  claim if result is some(made) and resumed(ground, source, request, underway) is some(begun) {
+    begun.outline == made.exact_outline()
+      or not is_within(limits, begun)
+      or has_reopened(ground, source, underway)
+  }
+
+  if not filed.has(source) { return none }
+  standing = try as_it_stands(ground, source, request, limits, leeway_cm)
+
+  // It has nothing to measure, so another route gives way to it when the roadwork ends.
+  if has_reopened(ground, source, underway) { return standing }
+  if has_begun_another(ground, standing, request, limits, underway) { none } else { standing }
+}
+
 // Nothing that the search found for this old course is within the limits and needs less measuring.
 spec fn is_best_found(made: Offer, found: Finding, limits: Limits) -> Bool {
   found is :offers(offers) and every other in offers {
@@ -136,26 +195,78 @@ spec fn has_course(
       and any made in offers { is_within(limits, made) })
 }
 
+type Verdict = finalist(Offer) | ruled_out(Reason)
+
+fn verdict_on(
+  ground: Ground,
+  unread: Ground,
+  source: OldCourse,
+  request: Request,
+  limits: Limits,
+  underway: [Underway],
+  leeway_cm: Int,
+  filed: [OldCourse],
+) -> Verdict {
+  claim if result is :finalist(made) {
+    made.source == source
+      and answers_within(made, ground, request, leeway_cm)
+      and is_within(limits, made)
+  }
+
+  // Nothing that he does for another course or another distance takes a filed course from him.
+  claim if filed.has(source)
+      and suits(ground, source, request, limits, leeway_cm)
+      and not underway.any(it => it.source == source.name and it.wanted_cm == request.wanted_cm) {
+    result is :finalist(made) and made.outline == source.outline
+  }
+
+  // A filed course comes first, then a route that's underway, and then the best that was found.
+  spec as_filed = kept_as_filed(ground, source, request, limits, underway, leeway_cm, filed)
+  spec kept = kept_route(ground, unread, source, request, limits, underway, leeway_cm)
+  spec exact = reuse(ground, unread, source, request, limits)
+  claim match (as_filed, kept, result) {
+    (some(standing), _, :finalist(made)) => identical(made, standing)
+    (none, some(begun), :finalist(made)) =>
+      identical(made, with_leeway(ground, begun, request, limits, underway, leeway_cm))
+    (none, none, :finalist(made)) => is_best_found(made, exact, limits)
+      and is_best_found(
+        made,
+        searched(ground, unread, source, request, limits, underway, leeway_cm),
+        limits,
+      )
+    (none, none, :ruled_out(reason)) => is_true_reason(reason, exact, limits)
+    else => false
+  }
+
+  // A leeway never rules a course out, though it may let a filed one be run as it stands.
+  claim (result is :finalist(_))
+    == (has_course(ground, unread, source, request, limits, underway)
+      or (filed.has(source) and suits(ground, source, request, limits, leeway_cm)))
+
+  if kept_as_filed(ground, source, request, limits, underway, leeway_cm, filed) is some(standing) {
+    return :finalist(standing)
+  }
+
+  if kept_route(ground, unread, source, request, limits, underway, leeway_cm) is some(begun) {
+    return :finalist(with_leeway(ground, begun, request, limits, underway, leeway_cm))
+  }
+
+  match searched(ground, unread, source, request, limits, underway, leeway_cm) {
+    :blocked(obstacle) => :ruled_out(:blocked(obstacle))
+    :offers(offers) => if finalist(offers, limits) is some(best) {
+      :finalist(best)
+    } else {
+      best = finalist(offers, Limits {}) else panic("a finding has at least one offer")
+      :ruled_out(:over_limits(best))
+    }
+  }
+}
+
 spec fn account_for(finalists: [Offer], rejects: [Reject], files: [OldCourse]) -> Bool {
   every name: Text {
     finalists.count(made => made.source.name == name) + rejects.count(reject => reject.name == name)
       == files.count(source => source.name == name)
   }
-}
-
-// The course, just as it was filed, is open, needs no measuring, is long enough and at most 1% over,
-// and is within the start area, the limits and the leeway.
-spec fn suits(
-  ground: Ground,
-  source: OldCourse,
-  request: Request,
-  limits: Limits,
-  leeway_cm: Int,
-) -> Bool {
-  make_offer(ground, source, source.outline, request.wanted_cm) is some(made)
-    and made.fresh_cm == 0
-    and answers_within(made, ground, request, leeway_cm)
-    and is_within(limits, made)
 }
 
 // `on_file` is the ground's survey as it was before the measurer added to it, and `filed` has those
@@ -177,41 +288,27 @@ pub fn judge(
 
   claim every made in result.finalists { is_within(limits, made) }
 
-  // Nothing that he does for another course or another distance takes a filed course from him.
+  // It lists the verdict on each old course, and nothing else.
   claim every source in files {
-    if filed.has(source)
-        and suits(ground, source, request, limits, leeway_cm)
-        and not underway.any(it => it.source == source.name and it.wanted_cm == request.wanted_cm) {
-      any made in result.finalists { made.source == source and made.outline == source.outline }
+    if verdict_on(ground, unread, source, request, limits, underway, leeway_cm, filed)
+        is :finalist(made) {
+      any listed in result.finalists { identical(listed, made) }
     }
   }
 
-  // A route that's underway comes first, and otherwise the best that was found is picked.
   claim every made in result.finalists {
-    match kept_route(ground, unread, made.source, request, limits, underway, leeway_cm) {
-      some(begun) =>
-        identical(made, with_leeway(ground, begun, request, limits, underway, leeway_cm))
-      none => is_best_found(made, reuse(ground, unread, made.source, request, limits), limits)
-        and is_best_found(
-          made,
-          searched(ground, unread, made.source, request, limits, underway, leeway_cm),
-          limits,
-        )
-    }
+    verdict_on(ground, unread, made.source, request, limits, underway, leeway_cm, filed)
+        is :finalist(own)
+      and identical(own, made)
   }
 
   claim every reject in result.rejects {
     any source in files {
       source.name == reject.name
-        and kept_route(ground, unread, source, request, limits, underway, leeway_cm) is none
-        and is_true_reason(reject.reason, reuse(ground, unread, source, request, limits), limits)
+        and verdict_on(ground, unread, source, request, limits, underway, leeway_cm, filed)
+          is :ruled_out(reason)
+        and identical(reason, reject.reason)
     }
-  }
-
-  // A leeway never rules a course out.
-  claim every source in files {
-    (any made in result.finalists { made.source == source })
-      == has_course(ground, unread, source, request, limits, underway)
   }
 
   // Those that need the least fresh measuring come first.
@@ -228,19 +325,9 @@ pub fn judge(
   for at, source in files {
     invariant account_for(finalists, rejects, files[..at])
 
-    if kept_route(ground, unread, source, request, limits, underway, leeway_cm) is some(begun) {
-      finalists.push(with_leeway(ground, begun, request, limits, underway, leeway_cm))
-      continue
-    }
-
-    match searched(ground, unread, source, request, limits, underway, leeway_cm) {
-      :blocked(obstacle) => rejects.push(Reject { name: source.name, reason: :blocked(obstacle) })
-      :offers(offers) => if finalist(offers, limits) is some(best) {
-        finalists.push(best)
-      } else {
-        best = finalist(offers, Limits {}) else panic("a finding has at least one offer")
-        rejects.push(Reject { name: source.name, reason: :over_limits(best) })
-      }
+    match verdict_on(ground, unread, source, request, limits, underway, leeway_cm, filed) {
+      :finalist(made) => finalists.push(made)
+      :ruled_out(reason) => rejects.push(Reject { name: source.name, reason })
     }
   }
 

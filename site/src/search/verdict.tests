@@ -49,7 +49,7 @@ fn do_ride(edit notes: Notebook, ride: Ride, error_cm: Int = 0) {
 }
 
 fn route_of(made: Offer, ground: Ground, request: Request) -> Underway {
-  Underway(made, ground, request.wanted_cm)
+  Underway(made, ground, request.wanted_cm, [])
 }
 
 test "a measurer who does each ride that's asked of him ends with a measured course" (seed: u32) {
@@ -358,7 +358,9 @@ fn Trial.set_marks(self, edit notes: Notebook, first: Offer, edit rng: random.Rn
     pool = if made.past_exact_cm > 0 and not by_turn.is_empty() { by_turn } else { ready }
     chosen = pool[rng.below(pool.size)]
     riding_before = riding_cm(@ground(notes), before)
-    notes.keep_route(Underway(made, @ground(notes), @request.wanted_cm, new_nail: chosen.at))
+    notes.keep_route(
+      Underway(made, @ground(notes), @request.wanted_cm, notes.routes(), new_nail: chosen.at)
+    )
     notes.add_nail(chosen.at)
     expect notes.is_on(wrenmouth)
 

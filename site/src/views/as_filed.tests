@@ -1,6 +1,6 @@
 // A course that the measurer has filed is its own finalist whenever it suits the race.
-import test_tabs { BrowserTab, css, open_tab }
-import ./steps { choose_at, chosen_row, file_as, riding, set_mark, turnaround }
+import test_tabs { BrowserTab, css, open_tab, role }
+import ./steps { choose_at, chosen_row, click_block, file_as, riding, set_mark, turnaround }
 
 with test_tabs
 
@@ -91,4 +91,41 @@ test "a filed course beats a nearer nail, while it's within the leeway" {
   expect (marks_set(tab), riding(tab)) == (4, "None")
   tab.type("Leeway", "5")
   expect lengths(tab) == ["5,000.00 m", "5,000.00 m"]
+}
+
+test "marking a filed course changes neither it nor the course that it was made from" {
+  tab = open_with_club_5k(0)
+  tab.click("Club 5K")
+  set_marks(tab, 4)
+  expect lengths(tab) == ["5,000.00 m", "5,011.86 m"]
+  expect marks_set(tab) == 4
+}
+
+test "a different route that's begun for a filed course stays, until a block reopens" {
+  tab = open_with_town_6k()
+  tab.type("Sharp turns limit", "2")
+  set_mark(tab, "Km 2")
+  tab.click("Clear limits")
+  expect figures(tab, "Town 6K")[2] == "6,000.02 m"
+  click_block(tab, "R1 T1")
+  expect figures(tab, "Town 6K") == three_laps
+}
+
+// At 8K, the Riverside 5K's km 1 is on its exact spot, 2.50 m short of the nail for 8.02 km.
+test "a mark that's set where a filed course's nail was doesn't draw the turnaround there" {
+  tab = open_tab("/")
+  for km in ["8.02", "8"] {
+    choose_at(tab, km, "Riverside 5K")
+    tab.click(set_nail)
+  }
+
+  file_as(tab, "River 8K")
+  tab.click("Your files")
+  tab.click(css(".notes li:last-child button"))
+  tab.click("Remove")
+  tab.click(role(:tab, "Finalists"))
+  tab.type("Leeway", "5")
+  expect figures(tab, "River 8K")[1..] == ["Nothing", "8,020.00 m"]
+  set_marks(tab, 2)
+  expect figures(tab, "River 8K")[1..] == ["Nothing", "8,020.00 m"]
 }

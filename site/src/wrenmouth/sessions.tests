@@ -56,7 +56,7 @@ pub fn Session.finalist(self, name: Str) -> Offer? {
 }
 
 pub fn Session.set_nail(edit self, made: Offer, nail: Mark) {
-  @notes.keep_route(Underway(made, @ground(), @request.wanted_cm, new_nail: nail))
+  @notes.keep_route(Underway(made, @ground(), @request.wanted_cm, @notes.routes(), new_nail: nail))
   @notes.add_nail(nail)
 }
 
@@ -65,7 +65,7 @@ pub fn Session.measure(edit self, made: Offer, edit rng: random.Rng) -> Bool {
   ready = marks_for(@ground(), made, :both, @request.wanted_cm).filter(it => it.status == :ready)
   match made.rides.min_by(next => not next.is_whole_block) {
     some(ride) if ride.is_whole_block => {
-      @notes.keep_route(Underway(made, @ground(), @request.wanted_cm))
+      @notes.keep_route(Underway(made, @ground(), @request.wanted_cm, @notes.routes()))
       @notes.add_reading(Reading { block: ride.way.block, cm: ride.to_cm + rng.below(3_00) })
     }
     some(ride) => @set_nail(made, Mark { way: ride.way, cm: ride.to_cm })
