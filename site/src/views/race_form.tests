@@ -1,5 +1,5 @@
 import test_tabs { css, open_blank_tab, open_tab, role }
-import ./steps { click_block }
+import ./steps { click_block, ranking }
 
 with test_tabs
 
@@ -43,6 +43,20 @@ test "undoing Reopen all keeps what's been closed since" {
   click_block(tab, "R4 R5")
   tab.click("Undo")
   expect tab.count(css(".closure")) == 4
+}
+
+test "a Backspace too many names the block that it reopens, and can be undone" {
+  tab = open_tab("/")
+  first_screen = ranking(tab)
+  tab.type("Close a block", "Hi")
+  for _ in 0..3 { tab.press("backspace") }
+  expect tab.is_visible("Reopened North Bridge, North Road to Quarry Road")
+  expect tab.count(css(".closure")) == 2
+  tab.click("Undo")
+  for _ in 0..2 {
+    expect (tab.count(css(".closure")), ranking(tab)) == (3, first_screen)
+    tab.reload()
+  }
 }
 
 test "the start area moves to a landmark or a junction, and is there after a reload" {
