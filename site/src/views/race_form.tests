@@ -1,5 +1,5 @@
-import test_tabs { css, open_blank_tab, open_tab, role }
-import ./steps { click_block, ranking }
+import test_tabs { BrowserTab, css, in_row, open_blank_tab, open_tab, role }
+import ./steps { click_block, close_by_name, ranking }
 
 with test_tabs
 
@@ -57,6 +57,46 @@ test "a Backspace too many names the block that it reopens, and can be undone" {
     expect (tab.count(css(".closure")), ranking(tab)) == (3, first_screen)
     tab.reload()
   }
+}
+
+type Removal = backspace | cross | arrow_and_delete
+
+const first_closures: List<Text> = [
+  "River Walk, High Street to Rope Walk",
+  "Chapel Street, Park Avenue to High Street",
+  "North Bridge, North Road to Quarry Road",
+]
+
+fn remove_last(tab: BrowserTab, name: Str, how: Removal) {
+  match how {
+    :backspace => tab.press_in("Close a block", "backspace")
+    :cross => tab.click("Remove: {name}")
+    :arrow_and_delete => {
+      tab.press_in("Close a block", "left")
+      tab.press("delete")
+    }
+  }
+}
+
+fn closed_of(tab: BrowserTab, names: [Text]) -> List<Text> {
+  names.filter(name => tab.count("Remove: {name}") == 1)
+}
+
+test "however a block is reopened from the field, it has its own notice and its own undo" {
+  tab = open_tab("/")
+  how = each(Removal.all)
+  for at in [2, 1] { remove_last(tab, first_closures[at], how) }
+  pier = "The Pier, Stadium Way to its end"
+  close_by_name(tab, pier)
+  expect tab.count("Undo") == 2
+
+  names = first_closures + [pier]
+  first = each(1, 2)
+  tab.click(in_row("Reopened {names[first]}", "Undo"))
+  expect closed_of(tab, names) == [names[0], names[first], pier]
+  tab.click("Undo")
+  tab.reload()
+  expect closed_of(tab, names) == names
 }
 
 test "the start area moves to a landmark or a junction, and is there after a reload" {
