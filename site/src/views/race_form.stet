@@ -122,17 +122,29 @@ fn blocks_matching(typed: Str) -> List<Option> {
     .sorted_by(option => not text_search.contains(option.label.cut(',').0, typed))
 }
 
-action reopen_all() {
+// Undoing puts the blocks back in their places, and keeps whatever else has changed since.
+action reopen(blocks: List<BlockId>, name: Text) {
   overlap if running
 
   were_closed = race.closed.keys()
-  race.set_closed([])
-  if await toasts.show_with_button(
-    "Reopened {were_closed.size.with_noun("block", "blocks")}",
-    "Undo",
-  ) {
-    race.set_closed(Set.of(were_closed).union(race.closed).into_list())
+  race.set_closed(were_closed.filter(id => not blocks.has(id)))
+  if await toasts.show_with_button("Reopened {name}", "Undo") {
+    restored = were_closed.filter(id => blocks.has(id) or race.closed.has(id))
+    race.set_closed(Set.of(restored).union(race.closed).into_list())
   }
+}
+
+fn reopen_all() {
+  reopen(race.closed.keys(), race.closed.size.with_noun("block", "blocks"))
+}
+
+// One Backspace too many is enough to reopen a block.
+fn change_closures(chosen: [BlockId]) {
+  for id in race.closed.keys() {
+    if not chosen.has(id) { reopen([id], wrenmouth.block_name(id)) }
+  }
+
+  race.set_closed(chosen)
 }
 
 pub view ClosureFields() {
@@ -152,7 +164,7 @@ pub view ClosureFields() {
       options={blocks_matching(@typed)}
       no_options="No open block has that name."
       on.search={@typed = value}
-      on.change={race.set_closed(value.filter_map(option => option.value.to_int()))}
+      on.change={change_closures(value.filter_map(option => option.value.to_int()))}
     />
   </section>
 }

@@ -1,4 +1,4 @@
-import test_tabs { BrowserTab, css, in_row, open_blank_tab, open_tab, role }
+import test_tabs { BrowserTab, css, open_blank_tab, open_tab, role }
 import ./steps { click_block, close_by_name, ranking }
 
 with test_tabs
@@ -92,7 +92,9 @@ test "however a block is reopened from the field, it has its own notice and its 
 
   names = first_closures + [pier]
   first = each(1, 2)
-  tab.click(in_row("Reopened {names[first]}", "Undo"))
+  notice = ":nth-child({first} of .toast)"  // The newest is on top.
+  expect tab.has_text(css(notice), "Reopened {names[first]}")
+  tab.click(css("{notice} button", text: "Undo"))
   expect closed_of(tab, names) == [names[0], names[first], pier]
   tab.click("Undo")
   tab.reload()
