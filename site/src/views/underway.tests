@@ -1,6 +1,6 @@
 // What closing and reopening streets does to a route that's been measured for.
 import test_tabs { BrowserTab, css, open_tab }
-import ./steps { chosen_row, click_block, ranking, read_drovers_way }
+import ./steps { chosen_row, click_block, ranking, read_drovers_way, riding, set_mark }
 
 with test_tabs
 
@@ -101,4 +101,26 @@ test "after a reopening, a closure can bring out a finalist with nothing to meas
   click_block(tab, "C3 C4")
   expect figures(tab, "Old Town Circuit")[1..]
     == ["Nothing", "On Mill Lane, 356.98 m from High Street toward Park Avenue."]
+}
+
+test "an old course keeps a route for each race distance" {
+  tab = open_tab("/")
+  set_nail(tab, "Riverside 5K")
+  for km in 1..=4 { set_mark(tab, "Km {km}") }
+  tab.click("10K")
+  set_nail(tab, "Riverside 5K")
+  for _ in 0..2 {
+    tab.click("5K")
+    expect figures(tab, "Riverside 5K")
+      == ["5,000.04 m", "Nothing", "On Mill Bridge, 254.00 m from Park Avenue toward Abbey Rise."]
+
+    expect (tab.texts(css(".course dd"))[0], riding(tab)) == ("3", "None")
+    expect tab.count(css(".marks .badge.success")) == 4
+
+    tab.click("10K")
+    ten = figures(tab, "Riverside 5K")
+    expect ten[..2] == ["10,000.00 m", "Nothing"] and ten[2].starts_with("On North Road, ")
+    expect tab.texts(css(".course dd"))[0] == "4"
+    tab.reload()
+  }
 }
