@@ -67,6 +67,11 @@ pub fn Notebook.keep_route(edit self, route: Underway) {
   claim @routes() == [route] + (old @routes()).filter(other => other.source != route.source)
   claim identical(self, Notebook { ..old self, underway: @underway, also_underway: @also_underway })
 
+  // Measuring for one race never throws away what was begun for another.
+  claim every other in old @routes() {
+    if other.wanted_cm != route.wanted_cm { @routes().has(other) }
+  }
+
   @also_underway = @routes().filter(other => other.source != route.source)
   @underway = route
 }

@@ -10,6 +10,7 @@ import ../rules/town { BlockId }
 import ../wrenmouth/archive
 import ../wrenmouth/plan { wrenmouth }
 import ../wrenmouth/races { from_other_end }
+import ../wrenmouth/sessions { draw_session }
 
 const on_file = with_turn("A1 B1 C1", 50_00, "B1 A1")
 
@@ -471,5 +472,32 @@ test "a route that's underway keeps its streets, whatever the leeway was or beco
       turn = trial.turn_by_walking(notes, begun.exact_outline())
       expect made.outline == Outline { ..begun.outline, turn }
     }
+  }
+}
+
+// Each race is compared with a notebook that has the same measurements, and only its own routes.
+test "a race's finalist doesn't depend on the routes that were begun for other distances" (
+  seed: u32,
+) {
+  var rng = random.new(seed), begun = List<Underway>()
+  var session = draw_session(edit rng)
+  for _ in 0..30 {
+    (finalists, wanted_cm) = (session.finalists(), session.request.wanted_cm)
+    var alone = copy session
+    alone.notes = Notebook { ..alone.notes, underway: none, also_underway: [] }
+    for route in begun {
+      if route.wanted_cm == wanted_cm { alone.notes.keep_route(route) }
+    }
+
+    expect finalists.map(made => made.outline) == alone.finalists().map(made => made.outline)
+
+    if finalists.is_empty() or rng.below(2) == 0 {
+      session.change_race(edit rng)
+      continue
+    }
+
+    made = finalists[rng.below(finalists.size)]
+    if rng.below(4) == 0 { session.file(made) }
+    if session.measure(made, edit rng) { begun.push(session.notes.routes()[0]) }
   }
 }
