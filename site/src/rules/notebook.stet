@@ -47,11 +47,15 @@ pub fn Underway.new(
   }
 }
 
+pub fn Underway.is_for(self, course: Str, wanted_cm: Int) -> Bool {
+  @source == course and @wanted_cm == wanted_cm
+}
+
 pub data Notebook {
   readings: List<Reading> = [],
   nails: List<Mark> = [],
   courses: List<OldCourse> = [],
-  // The route that he measured for last, and those that he'd begun for other old courses.
+  // The route that he measured for last, and those that he'd begun for other courses or distances.
   underway: Underway? = none,
   also_underway: List<Underway> = [],
 }
@@ -62,9 +66,12 @@ pub fn Notebook.routes(self) -> List<Underway> {
   if @underway is some(latest) { [latest] + @also_underway } else { @also_underway }
 }
 
-// An old course has one route underway, which leaves those of the others alone.
+// An old course has one route underway for each race distance.
 pub fn Notebook.keep_route(edit self, route: Underway) {
-  claim @routes() == [route] + (old @routes()).filter(other => other.source != route.source)
+  claim @routes()
+    == [route] + (old @routes()).filter(
+      other => other.source != route.source or other.wanted_cm != route.wanted_cm
+    )
   claim identical(self, Notebook { ..old self, underway: @underway, also_underway: @also_underway })
 
   // Measuring for one race never throws away what was begun for another.
@@ -72,11 +79,11 @@ pub fn Notebook.keep_route(edit self, route: Underway) {
     if other.wanted_cm != route.wanted_cm { @routes().has(other) }
   }
 
-  @also_underway = @routes().filter(other => other.source != route.source)
+  @also_underway = @routes().filter(other => not other.is_for(route.source, route.wanted_cm))
   @underway = route
 }
 
-// Its route goes with it, or a course that's filed later under that name would be held to it.
+// Its routes go with it, or a course that's filed later under that name would be held to them.
 pub fn Notebook.forget_course(edit self, name: Str) {
   claim @courses == (old @courses).filter(filed => filed.name != name)
   claim @routes() == (old @routes()).filter(route => route.source != name)

@@ -78,12 +78,16 @@ fn route_for(source: Str, wanted_cm: Int) -> Underway {
   Underway { source, outline: circuit("A1 B1 B2 A2 A1"), wanted_cm, closed: [] }
 }
 
-test "each old course has one route underway, until the course is removed" {
+test "each old course has one route underway for each distance, until the course is removed" {
+  again = Underway { ..route_for("A", 1), closed: [block("D1 E1")] }
   var notes = Notebook {}
-  for route in [route_for("A", 1), route_for("B", 2), route_for("A", 3)] { notes.keep_route(route) }
-  expect notes.routes() == [route_for("A", 3), route_for("B", 2)]
+  for route in [route_for("A", 1), route_for("B", 1), route_for("A", 3), again] {
+    notes.keep_route(route)
+  }
+
+  expect notes.routes() == [again, route_for("A", 3), route_for("B", 1)]
   notes.forget_course("A")
-  expect notes.routes() == [route_for("B", 2)]
+  expect notes.routes() == [route_for("B", 1)]
 }
 
 test "a route stays underway until the last of its measurements is removed" {

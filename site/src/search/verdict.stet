@@ -14,22 +14,21 @@ pub data Reject { key name: Text, reason: Reason }
 
 pub data Verdicts { finalists: List<Offer> = [], rejects: List<Reject> = [] }
 
-fn route_for(source: OldCourse, underway: [Underway]) -> Underway? {
-  underway.first_where(route => route.source == source.name)
+fn route_for(source: OldCourse, request: Request, underway: [Underway]) -> Underway? {
+  underway.first_where(route => route.is_for(source.name, request.wanted_cm))
 }
 
 // Readings and closures change the ranking, which mustn't take away a route that's half measured.
 fn resumed(ground: Ground, source: OldCourse, request: Request, underway: [Underway]) -> Offer? {
   claim if result is some(made) { answers(made, ground, request) and made.source == source }
 
-  begun = try route_for(source, underway)
-  if begun.wanted_cm != request.wanted_cm { return none }
-  refit(ground, source, begun, request)
+  refit(ground, source, try route_for(source, request, underway), request)
 }
 
-// Whether a block that was closed when he last measured for the course is open now.
-fn has_reopened(ground: Ground, source: OldCourse, underway: [Underway]) -> Bool {
-  route_for(source, underway) is some(begun) and begun.closed.any(id => not ground.closed.has(id))
+// Whether a block that was closed when he last measured for the course's route is open now.
+fn has_reopened(ground: Ground, source: OldCourse, request: Request, underway: [Underway]) -> Bool {
+  route_for(source, request, underway) is some(begun)
+    and begun.closed.any(id => not ground.closed.has(id))
 }
 
 // The same routes, each as much within the limits as it was, and with no more to measure.
@@ -88,7 +87,7 @@ fn kept_route(
   // be had with no measuring.
   claim if resumed(ground, source, request, underway) is some(begun) and is_within(limits, begun) {
     (result is none)
-      == (has_reopened(ground, source, underway)
+      == (has_reopened(ground, source, request, underway)
         and has_measured_offer(
           searched(ground, unread, source, request, limits, underway, leeway_cm),
           limits,
@@ -97,7 +96,7 @@ fn kept_route(
 
   made = try resumed(ground, source, request, underway)
   if not limits.allow(made) { return none }
-  if not has_reopened(ground, source, underway) { return made }
+  if not has_reopened(ground, source, request, underway) { return made }
 
   // When the roadwork ends, he gets his old course back.
   :offers(offers) =
@@ -116,7 +115,7 @@ fn has_begun_another(
   underway: [Underway],
 ) -> Bool {
   begun = resumed(ground, standing.source, request, underway) else return false
-  passed = route_for(standing.source, underway)?.passed_nails else []
+  passed = route_for(standing.source, request, underway)?.passed_nails else []
   limits.allow(begun)
     and (begun.outline != standing.exact_outline()
       or (standing.outline.turn is some(turn) and passed.has(turn)))
@@ -145,21 +144,21 @@ fn kept_as_filed(
   claim if is_suited and result is none {
     resumed(ground, source, request, underway) is some(begun)
       and is_within(limits, begun)
-      and not has_reopened(ground, source, underway)
+      and not has_reopened(ground, source, request, underway)
   }
 
   // It takes the place of a different route only once a block has reopened.
   claim if result is some(made) and resumed(ground, source, request, underway) is some(begun) {
     begun.outline == made.exact_outline()
       or not is_within(limits, begun)
-      or has_reopened(ground, source, underway)
+      or has_reopened(ground, source, request, underway)
   }
 
   if not filed.has(source) { return none }
   standing = try as_it_stands(ground, source, request, limits, leeway_cm)
 
   // It has nothing to measure, so another route gives way to it when the roadwork ends.
-  if has_reopened(ground, source, underway) { return standing }
+  if has_reopened(ground, source, request, underway) { return standing }
   if has_begun_another(ground, standing, request, limits, underway) { none } else { standing }
 }
 
