@@ -2,7 +2,8 @@
 import json
 import test_tabs { BrowserTab, css, open_tab, role }
 import ../rules/notebook { Notebook }
-import ./steps { chosen_row, click_block }
+import ../wrenmouth/plan { wrenmouth }
+import ./steps { choose_at, chosen_row, click_block, close_by_name }
 
 with test_tabs
 
@@ -88,4 +89,21 @@ test "a filed course whose turnaround proves to be past the end of its block is 
   expect chosen_row(tab)[..3] == ["Pier Head Turnaround relocated", "75.81 m", "5,315.12 m"]
   tab.click("Your files")
   expect tab.texts(css(".files .warning")) == ["about 5,315.12 m"]
+}
+
+// The closures leave only Station Road, whose block to Esplanade the plan puts at 281.60 m.
+test "a turnaround where the plan puts a main road's junction keeps its marshal once it's nailed" {
+  tab = open_tab("/")
+  for route in ["A5 B5", "C5 D5", "D5 E5", "B6 C6", "E6 R6", "D4 D5", "B4 B5"] {
+    close_by_name(tab, wrenmouth.block_name(wrenmouth.ways(route)[0].block))
+  }
+
+  choose_at(tab, "0.5", "Esplanade 4 Miler")
+  tab.click("I've measured it and set the nail")
+  tab.type("Race distance", "0.5632")
+  expect tab.is_visible("On Station Road, 281.60 m from Rope Walk toward Esplanade.")
+  expect (chosen_row(tab)[1], chosen_row(tab)[5]) == ("31.60 m", "2")
+  tab.click("I've measured it and set the nail")
+  expect (chosen_row(tab)[1], chosen_row(tab)[5]) == ("Nothing", "2")
+  expect (tab.texts(css(".course dd"))[3], tab.count(css(".marshal-sign"))) == ("2", 2)
 }
