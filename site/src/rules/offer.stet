@@ -3,7 +3,7 @@ import json { Json }
 import ./course { Course, Piece, lay_out, may_be_offered }
 import ./fieldwork { Ride, are_rides_for }
 import ./geometry { Point }
-import ./ground { Ground, Mark }
+import ./ground { Ground, Mark, Survey }
 import ./outline {
   Outline, hides_no_turn, is_lap_of, laps_add_up, length_of_lap, length_of_spans,
   turns_only_where_named,
@@ -156,6 +156,20 @@ pub spec fn is_honest(made: Offer, ground: Ground, wanted_cm: Int) -> Bool {
     and has_true_fieldwork(made, ground)
     and hides_no_estimate(made)
     and has_true_terrain(made, ground)
+}
+
+// Nails don't move the runners, so a route has the same marshals whichever of them are set.
+pub proof fn nails_leave_marshals_alone(
+  ground: Ground,
+  nails: List<Mark>,
+  before: Offer,
+  after: Offer,
+  wanted_cm: Int,
+) {
+  spec nailed = Ground { ..ground, survey: Survey { ..ground.survey, nails } }
+  require is_honest(before, ground, wanted_cm) and is_honest(after, nailed, wanted_cm)
+  require before.outline == after.outline
+  claim every id: JunctionId { before.marshals.has(id) == after.marshals.has(id) }
 }
 
 fn course_along(ground: Ground, shape: Outline, wanted_cm: Int) -> Course? {

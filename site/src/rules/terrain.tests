@@ -59,6 +59,21 @@ test "one marshal serves a junction on every lap" {
   expect posts.map(id => grid_town.junctions[id].code) == ["A2", "B2"]
 }
 
+test "a turnaround has its block's far marshal just when it's at that end, nailed or not" {
+  (short_cm, is_nailed) = (each(0, 1), each(false, true))
+  for way in wrenmouth.exits.flat_map(ways => ways) {
+    turn = Mark { way, cm: wrenmouth.blocks[way.block].plan_cm - short_cm }
+    streets = Ground {
+      town: wrenmouth,
+      survey: Survey { nails: if is_nailed { [turn] } else { [] } },
+    }
+
+    reached: List<JunctionId> = if short_cm == 0 { [way.from, way.to] } else { [way.from] }
+    expect marshal_posts(streets, laid(streets, Outline { start: way.from, out: [], turn }))
+      == reached.filter(id => wrenmouth.needs_marshal(id))
+  }
+}
+
 test "a runner is found on the way to a turnaround and on the way back" {
   (run_cm, route, cm) =
     each((310_00, "C1 D1", 10_00), (330_00, "C1 D1", 20_00), (360_00, "C1 B1", 10_00))

@@ -501,3 +501,21 @@ test "a race's finalist doesn't depend on the routes that were begun for other d
     if session.measure(made, edit rng) { begun.push(session.notes.routes()[0]) }
   }
 }
+
+test "setting a nail or a mark never changes its own course's marshals" (seed: u32) {
+  var rng = random.new(seed)
+  var session = draw_session(edit rng)
+  for _ in 0..30 {
+    finalists = session.finalists()
+    if finalists.is_empty() or rng.below(4) == 0 {
+      session.change_race(edit rng)
+      continue
+    }
+
+    made = finalists[rng.below(finalists.size)]
+    if rng.below(4) == 0 { session.file(made) }
+    _ = session.measure(made, edit rng)
+    if made.rides.any(ride => ride.is_whole_block) { continue }
+    expect session.finalist(made.source.name)?.marshals == made.marshals
+  }
+}
