@@ -3,7 +3,7 @@ import json { Json }
 import ./course { Course, Piece, lay_out, may_be_offered }
 import ./fieldwork { Ride, are_rides_for }
 import ./geometry { Point }
-import ./ground { Ground, Mark, Survey }
+import ./ground { Ground, Mark, Survey, length_of }
 import ./outline {
   Outline, hides_no_turn, is_lap_of, laps_add_up, length_of_lap, length_of_spans,
   turns_only_where_named,
@@ -167,9 +167,36 @@ pub proof fn nails_leave_marshals_alone(
   wanted_cm: Int,
 ) {
   spec nailed = Ground { ..ground, survey: Survey { ..ground.survey, nails } }
+
   require is_honest(before, ground, wanted_cm) and is_honest(after, nailed, wanted_cm)
   require before.outline == after.outline
+
   claim every id: JunctionId { before.marshals.has(id) == after.marshals.has(id) }
+
+  prove every id: JunctionId { before.marshals.has(id) == after.marshals.has(id) } by {
+    marshals_follow_route(ground, before, wanted_cm, id)
+    marshals_follow_route(nailed, after, wanted_cm, id)
+  }
+}
+
+proof fn marshals_follow_route(ground: Ground, made: Offer, wanted_cm: Int, id: JunctionId) {
+  require is_honest(made, ground, wanted_cm)
+  claim made.marshals.has(id)
+    == (terrain.is_on_route(ground, made.outline, id) and town.is_on_main_road(ground.town, id))
+
+  spec spans = made.course.pieces.map(piece => piece.span)
+  prove follows(made.course, made.outline, ground)
+  prove every i, span in spans {
+    span == made.course.pieces[i].span and 0 <= span.to_cm <= length_of(ground, span.way.block)
+  }
+
+  terrain.laps_keep_to_route(
+    ground,
+    made.course.pieces,
+    spans[..spans.size / made.outline.laps],
+    made.outline,
+    id,
+  )
 }
 
 fn course_along(ground: Ground, shape: Outline, wanted_cm: Int) -> Course? {

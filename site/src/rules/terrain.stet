@@ -1,7 +1,8 @@
 // What a course is like to run and to staff: its climb, its sharp turns and its marshals.
-import ./course { Course, Span, Spot, may_be_offered }
+import ./course { Course, Piece, Span, Spot, may_be_offered }
 import ./geometry { Point }
-import ./ground { Ground }
+import ./ground { Ground, length_of }
+import ./outline { Outline, is_lap_of }
 import ./town { JunctionId, Way, is_on_main_road }
 import ./turnaround
 
@@ -98,13 +99,22 @@ pub fn sharp_turns(ground: Ground, course: Course) -> List<Point> {
   corners
 }
 
-spec fn passes(course: Course, id: JunctionId) -> Bool {
-  any piece in course.pieces { piece.start == :junction(id) or piece.end == :junction(id) }
+// This goes by distance, since a nail where the plan puts a junction is a spot of its own.
+spec fn reaches(ground: Ground, span: Span, id: JunctionId) -> Bool {
+  (id == span.way.from and (span.from_cm == 0 or span.to_cm == 0))
+    or (id == span.way.to and {
+      length = length_of(ground, span.way.block)
+      span.from_cm == length or span.to_cm == length
+    })
+}
+
+pub spec fn passes(ground: Ground, pieces: [Piece], id: JunctionId) -> Bool {
+  any piece in pieces { reaches(ground, piece.span, id) }
 }
 
 pub spec fn are_posts_for(posts: [JunctionId], ground: Ground, course: Course) -> Bool {
   (every id: JunctionId {
-    posts.has(id) == (passes(course, id) and is_on_main_road(ground.town, id))
+    posts.has(id) == (passes(ground, course.pieces, id) and is_on_main_road(ground.town, id))
   })
     and every later in 0..posts.size {
       every earlier in 0..later { posts[earlier] != posts[later] }
@@ -115,20 +125,67 @@ pub spec fn are_posts_for(posts: [JunctionId], ground: Ground, course: Course) -
 pub fn marshal_posts(ground: Ground, course: Course) -> List<JunctionId> {
   claim are_posts_for(result, ground, course)
 
-  var posts = Set<JunctionId>()
+  var passed = Set<JunctionId>()
   for at, piece in course.pieces {
-    invariant every id: JunctionId {
-      posts.has(id)
-        == (is_on_main_road(ground.town, id)
-          and any done in course.pieces[..at] { done.start == :junction(id) })
+    invariant every id: JunctionId { passed.has(id) == passes(ground, course.pieces[..at], id) }
+
+    span = piece.span
+    for cm in [span.from_cm, span.to_cm] {
+      if cm == 0 { passed.add(span.way.from) }
+      if cm == ground.length(span.way) { passed.add(span.way.to) }
     }
-
-    if piece.start is :junction(id) and ground.town.needs_marshal(id) { posts.add(id) }
   }
 
-  prove every i, piece in course.pieces {
-    piece.end == course.pieces[if i + 1 < course.pieces.size { i + 1 } else { 0 }].start
-  }
+  passed.into_list().filter(id => ground.town.needs_marshal(id))
+}
 
-  posts.into_list()
+// The junctions that a route gets to, which don't depend on any nail.
+pub spec fn is_on_route(ground: Ground, shape: Outline, id: JunctionId) -> Bool {
+  (any way in shape.out { id == way.from or id == way.to })
+    or (any way in shape.back { id == way.from or id == way.to })
+    or (shape.turn is some(turn)
+      and (id == turn.way.from
+        or (id == turn.way.to and turn.cm == length_of(ground, turn.way.block))))
+}
+
+pub proof fn lap_keeps_to_route(ground: Ground, lap: [Span], shape: Outline, id: JunctionId) {
+  require is_lap_of(ground, lap, shape)
+  require every span in lap { 0 <= span.to_cm <= length_of(ground, span.way.block) }
+  claim (any span in lap { reaches(ground, span, id) }) == is_on_route(ground, shape, id)
+
+  spec (foot, home) = (shape.out.size, lap.size - shape.back.size)
+  prove (any span in lap[..foot] { reaches(ground, span, id) })
+    == any way in shape.out { id == way.from or id == way.to }
+  prove (any span in lap[home..] { reaches(ground, span, id) })
+    == any way in shape.back { id == way.from or id == way.to }
+  prove (any span in lap[foot..home] { reaches(ground, span, id) })
+    == (shape.turn is some(turn)
+      and (id == turn.way.from
+        or (id == turn.way.to and turn.cm == length_of(ground, turn.way.block))))
+  prove lap == lap[..foot] + lap[foot..home] + lap[home..]
+}
+
+pub proof fn laps_keep_to_route(
+  ground: Ground,
+  pieces: [Piece],
+  lap: [Span],
+  shape: Outline,
+  id: JunctionId,
+) {
+  require is_lap_of(ground, lap, shape) and shape.laps >= 1
+  require pieces.map(piece => piece.span) == lap.repeat(shape.laps)
+  require every span in lap { 0 <= span.to_cm <= length_of(ground, span.way.block) }
+  claim passes(ground, pieces, id) == is_on_route(ground, shape, id)
+
+  lap_keeps_to_route(ground, lap, shape, id)
+  repeats_add_no_span(lap, shape.laps)
+  prove passes(ground, pieces, id)
+    == any span in lap.repeat(shape.laps) { reaches(ground, span, id) }
+}
+
+proof fn repeats_add_no_span(lap: [Span], laps: Int) {
+  require laps >= 1
+  claim every span: Span { lap.repeat(laps).has(span) == lap.has(span) }
+
+  if laps > 1 { repeats_add_no_span(lap, laps - 1) }
 }
