@@ -173,6 +173,7 @@ pub proof fn nails_leave_marshals_alone(
 
   claim every id: JunctionId { before.marshals.has(id) == after.marshals.has(id) }
 
+  // Both have the marshals of the route itself.
   prove every id: JunctionId { before.marshals.has(id) == after.marshals.has(id) } by {
     marshals_follow_route(ground, before, wanted_cm, id)
     marshals_follow_route(nailed, after, wanted_cm, id)
@@ -185,7 +186,6 @@ proof fn marshals_follow_route(ground: Ground, made: Offer, wanted_cm: Int, id: 
     == (terrain.is_on_route(ground, made.outline, id) and town.is_on_main_road(ground.town, id))
 
   spec spans = made.course.pieces.map(piece => piece.span)
-  prove follows(made.course, made.outline, ground)
   prove every i, span in spans {
     span == made.course.pieces[i].span and 0 <= span.to_cm <= length_of(ground, span.way.block)
   }

@@ -148,21 +148,10 @@ pub spec fn is_on_route(ground: Ground, shape: Outline, id: JunctionId) -> Bool 
         or (id == turn.way.to and turn.cm == length_of(ground, turn.way.block))))
 }
 
-pub proof fn lap_keeps_to_route(ground: Ground, lap: [Span], shape: Outline, id: JunctionId) {
+proof fn lap_keeps_to_route(ground: Ground, lap: [Span], shape: Outline, id: JunctionId) {
   require is_lap_of(ground, lap, shape)
   require every span in lap { 0 <= span.to_cm <= length_of(ground, span.way.block) }
   claim (any span in lap { reaches(ground, span, id) }) == is_on_route(ground, shape, id)
-
-  spec (foot, home) = (shape.out.size, lap.size - shape.back.size)
-  prove (any span in lap[..foot] { reaches(ground, span, id) })
-    == any way in shape.out { id == way.from or id == way.to }
-  prove (any span in lap[home..] { reaches(ground, span, id) })
-    == any way in shape.back { id == way.from or id == way.to }
-  prove (any span in lap[foot..home] { reaches(ground, span, id) })
-    == (shape.turn is some(turn)
-      and (id == turn.way.from
-        or (id == turn.way.to and turn.cm == length_of(ground, turn.way.block))))
-  prove lap == lap[..foot] + lap[foot..home] + lap[home..]
 }
 
 pub proof fn laps_keep_to_route(
@@ -178,14 +167,4 @@ pub proof fn laps_keep_to_route(
   claim passes(ground, pieces, id) == is_on_route(ground, shape, id)
 
   lap_keeps_to_route(ground, lap, shape, id)
-  repeats_add_no_span(lap, shape.laps)
-  prove passes(ground, pieces, id)
-    == any span in lap.repeat(shape.laps) { reaches(ground, span, id) }
-}
-
-proof fn repeats_add_no_span(lap: [Span], laps: Int) {
-  require laps >= 1
-  claim every span: Span { lap.repeat(laps).has(span) == lap.has(span) }
-
-  if laps > 1 { repeats_add_no_span(lap, laps - 1) }
 }
