@@ -1,4 +1,4 @@
-import test_tabs { BrowserTab, css, open_blank_tab, open_tab, role }
+import test_tabs { BrowserTab, css, open_blank_tab, open_tab, role, wait }
 import ./steps { click_block, close_by_name, ranking }
 
 with test_tabs
@@ -99,6 +99,17 @@ test "however a block is reopened from the field, it has its own notice and its 
   tab.click("Undo")
   tab.reload()
   expect closed_of(tab, names) == names
+}
+
+test "on a small screen, the list of streets doesn't hide the notices" {
+  tab = open_tab("/")
+  tab.resize(each(360, 390, 1100), 800)
+  tab.type("Close a block", "Hi")
+  for _ in 0..4 { tab.press("backspace") }
+  wait(1s)
+  list = tab.bounding_box(css(".floating-panel"))
+  notice = tab.bounding_box(css(":nth-child(1 of .toast)"))
+  expect list.height > 100.0 and list.y + list.height <= notice.y
 }
 
 test "the start area moves to a landmark or a junction, and is there after a reload" {
