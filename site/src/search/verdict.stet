@@ -104,9 +104,8 @@ fn kept_route(
   if offers.any(other => limits.allow(other) and other.fresh_cm == 0) { none } else { made }
 }
 
-// Whether the route that's underway for a filed course is another than the one that `standing`
-// runs. So is one that set a mark on that turnaround and ran on, since a mark never changes its
-// course.
+// Whether a different route is underway for a filed course, and can still be run. One that runs
+// past its own mark on the filed turnaround counts, since setting a mark never changes its course.
 fn has_begun_another(
   ground: Ground,
   standing: Offer,
