@@ -18,7 +18,7 @@
 
 /* Here the open list of streets would cover the notice that a block has reopened. */
 @media (max-width: 1279px) {
-  :global(body:has(.toast)) .closures :global([data-side="bottom"] > [role="listbox"]) {
+  .closures.has-notice :global([data-side="bottom"] > [role="listbox"]) {
     max-height: max(var(--available-height) - 10rem, 4rem);
     overflow-y: auto;
   }

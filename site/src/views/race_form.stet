@@ -150,7 +150,7 @@ fn change_closures(chosen: [BlockId]) {
 pub view ClosureFields() {
   var typed = ""
 
-  <section class="closures">
+  <section class="closures" class.has-notice={reopen.running}>
     <header>
       <h2>"Closures"</h2>
       if not race.closed.is_empty() {
