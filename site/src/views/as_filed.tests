@@ -1,19 +1,16 @@
 // A course that the measurer has filed is its own finalist whenever it suits the race.
 import test_tabs { BrowserTab, css, open_tab, role }
-import ./steps { choose_at, chosen_row, click_block, file_as, riding, set_mark, turnaround }
+import ./steps {
+  choose_at, chosen_row, click_block, file_as, remove_last_note, riding, set_mark, set_marks,
+  set_nail, turnaround,
+}
 
 with test_tabs
-
-const set_nail = "I've measured it and set the nail"
 
 // The course's summary, its fresh measuring and its length.
 fn figures(tab: BrowserTab, course: Str) -> List<Text> {
   tab.click(course)
   chosen_row(tab)[..3]
-}
-
-fn set_marks(tab: BrowserTab, count: Int) {
-  for km in 1..=count { set_mark(tab, "Km {km}") }
 }
 
 fn marks_set(tab: BrowserTab) -> Int { tab.count(css(".marks .badge.success")) }
@@ -43,9 +40,9 @@ const three_laps: List<Text> = ["Town 6K 3 laps · Turnaround stays put", "Nothi
 fn open_with_town_6k() -> BrowserTab {
   tab = open_tab("/")
   choose_at(tab, "3", "Old Town Circuit")
-  tab.click(set_nail)
+  set_nail(tab)
   tab.type("Race distance", "6")
-  tab.click(set_nail)
+  set_nail(tab)
   set_marks(tab, 5)
   file_as(tab, "Town 6K")
   tab
@@ -76,7 +73,7 @@ fn open_with_club_5k(marks: Int) -> BrowserTab {
   file_as(tab, "Club 5K")
   tab.type("Leeway", "0")
   tab.click("Harbor 5K")
-  tab.click(set_nail)
+  set_nail(tab)
   tab.type("Leeway", "6")
   tab
 }
@@ -116,14 +113,11 @@ test "a mark that's set where a filed course's nail was doesn't draw the turnaro
   tab = open_tab("/")
   for km in ["8.02", "8"] {
     choose_at(tab, km, "Riverside 5K")
-    tab.click(set_nail)
+    set_nail(tab)
   }
 
   file_as(tab, "River 8K")
-  tab.click("Your files")
-  tab.click(css(".notes li:last-child button"))
-  tab.click("Remove")
-  tab.click(role(:tab, "Finalists"))
+  remove_last_note(tab)
   tab.type("Leeway", "5")
   expect figures(tab, "River 8K")[1..] == ["Nothing", "8,020.00 m"]
   set_marks(tab, 2)

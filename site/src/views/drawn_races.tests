@@ -11,7 +11,7 @@ import ../rules/town { BlockId, JunctionId }
 import ../wrenmouth/plan { wrenmouth }
 import ../wrenmouth/races { Race, draw_race, draw_race_with_leeway }
 import ./checker { check_sheet, marks_by_sheet, shown_cm }
-import ./steps { chosen_row, close_by_name, mark_items, riding, sheet_marks }
+import ./steps { chosen_row, close_by_name, mark_items, riding, set_nail, sheet_marks }
 import ./wording { end_name }
 
 with test_tabs
@@ -183,7 +183,7 @@ fn record_a_ride(tab: BrowserTab, edit race: Race, made: Offer) {
     tab.click(css(".ride:first-of-type button"))
     race.notes.add_reading(Reading { block: ride.way.block, cm })
   } else {
-    tab.click("I've measured it and set the nail")
+    set_nail(tab)
     race.notes.add_nail(Mark { way: ride.way, cm: ride.to_cm })
   }
 

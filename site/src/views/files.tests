@@ -3,6 +3,7 @@ import test_tabs { css, open_blank_tab, open_tab, role }
 import ../rules/ground { Mark }
 import ../rules/notebook { Notebook, Reading, Underway }
 import ../rules/outline { Outline }
+import ./steps { remove_first_note, remove_note, set_nail }
 
 with test_tabs
 
@@ -22,30 +23,25 @@ test "the files say which courses the closures spoil, and each is shown on the p
 
 test "a nail that's removed has to be measured again" {
   tab = open_tab("/")
-  tab.click("I've measured it and set the nail")
+  set_nail(tab)
   tab.click("Your files")
   tab.click("Remove Nail on The Pier")
   tab.click("Cancel")
   expect tab.texts(css(".notes small")) == ["121.01 m from Stadium Way"]
 
-  tab.click("Remove Nail on The Pier")
-  tab.click("Remove")
-  tab.click(role(:tab, "Finalists"))
+  remove_note(tab, "Nail on The Pier")
   expect tab.texts(css(".fresh-total")) == ["5.93 m"]
 }
 
 test "a nail that was measured from a mistaken one has to be measured again too" {
   tab = open_tab("/")
-  tab.click("I've measured it and set the nail")
+  set_nail(tab)
   tab.type("Race distance", "4.99")
   expect tab.texts(css(".ride p"))
     == ["From the nail at 121.01 m toward Stadium Way, to the new turnaround."]
-  tab.click("I've measured it and set the nail")
+  set_nail(tab)
 
-  tab.click("Your files")
-  tab.click(css(".notes li:first-child button"))
-  tab.click("Remove")
-  tab.click(role(:tab, "Finalists"))
+  remove_first_note(tab)
   expect tab.texts(css(".fresh-total")) == ["10.93 m"]
 }
 
@@ -91,6 +87,6 @@ test "the page says so when it can't read the notebook, and keeps a copy at the 
   [warning] = tab.texts(role(:alert)) else panic("there's no warning")
   expect warning.starts_with("Your saved notebook couldn't be read")
 
-  tab.click("I've measured it and set the nail")
+  set_nail(tab)
   expect tab.stored(:local, "notebook.unread") == saved
 }

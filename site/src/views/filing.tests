@@ -1,14 +1,13 @@
 import test_tabs { css, open_tab, role }
-import ./steps { chosen_row }
+import ./steps { chosen_row, file_as, remove_note, set_nail }
 
 with test_tabs
 
 test "a course is filed once it's measured, and later searches reuse it" {
   tab = open_tab("/")
   expect not tab.is_visible("Add to files")
-  tab.click("I've measured it and set the nail")
-  tab.type("Name for the new course", " Cooper 5K ")
-  tab.click("Add to files")
+  set_nail(tab)
+  file_as(tab, " Cooper 5K ")
   expect chosen_row(tab)[..3] == ["Cooper 5K Turnaround stays put", "Nothing", "5,000.00 m"]
   expect not tab.is_visible("Add to files")
 
@@ -20,27 +19,22 @@ test "a course is filed once it's measured, and later searches reuse it" {
 
 test "a course needs a name of its own" {
   tab = open_tab("/")
-  tab.click("I've measured it and set the nail")
+  set_nail(tab)
   tab.click("Add to files")
   expect tab.is_visible("Give the course a name.")
-  tab.type("Name for the new course", each("harbor 5k", "Rope Walk link"))
-  tab.click("Add to files")
+  file_as(tab, each("harbor 5k", "Rope Walk link"))
   expect tab.is_visible("There's already a file with that name.")
 }
 
 test "a filed course is an estimate again without its nail, and can be removed" {
   tab = open_tab("/")
-  tab.click("I've measured it and set the nail")
-  tab.type("Name for the new course", "Cooper 5K")
-  tab.click("Add to files")
+  set_nail(tab)
+  file_as(tab, "Cooper 5K")
+  remove_note(tab, "Nail on The Pier")
   tab.click("Your files")
-  tab.click("Remove Nail on The Pier")
-  tab.click("Remove")
   expect tab.texts(css(".files .warning")) == ["about 5,000.00 m"]
 
-  tab.click("Remove Cooper 5K")
-  tab.click("Remove")
-  tab.click(role(:tab, "Finalists"))
+  remove_note(tab, "Cooper 5K")
   expect not tab.texts(css(".finalists .row-link")).has("Cooper 5K")
 }
 
@@ -49,8 +43,7 @@ test "a filed course's length counts all its laps" {
   tab.click("Reopen all")
   tab.click("Harbor 5K")
   tab.click("10K")
-  tab.type("Name for the new course", "Harbor Double")
-  tab.click("Add to files")
+  file_as(tab, "Harbor Double")
   tab.click("Your files")
   row = tab.texts(css(".files tbody tr"))[0]
   expect row.starts_with("Harbor Double") and row.ends_with(" 10,000.00 m Open")

@@ -1,5 +1,5 @@
 import test_tabs { css, open_tab }
-import ./steps { chosen_row, click_block, ranking }
+import ./steps { choose_at, chosen_row, click_block, ranking }
 
 with test_tabs
 
@@ -85,7 +85,6 @@ test "the marks' riding is a column to sort by, and has no say in the usual orde
 
 test "the marks' riding is a rough figure while they're provisional" {
   tab = open_tab("/")
-  tab.type("Race distance", "2.7")
-  tab.click("Heron Park 5K")
+  choose_at(tab, "2.7", "Heron Park 5K")
   expect chosen_row(tab)[6] == "about 86.09 m"
 }

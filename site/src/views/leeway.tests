@@ -4,11 +4,12 @@ import test_tabs { BrowserTab, css, open_blank_tab, open_tab }
 import ../rules/ground { Mark }
 import ../rules/notebook { Notebook }
 import ../wrenmouth/plan { wrenmouth }
-import ./steps { chosen_row, mark_items, ranking, riding, set_mark, sheet_rows, turnaround }
+import ./steps {
+  choose_at, chosen_row, file_as, mark_items, ranking, record_reading, riding, set_mark, set_marks,
+  set_nail, sheet_rows, turnaround,
+}
 
 with test_tabs
-
-const set_nail = "I've measured it and set the nail"
 
 fn open_with(leeway_m: Int, course: Str = "Harbor 5K") -> BrowserTab {
   tab = open_tab("/")
@@ -43,7 +44,7 @@ test "a race that was saved before there was a leeway opens with none" {
 // Only a route that's underway keeps to the detour once all is reopened.
 test "a route that was saved before there was a leeway is still underway" {
   tab = open_with(0, course: "Old Town Circuit")
-  tab.click(set_nail)
+  set_nail(tab)
   tab.click("Reopen all")
   before = turnaround(tab)
   (head, some(tail)) = (tab.stored(:local, "notebook") else "").cut_text(`,"passed_nails":[]`)
@@ -86,8 +87,7 @@ test "at 6 m the Harbor 5K turns at its old nail, also after a reload" {
 
 test "a course that turns at a nail is filed as it's run" {
   tab = open_with(6)
-  tab.type("Name for the new course", "Club 5K")
-  tab.click("Add to files")
+  file_as(tab, "Club 5K")
   expect chosen_row(tab)[..3] == ["Club 5K Turnaround stays put", "Nothing", "5,011.86 m"]
   expect not tab.is_visible("Add to files")
 
@@ -142,7 +142,7 @@ test "each lap turns at the nail, and the race distance decides which marks ther
 
 test "of two nails, the course turns at the one that's nearer its exact spot" {
   tab = open_with(0)
-  tab.click(set_nail)
+  set_nail(tab)
   tab.type("Leeway", "20")
   on_new_nail = "On The Pier, 121.01 m from Stadium Way toward its end."
   expect (figures(tab), turnaround(tab)[1..]) == (["Nothing", "5,000.00 m"], [on_new_nail])
@@ -163,13 +163,11 @@ test "the nail's distance is an estimate while a reading may move the exact spot
   nail = Mark { way: wrenmouth.ways("L3 C1")[0], cm: 24_00 }
   tab.store(:local, "notebook", json.encode(Notebook { nails: [nail] }))
   tab.reload()
-  tab.type("Race distance", "2.7")
-  tab.click("Heron Park 5K")
+  choose_at(tab, "2.7", "Heron Park 5K")
   expect figures(tab) == ["417.27 m", "2,707.19 m"]
   expect tab.texts(css(".leeway")) == ["The nail is about 3.59 m from the exact spot."]
 
-  tab.type("Measured length of Drovers Way", "419.27")
-  tab.press("enter")
+  record_reading(tab, "Drovers Way", "419.27")
   expect figures(tab) == ["Nothing", "2,709.19 m"]
   expect tab.texts(css(".leeway")) == ["The nail is 4.59 m from the exact spot."]
 }
@@ -178,17 +176,16 @@ test "the nail's distance is an estimate while a reading may move the exact spot
 test "a mark that's set short of the turnaround leaves it there, also once it's filed" {
   tab = open_with(5, course: "Riverside 5K")
   tab.type("Race distance", "8.02")
-  tab.click(set_nail)
+  set_nail(tab)
   tab.click("8K")
   as_run: List<Text> = ["Nothing", "8,020.00 m"]
   expect figures(tab) == as_run
-  for km in 1..=7 { set_mark(tab, "Km {km}") }
+  set_marks(tab, 7)
   tab.reload()
   tab.click("Riverside 5K")
   expect (figures(tab), riding(tab)) == (as_run, "None")
 
-  tab.type("Name for the new course", "River 8K")
-  tab.click("Add to files")
+  file_as(tab, "River 8K")
   expect chosen_row(tab)[0] == "River 8K 4 laps · Turnaround stays put"
   expect (figures(tab), riding(tab)) == (as_run, "None")
   tab.type("Leeway", "2")
@@ -198,7 +195,7 @@ test "a mark that's set short of the turnaround leaves it there, also once it's 
 test "after a reopening, a leeway can bring out a finalist with nothing to measure" {
   tab = open_with(0)
   tab.type("Race distance", "4.99")
-  tab.click(set_nail)
+  set_nail(tab)
   tab.click("Reopen all")
   for (leeway, length) in [("4", "4,990.00 m"), ("5", "5,000.00 m"), ("0", "4,990.00 m")] {
     tab.type("Leeway", leeway)

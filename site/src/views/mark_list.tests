@@ -1,5 +1,5 @@
 import test_tabs { css, open_blank_tab, open_tab }
-import ./steps { chosen_row, mark_items, riding }
+import ./steps { choose_at, chosen_row, mark_items, record_reading, riding, set_nail }
 
 with test_tabs
 
@@ -42,8 +42,7 @@ test "a race that was saved before there were marks has kilometers, whatever its
 
 test "the marks stop short of the race distance, and not of the course's length" {
   tab = open_tab("/")
-  tab.type("Race distance", "3")
-  tab.click("Harbor 5K")
+  choose_at(tab, "3", "Harbor 5K")
   expect chosen_row(tab)[2] == "3,013.08 m"
   expect tab.texts(css(".marks li b")) == ["Km 1", "Km 2"]
 
@@ -54,8 +53,7 @@ test "the marks stop short of the race distance, and not of the course's length"
 
 test "marks are provisional until a whole block is read" {
   tab = open_tab("/")
-  tab.type("Race distance", "2.7")
-  tab.click("Heron Park 5K")
+  choose_at(tab, "2.7", "Heron Park 5K")
   expect riding(tab) == "about 86.09 m"
   expect mark_items(tab) == [
     "Km 1 · Lake Path 59.54 m from The Boathouse toward Willow Gate. Provisional",
@@ -63,8 +61,7 @@ test "marks are provisional until a whole block is read" {
   ]
 
   expect tab.count(css(".marks button")) == 0
-  tab.type("Measured length of Drovers Way", "419.27")
-  tab.press("enter")
+  record_reading(tab, "Drovers Way", "419.27")
   expect riding(tab) == "86.09 m"
   expect mark_items(tab) == [
     "Km 1 · Lake Path 57.54 m from The Boathouse toward Willow Gate. I've set it",
@@ -84,6 +81,6 @@ test "marks at the start are set, and those on the turnaround are once its nail 
   waits = "Awaits its nail"
   expect tab.texts(css(".marks .badge")) == [waits, "Set", waits, "Set", waits, "Set", waits]
 
-  tab.click("I've measured it and set the nail")
+  set_nail(tab)
   expect tab.texts(css(".marks .badge")) == List.filled(7, "Set")
 }

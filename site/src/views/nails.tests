@@ -4,7 +4,7 @@ import test_tabs { BrowserTab, css, open_blank_tab, open_tab, role }
 import ../rules/ground { Mark }
 import ../rules/notebook { Notebook }
 import ../wrenmouth/plan { wrenmouth }
-import ./steps { chosen_row, ranking, sheet_rows }
+import ./steps { choose_at, chosen_row, close_by_name, file_as, ranking, set_nail, sheet_rows }
 
 with test_tabs
 
@@ -46,8 +46,7 @@ test "a turnaround on a nail from the other end needs no measuring, and can be f
   expect tab.count(css(".route .estimated, .estimates")) == 0
   expect sheet_rows(tab).all(row => row.ends_with("Measured"))
 
-  tab.type("Name for the new course", "Cliff 3 Miler")
-  tab.click("Add to files")
+  file_as(tab, "Cliff 3 Miler")
   tab.click("Your files")
   expect tab.texts(css(".files tbody tr"))[0] == "Cliff 3 Miler Course 2027 4,820.82 m Open"
 }
@@ -101,13 +100,12 @@ test "a nail is good where the plan puts the far end of an unmeasured block" {
   tab.type("Race distance", "5.31512")
   expect tab.texts(css(".ride > b")) == ["The Pier", "151.63 m"]
 
-  tab.click("I've measured it and set the nail")
+  set_nail(tab)
   expect tab.is_visible("Every piece of this course is measured.")
   expect sheet_rows(tab)[7]
     == "8 The Pier Stadium Way nail at 278.57 m toward its end 278.57 m 2,313.60 m Measured"
 
-  tab.type("Name for the new course", "Pier Head")
-  tab.click("Add to files")
+  file_as(tab, "Pier Head")
   tab.click("Your files")
   expect tab.texts(css(".files tbody tr"))[0] == "Pier Head Course 2027 5,315.12 m Open"
 }
@@ -115,10 +113,8 @@ test "a nail is good where the plan puts the far end of an unmeasured block" {
 // The nail is 258.77 m from North Road, on a block of 295.12 m.
 test "a turnaround on its old nail stays put, though the runners come from the other side" {
   tab = open_tab("/")
-  tab.type("Close a block", "North Road, West Road")
-  tab.click(role(:option, "North Road, West Road to The Water Tower"))
-  tab.type("Race distance", "4.83792")
-  tab.click("Heron Park 5K")
+  close_by_name(tab, "North Road, West Road to The Water Tower")
+  choose_at(tab, "4.83792", "Heron Park 5K")
   expect tab.is_visible("On West Road, 36.35 m from Heron Gate toward North Road.")
   expect chosen_row(tab)[..2] == ["Heron Park 5K Turnaround stays put", "Nothing"]
 }

@@ -2,7 +2,7 @@ import json
 import test_tabs { BrowserTab, css, open_tab, role }
 import ../rules/notebook { Notebook }
 import ../wrenmouth/plan { wrenmouth }
-import ./steps { chosen_row }
+import ./steps { choose_at, chosen_row, nail_button, record_reading, remove_note, set_nail }
 
 with test_tabs
 
@@ -19,13 +19,12 @@ test "a block that's 2 m shorter than the plan moves the turnaround out by 1 m" 
   expect tab.texts(css(".ride > b")) == ["Drovers Way", "about 417.27 m", "West Road", "43.15 m"]
   expect tab.texts(css(".fresh-total")) == ["460.42 m"]
   expect tab.is_visible("Takes Drovers Way, not on file.")
-  expect not tab.is_visible("I've measured it and set the nail")
+  expect not tab.is_visible(nail_button)
 
-  tab.type("Measured length of Drovers Way", "415.27")
-  tab.click("Record")
+  record_reading(tab, "Drovers Way", "415.27")
   expect tab.texts(css(".ride > b")) == ["West Road", "44.15 m"]
 
-  tab.click("I've measured it and set the nail")
+  set_nail(tab)
   tab.reload()
   expect chosen_row(tab)[..3]
     == ["Heron Park 5K Turnaround 80.50 m farther out", "Nothing", "5,000.01 m"]
@@ -41,8 +40,7 @@ test "a reading that can't be right isn't recorded" {
     ("4152.7", "That's over 10% from the plan's length. Check it for a slip."),
   )
 
-  tab.type("Measured length of Drovers Way", typed)
-  tab.click("Record")
+  record_reading(tab, "Drovers Way", typed)
   expect tab.texts(css(".ride [role=alert]")) == [problem]
   expect tab.texts(css(".fresh-total")) == ["460.42 m"]
 }
@@ -51,35 +49,25 @@ test "a reading has to get past a nail that's on its block" {
   tab = open_by_drovers_way()
   nail = Mark { way: wrenmouth.ways("B4 C3")[0], cm: 415_27 }
   tab.store(:local, "notebook", json.encode(Notebook { nails: [nail] }))
-  tab.type("Measured length of Drovers Way", "415.27")
-  tab.click("Record")
+  record_reading(tab, "Drovers Way", "415.27")
   expect tab.texts(css(".ride [role=alert]"))
     == ["That doesn't get past a nail that's on this block."]
 
-  tab.type("Measured length of Drovers Way", "415.28")
-  tab.click("Record")
+  record_reading(tab, "Drovers Way", "415.28")
   expect tab.texts(css(".ride > b"))[0] == "West Road"
 }
 
 test "a reading that's removed is an estimate again" {
   tab = open_by_drovers_way()
-  tab.type("Measured length of Drovers Way", "415.27")
-  tab.click("Record")
-  tab.click("Your files")
-  tab.click("Remove Drovers Way, High Street to Park Avenue")
-  tab.click("Remove")
-  tab.click(role(:tab, "Finalists"))
+  record_reading(tab, "Drovers Way", "415.27")
+  remove_note(tab, "Drovers Way, High Street to Park Avenue")
   expect tab.texts(css(".ride > b")) == ["Drovers Way", "about 417.27 m", "West Road", "43.15 m"]
 }
 
 test "a finalist isn't held to its route by a reading that's been removed" {
   tab = open_by_drovers_way()
-  tab.type("Measured length of Drovers Way", "415.27")
-  tab.click("Record")
-  tab.click("Your files")
-  tab.click("Remove Drovers Way, High Street to Park Avenue")
-  tab.click("Remove")
-  tab.click(role(:tab, "Finalists"))
+  record_reading(tab, "Drovers Way", "415.27")
+  remove_note(tab, "Drovers Way, High Street to Park Avenue")
   tab.click("Clear limits")
   expect chosen_row(tab)[..2] == ["Heron Park 5K Turnaround pulled back 15.40 m", "15.40 m"]
 }
@@ -87,7 +75,7 @@ test "a finalist isn't held to its route by a reading that's been removed" {
 test "two tabs add to the same notebook" {
   (first, second) = (open_by_drovers_way(), open_tab("/"))
   first.type("Measured length of Drovers Way", "415.27")
-  second.click("I've measured it and set the nail")
+  set_nail(second)
   first.click("Record")
   second.reload()
   expect second.texts(css(".finalists .badge")) == ["Nothing", "44.15 m"]
@@ -95,12 +83,10 @@ test "two tabs add to the same notebook" {
 
 test "a measured finalist keeps its route when another is measured" {
   tab = open_tab("/")
-  tab.type("Race distance", "2.7")
-  tab.click("Old Town Circuit")
-  tab.click("I've measured it and set the nail")
+  choose_at(tab, "2.7", "Old Town Circuit")
+  set_nail(tab)
   tab.click("Heron Park 5K")
-  tab.type("Measured length of Drovers Way", "419.27")
-  tab.click("Record")
+  record_reading(tab, "Drovers Way", "419.27")
   tab.reload()
   tab.click("Old Town Circuit")
   expect chosen_row(tab)[1..3] == ["Nothing", "2,700.01 m"]

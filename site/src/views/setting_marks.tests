@@ -1,12 +1,15 @@
 // Setting a mark makes a nail like any other.
 import test_tabs { css, open_tab, role }
-import ./steps { chosen_row, mark_items, riding, set_mark }
+import ./steps {
+  choose_at, chosen_row, mark_items, remove_last_note, remove_note, riding, set_mark, set_marks,
+  set_nail,
+}
 
 with test_tabs
 
 test "marks stay set until they move, and are then ridden to from their old nails" {
   tab = open_tab("/")
-  for km in 1..=4 { set_mark(tab, "Km {km}") }
+  set_marks(tab, 4)
   tab.reload()
   expect chosen_row(tab)[1..] == ["5.93 m", "5,000.00 m", "11 m", "1", "4", "None"]
   expect (riding(tab), tab.texts(css(".marks .badge"))) == ("None", List.filled(4, "Set"))
@@ -25,7 +28,7 @@ test "marks stay set until they move, and are then ridden to from their old nail
 
 test "a mark can be set after the turnaround" {
   tab = open_tab("/")
-  tab.click("I've measured it and set the nail")
+  set_nail(tab)
   set_mark(tab, "Km 3")
   expect (chosen_row(tab)[1], riding(tab)) == ("Nothing", "253.91 m")
 }
@@ -33,16 +36,13 @@ test "a mark can be set after the turnaround" {
 test "a mark's nail counts for another course's turnaround, until it's removed" {
   tab = open_tab("/")
   set_mark(tab, "Km 2")
-  tab.type("Race distance", "6")
-  tab.click("Beacon Hill 8K")
+  choose_at(tab, "6", "Beacon Hill 8K")
   expect tab.texts(css(".ride > b")) == ["The Quay", "13.23 m"]
   expect tab.texts(css(".ride p"))[0].starts_with("From the nail at ")
 
   tab.click("Your files")
   expect tab.texts(css(".notes li")) == ["Nail on The Quay 245.95 m from Foundry Street"]
-  tab.click("Remove Nail on The Quay")
-  tab.click("Remove")
-  tab.click(role(:tab, "Finalists"))
+  remove_note(tab, "Nail on The Quay")
   expect tab.texts(css(".ride > b")) == ["The Quay", "21.80 m"]
 }
 
@@ -84,10 +84,7 @@ test "a mark puts its route underway, and keeps it so when another nail is remov
   for km in [2, 3] { set_mark(tab, "Km {km}") }
   tab.type("Start radius", "1500")
   for start in ["At Esplanade & Fish Lane.", "At High Street & Station Road."] {
-    tab.click("Your files")
-    tab.click(css(".notes li:last-child button"))
-    tab.click("Remove")
-    tab.click(role(:tab, "Finalists"))
+    remove_last_note(tab)
     expect tab.texts(css(".changes li:first-child p")) == [start]
   }
 }

@@ -1,5 +1,5 @@
 import test_tabs { css, open_tab, wait }
-import ./steps { set_mark, sheet_marks, sheet_rows }
+import ./steps { choose_at, set_mark, set_nail, sheet_marks, sheet_rows }
 
 with test_tabs
 
@@ -43,7 +43,7 @@ test "the sheet's heading calls the length an estimate until the turnaround's na
   tab.click("Measurement sheet")
   expect tab.texts(css(".course-sheet h2")) == ["Measurement sheet: 5,000.00 m is an estimate"]
   tab.click("Close")
-  tab.click("I've measured it and set the nail")
+  set_nail(tab)
   tab.click("Measurement sheet")
   expect tab.texts(css(".course-sheet h2")) == ["Measurement sheet: 5,000.00 m"]
   expect tab.texts(css(".stretches")) == ["Fresh measuring: None"]
@@ -51,8 +51,7 @@ test "the sheet's heading calls the length an estimate until the turnaround's na
 
 test "the sheet says what a reading will move" {
   tab = open_tab("/")
-  tab.type("Race distance", "2.7")
-  tab.click("Heron Park 5K")
+  choose_at(tab, "2.7", "Heron Park 5K")
   tab.click("Measurement sheet")
   [block, turn] = tab.texts(css(".stretches li")) else panic("there are two stretches")
   expect block == "Drovers Way, about 417.27 m. The whole block, from High Street to Park Avenue."
@@ -76,8 +75,7 @@ test "the downloaded sheet adds up to the course's length" {
 // Foundry Street crosses Tannery Row, so the runners could turn north or south there.
 test "the sheet and its download say which way the turnaround lies" {
   tab = open_tab("/")
-  tab.type("Race distance", "4")
-  tab.click("Riverside 5K")
+  choose_at(tab, "4", "Riverside 5K")
   expect sheet_rows(tab)[6]
     .starts_with("7 Foundry Street Tannery Row new turnaround toward East Road ")
   tab.click("Measurement sheet")
@@ -98,8 +96,7 @@ test "nothing on the sheet is cut short, down to its last line" {
 
   tab = open_tab("/")
   tab.resize(1440, 900)
-  tab.type("Race distance", kilometers)
-  tab.click(name)
+  choose_at(tab, kilometers, name)
   tab.click("Both")
   tab.click("Measurement sheet")
   for list in [".sheet-marks", ".pieces"] {

@@ -1,15 +1,14 @@
 // Where two blocks of one street meet with no cross street, the spot has a name of its own.
 import test_tabs { css, open_tab }
 import ../wrenmouth/plan { wrenmouth }
-import ./steps { sheet_rows }
+import ./steps { choose_at, set_nail, sheet_rows }
 import ./wording { end_name }
 
 with test_tabs
 
 test "a turnaround on North Road is found from a spot that's named on the plan" {
   tab = open_tab("/")
-  tab.type("Race distance", "4.1")
-  tab.click("Heron Park 5K")
+  choose_at(tab, "4.1", "Heron Park 5K")
   expect tab.is_visible("On North Road, 99.00 m from The Water Tower toward West Road.")
   expect tab.texts(css(".ride p"))
     == ["From The Water Tower toward West Road, to the new turnaround."]
@@ -25,7 +24,7 @@ test "a turnaround on North Road is found from a spot that's named on the plan" 
   for text in tab.texts(css(".course")) + rows + [download] { expect not text.contains(" end") }
 
   tab.click("Close")
-  tab.click("I've measured it and set the nail")
+  set_nail(tab)
   tab.click("Your files")
   expect tab.texts(css(".notes small")) == ["99.00 m from The Water Tower"]
 }

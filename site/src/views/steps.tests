@@ -16,10 +16,48 @@ pub fn choose_at(tab: BrowserTab, km: Str, course: Str) {
   tab.click(course)
 }
 
+pub const nail_button = "I've measured it and set the nail"
+
+// Sets the chosen course's turnaround.
+pub fn set_nail(tab: BrowserTab) { tab.click(nail_button) }
+
+pub fn set_mark(tab: BrowserTab, name: Str) { tab.click("I've set it: {name}") }
+
+// Sets the chosen course's first kilometer marks.
+pub fn set_marks(tab: BrowserTab, count: Int) {
+  for km in 1..=count { set_mark(tab, "Km {km}") }
+}
+
+pub fn record_reading(tab: BrowserTab, street: Str, meters: Str) {
+  tab.type("Measured length of {street}", meters)
+  tab.click("Record")
+}
+
+// At 2.7 km, the Heron Park 5K takes Drovers Way. This reading is entered from the keyboard.
+pub fn read_drovers_way(tab: BrowserTab) {
+  choose_at(tab, "2.7", "Heron Park 5K")
+  tab.type("Measured length of Drovers Way", "419.27")
+  tab.press("enter")
+}
+
 pub fn file_as(tab: BrowserTab, name: Str) {
   tab.type("Name for the new course", name)
   tab.click("Add to files")
 }
+
+// Goes to the notebook, removes a note, and comes back to the finalists.
+fn remove_by(tab: BrowserTab, button: Str) {
+  tab.click("Your files")
+  tab.click(button)
+  tab.click("Remove")
+  tab.click(role(:tab, "Finalists"))
+}
+
+pub fn remove_note(tab: BrowserTab, title: Str) { remove_by(tab, "Remove {title}") }
+
+// Nails on one street have the same title, so these go by their place in the list.
+pub fn remove_first_note(tab: BrowserTab) { remove_by(tab, css(".notes li:first-child button")) }
+pub fn remove_last_note(tab: BrowserTab) { remove_by(tab, css(".notes li:last-child button")) }
 
 // What the chosen course's card says of its turnaround.
 pub fn turnaround(tab: BrowserTab) -> List<Text> {
@@ -38,14 +76,6 @@ pub fn ranking(tab: BrowserTab) -> List<Text> {
   List.filled_by(names.size, i => "{names[i]}: {figures[i]}")
 }
 
-// At 2.7 km, the Heron Park 5K takes Drovers Way.
-pub fn read_drovers_way(tab: BrowserTab) {
-  tab.type("Race distance", "2.7")
-  tab.click("Heron Park 5K")
-  tab.type("Measured length of Drovers Way", "419.27")
-  tab.press("enter")
-}
-
 // Opens the chosen course's sheet, reads it and closes it.
 pub fn sheet_rows(tab: BrowserTab) -> List<Text> {
   tab.click("Measurement sheet")
@@ -58,8 +88,6 @@ pub fn sheet_rows(tab: BrowserTab) -> List<Text> {
 pub fn mark_items(tab: BrowserTab) -> List<Text> { tab.texts(css(".marks li")) }
 
 pub fn riding(tab: BrowserTab) -> Text { tab.texts(css(".riding-total")).join("") }
-
-pub fn set_mark(tab: BrowserTab, name: Str) { tab.click("I've set it: {name}") }
 
 // The marks on a sheet that's open.
 pub fn sheet_marks(tab: BrowserTab) -> List<Text> {

@@ -3,7 +3,9 @@ import json
 import test_tabs { BrowserTab, css, open_tab, role }
 import ../rules/notebook { Notebook }
 import ../wrenmouth/plan { wrenmouth }
-import ./steps { choose_at, chosen_row, click_block, close_by_name }
+import ./steps {
+  choose_at, chosen_row, click_block, close_by_name, file_as, record_reading, remove_note, set_nail,
+}
 
 with test_tabs
 
@@ -16,14 +18,9 @@ fn open_at_pier_head() -> BrowserTab {
   tab
 }
 
-fn read_the_pier(tab: BrowserTab, meters: Str) {
-  tab.type("Measured length of The Pier", meters)
-  tab.click("Record")
-}
-
 test "a slip in the reading of a turnaround's block is refused" {
   tab = open_at_pier_head()
-  read_the_pier(tab, "250.00")
+  record_reading(tab, "The Pier", "250.00")
   expect tab.texts(css(".ride [role=alert]"))
     == ["That's over 10% from the plan's length. Check it for a slip."]
   expect chosen_row(tab)[1] == "151.63 m"
@@ -31,7 +28,7 @@ test "a slip in the reading of a turnaround's block is refused" {
 
 test "a block that's too short for the turnaround sends it elsewhere, until that's removed" {
   tab = open_at_pier_head()
-  read_the_pier(tab, "275.00")
+  record_reading(tab, "The Pier", "275.00")
   tab.reload()
   tab.click("Harbor 5K")
   expect chosen_row(tab)[1..3] == ["75.81 m", "5,315.12 m"]
@@ -40,17 +37,14 @@ test "a block that's too short for the turnaround sends it elsewhere, until that
     == ["From Tannery Row toward Stadium Way, to the new turnaround."]
   expect tab.count(css(".ride input")) == 0
 
-  tab.click("Your files")
-  tab.click("Remove The Pier, Stadium Way to its end")
-  tab.click("Remove")
-  tab.click(role(:tab, "Finalists"))
+  remove_note(tab, "The Pier, Stadium Way to its end")
   expect tab.texts(css(".ride > b")) == ["The Pier", "151.63 m"]
   expect tab.count(css(".ride input")) == 1
 }
 
 test "a block that's long enough lets the turnaround be measured from its far end" {
   tab = open_at_pier_head()
-  read_the_pier(tab, "280.00")
+  record_reading(tab, "The Pier", "280.00")
   expect tab.is_visible("On The Pier, 278.57 m from Stadium Way toward its end.")
   expect chosen_row(tab)[1..3] == ["1.43 m", "5,315.12 m"]
   expect tab.texts(css(".ride p")) == ["From its end toward Stadium Way, to the new turnaround."]
@@ -61,13 +55,13 @@ test "the reading is marked as optional, and the nail can be set without it" {
   expect tab.texts(css(".optional > small"))
     == ["Optional: record the whole block, which the plan puts at 278.57 m."]
   expect tab.texts(css(".fresh-total")) == ["151.63 m"]
-  tab.click("I've measured it and set the nail")
+  set_nail(tab)
   expect chosen_row(tab)[1] == "Nothing" and tab.count(css(".optional")) == 0
 }
 
 test "the reading puts the route underway" {
   tab = open_at_pier_head()
-  read_the_pier(tab, "275.00")
+  record_reading(tab, "The Pier", "275.00")
   notes = json.decode<Notebook>(tab.stored(:local, "notebook") else panic("nothing was saved"))
   expect notes.routes().map(route => (route.source, route.wanted_cm)) == [("Harbor 5K", 5315_12)]
 
@@ -77,15 +71,11 @@ test "the reading puts the route underway" {
 
 test "a filed course whose turnaround proves to be past the end of its block is mended" {
   tab = open_at_pier_head()
-  tab.click("I've measured it and set the nail")
-  tab.type("Name for the new course", "Pier Head")
-  tab.click("Add to files")
-  tab.click("Your files")
-  tab.click("Remove Nail on The Pier")
-  tab.click("Remove")
-  tab.click(role(:tab, "Finalists"))
+  set_nail(tab)
+  file_as(tab, "Pier Head")
+  remove_note(tab, "Nail on The Pier")
 
-  read_the_pier(tab, "275.00")
+  record_reading(tab, "The Pier", "275.00")
   expect chosen_row(tab)[..3] == ["Pier Head Turnaround relocated", "75.81 m", "5,315.12 m"]
   tab.click("Your files")
   expect tab.texts(css(".files .warning")) == ["about 5,315.12 m"]
@@ -99,11 +89,11 @@ test "a turnaround where the plan puts a main road's junction keeps its marshal 
   }
 
   choose_at(tab, "0.5", "Esplanade 4 Miler")
-  tab.click("I've measured it and set the nail")
+  set_nail(tab)
   tab.type("Race distance", "0.5632")
   expect tab.is_visible("On Station Road, 281.60 m from Rope Walk toward Esplanade.")
   expect (chosen_row(tab)[1], chosen_row(tab)[5]) == ("31.60 m", "2")
-  tab.click("I've measured it and set the nail")
+  set_nail(tab)
   expect (chosen_row(tab)[1], chosen_row(tab)[5]) == ("Nothing", "2")
   expect (tab.texts(css(".course dd"))[3], tab.count(css(".marshal-sign"))) == ("2", 2)
 }

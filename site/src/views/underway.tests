@@ -1,15 +1,13 @@
 // What closing and reopening streets does to a route that's been measured for.
 import test_tabs { BrowserTab, css, open_tab }
-import ./steps { chosen_row, click_block, ranking, read_drovers_way, riding, set_mark }
+import ./steps {
+  choose_at, chosen_row, click_block, ranking, read_drovers_way, record_reading, riding, set_marks,
+  set_nail,
+}
 
 with test_tabs
 
 const pier = "G6 P1"
-
-fn set_nail(tab: BrowserTab, course: Str) {
-  tab.click(course)
-  tab.click("I've measured it and set the nail")
-}
 
 // The course's length, its fresh measuring and where it turns.
 fn figures(tab: BrowserTab, course: Str) -> List<Text> {
@@ -20,8 +18,8 @@ fn figures(tab: BrowserTab, course: Str) -> List<Text> {
 
 test "a closure elsewhere leaves a measured route alone" {
   tab = open_tab("/")
-  tab.type("Race distance", "2.7")
-  set_nail(tab, "Old Town Circuit")
+  choose_at(tab, "2.7", "Old Town Circuit")
+  set_nail(tab)
   measured = figures(tab, "Old Town Circuit")
   expect measured[..2] == ["2,700.01 m", "Nothing"]
 
@@ -36,8 +34,7 @@ test "a closure elsewhere leaves a half measured route alone" {
   tab = open_tab("/")
   tab.click("Heron Park 5K")
   tab.type("Marshals limit", "3")
-  tab.type("Measured length of Drovers Way", "415.27")
-  tab.press("enter")
+  record_reading(tab, "Drovers Way", "415.27")
   tab.click("Clear limits")
   click_block(tab, pier)
   expect ranking(tab).has("Heron Park 5K: 44.15 m")
@@ -45,8 +42,10 @@ test "a closure elsewhere leaves a half measured route alone" {
 
 test "when the roadwork ends, a measured route gives way only to one with nothing to measure" {
   tab = open_tab("/")
-  set_nail(tab, "Harbor 5K")
-  set_nail(tab, "Old Town Circuit")
+  tab.click("Harbor 5K")
+  set_nail(tab)
+  tab.click("Old Town Circuit")
+  set_nail(tab)
   expect tab.is_visible("Avoids closed Chapel Street")
 
   tab.click("Reopen all")
@@ -67,7 +66,8 @@ test "when the roadwork ends, a measured route gives way only to one with nothin
 
 test "a route comes back when its own block reopens" {
   tab = open_tab("/")
-  set_nail(tab, "Harbor 5K")
+  tab.click("Harbor 5K")
+  set_nail(tab)
   click_block(tab, pier)
   expect figures(tab, "Harbor 5K")[1..]
     == ["121.01 m", "On Cliff Road, 121.01 m from Stadium Way toward Tannery Row."]
@@ -80,9 +80,11 @@ test "a route comes back when its own block reopens" {
 // The route by Mill Lane is measured first, and then another while Mill Lane is closed.
 fn open_with_two_circuits() -> BrowserTab {
   tab = open_tab("/")
-  set_nail(tab, "Old Town Circuit")
+  tab.click("Old Town Circuit")
+  set_nail(tab)
   click_block(tab, "D4 E3")
-  set_nail(tab, "Old Town Circuit")
+  tab.click("Old Town Circuit")
+  set_nail(tab)
   tab
 }
 
@@ -105,10 +107,12 @@ test "after a reopening, a closure can bring out a finalist with nothing to meas
 
 test "an old course keeps a route for each race distance" {
   tab = open_tab("/")
-  set_nail(tab, "Riverside 5K")
-  for km in 1..=4 { set_mark(tab, "Km {km}") }
+  tab.click("Riverside 5K")
+  set_nail(tab)
+  set_marks(tab, 4)
   tab.click("10K")
-  set_nail(tab, "Riverside 5K")
+  tab.click("Riverside 5K")
+  set_nail(tab)
   for _ in 0..2 {
     tab.click("5K")
     expect figures(tab, "Riverside 5K")
