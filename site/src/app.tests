@@ -63,7 +63,7 @@ test "closing a block of the course on the plan mends that course" {
   tab.click("Close")
 
   click_block(tab, "R6 T6")
-  expect chosen_row(tab)[0].starts_with("Harbor 5K")
+  expect chosen_row(tab).course.starts_with("Harbor 5K")
   expect tab.texts(css(".finalists .row-link"))[0] != "Harbor 5K"
   tab.click("Measurement sheet")
   expect not tab.texts(css(".pieces tr"))

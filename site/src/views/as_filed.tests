@@ -1,17 +1,11 @@
 // A course that the measurer has filed is its own finalist whenever it suits the race.
 import test_tabs { BrowserTab, css, open_tab, role }
 import ./steps {
-  choose_at, chosen_row, click_block, file_as, remove_last_note, riding, set_mark, set_marks,
-  set_nail, turnaround,
+  choose_at, chosen_row, click_block, figures, file_as, headline, remove_last_note, riding,
+  set_mark, set_marks, set_nail, turn_place,
 }
 
 with test_tabs
-
-// The course's summary, its fresh measuring and its length.
-fn figures(tab: BrowserTab, course: Str) -> List<Text> {
-  tab.click(course)
-  chosen_row(tab)[..3]
-}
 
 fn marks_set(tab: BrowserTab) -> Int { tab.count(css(".marks .badge.success")) }
 
@@ -26,15 +20,21 @@ test "work on another race leaves a filed course's turnaround and marks alone" {
   set_mark(tab, "Km 1")
   tab.type("Race distance", "9.5")
   for _ in 0..2 {
-    expect figures(tab, "Club race")
-      == ["Club race 4 laps · Turnaround stays put", "Nothing", "9,590.16 m"]
-    expect turnaround(tab)[1].starts_with("On Towpath, 41.36 m from Town Bridge ")
+    tab.click("Club race")
+    expect headline(tab) == ["Club race 4 laps · Turnaround stays put", "Nothing", "9,590.16 m"]
+    expect turn_place(tab).starts_with("On Towpath, 41.36 m from Town Bridge ")
     expect (marks_set(tab), riding(tab)) == (9, "None")
     tab.reload()
   }
 }
 
 const three_laps: List<Text> = ["Town 6K 3 laps · Turnaround stays put", "Nothing", "6,000.03 m"]
+
+const two_laps: List<Text> = [
+  "Town 6K 2 laps · Turnaround 500.00 m farther out",
+  "Nothing",
+  "6,000.02 m",
+]
 
 // The nail at 3 km gives the search a variation of two laps with nothing to measure.
 fn open_with_town_6k() -> BrowserTab {
@@ -50,7 +50,7 @@ fn open_with_town_6k() -> BrowserTab {
 
 test "a filed course beats its other variations, while it's within the limits" {
   tab = open_with_town_6k()
-  expect chosen_row(tab)[..3] == three_laps
+  expect headline(tab) == three_laps
   expect (marks_set(tab), riding(tab)) == (5, "None")
   expect not tab.is_visible("Add to files")
   tab.click("Measurement sheet")
@@ -58,10 +58,9 @@ test "a filed course beats its other variations, while it's within the limits" {
   tab.click("Close")
 
   tab.type("Sharp turns limit", "2")
-  expect figures(tab, "Town 6K")
-    == ["Town 6K 2 laps · Turnaround 500.00 m farther out", "Nothing", "6,000.02 m"]
+  expect headline(tab) == two_laps
   tab.click("Clear limits")
-  expect figures(tab, "Town 6K") == three_laps
+  expect headline(tab) == three_laps
 }
 
 // The Harbor 5K gets a nail on its exact spot after it's been filed with its old one.
@@ -79,7 +78,10 @@ fn open_with_club_5k(marks: Int) -> BrowserTab {
 }
 
 fn lengths(tab: BrowserTab) -> List<Text> {
-  ["Harbor 5K", "Club 5K"].map(course => figures(tab, course)[2])
+  ["Harbor 5K", "Club 5K"].map(course => {
+    tab.click(course)
+    chosen_row(tab).length
+  })
 }
 
 test "a filed course beats a nearer nail, while it's within the leeway" {
@@ -103,9 +105,9 @@ test "a different route that's begun for a filed course stays, until a block reo
   tab.type("Sharp turns limit", "2")
   set_mark(tab, "Km 2")
   tab.click("Clear limits")
-  expect figures(tab, "Town 6K")[2] == "6,000.02 m"
+  expect headline(tab) == two_laps
   click_block(tab, "R1 T1")
-  expect figures(tab, "Town 6K") == three_laps
+  expect headline(tab) == three_laps
 }
 
 // At 8K, the Riverside 5K's km 1 is on its exact spot, 2.50 m short of the nail for 8.02 km.
@@ -119,7 +121,8 @@ test "a mark that's set where a filed course's nail was doesn't draw the turnaro
   file_as(tab, "River 8K")
   remove_last_note(tab)
   tab.type("Leeway", "5")
-  expect figures(tab, "River 8K")[1..] == ["Nothing", "8,020.00 m"]
+  tab.click("River 8K")
+  expect figures(tab) == ["Nothing", "8,020.00 m"]
   set_marks(tab, 2)
-  expect figures(tab, "River 8K")[1..] == ["Nothing", "8,020.00 m"]
+  expect figures(tab) == ["Nothing", "8,020.00 m"]
 }

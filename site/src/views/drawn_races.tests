@@ -11,7 +11,10 @@ import ../rules/town { BlockId, JunctionId }
 import ../wrenmouth/plan { wrenmouth }
 import ../wrenmouth/races { Race, draw_race, draw_race_with_leeway }
 import ./checker { check_sheet, marks_by_sheet, shown_cm }
-import ./steps { chosen_row, close_by_name, mark_items, riding, set_nail, sheet_marks }
+import ./steps {
+  chosen_row, close_by_name, finalist_rows, mark_items, on_card, riding, set_nail, sheet_marks,
+  sheet_pieces, start_place,
+}
 import ./wording { end_name }
 
 with test_tabs
@@ -53,25 +56,12 @@ fn check_table(tab: BrowserTab, race: Race) {
   verdicts = race.verdicts()
   expect tab.texts(css(".ruled-out b")) == verdicts.rejects.map(reject => reject.name)
   expect tab.texts(css(".finalists .row-link")) == verdicts.finalists.map(made => made.source.name)
-  cells = tab.texts(css(".finalists tr:has(.row-link) > *"))
+  rows = finalist_rows(tab)
   for i, made in verdicts.finalists {
-    row = cells[7 * i..7 * i + 7]
-    expect (to_measure_cm(row[1]), shown_cm(row[2])) == (made.fresh_cm, made.course.cm)
-    expect row[3..6]
-      == ["{made.climb_cm.ceil_div(100)} m", "{made.sharp_turns.size}", "{made.marshals.size}"]
-  }
-}
-
-fn line_on_screen(cells: [Text]) -> Line {
-  expect cells[6] is "Measured" | "Needs measuring"
-  Line {
-    number: number(cells[0]),
-    street: cells[1],
-    from: cells[2],
-    to: cells[3],
-    cm: shown_cm(cells[4]),
-    total_cm: shown_cm(cells[5]),
-    needs_measuring: cells[6] == "Needs measuring",
+    row = rows[i]
+    expect (to_measure_cm(row.to_measure), shown_cm(row.length)) == (made.fresh_cm, made.course.cm)
+    expect (row.climb, row.sharp_turns, row.marshals)
+      == ("{made.climb_cm.ceil_div(100)} m", "{made.sharp_turns.size}", "{made.marshals.size}")
   }
 }
 
@@ -81,7 +71,7 @@ fn as_csv_row(line: Line) -> Text {
 }
 
 fn start_on_card(tab: BrowserTab) -> JunctionId {
-  said = tab.texts(css(".changes li:first-child p"))[0]
+  said = start_place(tab)
   [start] = List
       .filled_by(wrenmouth.junctions.size, id => id)
       .filter(id => said == "At {wrenmouth.junction_name(id)}.")
@@ -131,10 +121,10 @@ fn check_leeway(tab: BrowserTab, race: Race, length_cm: Int, laps: Int) {
 
 // Reads the chosen course's card, its sheet, its download and its line on the plan.
 fn check_chosen(tab: BrowserTab, race: Race) {
-  length = chosen_row(tab)[2]
+  length = chosen_row(tab).length
   expect tab.texts(css(".length > b")) == [length]
   tab.click("Measurement sheet")
-  lines = tab.texts(css(".pieces tbody tr:has(span) > *")).chunks(7).map(line_on_screen)
+  lines = sheet_pieces(tab)
   caveat = if lines.any(line => line.needs_measuring) { " is an estimate" } else { "" }
   expect tab.texts(css(".course-sheet h2")) == ["Measurement sheet: {length}{caveat}"]
   on_sheet = sheet_marks(tab)
@@ -146,7 +136,7 @@ fn check_chosen(tab: BrowserTab, race: Race) {
   rows = ["number,street,from,to,cm,total_cm,needs_measuring"] + lines.map(as_csv_row)
   expect file.text() == rows.join("\r\n") + "\r\n"
 
-  laps = number(tab.texts(css(".course dd"))[0])
+  laps = number(on_card(tab, "Laps"))
   estimates = lines.count(line => line.needs_measuring)
   expect laps * tab.count(css(".route .piece")) == lines.size
   check_leeway(tab, race, shown_cm(length), laps)
@@ -160,7 +150,7 @@ fn check_chosen(tab: BrowserTab, race: Race) {
   check_reading_fields(tab, race)
 
   (marks, total) = marks_by_sheet(race, lines, start_on_card(tab), turn_on_card(tab), laps)
-  expect (riding(tab), chosen_row(tab)[6]) == (total, total)
+  expect (riding(tab), chosen_row(tab).riding) == (total, total)
   items = mark_items(tab)
   expect (items.size, on_sheet.size) == (marks.size, marks.size)
   for i, mark in marks {
@@ -205,7 +195,7 @@ fn try_race(take race: Race, seed: u32) {
   // Half the time it's the one with the most to measure.
   made = finalists[min(rng.below(2 * finalists.size), finalists.size - 1)]
   tab.click(made.source.name)
-  expect chosen_row(tab)[0].starts_with(made.source.name)
+  expect chosen_row(tab).course.starts_with(made.source.name)
   check_chosen(tab, race)
 
   record_a_ride(tab, edit race, made)

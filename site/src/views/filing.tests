@@ -1,5 +1,5 @@
 import test_tabs { css, open_tab, role }
-import ./steps { chosen_row, file_as, remove_note, set_nail }
+import ./steps { file_as, headline, remove_note, set_nail }
 
 with test_tabs
 
@@ -8,13 +8,13 @@ test "a course is filed once it's measured, and later searches reuse it" {
   expect not tab.is_visible("Add to files")
   set_nail(tab)
   file_as(tab, " Cooper 5K ")
-  expect chosen_row(tab)[..3] == ["Cooper 5K Turnaround stays put", "Nothing", "5,000.00 m"]
+  expect headline(tab) == ["Cooper 5K Turnaround stays put", "Nothing", "5,000.00 m"]
   expect not tab.is_visible("Add to files")
 
   tab.reload()
   tab.click("Cooper 5K")
   tab.type("Race distance", "4.99")
-  expect chosen_row(tab)[..2] == ["Cooper 5K Turnaround pulled back 5.00 m", "5.00 m"]
+  expect headline(tab) == ["Cooper 5K Turnaround pulled back 5.00 m", "5.00 m", "4,990.00 m"]
 }
 
 test "a course needs a name of its own" {

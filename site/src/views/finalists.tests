@@ -1,5 +1,5 @@
-import test_tabs { css, open_tab }
-import ./steps { choose_at, chosen_row, click_block, ranking }
+import test_tabs { BrowserTab, css, open_tab }
+import ./steps { choose_at, chosen_row, click_block, finalist_rows, headline, ranking }
 
 with test_tabs
 
@@ -7,15 +7,16 @@ with test_tabs
 // comes back by half of that. The climb is 10.43 m, and marshals stand at D4, E4, D6 and C4.
 test "the Harbor 5K is mended with a measured detour" {
   tab = open_tab("/")
-  expect chosen_row(tab) == [
-    "Harbor 5K Turnaround pulled back 5.93 m",
-    "5.93 m",
-    "5,000.00 m",
-    "11 m",
-    "1",
-    "4",
-    "403.41 m",
-  ]
+  expect chosen_row(tab) == steps.Row {
+    course: "Harbor 5K Turnaround pulled back 5.93 m",
+    to_measure: "5.93 m",
+    length: "5,000.00 m",
+    climb: "11 m",
+    sharp_turns: "1",
+    marshals: "4",
+    riding: "403.41 m",
+  }
+
   expect tab.texts(css(".ruled-out li")).last() == "Stadium 3K Doesn't pass through the start area."
   expect tab.count(css(".finalists .row-link")) + tab.count(css(".ruled-out li")) == 8
 }
@@ -23,10 +24,9 @@ test "the Harbor 5K is mended with a measured detour" {
 test "the chosen course stays chosen when its street reopens" {
   tab = open_tab("/")
   tab.click("Heron Park 5K")
-  expect chosen_row(tab)[..3]
-    == ["Heron Park 5K Turnaround pulled back 15.40 m", "15.40 m", "5,000.00 m"]
+  expect headline(tab) == ["Heron Park 5K Turnaround pulled back 15.40 m", "15.40 m", "5,000.00 m"]
   click_block(tab, "C3 C4")
-  expect chosen_row(tab)[..3] == ["Heron Park 5K Turnaround stays put", "Nothing", "5,000.01 m"]
+  expect headline(tab) == ["Heron Park 5K Turnaround stays put", "Nothing", "5,000.01 m"]
 }
 
 // With River Walk open, the course needs a fifth marshal at R4.
@@ -35,15 +35,15 @@ test "two laps of a 5K make a 10K, and a turnaround makes a little more" {
   tab.click("Reopen all")
   tab.click("Harbor 5K")
   tab.type("Race distance", "10.1")
-  expect chosen_row(tab) == [
-    "Harbor 5K 2 laps · Turnaround 25.00 m farther out",
-    "25.00 m",
-    "10,100.00 m",
-    "22 m",
-    "2",
-    "5",
-    "925.02 m",
-  ]
+  expect chosen_row(tab) == steps.Row {
+    course: "Harbor 5K 2 laps · Turnaround 25.00 m farther out",
+    to_measure: "25.00 m",
+    length: "10,100.00 m",
+    climb: "22 m",
+    sharp_turns: "2",
+    marshals: "5",
+    riding: "925.02 m",
+  }
 }
 
 test "the table says why it's empty" {
@@ -64,27 +64,25 @@ test "a course that would need over ten laps as it is gets a longer out-and-back
   tab.type("Race distance", "26.2")
   expect not tab.texts(css(".ruled-out b")).has("Old Town Circuit")
   tab.click("Old Town Circuit")
-  expect chosen_row(tab)[..3]
-    == ["Old Town Circuit 10 laps · New turnaround", "121.87 m", "26,200.00 m"]
+  expect headline(tab) == ["Old Town Circuit 10 laps · New turnaround", "121.87 m", "26,200.00 m"]
 }
+
+fn ridings(tab: BrowserTab) -> List<Text> { finalist_rows(tab).map(row => row.riding) }
 
 test "the marks' riding is a column to sort by, and has no say in the usual order" {
   tab = open_tab("/")
-  column = css(".finalists tr:has(.row-link) > :last-child")
-  expect tab.texts(column)
-    == ["403.41 m", "300.86 m", "285.92 m", "408.45 m", "298.30 m", "254.62 m"]
+  expect ridings(tab) == ["403.41 m", "300.86 m", "285.92 m", "408.45 m", "298.30 m", "254.62 m"]
   usual = ranking(tab)
   tab.click("Both")
-  expect (tab.texts(column)[0], ranking(tab)) == ("732.41 m", usual)
+  expect (ridings(tab)[0], ranking(tab)) == ("732.41 m", usual)
 
   tab.click("Kilometers")
   tab.click(css(".finalists th button", text: "Marks' riding"))
-  expect tab.texts(column)
-    == ["254.62 m", "285.92 m", "298.30 m", "300.86 m", "403.41 m", "408.45 m"]
+  expect ridings(tab) == ["254.62 m", "285.92 m", "298.30 m", "300.86 m", "403.41 m", "408.45 m"]
 }
 
 test "the marks' riding is a rough figure while they're provisional" {
   tab = open_tab("/")
   choose_at(tab, "2.7", "Heron Park 5K")
-  expect chosen_row(tab)[6] == "about 86.09 m"
+  expect chosen_row(tab).riding == "about 86.09 m"
 }

@@ -5,8 +5,8 @@ import ../rules/ground { Mark }
 import ../rules/notebook { Notebook }
 import ../wrenmouth/plan { wrenmouth }
 import ./steps {
-  choose_at, chosen_row, file_as, mark_items, ranking, record_reading, riding, set_mark, set_marks,
-  set_nail, sheet_rows, turnaround,
+  choose_at, chosen_row, figures, file_as, finalist_rows, headline, mark_items, ranking,
+  record_reading, riding, set_mark, set_marks, set_nail, sheet_rows, turn_place, turnaround,
 }
 
 with test_tabs
@@ -18,18 +18,13 @@ fn open_with(leeway_m: Int, course: Str = "Harbor 5K") -> BrowserTab {
   tab
 }
 
-// The chosen course's fresh measuring and length.
-fn figures(tab: BrowserTab) -> List<Text> { chosen_row(tab)[1..3] }
-
-fn rows(tab: BrowserTab) -> List<Text> { tab.texts(css(".finalists tr:has(.row-link)")) }
-
 test "the leeway begins at 0, and one that reaches no nail changes nothing" {
   tab = open_tab("/")
   expect tab.value("Leeway") == "0"
   expect (tab.attribute("Leeway", "min"), tab.attribute("Leeway", "max")) == ("0", "20")
-  before = rows(tab)
+  before = finalist_rows(tab)
   tab.type("Leeway", "5")
-  expect rows(tab) == before
+  expect finalist_rows(tab) == before
   expect ranking(tab)[0] == "Harbor 5K: 5.93 m"
   expect tab.count(css(".leeway")) == 0
 }
@@ -65,12 +60,12 @@ test "a saved race with a leeway that's out of range is set aside" {
 
 test "at 6 m the Harbor 5K turns at its old nail, also after a reload" {
   tab = open_tab("/")
-  before = rows(tab)
+  before = finalist_rows(tab)
   tab.type("Leeway", "6")
   if each(false, true) { tab.reload() }
   expect (tab.value("Leeway"), tab.value("Race distance")) == ("6", "5")
-  expect chosen_row(tab)[..3] == ["Harbor 5K Turnaround stays put", "Nothing", "5,011.86 m"]
-  expect (rows(tab).size, rows(tab)[1..]) == (6, before[1..])
+  expect headline(tab) == ["Harbor 5K Turnaround stays put", "Nothing", "5,011.86 m"]
+  expect (finalist_rows(tab).size, finalist_rows(tab)[1..]) == (6, before[1..])
   expect tab.texts(css(".length > *")) == ["5,011.86 m", "11.86 m over"]
   expect turnaround(tab) == [
     "Turnaround stays put",
@@ -88,11 +83,11 @@ test "at 6 m the Harbor 5K turns at its old nail, also after a reload" {
 test "a course that turns at a nail is filed as it's run" {
   tab = open_with(6)
   file_as(tab, "Club 5K")
-  expect chosen_row(tab)[..3] == ["Club 5K Turnaround stays put", "Nothing", "5,011.86 m"]
+  expect headline(tab) == ["Club 5K Turnaround stays put", "Nothing", "5,011.86 m"]
   expect not tab.is_visible("Add to files")
 
   tab.type("Leeway", "0")
-  expect chosen_row(tab)[..3] == ["Club 5K Turnaround pulled back 5.93 m", "5.93 m", "5,000.00 m"]
+  expect headline(tab) == ["Club 5K Turnaround pulled back 5.93 m", "5.93 m", "5,000.00 m"]
   tab.click("Your files")
   expect tab.texts(css(".files tbody tr"))[0].ends_with(" 5,011.86 m Open")
 }
@@ -134,8 +129,7 @@ test "a nail at exactly the leeway counts" {
 test "each lap turns at the nail, and the race distance decides which marks there are" {
   tab = open_with(6)
   tab.click("10K")
-  expect chosen_row(tab)[..3]
-    == ["Harbor 5K 2 laps · Turnaround stays put", "Nothing", "10,023.72 m"]
+  expect headline(tab) == ["Harbor 5K 2 laps · Turnaround stays put", "Nothing", "10,023.72 m"]
   expect mark_items(tab).size == 9
   expect mark_items(tab)[4].starts_with("Km 5 · High Street · lap 1 11.86 m from Station Road ")
 }
@@ -145,9 +139,9 @@ test "of two nails, the course turns at the one that's nearer its exact spot" {
   set_nail(tab)
   tab.type("Leeway", "20")
   on_new_nail = "On The Pier, 121.01 m from Stadium Way toward its end."
-  expect (figures(tab), turnaround(tab)[1..]) == (["Nothing", "5,000.00 m"], [on_new_nail])
+  expect (figures(tab), turn_place(tab)) == (["Nothing", "5,000.00 m"], on_new_nail)
   tab.type("Race distance", "4.99")
-  expect turnaround(tab)[1..] == [on_new_nail, "The nail is 5.00 m from the exact spot."]
+  expect turn_place(tab) == "{on_new_nail} The nail is 5.00 m from the exact spot."
 }
 
 // The old nail is 4.07 m before the exact spot.
@@ -186,7 +180,7 @@ test "a mark that's set short of the turnaround leaves it there, also once it's 
   expect (figures(tab), riding(tab)) == (as_run, "None")
 
   file_as(tab, "River 8K")
-  expect chosen_row(tab)[0] == "River 8K 4 laps · Turnaround stays put"
+  expect chosen_row(tab).course == "River 8K 4 laps · Turnaround stays put"
   expect (figures(tab), riding(tab)) == (as_run, "None")
   tab.type("Leeway", "2")
   expect figures(tab) == ["Nothing", "8,000.00 m"]

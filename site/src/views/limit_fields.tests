@@ -8,7 +8,8 @@ test "a course at a limit stays, and one that's over it is ruled out" {
   tab.type("Marshals limit", "4")
   tab.type("Sharp turns limit", "1")
   tab.type("Climb limit", "15")
-  expect chosen_row(tab)[3..6] == ["11 m", "1", "4"]
+  row = chosen_row(tab)
+  expect (row.climb, row.sharp_turns, row.marshals) == ("11 m", "1", "4")
   expect tab.texts(css(".ruled-out li"))
     .has("Heron Park 5K Over your limits, with 26 m of climb and 5 marshals.")
 
@@ -20,9 +21,9 @@ test "a course at a limit stays, and one that's over it is ruled out" {
 test "a limit brings out another variation of a course" {
   tab = open_tab("/")
   tab.click("Heron Park 5K")
-  expect chosen_row(tab)[5] == "5"
+  expect chosen_row(tab).marshals == "5"
   tab.type("Marshals limit", "3")
-  expect chosen_row(tab)[0].starts_with("Heron Park 5K") and chosen_row(tab)[5] == "3"
+  expect chosen_row(tab).course.starts_with("Heron Park 5K") and chosen_row(tab).marshals == "3"
 }
 
 test "the last notch lifts a limit, and so does Clear limits" {

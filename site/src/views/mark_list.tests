@@ -1,5 +1,5 @@
 import test_tabs { css, open_blank_tab, open_tab }
-import ./steps { choose_at, chosen_row, mark_items, record_reading, riding, set_nail }
+import ./steps { choose_at, chosen_row, mark_items, on_card, record_reading, riding, set_nail }
 
 with test_tabs
 
@@ -43,7 +43,7 @@ test "a race that was saved before there were marks has kilometers, whatever its
 test "the marks stop short of the race distance, and not of the course's length" {
   tab = open_tab("/")
   choose_at(tab, "3", "Harbor 5K")
-  expect chosen_row(tab)[2] == "3,013.08 m"
+  expect chosen_row(tab).length == "3,013.08 m"
   expect tab.texts(css(".marks li b")) == ["Km 1", "Km 2"]
 
   tab.type("Race distance", "1")
@@ -73,7 +73,7 @@ test "marks at the start are set, and those on the turnaround are once its nail 
   tab = open_tab("/")
   tab.click("Riverside 5K")
   tab.click("8K")
-  expect (tab.texts(css(".course dd"))[0], riding(tab)) == ("4", "None")
+  expect (on_card(tab, "Laps"), riding(tab)) == ("4", "None")
   expect tab.texts(css(".mark-name")).map(name => name.cut_last(' ').1 else "")
     == ["1", "1", "2", "2", "3", "3", "4"]
   (turn, start) = ("At the turnaround.", "At the start.")

@@ -4,7 +4,10 @@ import test_tabs { BrowserTab, css, open_blank_tab, open_tab, role }
 import ../rules/ground { Mark }
 import ../rules/notebook { Notebook }
 import ../wrenmouth/plan { wrenmouth }
-import ./steps { choose_at, chosen_row, close_by_name, file_as, ranking, set_nail, sheet_rows }
+import ./steps {
+  Row, choose_at, chosen_row, close_by_name, figures, file_as, headline, on_card, ranking, set_nail,
+  sheet_rows,
+}
 
 with test_tabs
 
@@ -19,7 +22,7 @@ fn open_beacon_hill(kilometers: Str) -> BrowserTab {
 
 test "a turnaround past a nail from the other end is measured from that nail" {
   tab = open_beacon_hill("5")
-  expect chosen_row(tab)[1..3] == ["89.59 m", "5,000.00 m"]
+  expect figures(tab) == ["89.59 m", "5,000.00 m"]
   expect tab.texts(css(".ride p"))
     == ["From the nail at 110.01 m toward Tannery Row, to the new turnaround."]
   expect ranking(tab) == [
@@ -42,7 +45,7 @@ test "a turnaround past a nail from the other end is measured from that nail" {
 test "a turnaround on a nail from the other end needs no measuring, and can be filed" {
   tab = open_beacon_hill("4.82082")
   expect ranking(tab)[0] == "Beacon Hill 8K: Nothing"
-  expect chosen_row(tab)[2] == "4,820.82 m"
+  expect chosen_row(tab).length == "4,820.82 m"
   expect tab.count(css(".route .estimated, .estimates")) == 0
   expect sheet_rows(tab).all(row => row.ends_with("Measured"))
 
@@ -68,7 +71,7 @@ test "the finalists for a half marathon are ranked by their rides from the neare
   tab.click("Reopen all")
   tab.click("Half")
   tab.click("Riverside 5K")
-  expect tab.texts(css(".course dd"))[0] == "5"
+  expect on_card(tab, "Laps") == "5"
   expect tab.is_visible("On Towpath, 276.00 m from Kiln Rise toward Mill Bridge.")
   expect tab.texts(css(".ride p"))
     == ["From the nail at 287.57 m toward Kiln Rise, to the new turnaround."]
@@ -116,5 +119,5 @@ test "a turnaround on its old nail stays put, though the runners come from the o
   close_by_name(tab, "North Road, West Road to The Water Tower")
   choose_at(tab, "4.83792", "Heron Park 5K")
   expect tab.is_visible("On West Road, 36.35 m from Heron Gate toward North Road.")
-  expect chosen_row(tab)[..2] == ["Heron Park 5K Turnaround stays put", "Nothing"]
+  expect headline(tab) == ["Heron Park 5K Turnaround stays put", "Nothing", "4,837.92 m"]
 }

@@ -2,7 +2,7 @@ import json
 import test_tabs { BrowserTab, css, open_tab, role }
 import ../rules/notebook { Notebook }
 import ../wrenmouth/plan { wrenmouth }
-import ./steps { choose_at, chosen_row, nail_button, record_reading, remove_note, set_nail }
+import ./steps { choose_at, figures, headline, nail_button, record_reading, remove_note, set_nail }
 
 with test_tabs
 
@@ -26,8 +26,7 @@ test "a block that's 2 m shorter than the plan moves the turnaround out by 1 m" 
 
   set_nail(tab)
   tab.reload()
-  expect chosen_row(tab)[..3]
-    == ["Heron Park 5K Turnaround 80.50 m farther out", "Nothing", "5,000.01 m"]
+  expect headline(tab) == ["Heron Park 5K Turnaround 80.50 m farther out", "Nothing", "5,000.01 m"]
   expect tab.is_visible("Every piece of this course is measured.")
   expect tab.count(css(".route .estimated, .estimates")) == 0
 }
@@ -69,7 +68,7 @@ test "a finalist isn't held to its route by a reading that's been removed" {
   record_reading(tab, "Drovers Way", "415.27")
   remove_note(tab, "Drovers Way, High Street to Park Avenue")
   tab.click("Clear limits")
-  expect chosen_row(tab)[..2] == ["Heron Park 5K Turnaround pulled back 15.40 m", "15.40 m"]
+  expect headline(tab) == ["Heron Park 5K Turnaround pulled back 15.40 m", "15.40 m", "5,000.00 m"]
 }
 
 test "two tabs add to the same notebook" {
@@ -89,5 +88,5 @@ test "a measured finalist keeps its route when another is measured" {
   record_reading(tab, "Drovers Way", "419.27")
   tab.reload()
   tab.click("Old Town Circuit")
-  expect chosen_row(tab)[1..3] == ["Nothing", "2,700.01 m"]
+  expect figures(tab) == ["Nothing", "2,700.01 m"]
 }

@@ -1,8 +1,8 @@
 // Setting a mark makes a nail like any other.
 import test_tabs { css, open_tab, role }
 import ./steps {
-  choose_at, chosen_row, mark_items, remove_last_note, remove_note, riding, set_mark, set_marks,
-  set_nail,
+  choose_at, chosen_row, figures, headline, mark_items, remove_last_note, remove_note, riding,
+  set_mark, set_marks, set_nail, start_place,
 }
 
 with test_tabs
@@ -11,12 +11,14 @@ test "marks stay set until they move, and are then ridden to from their old nail
   tab = open_tab("/")
   set_marks(tab, 4)
   tab.reload()
-  expect chosen_row(tab)[1..] == ["5.93 m", "5,000.00 m", "11 m", "1", "4", "None"]
+  row = chosen_row(tab)
+  expect figures(tab) == ["5.93 m", "5,000.00 m"]
+  expect (row.climb, row.sharp_turns, row.marshals, row.riding) == ("11 m", "1", "4", "None")
   expect (riding(tab), tab.texts(css(".marks .badge"))) == ("None", List.filled(4, "Set"))
 
   tab.click("Reopen all")
   tab.click("Harbor 5K")
-  expect chosen_row(tab)[..2] == ["Harbor 5K Turnaround stays put", "Nothing"]
+  expect headline(tab) == ["Harbor 5K Turnaround stays put", "Nothing", "5,000.00 m"]
   expect riding(tab) == "23.72 m"
   expect mark_items(tab) == [
     "Km 1 · River Walk 11.86 m from the nail (129.00 m from Rope Walk) toward Esplanade. I've set it",
@@ -30,7 +32,7 @@ test "a mark can be set after the turnaround" {
   tab = open_tab("/")
   set_nail(tab)
   set_mark(tab, "Km 3")
-  expect (chosen_row(tab)[1], riding(tab)) == ("Nothing", "253.91 m")
+  expect (chosen_row(tab).to_measure, riding(tab)) == ("Nothing", "253.91 m")
 }
 
 test "a mark's nail counts for another course's turnaround, until it's removed" {
@@ -60,7 +62,7 @@ test "a mark that's near one on another lap is ridden to from its nail" {
   expect tab.texts(css(".marks li p"))[3]
     == "0.04 m from the nail (87.34 m from Park Avenue) toward Park Avenue."
   expect riding(tab) == "111.32 m"
-  expect chosen_row(tab)[1..3] == ["24.25 m", "5,000.04 m"]
+  expect figures(tab) == ["24.25 m", "5,000.04 m"]
 }
 
 test "marks on one spot are counted once, and set together" {
@@ -85,6 +87,6 @@ test "a mark puts its route underway, and keeps it so when another nail is remov
   tab.type("Start radius", "1500")
   for start in ["At Esplanade & Fish Lane.", "At High Street & Station Road."] {
     remove_last_note(tab)
-    expect tab.texts(css(".changes li:first-child p")) == [start]
+    expect start_place(tab) == start
   }
 }

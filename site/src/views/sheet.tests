@@ -1,5 +1,5 @@
 import test_tabs { css, open_tab, wait }
-import ./steps { choose_at, set_mark, set_nail, sheet_marks, sheet_rows }
+import ./steps { Row, choose_at, set_mark, set_nail, sheet_marks, sheet_rows }
 
 with test_tabs
 

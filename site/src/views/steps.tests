@@ -1,6 +1,8 @@
 // Steps that the page tests share.
 import test_tabs { BrowserTab, css, role }
+import ../rules/sheet_lines { Line }
 import ../wrenmouth/plan { wrenmouth }
+import ./checker { shown_cm }
 
 pub fn block_target(route: Str) -> Text { css("[data-block='{wrenmouth.ways(route)[0].block}']") }
 
@@ -64,16 +66,59 @@ pub fn turnaround(tab: BrowserTab) -> List<Text> {
   tab.texts(css(".changes li:last-child :is(b, p)"))
 }
 
-// The cells of the finalist that's chosen.
-pub fn chosen_row(tab: BrowserTab) -> List<Text> {
-  tab.texts(css(".finalists tr:has([aria-current]) > *"))
+// Where its start and finish are.
+pub fn start_place(tab: BrowserTab) -> Text {
+  tab.texts(css(".changes li:first-child p")).join(" ")
 }
+
+// Where it turns, and how far that is from the exact spot if it's not on it.
+pub fn turn_place(tab: BrowserTab) -> Text { tab.texts(css(".changes li:last-child p")).join(" ") }
+
+// One of the card's figures, such as its "Laps".
+pub fn on_card(tab: BrowserTab, label: Str) -> Text {
+  at = tab.texts(css(".course dt")).find(label) else panic("the card has no {label}")
+  tab.texts(css(".course dd"))[at]
+}
+
+// A row of the finalists' table. `course` has the old course's name, and the summary below it.
+pub data Row {
+  course: Text,
+  to_measure: Text,
+  length: Text,
+  climb: Text,
+  sharp_turns: Text,
+  marshals: Text,
+  riding: Text,
+}
+
+fn row_of(cells: [Text]) -> Row {
+  [course, to_measure, length, climb, sharp_turns, marshals, riding] =
+    cells else panic("that isn't one finalist's row")
+  Row { course, to_measure, length, climb, sharp_turns, marshals, riding }
+}
+
+pub fn finalist_rows(tab: BrowserTab) -> List<Row> {
+  tab.texts(css(".finalists tr:has(.row-link) > *")).chunks(7).map(row_of)
+}
+
+pub fn chosen_row(tab: BrowserTab) -> Row {
+  row_of(tab.texts(css(".finalists tr:has([aria-current]) > *")))
+}
+
+// The chosen course's fresh measuring and its length.
+pub fn figures(tab: BrowserTab) -> List<Text> {
+  row = chosen_row(tab)
+  [row.to_measure, row.length]
+}
+
+// The same, after its name and its summary.
+pub fn headline(tab: BrowserTab) -> List<Text> { [chosen_row(tab).course] + figures(tab) }
 
 // Each finalist, with what it has to measure.
 pub fn ranking(tab: BrowserTab) -> List<Text> {
-  figures = tab.texts(css(".finalists .badge"))
+  amounts = tab.texts(css(".finalists .badge"))
   names = tab.texts(css(".finalists .row-link"))
-  List.filled_by(names.size, i => "{names[i]}: {figures[i]}")
+  List.filled_by(names.size, i => "{names[i]}: {amounts[i]}")
 }
 
 // Opens the chosen course's sheet, reads it and closes it.
@@ -82,6 +127,26 @@ pub fn sheet_rows(tab: BrowserTab) -> List<Text> {
   rows = tab.texts(css(".pieces tbody tr")).filter(row => not row.is_empty())
   tab.click("Close")
   rows
+}
+
+fn line_of(cells: [Text]) -> Line {
+  [number, street, from, to, length, so_far, status] =
+    cells else panic("that isn't one piece's row")
+  expect status is "Measured" | "Needs measuring"
+  Line {
+    number: number.to_int() else panic("{number} isn't a number"),
+    street,
+    from,
+    to,
+    cm: shown_cm(length),
+    total_cm: shown_cm(so_far),
+    needs_measuring: status == "Needs measuring",
+  }
+}
+
+// The pieces on a sheet that's open.
+pub fn sheet_pieces(tab: BrowserTab) -> List<Line> {
+  tab.texts(css(".pieces tbody tr:has(span) > *")).chunks(7).map(line_of)
 }
 
 // The chosen course's marks, as its card lists them.

@@ -4,7 +4,8 @@ import test_tabs { BrowserTab, css, open_tab, role }
 import ../rules/notebook { Notebook }
 import ../wrenmouth/plan { wrenmouth }
 import ./steps {
-  choose_at, chosen_row, click_block, close_by_name, file_as, record_reading, remove_note, set_nail,
+  Row, choose_at, chosen_row, click_block, close_by_name, figures, file_as, headline, on_card,
+  record_reading, remove_note, set_nail,
 }
 
 with test_tabs
@@ -14,7 +15,7 @@ fn open_at_pier_head() -> BrowserTab {
   tab = open_tab("/")
   tab.click("Harbor 5K")
   tab.type("Race distance", "5.31512")
-  expect chosen_row(tab)[1..3] == ["151.63 m", "5,315.12 m"]
+  expect figures(tab) == ["151.63 m", "5,315.12 m"]
   tab
 }
 
@@ -23,7 +24,7 @@ test "a slip in the reading of a turnaround's block is refused" {
   record_reading(tab, "The Pier", "250.00")
   expect tab.texts(css(".ride [role=alert]"))
     == ["That's over 10% from the plan's length. Check it for a slip."]
-  expect chosen_row(tab)[1] == "151.63 m"
+  expect chosen_row(tab).to_measure == "151.63 m"
 }
 
 test "a block that's too short for the turnaround sends it elsewhere, until that's removed" {
@@ -31,7 +32,7 @@ test "a block that's too short for the turnaround sends it elsewhere, until that
   record_reading(tab, "The Pier", "275.00")
   tab.reload()
   tab.click("Harbor 5K")
-  expect chosen_row(tab)[1..3] == ["75.81 m", "5,315.12 m"]
+  expect figures(tab) == ["75.81 m", "5,315.12 m"]
   expect tab.is_visible("On Cliff Road, 278.57 m from Stadium Way toward Tannery Row.")
   expect tab.texts(css(".ride p"))
     == ["From Tannery Row toward Stadium Way, to the new turnaround."]
@@ -46,7 +47,7 @@ test "a block that's long enough lets the turnaround be measured from its far en
   tab = open_at_pier_head()
   record_reading(tab, "The Pier", "280.00")
   expect tab.is_visible("On The Pier, 278.57 m from Stadium Way toward its end.")
-  expect chosen_row(tab)[1..3] == ["1.43 m", "5,315.12 m"]
+  expect figures(tab) == ["1.43 m", "5,315.12 m"]
   expect tab.texts(css(".ride p")) == ["From its end toward Stadium Way, to the new turnaround."]
 }
 
@@ -56,7 +57,7 @@ test "the reading is marked as optional, and the nail can be set without it" {
     == ["Optional: record the whole block, which the plan puts at 278.57 m."]
   expect tab.texts(css(".fresh-total")) == ["151.63 m"]
   set_nail(tab)
-  expect chosen_row(tab)[1] == "Nothing" and tab.count(css(".optional")) == 0
+  expect chosen_row(tab).to_measure == "Nothing" and tab.count(css(".optional")) == 0
 }
 
 test "the reading puts the route underway" {
@@ -76,7 +77,7 @@ test "a filed course whose turnaround proves to be past the end of its block is 
   remove_note(tab, "Nail on The Pier")
 
   record_reading(tab, "The Pier", "275.00")
-  expect chosen_row(tab)[..3] == ["Pier Head Turnaround relocated", "75.81 m", "5,315.12 m"]
+  expect headline(tab) == ["Pier Head Turnaround relocated", "75.81 m", "5,315.12 m"]
   tab.click("Your files")
   expect tab.texts(css(".files .warning")) == ["about 5,315.12 m"]
 }
@@ -92,8 +93,8 @@ test "a turnaround where the plan puts a main road's junction keeps its marshal 
   set_nail(tab)
   tab.type("Race distance", "0.5632")
   expect tab.is_visible("On Station Road, 281.60 m from Rope Walk toward Esplanade.")
-  expect (chosen_row(tab)[1], chosen_row(tab)[5]) == ("31.60 m", "2")
+  expect (chosen_row(tab).to_measure, chosen_row(tab).marshals) == ("31.60 m", "2")
   set_nail(tab)
-  expect (chosen_row(tab)[1], chosen_row(tab)[5]) == ("Nothing", "2")
-  expect (tab.texts(css(".course dd"))[3], tab.count(css(".marshal-sign"))) == ("2", 2)
+  expect (chosen_row(tab).to_measure, chosen_row(tab).marshals) == ("Nothing", "2")
+  expect (on_card(tab, "Marshals"), tab.count(css(".marshal-sign"))) == ("2", 2)
 }

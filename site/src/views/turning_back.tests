@@ -6,19 +6,23 @@ import ../rules/notebook { Notebook, Underway }
 import ../rules/offer { OldCourse }
 import ../rules/outline { Outline }
 import ../wrenmouth/plan { wrenmouth }
-import ./steps { choose_at, chosen_row, close_by_name, file_as, turnaround }
+import ./steps {
+  choose_at, chosen_row, close_by_name, file_as, headline, sheet_pieces, turn_place, turnaround,
+}
 
 with test_tabs
 
 // Each street and place where the chosen course's sheet goes back to where it's just come from.
 fn turns_on_sheet(tab: BrowserTab) -> List<Text> {
   tab.click("Measurement sheet")
-  lines = tab.texts(css(".pieces tbody tr:has(span) > *")).chunks(7).map(cells => cells.list())
+  lines = sheet_pieces(tab)
   tab.click("Close")
   var turns = List<Text>()
   for i in 1..lines.size {
     (before, after) = (lines[i - 1], lines[i])
-    if before[1] == after[1] and before[2] == after[3] { turns.push("{after[1]}, {after[2]}") }
+    if before.street == after.street and before.from == after.to {
+      turns.push("{after.street}, {after.from}")
+    }
   }
 
   turns
@@ -29,7 +33,7 @@ test "a detour that takes a filed loop up a street and back has its turnaround n
   choose_at(tab, "2.84", "Heron Park 5K")
   file_as(tab, "Lake loop")
   close_by_name(tab, "Lake Path, The Boathouse to Willow Gate")
-  expect chosen_row(tab)[..3] == ["Lake loop New turnaround", "11.46 m", "2,840.00 m"]
+  expect headline(tab) == ["Lake loop New turnaround", "11.46 m", "2,840.00 m"]
   expect turnaround(tab)
     == ["New turnaround", "On Lake Path, 214.94 m from Lodge Gate toward Willow Gate."]
   expect turns_on_sheet(tab) == ["Lake Path, new turnaround"]
@@ -41,9 +45,9 @@ test "a filed loop doesn't get a second turnaround beside the one that's named" 
   choose_at(tab, "4.6", "Beacon Hill 8K")
   file_as(tab, "Hill loop")
   close_by_name(tab, "The Crescent, Kiln Rise to Quarry Road")
-  expect chosen_row(tab)[0] == "Hill loop New turnaround"
+  expect chosen_row(tab).course == "Hill loop New turnaround"
   [turn] = turns_on_sheet(tab) else panic("it should turn back just once")
-  expect turnaround(tab)[1].starts_with("On {turn.cut(',').0}, ")
+  expect turn_place(tab).starts_with("On {turn.cut(',').0}, ")
 }
 
 // These are the two courses above as they used to be offered, and so may have been saved.
@@ -72,5 +76,5 @@ test "a saved course or route that doubles back still opens, and turns only wher
   tab.visit("/")
   choose_at(tab, km, "Saved")
   [turn] = turns_on_sheet(tab) else panic("it should turn back just once")
-  expect turnaround(tab)[1..].any(said => said.starts_with("On {turn.cut(',').0}, "))
+  expect turn_place(tab).starts_with("On {turn.cut(',').0}, ")
 }

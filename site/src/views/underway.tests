@@ -1,33 +1,41 @@
 // What closing and reopening streets does to a route that's been measured for.
 import test_tabs { BrowserTab, css, open_tab }
 import ./steps {
-  choose_at, chosen_row, click_block, ranking, read_drovers_way, record_reading, riding, set_marks,
-  set_nail,
+  Row, choose_at, chosen_row, click_block, on_card, ranking, read_drovers_way, record_reading,
+  riding, set_marks, set_nail, turn_place,
 }
 
 with test_tabs
 
 const pier = "G6 P1"
 
-// The course's length, its fresh measuring and where it turns.
-fn figures(tab: BrowserTab, course: Str) -> List<Text> {
+// What tells one of a course's routes from another.
+data Shown { to_measure: Text, length: Text, turn: Text }
+
+fn look_at(tab: BrowserTab, course: Str) -> Shown {
   tab.click(course)
   row = chosen_row(tab)
-  [row[2], row[1]] + tab.texts(css(".changes li:last-child p"))
+  Shown { to_measure: row.to_measure, length: row.length, turn: turn_place(tab) }
+}
+
+const by_mill_lane = Shown {
+  to_measure: "Nothing",
+  length: "5,000.02 m",
+  turn: "On Mill Lane, 356.98 m from High Street toward Park Avenue.",
 }
 
 test "a closure elsewhere leaves a measured route alone" {
   tab = open_tab("/")
   choose_at(tab, "2.7", "Old Town Circuit")
   set_nail(tab)
-  measured = figures(tab, "Old Town Circuit")
-  expect measured[..2] == ["2,700.01 m", "Nothing"]
+  measured = look_at(tab, "Old Town Circuit")
+  expect (measured.to_measure, measured.length) == ("Nothing", "2,700.01 m")
 
   read_drovers_way(tab)
   click_block(tab, pier)
-  expect figures(tab, "Old Town Circuit") == measured
+  expect look_at(tab, "Old Town Circuit") == measured
   tab.reload()
-  expect figures(tab, "Old Town Circuit") == measured
+  expect look_at(tab, "Old Town Circuit") == measured
 }
 
 test "a closure elsewhere leaves a half measured route alone" {
@@ -49,19 +57,18 @@ test "when the roadwork ends, a measured route gives way only to one with nothin
   expect tab.is_visible("Avoids closed Chapel Street")
 
   tab.click("Reopen all")
-  expect figures(tab, "Harbor 5K")
-    == ["5,000.00 m", "Nothing", "On The Pier, 126.94 m from Stadium Way toward its end."]
-  kept: List<Text> = [
-    "5,000.02 m",
-    "Nothing",
-    "On Mill Lane, 356.98 m from High Street toward Park Avenue.",
-  ]
-  expect figures(tab, "Old Town Circuit") == kept
-  expect tab.texts(css(".course dd"))[0] == "2"
+  expect look_at(tab, "Harbor 5K") == Shown {
+    to_measure: "Nothing",
+    length: "5,000.00 m",
+    turn: "On The Pier, 126.94 m from Stadium Way toward its end.",
+  }
+
+  expect look_at(tab, "Old Town Circuit") == by_mill_lane
+  expect on_card(tab, "Laps") == "2"
   expect not tab.has_text(css(".course"), "closed")
 
   click_block(tab, pier)
-  expect figures(tab, "Old Town Circuit") == kept
+  expect look_at(tab, "Old Town Circuit") == by_mill_lane
 }
 
 test "a route comes back when its own block reopens" {
@@ -69,12 +76,18 @@ test "a route comes back when its own block reopens" {
   tab.click("Harbor 5K")
   set_nail(tab)
   click_block(tab, pier)
-  expect figures(tab, "Harbor 5K")[1..]
-    == ["121.01 m", "On Cliff Road, 121.01 m from Stadium Way toward Tannery Row."]
+  expect look_at(tab, "Harbor 5K") == Shown {
+    to_measure: "121.01 m",
+    length: "5,000.00 m",
+    turn: "On Cliff Road, 121.01 m from Stadium Way toward Tannery Row.",
+  }
 
   click_block(tab, pier)
-  expect figures(tab, "Harbor 5K")[1..]
-    == ["Nothing", "On The Pier, 121.01 m from Stadium Way toward its end."]
+  expect look_at(tab, "Harbor 5K") == Shown {
+    to_measure: "Nothing",
+    length: "5,000.00 m",
+    turn: "On The Pier, 121.01 m from Stadium Way toward its end.",
+  }
 }
 
 // The route by Mill Lane is measured first, and then another while Mill Lane is closed.
@@ -90,10 +103,10 @@ fn open_with_two_circuits() -> BrowserTab {
 
 test "a route doesn't come back once another of its course has been measured for" {
   tab = open_with_two_circuits()
-  second = figures(tab, "Old Town Circuit")
-  expect not second[2].starts_with("On Mill Lane")
+  second = look_at(tab, "Old Town Circuit")
+  expect not second.turn.starts_with("On Mill Lane")
   tab.click("Reopen all")
-  expect figures(tab, "Old Town Circuit") == second
+  expect look_at(tab, "Old Town Circuit") == second
 }
 
 // The second route doesn't use Chapel Street, but the owner has chosen to be offered the first.
@@ -101,8 +114,7 @@ test "after a reopening, a closure can bring out a finalist with nothing to meas
   tab = open_with_two_circuits()
   tab.click("Reopen all")
   click_block(tab, "C3 C4")
-  expect figures(tab, "Old Town Circuit")[1..]
-    == ["Nothing", "On Mill Lane, 356.98 m from High Street toward Park Avenue."]
+  expect look_at(tab, "Old Town Circuit") == by_mill_lane
 }
 
 test "an old course keeps a route for each race distance" {
@@ -115,16 +127,20 @@ test "an old course keeps a route for each race distance" {
   set_nail(tab)
   for _ in 0..2 {
     tab.click("5K")
-    expect figures(tab, "Riverside 5K")
-      == ["5,000.04 m", "Nothing", "On Mill Bridge, 254.00 m from Park Avenue toward Abbey Rise."]
+    expect look_at(tab, "Riverside 5K") == Shown {
+      to_measure: "Nothing",
+      length: "5,000.04 m",
+      turn: "On Mill Bridge, 254.00 m from Park Avenue toward Abbey Rise.",
+    }
 
-    expect (tab.texts(css(".course dd"))[0], riding(tab)) == ("3", "None")
+    expect (on_card(tab, "Laps"), riding(tab)) == ("3", "None")
     expect tab.count(css(".marks .badge.success")) == 4
 
     tab.click("10K")
-    ten = figures(tab, "Riverside 5K")
-    expect ten[..2] == ["10,000.00 m", "Nothing"] and ten[2].starts_with("On North Road, ")
-    expect tab.texts(css(".course dd"))[0] == "4"
+    ten = look_at(tab, "Riverside 5K")
+    expect (ten.to_measure, ten.length) == ("Nothing", "10,000.00 m")
+    expect ten.turn.starts_with("On North Road, ")
+    expect on_card(tab, "Laps") == "4"
     tab.reload()
   }
 }
