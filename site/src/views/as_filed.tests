@@ -1,5 +1,5 @@
 // A course that the measurer has filed is its own finalist whenever it suits the race.
-import test_tabs { BrowserTab, css, open_tab, role }
+import test_tabs { BrowserTab, css, open_tab }
 import ./steps {
   choose_at, chosen_row, click_block, figures, file_as, headline, remove_last_note, riding,
   set_mark, set_marks, set_nail, turn_place,

@@ -1,4 +1,4 @@
-import test_tabs { css, open_tab, role }
+import test_tabs { css, open_tab }
 import ./steps { file_as, headline, remove_note, set_nail }
 
 with test_tabs

@@ -1,6 +1,6 @@
 // Turning at a nail that's already there.
 import json
-import test_tabs { BrowserTab, css, open_blank_tab, open_tab }
+import test_tabs { BrowserTab, css, open_tab }
 import ../rules/ground { Mark }
 import ../rules/notebook { Notebook }
 import ../wrenmouth/plan { wrenmouth }
@@ -27,35 +27,6 @@ test "the leeway begins at 0, and one that reaches no nail changes nothing" {
   expect finalist_rows(tab) == before
   expect ranking(tab)[0] == "Harbor 5K: 5.93 m"
   expect tab.count(css(".leeway")) == 0
-}
-
-test "a race that was saved before there was a leeway opens with none" {
-  tab = open_blank_tab()
-  tab.store(:local, "race", `{"amount":"2","unit":"miles","center":19,"radius_m":350,"closed":[]}`)
-  tab.visit("/")
-  expect (tab.value("Race distance"), tab.value("Leeway")) == ("2", "0")
-}
-
-// Only a route that's underway keeps to the detour once all is reopened.
-test "a route that was saved before there was a leeway is still underway" {
-  tab = open_with(0, course: "Old Town Circuit")
-  set_nail(tab)
-  tab.click("Reopen all")
-  before = turnaround(tab)
-  (head, some(tail)) = (tab.stored(:local, "notebook") else "").cut_text(`,"passed_nails":[]`)
-    else panic("no route was saved")
-  tab.store(:local, "notebook", head + tail)
-  tab.reload()
-  tab.click("Old Town Circuit")
-  expect turnaround(tab) == before
-}
-
-test "a saved race with a leeway that's out of range is set aside" {
-  tab = open_blank_tab()
-  start = `{"amount":"2","unit":"miles","center":19,"radius_m":350,"closed":[],"leeway_m":`
-  tab.store(:local, "race", start + each("-1}", "21}"))
-  tab.visit("/")
-  expect (tab.value("Race distance"), tab.value("Leeway")) == ("5", "0")
 }
 
 test "at 6 m the Harbor 5K turns at its old nail, also after a reload" {

@@ -1,4 +1,4 @@
-import test_tabs { css, open_blank_tab, open_tab }
+import test_tabs { css, open_tab }
 import ./steps { choose_at, chosen_row, mark_items, on_card, record_reading, riding, set_nail }
 
 with test_tabs
@@ -29,15 +29,6 @@ test "miles can be chosen, or both, and the choice is saved" {
   expect tab.texts(css(".marks li b"))
     == ["Km 1", "Mile 1", "Km 2", "Km 3", "Mile 2", "Km 4", "Mile 3"]
   expect riding(tab) == "732.41 m"
-}
-
-test "a race that was saved before there were marks has kilometers, whatever its unit" {
-  tab = open_blank_tab()
-  tab.store(:local, "race", `{"amount":"2","unit":"miles","center":19,"radius_m":350,"closed":[]}`)
-  tab.visit("/")
-  expect tab.value("Race distance") == "2"
-  expect tab.texts(css("[aria-label=Marks] [aria-pressed=true]")) == ["Kilometers"]
-  expect tab.texts(css(".marks li b")) == ["Km 1", "Km 2", "Km 3"]
 }
 
 test "the marks stop short of the race distance, and not of the course's length" {

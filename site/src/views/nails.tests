@@ -1,6 +1,6 @@
 // A nail on a measured block counts from either end, wherever the page uses it.
 import json
-import test_tabs { BrowserTab, css, open_blank_tab, open_tab, role }
+import test_tabs { BrowserTab, css, open_blank_tab, open_tab }
 import ../rules/ground { Mark }
 import ../rules/notebook { Notebook }
 import ../wrenmouth/plan { wrenmouth }
@@ -120,4 +120,21 @@ test "a turnaround on its old nail stays put, though the runners come from the o
   choose_at(tab, "4.83792", "Heron Park 5K")
   expect tab.is_visible("On West Road, 36.35 m from Heron Gate toward North Road.")
   expect headline(tab) == ["Heron Park 5K Turnaround stays put", "Nothing", "4,837.92 m"]
+}
+
+// The closures leave only Station Road, whose block to Esplanade the plan puts at 281.60 m.
+test "a turnaround where the plan puts a main road's junction keeps its marshal once it's nailed" {
+  tab = open_tab("/")
+  for route in ["A5 B5", "C5 D5", "D5 E5", "B6 C6", "E6 R6", "D4 D5", "B4 B5"] {
+    close_by_name(tab, wrenmouth.block_name(wrenmouth.ways(route)[0].block))
+  }
+
+  choose_at(tab, "0.5", "Esplanade 4 Miler")
+  set_nail(tab)
+  tab.type("Race distance", "0.5632")
+  expect tab.is_visible("On Station Road, 281.60 m from Rope Walk toward Esplanade.")
+  expect (chosen_row(tab).to_measure, chosen_row(tab).marshals) == ("31.60 m", "2")
+  set_nail(tab)
+  expect (chosen_row(tab).to_measure, chosen_row(tab).marshals) == ("Nothing", "2")
+  expect (on_card(tab, "Marshals"), tab.count(css(".marshal-sign"))) == ("2", 2)
 }

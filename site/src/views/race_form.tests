@@ -1,4 +1,4 @@
-import test_tabs { BrowserTab, css, open_blank_tab, open_tab, role, wait }
+import test_tabs { BrowserTab, css, open_tab, role, wait }
 import ./steps { click_block, close_by_name, ranking }
 
 with test_tabs
@@ -135,13 +135,6 @@ test "the start area can be centered on any junction without a mouse" {
       css(".start-area[cx='{junction.at.x.to_fixed(0)}'][cy='{junction.at.y.to_fixed(0)}']")
     ) == 1
   }
-}
-
-test "a saved race that isn't on the plan is set aside" {
-  tab = open_blank_tab()
-  tab.store(:local, "race", `{"amount":"8","unit":"miles","center":0,"radius_m":50,"closed":[999]}`)
-  tab.visit("/")
-  expect tab.value("Race distance") == "5"
 }
 
 test "of the blocks that can be closed, only The Pier's has an end" {

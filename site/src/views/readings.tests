@@ -1,5 +1,5 @@
 // A reading that's taken for one course makes no other worse.
-import test_tabs { css, open_tab }
+import test_tabs { open_tab }
 import ./steps { chosen_row, figures, on_card, ranking, read_drovers_way }
 
 with test_tabs

@@ -2,7 +2,7 @@ import json
 import test_tabs { BrowserTab, css, open_tab, role }
 import ../rules/notebook { Notebook }
 import ../wrenmouth/plan { wrenmouth }
-import ./steps { choose_at, figures, headline, nail_button, record_reading, remove_note, set_nail }
+import ./steps { headline, nail_button, record_reading, remove_note, set_nail }
 
 with test_tabs
 
@@ -78,15 +78,4 @@ test "two tabs add to the same notebook" {
   first.click("Record")
   second.reload()
   expect second.texts(css(".finalists .badge")) == ["Nothing", "44.15 m"]
-}
-
-test "a measured finalist keeps its route when another is measured" {
-  tab = open_tab("/")
-  choose_at(tab, "2.7", "Old Town Circuit")
-  set_nail(tab)
-  tab.click("Heron Park 5K")
-  record_reading(tab, "Drovers Way", "419.27")
-  tab.reload()
-  tab.click("Old Town Circuit")
-  expect figures(tab) == ["Nothing", "2,700.01 m"]
 }

@@ -1,5 +1,5 @@
 // Setting a mark makes a nail like any other.
-import test_tabs { css, open_tab, role }
+import test_tabs { css, open_tab }
 import ./steps {
   choose_at, chosen_row, figures, headline, mark_items, remove_last_note, remove_note, riding,
   set_mark, set_marks, set_nail, start_place,

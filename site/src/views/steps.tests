@@ -1,8 +1,26 @@
 // Steps that the page tests share.
-import test_tabs { BrowserTab, css, role }
+import json
+import test_tabs { BrowserTab, css, open_blank_tab, role }
+import ../rules/notebook { Notebook }
 import ../rules/sheet_lines { Line }
 import ../wrenmouth/plan { wrenmouth }
 import ./checker { shown_cm }
+
+// A first visit, with this text already in the browser's storage.
+pub fn open_with_saved(key: Str, text: Str) -> BrowserTab {
+  tab = open_blank_tab()
+  tab.store(:local, key, text)
+  tab.visit("/")
+  tab
+}
+
+pub fn open_with_notebook(notes: Notebook) -> BrowserTab {
+  open_with_saved("notebook", json.encode(notes))
+}
+
+pub fn saved_notebook(tab: BrowserTab) -> Notebook {
+  json.decode<Notebook>(tab.stored(:local, "notebook") else panic("nothing was saved"))
+}
 
 pub fn block_target(route: Str) -> Text { css("[data-block='{wrenmouth.ways(route)[0].block}']") }
 

@@ -1,11 +1,8 @@
 // The whole of a turnaround's block can be read, if it isn't measured.
-import json
 import test_tabs { BrowserTab, css, open_tab, role }
-import ../rules/notebook { Notebook }
-import ../wrenmouth/plan { wrenmouth }
 import ./steps {
-  Row, choose_at, chosen_row, click_block, close_by_name, figures, file_as, headline, on_card,
-  record_reading, remove_note, set_nail,
+  Row, chosen_row, click_block, figures, file_as, headline, record_reading, remove_note,
+  saved_notebook, set_nail,
 }
 
 with test_tabs
@@ -63,8 +60,8 @@ test "the reading is marked as optional, and the nail can be set without it" {
 test "the reading puts the route underway" {
   tab = open_at_pier_head()
   record_reading(tab, "The Pier", "275.00")
-  notes = json.decode<Notebook>(tab.stored(:local, "notebook") else panic("nothing was saved"))
-  expect notes.routes().map(route => (route.source, route.wanted_cm)) == [("Harbor 5K", 5315_12)]
+  expect saved_notebook(tab).routes().map(route => (route.source, route.wanted_cm))
+    == [("Harbor 5K", 5315_12)]
 
   click_block(tab, "G6 P1")
   expect tab.is_visible("On Cliff Road, 278.57 m from Stadium Way toward Tannery Row.")
@@ -80,21 +77,4 @@ test "a filed course whose turnaround proves to be past the end of its block is 
   expect headline(tab) == ["Pier Head Turnaround relocated", "75.81 m", "5,315.12 m"]
   tab.click("Your files")
   expect tab.texts(css(".files .warning")) == ["about 5,315.12 m"]
-}
-
-// The closures leave only Station Road, whose block to Esplanade the plan puts at 281.60 m.
-test "a turnaround where the plan puts a main road's junction keeps its marshal once it's nailed" {
-  tab = open_tab("/")
-  for route in ["A5 B5", "C5 D5", "D5 E5", "B6 C6", "E6 R6", "D4 D5", "B4 B5"] {
-    close_by_name(tab, wrenmouth.block_name(wrenmouth.ways(route)[0].block))
-  }
-
-  choose_at(tab, "0.5", "Esplanade 4 Miler")
-  set_nail(tab)
-  tab.type("Race distance", "0.5632")
-  expect tab.is_visible("On Station Road, 281.60 m from Rope Walk toward Esplanade.")
-  expect (chosen_row(tab).to_measure, chosen_row(tab).marshals) == ("31.60 m", "2")
-  set_nail(tab)
-  expect (chosen_row(tab).to_measure, chosen_row(tab).marshals) == ("Nothing", "2")
-  expect (on_card(tab, "Marshals"), tab.count(css(".marshal-sign"))) == ("2", 2)
 }

@@ -1,13 +1,13 @@
 // The runners go straight back the way they came only at the start, or at the named turnaround.
-import json
-import test_tabs { BrowserTab, css, open_blank_tab, open_tab }
+import test_tabs { BrowserTab, css, open_tab }
 import ../rules/ground { Mark }
 import ../rules/notebook { Notebook, Underway }
 import ../rules/offer { OldCourse }
 import ../rules/outline { Outline }
 import ../wrenmouth/plan { wrenmouth }
 import ./steps {
-  choose_at, chosen_row, close_by_name, file_as, headline, sheet_pieces, turn_place, turnaround,
+  choose_at, chosen_row, close_by_name, file_as, headline, open_with_notebook, sheet_pieces,
+  turn_place, turnaround,
 }
 
 with test_tabs
@@ -71,9 +71,7 @@ test "a saved course or route that doubles back still opens, and turns only wher
     notes.keep_route(Underway { source: "Saved", outline: shape, wanted_cm, closed: [] })
   }
 
-  tab = open_blank_tab()
-  tab.store(:local, "notebook", json.encode(notes))
-  tab.visit("/")
+  tab = open_with_notebook(notes)
   choose_at(tab, km, "Saved")
   [turn] = turns_on_sheet(tab) else panic("it should turn back just once")
   expect turn_place(tab).starts_with("On {turn.cut(',').0}, ")

@@ -1,8 +1,8 @@
 // What closing and reopening streets does to a route that's been measured for.
 import test_tabs { BrowserTab, css, open_tab }
 import ./steps {
-  Row, choose_at, chosen_row, click_block, on_card, ranking, read_drovers_way, record_reading,
-  riding, set_marks, set_nail, turn_place,
+  Row, choose_at, chosen_row, click_block, figures, on_card, ranking, read_drovers_way,
+  record_reading, riding, set_marks, set_nail, turn_place,
 }
 
 with test_tabs
@@ -143,4 +143,15 @@ test "an old course keeps a route for each race distance" {
     expect on_card(tab, "Laps") == "4"
     tab.reload()
   }
+}
+
+test "a measured finalist keeps its route when another is measured" {
+  tab = open_tab("/")
+  choose_at(tab, "2.7", "Old Town Circuit")
+  set_nail(tab)
+  tab.click("Heron Park 5K")
+  record_reading(tab, "Drovers Way", "419.27")
+  tab.reload()
+  tab.click("Old Town Circuit")
+  expect figures(tab) == ["Nothing", "2,700.01 m"]
 }
