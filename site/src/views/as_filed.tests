@@ -2,7 +2,7 @@
 import test_tabs { BrowserTab, css, open_tab }
 import ./steps {
   choose_at, chosen_row, click_block, figures, file_as, headline, remove_last_note, riding,
-  set_mark, set_marks, set_nail, turn_place,
+  ruled_out, set_mark, set_marks, set_nail, turn_place,
 }
 
 with test_tabs
@@ -125,4 +125,28 @@ test "a mark that's set where a filed course's nail was doesn't draw the turnaro
   expect figures(tab) == ["Nothing", "8,020.00 m"]
   set_marks(tab, 2)
   expect figures(tab) == ["Nothing", "8,020.00 m"]
+}
+
+test "a filed loop is offered while it's at most 1% over, and ruled out a centimeter later" {
+  tab = open_tab("/")
+  choose_at(tab, "2.84", "Heron Park 5K")
+  file_as(tab, "Lake loop")
+  tab.type("Race distance", "2.82078")
+  expect headline(tab) == ["Lake loop No turnaround", "Nothing", "2,848.98 m"]
+  tab.type("Race distance", "2.82077")
+  expect ruled_out(tab).has("Lake loop Still 2,848.98 m with no turnaround left to pull back.")
+}
+
+test "a filed course's start moves into the start area, and comes back with it" {
+  tab = open_tab("/")
+  set_nail(tab)
+  file_as(tab, "Club 5K")
+  for (landmark, start) in [
+    ("The Harbor", "Start and finish move At Esplanade & Fish Lane."),
+    ("Market Square", "Start and finish as before At High Street & Station Road."),
+  ] {
+    tab.type("Start near", landmark)
+    expect headline(tab) == ["Club 5K Turnaround stays put", "Nothing", "5,000.00 m"]
+    expect tab.texts(css(".changes li:first-child")) == [start]
+  }
 }

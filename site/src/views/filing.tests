@@ -1,5 +1,5 @@
 import test_tabs { css, open_tab }
-import ./steps { file_as, headline, remove_note, set_nail }
+import ./steps { file_as, headline, read_drovers_way, remove_note, set_nail }
 
 with test_tabs
 
@@ -47,4 +47,19 @@ test "a filed course's length counts all its laps" {
   tab.click("Your files")
   row = tab.texts(css(".files tbody tr"))[0]
   expect row.starts_with("Harbor Double") and row.ends_with(" 10,000.00 m Open")
+}
+
+test "the notebook lists a filed course, then its reading and then its nail" {
+  tab = open_tab("/")
+  read_drovers_way(tab)
+  set_nail(tab)
+  file_as(tab, "Park run")
+  expect tab.is_visible("Park run is in your files.")
+  tab.click("Your files")
+  expect tab.texts(css(".coverage b")) == ["84 of the town's 107 blocks"]
+  expect tab.texts(css(".notes li")) == [
+    "Park run Filed in 2027",
+    "Drovers Way, High Street to Park Avenue Measured at 419.27 m",
+    "Nail on Willow Gate 19.41 m from Lake Path",
+  ]
 }

@@ -1,5 +1,8 @@
 import test_tabs { BrowserTab, css, open_tab }
-import ./steps { choose_at, chosen_row, click_block, finalist_rows, headline, ranking }
+import ./steps {
+  choose_at, chosen_row, click_block, close_by_name, figures, finalist_rows, headline, on_card,
+  ranking, ruled_out,
+}
 
 with test_tabs
 
@@ -17,7 +20,7 @@ test "the Harbor 5K is mended with a measured detour" {
     riding: "403.41 m",
   }
 
-  expect tab.texts(css(".ruled-out li")).last() == "Stadium 3K Doesn't pass through the start area."
+  expect ruled_out(tab).last() == "Stadium 3K Doesn't pass through the start area."
   expect tab.count(css(".finalists .row-link")) + tab.count(css(".ruled-out li")) == 8
 }
 
@@ -85,4 +88,32 @@ test "the marks' riding is a rough figure while they're provisional" {
   tab = open_tab("/")
   choose_at(tab, "2.7", "Heron Park 5K")
   expect chosen_row(tab).riding == "about 86.09 m"
+}
+
+// The start area has just that spot, and North Road is closed to the east of it.
+fn open_at_water_tower() -> BrowserTab {
+  tab = open_tab("/")
+  tab.type("Start near", "The Water Tower")
+  tab.type("Start radius", "50")
+  close_by_name(tab, "North Road, The Water Tower to Willow Gate")
+  tab
+}
+
+test "a course whose start has no open street is cut off" {
+  tab = open_at_water_tower()
+  close_by_name(tab, "North Road, West Road to The Water Tower")
+  expect ranking(tab) == []
+  expect ruled_out(tab).filter(line => not line.ends_with("Doesn't pass through the start area."))
+    == ["Heron Park 5K Cut off by the closures.", "Two Bridges 10K Cut off by the closures."]
+}
+
+// The block is 305.63 m, so ten laps of it come to 6,112.60 m.
+test "one open block has room for a 5K, but not for a 10K" {
+  tab = open_at_water_tower()
+  close_by_name(tab, "West Road, North Road to Heron Gate")
+  tab.click("Heron Park 5K")
+  expect (on_card(tab, "Laps"), figures(tab)) == ("9", ["27.85 m", "5,000.04 m"])
+  tab.click("10K")
+  expect ruled_out(tab)
+    .has("Heron Park 5K No room found to reach the distance in 10 laps or fewer.")
 }

@@ -1,5 +1,5 @@
 import test_tabs { css, open_tab }
-import ./steps { chosen_row }
+import ./steps { chosen_row, ruled_out }
 
 with test_tabs
 
@@ -10,11 +10,10 @@ test "a course at a limit stays, and one that's over it is ruled out" {
   tab.type("Climb limit", "15")
   row = chosen_row(tab)
   expect (row.climb, row.sharp_turns, row.marshals) == ("11 m", "1", "4")
-  expect tab.texts(css(".ruled-out li"))
-    .has("Heron Park 5K Over your limits, with 26 m of climb and 5 marshals.")
+  expect ruled_out(tab).has("Heron Park 5K Over your limits, with 26 m of climb and 5 marshals.")
 
   tab.type("Sharp turns limit", "0")
-  expect tab.texts(css(".ruled-out li")).has("Harbor 5K Over your limits, with 1 sharp turn.")
+  expect ruled_out(tab).has("Harbor 5K Over your limits, with 1 sharp turn.")
 }
 
 // By Drovers Way, the course misses the marshals at C4 and D4, but that block isn't measured.

@@ -35,6 +35,19 @@ test "a block can be closed by its name" {
   expect tab.count(css(".closure path[d^='M2700 1620'][d$='2800 1880']")) == 1
 }
 
+test "Escape goes back to marking closures, and Reopen all has one notice with an undo" {
+  tab = open_tab("/")
+  tab.click("Move start area")
+  expect tab.texts(css(".tools small")) == ["Click a junction to center the start area there."]
+  tab.press("escape")
+  expect tab.texts(css(".tools small")) == ["Click a block to close it, and again to reopen it."]
+
+  tab.click("Reopen all")
+  expect tab.count(css(".toast")) == 1 and tab.is_visible("Reopened 3 blocks")
+  tab.click(css(".toast button", text: "Undo"))
+  expect tab.count(css(".closure")) == 3
+}
+
 test "undoing Reopen all keeps what's been closed since" {
   tab = open_tab("/")
   tab.click("Reopen all")

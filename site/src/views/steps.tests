@@ -139,6 +139,9 @@ pub fn ranking(tab: BrowserTab) -> List<Text> {
   List.filled_by(names.size, i => "{names[i]}: {amounts[i]}")
 }
 
+// Each old course that isn't a finalist, with the reason.
+pub fn ruled_out(tab: BrowserTab) -> List<Text> { tab.texts(css(".ruled-out li")) }
+
 // Opens the chosen course's sheet, reads it and closes it.
 pub fn sheet_rows(tab: BrowserTab) -> List<Text> {
   tab.click("Measurement sheet")

@@ -155,3 +155,17 @@ test "a measured finalist keeps its route when another is measured" {
   tab.click("Old Town Circuit")
   expect figures(tab) == ["Nothing", "2,700.01 m"]
 }
+
+test "a route belongs to its distance, in whichever unit that's typed" {
+  tab = open_tab("/")
+  tab.click("Riverside 5K")
+  set_nail(tab)
+  set_marks(tab, 4)
+  tab.click("10K")
+  set_nail(tab)
+  tab.type("Unit", "m")
+  tab.type("Race distance", "5000")
+  expect tab.texts(css("[aria-label='Usual distances'] [aria-pressed=true]")) == ["5K"]
+  expect (on_card(tab, "Laps"), figures(tab)) == ("3", ["Nothing", "5,000.04 m"])
+  expect riding(tab) == "None"
+}
