@@ -1,4 +1,4 @@
-import ./grid { circuit, grid_ground, grid_town, way, with_turn }
+import ./grid { circuit, grid_ground, with_turn }
 
 expect reach_for(5000_00, 4800_00, 1) == 100_00
 expect reach_for(5000_00, 4799_99, 1) == 100_01

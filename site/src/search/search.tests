@@ -4,6 +4,7 @@ import ../rules/grid { circuit, grid_ground, grid_town, with_turn }
 import ../rules/town { Way }
 import ../wrenmouth/archive
 import ../wrenmouth/plan { wrenmouth }
+import ../wrenmouth/sessions { draw_closures }
 
 const kite = with_turn("A2 A1 B1 C1 D1", 30_00, "C1 B1 B2 A2")
 const square = circuit("A1 B1 B2 A2 A1")
@@ -75,7 +76,7 @@ test "each other obstacle is told apart" {
 // `reuse` would quietly drop a faulty proposal, so this looks at them before they're checked.
 fn checked_proposals(edit rng: random.Rng, filed: Outline) -> List<Outline> {
   ways = filed.ways()
-  var closed = Set.of(List.filled_by(rng.below(25), _ => rng.below(wrenmouth.blocks.size)))
+  var closed = draw_closures(edit rng, 25)
   if rng.below(2) == 0 { closed.add(ways[rng.below(ways.size)].block) }
   roadworks = Ground { town: wrenmouth, survey: archive.survey, closed }
   wanted_cm = 100_00 + rng.below(22_000_00)
@@ -128,7 +129,7 @@ fn fits_in_some_laps(ground: Ground, shape: Outline, wanted_cm: Int) -> Bool {
 
 test "a course isn't ruled out if some number of laps would fit" (seed: u32) {
   var rng = random.new(seed)
-  closed = Set.of(List.filled_by(rng.below(40), _ => rng.below(wrenmouth.blocks.size)))
+  closed = draw_closures(edit rng, 40)
   roadworks = Ground { town: wrenmouth, survey: archive.survey, closed }
   wanted_cm = 100_00 + rng.below(if rng.below(2) == 0 { 15_000_00 } else { 99_900_00 })
   for source in archive.courses {
@@ -153,7 +154,7 @@ fn is_before_turn(ground: Ground, shape: Outline, mark: Mark, by_cm: Int) -> Boo
 
 test "a turnaround has moved as far along the street as it's said to have" (seed: u32) {
   var rng = random.new(seed)
-  closed = Set.of(List.filled_by(rng.below(6), _ => rng.below(wrenmouth.blocks.size)))
+  closed = draw_closures(edit rng, 6)
   roadworks = Ground { town: wrenmouth, survey: archive.survey, closed }
   source = archive.courses[rng.below(archive.courses.size)]
   was = source.outline.turn else return

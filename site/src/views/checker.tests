@@ -2,12 +2,13 @@
 // and holds it to the rules in SPEC.md. It uses none of the code that lays out or marks a course.
 import ../rules/distance { exact }
 import ../rules/ground { Mark }
-import ../rules/marks { marks_for, riding_cm }
+import ../rules/marks { riding_cm }
 import ../rules/sheet_lines { Line }
 import ../rules/town { BlockId, JunctionId, Way }
 import ../wrenmouth/archive
 import ../wrenmouth/plan { wrenmouth }
-import ../wrenmouth/races { Race, draw_race, draw_race_with_leeway }
+import ../wrenmouth/races { draw_race, draw_race_with_leeway }
+import ../wrenmouth/sessions { Session }
 import ./wording { are_provisional, mark_directions, riding_text }
 
 // Only the turnaround's block has places inside it.
@@ -19,12 +20,12 @@ pub fn shown_cm(text: Str) -> Int {
   digits.replace(",", "").replace(".", "").to_int() else panic("{text} isn't a length")
 }
 
-fn measured_cm(race: Race, block: BlockId) -> Int? {
+fn measured_cm(race: Session, block: BlockId) -> Int? {
   if race.notes.readings.last_where(it => it.block == block) is some(reading) { return reading.cm }
   archive.survey.block_cm.get(block)
 }
 
-fn has_nail(race: Race, way: Way, cm: Int) -> Bool {
+fn has_nail(race: Session, way: Way, cm: Int) -> Bool {
   (archive.survey.nails + race.notes.nails).any(nail => {
     if nail.way.block != way.block { return false }
     if nail.way.from == way.from {
@@ -56,7 +57,7 @@ fn way_of(line: Line, at: Place) -> Way {
 // Where a name is, how far along the way that is, and whether the distance is known by measuring.
 data Sighting { place: Place, cm: Int, is_known: Bool }
 
-fn find(race: Race, way: Way, name: Str, turn: Mark?) -> Sighting {
+fn find(race: Session, way: Way, name: Str, turn: Mark?) -> Sighting {
   measured = measured_cm(race, way.block)
   length = measured else wrenmouth.blocks[way.block].plan_cm
   if name == name_of(way, way.from) {
@@ -76,7 +77,7 @@ fn find(race: Race, way: Way, name: Str, turn: Mark?) -> Sighting {
 }
 
 // The sheet has to lead from the start to the same turnaround as the card gives.
-pub fn check_sheet(race: Race, lines: [Line], start: JunctionId, turn: Mark?, length_cm: Int) {
+pub fn check_sheet(race: Session, lines: [Line], start: JunctionId, turn: Mark?, length_cm: Int) {
   var at = Place.junction(start), total_cm = 0
   for i, line in lines {
     way = way_of(line, at)
@@ -94,14 +95,15 @@ pub fn check_sheet(race: Race, lines: [Line], start: JunctionId, turn: Mark?, le
 
   expect at == :junction(start)
   expect total_cm == length_cm
-  expect race.wanted_cm <= total_cm <= race.wanted_cm * 101 / 100
-  center = wrenmouth.junctions[wrenmouth.junction(race.landmark.code)].at
-  expect center.distance_to(wrenmouth.junctions[start].at) <= F64(race.radius_m)
+  expect race.request.wanted_cm <= total_cm <= race.request.wanted_cm * 101 / 100
+  area = race.request.area
+  center = wrenmouth.junctions[area.center].at
+  expect center.distance_to(wrenmouth.junctions[start].at) <= F64(area.radius_m)
 }
 
 test "every finalist's sheet can be followed on the plan, and keeps the rules" (seed: u32) {
   race = draw_race(seed)
-  for made in race.verdicts().finalists {
+  for made in race.finalists() {
     lines = sheet_lines.lines_for(race.ground(), made.course)
     check_sheet(race, lines, made.outline.start, made.outline.turn, made.course.cm)
   }
@@ -110,7 +112,7 @@ test "every finalist's sheet can be followed on the plan, and keeps the rules" (
 // A line of the sheet, as distances along its block.
 data Leg { way: Way, from_cm: Int, to_cm: Int, is_whole_estimate: Bool }
 
-fn legs_of(race: Race, lines: [Line], start: JunctionId, turn: Mark?) -> List<Leg> {
+fn legs_of(race: Session, lines: [Line], start: JunctionId, turn: Mark?) -> List<Leg> {
   var at = Place.junction(start), legs = List<Leg>()
   for line in lines {
     way = way_of(line, at)
@@ -132,7 +134,7 @@ fn legs_of(race: Race, lines: [Line], start: JunctionId, turn: Mark?) -> List<Le
 
 // The known points on a leg's block with their names, in the order that its runners would pass
 // them.
-fn known_points(race: Race, leg: Leg) -> List<(Int, Text)> {
+fn known_points(race: Session, leg: Leg) -> List<(Int, Text)> {
   (way, measured) = (leg.way, measured_cm(race, leg.way.block))
   var points: List<(Int, Text)> = [(0, name_of(way, way.from))]
   if measured is some(length) { points.push((length, name_of(way, way.to))) }
@@ -148,7 +150,7 @@ fn known_points(race: Race, leg: Leg) -> List<(Int, Text)> {
 }
 
 // The block, and how far it is from the lower numbered of its junctions.
-fn spot_of(race: Race, way: Way, cm: Int) -> (BlockId, Int) {
+fn spot_of(race: Session, way: Way, cm: Int) -> (BlockId, Int) {
   length = measured_cm(race, way.block) else wrenmouth.blocks[way.block].plan_cm
   (way.block, if way.from < way.to { cm } else { length - cm })
 }
@@ -157,7 +159,7 @@ pub data ShownMark { name: Text, street: Text, lap: Int, directions: Text, statu
 
 // The kilometer and mile marks and their riding, found by following the sheet from the start.
 pub fn marks_by_sheet(
-  race: Race,
+  race: Session,
   lines: [Line],
   start: JunctionId,
   turn: Mark?,
@@ -169,7 +171,7 @@ pub fn marks_by_sheet(
     List.filled_by(100, i => ((i + 1) * 1000_00, "Km {i + 1}"))
       + List.filled_by(100, i => (((i + 1) * 1609_344 + 9) / 10, "Mile {i + 1}"))
   )
-    .filter(((run_cm, _)) => run_cm < race.wanted_cm)
+    .filter(((run_cm, _)) => run_cm < race.request.wanted_cm)
     .sorted()
   var shown = List<ShownMark>(), rides = Map<(BlockId, Int), Int>()
   for (run_cm, name) in stones {
@@ -210,11 +212,11 @@ pub fn marks_by_sheet(
 }
 
 // Some marks are set along the way, so that the second look has their nails.
-fn check_marks(take race: Race) {
+fn check_marks(take race: Session) {
   for _ in 0..2 {
     (looked_at, streets) = (copy race, race.ground())
-    for made in looked_at.verdicts().finalists {
-      found = marks_for(streets, made, :both, race.wanted_cm)
+    for made in looked_at.finalists() {
+      found = looked_at.marks(made)
       shown = found.map(mark => ShownMark {
         name: mark.stone.name(),
         street: wrenmouth.street(mark.at.way),
@@ -239,12 +241,12 @@ test "every mark is where the sheet leads, and is ridden to from the nearest kno
 ) {
   race = draw_race(seed)
   check_marks(race)
-  check_marks(Race { ..race, wanted_cm: race.wanted_cm.ceil_div(2000_00) * 2000_00 })
+  check_marks(race.at_distance(race.request.wanted_cm.ceil_div(2000_00) * 2000_00))
 }
 
 test "with a leeway, the sheet and the marks are those of the course as it's run" (seed: u32) {
   race = draw_race_with_leeway(seed)
-  for made in race.verdicts().finalists {
+  for made in race.finalists() {
     lines = sheet_lines.lines_for(race.ground(), made.course)
     check_sheet(race, lines, made.outline.start, made.outline.turn, made.course.cm)
   }
@@ -253,16 +255,14 @@ test "with a leeway, the sheet and the marks are those of the course as it's run
 }
 
 test "drawn races with a leeway have plenty of finalists that use it" {
-  offers = List
-    .filled_by(40, seed => draw_race_with_leeway(u32(seed)))
-    .flat_map(race => race.verdicts().finalists)
+  offers =
+    List.filled_by(40, seed => draw_race_with_leeway(u32(seed))).flat_map(race => race.finalists())
   expect offers.count(made => made.past_exact_cm > 0) >= 80
 }
 
 // A search that gave up would keep every claim, and pass the tests above.
 test "drawn races have plenty of finalists, of every kind" {
-  offers =
-    List.filled_by(100, seed => draw_race(u32(seed))).flat_map(race => race.verdicts().finalists)
+  offers = List.filled_by(100, seed => draw_race(u32(seed))).flat_map(race => race.finalists())
   expect offers.size >= 450
   expect offers.count(made => made.outline.laps > 1) >= 200
   expect offers.count(made => made.rides.is_empty()) >= 100

@@ -8,8 +8,9 @@ import ../rules/notebook { Reading, Underway }
 import ../rules/offer { Offer }
 import ../rules/sheet_lines { Line }
 import ../rules/town { BlockId, JunctionId }
-import ../wrenmouth/plan { wrenmouth }
-import ../wrenmouth/races { Race, draw_race, draw_race_with_leeway }
+import ../wrenmouth/plan { Landmark, wrenmouth }
+import ../wrenmouth/races { TypedDistance, draw_race, draw_race_with_leeway, typed_distance }
+import ../wrenmouth/sessions { Session, next_ride }
 import ./checker { check_sheet, marks_by_sheet, shown_cm }
 import ./steps {
   chosen_row, close_by_name, finalist_rows, mark_items, on_card, riding, set_nail, sheet_marks,
@@ -24,9 +25,10 @@ with test_tabs
 fn close(tab: BrowserTab, block: BlockId) { close_by_name(tab, wrenmouth.block_name(block)) }
 
 // Closing a block is slow, so all but the last were closed on an earlier visit.
-fn open_race(race: Race) -> BrowserTab {
-  earlier = max(race.closed.size - 1, 0)
-  closed = json.encode(race.closed[..earlier].list())
+fn open_race(race: Session, typed: TypedDistance) -> BrowserTab {
+  (blocks, area) = (race.closed.keys(), race.request.area)
+  earlier = max(blocks.size - 1, 0)
+  closed = json.encode(blocks[..earlier].list())
   tab = open_blank_tab()
   tab.store(:local, "notebook", json.encode(race.notes))
   tab.store(
@@ -35,13 +37,15 @@ fn open_race(race: Race) -> BrowserTab {
     `{"amount":"","unit":"miles","center":0,"radius_m":50,"closed":` + closed + "}",
   )
   tab.visit("/")
-  for block in race.closed[earlier..] { close(tab, block) }
-  tab.type("Start near", race.landmark.label)
-  tab.type("Start radius", "{race.radius_m}")
-  tab.type("Unit", race.unit.label)
-  tab.type("Race distance", race.amount)
+  for block in blocks[earlier..] { close(tab, block) }
+  landmark = Landmark.all.first_where(place => wrenmouth.junction(place.code) == area.center)
+    else panic("a drawn race starts near a landmark")
+  tab.type("Start near", landmark.label)
+  tab.type("Start radius", "{area.radius_m}")
+  tab.type("Unit", typed.unit.label)
+  tab.type("Race distance", typed.amount)
   tab.click("Both")
-  if race.leeway_m > 0 { tab.type("Leeway", "{race.leeway_m}") }
+  if race.leeway_cm > 0 { tab.type("Leeway", "{race.leeway_cm / 100}") }
   tab
 }
 
@@ -52,7 +56,7 @@ fn to_measure_cm(text: Str) -> Int {
 }
 
 // The table has what `judge` makes of this race, in its order.
-fn check_table(tab: BrowserTab, race: Race) {
+fn check_table(tab: BrowserTab, race: Session) {
   verdicts = race.verdicts()
   expect tab.texts(css(".ruled-out b")) == verdicts.rejects.map(reject => reject.name)
   expect tab.texts(css(".finalists .row-link")) == verdicts.finalists.map(made => made.source.name)
@@ -93,10 +97,9 @@ fn turn_on_card(tab: BrowserTab) -> Mark? {
 
 // A figure that comes from the plan can always be put right, and one that's measured isn't asked
 // for.
-fn check_reading_fields(tab: BrowserTab, race: Race) {
+fn check_reading_fields(tab: BrowserTab, race: Session) {
   [name] = tab.texts(css(".course h2")) else panic("no course is chosen")
-  made = race.verdicts().finalists.first_where(it => it.source.name == name)
-    else panic("{name} isn't a finalist")
+  made = race.finalist(name) else panic("{name} isn't a finalist")
   measured = race.ground().survey.block_cm
   blocks =
     made.course.pieces.filter(piece => piece.needs_measuring).map(piece => piece.span.way.block)
@@ -111,16 +114,21 @@ fn check_reading_fields(tab: BrowserTab, race: Race) {
 }
 
 // Each centimeter past the exact spot adds two to a lap.
-fn check_leeway(tab: BrowserTab, race: Race, length_cm: Int, laps: Int) {
-  past_cm = if turn_on_card(tab) is none { 0 } else { (length_cm - race.wanted_cm) / (2 * laps) }
+fn check_leeway(tab: BrowserTab, race: Session, length_cm: Int, laps: Int) {
+  past_cm = if turn_on_card(tab) is none {
+    0
+  } else {
+    (length_cm - race.request.wanted_cm) / (2 * laps)
+  }
+
   said = tab.texts(css(".leeway")).map(text => text.replace("about ", ""))
-  expect past_cm <= 100 * race.leeway_m
+  expect past_cm <= race.leeway_cm
   expect said
     == if past_cm == 0 { [] } else { ["The nail is {exact(past_cm)} from the exact spot."] }
 }
 
 // Reads the chosen course's card, its sheet, its download and its line on the plan.
-fn check_chosen(tab: BrowserTab, race: Race) {
+fn check_chosen(tab: BrowserTab, race: Session) {
   length = chosen_row(tab).length
   expect tab.texts(css(".length > b")) == [length]
   tab.click("Measurement sheet")
@@ -164,9 +172,10 @@ fn check_chosen(tab: BrowserTab, race: Race) {
   }
 }
 
-// Records the finalist's first ride on the page, and in the race's own notebook.
-fn record_a_ride(tab: BrowserTab, edit race: Race, made: Offer) {
-  ride = made.rides.min_by(next => not next.is_whole_block) else return
+// Records the finalist's first ride on the page, and in the race's own notebook. That's spelled
+// out here, and not left to `Session.ride`, which builds its route with the page's own code.
+fn record_a_ride(tab: BrowserTab, edit race: Session, made: Offer) {
+  ride = next_ride(made) else return
   if ride.is_whole_block {
     cm = ride.to_cm + 1_23
     tab.type(css(".ride:first-of-type input"), "{cm / 100}.{(cm % 100).zero_pad(2)}")
@@ -180,16 +189,16 @@ fn record_a_ride(tab: BrowserTab, edit race: Race, made: Offer) {
   race.notes.keep_route(Underway {
     source: made.source.name,
     outline: made.exact_outline(),
-    wanted_cm: race.wanted_cm,
-    closed: race.closed,
+    wanted_cm: race.request.wanted_cm,
+    closed: race.closed.keys(),
   })
 }
 
-fn try_race(take race: Race, seed: u32) {
+fn try_race(take race: Session, seed: u32) {
   var rng = random.new(seed)
-  tab = open_race(race)
+  tab = open_race(race, typed_distance(seed))
   check_table(tab, race)
-  finalists = race.verdicts().finalists
+  finalists = race.finalists()
   if finalists.is_empty() { return }
 
   // Half the time it's the one with the most to measure.
@@ -204,9 +213,9 @@ fn try_race(take race: Race, seed: u32) {
 
   roadwork = made.course.pieces[rng.below(made.course.pieces.size)].span.way.block
   close(tab, roadwork)
-  race.closed.push(roadwork)
+  race.closed.add(roadwork)
   check_table(tab, race)
-  if not race.verdicts().finalists.is_empty() { check_chosen(tab, race) }
+  if not race.finalists().is_empty() { check_chosen(tab, race) }
 }
 
 // Each race takes some seconds in Chromium. checker.tests draws many more, without the page.

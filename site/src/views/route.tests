@@ -1,5 +1,5 @@
 import test_tabs { BrowserTab, css, open_tab }
-import ../wrenmouth/races { Race, draw_race }
+import ../wrenmouth/races { draw_race }
 import ./steps { click_block, set_mark }
 
 with test_tabs
@@ -106,11 +106,10 @@ test "no mark's sign hides a marshal, the start, the turnaround or another sign"
 
 test "in any race, there's room for the signs near their marks" (seed: u32) {
   drawn = draw_race(seed)
-  for wanted_cm in [drawn.wanted_cm, 12_000_00, 6 * drawn.wanted_cm] {
-    race = Race { ..drawn, wanted_cm }
-    for made in race.verdicts().finalists {
-      all = marks.marks_for(race.ground(), made, :both, wanted_cm)
-      for post in mark_signs(race.ground(), made, all) {
+  for wanted_cm in [drawn.request.wanted_cm, 12_000_00, 6 * drawn.request.wanted_cm] {
+    race = drawn.at_distance(wanted_cm)
+    for made in race.finalists() {
+      for post in mark_signs(race.ground(), made, race.marks(made)) {
         middle = Point { x: F64(post.plot.x), y: F64(post.plot.y) }
         expect post.pins.all(pin => pin.at.distance_to(middle) < 500.0)
       }

@@ -1,20 +1,20 @@
 // What's said of a race, without the page, so that many races can be drawn.
 import random
 import ../rules/ground { Mark }
-import ../rules/offer { Request }
+import ../rules/offer { Request, StartArea }
 import ../rules/sheet_lines { Line, lines_for }
-import ../search/verdict { Verdicts, judge }
+import ../search/verdict { Verdicts }
 import ../wrenmouth/archive
-import ../wrenmouth/races { Race, draw_race, from_other_end }
+import ../wrenmouth/races { draw_race, from_other_end }
+import ../wrenmouth/sessions { Session }
 
 // The verdicts have every figure and mark. Only the sheet and the directions look nails up again.
 data Said { verdicts: Verdicts, sheets: List<List<Line>>, directions: List<Text> }
 
-fn all_said_of(race: Race, nails: [Mark]) -> Said {
+fn all_said_of(race: Session, nails: [Mark]) -> Said {
   var streets = race.ground()
   streets.survey.nails = nails
-  request = Request { wanted_cm: race.wanted_cm, area: race.area() }
-  verdicts = judge(streets, archive.survey, archive.courses, request, Limits {}, [])
+  verdicts = race.verdicts_on(streets)
   rides = verdicts.finalists.flat_map(made => made.rides)
   Said {
     verdicts,
@@ -40,13 +40,12 @@ test "in any race, it makes no difference which end of a measured block a nail w
 }
 
 // This is the first visit's race. Its Beacon Hill 8K turns 199.60 m into a block of 323.42 m.
-const first_visit = Race {
-  amount: "5",
-  unit: :kilometers,
-  wanted_cm: 5000_00,
-  landmark: :market,
-  radius_m: 350,
-  closed: ["R4 R5", "C3 C4", "R1 T1"].map(route => wrenmouth.ways(route)[0].block),
+const first_visit = Session {
+  request: Request {
+    wanted_cm: 5000_00,
+    area: StartArea { center: wrenmouth.junction("D4"), radius_m: 350 },
+  },
+  closed: Set.of(["R4 R5", "C3 C4", "R1 T1"].map(route => wrenmouth.ways(route)[0].block)),
 }
 
 type OnCliffRoad = Int where 0 < it < 323_42
