@@ -1,5 +1,8 @@
+import random
 import ../rules/grid { circuit, grid_ground, grid_town, way, with_turn }
 import ../rules/offer { OldCourse, StartArea }
+import ../wrenmouth/sessions { Session }
+import ../wrenmouth/trials { draw_trials, ride_or_read, scatter_nails }
 
 // It's 4,010 m in all, so 1% is 4.01 m at the turnaround.
 const five_laps = Outline { ..with_turn("A1 A2 B2 C2 C1 D1", 1_00, "C1 C2 B2 A2 A1"), laps: 5 }
@@ -104,4 +107,58 @@ test "a mark's nail is turned at only when no other will do" {
 
 test "a nearer nail that isn't one of the route's marks is still preferred" {
   expect turn_after_marking(each(50_00, 80_00), 10_00, later: [nail("D2 E2", 78_00)]) == 78_00
+}
+
+// Walks out from the exact spot a centimeter at a time, to the first nail that will do. A filed
+// course may run on past that, so the trials that are held to this have none.
+fn turn_by_walking(trial: Session, exact: Outline) -> Mark? {
+  (spot, ground, wanted_cm) = (try exact.turn, trial.ground(), trial.request.wanted_cm)
+  measured = ground.survey.block_cm.get(spot.way.block)
+  nails = ground.survey.nails.filter(nail => nail.way.block == spot.way.block)
+  for cm in spot.cm - trial.leeway_cm..=spot.cm + trial.leeway_cm {
+    turn = Mark { way: spot.way, cm }
+    if not nails.any(nail => nail == turn or (nail.way != turn.way and measured == nail.cm + cm)) {
+      continue
+    }
+
+    made = make_offer(ground, trial.archived[0], Outline { ..exact, turn }, wanted_cm) else continue
+    if 100 * made.course.cm <= 101 * wanted_cm and trial.limits.allow(made) { return turn }
+  }
+
+  spot
+}
+
+test "a finalist turns at the nearest nail that will do, and none is lost to a leeway" (seed: u32) {
+  var rng = random.new(seed), trials = draw_trials(edit rng, may_file: false)
+  for edit trial in trials {
+    for _ in 0..rng.below(3) { ride_or_read(edit trial, edit rng) }
+    scatter_nails(edit trial, edit rng)
+    without = trial.first_finalist()
+    trial.leeway_cm = 1_00 * rng.below(21)
+    found = trial.first_finalist()
+    expect (found is none) == (without is none)
+    (some(made), some(before)) = (found, without) else continue
+
+    exact = made.exact_outline()
+    over_cm = exact.laps * exact.lap_cm(trial.ground()) - trial.request.wanted_cm
+    expect over_cm >= 0 and (exact.turn is none or over_cm < 2 * exact.laps)
+    expect made.outline.turn == turn_by_walking(trial, exact)
+    expect made == before or made.fresh_cm < before.fresh_cm
+  }
+}
+
+test "a route that's underway keeps its streets, whatever the leeway was or becomes" (seed: u32) {
+  var rng = random.new(seed), trials = draw_trials(edit rng, may_file: false)
+  for edit trial in trials {
+    trial.leeway_cm = 1_00 * rng.below(21)
+    scatter_nails(edit trial, edit rng)
+    first = trial.first_finalist() else continue
+    trial.put_underway(first)
+    for leeway_cm in [0, 1_00 * rng.below(21), 20_00] {
+      trial.leeway_cm = leeway_cm
+      made = trial.first_finalist() else panic("the leeway ruled out {first.source.name}")
+      turn = turn_by_walking(trial, first.exact_outline())
+      expect made.outline == Outline { ..first.outline, turn }
+    }
+  }
 }
