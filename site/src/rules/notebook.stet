@@ -55,43 +55,72 @@ pub data Notebook {
   readings: List<Reading> = [],
   nails: List<Mark> = [],
   courses: List<OldCourse> = [],
-  // The route that he measured for last, and those that he'd begun for other courses or distances.
-  underway: Underway? = none,
-  also_underway: List<Underway> = [],
+  // The route that he measured for last comes first.
+  underway: List<Underway> = [],
 }
 
 pub Notebook is Json
 
-pub fn Notebook.routes(self) -> List<Underway> {
-  if @underway is some(latest) { [latest] + @also_underway } else { @also_underway }
+// A notebook once held a single route. It's still saved with the latest apart from the others, so
+// that old notebooks open, and a tab with an older page can read a new one.
+data SavedNotebook {
+  readings: List<Reading> = [],
+  nails: List<Mark> = [],
+  courses: List<OldCourse> = [],
+  underway: Underway? = none,
+  also_underway: List<Underway> = [],
+}
+
+pub SavedNotebook is Json
+
+pub Notebook is StandIn {
+  fn stand_in(self) -> SavedNotebook {
+    SavedNotebook {
+      readings: @readings,
+      nails: @nails,
+      courses: @courses,
+      underway: @underway.first(),
+      also_underway: @underway[min(@underway.size, 1)..],
+    }
+  }
+
+  fn from_stand_in(take saved: SavedNotebook) -> Notebook? {
+    var underway = saved.also_underway
+    if saved.underway is some(latest) { underway.insert(0, latest) }
+    Notebook { readings: saved.readings, nails: saved.nails, courses: saved.courses, underway }
+  }
+}
+
+// Saving a notebook and opening it again loses nothing, and leaves its routes in their order.
+pub proof fn opens_as_saved(notes: Notebook) {
+  claim Notebook.from_stand_in(notes.stand_in()) == notes
 }
 
 // An old course has one route underway for each race distance.
-pub fn Notebook.keep_route(edit self, route: Underway) {
-  claim @routes()
-    == [route] + (old @routes()).filter(
-      other => other.source != route.source or other.wanted_cm != route.wanted_cm
+pub fn Notebook.put_underway(edit self, begun: Underway) {
+  claim @underway
+    == [begun] + (old @underway).filter(
+      other => other.source != begun.source or other.wanted_cm != begun.wanted_cm
     )
-  claim identical(self, Notebook { ..old self, underway: @underway, also_underway: @also_underway })
+  claim identical(self, Notebook { ..old self, underway: @underway })
 
   // Measuring for one race never throws away what was begun for another.
-  claim every other in old @routes() {
-    if other.wanted_cm != route.wanted_cm { @routes().has(other) }
+  claim every other in old @underway {
+    if other.wanted_cm != begun.wanted_cm { @underway.has(other) }
   }
 
-  @also_underway = @routes().filter(other => not other.is_for(route.source, route.wanted_cm))
-  @underway = route
+  @underway.retain(other => not other.is_for(begun.source, begun.wanted_cm))
+  @underway.insert(0, begun)
 }
 
 // Its routes go with it, or a course that's filed later under that name would be held to them.
 pub fn Notebook.forget_course(edit self, name: Str) {
   claim @courses == (old @courses).filter(filed => filed.name != name)
-  claim @routes() == (old @routes()).filter(route => route.source != name)
+  claim @underway == (old @underway).filter(begun => begun.source != name)
   claim @readings == old @readings and @nails == old @nails
 
   @courses.retain(filed => filed.name != name)
-  @also_underway = @routes().filter(route => route.source != name)
-  @underway = none
+  @underway.retain(begun => begun.source != name)
 }
 
 pub fn Notebook.add_reading(edit self, reading: Reading) {
@@ -110,19 +139,18 @@ pub fn Notebook.add_nail(edit self, nail: Mark) {
 }
 
 // Whether the notebook has a reading or a nail on one of the route's blocks.
-fn Notebook.has_begun(self, route: Underway) -> Bool {
-  ways = route.outline.ways()
+fn Notebook.has_notes_on(self, begun: Underway) -> Bool {
+  ways = begun.outline.ways()
   @readings.any(reading => ways.any(way => way.block == reading.block))
     or @nails.any(nail => ways.any(way => way.block == nail.way.block))
 }
 
 // The routes aren't shown, so one that outlasted its measurements could never be undone.
 fn Notebook.release_routes(edit self) {
-  claim @routes() == (old @routes()).filter(route => (old self).has_begun(route))
+  claim @underway == (old @underway).filter(begun => (old self).has_notes_on(begun))
   claim @readings == old @readings and @nails == old @nails and @courses == old @courses
 
-  @also_underway = @routes().filter(route => @has_begun(route))
-  @underway = none
+  @underway = @underway.filter(begun => @has_notes_on(begun))
 }
 
 // A nail may have been set by measuring back from the block's far end, so it goes with the reading.
@@ -136,7 +164,7 @@ pub fn Notebook.forget_block(edit self, block: BlockId) {
   }
 
   claim @courses == old @courses
-  claim @routes() == (old @routes()).filter(route => @has_begun(route))
+  claim @underway == (old @underway).filter(begun => @has_notes_on(begun))
 
   @readings.retain(reading => reading.block != block)
   @nails.retain(nail => nail.way.block != block)
@@ -156,7 +184,7 @@ pub fn Notebook.forget_nail(edit self, nail: Mark) {
   }
 
   claim @readings == old @readings and @courses == old @courses
-  claim @routes() == (old @routes()).filter(route => @has_begun(route))
+  claim @underway == (old @underway).filter(begun => @has_notes_on(begun))
 
   at = @nails.find(nail) else @nails.size
   @nails = @nails[..at] + @nails[at..].filter(later => later.way.block != nail.way.block)
@@ -213,5 +241,5 @@ pub fn Notebook.is_on(self, town: Town) -> Bool {
   @readings.all(reading => reading.is_near_plan(town))
     and @nails.all(nail => nail.is_on(town))
     and @courses.all(filed => filed.outline.is_on(town))
-    and @routes().all(begun => begun.outline.is_on(town))
+    and @underway.all(begun => begun.outline.is_on(town))
 }

@@ -82,27 +82,27 @@ test "each old course has one route underway for each distance, until the course
   again = Underway { ..route_for("A", 1), closed: [block("D1 E1")] }
   var notes = Notebook {}
   for route in [route_for("A", 1), route_for("B", 1), route_for("A", 3), again] {
-    notes.keep_route(route)
+    notes.put_underway(route)
   }
 
-  expect notes.routes() == [again, route_for("A", 3), route_for("B", 1)]
+  expect notes.underway == [again, route_for("A", 3), route_for("B", 1)]
   notes.forget_course("A")
-  expect notes.routes() == [route_for("B", 1)]
+  expect notes.underway == [route_for("B", 1)]
 }
 
 test "a route stays underway until the last of its measurements is removed" {
   kite = Underway { ..route_for("A", 1), outline: with_turn("A2 A1 B1 C1", 30_00, "B1 B2 A2") }
   (nail, elsewhere) = (Mark { way: way("B1 C1"), cm: 30_00 }, Mark { way: way("D1 E1"), cm: 30_00 })
-  var notes = Notebook { nails: [nail, elsewhere], underway: kite }
+  var notes = Notebook { nails: [nail, elsewhere], underway: [kite] }
   for route in ["B2 A2", "D3 E3"] {
     notes.add_reading(Reading { block: block(route), cm: 99_00 })
   }
 
   is_nail_first = each(true, false)
   if is_nail_first { notes.forget_nail(nail) } else { notes.forget_block(block("B2 A2")) }
-  expect notes.routes() == [kite]
+  expect notes.underway == [kite]
   if is_nail_first { notes.forget_block(block("B2 A2")) } else { notes.forget_nail(nail) }
-  expect notes.routes() == []
+  expect notes.underway == []
 }
 
 test "a nail on any of a route's blocks keeps it underway, from either end" {
@@ -112,15 +112,15 @@ test "a nail on any of a route's blocks keeps it underway, from either end" {
     cm: 30_00,
   }) else panic("there are two")
 
-  var notes = Notebook { nails: [kept, other], underway: kite }
+  var notes = Notebook { nails: [kept, other], underway: [kite] }
   notes.forget_nail(other)
-  expect notes.routes() == [kite]
+  expect notes.underway == [kite]
   notes.forget_nail(kept)
-  expect notes.routes() == []
+  expect notes.underway == []
 }
 
 test "a notebook that was saved with a single route still has it" {
   saved =
     `{"readings":[],"nails":[],"courses":[],"underway":` + json.encode(route_for("A", 1)) + "}"
-  expect json.decode<Notebook>(saved).routes() == [route_for("A", 1)]
+  expect json.decode<Notebook>(saved).underway == [route_for("A", 1)]
 }

@@ -108,7 +108,7 @@ test "a route that's underway gives way only as the roadwork requires" (seed: u3
   var rng = random.new(seed), trials = draw_trials(edit rng)
   for edit trial in trials {
     for _ in 0..=rng.below(2) { ride_or_read(edit trial, edit rng) }
-    begun = trial.notes.routes().first() else continue
+    begun = trial.notes.underway.first() else continue
     source = (trial.notes.courses + trial.archived)[0]
     kept = refit(trial.ground(), source, begun, trial.request) else continue
     if not trial.limits.allow(kept) { continue }
@@ -144,7 +144,7 @@ test "a race's finalist doesn't depend on the routes that were begun for other d
     (finalists, wanted_cm) = (session.finalists(), session.request.wanted_cm)
     var alone = session.afresh()
     for route in begun {
-      if route.wanted_cm == wanted_cm { alone.notes.keep_route(route) }
+      if route.wanted_cm == wanted_cm { alone.notes.put_underway(route) }
     }
 
     expect finalists.map(made => made.outline) == alone.finalists().map(made => made.outline)
@@ -156,6 +156,6 @@ test "a race's finalist doesn't depend on the routes that were begun for other d
 
     made = finalists[rng.below(finalists.size)]
     if rng.below(4) == 0 { session.file(made) }
-    if session.measure(made, edit rng) { begun.push(session.notes.routes()[0]) }
+    if session.measure(made, edit rng) { begun.push(session.notes.underway[0]) }
   }
 }

@@ -24,14 +24,14 @@ pub live courses = @notes.courses + archive.courses
 pub fn record_block(reading: Reading, route: Underway) {
   @saved.change(it => {
     it.add_reading(reading)
-    it.keep_route(route)
+    it.put_underway(route)
   })
 }
 
 pub fn record_nail(nail: Mark, route: Underway) {
   @saved.change(it => {
     it.add_nail(nail)
-    it.keep_route(route)
+    it.put_underway(route)
   })
 }
 

@@ -18,7 +18,7 @@ pub live verdicts = match race.request {
     cabinet.courses,
     request,
     race.limits,
-    cabinet.notes.routes(),
+    cabinet.notes.underway,
     leeway_cm: 100 * race.leeway_m,
     filed: cabinet.notes.courses,
   )
@@ -42,7 +42,7 @@ pub fn marks_of(made: Offer) -> List<RaceMark> {
 fn stay_on(made: Offer, new_nail: Mark? = none) -> Underway {
   wanted_cm = race.request?.wanted_cm else panic("an offer answers a request")
   choose(made.source.name)
-  Underway(made, @streets, wanted_cm, cabinet.notes.routes(), new_nail: new_nail)
+  Underway(made, @streets, wanted_cm, cabinet.notes.underway, new_nail: new_nail)
 }
 
 pub fn record_block(made: Offer, reading: Reading) { cabinet.record_block(reading, stay_on(made)) }

@@ -1,4 +1,5 @@
 // What was saved, by any version of the page or by hand, either opens as it did or is set aside.
+import json
 import test_tabs { css, open_tab, role }
 import ../rules/ground { Mark }
 import ../rules/notebook { Notebook, Reading, Underway }
@@ -77,11 +78,16 @@ test "a notebook that was saved with three routes underway still has them" {
   expect tab.is_visible("New streets")
 }
 
+test "a notebook is still saved in that form, so an older page can read it" {
+  saved = each(three_routes, marked_route)
+  expect json.encode(json.decode<Notebook>(saved)) == saved
+}
+
 test "saving an old notebook again loses none of its routes" {
   tab = open_with_saved("notebook", three_routes)
   tab.click("Harbor 5K")
   set_nail(tab)
-  expect saved_notebook(tab).routes().map(begun => (begun.source, begun.wanted_cm)) == [
+  expect saved_notebook(tab).underway.map(begun => (begun.source, begun.wanted_cm)) == [
     ("Harbor 5K", 5000_00),
     ("Old Town Circuit", 5000_00),
     ("Riverside 5K", 10_000_00),
@@ -133,11 +139,12 @@ test "a saved notebook with anything that isn't on the plan is set aside" {
     closed: [],
   }
 
+  round_trip = Underway { ..one_way, outline: Outline.circuit(wrenmouth, "B4 C3 C4 B4") }
   notes = each(
     Notebook { readings: [Reading { block: way.block, cm: 4172_70 }] },
     Notebook { nails: [Mark { way, cm: 0 }] },
-    Notebook { underway: one_way },
-    Notebook { also_underway: [one_way] },
+    Notebook { underway: [one_way] },
+    Notebook { underway: [round_trip, one_way] },
   )
 
   expect coverage_with(notes) == "83 of the town's 107 blocks"

@@ -186,7 +186,7 @@ fn record_a_ride(tab: BrowserTab, edit race: Session, made: Offer) {
     race.notes.add_nail(Mark { way: ride.way, cm: ride.to_cm })
   }
 
-  race.notes.keep_route(Underway {
+  race.notes.put_underway(Underway {
     source: made.source.name,
     outline: made.exact_outline(),
     wanted_cm: race.request.wanted_cm,

@@ -68,7 +68,7 @@ test "a saved course or route that doubles back still opens, and turns only wher
   }
 
   if each(false, true) {
-    notes.keep_route(Underway { source: "Saved", outline: shape, wanted_cm, closed: [] })
+    notes.put_underway(Underway { source: "Saved", outline: shape, wanted_cm, closed: [] })
   }
 
   tab = open_with_notebook(notes)

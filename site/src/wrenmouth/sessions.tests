@@ -47,7 +47,7 @@ pub fn Session.at_distance(self, wanted_cm: Int) -> Session {
 
 // The same measurements, with no route underway.
 pub fn Session.afresh(self) -> Session {
-  Session { ..self, notes: Notebook { ..@notes, underway: none, also_underway: [] } }
+  Session { ..self, notes: Notebook { ..@notes, underway: [] } }
 }
 
 pub fn Session.ground(self) -> Ground {
@@ -61,7 +61,7 @@ pub fn Session.verdicts_on(self, ground: Ground) -> Verdicts {
     @notes.courses + @archived,
     @request,
     @limits,
-    @notes.routes(),
+    @notes.underway,
     leeway_cm: @leeway_cm,
     filed: @notes.courses,
   )
@@ -80,8 +80,8 @@ pub fn Session.marks(self, made: Offer) -> List<RaceMark> {
 }
 
 pub fn Session.put_underway(edit self, made: Offer, new_nail: Mark? = none) {
-  @notes.keep_route(
-    Underway(made, @ground(), @request.wanted_cm, @notes.routes(), new_nail: new_nail)
+  @notes.put_underway(
+    Underway(made, @ground(), @request.wanted_cm, @notes.underway, new_nail: new_nail)
   )
 }
 
