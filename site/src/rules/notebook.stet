@@ -9,23 +9,27 @@ pub data Reading { block: BlockId, cm: Int }
 pub Reading is Json
 
 // A route that he has begun to measure, with its distance and what was closed when he last did.
-// `passed_nails` are the marks that he has set from its exact spot to the nail where it turned.
 pub data Underway {
   source: Text,
+  // This turns on the exact spot, so that it's the same route whatever the leeway.
   outline: Outline,
   wanted_cm: Int,
   closed: List<BlockId>,
-  passed_nails: List<Mark> = [],
+  // With a leeway, a course runs past its exact spot to a nail. A mark that's set on that stretch
+  // makes a nearer nail, which would draw the turnaround back to it. Setting a mark must never
+  // change its course, so the route remembers those nails, and turns at one only when no other will
+  // do.
+  own_marks: List<Mark> = [],
 }
 
-pub Underway is Json
+pub Underway is Json { own_marks as "passed_nails" }
 
-// These go by the route and not by its old course, so that they still count once it's been filed.
-pub fn passed_nails(route: Outline, underway: [Underway]) -> List<Mark> {
-  underway.first_where(begun => begun.outline == route)?.passed_nails else []
+// A route is found by its outline and not by its old course, so that its own marks still count once
+// it's been filed.
+pub fn marks_set_for(exact: Outline, underway: [Underway]) -> List<Mark> {
+  underway.first_where(begun => begun.outline == exact)?.own_marks else []
 }
 
-// The route is kept with its exact spot, so that it's the same route whatever the leeway.
 // `new_nail` is one that's being set, and isn't on the ground yet.
 pub fn Underway.new(
   made: Offer,
@@ -35,15 +39,15 @@ pub fn Underway.new(
   new_nail: Mark? = none,
 ) -> Underway {
   // A filed course may run past other nails too, which aren't its marks.
-  passed = passed_nails(made.exact_outline(), underway)
-  var nails = ground.survey.nails.filter(nail => passed.has(nail))
+  earlier = marks_set_for(made.exact_outline(), underway)
+  var nails = ground.survey.nails.filter(nail => earlier.has(nail))
   if new_nail is some(nail) { nails.push(nail) }
   Underway {
     source: made.source.name,
     outline: made.exact_outline(),
     wanted_cm,
     closed: ground.closed.keys(),
-    passed_nails: nails.filter(nail => made.runs_past(nail)),
+    own_marks: nails.filter(nail => made.runs_past(nail)),
   }
 }
 

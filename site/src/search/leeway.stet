@@ -1,6 +1,6 @@
 // Turns a course at a nail that's already there, to save setting a new one on its exact spot.
 import ../rules/ground { Ground, Mark, is_nailed }
-import ../rules/notebook { Underway, passed_nails }
+import ../rules/notebook { Underway, marks_set_for }
 import ../rules/offer { Offer, Request, make_offer, shares_exact_spot }
 import ../rules/outline { Outline }
 import ../rules/shortlist { Limits, is_within }
@@ -52,23 +52,23 @@ fn nails_within(ground: Ground, exact: Mark, leeway_cm: Int) -> List<Mark> {
     .map(cm => Mark { way: exact.way, cm })
 }
 
-// It needs less measuring, or as little and is no farther out, unless `other` turns at a mark that
-// the route has passed.
-spec fn is_as_good(chosen: Offer, other: Offer, passed: [Mark]) -> Bool {
+// It needs less measuring, or as little and is no farther out, unless `other` turns at one of the
+// route's own marks.
+spec fn is_as_good(chosen: Offer, other: Offer, own_marks: [Mark]) -> Bool {
   chosen.fresh_cm < other.fresh_cm
     or (chosen.fresh_cm == other.fresh_cm
       and (chosen.past_exact_cm <= other.past_exact_cm
-        or (other.outline.turn is some(turn) and passed.has(turn))))
+        or (other.outline.turn is some(turn) and own_marks.has(turn))))
 }
 
-// The nearest nail wins. But setting a mark mustn't change its course, so those nails come last.
-fn best_of(choices: [Offer], passed: [Mark]) -> Offer {
+// The nearest nail wins. But setting a mark mustn't change its course, so its own come last.
+fn best_of(choices: [Offer], own_marks: [Mark]) -> Offer {
   claim any choice in choices { identical(choice, result) }
-  claim every other in choices { is_as_good(result, other, passed) }
+  claim every other in choices { is_as_good(result, other, own_marks) }
 
   choices.min_by(choice => {
-    is_passed = choice.outline.turn is some(turn) and passed.has(turn)
-    (choice.fresh_cm, is_passed, choice.past_exact_cm)
+    is_own_mark = choice.outline.turn is some(turn) and own_marks.has(turn)
+    (choice.fresh_cm, is_own_mark, choice.past_exact_cm)
   }) else panic("the exact spot is always a choice")
 }
 
@@ -97,7 +97,7 @@ pub fn with_leeway(
   claim if made.outline.turn is some(exact) and is_within(limits, made) {
     every nail in nails_within(ground, exact, leeway_cm) {
       if turned_at(ground, made, nail, request, limits) is some(other) {
-        is_as_good(result, other, passed_nails(made.outline, underway))
+        is_as_good(result, other, marks_set_for(made.outline, underway))
       }
     }
   }
@@ -106,5 +106,5 @@ pub fn with_leeway(
   nails = nails_within(ground, exact, leeway_cm)
   if nails.is_empty() or not limits.allow(made) { return made }
   at_nails = nails.filter_map(nail => turned_at(ground, made, nail, request, limits))
-  best_of([made] + at_nails, passed_nails(made.outline, underway))
+  best_of([made] + at_nails, marks_set_for(made.outline, underway))
 }

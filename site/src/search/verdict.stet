@@ -114,10 +114,10 @@ fn has_begun_another(
   underway: [Underway],
 ) -> Bool {
   begun = resumed(ground, standing.source, request, underway) else return false
-  passed = route_for(standing.source, request, underway)?.passed_nails else []
+  own_marks = route_for(standing.source, request, underway)?.own_marks else []
   limits.allow(begun)
     and (begun.outline != standing.exact_outline()
-      or (standing.outline.turn is some(turn) and passed.has(turn)))
+      or (standing.outline.turn is some(turn) and own_marks.has(turn)))
 }
 
 // A filed course just as it stands, if that's to be its finalist.
