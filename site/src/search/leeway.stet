@@ -1,9 +1,10 @@
 // Turns a course at a nail that's already there, to save setting a new one on its exact spot.
 import ../rules/ground { Ground, Mark, is_nailed }
-import ../rules/notebook { Underway, marks_set_for }
+import ../rules/notebook { marks_set_for }
 import ../rules/offer { Offer, Request, make_offer, shares_exact_spot }
 import ../rules/outline { Outline }
 import ../rules/shortlist { Limits, is_within }
+import ./inquiry { Inquiry }
 import ./search { answers, answers_within, is_near }
 
 // The same route with its turnaround at `nail`. Returns none if it's then over 1% or a limit.
@@ -73,35 +74,34 @@ fn best_of(choices: [Offer], own_marks: [Mark]) -> Offer {
 }
 
 // Takes an offer that turns on its exact spot, and returns it as it is if no nail will do.
-pub fn with_leeway(
-  ground: Ground,
-  made: Offer,
-  request: Request,
-  limits: Limits,
-  underway: [Underway],
-  leeway_cm: Int,
-) -> Offer {
-  claim if answers(made, ground, request) { answers_within(result, ground, request, leeway_cm) }
-  claim if leeway_cm == 0 or made.outline.turn is none or not is_within(limits, made) {
+pub fn with_leeway(inquiry: Inquiry, made: Offer) -> Offer {
+  spec is_exact = answers(made, inquiry.ground, inquiry.request)
+  spec is_allowed = is_within(inquiry.limits, made)
+  claim if is_exact {
+    answers_within(result, inquiry.ground, inquiry.request, inquiry.leeway_cm)
+  }
+
+  claim if inquiry.leeway_cm == 0 or made.outline.turn is none or not is_allowed {
     identical(result, made)
   }
 
   // It's the same route, and a leeway costs it neither its place within the limits nor any
   // measuring.
   claim result.source == made.source
-  claim is_within(limits, result) == is_within(limits, made)
+  claim is_within(inquiry.limits, result) == is_allowed
   claim result.fresh_cm <= made.fresh_cm
-  claim if answers(made, ground, request) { result.exact_outline() == made.outline }
+  claim if is_exact { result.exact_outline() == made.outline }
 
   // No nail that will do is overlooked.
-  claim if made.outline.turn is some(exact) and is_within(limits, made) {
-    every nail in nails_within(ground, exact, leeway_cm) {
-      if turned_at(ground, made, nail, request, limits) is some(other) {
-        is_as_good(result, other, marks_set_for(made.outline, underway))
+  claim if made.outline.turn is some(exact) and is_allowed {
+    every nail in nails_within(inquiry.ground, exact, inquiry.leeway_cm) {
+      if turned_at(inquiry.ground, made, nail, inquiry.request, inquiry.limits) is some(other) {
+        is_as_good(result, other, marks_set_for(made.outline, inquiry.underway))
       }
     }
   }
 
+  Inquiry { ground, request, limits, leeway_cm, underway, .. } = inquiry
   exact = made.outline.turn else return made
   nails = nails_within(ground, exact, leeway_cm)
   if nails.is_empty() or not limits.allow(made) { return made }

@@ -1,5 +1,6 @@
 import random
 import ../rules/grid { circuit, grid_ground, grid_town, way, with_turn }
+import ../rules/notebook { Notebook, Underway }
 import ../rules/offer { OldCourse, StartArea }
 import ../wrenmouth/sessions { Session }
 import ../wrenmouth/trials { draw_trials, ride_or_read, scatter_nails }
@@ -25,7 +26,12 @@ fn offered(
   source = OldCourse { name: "Old", year: 2020, outline: shape }
   made = make_offer(ground, source, shape, wanted_cm) else panic("it was refused")
   area = StartArea { center: grid_town.junction("A1"), radius_m: 500 }
-  with_leeway(ground, made, Request { wanted_cm, area }, limits, underway, leeway_cm)
+  notes = Notebook { underway }
+  request = Request { wanted_cm, area }
+  with_leeway(
+    Inquiry(ground, ground.survey, notes, request, limits: limits, leeway_cm: leeway_cm),
+    made,
+  )
 }
 
 fn dash_turn(nails: [Int], leeway_cm: Int) -> Int? {

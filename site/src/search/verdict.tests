@@ -1,6 +1,8 @@
 import random
 import ../rules/grid { grid_ground, grid_town, with_turn }
-import ../rules/offer { StartArea }
+import ../rules/ground { Ground, Survey }
+import ../rules/notebook { Notebook }
+import ../rules/offer { Request, StartArea }
 import ../rules/outline { Outline }
 import ../wrenmouth/archive
 import ../wrenmouth/plan { wrenmouth }
@@ -19,7 +21,8 @@ const half_measured = Underway {
 fn winner(ground: Ground, wanted_cm: Int) -> Outline {
   request = Request { wanted_cm, area: StartArea { center: grid_town.junction("A1"), radius_m: 0 } }
   files = [OldCourse { name: "Old", year: 2020, outline: on_file }]
-  judge(ground, Survey {}, files, request, Limits {}, [half_measured]).finalists[0].outline
+  notes = Notebook { underway: [half_measured] }
+  judge(Inquiry(ground, Survey {}, notes, request), files).finalists[0].outline
 }
 
 test "a route that's being measured stays the finalist, and its turnaround follows each reading" {

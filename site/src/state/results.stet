@@ -3,6 +3,7 @@ import ../rules/ground { Ground, Mark }
 import ../rules/marks { RaceMark, marks_for }
 import ../rules/notebook { Reading, Underway }
 import ../rules/offer { Offer }
+import ../search/inquiry { Inquiry }
 import ../search/verdict { Verdicts, judge }
 import ../wrenmouth/archive
 import ../wrenmouth/plan { wrenmouth }
@@ -13,14 +14,15 @@ pub live streets = Ground { town: wrenmouth, survey: cabinet.survey, closed: rac
 
 pub live verdicts = match race.request {
   some(request) => judge(
-    @streets,
-    archive.survey,
-    cabinet.courses,
-    request,
-    race.limits,
-    cabinet.notes.underway,
-    leeway_cm: 100 * race.leeway_m,
-    filed: cabinet.notes.courses,
+    Inquiry(
+      @streets,
+      archive.survey,
+      cabinet.notes,
+      request,
+      limits: race.limits,
+      leeway_cm: 100 * race.leeway_m,
+    ),
+    archive.courses,
   )
   none => Verdicts {}
 }

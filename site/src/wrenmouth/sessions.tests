@@ -8,6 +8,7 @@ import ../rules/notebook { Notebook, Reading, Underway }
 import ../rules/offer { Offer, OldCourse, Request, StartArea }
 import ../rules/shortlist { Limits }
 import ../rules/town { BlockId }
+import ../search/inquiry { Inquiry }
 import ../search/verdict { Verdicts, judge }
 import ./archive
 import ./plan { wrenmouth }
@@ -55,16 +56,9 @@ pub fn Session.ground(self) -> Ground {
 }
 
 pub fn Session.verdicts_on(self, ground: Ground) -> Verdicts {
-  judge(
-    ground,
-    archive.survey,
-    @notes.courses + @archived,
-    @request,
-    @limits,
-    @notes.underway,
-    leeway_cm: @leeway_cm,
-    filed: @notes.courses,
-  )
+  inquiry =
+    Inquiry(ground, archive.survey, @notes, @request, limits: @limits, leeway_cm: @leeway_cm)
+  judge(inquiry, @archived)
 }
 
 pub fn Session.verdicts(self) -> Verdicts { @verdicts_on(@ground()) }
