@@ -1,6 +1,6 @@
 // A course, and the rules that it keeps. The search only proposes spans of street. `lay_out` is the
 // one function that can make a Course of them.
-import ./ground { Ground, Mark, is_nailed }
+import ./ground { BlockPoint, Ground, is_nailed }
 import ./town { JunctionId, Way }
 
 // Part or all of a block, with both ends given as distances along `way`. On the way back from a
@@ -14,7 +14,7 @@ pub fn Span.is_fixed_at(self, ground: Ground, cm: Int) -> Bool {
   ground.is_fixed(@way, cm)
 }
 
-pub type Spot = junction(JunctionId) | mid_block(Mark)
+pub type Spot = junction(JunctionId) | mid_block(BlockPoint)
 
 pub data Piece { span: Span, start: Spot, end: Spot, cm: Int, needs_measuring: Bool }
 
@@ -36,8 +36,8 @@ spec fn is_nailed_at_estimated_end(ground: Ground, way: Way, cm: Int) -> Bool {
 spec fn is_at(ground: Ground, spot: Spot, way: Way, cm: Int) -> Bool {
   match spot {
     :junction(id) => (cm == 0 and id == way.from) or (cm == ground.length(way) and id == way.to)
-    :mid_block(mark) => mark.way == way
-      and mark.cm == cm
+    :mid_block(point) => point.way == way
+      and point.cm == cm
       and (0 < cm < ground.length(way) or is_nailed_at_estimated_end(ground, way, cm))
   }
 }
@@ -58,7 +58,7 @@ spec fn is_on_street(ground: Ground, piece: Piece) -> Bool {
 spec fn is_guessed(ground: Ground, way: Way, spot: Spot, cm: Int) -> Bool {
   match spot {
     :junction(_) => cm != 0 and not ground.survey.block_cm.has(way.block)
-    :mid_block(mark) => not is_nailed(ground.survey, mark.way, mark.cm)
+    :mid_block(point) => not is_nailed(ground.survey, point.way, point.cm)
   }
 }
 
@@ -103,7 +103,7 @@ fn spot_at(ground: Ground, span: Span, cm: Int) -> Spot {
   way = span.way
   if cm == 0 { return :junction(way.from) }
   if cm < ground.length(way) or (not ground.is_measured(way) and span.is_fixed_at(ground, cm)) {
-    return :mid_block(Mark { way, cm })
+    return :mid_block(BlockPoint { way, cm })
   }
 
   :junction(way.to)

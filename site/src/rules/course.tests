@@ -38,7 +38,7 @@ fn there_and_back(ground: Ground, cm: Int) -> Course? {
 }
 
 test "part of a measured block needs measuring, unless it ends at a nail" {
-  ground = grid_ground(measured: "A1 B1", nails: [Mark { way: way("A1 B1"), cm: 40_00 }])
+  ground = grid_ground(measured: "A1 B1", nails: [BlockPoint { way: way("A1 B1"), cm: 40_00 }])
   cm = each(40_00, 40_01, 101_00)
   course = there_and_back(ground, cm) else panic("refused")
   expect course.cm == 2 * cm
@@ -50,14 +50,15 @@ test "a turnaround can't be outside its block" {
 }
 
 test "a nail where the plan puts a block's far end doesn't measure the block" {
-  ground = grid_ground(nails: [Mark { way: way("A1 B1"), cm: 100_00 }])
+  ground = grid_ground(nails: [BlockPoint { way: way("A1 B1"), cm: 100_00 }])
   course = along(ground, square) else panic("refused")
   expect course.pieces[0].needs_measuring
 }
 
 test "a turnaround at a block's estimated end is at the junction, unless a nail counts there" {
-  at_end = Mark { way: way("A1 B1"), cm: 100_00 }
-  nail = each(at_end, Mark { ..at_end, cm: 99_99 }, Mark { ..at_end, way: way("B1 A1") })
+  at_end = BlockPoint { way: way("A1 B1"), cm: 100_00 }
+  nail =
+    each(at_end, BlockPoint { ..at_end, cm: 99_99 }, BlockPoint { ..at_end, way: way("B1 A1") })
   pieces = laid(grid_ground(nails: [nail]), with_turn("A1 B1", 100_00, "")).pieces
   turn = pieces[pieces.size / 2].start
   expect turn == if nail == at_end { :mid_block(at_end) } else { :junction(at_end.way.to) }

@@ -1,5 +1,5 @@
 import ./grid { circuit, grid_ground, laid, way, with_turn }
-import ./ground { Ground, Mark }
+import ./ground { BlockPoint, Ground }
 import ./outline { Outline }
 import ../wrenmouth/plan { wrenmouth }
 
@@ -17,7 +17,7 @@ test "a stretch is ridden once, however many laps and directions use it" {
 }
 
 test "a new turnaround is measured from the nearest nail or measured junction" {
-  nailed = grid_ground(measured: "A1 B1", nails: [Mark { way: way("B1 A1"), cm: 30_00 }])
+  nailed = grid_ground(measured: "A1 B1", nails: [BlockPoint { way: way("B1 A1"), cm: 30_00 }])
   (from, to) = each((0, 10_00), (30_00, 25_00), (30_00, 42_50), (101_00, 90_00))
   expect stretches(nailed, with_turn("B1 A1", to, "")) == [(from, to)]
 }
@@ -29,7 +29,7 @@ test "the far end of a block that's only estimated is no place to measure from" 
 // The plan puts this block of Drovers Way at 417.27 m, and so the nail at 357.27 m.
 test "a nail from the other end counts only once its block has been read" {
   from_high_street = wrenmouth.ways("B4 C3")[0]
-  var survey = Survey { nails: [Mark { way: from_high_street, cm: 60_00 }] }
+  var survey = Survey { nails: [BlockPoint { way: from_high_street, cm: 60_00 }] }
   (reading, from, to) = each((none, 0, 350_00), (none, 0, 357_27), (some(419_28), 359_28, 350_00))
   if reading is some(cm) { survey.block_cm[from_high_street.block] = cm }
   from_park_avenue = Outline.with_turn(wrenmouth, "C3 B4", to, "")
@@ -41,13 +41,13 @@ test "doing the ride to a turnaround leaves nothing to measure, wherever it is o
   var ground = grid_ground(measured: each("", "A1 B1"))
   length = ground.length(way("A1 B1"))
   places = [1, 30_00, length - 30_00, length - 1, length]
-  ground.survey.nails.push(Mark { way: way(each("A1 B1", "B1 A1")), cm: places[each(0..5)] })
+  ground.survey.nails.push(BlockPoint { way: way(each("A1 B1", "B1 A1")), cm: places[each(0..5)] })
   there_and_back = with_turn("A1 B1", places[each(0..5)], "")
   for ride in rides_for(ground, laid(ground, there_and_back)) {
     if ride.is_whole_block {
       ground.survey.block_cm[ride.way.block] = ride.to_cm
     } else {
-      ground.survey.nails.push(Mark { way: ride.way, cm: ride.to_cm })
+      ground.survey.nails.push(BlockPoint { way: ride.way, cm: ride.to_cm })
     }
   }
 

@@ -9,7 +9,7 @@
 //  Ash Birch Cedar Dale Elm
 import ./course { Course, lay_out }
 import ./geometry { Point }
-import ./ground { Ground, Mark, Survey }
+import ./ground { BlockPoint, Ground, Survey }
 import ./outline { Outline }
 import ./town { BlockId, Junction, Street, Town, Way }
 
@@ -43,7 +43,7 @@ pub fn way(route: Str) -> Way { grid_town.ways(route)[0] }
 pub fn block(route: Str) -> BlockId { way(route).block }
 
 // The blocks along `measured` have each been found to be 101 m long.
-pub fn grid_ground(measured: Str = "", closed: [Str] = [], nails: [Mark] = []) -> Ground {
+pub fn grid_ground(measured: Str = "", closed: [Str] = [], nails: [BlockPoint] = []) -> Ground {
   block_cm = Map.of(grid_town.ways(measured), way => (way.block, 101_00))
   Ground { town: grid_town, survey: Survey { block_cm, nails }, closed: Set.of(closed.map(block)) }
 }

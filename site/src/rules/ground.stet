@@ -3,16 +3,16 @@ import json { Json }
 import ./town { BlockId, Town, Way }
 
 // A point that's `cm` along a way, from the junction where the way begins.
-pub data Mark { way: Way, cm: Int }
-pub Mark is Json
+pub data BlockPoint { way: Way, cm: Int }
+pub BlockPoint is Json
 
 // A block may turn out longer than the plan says, so there's some slack at its far end.
-pub fn Mark.is_on(self, town: Town) -> Bool {
+pub fn BlockPoint.is_on(self, town: Town) -> Bool {
   town.has_way(@way) and 0 < @cm < 2 * town.blocks[@way.block].plan_cm
 }
 
-// The measurer's figures. A nail is a mark whose distance from its junction has been measured.
-pub data Survey { block_cm: Map<BlockId, Int> = Map(), nails: List<Mark> = [] }
+// The measurer's figures. A nail is a point whose distance from its junction has been measured.
+pub data Survey { block_cm: Map<BlockId, Int> = Map(), nails: List<BlockPoint> = [] }
 
 // Whether measuring has shown that there's a nail `cm` along the way. Either it was measured from
 // this end, or it was measured from the other and the two distances add up to the block's reading.

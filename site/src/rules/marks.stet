@@ -1,7 +1,7 @@
 // Where a course's kilometer and mile marks go, and the riding that it takes to set them.
 import ./course { Course, Span, may_be_offered }
 import ./fieldwork { Ride, are_rides_for, begins_at_nearest_known_point, fixed_points, is_known }
-import ./ground { Ground, Mark, Survey, length_of }
+import ./ground { BlockPoint, Ground, Survey, length_of }
 import ./milestones { Marking, Milestone, milestones_for }
 import ./offer { Offer, is_honest }
 import ./terrain
@@ -15,13 +15,13 @@ pub table Status | label: Str {
   set            | "Set"
 }
 
-// `piece` is the index of the piece that it's on. It has no ride if it's on a known point or the
-// turnaround.
-pub data RaceMark {
+// A kilometer or mile mark. `piece` is the index of the piece that it's on. It has no ride if it's
+// on a known point or the turnaround.
+pub data Mark {
   stone: Milestone,
   lap: Int,
   piece: Int,
-  at: Mark,
+  at: BlockPoint,
   is_on_turn: Bool,
   ride: Ride?,
   status: Status,
@@ -29,7 +29,7 @@ pub data RaceMark {
 
 // Following the pieces from the start to the mark gives its distance. Where two pieces or two laps
 // meet, it's on the one that ends there.
-spec fn is_at_its_distance(mark: RaceMark, course: Course, laps: Int) -> Bool {
+spec fn is_at_its_distance(mark: Mark, course: Course, laps: Int) -> Bool {
   course.pieces.get(mark.piece) is some(piece) and {
     (span, cm, run_cm) = (piece.span, mark.at.cm, mark.stone.run_cm)
     mark.at.way == span.way
@@ -40,13 +40,13 @@ spec fn is_at_its_distance(mark: RaceMark, course: Course, laps: Int) -> Bool {
 }
 
 // A spot can be given from either end of its block.
-spec fn are_same_spot(ground: Ground, one: Mark, other: Mark) -> Bool {
+spec fn are_same_spot(ground: Ground, one: BlockPoint, other: BlockPoint) -> Bool {
   one == other
     or (other.way == one.way.reversed() and one.cm + other.cm == length_of(ground, one.way.block))
 }
 
 // No known point is nearer, and if one is as near, the runners have still to get there.
-spec fn is_ride_to(ride: Ride, at: Mark, survey: Survey, span: Span) -> Bool {
+spec fn is_ride_to(ride: Ride, at: BlockPoint, survey: Survey, span: Span) -> Bool {
   (ride.way, ride.to_cm, ride.is_whole_block) == (at.way, at.cm, false)
     and begins_at_nearest_known_point(survey, ride)
     and if is_known(survey, at.way, 2 * at.cm - ride.from_cm) {
@@ -54,7 +54,7 @@ spec fn is_ride_to(ride: Ride, at: Mark, survey: Survey, span: Span) -> Bool {
     }
 }
 
-spec fn has_true_ride(mark: RaceMark, ground: Ground, made: Offer) -> Bool {
+spec fn has_true_ride(mark: Mark, ground: Ground, made: Offer) -> Bool {
   needs_none = mark.is_on_turn or is_known(ground.survey, mark.at.way, mark.at.cm)
   mark.is_on_turn == (made.outline.turn is some(turn) and are_same_spot(ground, mark.at, turn))
     and match mark.ride {
@@ -65,7 +65,7 @@ spec fn has_true_ride(mark: RaceMark, ground: Ground, made: Offer) -> Bool {
     }
 }
 
-spec fn has_true_status(mark: RaceMark, survey: Survey, course: Course) -> Bool {
+spec fn has_true_status(mark: Mark, survey: Survey, course: Course) -> Bool {
   may_move = any piece in course.pieces { piece.needs_measuring and piece.is_whole_block() }
   is_fixed = is_known(survey, mark.at.way, mark.at.cm)
   match mark.status {
@@ -76,13 +76,13 @@ spec fn has_true_status(mark: RaceMark, survey: Survey, course: Course) -> Bool 
   }
 }
 
-spec fn is_true_mark(mark: RaceMark, ground: Ground, made: Offer) -> Bool {
+spec fn is_true_mark(mark: Mark, ground: Ground, made: Offer) -> Bool {
   is_at_its_distance(mark, made.course, made.outline.laps)
     and has_true_ride(mark, ground, made)
     and has_true_status(mark, ground.survey, made.course)
 }
 
-fn is_same_spot(ground: Ground, one: Mark, other: Mark) -> Bool {
+fn is_same_spot(ground: Ground, one: BlockPoint, other: BlockPoint) -> Bool {
   claim result == are_same_spot(ground, one, other)
 
   one == other or (other.way == one.way.reversed() and other.cm == ground.length(one.way) - one.cm)
@@ -91,7 +91,7 @@ fn is_same_spot(ground: Ground, one: Mark, other: Mark) -> Bool {
 // Of two points that are equally near, it begins at the one that the runners come from.
 fn ride_to(survey: Survey, span: Span, cm: Int) -> Ride {
   claim if not is_known(survey, span.way, cm) {
-    is_ride_to(result, Mark { way: span.way, cm }, survey, span)
+    is_ride_to(result, BlockPoint { way: span.way, cm }, survey, span)
   }
 
   (points, is_outward) = (fixed_points(survey, span.way), span.from_cm < span.to_cm)
@@ -108,7 +108,7 @@ table status_of(is_provisional: Bool, is_fixed: Bool, is_on_turn: Bool) -> Statu
   false | false | false => :ready
 }
 
-fn mark_for(ground: Ground, made: Offer, stone: Milestone) -> RaceMark {
+fn mark_for(ground: Ground, made: Offer, stone: Milestone) -> Mark {
   claim result.stone == stone
   claim if may_be_offered(made.course, ground, 0)
       and are_rides_for(made.rides, ground.survey, made.course.pieces) {
@@ -117,10 +117,10 @@ fn mark_for(ground: Ground, made: Offer, stone: Milestone) -> RaceMark {
 
   (piece, cm) = terrain.find_piece(made.course, stone.run_cm)
   span = made.course.pieces[piece].span
-  at = Mark { way: span.way, cm }
+  at = BlockPoint { way: span.way, cm }
   is_on_turn = made.outline.turn is some(turn) and is_same_spot(ground, at, turn)
   is_fixed = ground.is_fixed(at.way, cm)
-  RaceMark {
+  Mark {
     stone,
     lap: (made.outline.laps * stone.run_cm).ceil_div(made.course.cm),
     piece,
@@ -131,7 +131,7 @@ fn mark_for(ground: Ground, made: Offer, stone: Milestone) -> RaceMark {
   }
 }
 
-pub fn marks_for(ground: Ground, made: Offer, marking: Marking, wanted_cm: Int) -> List<RaceMark> {
+pub fn marks_for(ground: Ground, made: Offer, marking: Marking, wanted_cm: Int) -> List<Mark> {
   claim result.map(mark => mark.stone) == milestones_for(marking, wanted_cm)
 
   // Each of `judge`'s finalists is honest.
@@ -149,14 +149,14 @@ pub fn marks_for(ground: Ground, made: Offer, marking: Marking, wanted_cm: Int) 
 }
 
 // What the mark at `index` adds to the riding: nothing if an earlier one is on its spot.
-spec fn share_of_riding(ground: Ground, marks: [RaceMark], index: Int) -> Int {
+spec fn share_of_riding(ground: Ground, marks: [Mark], index: Int) -> Int {
   mark = marks.get(index) else return 0
   ride = mark.ride else return 0
   is_repeat = any earlier in marks[..index] { are_same_spot(ground, earlier.at, mark.at) }
   if is_repeat { 0 } else { (ride.to_cm - ride.from_cm).abs() }
 }
 
-pub fn riding_cm(ground: Ground, marks: [RaceMark]) -> Int {
+pub fn riding_cm(ground: Ground, marks: [Mark]) -> Int {
   claim result == range_list(0, marks.size).sum(index => share_of_riding(ground, marks, index))
 
   var total_cm = 0

@@ -11,20 +11,20 @@ fn offer_on(ground: Ground, outline: Outline) -> Offer {
 }
 
 // The grid is small, so these marks are at any distance that's asked for.
-fn mark_at(ground: Ground, outline: Outline, run_cm: Int) -> RaceMark {
+fn mark_at(ground: Ground, outline: Outline, run_cm: Int) -> Mark {
   mark_for(ground, offer_on(ground, outline), Milestone { unit: :kilometer, number: 1, run_cm })
 }
 
-fn stretch(mark: RaceMark) -> (Int, Int)? { mark.ride.map(ride => (ride.from_cm, ride.to_cm)) }
+fn stretch(mark: Mark) -> (Int, Int)? { mark.ride.map(ride => (ride.from_cm, ride.to_cm)) }
 
 test "marks count through the laps" {
   ground = grid_ground(measured: square)
   made = offer_on(ground, Outline { ..circuit(square), laps: 6 })
   marks = marks_for(ground, made, :both, 2400_00)
   expect marks.map(mark => (mark.stone.name(), mark.lap, mark.at, stretch(mark))) == [
-    ("Km 1", 3, Mark { way: way("B1 B2"), cm: 91_00 }, (101_00, 91_00)),
-    ("Mile 1", 4, Mark { way: way("A2 A1"), cm: 94_35 }, (101_00, 94_35)),
-    ("Km 2", 5, Mark { way: way("A2 A1"), cm: 81_00 }, (101_00, 81_00)),
+    ("Km 1", 3, BlockPoint { way: way("B1 B2"), cm: 91_00 }, (101_00, 91_00)),
+    ("Mile 1", 4, BlockPoint { way: way("A2 A1"), cm: 94_35 }, (101_00, 94_35)),
+    ("Km 2", 5, BlockPoint { way: way("A2 A1"), cm: 81_00 }, (101_00, 81_00)),
   ]
 
   expect riding_cm(ground, marks) == 10_00 + 6_65 + 20_00
@@ -39,7 +39,7 @@ test "a mark at a lap's end belongs to that lap, and is set" {
 // On the way out and on the way back, the mark is 20 m from a nail on each side.
 test "of two points that are equally near, the ride is from the one that the runners come from" {
   (first, second) = each((20_00, 60_00), (60_00, 20_00))
-  ground = grid_ground(nails: [first, second].map(cm => Mark { way: way("A1 B1"), cm }))
+  ground = grid_ground(nails: [first, second].map(cm => BlockPoint { way: way("A1 B1"), cm }))
   shape = with_turn("A1 B1", 90_00, "")
   expect stretch(mark_at(ground, shape, 40_00)) == (20_00, 40_00)
   expect stretch(mark_at(ground, shape, 140_00)) == (60_00, 40_00)
@@ -48,14 +48,14 @@ test "of two points that are equally near, the ride is from the one that the run
 test "neither a turnaround with no nail nor an unmeasured far end is ridden from" {
   shape = with_turn("A1 B1", 90_00, "")
   expect stretch(mark_at(grid_ground(), shape, 91_00)) == (0, 89_00)
-  nailed = grid_ground(nails: [Mark { way: way("A1 B1"), cm: 90_00 }])
+  nailed = grid_ground(nails: [BlockPoint { way: way("A1 B1"), cm: 90_00 }])
   expect stretch(mark_at(nailed, shape, 91_00)) == (90_00, 89_00)
 }
 
 test "a mark on the turnaround has no ride, and is set by its nail" {
   shape = with_turn("A1 B1", 90_00, "")
   (nails, status) = each((0, Status.awaiting_turn), (1, :set))
-  ground = grid_ground(nails: List.filled(nails, Mark { way: way("A1 B1"), cm: 90_00 }))
+  ground = grid_ground(nails: List.filled(nails, BlockPoint { way: way("A1 B1"), cm: 90_00 }))
   mark = mark_at(ground, shape, 90_00)
   expect (mark.is_on_turn, mark.ride, mark.status) == (true, none, status)
 }

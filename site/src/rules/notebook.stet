@@ -1,6 +1,6 @@
 // What the measurer has added to his files.
 import json { Json }
-import ./ground { Ground, Mark, Survey }
+import ./ground { BlockPoint, Ground, Survey }
 import ./offer { Offer, OldCourse }
 import ./outline { Outline }
 import ./town { BlockId, Town }
@@ -19,14 +19,14 @@ pub data Underway {
   // makes a nearer nail, which would draw the turnaround back to it. Setting a mark must never
   // change its course, so the route remembers those nails, and turns at one only when no other will
   // do.
-  own_marks: List<Mark> = [],
+  own_marks: List<BlockPoint> = [],
 }
 
 pub Underway is Json { own_marks as "passed_nails" }
 
 // A route is found by its outline and not by its old course, so that its own marks still count once
 // it's been filed.
-pub fn marks_set_for(exact: Outline, underway: [Underway]) -> List<Mark> {
+pub fn marks_set_for(exact: Outline, underway: [Underway]) -> List<BlockPoint> {
   underway.first_where(begun => begun.outline == exact)?.own_marks else []
 }
 
@@ -36,7 +36,7 @@ pub fn Underway.new(
   ground: Ground,
   wanted_cm: Int,
   underway: [Underway],
-  new_nail: Mark? = none,
+  new_nail: BlockPoint? = none,
 ) -> Underway {
   // A filed course may run past other nails too, which aren't its marks.
   earlier = marks_set_for(made.exact_outline(), underway)
@@ -57,7 +57,7 @@ pub fn Underway.is_for(self, course: Str, wanted_cm: Int) -> Bool {
 
 pub data Notebook {
   readings: List<Reading> = [],
-  nails: List<Mark> = [],
+  nails: List<BlockPoint> = [],
   courses: List<OldCourse> = [],
   // The route that he measured for last comes first.
   underway: List<Underway> = [],
@@ -69,7 +69,7 @@ pub Notebook is Json
 // that old notebooks open, and a tab with an older page can read a new one.
 data SavedNotebook {
   readings: List<Reading> = [],
-  nails: List<Mark> = [],
+  nails: List<BlockPoint> = [],
   courses: List<OldCourse> = [],
   underway: Underway? = none,
   also_underway: List<Underway> = [],
@@ -135,7 +135,7 @@ pub fn Notebook.add_reading(edit self, reading: Reading) {
   @readings.push(reading)
 }
 
-pub fn Notebook.add_nail(edit self, nail: Mark) {
+pub fn Notebook.add_nail(edit self, nail: BlockPoint) {
   claim @nails == if (old @nails).has(nail) { old @nails } else { old @nails + [nail] }
   claim identical(self, Notebook { ..old self, nails: @nails })
 
@@ -163,7 +163,7 @@ pub fn Notebook.forget_block(edit self, block: BlockId) {
     @readings.has(reading) == ((old @readings).has(reading) and reading.block != block)
   }
 
-  claim every nail: Mark {
+  claim every nail: BlockPoint {
     @nails.has(nail) == ((old @nails).has(nail) and nail.way.block != block)
   }
 
@@ -176,9 +176,9 @@ pub fn Notebook.forget_block(edit self, block: BlockId) {
 }
 
 // Any nail that was set on its block afterward may have been measured from it, and so goes too.
-pub fn Notebook.forget_nail(edit self, nail: Mark) {
+pub fn Notebook.forget_nail(edit self, nail: BlockPoint) {
   spec earlier = (old @nails)[..(old @nails).find(nail) else (old @nails).size]
-  claim every other: Mark {
+  claim every other: BlockPoint {
     @nails.has(other)
       == if other.way.block == nail.way.block {
         earlier.has(other)

@@ -6,7 +6,7 @@ test "a second reading replaces the first, and a nail is noted once" {
   var notes = Notebook {}
   for cm in [99_00, 99_50] {
     notes.add_reading(Reading { block: block("B1 C1"), cm })
-    notes.add_nail(Mark { way: way("B1 C1"), cm: 30_00 })
+    notes.add_nail(BlockPoint { way: way("B1 C1"), cm: 30_00 })
   }
 
   survey = notes.added_to(grid_ground(measured: "A1 B1").survey)
@@ -17,7 +17,7 @@ test "a second reading replaces the first, and a nail is noted once" {
 test "a reading has to be near the plan's length, and past the block's nails" {
   reading = Reading { block: block("A1 B1"), cm: each(89_99, 90_00, 110_00, 110_01) }
   expect reading.is_near_plan(grid_town) == (reading.cm is 90_00 | 110_00)
-  nailed = grid_ground(nails: [Mark { way: way("B1 A1"), cm: 90_00 }])
+  nailed = grid_ground(nails: [BlockPoint { way: way("B1 A1"), cm: 90_00 }])
   expect reading.reaches_nails(nailed) == (reading.cm > 100_00)
 }
 
@@ -28,8 +28,8 @@ test "a saved course has to follow the town's streets" {
     circuit("A1 B1 B2"),
     Outline { ..kite, laps: 0 },
     Outline { ..kite, start: 99 },
-    Outline { ..kite, turn: Mark { way: way("D1 E1"), cm: 30_00 } },
-    Outline { ..kite, turn: Mark { way: way("B1 C1"), cm: 500_00 } },
+    Outline { ..kite, turn: BlockPoint { way: way("D1 E1"), cm: 30_00 } },
+    Outline { ..kite, turn: BlockPoint { way: way("B1 C1"), cm: 500_00 } },
   )
 
   notes = Notebook { courses: [OldCourse { name: "Old", year: 2020, outline: broken }] }
@@ -40,7 +40,7 @@ test "a block's nails are forgotten with it" {
   var notes = Notebook {}
   for route in ["A1 B1", "B1 C1"] {
     notes.add_reading(Reading { block: block(route), cm: 99_00 })
-    notes.add_nail(Mark { way: way(route), cm: 90_00 })
+    notes.add_nail(BlockPoint { way: way(route), cm: 90_00 })
   }
 
   notes.forget_block(block("A1 B1"))
@@ -51,7 +51,7 @@ test "a block's nails are forgotten with it" {
 // The measurer sets nails by the rides that he's given, from either end of two blocks. One of them
 // is in the wrong place, and so is any that he measures from a wrong one.
 test "once a mistaken nail is removed, no nail that rests on it passes for measured" (seed: u32) {
-  var rng = random.new(seed), notes = Notebook {}, wrong = List<Mark>()
+  var rng = random.new(seed), notes = Notebook {}, wrong = List<BlockPoint>()
   mistake = rng.below(8)
   for step in 0..8 {
     ground = Ground {
@@ -61,7 +61,7 @@ test "once a mistaken nail is removed, no nail that rests on it passes for measu
 
     shape = with_turn(["A1 B1", "B1 A1", "B1 C1", "C1 B1"][rng.below(4)], 1 + rng.below(99_00), "")
     [ride] = rides_for(ground, laid(ground, shape)) else continue
-    nail = Mark { way: ride.way, cm: ride.to_cm }
+    nail = BlockPoint { way: ride.way, cm: ride.to_cm }
     if step == mistake
         or Survey { ..ground.survey, nails: wrong }.nails_along(ride.way).has(ride.from_cm) {
       wrong.push(nail)
@@ -92,7 +92,8 @@ test "each old course has one route underway for each distance, until the course
 
 test "a route stays underway until the last of its measurements is removed" {
   kite = Underway { ..route_for("A", 1), outline: with_turn("A2 A1 B1 C1", 30_00, "B1 B2 A2") }
-  (nail, elsewhere) = (Mark { way: way("B1 C1"), cm: 30_00 }, Mark { way: way("D1 E1"), cm: 30_00 })
+  (nail, elsewhere) =
+    (BlockPoint { way: way("B1 C1"), cm: 30_00 }, BlockPoint { way: way("D1 E1"), cm: 30_00 })
   var notes = Notebook { nails: [nail, elsewhere], underway: [kite] }
   for route in ["B2 A2", "D3 E3"] {
     notes.add_reading(Reading { block: block(route), cm: 99_00 })
@@ -107,7 +108,7 @@ test "a route stays underway until the last of its measurements is removed" {
 
 test "a nail on any of a route's blocks keeps it underway, from either end" {
   kite = Underway { ..route_for("A", 1), outline: with_turn("A2 A1 B1 C1", 30_00, "B1 B2 A2") }
-  [kept, other] = [each("A2 A1", "B1 A1", "B2 A2"), "D1 E1"].map(route => Mark {
+  [kept, other] = [each("A2 A1", "B1 A1", "B2 A2"), "D1 E1"].map(route => BlockPoint {
     way: way(route),
     cm: 30_00,
   }) else panic("there are two")

@@ -3,7 +3,7 @@ import json { Json }
 import ./course { Course, Piece, lay_out, may_be_offered }
 import ./fieldwork { Ride, are_rides_for }
 import ./geometry { Point }
-import ./ground { Ground, Mark, Survey, length_of }
+import ./ground { BlockPoint, Ground, Survey, length_of }
 import ./outline {
   Outline, hides_no_turn, is_lap_of, laps_add_up, length_of_lap, length_of_spans,
   turns_only_where_named,
@@ -54,12 +54,12 @@ pub fn Offer.first_lap(self) -> [Piece] {
 // Its route, turning on the exact spot.
 pub fn Offer.exact_outline(self) -> Outline {
   turn = @outline.turn else return @outline
-  Outline { ..@outline, turn: Mark { way: turn.way, cm: turn.cm - @past_exact_cm } }
+  Outline { ..@outline, turn: BlockPoint { way: turn.way, cm: turn.cm - @past_exact_cm } }
 }
 
-// Whether the mark is on the exact spot or beyond it, and short of the turnaround.
-pub fn Offer.runs_past(self, mark: Mark) -> Bool {
-  @outline.turn is some(turn) and mark.way == turn.way and 0 < turn.cm - mark.cm <= @past_exact_cm
+// Whether the point is on the exact spot or beyond it, and short of the turnaround.
+pub fn Offer.runs_past(self, point: BlockPoint) -> Bool {
+  @outline.turn is some(turn) and point.way == turn.way and 0 < turn.cm - point.cm <= @past_exact_cm
 }
 
 // Pulling the turnaround back by `past_exact_cm` leaves the course long enough, and a centimeter
@@ -91,8 +91,8 @@ pub proof fn shares_exact_spot(
   ground: Ground,
   made: Offer,
   moved: Offer,
-  exact: Mark,
-  nail: Mark,
+  exact: BlockPoint,
+  nail: BlockPoint,
   wanted_cm: Int,
 ) {
   require has_true_exact_spot(made, ground, wanted_cm)
@@ -161,7 +161,7 @@ pub spec fn is_honest(made: Offer, ground: Ground, wanted_cm: Int) -> Bool {
 // Nails don't move the runners, so a route has the same marshals whichever of them are set.
 pub proof fn nails_leave_marshals_alone(
   ground: Ground,
-  nails: List<Mark>,
+  nails: List<BlockPoint>,
   before: Offer,
   after: Offer,
   wanted_cm: Int,

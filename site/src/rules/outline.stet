@@ -1,7 +1,7 @@
 // The shape of a course, without any lengths.
 import json { Json }
 import ./course { Span, whole_blocks }
-import ./ground { Ground, Mark, is_nailed, length_of, length_of_all }
+import ./ground { BlockPoint, Ground, is_nailed, length_of, length_of_all }
 import ./town { JunctionId, Town, Way, retrace }
 
 pub const max_laps = 10
@@ -10,7 +10,7 @@ pub const max_laps = 10
 pub data Outline {
   start: JunctionId,
   out: List<Way>,
-  turn: Mark? = none,
+  turn: BlockPoint? = none,
   back: List<Way> = [],
   laps: Int = 1,
 }
@@ -26,7 +26,7 @@ pub fn Outline.circuit(town: Town, route: Str) -> Outline {
 // The same with a turnaround, which is `cm` along the last block of `out`.
 pub fn Outline.with_turn(town: Town, out: Str, cm: Int, back: Str) -> Outline {
   ways = town.ways(out)
-  turn = Mark { way: ways[ways.size - 1], cm }
+  turn = BlockPoint { way: ways[ways.size - 1], cm }
   Outline { start: ways[0].from, out: ways[..ways.size - 1], turn, back: town.ways(back) }
 }
 
@@ -66,7 +66,7 @@ pub fn Outline.without_spur(self) -> Outline {
 }
 
 // Adds a spur at the foot, which follows `approach` and then goes to `turn`.
-pub fn Outline.with_spur(self, approach: [Way], turn: Mark) -> Outline {
+pub fn Outline.with_spur(self, approach: [Way], turn: BlockPoint) -> Outline {
   Outline { ..self, out: @out + approach, turn, back: retrace(approach) + @back }
 }
 
@@ -115,14 +115,14 @@ pub fn Outline.starting_at(self, start: JunctionId) -> Outline? {
 
 // Unless the turnaround's own distance is known, the last stretch to it will be marked as needing
 // measurement. Such a stretch never runs past a nail.
-spec fn passes_no_nail_unmeasured(ground: Ground, turn: Mark, from_cm: Int) -> Bool {
+spec fn passes_no_nail_unmeasured(ground: Ground, turn: BlockPoint, from_cm: Int) -> Bool {
   ground.survey.block_cm.get(turn.way.block) == turn.cm
     or is_nailed(ground.survey, turn.way, turn.cm)
     or every cm in from_cm + 1..turn.cm { not is_nailed(ground.survey, turn.way, cm) }
 }
 
 // The spans go from the junction to the turnaround and back, and stop nowhere but at a nail.
-spec fn is_there_and_back(ground: Ground, spans: [Span], turn: Mark) -> Bool {
+spec fn is_there_and_back(ground: Ground, spans: [Span], turn: BlockPoint) -> Bool {
   ends = spans.map(span => (span.from_cm, span.to_cm))
   nail = spans.first()?.to_cm else 0
   is_split = nail < turn.cm and is_nailed(ground.survey, turn.way, nail)
@@ -165,7 +165,7 @@ pub spec fn turns_only_where_named(spans: [Span], outline: Outline) -> Bool {
   outline.laps >= 1 and every i in 1..spans.size / outline.laps {
     (before, after) = (spans[i - 1], spans[i])
     if before.way.block == after.way.block and facing(before) != facing(after) {
-      after.is_turn and outline.turn == Mark { way: after.way, cm: after.from_cm }
+      after.is_turn and outline.turn == BlockPoint { way: after.way, cm: after.from_cm }
     }
   }
 }
@@ -179,7 +179,7 @@ pub proof fn hides_no_turn(ground: Ground, spans: [Span], outline: Outline) {
 
 // To a turnaround and back. If there's a nail on the way, the street up to it is measured already,
 // so it's a span of its own.
-fn turn_spans(ground: Ground, turn: Mark) -> List<Span> {
+fn turn_spans(ground: Ground, turn: BlockPoint) -> List<Span> {
   claim is_there_and_back(ground, result, turn)
 
   way = turn.way
@@ -257,7 +257,7 @@ proof fn whole_blocks_add_up(ground: Ground, spans: [Span], ways: [Way]) {
   }
 }
 
-proof fn turn_adds_up(ground: Ground, spans: [Span], turn: Mark) {
+proof fn turn_adds_up(ground: Ground, spans: [Span], turn: BlockPoint) {
   require is_there_and_back(ground, spans, turn) and every span in spans { span.to_cm >= 0 }
   claim length_of_spans(spans) == 2 * turn.cm
 }

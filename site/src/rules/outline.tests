@@ -7,7 +7,7 @@ test "the spur is the part that's run both ways, and can be taken off and put ba
   rest = kite.without_spur()
   expect rest.ways() == grid_town.ways("A2 A1 B1 B2 A2")
   expect rest.foot() == grid_town.junction("B1")
-  expect rest.with_spur([way("B1 C1")], Mark { way: way("C1 D1"), cm: 30_00 }) == kite
+  expect rest.with_spur([way("B1 C1")], BlockPoint { way: way("C1 D1"), cm: 30_00 }) == kite
 }
 
 test "a circuit can start at any junction that it passes" {
@@ -25,7 +25,7 @@ test "a new start leaves out the street that only led to the old one" {
 }
 
 test "the last nail before a turnaround splits its block" {
-  nails = [10_00, 20_00, 50_00].map(cm => Mark { way: way("C1 D1"), cm })
+  nails = [10_00, 20_00, 50_00].map(cm => BlockPoint { way: way("C1 D1"), cm })
   spans = with_turn("C1 D1", 30_00, "").spans(grid_ground(nails: nails))
   expect spans.map(span => span.to_cm) == [20_00, 30_00, 20_00, 0]
 }

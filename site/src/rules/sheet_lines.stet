@@ -22,7 +22,8 @@ pub Line is csv.Csv
 fn spot_name(streets: Ground, way: Way, spot: Spot) -> Text {
   match spot {
     :junction(id) => streets.town.name_from(id, streets.town.street(way))
-    :mid_block(mark) if streets.survey.nails_along(way).has(mark.cm) => "nail at {exact(mark.cm)}"
+    :mid_block(point) if streets.survey.nails_along(way).has(point.cm) =>
+      "nail at {exact(point.cm)}"
     :mid_block(_) => "new turnaround"
   }
 }
@@ -38,7 +39,7 @@ fn goal_name(streets: Ground, piece: Piece) -> Text {
   }
 }
 
-// Each piece has a line, in order, with its street, its length, its mark and the distance so far.
+// Each piece has a line, in order, with its street, its length, its status and the total so far.
 spec fn lists(lines: [Line], streets: Ground, pieces: [Piece]) -> Bool {
   lines.size == pieces.size and every i, line in lines {
     line.number == i + 1

@@ -41,9 +41,9 @@ spec fn junction_height(ground: Ground, id: JunctionId) -> Int {
 spec fn height_of(ground: Ground, spot: Spot) -> Int {
   match spot {
     :junction(id) => junction_height(ground, id)
-    :mid_block(mark) => {
-      (from, to) = (junction_height(ground, mark.way.from), junction_height(ground, mark.way.to))
-      from + (to - from) * mark.cm / max(ground.length(mark.way), 1)
+    :mid_block(point) => {
+      (from, to) = (junction_height(ground, point.way.from), junction_height(ground, point.way.to))
+      from + (to - from) * point.cm / max(ground.length(point.way), 1)
     }
   }
 }

@@ -1,5 +1,5 @@
 import ./grid { circuit, grid_ground, grid_town, laid, with_turn }
-import ./ground { Mark, Survey }
+import ./ground { BlockPoint, Survey }
 import ./outline { Outline }
 import ../wrenmouth/plan { wrenmouth }
 
@@ -40,7 +40,7 @@ test "a corner in Wrenmouth is sharp just when its streets are less than 70 degr
     for home in exits {
       for away in exits {
         (a, b) = (first_step(home), first_step(away))
-        turn = Mark { way: away, cm: min(turn_cm, streets.length(away)) }
+        turn = BlockPoint { way: away, cm: min(turn_cm, streets.length(away)) }
         shape = Outline { start: home.to, out: [home.reversed()], turn, back: [home] }
         corners = sharp_turns(streets, laid(streets, shape))
         if a.x * b.x + a.y * b.y > cosine_of_70 {
@@ -62,7 +62,7 @@ test "one marshal serves a junction on every lap" {
 test "a turnaround has its block's far marshal just when it's at that end, nailed or not" {
   (short_cm, is_nailed) = (each(0, 1), each(false, true))
   for way in wrenmouth.exits.flat_map(ways => ways) {
-    turn = Mark { way, cm: wrenmouth.blocks[way.block].plan_cm - short_cm }
+    turn = BlockPoint { way, cm: wrenmouth.blocks[way.block].plan_cm - short_cm }
     streets = Ground {
       town: wrenmouth,
       survey: Survey { nails: if is_nailed { [turn] } else { [] } },

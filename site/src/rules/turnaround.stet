@@ -1,5 +1,5 @@
 // Where a turnaround has to be, and how far it is from where it was.
-import ./ground { Ground, Mark }
+import ./ground { BlockPoint, Ground }
 import ./outline { Outline }
 
 // How long the spur has to be, one way, when the rest of a lap is `rest_cm`.
@@ -37,20 +37,23 @@ pub fn place(lengths: [Int], reach_cm: Int) -> (Int, Int)? {
 // What became of an old course's turnaround. Distances are along the street, in centimeters.
 pub type Move = never_had | dropped | added | stays | farther(Int) | nearer(Int) | elsewhere
 
-// How far past `mark` the outline's turnaround is, if its spur goes along the mark's way.
-fn distance_past(ground: Ground, outline: Outline, mark: Mark) -> Int? {
+// How far past `point` the outline's turnaround is, if its spur goes along the point's way.
+fn distance_past(ground: Ground, outline: Outline, point: BlockPoint) -> Int? {
   spur = outline.spur()
-  at = try spur.find(mark.way)
-  ground.total_length(spur[at..spur.size - 1]) + (try outline.turn).cm - mark.cm
+  at = try spur.find(point.way)
+  ground.total_length(spur[at..spur.size - 1]) + (try outline.turn).cm - point.cm
 }
 
-// Returns none if the mark's block hasn't been measured.
-fn from_far_end(ground: Ground, mark: Mark) -> Mark? {
-  Mark { way: mark.way.reversed(), cm: (try ground.survey.block_cm.get(mark.way.block)) - mark.cm }
+// Returns none if the point's block hasn't been measured.
+fn from_far_end(ground: Ground, point: BlockPoint) -> BlockPoint? {
+  BlockPoint {
+    way: point.way.reversed(),
+    cm: (try ground.survey.block_cm.get(point.way.block)) - point.cm,
+  }
 }
 
 // On a measured block, a place can be given from either end.
-spec fn is_same_place(ground: Ground, was: Mark?, now: Mark?) -> Bool {
+spec fn is_same_place(ground: Ground, was: BlockPoint?, now: BlockPoint?) -> Bool {
   (some(one), some(other)) = (was, now) else return false
   one == other
     or (other.way == one.way.reversed()
@@ -58,7 +61,12 @@ spec fn is_same_place(ground: Ground, was: Mark?, now: Mark?) -> Bool {
 }
 
 // This says which kind of move it is, and leaves the distance to the tests.
-pub spec fn is_kind_of_move(ground: Ground, move: Move, was: Mark?, now: Mark?) -> Bool {
+pub spec fn is_kind_of_move(
+  ground: Ground,
+  move: Move,
+  was: BlockPoint?,
+  now: BlockPoint?,
+) -> Bool {
   match move {
     :never_had => was is none and now is none
     :added => was is none and now is not none

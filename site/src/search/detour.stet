@@ -1,5 +1,5 @@
 // Ways round closures.
-import ../rules/ground { Ground, Mark }
+import ../rules/ground { BlockPoint, Ground }
 import ../rules/outline { Outline, straighten }
 import ../rules/town { JunctionId, Way }
 
@@ -71,7 +71,7 @@ pub fn around_closures(ground: Ground, aim: Aim, outline: Outline) -> Outline? {
 
   // A loop's two parts are mended apart, so one may now come back the way that the other went.
   if outline.turn is none and out.last() is some(last) and back.first() == last.reversed() {
-    turn = Mark { way: last, cm: ground.length(last) }
+    turn = BlockPoint { way: last, cm: ground.length(last) }
     return Outline { ..outline, out: out[..out.size - 1], turn, back: back[1..] }
   }
 

@@ -1,5 +1,5 @@
 // Brings an outline to the wanted distance by moving its turnaround.
-import ../rules/ground { Ground, Mark, length_of_all, retracing_keeps_length }
+import ../rules/ground { BlockPoint, Ground, length_of_all, retracing_keeps_length }
 import ../rules/outline { Outline, length_of_lap }
 import ../rules/town { Way }
 import ../rules/turnaround
@@ -65,7 +65,7 @@ pub fn fit_to(ground: Ground, aim: Aim, outline: Outline, wanted_cm: Int) -> Out
   (at, cm) = turnaround.place(found.path.map(way => ground.length(way)), reach_cm)
     else panic("the spur was grown to this length")
   opened = opened_for(rest, found)
-  fitted = opened.with_spur(found.path[..at], Mark { way: found.path[at], cm })
+  fitted = opened.with_spur(found.path[..at], BlockPoint { way: found.path[at], cm })
   prove length_of_all(ground, found.path[..at]) + cm == reach_cm
   prove length_of_all(ground, opened.out) + length_of_all(ground, opened.back)
     == length_of_lap(ground, rest)

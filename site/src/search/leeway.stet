@@ -1,5 +1,5 @@
 // Turns a course at a nail that's already there, to save setting a new one on its exact spot.
-import ../rules/ground { Ground, Mark, is_nailed }
+import ../rules/ground { BlockPoint, Ground, is_nailed }
 import ../rules/notebook { marks_set_for }
 import ../rules/offer { Offer, Request, make_offer, shares_exact_spot }
 import ../rules/outline { Outline }
@@ -8,7 +8,13 @@ import ./inquiry { Inquiry }
 import ./search { answers, answers_within, is_near }
 
 // The same route with its turnaround at `nail`. Returns none if it's then over 1% or a limit.
-fn turned_at(ground: Ground, made: Offer, nail: Mark, request: Request, limits: Limits) -> Offer? {
+fn turned_at(
+  ground: Ground,
+  made: Offer,
+  nail: BlockPoint,
+  request: Request,
+  limits: Limits,
+) -> Offer? {
   claim (result is not none)
     == (make_offer(ground, made.source, Outline { ..made.outline, turn: nail }, request.wanted_cm)
         is some(moved)
@@ -40,8 +46,8 @@ fn turned_at(ground: Ground, made: Offer, nail: Mark, request: Request, limits: 
 
 // The nails on the block of `exact` that the leeway reaches. One before it would leave a course
 // short.
-fn nails_within(ground: Ground, exact: Mark, leeway_cm: Int) -> List<Mark> {
-  claim every nail: Mark {
+fn nails_within(ground: Ground, exact: BlockPoint, leeway_cm: Int) -> List<BlockPoint> {
+  claim every nail: BlockPoint {
     result.has(nail)
       == (nail.way == exact.way
         and exact.cm < nail.cm <= exact.cm + leeway_cm
@@ -50,12 +56,12 @@ fn nails_within(ground: Ground, exact: Mark, leeway_cm: Int) -> List<Mark> {
 
   ground.survey.nails_along(exact.way)
     .filter(cm => 0 < cm - exact.cm <= leeway_cm)
-    .map(cm => Mark { way: exact.way, cm })
+    .map(cm => BlockPoint { way: exact.way, cm })
 }
 
 // It needs less measuring, or as little and is no farther out, unless `other` turns at one of the
 // route's own marks.
-spec fn is_as_good(chosen: Offer, other: Offer, own_marks: [Mark]) -> Bool {
+spec fn is_as_good(chosen: Offer, other: Offer, own_marks: [BlockPoint]) -> Bool {
   chosen.fresh_cm < other.fresh_cm
     or (chosen.fresh_cm == other.fresh_cm
       and (chosen.past_exact_cm <= other.past_exact_cm
@@ -63,7 +69,7 @@ spec fn is_as_good(chosen: Offer, other: Offer, own_marks: [Mark]) -> Bool {
 }
 
 // The nearest nail wins. But setting a mark mustn't change its course, so its own come last.
-fn best_of(choices: [Offer], own_marks: [Mark]) -> Offer {
+fn best_of(choices: [Offer], own_marks: [BlockPoint]) -> Offer {
   claim any choice in choices { identical(choice, result) }
   claim every other in choices { is_as_good(result, other, own_marks) }
 

@@ -12,7 +12,7 @@ const five_laps = Outline { ..with_turn("A1 A2 B2 C2 C1 D1", 1_00, "C1 C2 B2 A2 
 const dash =
   with_turn("A3 A2 A1 B1 B2 B3 C3 C2 C1 D1 D2 E2", 77_00, "D2 D1 C1 C2 C3 B3 B2 B1 A1 A2 A3")
 
-fn nail(route: Str, cm: Int) -> Mark { Mark { way: way(route), cm } }
+fn nail(route: Str, cm: Int) -> BlockPoint { BlockPoint { way: way(route), cm } }
 
 // The race is just as long as the outline.
 fn offered(
@@ -96,7 +96,7 @@ test "a course with no turnaround is left alone" {
 }
 
 // The course turns at 84 m, and a mark is set short of that. Another nail may be set afterward.
-fn turn_after_marking(mark_cm: Int, leeway_cm: Int, later: [Mark] = []) -> Int? {
+fn turn_after_marking(mark_cm: Int, leeway_cm: Int, later: [BlockPoint] = []) -> Int? {
   (old_nail, mark) = (nail("D2 E2", 84_00), nail("D2 E2", mark_cm))
   before = grid_ground(nails: [old_nail])
   begun = Underway(offered(before, dash, 10_00), before, 2154_00, [], new_nail: mark)
@@ -117,12 +117,12 @@ test "a nearer nail that isn't one of the route's marks is still preferred" {
 
 // Walks out from the exact spot a centimeter at a time, to the first nail that will do. A filed
 // course may run on past that, so the trials that are held to this have none.
-fn turn_by_walking(trial: Session, exact: Outline) -> Mark? {
+fn turn_by_walking(trial: Session, exact: Outline) -> BlockPoint? {
   (spot, ground, wanted_cm) = (try exact.turn, trial.ground(), trial.request.wanted_cm)
   measured = ground.survey.block_cm.get(spot.way.block)
   nails = ground.survey.nails.filter(nail => nail.way.block == spot.way.block)
   for cm in spot.cm - trial.leeway_cm..=spot.cm + trial.leeway_cm {
-    turn = Mark { way: spot.way, cm }
+    turn = BlockPoint { way: spot.way, cm }
     if not nails.any(nail => nail == turn or (nail.way != turn.way and measured == nail.cm + cm)) {
       continue
     }

@@ -1,6 +1,6 @@
 // Tries the ways of reusing one old course: where to start, which detours to take, how many laps
 // to run, and where the turnaround goes.
-import ../rules/ground { Ground, Mark, is_nailed }
+import ../rules/ground { BlockPoint, Ground, is_nailed }
 import ../rules/notebook { Underway }
 import ../rules/offer {
   Offer, OldCourse, Request, StartArea, has_true_exact_spot, is_honest, make_offer,
@@ -65,7 +65,7 @@ fn starts_in(town: Town, area: StartArea, outline: Outline) -> List<JunctionId> 
 fn cut_at_closure(ground: Ground, outline: Outline) -> Outline {
   spur = outline.spur()
   at = spur.find_where(way => not ground.is_open(way)) else return outline
-  outline.without_spur().with_spur(spur[..at], Mark { way: spur[at], cm: 1 })
+  outline.without_spur().with_spur(spur[..at], BlockPoint { way: spur[at], cm: 1 })
 }
 
 spec fn is_fit(shape: Outline, ground: Ground, start: JunctionId, wanted_cm: Int) -> Bool {

@@ -140,12 +140,12 @@ test "a course isn't ruled out if some number of laps would fit" (seed: u32) {
   }
 }
 
-// Whether the runners pass the mark just `by_cm` before they turn.
-fn is_before_turn(ground: Ground, shape: Outline, mark: Mark, by_cm: Int) -> Bool {
+// Whether the runners pass the point just `by_cm` before they turn.
+fn is_before_turn(ground: Ground, shape: Outline, point: BlockPoint, by_cm: Int) -> Bool {
   turn = shape.turn else return false
   var left_cm = ground.total_length(shape.out) + turn.cm
   for way in shape.out + [turn.way] {
-    if way == mark.way and left_cm - mark.cm == by_cm { return true }
+    if way == point.way and left_cm - point.cm == by_cm { return true }
     left_cm -= ground.length(way)
   }
 

@@ -1,6 +1,6 @@
 // When a route that's underway stays its course's finalist, and when it's let go.
 import random
-import ../rules/ground { Ground, Mark }
+import ../rules/ground { BlockPoint, Ground }
 import ../rules/notebook { Underway }
 import ../rules/offer { Offer, Request, StartArea }
 import ../rules/outline { Outline }
@@ -25,7 +25,7 @@ fn draw_unfinished(finalists: [Offer], edit rng: random.Rng) -> Offer? {
 // The turnaround would have to go past its block's end, where the course is or nothing is open.
 fn has_run_out_of_street(ground: Ground, shape: Outline, wanted_cm: Int) -> Bool {
   way = shape.turn?.way else return false
-  longest = Outline { ..shape, turn: Mark { way, cm: ground.length(way) } }
+  longest = Outline { ..shape, turn: BlockPoint { way, cm: ground.length(way) } }
   is_blocked = shape.ways().any(other => other.from == way.to)
     or wrenmouth.exits[way.to].all(
       onward => onward.block == way.block or not ground.is_open(onward)

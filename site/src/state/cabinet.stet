@@ -2,7 +2,7 @@
 import json
 import storage
 import unicode
-import ../rules/ground { Mark }
+import ../rules/ground { BlockPoint }
 import ../rules/notebook { Notebook, Reading, Underway }
 import ../rules/town { BlockId }
 import ../wrenmouth/archive
@@ -28,7 +28,7 @@ pub fn record_block(reading: Reading, route: Underway) {
   })
 }
 
-pub fn record_nail(nail: Mark, route: Underway) {
+pub fn record_nail(nail: BlockPoint, route: Underway) {
   @saved.change(it => {
     it.add_nail(nail)
     it.put_underway(route)
@@ -36,7 +36,7 @@ pub fn record_nail(nail: Mark, route: Underway) {
 }
 
 pub fn forget_block(block: BlockId) { @saved.change(it => it.forget_block(block)) }
-pub fn forget_nail(nail: Mark) { @saved.change(it => it.forget_nail(nail)) }
+pub fn forget_nail(nail: BlockPoint) { @saved.change(it => it.forget_nail(nail)) }
 
 pub fn has_name(name: Str) -> Bool {
   names = @courses.map(filed => filed.name) + archive.detours.map(filed => filed.name)

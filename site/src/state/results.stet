@@ -1,6 +1,6 @@
 // The search's results, which follow the race and the files, and which of them is being looked at.
-import ../rules/ground { Ground, Mark }
-import ../rules/marks { RaceMark, marks_for }
+import ../rules/ground { BlockPoint, Ground }
+import ../rules/marks { Mark, marks_for }
 import ../rules/notebook { Reading, Underway }
 import ../rules/offer { Offer }
 import ../search/inquiry { Inquiry }
@@ -35,13 +35,13 @@ pub live chosen: Offer? = @verdicts.finalists.min_by(made => made.source.name !=
 pub fn choose(name: Str) { @chosen_name = name }
 
 // The marks are worked out after the search, so they have no say in it.
-pub fn marks_of(made: Offer) -> List<RaceMark> {
+pub fn marks_of(made: Offer) -> List<Mark> {
   request = race.request else return []
   marks_for(@streets, made, race.marking, request.wanted_cm)
 }
 
 // Keeps a finalist on the screen, and on the same route, however a measurement reorders the rest.
-fn stay_on(made: Offer, new_nail: Mark? = none) -> Underway {
+fn stay_on(made: Offer, new_nail: BlockPoint? = none) -> Underway {
   wanted_cm = race.request?.wanted_cm else panic("an offer answers a request")
   choose(made.source.name)
   Underway(made, @streets, wanted_cm, cabinet.notes.underway, new_nail: new_nail)
@@ -49,6 +49,6 @@ fn stay_on(made: Offer, new_nail: Mark? = none) -> Underway {
 
 pub fn record_block(made: Offer, reading: Reading) { cabinet.record_block(reading, stay_on(made)) }
 
-pub fn record_nail(made: Offer, nail: Mark) {
+pub fn record_nail(made: Offer, nail: BlockPoint) {
   cabinet.record_nail(nail, stay_on(made, new_nail: nail))
 }

@@ -1,7 +1,7 @@
 // What was saved, by any version of the page or by hand, either opens as it did or is set aside.
 import json
 import test_tabs { css, open_tab, role }
-import ../rules/ground { Mark }
+import ../rules/ground { BlockPoint }
 import ../rules/notebook { Notebook, Reading, Underway }
 import ../rules/outline { Outline }
 import ../wrenmouth/plan { wrenmouth }
@@ -142,7 +142,7 @@ test "a saved notebook with anything that isn't on the plan is set aside" {
   round_trip = Underway { ..one_way, outline: Outline.circuit(wrenmouth, "B4 C3 C4 B4") }
   notes = each(
     Notebook { readings: [Reading { block: way.block, cm: 4172_70 }] },
-    Notebook { nails: [Mark { way, cm: 0 }] },
+    Notebook { nails: [BlockPoint { way, cm: 0 }] },
     Notebook { underway: [one_way] },
     Notebook { underway: [round_trip, one_way] },
   )

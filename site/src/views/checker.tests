@@ -1,7 +1,7 @@
 // Reads a measurement sheet as a stranger would, with the street plan and the measurer's figures,
 // and holds it to the rules in SPEC.md. It uses none of the code that lays out or marks a course.
 import ../rules/distance { exact }
-import ../rules/ground { Mark }
+import ../rules/ground { BlockPoint }
 import ../rules/marks { riding_cm }
 import ../rules/sheet_lines { Line }
 import ../rules/town { BlockId, JunctionId, Way }
@@ -57,7 +57,7 @@ fn way_of(line: Line, at: Place) -> Way {
 // Where a name is, how far along the way that is, and whether the distance is known by measuring.
 data Sighting { place: Place, cm: Int, is_known: Bool }
 
-fn find(race: Session, way: Way, name: Str, turn: Mark?) -> Sighting {
+fn find(race: Session, way: Way, name: Str, turn: BlockPoint?) -> Sighting {
   measured = measured_cm(race, way.block)
   length = measured else wrenmouth.blocks[way.block].plan_cm
   if name == name_of(way, way.from) {
@@ -77,7 +77,13 @@ fn find(race: Session, way: Way, name: Str, turn: Mark?) -> Sighting {
 }
 
 // The sheet has to lead from the start to the same turnaround as the card gives.
-pub fn check_sheet(race: Session, lines: [Line], start: JunctionId, turn: Mark?, length_cm: Int) {
+pub fn check_sheet(
+  race: Session,
+  lines: [Line],
+  start: JunctionId,
+  turn: BlockPoint?,
+  length_cm: Int,
+) {
   var at = Place.junction(start), total_cm = 0
   for i, line in lines {
     way = way_of(line, at)
@@ -112,7 +118,7 @@ test "every finalist's sheet can be followed on the plan, and keeps the rules" (
 // A line of the sheet, as distances along its block.
 data Leg { way: Way, from_cm: Int, to_cm: Int, is_whole_estimate: Bool }
 
-fn legs_of(race: Session, lines: [Line], start: JunctionId, turn: Mark?) -> List<Leg> {
+fn legs_of(race: Session, lines: [Line], start: JunctionId, turn: BlockPoint?) -> List<Leg> {
   var at = Place.junction(start), legs = List<Leg>()
   for line in lines {
     way = way_of(line, at)
@@ -162,7 +168,7 @@ pub fn marks_by_sheet(
   race: Session,
   lines: [Line],
   start: JunctionId,
-  turn: Mark?,
+  turn: BlockPoint?,
   laps: Int,
 ) -> (List<ShownMark>, Text) {
   legs = legs_of(race, lines, start, turn)

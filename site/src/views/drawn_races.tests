@@ -3,7 +3,7 @@ import json
 import random
 import test_tabs { BrowserTab, css, open_blank_tab }
 import ../rules/distance { exact }
-import ../rules/ground { Mark }
+import ../rules/ground { BlockPoint }
 import ../rules/notebook { Reading, Underway }
 import ../rules/offer { Offer }
 import ../rules/sheet_lines { Line }
@@ -83,7 +83,7 @@ fn start_on_card(tab: BrowserTab) -> JunctionId {
   start
 }
 
-fn turn_on_card(tab: BrowserTab) -> Mark? {
+fn turn_on_card(tab: BrowserTab) -> BlockPoint? {
   said = try tab.texts(css(".changes li:last-child p")).first()
   (street, some(rest)) = said.cut_text(", ") else panic("{said} has no distance")
   (length, some(ends)) = rest.cut_text(" from ") else panic("{said} has no direction")
@@ -92,7 +92,7 @@ fn turn_on_card(tab: BrowserTab) -> Mark? {
       and ends == "{end_name(exit, exit.from)} toward {end_name(exit, exit.to)}."
   }) else panic("{said} isn't one place")
 
-  Mark { way, cm: shown_cm(length) }
+  BlockPoint { way, cm: shown_cm(length) }
 }
 
 // A figure that comes from the plan can always be put right, and one that's measured isn't asked
@@ -183,7 +183,7 @@ fn record_a_ride(tab: BrowserTab, edit race: Session, made: Offer) {
     race.notes.add_reading(Reading { block: ride.way.block, cm })
   } else {
     set_nail(tab)
-    race.notes.add_nail(Mark { way: ride.way, cm: ride.to_cm })
+    race.notes.add_nail(BlockPoint { way: ride.way, cm: ride.to_cm })
   }
 
   race.notes.put_underway(Underway {

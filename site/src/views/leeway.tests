@@ -1,7 +1,7 @@
 // Turning at a nail that's already there.
 import json
 import test_tabs { BrowserTab, css, open_tab }
-import ../rules/ground { Mark }
+import ../rules/ground { BlockPoint }
 import ../rules/notebook { Notebook }
 import ../wrenmouth/plan { wrenmouth }
 import ./steps {
@@ -125,7 +125,7 @@ test "a nail that would leave the course short isn't used" {
 // The exact spot is 20.41 m into Willow Gate by the plan, and the reading pulls it back a meter.
 test "the nail's distance is an estimate while a reading may move the exact spot" {
   tab = open_with(5, course: "Heron Park 5K")
-  nail = Mark { way: wrenmouth.ways("L3 C1")[0], cm: 24_00 }
+  nail = BlockPoint { way: wrenmouth.ways("L3 C1")[0], cm: 24_00 }
   tab.store(:local, "notebook", json.encode(Notebook { nails: [nail] }))
   tab.reload()
   choose_at(tab, "2.7", "Heron Park 5K")

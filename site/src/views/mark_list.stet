@@ -1,6 +1,6 @@
 // The chosen course's kilometer and mile marks, in running order.
 import ../rules/distance { exact }
-import ../rules/marks { RaceMark, riding_cm }
+import ../rules/marks { Mark, riding_cm }
 import ../rules/offer { Offer }
 import ../state/results
 import ./wording { are_provisional, mark_directions, riding_text }
@@ -30,7 +30,7 @@ pub view MarkList(made: Offer) {
   </section>
 }
 
-view MarkItem(made: Offer, mark: RaceMark) {
+view MarkItem(made: Offer, mark: Mark) {
   <li tabindex="-1">
     <div class="mark-name">
       <b>{mark.stone.name()}</b>

@@ -1,7 +1,7 @@
 // A nail on a measured block counts from either end, wherever the page uses it.
 import json
 import test_tabs { BrowserTab, css, open_blank_tab, open_tab }
-import ../rules/ground { Mark }
+import ../rules/ground { BlockPoint }
 import ../rules/notebook { Notebook }
 import ../wrenmouth/plan { wrenmouth }
 import ./steps {
@@ -82,7 +82,7 @@ test "the finalists for a half marathon are ranked by their rides from the neare
 // All that's said of the Beacon Hill 8K, which turns 199.60 m into Cliff Road, given one more nail.
 fn all_shown_with(route: Str, cm: Int) -> List<Text> {
   tab = open_blank_tab(browser: route)
-  notes = Notebook { nails: [Mark { way: wrenmouth.ways(route)[0], cm }] }
+  notes = Notebook { nails: [BlockPoint { way: wrenmouth.ways(route)[0], cm }] }
   tab.store(:local, "notebook", json.encode(notes))
   tab.visit("/")
   tab.click("Beacon Hill 8K")

@@ -1,7 +1,7 @@
 // The stretches that have to be measured before a course can be trusted.
 import ../rules/distance { exact }
 import ../rules/fieldwork { Ride }
-import ../rules/ground { Mark }
+import ../rules/ground { BlockPoint }
 import ../rules/notebook { Reading }
 import ../rules/offer { Offer }
 import ../rules/town { Way }
@@ -40,7 +40,7 @@ view RideCard(made: Offer, ride: Ride) {
     } else {
       <button
         class="small"
-        on.click={results.record_nail(made, Mark { way: ride.way, cm: ride.to_cm })}
+        on.click={results.record_nail(made, BlockPoint { way: ride.way, cm: ride.to_cm })}
       >
         "I've measured it and set the nail"
       </button>

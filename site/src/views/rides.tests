@@ -46,7 +46,7 @@ test "a reading that can't be right isn't recorded" {
 
 test "a reading has to get past a nail that's on its block" {
   tab = open_by_drovers_way()
-  nail = Mark { way: wrenmouth.ways("B4 C3")[0], cm: 415_27 }
+  nail = BlockPoint { way: wrenmouth.ways("B4 C3")[0], cm: 415_27 }
   tab.store(:local, "notebook", json.encode(Notebook { nails: [nail] }))
   record_reading(tab, "Drovers Way", "415.27")
   expect tab.texts(css(".ride [role=alert]"))

@@ -1,8 +1,8 @@
 // A course as it's drawn on the plan.
 import ../rules/course { Course, Span }
 import ../rules/geometry { Point }
-import ../rules/ground { Ground, Mark }
-import ../rules/marks { RaceMark, Status }
+import ../rules/ground { BlockPoint, Ground }
+import ../rules/marks { Mark, Status }
 import ../rules/milestones { Milestone }
 import ../rules/offer { Offer }
 import ../rules/outline { Outline }
@@ -82,12 +82,14 @@ pub fn kilometer_signs(cm: Int) -> List<Int> {
 
 fn stand(at: Point) -> Text { Pose { at }.transform() }
 
-fn stand_at(streets: Ground, mark: Mark) -> Text { stand(point_at(streets, mark.way, mark.cm)) }
+fn stand_at(streets: Ground, point: BlockPoint) -> Text {
+  stand(point_at(streets, point.way, point.cm))
+}
 
 // A sharp turn's sign stands beside the corner, where it can't hide a marshal.
 fn beside(corner: Point) -> Point { Point { x: corner.x - 52.0, y: corner.y + 56.0 } }
 
-fn mark_signs(streets: Ground, made: Offer, all: [RaceMark]) -> List<Signpost> {
+fn mark_signs(streets: Ground, made: Offer, all: [Mark]) -> List<Signpost> {
   var taken = [plot_around(wrenmouth.junctions[made.outline.start].at, 52)].list()
   taken += made.marshals.map(id => plot_around(wrenmouth.junctions[id].at, 38))
   taken += made.sharp_turns.map(corner => plot_around(beside(corner), 34))

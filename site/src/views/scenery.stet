@@ -88,7 +88,7 @@ table label_place(landmark: Landmark) -> (Int, Int) {
   :stadium => (2450, 1208)
 }
 
-// Where a spot's name stands beside its mark, clear of the streets' names.
+// Where a spot's name stands beside its dot, clear of the streets' names.
 table spot_label_offset(code: Str) -> (Int, Int) {
   "B1" => (-70, -58)
   "F1" => (50, -58)

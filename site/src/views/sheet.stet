@@ -6,7 +6,7 @@ import icons { Icon }
 import extra/data_table
 import widgets/dialog { Dialog }
 import ../rules/distance { exact }
-import ../rules/marks { RaceMark, riding_cm }
+import ../rules/marks { Mark, riding_cm }
 import ../rules/offer { Offer }
 import ../rules/sheet_lines { Line, lines_for }
 import ../state/results
@@ -83,7 +83,7 @@ view Stretches(made: Offer) {
 data MarkRow { name: Text, run_cm: Int, lap: Int, street: Text, directions: Text, status: Text }
 MarkRow is fields.Fields
 
-fn mark_row(made: Offer, mark: RaceMark) -> MarkRow {
+fn mark_row(made: Offer, mark: Mark) -> MarkRow {
   MarkRow {
     name: mark.stone.name(),
     run_cm: mark.stone.run_cm,

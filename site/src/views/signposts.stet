@@ -1,7 +1,7 @@
 // Where the marks' signs stand on the plan, so that they hide neither each other nor the other
 // signs.
 import ../rules/geometry { Point, degrees_per_radian }
-import ../rules/marks { RaceMark }
+import ../rules/marks { Mark }
 import ../rules/milestones { Milestone }
 import ../wrenmouth/plan { plan_height, plan_width }
 
@@ -31,7 +31,7 @@ fn Plot.is_on_plan(self) -> Bool {
 }
 
 // A mark, and its spot on the plan.
-pub data Pin { mark: RaceMark, at: Point }
+pub data Pin { mark: Mark, at: Point }
 
 // `home` is where the sign would stand if nothing were in its way.
 pub data Signpost { pins: List<Pin>, home: Plot, plot: Plot }

@@ -1,6 +1,6 @@
 // The runners go straight back the way they came only at the start, or at the named turnaround.
 import test_tabs { BrowserTab, css, open_tab }
-import ../rules/ground { Mark }
+import ../rules/ground { BlockPoint }
 import ../rules/notebook { Notebook, Underway }
 import ../rules/offer { OldCourse }
 import ../rules/outline { Outline }
@@ -63,7 +63,7 @@ const hill =
 test "a saved course or route that doubles back still opens, and turns only where it says" {
   (shape, km, wanted_cm) = each((lake, "2.84", 2840_00), (hill, "4.6", 4600_00))
   var notes = Notebook {
-    nails: [Mark { way: wrenmouth.ways("E3 E4")[0], cm: 319_76 }],
+    nails: [BlockPoint { way: wrenmouth.ways("E3 E4")[0], cm: 319_76 }],
     courses: [OldCourse { name: "Saved", year: 2026, outline: shape }],
   }
 

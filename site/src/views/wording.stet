@@ -2,7 +2,7 @@
 import ../rules/distance { exact }
 import ../rules/fieldwork { Ride }
 import ../rules/ground { Ground }
-import ../rules/marks { RaceMark }
+import ../rules/marks { Mark }
 import ../rules/offer { Offer }
 import ../rules/outline { max_laps }
 import ../rules/shortlist { Limits, is_over, whole_meters }
@@ -45,7 +45,7 @@ fn known_point_name(streets: Ground, way: Way, cm: Int) -> Text {
   "the nail ({exact(cm)} from {from})"
 }
 
-pub fn mark_directions(streets: Ground, made: Offer, mark: RaceMark) -> Text {
+pub fn mark_directions(streets: Ground, made: Offer, mark: Mark) -> Text {
   (way, cm) = (mark.at.way, mark.at.cm)
   if mark.ride is some(ride) {
     goal = end_name(way, if ride.from_cm < cm { way.to } else { way.from })
@@ -60,7 +60,7 @@ pub fn mark_directions(streets: Ground, made: Offer, mark: RaceMark) -> Text {
   "At {known_point_name(streets, way, cm)}."
 }
 
-pub fn are_provisional(marks: [RaceMark]) -> Bool { marks.any(mark => mark.status == :provisional) }
+pub fn are_provisional(marks: [Mark]) -> Bool { marks.any(mark => mark.status == :provisional) }
 
 pub fn riding_text(cm: Int, is_provisional: Bool) -> Text {
   if is_provisional { "about {exact(cm)}" } else if cm == 0 { "None" } else { exact(cm) }

@@ -1,6 +1,6 @@
 // What's said of a race, without the page, so that many races can be drawn.
 import random
-import ../rules/ground { Mark }
+import ../rules/ground { BlockPoint }
 import ../rules/offer { Request, StartArea }
 import ../rules/sheet_lines { Line, lines_for }
 import ../search/verdict { Verdicts }
@@ -8,10 +8,11 @@ import ../wrenmouth/archive
 import ../wrenmouth/races { draw_race, from_other_end }
 import ../wrenmouth/sessions { Session }
 
-// The verdicts have every figure and mark. Only the sheet and the directions look nails up again.
+// The verdicts have every figure, and say what needs measuring. Only the sheet and the directions
+// look nails up again.
 data Said { verdicts: Verdicts, sheets: List<List<Line>>, directions: List<Text> }
 
-fn all_said_of(race: Session, nails: [Mark]) -> Said {
+fn all_said_of(race: Session, nails: [BlockPoint]) -> Said {
   var streets = race.ground()
   streets.survey.nails = nails
   verdicts = race.verdicts_on(streets)
@@ -28,7 +29,7 @@ test "in any race, it makes no difference which end of a measured block a nail w
 ) {
   race = draw_race(seed)
   survey = race.ground().survey
-  var rng = random.new(seed), turned = List<Mark>()
+  var rng = random.new(seed), turned = List<BlockPoint>()
   for nail in survey.nails {
     turned.push(match survey.block_cm.get(nail.way.block) {
       some(length) if rng.below(4) > 0 => from_other_end(nail, length)
@@ -51,7 +52,7 @@ const first_visit = Session {
 type OnCliffRoad = Int where 0 < it < 323_42
 
 test "a nail anywhere on Cliff Road counts the same from either end" (cm: OnCliffRoad) {
-  nail = Mark { way: wrenmouth.ways("K4 K5")[0], cm }
+  nail = BlockPoint { way: wrenmouth.ways("K4 K5")[0], cm }
   said = all_said_of(first_visit, archive.survey.nails + [nail])
   expect said == all_said_of(first_visit, archive.survey.nails + [from_other_end(nail, 323_42)])
 

@@ -1,7 +1,7 @@
 // Races drawn at random, each with a notebook that bears on its finalists.
 import random
 import ../rules/distance { Unit }
-import ../rules/ground { Mark }
+import ../rules/ground { BlockPoint }
 import ../rules/notebook { Reading }
 import ../rules/offer { Offer, Request, StartArea }
 import ./plan { Landmark, wrenmouth }
@@ -50,12 +50,12 @@ fn scatter_notes(edit race: Session, made: Offer, edit rng: random.Rng) {
   turn = made.outline.turn else return
   length = race.ground().length(turn.way)
   cm = if rng.below(3) == 0 and turn.cm < length { turn.cm } else { 1 + rng.below(length - 1) }
-  nail = Mark { way: turn.way, cm }
+  nail = BlockPoint { way: turn.way, cm }
   race.notes.add_nail(if rng.below(2) == 0 { nail } else { from_other_end(nail, length) })
 }
 
-pub fn from_other_end(nail: Mark, length: Int) -> Mark {
-  Mark { way: nail.way.reversed(), cm: length - nail.cm }
+pub fn from_other_end(nail: BlockPoint, length: Int) -> BlockPoint {
+  BlockPoint { way: nail.way.reversed(), cm: length - nail.cm }
 }
 
 pub fn draw_race(seed: u32) -> Session {
@@ -78,7 +78,7 @@ pub fn draw_race_with_leeway(seed: u32) -> Session {
   var rng = random.new(seed), race = draw_race(seed)
   for made in race.finalists() {
     exact = made.outline.turn else continue
-    nail = Mark { way: exact.way, cm: exact.cm - 3_00 + rng.below(15_00) }
+    nail = BlockPoint { way: exact.way, cm: exact.cm - 3_00 + rng.below(15_00) }
     if 0 < nail.cm < race.ground().length(nail.way) { race.notes.add_nail(nail) }
   }
 

@@ -2,8 +2,8 @@
 // without the page, so that many sessions can be drawn.
 import random
 import ../rules/fieldwork { Ride }
-import ../rules/ground { Ground, Mark }
-import ../rules/marks { RaceMark, marks_for }
+import ../rules/ground { BlockPoint, Ground }
+import ../rules/marks { Mark, marks_for }
 import ../rules/notebook { Notebook, Reading, Underway }
 import ../rules/offer { Offer, OldCourse, Request, StartArea }
 import ../rules/shortlist { Limits }
@@ -69,11 +69,11 @@ pub fn Session.finalist(self, name: Str) -> Offer? {
   @finalists().first_where(made => made.source.name == name)
 }
 
-pub fn Session.marks(self, made: Offer) -> List<RaceMark> {
+pub fn Session.marks(self, made: Offer) -> List<Mark> {
   marks_for(@ground(), made, :both, @request.wanted_cm)
 }
 
-pub fn Session.put_underway(edit self, made: Offer, new_nail: Mark? = none) {
+pub fn Session.put_underway(edit self, made: Offer, new_nail: BlockPoint? = none) {
   @notes.put_underway(
     Underway(made, @ground(), @request.wanted_cm, @notes.underway, new_nail: new_nail)
   )
@@ -84,7 +84,7 @@ pub fn Session.record_reading(edit self, made: Offer, reading: Reading) {
   @notes.add_reading(reading)
 }
 
-pub fn Session.set_nail(edit self, made: Offer, nail: Mark) {
+pub fn Session.set_nail(edit self, made: Offer, nail: BlockPoint) {
   @put_underway(made, new_nail: nail)
   @notes.add_nail(nail)
 }
@@ -98,7 +98,7 @@ pub fn Session.ride(edit self, made: Offer, error_cm: Int = 0) {
   if next.is_whole_block {
     @record_reading(made, Reading { block: next.way.block, cm: next.to_cm + error_cm })
   } else {
-    @set_nail(made, Mark { way: next.way, cm: next.to_cm })
+    @set_nail(made, BlockPoint { way: next.way, cm: next.to_cm })
   }
 }
 

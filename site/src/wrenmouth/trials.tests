@@ -1,6 +1,6 @@
 // Sessions that try every old course in turn, each in a drawn race of its own.
 import random
-import ../rules/ground { Mark }
+import ../rules/ground { BlockPoint }
 import ../rules/notebook { Notebook, Reading }
 import ../rules/offer { Offer, OldCourse, Request, StartArea }
 import ../rules/shortlist { Limits }
@@ -64,7 +64,7 @@ pub fn scatter_nails(edit trial: Session, edit rng: random.Rng) {
   exact = made.exact_outline().turn else return
   length = trial.ground().length(exact.way)
   for _ in 0..=rng.below(3) {
-    nail = Mark { way: exact.way, cm: exact.cm - 8_00 + rng.below(30_00) }
+    nail = BlockPoint { way: exact.way, cm: exact.cm - 8_00 + rng.below(30_00) }
     if not 0 < nail.cm < length { continue }
     trial.notes.add_nail(if rng.below(3) == 0 { from_other_end(nail, length) } else { nail })
   }
