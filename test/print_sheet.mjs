@@ -33,10 +33,10 @@ const exited = once(chromium, "exit");
 
 // Chromium's DevTools protocol, in which each message ends with a zero byte.
 const waiting = [];
-let unread = "";
+let partial = "";
 chromium.stdio[4].setEncoding("utf8").on("data", text => {
-  const messages = (unread + text).split("\0");
-  unread = messages.pop();
+  const messages = (partial + text).split("\0");
+  partial = messages.pop();
   for (const reply of messages.map(message => JSON.parse(message))) waiting[reply.id]?.(reply);
 });
 

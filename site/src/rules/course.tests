@@ -2,8 +2,8 @@ import ./grid { grid_ground, grid_town, laid, way, with_turn }
 
 const square = "A1 B1 B2 A2 A1"
 
-fn along(ground: Ground, route: Str, wanted_cm: Int = 0) -> Course? {
-  lay_out(ground, whole_blocks(ground, grid_town.ways(route)), wanted_cm)
+fn along(ground: Ground, codes: Str, wanted_cm: Int = 0) -> Course? {
+  lay_out(ground, whole_blocks(ground, grid_town.ways(codes)), wanted_cm)
 }
 
 test "measured blocks have their measured lengths, and the rest are marked" {

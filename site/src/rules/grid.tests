@@ -14,15 +14,15 @@ import ./outline { Outline }
 import ./town { BlockId, Junction, Street, Town, Way }
 
 const streets: List<Street> = [
-  Street { name: "First", kind: :side_street, route: "A1 B1 C1 D1 E1" },
-  Street { name: "Second", kind: :main_road, route: "A2 B2 C2 D2 E2" },
-  Street { name: "Third", kind: :side_street, route: "A3 B3 C3 D3 E3" },
-  Street { name: "Ash", kind: :side_street, route: "A1 A2 A3" },
-  Street { name: "Birch", kind: :side_street, route: "B1 B2 B3" },
-  Street { name: "Cedar", kind: :side_street, route: "C1 C2 C3" },
-  Street { name: "Dale", kind: :side_street, route: "D1 D2 D3" },
-  Street { name: "Elm", kind: :side_street, route: "E1 E2 E3" },
-  Street { name: "Cut", kind: :footpath, route: "A3 B2" },
+  Street { name: "First", kind: :side_street, codes: "A1 B1 C1 D1 E1" },
+  Street { name: "Second", kind: :main_road, codes: "A2 B2 C2 D2 E2" },
+  Street { name: "Third", kind: :side_street, codes: "A3 B3 C3 D3 E3" },
+  Street { name: "Ash", kind: :side_street, codes: "A1 A2 A3" },
+  Street { name: "Birch", kind: :side_street, codes: "B1 B2 B3" },
+  Street { name: "Cedar", kind: :side_street, codes: "C1 C2 C3" },
+  Street { name: "Dale", kind: :side_street, codes: "D1 D2 D3" },
+  Street { name: "Elm", kind: :side_street, codes: "E1 E2 E3" },
+  Street { name: "Cut", kind: :footpath, codes: "A3 B2" },
 ]
 
 fn junctions() -> List<Junction> {
@@ -39,8 +39,8 @@ fn junctions() -> List<Junction> {
 
 pub const grid_town = Town(junctions(), streets)
 
-pub fn way(route: Str) -> Way { grid_town.ways(route)[0] }
-pub fn block(route: Str) -> BlockId { way(route).block }
+pub fn way(codes: Str) -> Way { grid_town.ways(codes)[0] }
+pub fn block(codes: Str) -> BlockId { way(codes).block }
 
 // The blocks along `measured` have each been found to be 101 m long.
 pub fn grid_ground(measured: Str = "", closed: [Str] = [], nails: [BlockPoint] = []) -> Ground {
@@ -48,7 +48,7 @@ pub fn grid_ground(measured: Str = "", closed: [Str] = [], nails: [BlockPoint] =
   Ground { town: grid_town, survey: Survey { block_cm, nails }, closed: Set.of(closed.map(block)) }
 }
 
-pub fn circuit(route: Str) -> Outline { Outline.circuit(grid_town, route) }
+pub fn circuit(codes: Str) -> Outline { Outline.circuit(grid_town, codes) }
 
 pub fn with_turn(out: Str, cm: Int, back: Str) -> Outline {
   Outline.with_turn(grid_town, out, cm, back)

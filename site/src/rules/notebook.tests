@@ -38,9 +38,9 @@ test "a saved course has to follow the town's streets" {
 
 test "a block's nails are forgotten with it" {
   var notes = Notebook {}
-  for route in ["A1 B1", "B1 C1"] {
-    notes.add_reading(Reading { block: block(route), cm: 99_00 })
-    notes.add_nail(BlockPoint { way: way(route), cm: 90_00 })
+  for codes in ["A1 B1", "B1 C1"] {
+    notes.add_reading(Reading { block: block(codes), cm: 99_00 })
+    notes.add_nail(BlockPoint { way: way(codes), cm: 90_00 })
   }
 
   notes.forget_block(block("A1 B1"))
@@ -74,29 +74,29 @@ test "once a mistaken nail is removed, no nail that rests on it passes for measu
   expect notes.nails.filter(nail => wrong.has(nail)) == []
 }
 
-fn route_for(source: Str, wanted_cm: Int) -> Underway {
+fn underway_for(source: Str, wanted_cm: Int) -> Underway {
   Underway { source, outline: circuit("A1 B1 B2 A2 A1"), wanted_cm, closed: [] }
 }
 
 test "each old course has one route underway for each distance, until the course is removed" {
-  again = Underway { ..route_for("A", 1), closed: [block("D1 E1")] }
+  again = Underway { ..underway_for("A", 1), closed: [block("D1 E1")] }
   var notes = Notebook {}
-  for route in [route_for("A", 1), route_for("B", 1), route_for("A", 3), again] {
-    notes.put_underway(route)
+  for begun in [underway_for("A", 1), underway_for("B", 1), underway_for("A", 3), again] {
+    notes.put_underway(begun)
   }
 
-  expect notes.underway == [again, route_for("A", 3), route_for("B", 1)]
+  expect notes.underway == [again, underway_for("A", 3), underway_for("B", 1)]
   notes.forget_course("A")
-  expect notes.underway == [route_for("B", 1)]
+  expect notes.underway == [underway_for("B", 1)]
 }
 
 test "a route stays underway until the last of its measurements is removed" {
-  kite = Underway { ..route_for("A", 1), outline: with_turn("A2 A1 B1 C1", 30_00, "B1 B2 A2") }
+  kite = Underway { ..underway_for("A", 1), outline: with_turn("A2 A1 B1 C1", 30_00, "B1 B2 A2") }
   (nail, elsewhere) =
     (BlockPoint { way: way("B1 C1"), cm: 30_00 }, BlockPoint { way: way("D1 E1"), cm: 30_00 })
   var notes = Notebook { nails: [nail, elsewhere], underway: [kite] }
-  for route in ["B2 A2", "D3 E3"] {
-    notes.add_reading(Reading { block: block(route), cm: 99_00 })
+  for codes in ["B2 A2", "D3 E3"] {
+    notes.add_reading(Reading { block: block(codes), cm: 99_00 })
   }
 
   is_nail_first = each(true, false)
@@ -107,9 +107,9 @@ test "a route stays underway until the last of its measurements is removed" {
 }
 
 test "a nail on any of a route's blocks keeps it underway, from either end" {
-  kite = Underway { ..route_for("A", 1), outline: with_turn("A2 A1 B1 C1", 30_00, "B1 B2 A2") }
-  [kept, other] = [each("A2 A1", "B1 A1", "B2 A2"), "D1 E1"].map(route => BlockPoint {
-    way: way(route),
+  kite = Underway { ..underway_for("A", 1), outline: with_turn("A2 A1 B1 C1", 30_00, "B1 B2 A2") }
+  [kept, other] = [each("A2 A1", "B1 A1", "B2 A2"), "D1 E1"].map(codes => BlockPoint {
+    way: way(codes),
     cm: 30_00,
   }) else panic("there are two")
 
@@ -122,6 +122,6 @@ test "a nail on any of a route's blocks keeps it underway, from either end" {
 
 test "a notebook that was saved with a single route still has it" {
   saved =
-    `{"readings":[],"nails":[],"courses":[],"underway":` + json.encode(route_for("A", 1)) + "}"
-  expect json.decode<Notebook>(saved).underway == [route_for("A", 1)]
+    `{"readings":[],"nails":[],"courses":[],"underway":` + json.encode(underway_for("A", 1)) + "}"
+  expect json.decode<Notebook>(saved).underway == [underway_for("A", 1)]
 }

@@ -17,9 +17,9 @@ pub data Outline {
 
 pub Outline is Json
 
-// A loop along a route that's written in the source, such as "A1 B1 B2 A2 A1".
-pub fn Outline.circuit(town: Town, route: Str) -> Outline {
-  ways = town.ways(route)
+// A loop through junctions whose codes are written in the source, such as "A1 B1 B2 A2 A1".
+pub fn Outline.circuit(town: Town, codes: Str) -> Outline {
+  ways = town.ways(codes)
   Outline { start: ways[0].from, out: ways }
 }
 

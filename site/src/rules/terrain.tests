@@ -35,14 +35,14 @@ fn first_step(way: Way) -> Point {
 test "a corner in Wrenmouth is sharp just when its streets are less than 70 degrees apart" {
   cosine_of_70 = 0.3420201
   turn_cm = each(1, 50_00, 1000_00)
-  streets = Ground { town: wrenmouth, survey: Survey {} }
+  ground = Ground { town: wrenmouth, survey: Survey {} }
   for junction, exits in wrenmouth.exits {
     for home in exits {
       for away in exits {
         (a, b) = (first_step(home), first_step(away))
-        turn = BlockPoint { way: away, cm: min(turn_cm, streets.length(away)) }
+        turn = BlockPoint { way: away, cm: min(turn_cm, ground.length(away)) }
         shape = Outline { start: home.to, out: [home.reversed()], turn, back: [home] }
-        corners = sharp_turns(streets, laid(streets, shape))
+        corners = sharp_turns(ground, laid(ground, shape))
         if a.x * b.x + a.y * b.y > cosine_of_70 {
           expect corners.size == 3
           expect corners[0].distance_to(wrenmouth.junctions[junction].at) < 0.01
@@ -63,20 +63,20 @@ test "a turnaround has its block's far marshal just when it's at that end, naile
   (short_cm, is_nailed) = (each(0, 1), each(false, true))
   for way in wrenmouth.exits.flat_map(ways => ways) {
     turn = BlockPoint { way, cm: wrenmouth.blocks[way.block].plan_cm - short_cm }
-    streets = Ground {
+    ground = Ground {
       town: wrenmouth,
       survey: Survey { nails: if is_nailed { [turn] } else { [] } },
     }
 
     reached: List<JunctionId> = if short_cm == 0 { [way.from, way.to] } else { [way.from] }
-    expect marshal_posts(streets, laid(streets, Outline { start: way.from, out: [], turn }))
+    expect marshal_posts(ground, laid(ground, Outline { start: way.from, out: [], turn }))
       == reached.filter(id => wrenmouth.needs_marshal(id))
   }
 }
 
 test "a runner is found on the way to a turnaround and on the way back" {
-  (run_cm, route, cm) =
+  (run_cm, codes, cm) =
     each((310_00, "C1 D1", 10_00), (330_00, "C1 D1", 20_00), (360_00, "C1 B1", 10_00))
   (span, found_cm) = locate(laid(unmeasured, kite), run_cm)
-  expect (span.way, found_cm) == (grid_town.ways(route)[0], cm)
+  expect (span.way, found_cm) == (grid_town.ways(codes)[0], cm)
 }

@@ -12,8 +12,8 @@ pub type StreetKind = main_road | side_street | footpath
 // cross street, the spot needs a `name` of its own.
 pub data Junction { code: Text, at: Point, height_cm: Int, name: Text? = none }
 
-// `route` has the codes of the street's junctions in order, as in "A1 B1 C1".
-pub data Street { name: Text, kind: StreetKind, route: Text }
+// `codes` names the street's junctions in order, as in "A1 B1 C1".
+pub data Street { name: Text, kind: StreetKind, codes: Text }
 
 pub data Block {
   street: Text,
@@ -66,7 +66,7 @@ pub fn Town.new(junctions: [Junction], streets: [Street]) -> Town {
 }
 
 fn Town.add_street(edit self, street: Street) {
-  stops = @junctions_on(street.route)
+  stops = @junctions_on(street.codes)
   points = stops.map(stop => @junctions[stop].at)
   last = stops.size - 1
   is_ring = stops[0] == stops[last]
@@ -94,15 +94,15 @@ pub fn Town.junction(self, code: Str) -> JunctionId {
   @junctions.find_where(junction => junction.code == code) else panic("there's no junction {code}")
 }
 
-fn Town.junctions_on(self, route: Str) -> List<JunctionId> {
-  route.words().list().map(code => @junction(code))
+fn Town.junctions_on(self, codes: Str) -> List<JunctionId> {
+  codes.words().list().map(code => @junction(code))
 }
 
-// The ways along a route that's written in the source, such as "A1 B1 B2".
-pub fn Town.ways(self, route: Str) -> List<Way> {
-  stops = @junctions_on(route)
+// The ways between junctions whose codes are written in the source, such as "A1 B1 B2".
+pub fn Town.ways(self, codes: Str) -> List<Way> {
+  stops = @junctions_on(codes)
   List.filled_by(max(stops.size - 1, 0), i => {
-    @exits[stops[i]].first_where(way => way.to == stops[i + 1]) else panic("{route} has a gap")
+    @exits[stops[i]].first_where(way => way.to == stops[i + 1]) else panic("{codes} has a gap")
   })
 }
 

@@ -52,15 +52,15 @@ fn best_path(ground: Ground, aim: Aim, from: JunctionId, to: JunctionId) -> List
 // A detour that begins by doubling back is straightened, so that it leaves the route earlier.
 fn reroute(ground: Ground, aim: Aim, ways: [Way]) -> List<Way>? {
   if ways.all(way => ground.is_open(way)) { return straighten(ways) }
-  var route = List<Way>(), at = ways[0].from
+  var mended = List<Way>(), at = ways[0].from
   for way in ways {
     if ground.is_open(way) and best_path(ground, aim, at, way.from) is some(link) {
-      route += link + [way]
+      mended += link + [way]
       at = way.to
     }
   }
 
-  straighten(route + (try best_path(ground, aim, at, ways[ways.size - 1].to)))
+  straighten(mended + (try best_path(ground, aim, at, ways[ways.size - 1].to)))
 }
 
 // Returns none if closures cut the start off from the foot. The turnaround's own block may still be

@@ -12,7 +12,7 @@ const five_laps = Outline { ..with_turn("A1 A2 B2 C2 C1 D1", 1_00, "C1 C2 B2 A2 
 const dash =
   with_turn("A3 A2 A1 B1 B2 B3 C3 C2 C1 D1 D2 E2", 77_00, "D2 D1 C1 C2 C3 B3 B2 B1 A1 A2 A3")
 
-fn nail(route: Str, cm: Int) -> BlockPoint { BlockPoint { way: way(route), cm } }
+fn nail(codes: Str, cm: Int) -> BlockPoint { BlockPoint { way: way(codes), cm } }
 
 // The race is just as long as the outline.
 fn offered(

@@ -113,36 +113,41 @@ fn variations(ground: Ground, outline: Outline, wanted_cm: Int) -> List<Outline>
 }
 
 // The variation would be found without the readings, and has been brought to today's figures.
-spec fn is_found_unread(
+spec fn is_found_without_readings(
   shape: Outline,
   ground: Ground,
-  unread: Ground,
+  without_readings: Ground,
   outline: Outline,
   wanted_cm: Int,
 ) -> Bool {
   opaque
 
-  ground.survey.block_cm != unread.survey.block_cm
-    and variations(unread, outline, wanted_cm) is some(earlier)
+  ground.survey.block_cm != without_readings.survey.block_cm
+    and variations(without_readings, outline, wanted_cm) is some(earlier)
     and any varied in earlier { adjust(ground, varied, wanted_cm) == shape }
 }
 
-// A reading can draw a detour onto a worse way. So the variations on the `unread` ground, which has
-// none of the measurer's readings, are tried too, with their turnarounds moved to suit his figures.
-fn candidates(ground: Ground, unread: Ground, outline: Outline, wanted_cm: Int) -> List<Outline>? {
+// A reading can draw a detour onto a worse way. So the variations that are found without the
+// measurer's readings are tried too, with their turnarounds moved to suit his figures.
+fn candidates(
+  ground: Ground,
+  without_readings: Ground,
+  outline: Outline,
+  wanted_cm: Int,
+) -> List<Outline>? {
   claim if result is some(found) {
     every varied in found { is_fit(varied, ground, outline.start, wanted_cm) }
   }
 
   claim every shape: Outline {
-    if is_found_unread(shape, ground, unread, outline, wanted_cm) {
+    if is_found_without_readings(shape, ground, without_readings, outline, wanted_cm) {
       result is some(found) and found.has(shape)
     }
   }
 
   found = variations(ground, outline, wanted_cm)
-  if ground.survey.block_cm == unread.survey.block_cm { return found }
-  earlier = variations(unread, outline, wanted_cm) else return found
+  if ground.survey.block_cm == without_readings.survey.block_cm { return found }
+  earlier = variations(without_readings, outline, wanted_cm) else return found
   refitted = earlier.filter_map(varied => adjust(ground, varied, wanted_cm))
   Set.of((found else []) + refitted).into_list()
 }
@@ -183,10 +188,10 @@ pub fn is_near(cm: Int, wanted_cm: Int) -> Bool { 100 * cm <= 101 * wanted_cm }
 
 // Each variation from this start that's found without the readings is among the offers, if it's
 // still a course that's near the distance.
-spec fn has_unread_offers(
+spec fn has_offers_without_readings(
   offers: [Offer],
   ground: Ground,
-  unread: Ground,
+  without_readings: Ground,
   source: OldCourse,
   start: JunctionId,
   wanted_cm: Int,
@@ -194,7 +199,7 @@ spec fn has_unread_offers(
   opaque
 
   source.outline.starting_at(start) is some(restarted) and every shape: Outline {
-    if is_found_unread(shape, ground, unread, restarted, wanted_cm)
+    if is_found_without_readings(shape, ground, without_readings, restarted, wanted_cm)
         and make_offer(ground, source, shape, wanted_cm) is some(made)
         and is_near(made.course.cm, wanted_cm) {
       any found in offers { found.outline == shape }
@@ -205,7 +210,7 @@ spec fn has_unread_offers(
 // Uses the first start that gives an offer within the limits, or else the first that gives any.
 pub fn reuse(
   ground: Ground,
-  unread: Ground,
+  without_readings: Ground,
   source: OldCourse,
   request: Request,
   limits: Limits,
@@ -215,7 +220,14 @@ pub fn reuse(
   }
 
   claim if result is :offers(offers) {
-    has_unread_offers(offers, ground, unread, source, offers[0].outline.start, request.wanted_cm)
+    has_offers_without_readings(
+      offers,
+      ground,
+      without_readings,
+      source,
+      offers[0].outline.start,
+      request.wanted_cm,
+    )
   }
 
   claim if result is :offers(offers) { not offers.is_empty() }
@@ -233,10 +245,10 @@ pub fn reuse(
     }
 
     invariant if not over_limits.is_empty() {
-      has_unread_offers(
+      has_offers_without_readings(
         over_limits,
         ground,
-        unread,
+        without_readings,
         source,
         over_limits[0].outline.start,
         request.wanted_cm,
@@ -248,13 +260,15 @@ pub fn reuse(
     }
 
     restarted = source.outline.starting_at(start) else continue
-    outlines = candidates(ground, unread, restarted, request.wanted_cm) else continue
+    outlines = candidates(ground, without_readings, restarted, request.wanted_cm) else continue
     offers = offers_for(ground, source, outlines, request.wanted_cm)
     near = offers.filter(made => is_near(made.course.cm, request.wanted_cm))
     prove restarted.start == start
     prove every found in near { found.outline.start == start }
     prove every found in near { answers(found, ground, request) and found.source == source }
-    prove has_unread_offers(near, ground, unread, source, start, request.wanted_cm)
+    prove has_offers_without_readings(
+      near, ground, without_readings, source, start, request.wanted_cm,
+    )
     if near.any(made => limits.allow(made)) { return :offers(near) }
     if over_limits.is_empty() { over_limits = near }
     is_passable = true

@@ -78,13 +78,13 @@ fn checked_proposals(edit rng: random.Rng, filed: Outline) -> List<Outline> {
   ways = filed.ways()
   var closed = draw_closures(edit rng, 25)
   if rng.below(2) == 0 { closed.add(ways[rng.below(ways.size)].block) }
-  roadworks = Ground { town: wrenmouth, survey: archive.survey, closed }
+  ground = Ground { town: wrenmouth, survey: archive.survey, closed }
   wanted_cm = 100_00 + rng.below(22_000_00)
   start = if rng.below(2) == 0 { filed.start } else { ways[rng.below(ways.size)].from }
   restarted = filed.starting_at(start) else panic("the course passes there")
-  found = variations(roadworks, restarted, wanted_cm) else []
+  found = variations(ground, restarted, wanted_cm) else []
   for proposed in found {
-    laid = lay_out(roadworks, proposed.spans(roadworks), wanted_cm) else panic("it was refused")
+    laid = lay_out(ground, proposed.spans(ground), wanted_cm) else panic("it was refused")
     expect laid.pieces[0].start == :junction(start) and proposed.is_on(wrenmouth)
     if proposed.turn is not none { expect laid.cm < wanted_cm + 2 * proposed.laps }
 
@@ -130,12 +130,12 @@ fn fits_in_some_laps(ground: Ground, shape: Outline, wanted_cm: Int) -> Bool {
 test "a course isn't ruled out if some number of laps would fit" (seed: u32) {
   var rng = random.new(seed)
   closed = draw_closures(edit rng, 40)
-  roadworks = Ground { town: wrenmouth, survey: archive.survey, closed }
+  ground = Ground { town: wrenmouth, survey: archive.survey, closed }
   wanted_cm = 100_00 + rng.below(if rng.below(2) == 0 { 15_000_00 } else { 99_900_00 })
   for source in archive.courses {
     area = StartArea { center: source.outline.start, radius_m: 0 }
-    if reuse(roadworks, roadworks, source, Request { wanted_cm, area }, Limits {}) is :blocked(_) {
-      expect not fits_in_some_laps(roadworks, source.outline, wanted_cm)
+    if reuse(ground, ground, source, Request { wanted_cm, area }, Limits {}) is :blocked(_) {
+      expect not fits_in_some_laps(ground, source.outline, wanted_cm)
     }
   }
 }
@@ -155,18 +155,18 @@ fn is_before_turn(ground: Ground, shape: Outline, point: BlockPoint, by_cm: Int)
 test "a turnaround has moved as far along the street as it's said to have" (seed: u32) {
   var rng = random.new(seed)
   closed = draw_closures(edit rng, 6)
-  roadworks = Ground { town: wrenmouth, survey: archive.survey, closed }
+  ground = Ground { town: wrenmouth, survey: archive.survey, closed }
   source = archive.courses[rng.below(archive.courses.size)]
   was = source.outline.turn else return
-  wanted_cm = source.outline.lap_cm(roadworks) * (1 + rng.below(2)) - 1500_00 + rng.below(3000_00)
+  wanted_cm = source.outline.lap_cm(ground) * (1 + rng.below(2)) - 1500_00 + rng.below(3000_00)
   area = StartArea { center: source.outline.start, radius_m: 500 }
   :offers(offers) =
-    reuse(roadworks, roadworks, source, Request { wanted_cm, area }, Limits {}) else return
+    reuse(ground, ground, source, Request { wanted_cm, area }, Limits {}) else return
   for made in offers {
     now = made.outline.turn else continue
     match made.move {
-      :farther(cm) => expect cm > 0 and is_before_turn(roadworks, made.outline, was, cm)
-      :nearer(cm) => expect cm > 0 and is_before_turn(roadworks, source.outline, now, cm)
+      :farther(cm) => expect cm > 0 and is_before_turn(ground, made.outline, was, cm)
+      :nearer(cm) => expect cm > 0 and is_before_turn(ground, source.outline, now, cm)
       else => expect now == was or now.way != was.way
     }
   }

@@ -138,13 +138,13 @@ test "a route that's underway gives way only as the roadwork requires" (seed: u3
 test "a race's finalist doesn't depend on the routes that were begun for other distances" (
   seed: u32,
 ) {
-  var rng = random.new(seed), begun = List<Underway>()
+  var rng = random.new(seed), all_begun = List<Underway>()
   var session = draw_session(edit rng)
   for _ in 0..30 {
     (finalists, wanted_cm) = (session.finalists(), session.request.wanted_cm)
     var alone = session.afresh()
-    for route in begun {
-      if route.wanted_cm == wanted_cm { alone.notes.put_underway(route) }
+    for begun in all_begun {
+      if begun.wanted_cm == wanted_cm { alone.notes.put_underway(begun) }
     }
 
     expect finalists.map(made => made.outline) == alone.finalists().map(made => made.outline)
@@ -156,6 +156,6 @@ test "a race's finalist doesn't depend on the routes that were begun for other d
 
     made = finalists[rng.below(finalists.size)]
     if rng.below(4) == 0 { session.file(made) }
-    if session.measure(made, edit rng) { begun.push(session.notes.underway[0]) }
+    if session.measure(made, edit rng) { all_begun.push(session.notes.underway[0]) }
   }
 }

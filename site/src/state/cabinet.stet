@@ -21,17 +21,17 @@ pub live notes = @saved.value
 pub live survey = @notes.added_to(archive.survey)
 pub live courses = @notes.courses + archive.courses
 
-pub fn record_block(reading: Reading, route: Underway) {
+pub fn record_block(reading: Reading, begun: Underway) {
   @saved.change(it => {
     it.add_reading(reading)
-    it.put_underway(route)
+    it.put_underway(begun)
   })
 }
 
-pub fn record_nail(nail: BlockPoint, route: Underway) {
+pub fn record_nail(nail: BlockPoint, begun: Underway) {
   @saved.change(it => {
     it.add_nail(nail)
-    it.put_underway(route)
+    it.put_underway(begun)
   })
 }
 

@@ -36,7 +36,7 @@ const example = Race {
   unit: :kilometers,
   center: wrenmouth.junction("D4"),
   radius_m: 350,
-  closed: ["R4 R5", "C3 C4", "R1 T1"].map(route => wrenmouth.ways(route)[0].block),
+  closed: ["R4 R5", "C3 C4", "R1 T1"].map(codes => wrenmouth.ways(codes)[0].block),
 }
 
 fn Race.is_on_plan(self) -> Bool {

@@ -10,12 +10,12 @@ import ../wrenmouth/plan { wrenmouth }
 import ./cabinet
 import ./race
 
-pub live streets = Ground { town: wrenmouth, survey: cabinet.survey, closed: race.closed }
+pub live ground = Ground { town: wrenmouth, survey: cabinet.survey, closed: race.closed }
 
 pub live verdicts = match race.request {
   some(request) => judge(
     Inquiry(
-      @streets,
+      @ground,
       archive.survey,
       cabinet.notes,
       request,
@@ -37,14 +37,14 @@ pub fn choose(name: Str) { @chosen_name = name }
 // The marks are worked out after the search, so they have no say in it.
 pub fn marks_of(made: Offer) -> List<Mark> {
   request = race.request else return []
-  marks_for(@streets, made, race.marking, request.wanted_cm)
+  marks_for(@ground, made, race.marking, request.wanted_cm)
 }
 
 // Keeps a finalist on the screen, and on the same route, however a measurement reorders the rest.
 fn stay_on(made: Offer, new_nail: BlockPoint? = none) -> Underway {
   wanted_cm = race.request?.wanted_cm else panic("an offer answers a request")
   choose(made.source.name)
-  Underway(made, @streets, wanted_cm, cabinet.notes.underway, new_nail: new_nail)
+  Underway(made, @ground, wanted_cm, cabinet.notes.underway, new_nail: new_nail)
 }
 
 pub fn record_block(made: Offer, reading: Reading) { cabinet.record_block(reading, stay_on(made)) }

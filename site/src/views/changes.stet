@@ -17,9 +17,9 @@ fn new_ways(made: Offer) -> List<Way> {
 }
 
 pub view Changes(made: Offer) {
-  live lost = made.source.outline.ways().filter(way => not results.streets.is_open(way))
-  live on_file = new_ways(made).filter(way => results.streets.is_measured(way))
-  live unmeasured = new_ways(made).filter(way => not results.streets.is_measured(way))
+  live lost = made.source.outline.ways().filter(way => not results.ground.is_open(way))
+  live on_file = new_ways(made).filter(way => results.ground.is_measured(way))
+  live unmeasured = new_ways(made).filter(way => not results.ground.is_measured(way))
   live has_new_start = made.outline.start != made.source.outline.start
 
   <ul class="changes">

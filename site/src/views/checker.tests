@@ -220,19 +220,19 @@ pub fn marks_by_sheet(
 // Some marks are set along the way, so that the second look has their nails.
 fn check_marks(take race: Session) {
   for _ in 0..2 {
-    (looked_at, streets) = (copy race, race.ground())
+    (looked_at, ground) = (copy race, race.ground())
     for made in looked_at.finalists() {
       found = looked_at.marks(made)
       shown = found.map(mark => ShownMark {
         name: mark.stone.name(),
         street: wrenmouth.street(mark.at.way),
         lap: mark.lap,
-        directions: mark_directions(streets, made, mark),
+        directions: mark_directions(ground, made, mark),
         status: mark.status.label,
       })
 
-      (lines, shape) = (sheet_lines.lines_for(streets, made.course), made.outline)
-      expect (shown, riding_text(riding_cm(streets, found), are_provisional(found)))
+      (lines, shape) = (sheet_lines.lines_for(ground, made.course), made.outline)
+      expect (shown, riding_text(riding_cm(ground, found), are_provisional(found)))
         == marks_by_sheet(looked_at, lines, shape.start, shape.turn, shape.laps)
       for mark in found {
         if mark.status == :ready and mark.stone.number % 3 == 1 { race.notes.add_nail(mark.at) }

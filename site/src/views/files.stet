@@ -16,29 +16,29 @@ import ./route { Ends }
 data Row { name: Text, kind: Text, year: Int, cm: Int, is_estimate: Bool = false, closures: Int }
 Row is fields.Fields
 
-fn closures_on(streets: Ground, ways: [Way]) -> Int {
-  streets.closed.count(id => ways.any(way => way.block == id))
+fn closures_on(ground: Ground, ways: [Way]) -> Int {
+  ground.closed.count(id => ways.any(way => way.block == id))
 }
 
-fn course_row(streets: Ground, filed: OldCourse) -> Row {
+fn course_row(ground: Ground, filed: OldCourse) -> Row {
   shape = filed.outline
   Row {
     name: filed.name,
     kind: "Course",
     year: filed.year,
-    cm: shape.lap_cm(streets) * shape.laps,
-    is_estimate: shape.spans(streets).any(span => not span.is_fixed_at(streets, span.to_cm)),
-    closures: closures_on(streets, shape.ways()),
+    cm: shape.lap_cm(ground) * shape.laps,
+    is_estimate: shape.spans(ground).any(span => not span.is_fixed_at(ground, span.to_cm)),
+    closures: closures_on(ground, shape.ways()),
   }
 }
 
-fn detour_row(streets: Ground, filed: Detour) -> Row {
-  (cm, closures) = (streets.total_length(filed.ways), closures_on(streets, filed.ways))
+fn detour_row(ground: Ground, filed: Detour) -> Row {
+  (cm, closures) = (ground.total_length(filed.ways), closures_on(ground, filed.ways))
   Row { name: filed.name, kind: "Detour", year: filed.year, cm, closures }
 }
 
-live rows = cabinet.courses.map(filed => course_row(results.streets, filed))
-  + detours.map(filed => detour_row(results.streets, filed))
+live rows = cabinet.courses.map(filed => course_row(results.ground, filed))
+  + detours.map(filed => detour_row(results.ground, filed))
 
 var picked = ""
 live open_name = if @rows.any(row => row.name == @picked) { @picked } else { @rows[0].name }
@@ -86,7 +86,7 @@ pub view FileLines() {
   if cabinet.courses.first_where(filed => filed.name == @open_name) is some(filed) {
     <OpenLines ways={filed.outline.out + filed.outline.back}/>
     if filed.outline.turn is some(turn) {
-      ends = [0, turn.cm].map(cm => point_at(results.streets, turn.way, cm))
+      ends = [0, turn.cm].map(cm => point_at(results.ground, turn.way, cm))
       <path class="open-file" d={path_through(ends)}/>
     }
     <Ends shape={filed.outline}/>

@@ -33,7 +33,7 @@ fn row_for(made: Offer) -> Row {
     climb_m: whole_meters(made.climb_cm),
     turns: made.sharp_turns.size,
     marshals: made.marshals.size,
-    riding_cm: riding_cm(results.streets, its_marks),
+    riding_cm: riding_cm(results.ground, its_marks),
     is_provisional: wording.are_provisional(its_marks),
   }
 }

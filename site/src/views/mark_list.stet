@@ -12,7 +12,7 @@ pub view MarkList(made: Offer) {
     <header>
       <h3>"Marks' riding"</h3>
       <b class="riding-total">
-        {riding_text(riding_cm(results.streets, @all), are_provisional(@all))}
+        {riding_text(riding_cm(results.ground, @all), are_provisional(@all))}
       </b>
     </header>
     if @all.is_empty() {
@@ -35,10 +35,10 @@ view MarkItem(made: Offer, mark: Mark) {
     <div class="mark-name">
       <b>{mark.stone.name()}</b>
       if mark.stone.unit == :mile { " ({exact(mark.stone.run_cm)})" }
-      " · {results.streets.town.street(mark.at.way)}"
+      " · {results.ground.town.street(mark.at.way)}"
       if made.outline.laps > 1 { " · " <span class="lap">"lap {mark.lap}"</span> }
     </div>
-    <p>{mark_directions(results.streets, made, mark)}</p>
+    <p>{mark_directions(results.ground, made, mark)}</p>
     if mark.status == :ready {
       <button
         class="small"

@@ -80,9 +80,9 @@ test "the finalists for a half marathon are ranked by their rides from the neare
 }
 
 // All that's said of the Beacon Hill 8K, which turns 199.60 m into Cliff Road, given one more nail.
-fn all_shown_with(route: Str, cm: Int) -> List<Text> {
-  tab = open_blank_tab(browser: route)
-  notes = Notebook { nails: [BlockPoint { way: wrenmouth.ways(route)[0], cm }] }
+fn all_shown_with(codes: Str, cm: Int) -> List<Text> {
+  tab = open_blank_tab(browser: codes)
+  notes = Notebook { nails: [BlockPoint { way: wrenmouth.ways(codes)[0], cm }] }
   tab.store(:local, "notebook", json.encode(notes))
   tab.visit("/")
   tab.click("Beacon Hill 8K")
@@ -125,8 +125,8 @@ test "a turnaround on its old nail stays put, though the runners come from the o
 // The closures leave only Station Road, whose block to Esplanade the plan puts at 281.60 m.
 test "a turnaround where the plan puts a main road's junction keeps its marshal once it's nailed" {
   tab = open_tab("/")
-  for route in ["A5 B5", "C5 D5", "D5 E5", "B6 C6", "E6 R6", "D4 D5", "B4 B5"] {
-    close_by_name(tab, wrenmouth.block_name(wrenmouth.ways(route)[0].block))
+  for codes in ["A5 B5", "C5 D5", "D5 E5", "B6 C6", "E6 R6", "D4 D5", "B4 B5"] {
+    close_by_name(tab, wrenmouth.block_name(wrenmouth.ways(codes)[0].block))
   }
 
   choose_at(tab, "0.5", "Esplanade 4 Miler")

@@ -22,20 +22,20 @@ fn x_at(laid: Course, run_cm: Int) -> F64 { width * F64(run_cm) / F64(laid.cm) }
 fn run_cm_at(laid: Course, share: F64) -> Int { (share * F64(laid.cm)).to_int_clamped(1, laid.cm) }
 
 // The top of the chart is at least 20 m, so that a flat course looks flat.
-fn top_m(streets: Ground, laid: Course) -> Int {
-  heights = laid.pieces.map(piece => height_at(streets, piece.span.way, piece.span.to_cm))
+fn top_m(ground: Ground, laid: Course) -> Int {
+  heights = laid.pieces.map(piece => height_at(ground, piece.span.way, piece.span.to_cm))
   max((heights.max() else 0).ceil_div(10_00) * 10, 20)
 }
 
 data Slope { from: Point, to: Point, needs_measuring: Bool }
 
-fn slopes(streets: Ground, laid: Course) -> List<Slope> {
-  scale = floor / F64(top_m(streets, laid) * 100)
+fn slopes(ground: Ground, laid: Course) -> List<Slope> {
+  scale = floor / F64(top_m(ground, laid) * 100)
   var found = List<Slope>(), run_cm = 0
   for piece in laid.pieces {
     span = piece.span
-    from_y = floor - scale * F64(height_at(streets, span.way, span.from_cm))
-    to_y = floor - scale * F64(height_at(streets, span.way, span.to_cm))
+    from_y = floor - scale * F64(height_at(ground, span.way, span.from_cm))
+    to_y = floor - scale * F64(height_at(ground, span.way, span.to_cm))
     from = Point { x: x_at(laid, run_cm), y: from_y }
     run_cm += piece.cm
     to = Point { x: x_at(laid, run_cm), y: to_y }
@@ -45,15 +45,15 @@ fn slopes(streets: Ground, laid: Course) -> List<Slope> {
   found
 }
 
-fn reading_at(streets: Ground, laid: Course, share: F64) -> Text {
+fn reading_at(ground: Ground, laid: Course, share: F64) -> Text {
   run_cm = run_cm_at(laid, share)
   (span, cm) = terrain.locate(laid, run_cm)
-  meters = F64(height_at(streets, span.way, cm)) / 100.0
-  "{(F64(run_cm) / 1000_00.0).to_fixed(1)} km · {streets.town.street(span.way)} · {meters.to_fixed(0)} m"
+  meters = F64(height_at(ground, span.way, cm)) / 100.0
+  "{(F64(run_cm) / 1000_00.0).to_fixed(1)} km · {ground.town.street(span.way)} · {meters.to_fixed(0)} m"
 }
 
 pub view Profile(laid: Course) {
-  live lines = slopes(results.streets, laid)
+  live lines = slopes(results.ground, laid)
 
   <svg
     class="profile"
@@ -62,7 +62,7 @@ pub view Profile(laid: Course) {
     tabindex="0"
     aria-label="Height along the course"
     aria-valuenow={(@pointed else 0.0) * 100.0}
-    aria-valuetext={reading_at(results.streets, laid, @pointed else 0.0)}
+    aria-valuetext={reading_at(results.ground, laid, @pointed else 0.0)}
     on.keydown.left.prevent={move_pointer(-key_step)}
     on.keydown.right.prevent={move_pointer(key_step)}
     on.blur={@pointed = none}
@@ -72,7 +72,7 @@ pub view Profile(laid: Course) {
     outline = [@lines[0].from] + @lines.map(slope => slope.to)
     <path class="hill" d="{path_through(outline)}V{floor}H0Z"/>
     <path class="rule" d="M0 0H{width}"/>
-    <text y="-14">"{top_m(results.streets, laid)} m"</text>
+    <text y="-14">"{top_m(results.ground, laid)} m"</text>
     <text y="262">"km"</text>
     for km in kilometer_signs(laid.cm) {
       x = x_at(laid, km * 1000_00)
@@ -89,7 +89,7 @@ pub view Profile(laid: Course) {
     if @pointed is some(share) {
       <path class="cursor" d="M{share * width} 0V{floor}"/>
       <text class="pointed" x={width} y="-14" text-anchor="end">
-        {reading_at(results.streets, laid, share)}
+        {reading_at(results.ground, laid, share)}
       </text>
     }
   </svg>
@@ -98,7 +98,7 @@ pub view Profile(laid: Course) {
 // This goes in the plan's <svg>.
 pub view Runner(laid: Course) {
   share = @pointed else return
-  at = runner_pose(results.streets, laid, run_cm_at(laid, share)).at
+  at = runner_pose(results.ground, laid, run_cm_at(laid, share)).at
 
   <circle class="runner" cx={at.x} cy={at.y} r="30"/>
 }

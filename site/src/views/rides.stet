@@ -28,11 +28,11 @@ pub view Rides(made: Offer) {
 
 view RideCard(made: Offer, ride: Ride) {
   <div class="ride">
-    <b>{results.streets.town.street(ride.way)}</b>
+    <b>{results.ground.town.street(ride.way)}</b>
     <b>
       if ride.is_whole_block { "about " } {exact(ride.cm())}
     </b>
-    <p>{directions(results.streets, ride)}</p>
+    <p>{directions(results.ground, ride)}</p>
     if ride.is_whole_block {
       <ReadingForm way={ride.way} on.record={results.record_block(made, value)}/>
     } else if made.rides.any(other => other.is_whole_block) {
@@ -46,12 +46,12 @@ view RideCard(made: Offer, ride: Ride) {
       </button>
     }
     // The block may end before the turnaround, and then there's nowhere to set the nail.
-    if not ride.is_whole_block and not results.streets.is_measured(ride.way) {
+    if not ride.is_whole_block and not results.ground.is_measured(ride.way) {
       <div class="optional">
         <small>
           <strong>"Optional: "</strong>
           "record the whole block, which the plan puts at "
-          "{exact(results.streets.length(ride.way))}."
+          "{exact(results.ground.length(ride.way))}."
         </small>
         <ReadingForm way={ride.way} on.record={results.record_block(made, value)}/>
       </div>
@@ -66,9 +66,9 @@ view ReadingForm(way: Way, on.record: Reading) {
   fn submit() {
     match distance.read_measured_cm(@typed).map(cm => Reading { block: way.block, cm }) {
       none => @problem = "Give the length in meters, to the centimeter."
-      some(reading) if not reading.is_near_plan(results.streets.town) =>
+      some(reading) if not reading.is_near_plan(results.ground.town) =>
         @problem = "That's over 10% from the plan's length. Check it for a slip."
-      some(reading) if not reading.reaches_nails(results.streets) =>
+      some(reading) if not reading.reaches_nails(results.ground) =>
         @problem = "That doesn't get past a nail that's on this block."
       some(reading) => on.record(reading)
     }
@@ -76,7 +76,7 @@ view ReadingForm(way: Way, on.record: Reading) {
 
   <form on.submit={submit()}>
     <input
-      aria-label="Measured length of {results.streets.town.street(way)}"
+      aria-label="Measured length of {results.ground.town.street(way)}"
       placeholder="Your reading, in meters"
       inputmode="decimal"
       value={edit @typed}

@@ -16,28 +16,28 @@ import ./signposts { Pin, Signpost, half_tag_width, plot_around, signposts_for }
 // Runners are drawn on their own right, so that a street that's run both ways shows two lanes.
 const lane_offset = 12.0
 
-fn lane_pose(streets: Ground, span: Span, cm: Int) -> Pose {
-  middle = Pose { at: point_at(streets, span.way, cm), degrees: heading_at(streets, span, cm) }
+fn lane_pose(ground: Ground, span: Span, cm: Int) -> Pose {
+  middle = Pose { at: point_at(ground, span.way, cm), degrees: heading_at(ground, span, cm) }
   Pose { ..middle, at: middle.offset(0.0, lane_offset) }
 }
 
-pub fn runner_pose(streets: Ground, laid: Course, run_cm: Int) -> Pose {
+pub fn runner_pose(ground: Ground, laid: Course, run_cm: Int) -> Pose {
   (span, cm) = terrain.locate(laid, run_cm)
-  lane_pose(streets, span, cm)
+  lane_pose(ground, span, cm)
 }
 
 // The points stop a little short of the span's ends, which rounds off the corners between spans.
-fn lane(streets: Ground, span: Span) -> List<Point> {
+fn lane(ground: Ground, span: Span) -> List<Point> {
   [5, 20, 35, 50, 65, 80, 95].map(percent => {
-    lane_pose(streets, span, span.from_cm + (span.to_cm - span.from_cm) * percent / 100).at
+    lane_pose(ground, span, span.from_cm + (span.to_cm - span.from_cm) * percent / 100).at
   })
 }
 
 data Stroke { path: Text, needs_measuring: Bool, arrow: Pose? }
 
-fn strokes(streets: Ground, made: Offer) -> List<Stroke> {
+fn strokes(ground: Ground, made: Offer) -> List<Stroke> {
   lap = made.first_lap()
-  lanes = lap.map(piece => lane(streets, piece.span))
+  lanes = lap.map(piece => lane(ground, piece.span))
   List.filled_by(lap.size, i => Stroke {
     path: path_through(lanes[i] + [lanes[(i + 1) % lap.size][0]]),
     needs_measuring: lap[i].needs_measuring,
@@ -53,7 +53,7 @@ fn dropped_blocks(made: Offer) -> List<BlockId> {
 }
 
 pub view Route(made: Offer) {
-  live lap = strokes(results.streets, made)
+  live lap = strokes(results.ground, made)
 
   <g class="route">
     for id in dropped_blocks(made) {
@@ -82,29 +82,29 @@ pub fn kilometer_signs(cm: Int) -> List<Int> {
 
 fn stand(at: Point) -> Text { Pose { at }.transform() }
 
-fn stand_at(streets: Ground, point: BlockPoint) -> Text {
-  stand(point_at(streets, point.way, point.cm))
+fn stand_at(ground: Ground, point: BlockPoint) -> Text {
+  stand(point_at(ground, point.way, point.cm))
 }
 
 // A sharp turn's sign stands beside the corner, where it can't hide a marshal.
 fn beside(corner: Point) -> Point { Point { x: corner.x - 52.0, y: corner.y + 56.0 } }
 
-fn mark_signs(streets: Ground, made: Offer, all: [Mark]) -> List<Signpost> {
+fn mark_signs(ground: Ground, made: Offer, all: [Mark]) -> List<Signpost> {
   var taken = [plot_around(wrenmouth.junctions[made.outline.start].at, 52)].list()
   taken += made.marshals.map(id => plot_around(wrenmouth.junctions[id].at, 38))
   taken += made.sharp_turns.map(corner => plot_around(beside(corner), 34))
   if made.outline.turn is some(turn) {
-    taken.push(plot_around(point_at(streets, turn.way, turn.cm), 48))
+    taken.push(plot_around(point_at(ground, turn.way, turn.cm), 48))
   }
 
   pins = all
     .filter(mark => mark.stone.number % sign_gap(made.course.cm) == 0)
-    .map(mark => Pin { mark, at: runner_pose(streets, made.course, mark.stone.run_cm).at })
+    .map(mark => Pin { mark, at: runner_pose(ground, made.course, mark.stone.run_cm).at })
   signposts_for(pins, taken)
 }
 
 pub view Signs(made: Offer) {
-  live posts = mark_signs(results.streets, made, results.marks_of(made))
+  live posts = mark_signs(results.ground, made, results.marks_of(made))
 
   // These go under all the signs, and only show where one isn't on its mark's spot.
   for i, post in @posts key i {
@@ -122,7 +122,7 @@ pub view Signs(made: Offer) {
   for i, post in @posts key i { <MarkSign post={post}/> }
   <Ends shape={made.outline}/>
   if made.source.outline.turn is some(nail) and made.move != :stays {
-    <g class="old-turn" transform={stand_at(results.streets, nail)}><OldTurnSign/></g>
+    <g class="old-turn" transform={stand_at(results.ground, nail)}><OldTurnSign/></g>
   }
 }
 
@@ -130,7 +130,7 @@ pub view Signs(made: Offer) {
 pub view Ends(shape: Outline) {
   <g class="start" transform={stand(wrenmouth.junctions[shape.start].at)}><StartSign/></g>
   if shape.turn is some(turn) {
-    <g class="turn" transform={stand_at(results.streets, turn)}><TurnSign/></g>
+    <g class="turn" transform={stand_at(results.ground, turn)}><TurnSign/></g>
   }
 }
 

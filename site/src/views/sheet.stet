@@ -31,7 +31,7 @@ const columns = [
 ]
 
 pub view Sheet(made: Offer, on.close) {
-  live lines = lines_for(results.streets, made.course)
+  live lines = lines_for(results.ground, made.course)
 
   <Dialog class="course-sheet" aria-label="Measurement sheet" on.close={on.close()}>
     <hgroup>
@@ -66,11 +66,11 @@ view Stretches(made: Offer) {
       for i, ride in made.rides.sorted_by(ride => not ride.is_whole_block) key i {
         <li>
           <b>
-            "{results.streets.town.street(ride.way)}, "
+            "{results.ground.town.street(ride.way)}, "
             if ride.is_whole_block { "about " }
             "{exact(ride.cm())}. "
           </b>
-          {wording.directions(results.streets, ride)}
+          {wording.directions(results.ground, ride)}
           if not ride.is_whole_block and made.rides.any(other => other.is_whole_block) {
             " Leave this until last, since each block's reading will move it."
           }
@@ -88,8 +88,8 @@ fn mark_row(made: Offer, mark: Mark) -> MarkRow {
     name: mark.stone.name(),
     run_cm: mark.stone.run_cm,
     lap: mark.lap,
-    street: results.streets.town.street(mark.at.way),
-    directions: wording.mark_directions(results.streets, made, mark),
+    street: results.ground.town.street(mark.at.way),
+    directions: wording.mark_directions(results.ground, made, mark),
     status: mark.status.label,
   }
 }
@@ -112,7 +112,7 @@ view MarkTable(made: Offer) {
   <section>
     <h3>
       "Marks' riding: "
-      {wording.riding_text(riding_cm(results.streets, @all), wording.are_provisional(@all))}
+      {wording.riding_text(riding_cm(results.ground, @all), wording.are_provisional(@all))}
     </h3>
     <data_table.Table table={@table} label="Marks" class="sheet-marks" cards={false}>
       view cell(row, field) {

@@ -22,9 +22,9 @@ pub fn saved_notebook(tab: BrowserTab) -> Notebook {
   json.decode<Notebook>(tab.stored(:local, "notebook") else panic("nothing was saved"))
 }
 
-pub fn block_target(route: Str) -> Text { css("[data-block='{wrenmouth.ways(route)[0].block}']") }
+pub fn block_target(codes: Str) -> Text { css("[data-block='{wrenmouth.ways(codes)[0].block}']") }
 
-pub fn click_block(tab: BrowserTab, route: Str) { tab.click(block_target(route)) }
+pub fn click_block(tab: BrowserTab, codes: Str) { tab.click(block_target(codes)) }
 
 pub fn close_by_name(tab: BrowserTab, name: Str) {
   tab.type("Close a block", name)

@@ -60,7 +60,7 @@ test "the reading is marked as optional, and the nail can be set without it" {
 test "the reading puts the route underway" {
   tab = open_at_pier_head()
   record_reading(tab, "The Pier", "275.00")
-  expect saved_notebook(tab).underway.map(route => (route.source, route.wanted_cm))
+  expect saved_notebook(tab).underway.map(begun => (begun.source, begun.wanted_cm))
     == [("Harbor 5K", 5315_12)]
 
   click_block(tab, "G6 P1")

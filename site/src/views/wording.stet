@@ -22,12 +22,12 @@ pub fn end_name(way: Way, end: JunctionId) -> Text {
   wrenmouth.name_from(end, wrenmouth.street(way))
 }
 
-pub fn directions(streets: Ground, ride: Ride) -> Text {
+pub fn directions(ground: Ground, ride: Ride) -> Text {
   way = ride.way
   (from, to) = (end_name(way, way.from), end_name(way, way.to))
   if ride.is_whole_block { return "The whole block, from {from} to {to}." }
   if ride.from_cm == 0 { return "From {from} toward {to}, to the new turnaround." }
-  origin = if streets.survey.nails_along(way).has(ride.from_cm) {
+  origin = if ground.survey.nails_along(way).has(ride.from_cm) {
     "the nail at {exact(ride.from_cm)}"
   } else {
     to
@@ -38,26 +38,26 @@ pub fn directions(streets: Ground, ride: Ride) -> Text {
 }
 
 // A nail's distance is given from a named end, since a course may take its block both ways.
-fn known_point_name(streets: Ground, way: Way, cm: Int) -> Text {
+fn known_point_name(ground: Ground, way: Way, cm: Int) -> Text {
   from = end_name(way, way.from)
   if cm == 0 { return from }
-  if streets.survey.block_cm.get(way.block) == cm { return end_name(way, way.to) }
+  if ground.survey.block_cm.get(way.block) == cm { return end_name(way, way.to) }
   "the nail ({exact(cm)} from {from})"
 }
 
-pub fn mark_directions(streets: Ground, made: Offer, mark: Mark) -> Text {
+pub fn mark_directions(ground: Ground, made: Offer, mark: Mark) -> Text {
   (way, cm) = (mark.at.way, mark.at.cm)
   if mark.ride is some(ride) {
     goal = end_name(way, if ride.from_cm < cm { way.to } else { way.from })
-    return "{exact(ride.cm())} from {known_point_name(streets, way, ride.from_cm)} toward {goal}."
+    return "{exact(ride.cm())} from {known_point_name(ground, way, ride.from_cm)} toward {goal}."
   }
 
   if mark.is_on_turn { return "At the turnaround." }
-  if [(0, way.from), (streets.length(way), way.to)].has((cm, made.outline.start)) {
+  if [(0, way.from), (ground.length(way), way.to)].has((cm, made.outline.start)) {
     return "At the start."
   }
 
-  "At {known_point_name(streets, way, cm)}."
+  "At {known_point_name(ground, way, cm)}."
 }
 
 pub fn are_provisional(marks: [Mark]) -> Bool { marks.any(mark => mark.status == :provisional) }

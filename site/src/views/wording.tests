@@ -13,14 +13,14 @@ import ../wrenmouth/sessions { Session }
 data Said { verdicts: Verdicts, sheets: List<List<Line>>, directions: List<Text> }
 
 fn all_said_of(race: Session, nails: [BlockPoint]) -> Said {
-  var streets = race.ground()
-  streets.survey.nails = nails
-  verdicts = race.verdicts_on(streets)
+  var ground = race.ground()
+  ground.survey.nails = nails
+  verdicts = race.verdicts_on(ground)
   rides = verdicts.finalists.flat_map(made => made.rides)
   Said {
     verdicts,
-    sheets: verdicts.finalists.map(made => lines_for(streets, made.course)),
-    directions: rides.map(ride => directions(streets, ride)),
+    sheets: verdicts.finalists.map(made => lines_for(ground, made.course)),
+    directions: rides.map(ride => directions(ground, ride)),
   }
 }
 
@@ -46,7 +46,7 @@ const first_visit = Session {
     wanted_cm: 5000_00,
     area: StartArea { center: wrenmouth.junction("D4"), radius_m: 350 },
   },
-  closed: Set.of(["R4 R5", "C3 C4", "R1 T1"].map(route => wrenmouth.ways(route)[0].block)),
+  closed: Set.of(["R4 R5", "C3 C4", "R1 T1"].map(codes => wrenmouth.ways(codes)[0].block)),
 }
 
 type OnCliffRoad = Int where 0 < it < 323_42

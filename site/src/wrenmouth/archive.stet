@@ -12,8 +12,8 @@ fn with_turn(name: Str, year: Int, out: Str, nail_cm: Int, back: Str) -> OldCour
   OldCourse { name, year, outline: Outline.with_turn(wrenmouth, out, nail_cm, back) }
 }
 
-fn circuit(name: Str, year: Int, route: Str) -> OldCourse {
-  OldCourse { name, year, outline: Outline.circuit(wrenmouth, route) }
+fn circuit(name: Str, year: Int, codes: Str) -> OldCourse {
+  OldCourse { name, year, outline: Outline.circuit(wrenmouth, codes) }
 }
 
 pub const courses: List<OldCourse> = [
@@ -93,7 +93,7 @@ const measured_cm: List<(Text, Int)> = [
 ]
 
 pub const survey = Survey {
-  block_cm: Map.of(measured_cm, ((route, cm)) => (wrenmouth.ways(route)[0].block, cm)),
+  block_cm: Map.of(measured_cm, ((codes, cm)) => (wrenmouth.ways(codes)[0].block, cm)),
   nails: courses.filter_map(filed => filed.outline.turn),
 }
 

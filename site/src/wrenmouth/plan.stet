@@ -77,45 +77,45 @@ const junctions: List<Junction> = [
 
 // Saved work knows junctions and blocks by their positions, so add to these lists only at the end.
 const streets: List<Street> = [
-  Street { name: "High Street", kind: :main_road, route: "A4 B4 C4 D4 E4 R4" },
-  Street { name: "Station Road", kind: :main_road, route: "D1 D2 D3 D4 D5 D6" },
-  Street { name: "Town Bridge", kind: :main_road, route: "R4 T4" },
-  Street { name: "East Road", kind: :main_road, route: "T4 F4 G4 K4" },
-  Street { name: "North Road", kind: :side_street, route: "A1 B1 C1 D1 R1" },
-  Street { name: "Park Avenue", kind: :side_street, route: "A3 B3 C3 D3 E3 R3" },
-  Street { name: "Rope Walk", kind: :side_street, route: "A5 B5 C5 D5 E5 R5" },
-  Street { name: "Esplanade", kind: :side_street, route: "A6 B6 C6 D6 E6 R6" },
-  Street { name: "West Road", kind: :side_street, route: "A1 A2 A3 A4 A5 A6" },
-  Street { name: "Orchard Street", kind: :side_street, route: "B3 B4 B5 B6" },
-  Street { name: "Chapel Street", kind: :side_street, route: "C3 C4 C5 C6" },
-  Street { name: "Cooper Street", kind: :side_street, route: "E2 E3 E4 E5 E6" },
-  Street { name: "School Lane", kind: :side_street, route: "D2 E2 R2" },
-  Street { name: "Mill Lane", kind: :side_street, route: "D4 E3 R2" },
-  Street { name: "Fish Lane", kind: :side_street, route: "D4 E5 R6" },
-  Street { name: "Drovers Way", kind: :side_street, route: "A5 B4 C3" },
-  Street { name: "North Bridge", kind: :side_street, route: "R1 T1" },
-  Street { name: "Mill Bridge", kind: :side_street, route: "R3 T3" },
-  Street { name: "Harbor Bridge", kind: :side_street, route: "R6 T6" },
-  Street { name: "Quarry Road", kind: :side_street, route: "T1 F1 H2" },
-  Street { name: "The Crescent", kind: :side_street, route: "H1 H2 H3 H4 H5 H6 H1" },
-  Street { name: "Kiln Rise", kind: :side_street, route: "T2 H1" },
-  Street { name: "Abbey Rise", kind: :side_street, route: "T3 H6" },
-  Street { name: "Foundry Street", kind: :side_street, route: "H6 F4 F5 F6" },
-  Street { name: "Stadium Way", kind: :side_street, route: "H5 G4 G5 G6" },
-  Street { name: "Tannery Row", kind: :side_street, route: "T5 F5 G5 K5" },
-  Street { name: "Cliff Road", kind: :side_street, route: "H4 K4 K5 G6" },
-  Street { name: "The Quay", kind: :side_street, route: "T6 F6 G6" },
-  Street { name: "River Walk", kind: :footpath, route: "R1 R2 R3 R4 R5 R6" },
-  Street { name: "Towpath", kind: :footpath, route: "T1 T2 T3 T4 T5 T6" },
-  Street { name: "Lake Path", kind: :footpath, route: "L1 L2 L3 L4 L5 L6 L1" },
-  Street { name: "Heron Gate", kind: :footpath, route: "A2 L1" },
-  Street { name: "Willow Gate", kind: :footpath, route: "C1 L3" },
-  Street { name: "Lodge Gate", kind: :footpath, route: "L4 D2" },
-  Street { name: "Chapel Gate", kind: :footpath, route: "L5 C3" },
-  Street { name: "Orchard Gate", kind: :footpath, route: "L6 B3" },
-  Street { name: "Beacon Steps", kind: :footpath, route: "H1 H7" },
-  Street { name: "Gorse Path", kind: :footpath, route: "H7 H4" },
-  Street { name: "The Pier", kind: :footpath, route: "G6 P1" },
+  Street { name: "High Street", kind: :main_road, codes: "A4 B4 C4 D4 E4 R4" },
+  Street { name: "Station Road", kind: :main_road, codes: "D1 D2 D3 D4 D5 D6" },
+  Street { name: "Town Bridge", kind: :main_road, codes: "R4 T4" },
+  Street { name: "East Road", kind: :main_road, codes: "T4 F4 G4 K4" },
+  Street { name: "North Road", kind: :side_street, codes: "A1 B1 C1 D1 R1" },
+  Street { name: "Park Avenue", kind: :side_street, codes: "A3 B3 C3 D3 E3 R3" },
+  Street { name: "Rope Walk", kind: :side_street, codes: "A5 B5 C5 D5 E5 R5" },
+  Street { name: "Esplanade", kind: :side_street, codes: "A6 B6 C6 D6 E6 R6" },
+  Street { name: "West Road", kind: :side_street, codes: "A1 A2 A3 A4 A5 A6" },
+  Street { name: "Orchard Street", kind: :side_street, codes: "B3 B4 B5 B6" },
+  Street { name: "Chapel Street", kind: :side_street, codes: "C3 C4 C5 C6" },
+  Street { name: "Cooper Street", kind: :side_street, codes: "E2 E3 E4 E5 E6" },
+  Street { name: "School Lane", kind: :side_street, codes: "D2 E2 R2" },
+  Street { name: "Mill Lane", kind: :side_street, codes: "D4 E3 R2" },
+  Street { name: "Fish Lane", kind: :side_street, codes: "D4 E5 R6" },
+  Street { name: "Drovers Way", kind: :side_street, codes: "A5 B4 C3" },
+  Street { name: "North Bridge", kind: :side_street, codes: "R1 T1" },
+  Street { name: "Mill Bridge", kind: :side_street, codes: "R3 T3" },
+  Street { name: "Harbor Bridge", kind: :side_street, codes: "R6 T6" },
+  Street { name: "Quarry Road", kind: :side_street, codes: "T1 F1 H2" },
+  Street { name: "The Crescent", kind: :side_street, codes: "H1 H2 H3 H4 H5 H6 H1" },
+  Street { name: "Kiln Rise", kind: :side_street, codes: "T2 H1" },
+  Street { name: "Abbey Rise", kind: :side_street, codes: "T3 H6" },
+  Street { name: "Foundry Street", kind: :side_street, codes: "H6 F4 F5 F6" },
+  Street { name: "Stadium Way", kind: :side_street, codes: "H5 G4 G5 G6" },
+  Street { name: "Tannery Row", kind: :side_street, codes: "T5 F5 G5 K5" },
+  Street { name: "Cliff Road", kind: :side_street, codes: "H4 K4 K5 G6" },
+  Street { name: "The Quay", kind: :side_street, codes: "T6 F6 G6" },
+  Street { name: "River Walk", kind: :footpath, codes: "R1 R2 R3 R4 R5 R6" },
+  Street { name: "Towpath", kind: :footpath, codes: "T1 T2 T3 T4 T5 T6" },
+  Street { name: "Lake Path", kind: :footpath, codes: "L1 L2 L3 L4 L5 L6 L1" },
+  Street { name: "Heron Gate", kind: :footpath, codes: "A2 L1" },
+  Street { name: "Willow Gate", kind: :footpath, codes: "C1 L3" },
+  Street { name: "Lodge Gate", kind: :footpath, codes: "L4 D2" },
+  Street { name: "Chapel Gate", kind: :footpath, codes: "L5 C3" },
+  Street { name: "Orchard Gate", kind: :footpath, codes: "L6 B3" },
+  Street { name: "Beacon Steps", kind: :footpath, codes: "H1 H7" },
+  Street { name: "Gorse Path", kind: :footpath, codes: "H7 H4" },
+  Street { name: "The Pier", kind: :footpath, codes: "G6 P1" },
 ]
 
 pub const wrenmouth = Town(junctions, streets)
