@@ -127,7 +127,7 @@ fn mark_for(ground: Ground, made: Offer, stone: Milestone) -> Mark {
     at,
     is_on_turn,
     ride: if is_fixed or is_on_turn { none } else { ride_to(ground.survey, span, cm) },
-    status: status_of(made.rides.any(ride => ride.is_whole_block), is_fixed, is_on_turn),
+    status: status_of(made.has_block_to_measure(), is_fixed, is_on_turn),
   }
 }
 
@@ -166,4 +166,14 @@ pub fn riding_cm(ground: Ground, marks: [Mark]) -> Int {
   }
 
   total_cm
+}
+
+// What it takes to set a course's marks, and whether a reading may yet change that.
+pub data Riding { cm: Int, is_provisional: Bool }
+
+pub fn riding_for(ground: Ground, marks: [Mark]) -> Riding {
+  Riding {
+    cm: riding_cm(ground, marks),
+    is_provisional: marks.any(mark => mark.status == :provisional),
+  }
 }

@@ -51,6 +51,14 @@ pub fn Offer.first_lap(self) -> [Piece] {
   @course.pieces[..@course.pieces.size / @outline.laps]
 }
 
+// While it has, a reading may move its exact spot and its marks.
+pub fn Offer.has_block_to_measure(self) -> Bool { @rides.any(ride => ride.is_whole_block) }
+
+// Whole blocks come first, since their readings move the turnaround.
+pub fn Offer.rides_in_order(self) -> List<Ride> {
+  @rides.sorted_by(ride => not ride.is_whole_block)
+}
+
 // Its route, turning on the exact spot.
 pub fn Offer.exact_outline(self) -> Outline {
   turn = @outline.turn else return @outline

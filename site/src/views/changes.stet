@@ -54,11 +54,8 @@ pub view Changes(made: Offer) {
           <p>"On {wrenmouth.street(turn.way)}, {exact(turn.cm)} from {from} toward {to}."</p>
         }
         if made.past_exact_cm > 0 {
-          <p class="leeway">
-            "The nail is "
-            if made.rides.any(ride => ride.is_whole_block) { "about " }
-            "{exact(made.past_exact_cm)} from the exact spot."
-          </p>
+          past = wording.length_text(made.past_exact_cm, made.has_block_to_measure())
+          <p class="leeway">"The nail is {past} from the exact spot."</p>
         }
       </div>
     </li>

@@ -2,14 +2,14 @@
 // and holds it to the rules in SPEC.md. It uses none of the code that lays out or marks a course.
 import ../rules/distance { exact }
 import ../rules/ground { BlockPoint }
-import ../rules/marks { riding_cm }
+import ../rules/marks { riding_for }
 import ../rules/sheet_lines { Line }
 import ../rules/town { BlockId, JunctionId, Way }
 import ../wrenmouth/archive
 import ../wrenmouth/plan { wrenmouth }
 import ../wrenmouth/races { draw_race, draw_race_with_leeway }
 import ../wrenmouth/sessions { Session }
-import ./wording { are_provisional, mark_directions, riding_text }
+import ./wording { mark_directions, riding_text }
 
 // Only the turnaround's block has places inside it.
 type Place = junction(JunctionId) | inside(way: Way, cm: Int)
@@ -232,7 +232,7 @@ fn check_marks(take race: Session) {
       })
 
       (lines, shape) = (sheet_lines.lines_for(ground, made.course), made.outline)
-      expect (shown, riding_text(riding_cm(ground, found), are_provisional(found)))
+      expect (shown, riding_text(riding_for(ground, found)))
         == marks_by_sheet(looked_at, lines, shape.start, shape.turn, shape.laps)
       for mark in found {
         if mark.status == :ready and mark.stone.number % 3 == 1 { race.notes.add_nail(mark.at) }

@@ -2,7 +2,7 @@
 import fields
 import extra/data_table
 import ../rules/distance { exact }
-import ../rules/marks { riding_cm }
+import ../rules/marks { riding_for }
 import ../rules/offer { Offer }
 import ../rules/shortlist { whole_meters }
 import ../state/race
@@ -24,7 +24,7 @@ data Row {
 Row is fields.Fields
 
 fn row_for(made: Offer) -> Row {
-  its_marks = results.marks_of(made)
+  riding = riding_for(results.ground, results.marks_of(made))
   Row {
     name: made.source.name,
     summary: wording.summary(made),
@@ -33,8 +33,8 @@ fn row_for(made: Offer) -> Row {
     climb_m: whole_meters(made.climb_cm),
     turns: made.sharp_turns.size,
     marshals: made.marshals.size,
-    riding_cm: riding_cm(results.ground, its_marks),
-    is_provisional: wording.are_provisional(its_marks),
+    riding_cm: riding.cm,
+    is_provisional: riding.is_provisional,
   }
 }
 
@@ -64,10 +64,11 @@ pub view Finalists() {
           "fresh_cm" => <FreshBadge cm={row.fresh_cm}/>
           "cm" => "{exact(row.cm)}"
           "climb_m" => "{row.climb_m} m"
+          // The line may break after "about", but not within the figure.
           "riding_cm" if row.is_provisional => <span>
             "about " <span class="figure">{exact(row.riding_cm)}</span>
           </span>
-          "riding_cm" => <span class="figure">{wording.riding_text(row.riding_cm, false)}</span>
+          "riding_cm" => <span class="figure">{wording.total_text(row.riding_cm)}</span>
           else => "{@table.cell_text(row, field)}"
         }
       }

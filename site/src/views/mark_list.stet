@@ -1,25 +1,24 @@
 // The chosen course's kilometer and mile marks, in running order.
 import ../rules/distance { exact }
-import ../rules/marks { Mark, riding_cm }
+import ../rules/marks { Mark, riding_for }
 import ../rules/offer { Offer }
 import ../state/results
-import ./wording { are_provisional, mark_directions, riding_text }
+import ./wording { mark_directions, riding_text }
 
 pub view MarkList(made: Offer) {
   live all = results.marks_of(made)
+  live riding = riding_for(results.ground, @all)
 
   <section class="marks" tabindex="-1">
     <header>
       <h3>"Marks' riding"</h3>
-      <b class="riding-total">
-        {riding_text(riding_cm(results.ground, @all), are_provisional(@all))}
-      </b>
+      <b class="riding-total">{riding_text(@riding)}</b>
     </header>
     if @all.is_empty() {
       <p class="muted">"This race finishes before its first mark."</p>
       return
     }
-    if are_provisional(@all) {
+    if @riding.is_provisional {
       <p class="muted">"A block's reading may move these marks, so they can't be set yet."</p>
     }
     <ol>

@@ -6,21 +6,18 @@ import ../rules/notebook { Reading }
 import ../rules/offer { Offer }
 import ../rules/town { Way }
 import ../state/results
-import ./wording { directions }
+import ./wording { directions, reason_to_wait, ride_length, total_text }
 
 pub view Rides(made: Offer) {
   <section class="rides" tabindex="-1">
     <header>
       <h3>"Fresh measuring"</h3>
-      <b class="fresh-total">
-        if made.rides.is_empty() { "None" } else { {exact(made.fresh_cm)} }
-      </b>
+      <b class="fresh-total">{total_text(made.fresh_cm)}</b>
     </header>
     if made.rides.is_empty() {
       <p class="alert success">"Every piece of this course is measured."</p>
     }
-    for ride in made.rides.sorted_by(ride => not ride.is_whole_block)
-        key (ride.way.block, ride.to_cm) {
+    for ride in made.rides_in_order() key (ride.way.block, ride.to_cm) {
       <RideCard made={made} ride={ride}/>
     }
   </section>
@@ -29,14 +26,12 @@ pub view Rides(made: Offer) {
 view RideCard(made: Offer, ride: Ride) {
   <div class="ride">
     <b>{results.ground.town.street(ride.way)}</b>
-    <b>
-      if ride.is_whole_block { "about " } {exact(ride.cm())}
-    </b>
+    <b>{ride_length(ride)}</b>
     <p>{directions(results.ground, ride)}</p>
     if ride.is_whole_block {
       <ReadingForm way={ride.way} on.record={results.record_block(made, value)}/>
-    } else if made.rides.any(other => other.is_whole_block) {
-      <p>"Leave this until last, since each block's reading will move it."</p>
+    } else if reason_to_wait(made, ride) is some(reason) {
+      <p>{reason}</p>
     } else {
       <button
         class="small"

@@ -6,7 +6,7 @@ import icons { Icon }
 import extra/data_table
 import widgets/dialog { Dialog }
 import ../rules/distance { exact }
-import ../rules/marks { Mark, riding_cm }
+import ../rules/marks { Mark, riding_for }
 import ../rules/offer { Offer }
 import ../rules/sheet_lines { Line, lines_for }
 import ../state/results
@@ -59,21 +59,13 @@ pub view Sheet(made: Offer, on.close) {
 
 view Stretches(made: Offer) {
   <section class="stretches">
-    <h3>
-      "Fresh measuring: " if made.rides.is_empty() { "None" } else { {exact(made.fresh_cm)} }
-    </h3>
+    <h3>"Fresh measuring: {wording.total_text(made.fresh_cm)}"</h3>
     <ul>
-      for i, ride in made.rides.sorted_by(ride => not ride.is_whole_block) key i {
+      for i, ride in made.rides_in_order() key i {
         <li>
-          <b>
-            "{results.ground.town.street(ride.way)}, "
-            if ride.is_whole_block { "about " }
-            "{exact(ride.cm())}. "
-          </b>
+          <b>"{results.ground.town.street(ride.way)}, {wording.ride_length(ride)}. "</b>
           {wording.directions(results.ground, ride)}
-          if not ride.is_whole_block and made.rides.any(other => other.is_whole_block) {
-            " Leave this until last, since each block's reading will move it."
-          }
+          if wording.reason_to_wait(made, ride) is some(reason) { " {reason}" }
         </li>
       }
     </ul>
@@ -110,10 +102,7 @@ view MarkTable(made: Offer) {
 
   if @all.is_empty() { return }
   <section>
-    <h3>
-      "Marks' riding: "
-      {wording.riding_text(riding_cm(results.ground, @all), wording.are_provisional(@all))}
-    </h3>
+    <h3>"Marks' riding: {wording.riding_text(riding_for(results.ground, @all))}"</h3>
     <data_table.Table table={@table} label="Marks" class="sheet-marks" cards={false}>
       view cell(row, field) {
         if field == "run_cm" { "{exact(row.run_cm)}" } else { "{@table.cell_text(row, field)}" }

@@ -2,7 +2,7 @@
 import ../rules/distance { exact }
 import ../rules/fieldwork { Ride }
 import ../rules/ground { Ground }
-import ../rules/marks { Mark }
+import ../rules/marks { Mark, Riding }
 import ../rules/offer { Offer }
 import ../rules/outline { max_laps }
 import ../rules/shortlist { Limits, is_over, whole_meters }
@@ -20,6 +20,23 @@ pub fn in_prose(items: [Text]) -> Text {
 // One end of a block is named by the street that it meets there, or else by the spot's own name.
 pub fn end_name(way: Way, end: JunctionId) -> Text {
   wrenmouth.name_from(end, wrenmouth.street(way))
+}
+
+pub fn length_text(cm: Int, is_estimate: Bool) -> Text {
+  if is_estimate { "about {exact(cm)}" } else { exact(cm) }
+}
+
+// The sum of some rides.
+pub fn total_text(cm: Int) -> Text {
+  if cm == 0 { "None" } else { exact(cm) }
+}
+
+pub fn ride_length(ride: Ride) -> Text { length_text(ride.cm(), ride.is_whole_block) }
+
+// Returns none if the ride can be done now.
+pub fn reason_to_wait(made: Offer, ride: Ride) -> Text? {
+  if ride.is_whole_block or not made.has_block_to_measure() { return none }
+  "Leave this until last, since each block's reading will move it."
 }
 
 pub fn directions(ground: Ground, ride: Ride) -> Text {
@@ -60,10 +77,8 @@ pub fn mark_directions(ground: Ground, made: Offer, mark: Mark) -> Text {
   "At {known_point_name(ground, way, cm)}."
 }
 
-pub fn are_provisional(marks: [Mark]) -> Bool { marks.any(mark => mark.status == :provisional) }
-
-pub fn riding_text(cm: Int, is_provisional: Bool) -> Text {
-  if is_provisional { "about {exact(cm)}" } else if cm == 0 { "None" } else { exact(cm) }
+pub fn riding_text(riding: Riding) -> Text {
+  if riding.is_provisional { length_text(riding.cm, true) } else { total_text(riding.cm) }
 }
 
 pub fn move_text(move: Move) -> Text {
