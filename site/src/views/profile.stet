@@ -5,7 +5,8 @@ import ../rules/ground { Ground }
 import ../rules/terrain { height_at }
 import ../state/results
 import ./drawing { path_through }
-import ./route { kilometer_signs, runner_pose }
+import ./route { runner_pose }
+import ./signposts { sign_gap }
 
 const width = 1000.0
 const floor = 220.0
@@ -25,6 +26,12 @@ fn run_cm_at(laid: Course, share: F64) -> Int { (share * F64(laid.cm)).to_int_cl
 fn top_m(ground: Ground, laid: Course) -> Int {
   heights = laid.pieces.map(piece => height_at(ground, piece.span.way, piece.span.to_cm))
   max((heights.max() else 0).ceil_div(10_00) * 10, 20)
+}
+
+// The numbers along the profile's scale, which is always in kilometers.
+fn kilometer_signs(cm: Int) -> List<Int> {
+  gap = sign_gap(cm)
+  List.filled_by(max(cm - 50_00, 0) / (gap * 1000_00), i => (i + 1) * gap)
 }
 
 data Slope { from: Point, to: Point, needs_measuring: Bool }

@@ -11,7 +11,7 @@ import ../rules/town { BlockId }
 import ../state/results
 import ../wrenmouth/plan { wrenmouth }
 import ./drawing { Pose, path_through }
-import ./signposts { Pin, Signpost, half_tag_width, plot_around, signposts_for }
+import ./signposts { Pin, Signpost, half_tag_width, plot_around, sign_gap, signposts_for }
 
 // Runners are drawn on their own right, so that a street that's run both ways shows two lanes.
 const lane_offset = 12.0
@@ -67,17 +67,6 @@ pub view Route(made: Offer) {
       }
     }
   </g>
-}
-
-// A long race has a sign only at every fifth mark, or they'd hide the route.
-fn sign_gap(cm: Int) -> Int {
-  if cm > 12_000_00 { 5 } else { 1 }
-}
-
-// These label the profile, which is always in kilometers.
-pub fn kilometer_signs(cm: Int) -> List<Int> {
-  gap = sign_gap(cm)
-  List.filled_by(max(cm - 50_00, 0) / (gap * 1000_00), i => (i + 1) * gap)
 }
 
 fn stand(at: Point) -> Text { Pose { at }.transform() }

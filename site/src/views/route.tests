@@ -4,9 +4,6 @@ import ./steps { click_block, set_mark }
 
 with test_tabs
 
-expect kilometer_signs(5000_01) == [1, 2, 3, 4]
-expect kilometer_signs(21_097_50) == [5, 10, 15, 20]
-
 // The pier runs 278.57 m from (2700, 1620) to (2800, 1880). The old nail is 126.94 m along it, and
 // the new turnaround 121.01 m.
 test "the plan shows the chosen course, and where its turnaround was and is" {

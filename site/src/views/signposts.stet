@@ -30,6 +30,11 @@ fn Plot.is_on_plan(self) -> Bool {
   @half_width <= @x <= plan_width - @half_width and @half_height <= @y <= plan_height - @half_height
 }
 
+// A long race has a sign only at every fifth mark, or they'd hide the route.
+pub fn sign_gap(cm: Int) -> Int {
+  if cm > 12_000_00 { 5 } else { 1 }
+}
+
 // A mark, and its spot on the plan.
 pub data Pin { mark: Mark, at: Point }
 
