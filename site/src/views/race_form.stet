@@ -123,34 +123,35 @@ fn blocks_matching(typed: Str) -> List<Option> {
 }
 
 // Undoing puts the blocks back in their places, and keeps whatever else has changed since.
-action reopen(blocks: List<BlockId>, name: Text) {
+action offer_undo(reopened: List<BlockId>, were_closed: List<BlockId>, name: Text) {
   overlap if running
 
-  were_closed = race.closed.keys()
-  race.set_closed(were_closed.filter(id => not blocks.has(id)))
   if await toasts.show_with_button("Reopened {name}", "Undo") {
-    restored = were_closed.filter(id => blocks.has(id) or race.closed.has(id))
+    restored = were_closed.filter(id => reopened.has(id) or race.closed.has(id))
     race.set_closed(Set.of(restored).union(race.closed).into_list())
   }
 }
 
 fn reopen_all() {
-  reopen(race.closed.keys(), race.closed.size.with_noun("block", "blocks"))
+  were_closed = race.closed.keys()
+  race.set_closed([])
+  offer_undo(were_closed, were_closed, were_closed.size.with_noun("block", "blocks"))
 }
 
-// One Backspace too many is enough to reopen a block.
+// The field gives all the blocks that are to be closed. One Backspace too many is enough to leave
+// one out.
 fn change_closures(chosen: [BlockId]) {
-  for id in race.closed.keys() {
-    if not chosen.has(id) { reopen([id], wrenmouth.block_name(id)) }
-  }
-
+  were_closed = race.closed.keys()
   race.set_closed(chosen)
+  for id in were_closed {
+    if not chosen.has(id) { offer_undo([id], were_closed, wrenmouth.block_name(id)) }
+  }
 }
 
 pub view ClosureFields() {
   var typed = ""
 
-  <section class="closures" class.has-notice={reopen.running}>
+  <section class="closures" class.has-notice={offer_undo.running}>
     <header>
       <h2>"Closures"</h2>
       if not race.closed.is_empty() {
