@@ -1,5 +1,7 @@
-import test_tabs { BrowserTab, css, open_blank_tab, open_tab, wait }
-import ./views/steps { block_target, chosen_row, click_block }
+import test_tabs { BrowserTab, css, open_blank_tab, open_tab, role, wait }
+import ./views/steps {
+  Row, block_target, chosen_row, click_block, file_as, headline, ranking, set_mark, set_nail,
+}
 
 with test_tabs
 
@@ -8,6 +10,29 @@ test "the plan shows the town's streets and landmarks" {
   expect tab.count(css(".street")) == 107
   expect tab.texts(css(".street-name")).has("High Street")
   expect tab.texts(css(".landmark")).has("Beacon Hill")
+}
+
+test "README.md's example runs as it's shown" {
+  tab = open_tab("/")
+  expect tab.value("Race distance") == "5" and tab.count(css(".closure")) == 3
+  expect tab.texts(css("option[value='{tab.value("Start near")}']")) == ["Market Square"]
+  expect (ranking(tab).size, ranking(tab)[0]) == (6, "Harbor 5K: 5.93 m")
+
+  tab.type("Close a block", "pier")
+  tab.click(role(:option, "The Pier, Stadium Way to its end"))
+  tab.click("Harbor 5K")
+  expect tab.texts(css(".length > b")) == ["5,000.00 m"]
+  expect tab.texts(css(".ride > :is(b, p)"))
+    == ["Cliff Road", "121.01 m", "From Stadium Way toward Tannery Row, to the new turnaround."]
+
+  set_nail(tab)
+  expect tab.is_visible("Every piece of this course is measured.")
+  set_mark(tab, "Km 1")
+  expect tab.attribute("Name for the new course", "placeholder") == "Name it to keep it"
+  file_as(tab, "Cliff 5K")
+  expect headline(tab) == ["Cliff 5K Turnaround stays put", "Nothing", "5,000.00 m"]
+  tab.click("Your files")
+  expect tab.texts(css(".files tbody tr"))[0] == "Cliff 5K Course 2027 5,000.00 m Open"
 }
 
 test "the page fits a phone, a tablet and a small laptop" {
